@@ -1,0 +1,15 @@
+# Notes
+
+## Open questions about the spec
+- **Should a guard inside a union follow the active member?** Here it doesn't. A guard is a byte that no member uses, so any code may change members without telling the package. The price is that an array whose next byte belongs to another member can't have its own guard. It's listed as unguarded, and the union gets a guard after it if the budget allows.
+- **Is the budget the record's whole size, or the bytes that may be added?** Here it's the whole size, padding included. A budget below the record's plain C size is refused.
+- **Is a guard's "position" within the record or within memory?** Here it's both. So a raw byte copy of a whole record to another offset counts as damage, and a "record copy" is one of the package's copies.
+
+## Rules that must always hold
+1. Writing a field, changing a union's member or copying a record never raises an alarm.
+2. Every guard byte that has changed is reported at its exact offset, and no other byte is.
+3. My record is never larger than its budget.
+4. Every array either has a guard right after it or is listed as unguarded.
+5. Guards never change my data: fields keep their values, order and alignment, and records with the same fields compare equal wherever they are.
+6. Padding is used before the record grows, and the riskiest arrays get the budget first.
+7. Writing a field or copying a record never hides damage that has already been done to a live record.
