@@ -1,0 +1,32 @@
+import fieldguards { Layout, OverBudget, plan }
+import ../shapes { array, char, field, int16, int32, int64, record, union }
+
+fn guards_of(layout: Layout) -> List<(Int, Int)> {
+  layout.guards.map(guard => (guard.offset, guard.size))
+}
+
+test "padding between fields and after the last one becomes guards" {
+  shape = record([field("a", array(char, 5)), field("b", int64), field("c", int16)])
+  expect guards_of(plan(shape, 24)) == [(5, 3), (18, 6)]
+}
+
+test "each element's padding is a guard, and padding that touches is one guard" {
+  item = record([field("id", int16), field("flag", char)])
+  shape = record([field("items", array(item, 3)), field("total", int64)])
+  expect guards_of(plan(shape, 24)) == [(3, 1), (7, 1), (11, 5)]
+}
+
+test "a union's guards are the bytes that are padding in every member" {
+  wide = record([field("tag", char), field("value", int64)])
+  narrow = record([field("tag", array(char, 3)), field("value", int32).aligned(8)])
+  expect guards_of(plan(union([field("wide", wide), field("narrow", narrow)]), 16)) == [(3, 5)]
+}
+
+test "a huge array without padding costs nothing to plan" {
+  expect plan(array(array(char, 1 << 20), 1 << 20), 1 << 40).guards.is_empty()
+}
+
+test "a budget below the plain size is refused" {
+  budget = each(Int.min_value(), 0, 7)
+  expect plan(int64, budget) fails OverBudget { plain_size: 8, .. }
+}
