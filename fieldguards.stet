@@ -3,6 +3,7 @@
 pub module
 
 import ./core/geometry { Geometry }
+import ./core/ranking
 import ./core/spans
 import ./core/tree { Tree, root }
 import ./shapes { Shape }
@@ -20,6 +21,15 @@ OverBudget is Shown {
   }
 }
 
+// An array that could overrun. One path, such as "items[].name", stands for it in every element.
+pub data Risk {
+  path: Text,
+  // From 1 to 80. README.md says how it's worked out.
+  score: Int,
+  // The field that an overrun would reach first, or none if it would leave the record.
+  victim: Text?,
+}
+
 // Where a record's fields and guards lie.
 pub type Layout {
   pub readonly size: Int,
@@ -28,6 +38,8 @@ pub type Layout {
   pub readonly plain_size: Int,
   // Every byte that no field uses, in order and from the record's start.
   pub readonly guards: List<Span>,
+  // Every array, riskiest first.
+  pub readonly risks: List<Risk>,
 }
 
 // Lays out a record in at most `budget` bytes.
@@ -44,5 +56,10 @@ pub fn plan(shape: Shape, budget: Int) -> Layout fails BadShape | OverBudget {
     alignment: checked.nodes[root].alignment,
     plain_size,
     guards: spans.gaps(spans.used_spans(checked, plain, root), plain_size),
+    risks: ranking.rank(checked).map(ranked => Risk {
+      path: checked.path(ranked.array),
+      score: ranked.score,
+      victim: ranked.victim.map(victim => checked.path(victim)),
+    }),
   }
 }

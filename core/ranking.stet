@@ -1,0 +1,64 @@
+// Ranks a record's arrays by how likely each is to overrun, times the harm that it would do.
+
+import ./tree { Node, Tree }
+
+// The victim is the node that an overrun would reach first, or none if it would leave the record.
+pub data Ranked { array: Int, victim: Int?, score: Int }
+
+// Every array in the tree, riskiest first. Arrays with equal scores stay in their declared order.
+pub fn rank(tree: Tree) -> List<Ranked> {
+  victims = find_victims(tree)
+  var ranked = List<Ranked>()
+  for id, node in tree.nodes {
+    if node.kind is :array(_) {
+      victim = victims[id]
+      ranked.push(Ranked { array: id, victim, score: likelihood(tree, node) * harm(tree, victim) })
+    }
+  }
+
+  ranked.sorted_by(each => -each.score)
+}
+
+fn likelihood(tree: Tree, array: Node) -> Int {
+  by_content = match tree.nodes[array.children[0]].kind {
+    :scalar(:text) => 4
+    :scalar(:bytes) => 3
+    else => 1
+  }
+
+  if array.is_untrusted { by_content * 4 } else { by_content }
+}
+
+// The harm of overwriting the start of a node.
+fn harm(tree: Tree, victim: Int?) -> Int {
+  id = victim else return 1
+  node = tree.nodes[id]
+  if node.is_sensitive { return 5 }
+  match node.kind {
+    :scalar(:code_pointer) => 5
+    :scalar(:pointer) => 4
+    :scalar(:number) => 3
+    :scalar(:text) | :scalar(:bytes) => 2
+    :group(:union) => {
+      node.children.map(member => harm(tree, member)).max() else panic("a union has members")
+    }
+    :array(_) | :group(_) => harm(tree, node.children[0])
+  }
+}
+
+// What follows each node. Where that differs between its instances, it's the worse one to hit.
+fn find_victims(tree: Tree) -> List<Int?> {
+  var victims = List<Int?>.filled(tree.nodes.size, none)
+  for id, node in tree.nodes {
+    outside = victims[id]
+    for index, child in node.children {
+      victims[child] = match node.kind {
+        :array(count) if count > 1 and harm(tree, child) > harm(tree, outside) => child
+        :array(_) | :group(:union) => outside
+        else => node.children.get(index + 1) else outside
+      }
+    }
+  }
+
+  victims
+}
