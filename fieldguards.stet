@@ -2,6 +2,7 @@
 
 pub module
 
+import ./core/coverage { Coverage }
 import ./core/geometry { Geometry }
 import ./core/ranking
 import ./core/spans
@@ -28,6 +29,17 @@ pub data Risk {
   score: Int,
   // The field that an overrun would reach first, or none if it would leave the record.
   victim: Text?,
+  protection: Protection,
+  // How many guard bytes come right after the array. If it has many instances, it's the fewest.
+  guard_size: Int,
+}
+
+// An array is `immovable` if the byte after it is in use, and a union or a fixed record keeps it
+// so.
+pub table Protection | is_guarded: Bool | words: Str {
+  padding            | true             | "guarded by padding"
+  over_budget        | false            | "unguarded, for lack of budget"
+  immovable          | false            | "unguarded, inside a union or a fixed record"
 }
 
 // Where a record's fields and guards lie.
@@ -51,15 +63,34 @@ pub fn plan(shape: Shape, budget: Int) -> Layout fails BadShape | OverBudget {
   plain_size = plain.extents[root].size
   if plain_size > budget { fail OverBudget { plain_size, budget } }
 
+  padding = Coverage.new(checked, plain)
+  risks = ranking.rank(checked).map(ranked => {
+    guard_size = padding.guard_size(checked, ranked.array)
+    Risk {
+      path: checked.path(ranked.array),
+      score: ranked.score,
+      victim: ranked.victim.map(victim => checked.path(victim)),
+      protection: if guard_size > 0 {
+        :padding
+      } else if padding.is_hemmed_in(checked, ranked.array) {
+        :immovable
+      } else {
+        :over_budget
+      },
+      guard_size,
+    }
+  })
+
   Layout {
     size: plain_size,
     alignment: checked.nodes[root].alignment,
     plain_size,
-    guards: spans.gaps(spans.used_spans(checked, plain, root), plain_size),
-    risks: ranking.rank(checked).map(ranked => Risk {
-      path: checked.path(ranked.array),
-      score: ranked.score,
-      victim: ranked.victim.map(victim => checked.path(victim)),
-    }),
+    guards: padding.guards,
+    risks,
   }
+}
+
+// The arrays that don't have a guard right after them, riskiest first.
+pub fn Layout.unguarded(self) -> List<Risk> {
+  @risks.filter(risk => not risk.protection.is_guarded)
 }

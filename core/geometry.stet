@@ -40,4 +40,35 @@ fn Geometry.measure(edit self, tree: Tree, id: Int) -> Bool {
   @extents[id].size <= max_size
 }
 
+// Where a node's instances lie in the record. There's one for each element of the arrays around it.
+pub type Instances { first: Int, size: Int, repeats: List<Repeat>, pub readonly count: Int }
+
+data Repeat { count: Int, stride: Int }
+
+pub fn Geometry.instances(self, tree: Tree, id: Int) -> Instances {
+  var found = Instances { first: 0, size: @extents[id].size, repeats: [], count: 1 }, inner = id
+  while tree.nodes[inner].parent is some(parent) {
+    found.first += @extents[inner].offset
+    if tree.nodes[parent].kind is :array(count) {
+      found.repeats.push(Repeat { count, stride: @extents[parent].size / count })
+      found.count *= count
+    }
+
+    inner = parent
+  }
+
+  found
+}
+
+// The offset just past an instance. They're numbered from 0, in order of their offsets.
+pub fn Instances.end(self, number: Int) -> Int {
+  var end = @first + @size, rest = number
+  for repeat in @repeats {
+    end += rest % repeat.count * repeat.stride
+    rest /= repeat.count
+  }
+
+  end
+}
+
 fn align_up(offset: Int, alignment: Int) -> Int { (offset + alignment - 1) & ~(alignment - 1) }

@@ -118,6 +118,17 @@ fn Tree.adopt(edit self, id: Int, child: Int, start_alignment: Int) {
 
 pub fn Tree.bad(self, id: Int, flaw: Flaw) -> BadShape { BadShape { path: @path(id), flaw } }
 
+// The outermost union or fixed record around a node. Nothing inside one may move.
+pub fn Tree.rigid_ancestor(self, id: Int) -> Int? {
+  var found: Int? = none, inner = id
+  while @nodes[inner].parent is some(parent) {
+    if @nodes[parent].kind is :group(grouping) and grouping is not :record { found = parent }
+    inner = parent
+  }
+
+  found
+}
+
 // The path of all of a node's instances, such as "items[].name".
 pub fn Tree.path(self, id: Int) -> Text {
   parent = @nodes[id].parent else return ""

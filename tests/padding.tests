@@ -1,5 +1,5 @@
 import fieldguards { Layout, OverBudget, plan }
-import ../shapes { array, char, field, int16, int32, int64, record, union }
+import ../shapes { array, char, field, fixed, int16, int32, int64, record, union }
 
 fn guards_of(layout: Layout) -> List<(Int, Int)> {
   layout.guards.map(guard => (guard.offset, guard.size))
@@ -29,4 +29,26 @@ test "a huge array without padding costs nothing to plan" {
 test "a budget below the plain size is refused" {
   budget = each(Int.min_value(), 0, 7)
   expect plan(int64, budget) fails OverBudget { plain_size: 8, .. }
+}
+
+fn protections_of(layout: Layout) -> List<Text> {
+  layout.risks.map(risk => "{risk.path} {risk.protection.name} {risk.guard_size}")
+}
+
+test "an array that no padding follows is listed as unguarded" {
+  layout =
+    plan(record([field("a", array(char, 4)), field("b", array(char, 2)), field("c", int32)]), 12)
+  expect protections_of(layout) == ["b padding 2", "a over_budget 0"]
+  expect layout.unguarded().map(risk => risk.path) == ["a"]
+}
+
+test "an array is only guarded if it is in every element" {
+  shape = record([field("rows", array(array(char, 3), 2)), field("size", int64)])
+  expect protections_of(plan(shape, 16)) == ["rows[] over_budget 0", "rows padding 2"]
+}
+
+test "an array that a union or a fixed record hems in is listed as immovable" {
+  fields = [field("a", array(char, 4)), field("b", array(char, 8))]
+  expect protections_of(plan(union(fields), 8)) == ["a immovable 0", "b over_budget 0"]
+  expect protections_of(plan(fixed(fields), 12)) == ["a immovable 0", "b over_budget 0"]
 }
