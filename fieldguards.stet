@@ -4,7 +4,8 @@ pub module
 
 import ./core/coverage { Coverage }
 import ./core/geometry { Geometry }
-import ./core/ranking
+import ./core/placement
+import ./core/ranking { Ranked }
 import ./core/spans
 import ./core/tree { Tree, root }
 import ./shapes { Shape }
@@ -34,10 +35,10 @@ pub data Risk {
   guard_size: Int,
 }
 
-// An array is `immovable` if the byte after it is in use, and a union or a fixed record keeps it
-// so.
+// An array is `immovable` if a union or a fixed record uses the byte after it.
 pub table Protection | is_guarded: Bool | words: Str {
   padding            | true             | "guarded by padding"
+  inserted           | true             | "guarded by inserted bytes"
   over_budget        | false            | "unguarded, for lack of budget"
   immovable          | false            | "unguarded, inside a union or a fixed record"
 }
@@ -54,39 +55,46 @@ pub type Layout {
   pub readonly risks: List<Risk>,
 }
 
-// Lays out a record in at most `budget` bytes.
-pub fn plan(shape: Shape, budget: Int) -> Layout fails BadShape | OverBudget {
+pub type GuardSize = Int where it >= 1
+
+// Lays out a record in at most `budget` bytes. Once every array has a guard or can't have one,
+// what's left of the budget goes to widening the guards, up to `guard_size` bytes.
+pub fn plan(shape: Shape, budget: Int, guard_size: GuardSize = 1) -> Layout
+    fails BadShape | OverBudget {
   claim if succeeds { result.size <= budget }
 
   checked = Tree.new(shape)
   plain = Geometry.plain(checked)
-  plain_size = plain.extents[root].size
+  plain_size = plain.record_size(checked)
   if plain_size > budget { fail OverBudget { plain_size, budget } }
 
+  ranked = ranking.rank(checked)
   padding = Coverage.new(checked, plain)
-  risks = ranking.rank(checked).map(ranked => {
-    guard_size = padding.guard_size(checked, ranked.array)
-    Risk {
-      path: checked.path(ranked.array),
-      score: ranked.score,
-      victim: ranked.victim.map(victim => checked.path(victim)),
-      protection: if guard_size > 0 {
-        :padding
-      } else if padding.is_hemmed_in(checked, ranked.array) {
-        :immovable
-      } else {
-        :over_budget
-      },
-      guard_size,
-    }
-  })
-
+  guarded =
+    Coverage.new(checked, placement.place_guards(checked, padding, ranked, budget, guard_size))
   Layout {
-    size: plain_size,
+    size: guarded.geometry.record_size(checked),
     alignment: checked.nodes[root].alignment,
     plain_size,
-    guards: padding.guards,
-    risks,
+    guards: guarded.guards,
+    risks: ranked.map(each => assess(checked, each, padding, guarded)),
+  }
+}
+
+fn assess(checked: Tree, ranked: Ranked, padding: Coverage, guarded: Coverage) -> Risk {
+  guard_size = guarded.guard_size(checked, ranked.array)
+  protection: Protection = if guard_size > 0 {
+    if padding.guard_size(checked, ranked.array) > 0 { :padding } else { :inserted }
+  } else {
+    if guarded.is_hemmed_in(checked, ranked.array) { :immovable } else { :over_budget }
+  }
+
+  Risk {
+    path: checked.path(ranked.array),
+    score: ranked.score,
+    victim: ranked.victim.map(victim => checked.path(victim)),
+    protection,
+    guard_size,
   }
 }
 

@@ -8,7 +8,7 @@ import ./tree { Tree, root }
 pub type Coverage { pub readonly geometry: Geometry, pub readonly guards: List<Span> }
 
 pub fn Coverage.new(tree: Tree, take geometry: Geometry) -> Coverage {
-  guards = spans.gaps(spans.used_spans(tree, geometry, root), geometry.extents[root].size)
+  guards = spans.gaps(spans.used_spans(tree, geometry, root), geometry.record_size(tree))
   Coverage { geometry, guards }
 }
 
@@ -43,4 +43,10 @@ pub fn Coverage.is_hemmed_in(self, tree: Tree, id: Int) -> Bool {
 fn Coverage.guard_bytes_from(self, offset: Int) -> Int {
   guard = @guards.get(@guards.partition_point(each => each.end() <= offset)) else return 0
   if guard.offset <= offset { guard.end() - offset } else { 0 }
+}
+
+// How many guard bytes come right before an offset.
+pub fn Coverage.guard_bytes_before(self, offset: Int) -> Int {
+  guard = @guards.get(@guards.partition_point(each => each.end() < offset)) else return 0
+  if guard.offset < offset { offset - guard.offset } else { 0 }
 }

@@ -1,9 +1,17 @@
-// Works out where each node of a tree lies, by C's rules.
+// Works out where each node of a tree lies, by C's rules and any clearances that are asked for.
 
-import ./tree { BadShape, Tree, max_size }
+import ./tree { BadShape, Tree, max_size, root }
 
-// The offset is from the start of the node's parent.
-pub data Extent { offset: Int = 0, size: Int = 0 }
+pub data Extent {
+  // From the start of the node's parent.
+  offset: Int = 0,
+  size: Int = 0,
+  // How many bytes after the node have to stay free.
+  clearance: Int = 0,
+  // How far from the node's start the next data may begin. A clearance at the end of a nested
+  // record adds to that record's reach and not to its size, so padding outside it can do the job.
+  reach: Int = 0,
+}
 
 // An extent for each node of a tree.
 pub type Geometry { pub readonly extents: List<Extent> }
@@ -18,26 +26,61 @@ pub fn Geometry.plain(tree: Tree) -> Geometry fails BadShape {
   geometry
 }
 
-// Places a node's children, which have been measured already, and sets the node's size. Returns
-// false if it's too large.
+// The size of the whole record, with any clearance that follows its last field.
+pub fn Geometry.record_size(self, tree: Tree) -> Int {
+  align_up(@extents[root].reach, tree.nodes[root].alignment)
+}
+
+// Keeps `clearance` bytes free after every instance of a node, if the record then fits its budget.
+// Otherwise it changes nothing, and returns false.
+pub fn Geometry.try_to_clear(edit self, tree: Tree, id: Int, clearance: Int, budget: Int) -> Bool {
+  before = @extents[id].clearance
+  if clearance <= before { return true }
+
+  @extents[id].clearance = clearance
+  if @measure_outward(tree, id) and @record_size(tree) <= budget { return true }
+
+  @extents[id].clearance = before
+  if not @measure_outward(tree, id) { panic("a layout that was measured before isn't too large") }
+  false
+}
+
+fn Geometry.measure_outward(edit self, tree: Tree, id: Int) -> Bool {
+  var inner = id
+  while @measure(tree, inner) { inner = tree.nodes[inner].parent else return true }
+  false
+}
+
+// Places a node's children, which have been measured already, and sets the node's size and reach.
+// Returns false if it's too large.
 fn Geometry.measure(edit self, tree: Tree, id: Int) -> Bool {
   node = tree.nodes[id]
-  var end = 0
+  var end = 0, reach = 0
   match node.kind {
     :scalar(_) => end = node.scalar_size
-    :array(count) => end = @extents[node.children[0]].size.checked_mul(count) else return false
-    :group(:union) => for child in node.children { end = max(end, @extents[child].size) }
+    // A lone element has no neighbor, so what follows the array can serve as its clearance.
+    :array(1) | :group(:union) => for child in node.children {
+      end = max(end, @extents[child].size)
+      reach = max(reach, @extents[child].reach)
+    }
+    :array(count) => {
+      stride = align_up(@extents[node.children[0]].reach, node.alignment)
+      end = stride.checked_mul(count) else return false
+    }
     :group(_) => for child in node.children {
       edit extent = @extents[child]
-      extent.offset = align_up(end, tree.nodes[child].start_alignment)
+      extent.offset = align_up(reach, tree.nodes[child].start_alignment)
       end = extent.offset + extent.size
-      if end > max_size { return false }
+      reach = extent.offset + extent.reach
+      if reach > max_size { return false }
     }
   }
 
   if end > max_size { return false }
-  @extents[id].size = align_up(end, node.alignment)
-  @extents[id].size <= max_size
+  edit measured = @extents[id]
+  measured.size = align_up(end, node.alignment)
+  measured.reach = max(reach, measured.size + measured.clearance)
+  measured.reach <= max_size
 }
 
 // Where a node's instances lie in the record. There's one for each element of the arrays around it.

@@ -37,8 +37,8 @@ fn protections_of(layout: Layout) -> List<Text> {
 
 test "an array that no padding follows is listed as unguarded" {
   layout =
-    plan(record([field("a", array(char, 4)), field("b", array(char, 2)), field("c", int32)]), 12)
-  expect protections_of(layout) == ["b padding 2", "a over_budget 0"]
+    plan(record([field("a", array(char, 4)), field("b", array(char, 3)), field("c", int32)]), 12)
+  expect protections_of(layout) == ["b padding 1", "a over_budget 0"]
   expect layout.unguarded().map(risk => risk.path) == ["a"]
 }
 

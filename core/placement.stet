@@ -1,0 +1,56 @@
+// Spends a budget on guards.
+
+import ./coverage { Coverage }
+import ./geometry { Geometry }
+import ./ranking { Ranked }
+import ./tree { Tree, max_size }
+
+// A place for a guard, at the end of a node. The guard's first `head_start` bytes are already
+// there, as the node's own padding.
+data Site { node: Int, head_start: Int }
+
+// `padding` is the plain layout, which has to fit the budget.
+pub fn place_guards(
+  tree: Tree,
+  padding: Coverage,
+  ranked: [Ranked],
+  budget: Int,
+  guard_size: Int,
+) -> Geometry {
+  var geometry = copy padding.geometry
+  var sites = ranked.filter_map(each => site_for(tree, padding, each.array))
+
+  // A new guard shifts the later fields, which could use up the padding after another array. So the
+  // first byte of that padding is set aside before anything moves, which costs nothing.
+  for site in sites {
+    if padding.guard_size(tree, site.node) > 0 {
+      _ = geometry.try_to_clear(tree, site.node, 1 - site.head_start, budget)
+    }
+  }
+
+  // The first byte of a guard catches the most, so every array is offered one before any gets two.
+  // A record only grows, so a site that doesn't fit in one round wouldn't in the next.
+  widest = min(guard_size, max_size)
+  var width = 0
+  while width < widest and not sites.is_empty() {
+    width = min(max(width * 2, 1), widest)
+    sites.retain(site => geometry.try_to_clear(tree, site.node, width - site.head_start, budget))
+  }
+
+  geometry
+}
+
+// An array's guard goes right after it. Inside a union or a fixed record it can only go at the end
+// of that, where it still catches an overrun that gets out. There's no site if padding inside is
+// enough.
+fn site_for(tree: Tree, padding: Coverage, array: Int) -> Site? {
+  rigid = tree.rigid_ancestor(array) else return Site { node: array, head_start: 0 }
+
+  outer = padding.geometry.instances(tree, rigid)
+  inner = padding.geometry.instances(tree, array)
+  bytes_after_array = outer.end(0) - inner.end(inner.count / outer.count - 1)
+  tail_padding = padding.guard_bytes_before(outer.end(0))
+  if bytes_after_array > tail_padding and not padding.is_hemmed_in(tree, array) { return none }
+
+  Site { node: rigid, head_start: min(bytes_after_array, tail_padding) }
+}

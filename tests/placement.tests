@@ -1,0 +1,70 @@
+import fieldguards { Layout, plan }
+import ../shapes { array, char, code_pointer, field, fixed, int32, int64, record, union }
+
+// The size, each guard as offset+size, and the arrays that have none.
+fn outline(layout: Layout) -> Text {
+  guards = layout.guards.map(guard => "{guard.offset}+{guard.size}").join(" ")
+  "{layout.size} [{guards}] [{layout.unguarded().map(risk => risk.path).join(" ")}]"
+}
+
+test "the riskiest array gets the budget first, and no more is spent than is needed" {
+  shape = record([
+    field("note", array(char, 8)),
+    field("count", int64),
+    field("name", array(char, 8)),
+    field("on_close", code_pointer),
+  ])
+
+  expect outline(plan(shape, 39)) == "32 [] [name note]"
+  expect outline(plan(shape, 40)) == "40 [24+8] [note]"
+  expect outline(plan(shape, each(48, Int.max_value()))) == "48 [8+8 32+8] []"
+  expect plan(shape, 40).risks.map(risk => risk.protection) == [:inserted, :over_budget]
+}
+
+test "a record whose arrays all have padding doesn't grow" {
+  expect outline(plan(record([field("a", array(char, 7)), field("b", int64)]), 999))
+    == "16 [7+1] []"
+}
+
+test "spare padding moves to where it's needed, but no array loses its last byte" {
+  a = field("a", array(char, 4)).untrusted()
+  expect outline(plan(record([a, field("b", array(char, 2)), field("c", int32)]), 12))
+    == "12 [4+1 7+1] []"
+
+  expect outline(plan(record([a, field("b", array(char, 3)), field("c", int32)]), 12))
+    == "12 [7+1] [a]"
+}
+
+test "an array that's too costly to guard doesn't hold up a cheaper one" {
+  shape = record([field("rows", array(array(char, 4), 10)).untrusted(), field("end", char)])
+  expect outline(plan(shape, 45)) == "42 [40+1] [rows[]]"
+}
+
+test "a guard after a nested record's last array needn't enlarge that record" {
+  inner = record([field("id", int64), field("name", array(char, 8))])
+  expect outline(plan(record([field("inner", inner), field("flag", char)]), 24))
+    == "24 [16+1 18+6] []"
+}
+
+test "every array gets one byte before any guard is widened" {
+  shape = record([field("a", array(char, 4)), field("b", array(char, 4))])
+  expect outline(plan(shape, 10, guard_size: 6)) == "10 [4+1 9+1] []"
+  expect outline(plan(shape, 15, guard_size: 6)) == "14 [4+4 12+2] []"
+  expect outline(plan(shape, 99, guard_size: 6)) == "20 [4+6 14+6] []"
+  expect plan(shape, Int.max_value(), guard_size: Int.max_value()).unguarded().is_empty()
+}
+
+test "a union or a fixed record is never pulled apart, and gets a guard after it" {
+  fields = [field("a", array(char, 4)), field("b", int64)]
+  expect outline(plan(record([field("u", union(fields)), field("c", int64)]), 99))
+    == "24 [8+8] [u.a]"
+  expect outline(plan(fixed([field("a", array(char, 8)), field("b", int64)]), 99))
+    == "24 [16+8] [a]"
+  expect outline(plan(fixed(fields), 99, guard_size: 8)) == "16 [4+4] []"
+}
+
+test "a union's longest array is guarded, and the union's padding counts toward that" {
+  shape = union([field("text", array(char, 6)), field("number", int32)])
+  expect outline(plan(shape, 99, guard_size: 2)) == "8 [6+2] []"
+  expect outline(plan(shape, 99, guard_size: 3)) == "12 [6+6] []"
+}
