@@ -4,6 +4,7 @@ pub module
 
 import ./core/coverage { Coverage }
 import ./core/geometry { Geometry }
+import ./core/patterns { Patterns }
 import ./core/placement
 import ./core/ranking { Ranked }
 import ./core/spans
@@ -11,6 +12,7 @@ import ./core/tree { Tree, root }
 import ./shapes { Shape }
 
 pub type BadShape = tree.BadShape
+pub type ChangedByte = patterns.ChangedByte
 pub type Flaw = tree.Flaw
 pub type Span = spans.Span
 
@@ -53,13 +55,15 @@ pub type Layout {
   pub readonly guards: List<Span>,
   // Every array, riskiest first.
   pub readonly risks: List<Risk>,
+  patterns: Patterns,
 }
 
 pub type GuardSize = Int where it >= 1
 
 // Lays out a record in at most `budget` bytes. Once every array has a guard or can't have one,
-// what's left of the budget goes to widening the guards, up to `guard_size` bytes.
-pub fn plan(shape: Shape, budget: Int, guard_size: GuardSize = 1) -> Layout
+// what's left of the budget goes to widening the guards, up to `guard_size` bytes. The seed varies
+// what the guards hold, and not where they are.
+pub fn plan(shape: Shape, budget: Int, guard_size: GuardSize = 1, seed: u64 = 0) -> Layout
     fails BadShape | OverBudget {
   claim if succeeds { result.size <= budget }
 
@@ -72,12 +76,14 @@ pub fn plan(shape: Shape, budget: Int, guard_size: GuardSize = 1) -> Layout
   padding = Coverage.new(checked, plain)
   guarded =
     Coverage.new(checked, placement.place_guards(checked, padding, ranked, budget, guard_size))
+  size = guarded.geometry.record_size(checked)
   Layout {
-    size: guarded.geometry.record_size(checked),
+    size,
     alignment: checked.nodes[root].alignment,
     plain_size,
     guards: guarded.guards,
     risks: ranked.map(each => assess(checked, each, padding, guarded)),
+    patterns: Patterns.new(guarded.guards, size, seed),
   }
 }
 
@@ -101,4 +107,52 @@ fn assess(checked: Tree, ranked: Ranked, padding: Coverage, guarded: Coverage) -
 // The arrays that don't have a guard right after them, riskiest first.
 pub fn Layout.unguarded(self) -> List<Risk> {
   @risks.filter(risk => not risk.protection.is_guarded)
+}
+
+// The methods below work on records in the caller's memory. `at` is a record's offset there, and
+// `count` is a number of records that lie end to end. Guards are tied to `at`, so always pass the
+// memory from the same first byte.
+
+// Whether the records lie inside the memory. The other methods panic if they don't.
+pub inline fn Layout.fits(self, memory: [u8], at: Int, count: Int = 1) -> Bool {
+  0 <= at <= memory.size
+    and count >= 0
+    and count.checked_mul(@size) is some(size)
+    and size <= memory.size - at
+}
+
+// Makes new records, with their fields zeroed and their guards set.
+pub fn Layout.initialize(self, edit memory: [u8], at: Int, count: Int = 1) {
+  require @fits(memory, at, count)
+
+  memory[at..at + count * @size].fill(0)
+  @patterns.arm(edit memory, at, at + count * @size)
+}
+
+// Sets records' guards, and keeps their fields. This erases any damage, so scan first.
+pub fn Layout.arm(self, edit memory: [u8], at: Int, count: Int = 1) {
+  require @fits(memory, at, count)
+
+  @patterns.arm(edit memory, at, at + count * @size)
+}
+
+// Whether every guard of these records is as it was set.
+pub fn Layout.is_intact(self, memory: [u8], at: Int, count: Int = 1) -> Bool {
+  require @fits(memory, at, count)
+
+  @patterns.first_damaged(memory, at, at + count * @size) is none
+}
+
+// Every changed guard byte of these records, in order.
+pub fn Layout.scan(self, memory: [u8], at: Int, count: Int = 1) -> List<ChangedByte> {
+  require @fits(memory, at, count)
+
+  end = at + count * @size
+  var found = List<ChangedByte>(), next = at
+  while @patterns.first_damaged(memory, next, end) is some(record_at) {
+    found.append(@patterns.changed_bytes(memory, record_at))
+    next = record_at + @size
+  }
+
+  found
 }

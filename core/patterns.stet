@@ -1,0 +1,140 @@
+// What guards hold, and the loops that write and check them.
+//
+// A record is seen as 8-byte words from its start, and only the words that have a guard byte are
+// visited. A word's pattern is a constant for its place in the record, XORed with a tag for the
+// record's place in memory. So a scan computes one hash for each record, and not for each guard.
+
+import ./spans { Span }
+
+// A guard byte is 1xxxxx01 at an even offset in its record and 1xxxxx10 at an odd one. So it's
+// never ASCII, 0 or 0xff, and never equals its neighbor.
+const fixed_bits: u64 = 0x8281_8281_8281_8281
+const varied_bits: u64 = 0x7c7c_7c7c_7c7c_7c7c
+
+// `mask` has 0xff for each of the word's guard bytes.
+data Word { offset: Size, mask: u64, pattern: u64 }
+
+// The whole words in the middle of a long guard are kept as a stretch, and are worked out as
+// they're visited. So the table grows with the number of guards, and not with their size.
+pub type Patterns { record_size: Size, seed: u64, words: List<Word>, stretches: List<Span> }
+
+const min_stretch_size = 128
+
+// The offset is from the start of the memory, and not of the record.
+pub data ChangedByte { offset: Int, expected: u8, found: u8 }
+
+pub fn Patterns.new(guards: [Span], record_size: Size, seed: u64) -> Patterns {
+  var patterns = Patterns { record_size, seed, words: [], stretches: [] }
+  for guard in guards {
+    whole_start = guard.offset.round_up(8)
+    whole_end = guard.end() & ~7
+    if whole_end - whole_start < min_stretch_size {
+      patterns.add_words(guard.offset, guard.end())
+    } else {
+      patterns.add_words(guard.offset, whole_start)
+      patterns.stretches.push(Span { offset: whole_start, size: whole_end - whole_start })
+      patterns.add_words(whole_end, guard.end())
+    }
+  }
+
+  patterns
+}
+
+fn Patterns.add_words(edit self, start: Int, end: Int) {
+  for offset in (start & ~7)..end by 8 {
+    mask = byte_mask(max(start - offset, 0), min(end - offset, 8))
+    if edit @words.last() is some(last) and last.offset == offset {
+      last.mask |= mask
+    } else {
+      @words.push(word_at(@seed, offset, mask))
+    }
+  }
+}
+
+inline fn word_at(seed: u64, offset: Size, mask: u64) -> Word {
+  Word { offset, mask, pattern: fixed_bits | position_bits(~seed, offset) }
+}
+
+// Visits each word that has a guard byte, in no particular order.
+inline fn Patterns.each_word(self, visit: fn(Word)) {
+  for word in @words { visit(word) }
+  for stretch in @stretches {
+    for offset in stretch.offset..stretch.end() by 8 {
+      visit(word_at(@seed, offset, u64.max_value()))
+    }
+  }
+}
+
+// Has 0xff in the bytes from `from` up to `to`.
+fn byte_mask(from: Int, to: Int) -> u64 {
+  require 0 <= from < to <= 8
+
+  (u64.max_value() >> (64 - 8 * (to - from))) <<% (8 * from)
+}
+
+inline fn position_bits(seed: u64, offset: Size) -> u64 {
+  first = (u64(offset) +% seed) *% 0x9e37_79b9_7f4a_7c15
+  second = (first ^ (first >> 32)) *% 0xd6e8_feb8_6659_fd93
+  (second ^ (second >> 32)) & varied_bits
+}
+
+// Writes the guards of the records from `start` up to `end`, and leaves their fields alone.
+pub fn Patterns.arm(self, edit memory: [u8], start: Size, end: Size) {
+  for at in start..end by @record_size {
+    tag = position_bits(@seed, at)
+    @each_word(word => {
+      found = load(memory, at + word.offset)
+      store(edit memory, at + word.offset, found ^ word.damage(found, tag))
+    })
+  }
+}
+
+// The offset of the first record from `start` up to `end` that has a changed guard byte.
+pub fn Patterns.first_damaged(self, memory: [u8], start: Size, end: Size) -> Size? {
+  for at in start..end by @record_size {
+    tag = position_bits(@seed, at)
+    var damage: u64 = 0
+    @each_word(word => { damage |= word.damage(load(memory, at + word.offset), tag) })
+    if damage != 0 { return at }
+  }
+
+  none
+}
+
+// Each changed guard byte of one record, in order.
+pub fn Patterns.changed_bytes(self, memory: [u8], at: Size) -> List<ChangedByte> {
+  tag = position_bits(@seed, at)
+  var changed = List<ChangedByte>()
+  @each_word(word => {
+    damage = word.damage(load(memory, at + word.offset), tag)
+    for lane, flipped in damage.le_bytes() {
+      if flipped == 0 { continue }
+      offset = at + word.offset + lane
+      changed.push(ChangedByte {
+        offset,
+        expected: memory[offset] ^ flipped,
+        found: memory[offset],
+      })
+    }
+  })
+
+  changed.sort_by(byte => byte.offset)
+  changed
+}
+
+// The bits of the word's guards that aren't as they should be.
+inline fn Word.damage(self, found: u64, tag: u64) -> u64 { (found ^ @pattern ^ tag) & @mask }
+
+// A record's last word may stick out past the record, and so past the memory. No mask has those
+// bytes.
+inline fn load(memory: [u8], at: Int) -> u64 {
+  if at <= memory.size - 8 { memory.load_le64(at) } else { memory[at..].load_le64_padded() }
+}
+
+inline fn store(edit memory: [u8], at: Int, word: u64) {
+  if at <= memory.size - 8 {
+    memory.store_le64(at, word)
+  } else {
+    memory[at..].copy_from(word.le_bytes()[..memory.size - at])
+  }
+}
