@@ -6,6 +6,7 @@ import ./core/coverage { Coverage }
 import ./core/geometry { Geometry }
 import ./core/patterns { Patterns }
 import ./core/placement
+import ./core/places
 import ./core/ranking { Ranked }
 import ./core/spans
 import ./core/tree { Tree, root }
@@ -14,7 +15,9 @@ import ./shapes { Shape }
 pub type BadShape = tree.BadShape
 pub type ChangedByte = patterns.ChangedByte
 pub type Flaw = tree.Flaw
+pub type Place = places.Place
 pub type Span = spans.Span
+pub type TooLong = places.TooLong
 
 // The record is larger than its budget before any guard has been added.
 pub data OverBudget { plain_size: Int, budget: Int }
@@ -55,6 +58,9 @@ pub type Layout {
   pub readonly guards: List<Span>,
   // Every array, riskiest first.
   pub readonly risks: List<Risk>,
+  tree: Tree,
+  plain: Geometry,
+  guarded: Geometry,
   patterns: Patterns,
 }
 
@@ -84,6 +90,9 @@ pub fn plan(shape: Shape, budget: Int, guard_size: GuardSize = 1, seed: u64 = 0)
     guards: guarded.guards,
     risks: ranked.map(each => assess(checked, each, padding, guarded)),
     patterns: Patterns.new(guarded.guards, size, seed),
+    tree: checked,
+    plain,
+    guarded: guarded.geometry,
   }
 }
 
@@ -108,6 +117,9 @@ fn assess(checked: Tree, ranked: Ranked, padding: Coverage, guarded: Coverage) -
 pub fn Layout.unguarded(self) -> List<Risk> {
   @risks.filter(risk => not risk.protection.is_guarded)
 }
+
+// Finds a field by a path such as "items[2].name". The empty path is the whole record.
+pub fn Layout.place(self, path: Str) -> Place? { places.find(@tree, @plain, @guarded, path) }
 
 // The methods below work on records in the caller's memory. `at` is a record's offset there, and
 // `count` is a number of records that lie end to end. Guards are tied to `at`, so always pass the

@@ -104,7 +104,7 @@ fn Tree.add_fields(edit self, id: Int, fields: [Field], is_packed: Bool) fails B
   }
 }
 
-const path_marks = ascii_set(".[]")
+pub const path_marks = ascii_set(".[]")
 
 fn Tree.context_inside(self, id: Int) -> Node {
   Node { parent: id, is_untrusted: @nodes[id].is_untrusted, is_sensitive: @nodes[id].is_sensitive }

@@ -1,20 +1,11 @@
 import fieldguards { Layout, plan }
 import ../shapes { array, char, field, int64, record }
+import ./helpers { changed_offsets, fresh }
 
 // Two arrays, each followed by three guard bytes, so a record's size is `length * 2 + 6`.
 fn two_arrays(length: Int, seed: u64 = 0) -> Layout {
   shape = record([field("a", array(char, length)), field("b", array(char, length))])
   plan(shape, 999, guard_size: 3, seed: seed)
-}
-
-fn fresh(layout: Layout, count: Int) -> List<u8> {
-  var memory = List.filled(count * layout.size, u8(0x55))
-  layout.initialize(edit memory, 0, count)
-  memory
-}
-
-fn changed_offsets(layout: Layout, memory: [u8]) -> List<Int> {
-  layout.scan(memory, 0, memory.size / layout.size).map(byte => byte.offset)
 }
 
 test "any change to a guard byte is reported at its offset, and no change to a field is" {
