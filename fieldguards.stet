@@ -61,6 +61,8 @@ pub type Layout {
   tree: Tree,
   plain: Geometry,
   guarded: Geometry,
+  // Every byte that isn't a guard.
+  used: List<Span>,
   patterns: Patterns,
 }
 
@@ -89,6 +91,7 @@ pub fn plan(shape: Shape, budget: Int, guard_size: GuardSize = 1, seed: u64 = 0)
     plain_size,
     guards: guarded.guards,
     risks: ranked.map(each => assess(checked, each, padding, guarded)),
+    used: guarded.used,
     patterns: Patterns.new(guarded.guards, size, seed),
     tree: checked,
     plain,
@@ -167,4 +170,69 @@ pub fn Layout.scan(self, memory: [u8], at: Int, count: Int = 1) -> List<ChangedB
   }
 
   found
+}
+
+// Gives the record at `to` the fields of the one at `from`. Both have to be initialized. No guard
+// is written, so any damage stays where it happened.
+pub fn Layout.copy_record(self, edit memory: [u8], to: Int, from: Int) {
+  require @fits(memory, to), @fits(memory, from)
+  require to == from or (to - from).abs() >= @size
+
+  for span in @used {
+    memory.copy_items(from + span.offset, to + span.offset, span.size)
+  }
+}
+
+// Like `copy_record`, for a record in other memory.
+pub fn Layout.copy_record_from(self, edit memory: [u8], to: Int, source: [u8], from: Int) {
+  require @fits(memory, to), @fits(source, from)
+
+  for span in @used {
+    memory[to + span.offset..to + span.end()].copy_from(bytes_of(span, source, from))
+  }
+}
+
+// Rebuilds records at a new offset, as a heap does when it compacts. Whatever was there is
+// discarded, and may overlap them. A damaged record is still damaged in its new place.
+pub fn Layout.move_records(self, edit memory: [u8], to: Int, from: Int, count: Int = 1) {
+  require @fits(memory, to, count), @fits(memory, from, count)
+
+  memory.copy_items(from, to, count * @size)
+  @patterns.retag(edit memory, to, to + count * @size, from)
+}
+
+// Like `move_records`, for records in other memory, which is left as it was.
+pub fn Layout.move_records_from(
+  self,
+  edit memory: [u8],
+  to: Int,
+  source: [u8],
+  from: Int,
+  count: Int = 1,
+) {
+  require @fits(memory, to, count), @fits(source, from, count)
+
+  size = count * @size
+  memory[to..to + size].copy_from(source[from..from + size])
+  @patterns.retag(edit memory, to, to + size, from)
+}
+
+// Whether two records' fields have the same bytes. For a union, that's the bytes of all its
+// members.
+pub fn Layout.equal(self, a: [u8], a_at: Int, b: [u8], b_at: Int) -> Bool {
+  require @fits(a, a_at), @fits(b, b_at)
+
+  @used.all(span => bytes_of(span, a, a_at) == bytes_of(span, b, b_at))
+}
+
+// Orders two records by their fields' bytes, as `memcmp` would, and returns -1, 0 or 1.
+pub fn Layout.compare(self, a: [u8], a_at: Int, b: [u8], b_at: Int) -> Int {
+  require @fits(a, a_at), @fits(b, b_at)
+
+  span = @used.first_where(each => bytes_of(each, a, a_at) != bytes_of(each, b, b_at)) else return 0
+  if bytes_of(span, a, a_at).less(bytes_of(span, b, b_at)) { -1 } else { 1 }
+}
+
+inline fn bytes_of(span: Span, memory: [u8], at: Int) -> [u8] {
+  memory[at + span.offset..at + span.end()]
 }

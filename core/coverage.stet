@@ -5,11 +5,16 @@ import ./geometry { Geometry }
 import ./spans { Span }
 import ./tree { Tree, root }
 
-pub type Coverage { pub readonly geometry: Geometry, pub readonly guards: List<Span> }
+pub type Coverage {
+  pub readonly geometry: Geometry,
+  pub readonly used: List<Span>,
+  pub readonly guards: List<Span>,
+}
 
 pub fn Coverage.new(tree: Tree, take geometry: Geometry) -> Coverage {
-  guards = spans.gaps(spans.used_spans(tree, geometry, root), geometry.record_size(tree))
-  Coverage { geometry, guards }
+  used = spans.used_spans(tree, geometry, root)
+  guards = spans.gaps(used, geometry.record_size(tree))
+  Coverage { geometry, used, guards }
 }
 
 // The fewest guard bytes that come right after any instance of a node.

@@ -89,6 +89,17 @@ pub fn Patterns.arm(self, edit memory: [u8], start: Size, end: Size) {
   }
 }
 
+// Updates the guards of records whose bytes have been copied from `old_start`. Each guard ends up
+// as far from its new pattern as it was from its old one, so damage is neither added nor lost.
+pub fn Patterns.retag(self, edit memory: [u8], start: Size, end: Size, old_start: Size) {
+  for at in start..end by @record_size {
+    change = position_bits(@seed, at) ^ position_bits(@seed, old_start + (at - start))
+    @each_word(word => {
+      store(edit memory, at + word.offset, load(memory, at + word.offset) ^ (change & word.mask))
+    })
+  }
+}
+
 // The offset of the first record from `start` up to `end` that has a changed guard byte.
 pub fn Patterns.first_damaged(self, memory: [u8], start: Size, end: Size) -> Size? {
   for at in start..end by @record_size {
