@@ -2,6 +2,7 @@
 
 pub module
 
+import ./core/blame { Scene }
 import ./core/coverage { Coverage }
 import ./core/geometry { Geometry }
 import ./core/patterns { Patterns }
@@ -14,9 +15,11 @@ import ./shapes { Shape }
 
 pub type BadShape = tree.BadShape
 pub type ChangedByte = patterns.ChangedByte
+pub type Damage = blame.Damage
 pub type Flaw = tree.Flaw
 pub type Place = places.Place
 pub type Span = spans.Span
+pub type Suspect = blame.Suspect
 pub type TooLong = places.TooLong
 
 // The record is larger than its budget before any guard has been added.
@@ -63,6 +66,8 @@ pub type Layout {
   guarded: Geometry,
   // Every byte that isn't a guard.
   used: List<Span>,
+  // Each array's risk, by its node.
+  scores: Map<Int, Int>,
   patterns: Patterns,
 }
 
@@ -92,6 +97,7 @@ pub fn plan(shape: Shape, budget: Int, guard_size: GuardSize = 1, seed: u64 = 0)
     guards: guarded.guards,
     risks: ranked.map(each => assess(checked, each, padding, guarded)),
     used: guarded.used,
+    scores: Map.of(ranked, each => (each.array, each.score)),
     patterns: Patterns.new(guarded.guards, size, seed),
     tree: checked,
     plain,
@@ -158,14 +164,23 @@ pub fn Layout.is_intact(self, memory: [u8], at: Int, count: Int = 1) -> Bool {
   @patterns.first_damaged(memory, at, at + count * @size) is none
 }
 
-// Every changed guard byte of these records, in order.
-pub fn Layout.scan(self, memory: [u8], at: Int, count: Int = 1) -> List<ChangedByte> {
+// Every damaged guard of these records, in order, with its changed bytes and what probably overran.
+pub fn Layout.scan(self, memory: [u8], at: Int, count: Int = 1) -> List<Damage> {
   require @fits(memory, at, count)
 
   end = at + count * @size
-  var found = List<ChangedByte>(), next = at
+  scene = Scene {
+    tree: @tree,
+    geometry: @guarded,
+    guards: @guards,
+    scores: @scores,
+    record_size: @size,
+  }
+
+  var found = List<Damage>(), next = at
   while @patterns.first_damaged(memory, next, end) is some(record_at) {
-    found.append(@patterns.changed_bytes(memory, record_at))
+    changed = @patterns.changed_bytes(memory, record_at)
+    scene.add_damage(edit found, changed, record_at, is_first_record: record_at == at)
     next = record_at + @size
   }
 

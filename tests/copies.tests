@@ -51,7 +51,8 @@ test "records can move by any distance, and their damage goes with them" {
   memory[20 + 18] ^= 4
   layout.move_records(edit memory, to, 20, 2)
   expect value_at(memory, to) == "ann12" and value_at(memory, to + 15) == "bob34"
-  expect layout.scan(memory, to, 2).map(byte => byte.offset) == [to + 18]
+  expect layout.scan(memory, to, 2).flat_map(damage => damage.bytes).map(byte => byte.offset)
+    == [to + 18]
 }
 
 test "comparisons go by the fields alone" {

@@ -12,5 +12,6 @@ pub fn place_of(layout: Layout, path: Str) -> Place {
 }
 
 pub fn changed_offsets(layout: Layout, memory: [u8]) -> List<Int> {
-  layout.scan(memory, 0, memory.size / layout.size).map(byte => byte.offset)
+  layout.scan(memory, 0, memory.size / layout.size)
+    .flat_map(damage => damage.bytes.map(byte => byte.offset))
 }

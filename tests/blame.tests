@@ -1,0 +1,74 @@
+import fieldguards { ChangedByte, Layout, Span, plan }
+import ../shapes { array, char, field, int16, int32, int64, record, union }
+import ./helpers { fresh, place_of }
+
+// Fills a field of the first of three records with text, and goes on for `excess` more bytes.
+// Returns the suspects of each damaged guard.
+fn overrun(layout: Layout, path: Str, excess: Int) -> List<Text> {
+  var memory = fresh(layout, 3)
+  place = place_of(layout, path)
+  memory[place.offset..place.offset + place.size + excess].fill('A')
+  layout.scan(memory, 0, 3).map(damage => {
+    damage.suspects.map(suspect => "{suspect.path}@{suspect.record_at}").join(" ")
+  })
+}
+
+test "a string's terminator, one byte too far, is reported in full" {
+  layout = plan(record([field("name", array(char, 8)), field("id", int32)]), 16)
+  var memory = fresh(layout, 2)
+  expected = memory[24]
+  memory[24] = 0
+  [damage] = layout.scan(memory, 0, 2) else panic("one guard is damaged")
+  expect damage.record_at == 16 and damage.guard == Span { offset: 24, size: 4 }
+  expect damage.bytes == [ChangedByte { offset: 24, expected, found: 0 }]
+  expect "{damage}" == "the guard changed at 24, probably by an overrun of name in the record at 16"
+}
+
+test "the element that overran is named" {
+  item = record([field("id", int16), field("name", array(char, 4))])
+  layout = plan(record([field("items", array(item, 5)), field("total", int16)]), 99)
+  index = each(0..5)
+  expect overrun(layout, "items[{index}].name", 1) == ["items[{index}].name@0"]
+}
+
+test "a long overrun is traced back through guards and records to where it began" {
+  layout = plan(record([field("a", array(char, 4)), field("b", array(char, 4))]), 12, guard_size: 2)
+  expect overrun(layout, "a", 13) == ["a@0", "a@0 b@0", "a@0 a@12"]
+}
+
+test "two short overruns aren't taken for one long one" {
+  layout = plan(record([field("a", array(char, 4)), field("b", array(char, 4))]), 12, guard_size: 2)
+  var memory = fresh(layout, 1)
+  memory[4] = 0
+  memory[10] = 0
+  expect layout.scan(memory, 0).map(damage => damage.suspects.map(each => each.path))
+    == [["a"], ["b"]]
+}
+
+test "an unguarded array is blamed for the next guard, ahead of a number" {
+  layout =
+    plan(record([field("id", int64), field("name", array(char, 4)), field("flags", int16)]), 16)
+  expect overrun(layout, "name", 1) == ["name@0"]
+
+  tight =
+    plan(record([field("name", array(char, 4)), field("id", int32), field("flags", int16)]), 12)
+  expect overrun(tight, "name", 6).is_empty()
+  expect overrun(tight, "name", 7) == ["name@0 flags@0"]
+}
+
+test "an unguarded array at a record's end is blamed for a guard in the next record" {
+  layout =
+    plan(record([field("flag", char), field("id", int32), field("name", array(char, 4))]), 12)
+  expect overrun(layout, "name", 2) == ["name@0 flag@12"]
+}
+
+test "of many unguarded rows, only the nearest is named" {
+  layout = plan(record([field("rows", array(array(char, 2), 9)), field("id", int32)]), 24)
+  expect overrun(layout, "rows[3]", 11) == ["rows[8]@0 rows@0"]
+}
+
+test "every member of a union that could have overrun is named" {
+  value = union([field("short", array(char, 4)), field("long", array(char, 8)), field("n", int64)])
+  layout = plan(record([field("value", value), field("id", int64)]), 24)
+  expect overrun(layout, "value.short", 5) == ["value.long@0 value.short@0 value.n@0"]
+}
