@@ -1,0 +1,129 @@
+// Random shapes, and a slow, plain account of how C lays them out. It calls nothing of the
+// package's.
+import random { Rng }
+import ../shapes { Field, Grouping, Shape, byte, char, code_pointer, int16, int32, int64, scalar }
+
+pub fn random_shape(edit rng: Rng, depth: Int = 3) -> Shape {
+  if depth == 0 or rng.below(8) == 0 {
+    scalars = [char, char, char, byte, int16, int32, int64, code_pointer, scalar(:number, 12, 4)]
+    return scalars[rng.below(scalars.size)]
+  }
+
+  if rng.below(3) == 0 or depth == 1 {
+    count = 1 + rng.below(if depth == 1 { 9 } else { 3 })
+    return :array(random_shape(edit rng, depth - 1), count)
+  }
+
+  var fields = List<Field>()
+  for number in 0..1 + rng.below(4) {
+    inner_depth = if rng.below(2) == 0 { depth - 1 } else { rng.below(2) }
+    fields.push(Field {
+      name: "f{number}",
+      shape: random_shape(edit rng, inner_depth),
+      min_alignment: if rng.below(12) == 0 { 1 << rng.below(6) } else { 1 },
+      is_untrusted: rng.below(5) == 0,
+      is_sensitive: rng.below(5) == 0,
+    })
+  }
+
+  groupings = [Grouping.record, :record, :record, :record, :union, :union, :fixed, :packed]
+  :group(groupings[rng.below(groupings.size)], fields)
+}
+
+// One instance of a field or an element, or the whole record, in the plain layout.
+pub data Part {
+  path: Text = "",
+  // The path with no indexes.
+  declared: Text = "",
+  shape: Shape,
+  offset: Int = 0,
+  // The outermost union or fixed record that it's in, as an index of the parts.
+  rigid: Int? = none,
+}
+
+pub fn alignment_of(shape: Shape) -> Int {
+  match shape {
+    :scalar(each) => each.alignment
+    :array(element, _) => alignment_of(element)
+    :group(grouping, fields) => fields.map(field => field_alignment(grouping, field)).max() else 1
+  }
+}
+
+fn field_alignment(grouping: Grouping, field: Field) -> Int {
+  max(field.min_alignment, if grouping is :packed { 1 } else { alignment_of(field.shape) })
+}
+
+pub fn size_of(shape: Shape) -> Int {
+  match shape {
+    :scalar(each) => each.size
+    :array(element, count) => size_of(element) * count
+    :group(grouping, fields) => {
+      var size = 0
+      for index, offset in field_offsets(grouping, fields) {
+        size = max(size, offset + size_of(fields[index].shape))
+      }
+
+      size.round_up(alignment_of(shape))
+    }
+  }
+}
+
+fn field_offsets(grouping: Grouping, fields: [Field]) -> List<Int> {
+  var offsets = List<Int>(), next = 0
+  for field in fields {
+    while next % field_alignment(grouping, field) != 0 { next += 1 }
+    offsets.push(next)
+    if grouping is not :union { next += size_of(field.shape) }
+  }
+
+  offsets
+}
+
+pub fn parts_of(shape: Shape) -> List<Part> {
+  var parts = List<Part>()
+  add_parts(edit parts, Part { shape })
+  parts
+}
+
+fn add_parts(edit parts: List<Part>, outer: Part) {
+  own_index = parts.size
+  parts.push(outer)
+  match outer.shape {
+    :scalar(_) => {}
+    :array(element, count) => for index in 0..count {
+      add_parts(edit parts, Part {
+        path: "{outer.path}[{index}]",
+        declared: "{outer.declared}[]",
+        shape: element,
+        offset: outer.offset + index * size_of(element),
+        rigid: outer.rigid,
+      })
+    }
+    :group(grouping, fields) => for index, offset in field_offsets(grouping, fields) {
+      step = "{if outer.path.is_empty() { "" } else { "." }}{fields[index].name}"
+      add_parts(edit parts, Part {
+        path: outer.path + step,
+        declared: outer.declared + step,
+        shape: fields[index].shape,
+        offset: outer.offset + offset,
+        rigid: if outer.rigid is none and grouping is not :record {
+          own_index
+        } else {
+          outer.rigid
+        },
+      })
+    }
+  }
+}
+
+// For each of `size` bytes, whether some scalar lies on it.
+pub fn used_bytes(parts: [Part], size: Int, offset_of: fn(Part) -> Int) -> List<Bool> {
+  var used = List.filled(size, false)
+  for each in parts {
+    if each.shape is :scalar(_) {
+      used[offset_of(each)..offset_of(each) + size_of(each.shape)].fill(true)
+    }
+  }
+
+  used
+}
