@@ -10,6 +10,7 @@ pub type Place {
   // From the start of the record.
   pub readonly offset: Int,
   pub readonly size: Int,
+  record_size: Int,
   pieces: List<Piece>,
 }
 
@@ -25,7 +26,7 @@ TooLong is Shown {
 pub fn find(tree: Tree, plain: Geometry, guarded: Geometry, path: Str) -> Place? {
   (id, offset) = try follow(tree, guarded, path)
   pieces = pair_up(spans.used_spans(tree, plain, id), spans.used_spans(tree, guarded, id), offset)
-  Place { offset, size: plain.extents[id].size, pieces }
+  Place { offset, size: plain.extents[id].size, record_size: guarded.record_size(tree), pieces }
 }
 
 // The node that a path such as "items[2].name" leads to, and the offset of that instance.
@@ -75,7 +76,8 @@ pub fn Place.is_contiguous(self) -> Bool { @pieces[0].size == @size }
 
 // Sets this field of the record at `at`. A value that's short is followed by zeros, and one that's
 // too long changes nothing. Whatever is in the value's own padding is ignored.
-pub fn Place.write(self, edit memory: [u8], at: Size, value: [u8]) fails TooLong {
+pub fn Place.write(self, edit memory: [u8], at: Int, value: [u8]) fails TooLong {
+  require 0 <= at <= memory.size - @record_size
   claim fails == (value.size > @size)
   claim if fails { memory == old memory }
 
@@ -89,7 +91,9 @@ pub fn Place.write(self, edit memory: [u8], at: Size, value: [u8]) fails TooLong
 }
 
 // The value of this field of the record at `at`, with zeros for its padding.
-pub fn Place.read(self, memory: [u8], at: Size) -> List<u8> {
+pub fn Place.read(self, memory: [u8], at: Int) -> List<u8> {
+  require 0 <= at <= memory.size - @record_size
+
   var value = List.filled(@size, u8(0))
   for piece in @pieces {
     start = at + piece.in_record
