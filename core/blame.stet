@@ -121,6 +121,7 @@ fn Scene.nearby_fields(
 }
 
 // Looks in the instance of a node that starts at `start`.
+// allow(may-not-terminate): Each call goes one level down the tree.
 fn Scene.collect(
   self,
   edit found: List<Candidate>,

@@ -30,6 +30,7 @@ fn likelihood(tree: Tree, array: Node) -> Int {
 }
 
 // The harm of overwriting the start of a node.
+// allow(may-not-terminate): Each call goes one level down the tree.
 fn harm(tree: Tree, victim: Int?) -> Int {
   id = victim else return 1
   node = tree.nodes[id]

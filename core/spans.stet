@@ -9,6 +9,7 @@ pub fn Span.end(self) -> Int { @offset + @size }
 
 // The bytes of a node that hold data, in order and from the node's start. In a union, those are the
 // bytes that any member uses, so a change of member can't touch a gap.
+// allow(may-not-terminate): Each call goes one level down the tree.
 pub fn used_spans(tree: Tree, geometry: Geometry, id: Int) -> List<Span> {
   node = tree.nodes[id]
   size = geometry.extents[id].size

@@ -130,6 +130,7 @@ pub fn Tree.rigid_ancestor(self, id: Int) -> Int? {
 }
 
 // The path of all of a node's instances, such as "items[].name".
+// allow(may-not-terminate): Each call goes one level up the tree.
 pub fn Tree.path(self, id: Int) -> Text {
   parent = @nodes[id].parent else return ""
   if @nodes[parent].kind is :array(_) { return "{@path(parent)}[]" }
