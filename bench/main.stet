@@ -41,12 +41,12 @@ fn report(name: Str, layout: Layout, count: Int, work: fn() -> Int) {
 }
 
 // The obvious scan, which compares each guard byte with a saved copy.
-fn scan_bytes(layout: Layout, memory: [u8], saved: [u8]) -> Int {
-  var changed = 0
+fn scan_bytes(layout: Layout, memory: [u8], saved: [u8]) -> List<Int> {
+  var changed = List<Int>()
   for at in 0..memory.size by layout.size {
     for guard in layout.guards {
       for offset in at + guard.offset..at + guard.end() {
-        changed += Int(memory[offset] != saved[offset])
+        if memory[offset] != saved[offset] { changed.push(offset) }
       }
     }
   }
@@ -67,7 +67,7 @@ fn time_operations(name: Str, shape: Shape) {
   })
 
   saved = copy memory
-  report("plain scan", layout, count, () => scan_bytes(layout, memory, saved))
+  report("plain scan", layout, count, () => scan_bytes(layout, memory, saved).size)
   report("scan", layout, count, () => layout.scan(memory, 0, count).size)
   report("scan singly", layout, count, () => {
     var damaged = 0
