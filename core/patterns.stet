@@ -4,6 +4,7 @@
 // visited. A word's pattern is a constant for its place in the record, XORed with a tag for the
 // record's place in memory. So a scan computes one hash for each record, and not for each guard.
 
+import hint
 import ./spans { Span }
 
 // A guard byte is 1xxxxx01 at an even offset in its record and 1xxxxx10 at an odd one. So it's
@@ -101,15 +102,37 @@ pub fn Patterns.retag(self, edit memory: [u8], start: Size, end: Size, old_start
 }
 
 // The offset of the first record from `start` up to `end` that has a changed guard byte.
-pub fn Patterns.first_damaged(self, memory: [u8], start: Size, end: Size) -> Size? {
-  for at in start..end by @record_size {
+pub inline fn Patterns.first_damaged(self, memory: [u8], start: Size, end: Size) -> Size? {
+  // Most records have no stretch, and end well before the memory does, so every load is a whole
+  // word.
+  fast_end = if @stretches.is_empty() { min(end, memory.size - @record_size - 6) } else { start }
+  var at = start
+  while at < fast_end {
     tag = position_bits(@seed, at)
     var damage: u64 = 0
-    @each_word(word => { damage |= word.damage(load(memory, at + word.offset), tag) })
+    for word in @words {
+      damage |= word.damage(memory.load_le64(at + word.offset), tag)
+    }
+
     if damage != 0 { return at }
+    at += @record_size
+  }
+
+  while at < end {
+    if @is_damaged(memory, at) { return at }
+    at += @record_size
   }
 
   none
+}
+
+fn Patterns.is_damaged(self, memory: [u8], at: Size) -> Bool {
+  hint.no_inline()
+
+  tag = position_bits(@seed, at)
+  var damage: u64 = 0
+  @each_word(word => { damage |= word.damage(load(memory, at + word.offset), tag) })
+  damage != 0
 }
 
 // Each changed guard byte of one record, in order.
