@@ -145,6 +145,7 @@ pub inline fn Layout.fits(self, memory: [u8], at: Int, count: Int = 1) -> Bool {
 // Makes new records, with their fields zeroed and their guards set.
 pub fn Layout.initialize(self, edit memory: [u8], at: Int, count: Int = 1) {
   require @fits(memory, at, count)
+  claim never allocates
 
   memory[at..at + count * @size].fill(0)
   @patterns.arm(edit memory, at, at + count * @size)
@@ -153,6 +154,7 @@ pub fn Layout.initialize(self, edit memory: [u8], at: Int, count: Int = 1) {
 // Sets records' guards, and keeps their fields. This erases any damage, so scan first.
 pub fn Layout.arm(self, edit memory: [u8], at: Int, count: Int = 1) {
   require @fits(memory, at, count)
+  claim never allocates
 
   @patterns.arm(edit memory, at, at + count * @size)
 }
@@ -160,6 +162,7 @@ pub fn Layout.arm(self, edit memory: [u8], at: Int, count: Int = 1) {
 // Whether every guard of these records is as it was set.
 pub fn Layout.is_intact(self, memory: [u8], at: Int, count: Int = 1) -> Bool {
   require @fits(memory, at, count)
+  claim never allocates
 
   @patterns.first_damaged(memory, at, at + count * @size) is none
 }
@@ -192,6 +195,7 @@ pub fn Layout.scan(self, memory: [u8], at: Int, count: Int = 1) -> List<Damage> 
 pub fn Layout.copy_record(self, edit memory: [u8], to: Int, from: Int) {
   require @fits(memory, to), @fits(memory, from)
   require to == from or (to - from).abs() >= @size
+  claim never allocates
 
   for span in @used {
     memory.copy_items(from + span.offset, to + span.offset, span.size)
@@ -201,6 +205,7 @@ pub fn Layout.copy_record(self, edit memory: [u8], to: Int, from: Int) {
 // Like `copy_record`, for a record in other memory.
 pub fn Layout.copy_record_from(self, edit memory: [u8], to: Int, source: [u8], from: Int) {
   require @fits(memory, to), @fits(source, from)
+  claim never allocates
 
   for span in @used {
     memory[to + span.offset..to + span.end()].copy_from(bytes_of(span, source, from))
@@ -211,6 +216,7 @@ pub fn Layout.copy_record_from(self, edit memory: [u8], to: Int, source: [u8], f
 // discarded, and may overlap them. A damaged record is still damaged in its new place.
 pub fn Layout.move_records(self, edit memory: [u8], to: Int, from: Int, count: Int = 1) {
   require @fits(memory, to, count), @fits(memory, from, count)
+  claim never allocates
 
   memory.copy_items(from, to, count * @size)
   @patterns.retag(edit memory, to, to + count * @size, from)
@@ -226,6 +232,7 @@ pub fn Layout.move_records_from(
   count: Int = 1,
 ) {
   require @fits(memory, to, count), @fits(source, from, count)
+  claim never allocates
 
   size = count * @size
   memory[to..to + size].copy_from(source[from..from + size])
@@ -236,6 +243,7 @@ pub fn Layout.move_records_from(
 // members.
 pub fn Layout.equal(self, a: [u8], a_at: Int, b: [u8], b_at: Int) -> Bool {
   require @fits(a, a_at), @fits(b, b_at)
+  claim never allocates
 
   @used.all(span => bytes_of(span, a, a_at) == bytes_of(span, b, b_at))
 }
@@ -243,6 +251,7 @@ pub fn Layout.equal(self, a: [u8], a_at: Int, b: [u8], b_at: Int) -> Bool {
 // Orders two records by their fields' bytes, as `memcmp` would, and returns -1, 0 or 1.
 pub fn Layout.compare(self, a: [u8], a_at: Int, b: [u8], b_at: Int) -> Int {
   require @fits(a, a_at), @fits(b, b_at)
+  claim never allocates
 
   span = @used.first_where(each => bytes_of(each, a, a_at) != bytes_of(each, b, b_at)) else return 0
   if bytes_of(span, a, a_at).less(bytes_of(span, b, b_at)) { -1 } else { 1 }

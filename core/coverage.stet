@@ -12,6 +12,8 @@ pub type Coverage {
 }
 
 pub fn Coverage.new(tree: Tree, take geometry: Geometry) -> Coverage {
+  claim result.geometry == old geometry
+
   used = spans.used_spans(tree, geometry, root)
   guards = spans.gaps(used, geometry.record_size(tree))
   Coverage { geometry, used, guards }

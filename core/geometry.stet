@@ -34,15 +34,19 @@ pub fn Geometry.record_size(self, tree: Tree) -> Int {
 // Keeps `clearance` bytes free after every instance of a node, if the record then fits its budget.
 // Otherwise it changes nothing, and returns false.
 pub fn Geometry.try_to_clear(edit self, tree: Tree, id: Int, clearance: Int, budget: Int) -> Bool {
-  before = @extents[id].clearance
-  if clearance <= before { return true }
+  claim if result {
+    @record_size(tree) <= max(budget, (old self).record_size(tree))
+  } else {
+    self == old self
+  }
 
-  @extents[id].clearance = clearance
-  if @measure_outward(tree, id) and @record_size(tree) <= budget { return true }
+  if clearance <= @extents[id].clearance { return true }
 
-  @extents[id].clearance = before
-  if not @measure_outward(tree, id) { panic("a layout that was measured before isn't too large") }
-  false
+  var trial = copy self
+  trial.extents[id].clearance = clearance
+  if not trial.measure_outward(tree, id) or trial.record_size(tree) > budget { return false }
+  self = trial
+  true
 }
 
 fn Geometry.measure_outward(edit self, tree: Tree, id: Int) -> Bool {

@@ -69,6 +69,9 @@ inline fn Patterns.each_word(self, visit: fn(Word)) {
 // Has 0xff in the bytes from `from` up to `to`.
 fn byte_mask(from: Int, to: Int) -> u64 {
   require 0 <= from < to <= 8
+  claim every lane in 0..8 {
+    ((result >> (8 * lane)) & 0xff) == if from <= lane < to { 0xff } else { 0 }
+  }
 
   (u64.max_value() >> (64 - 8 * (to - from))) <<% (8 * from)
 }
@@ -84,8 +87,7 @@ pub fn Patterns.arm(self, edit memory: [u8], start: Size, end: Size) {
   for at in start..end by @record_size {
     tag = position_bits(@seed, at)
     @each_word(word => {
-      found = load(memory, at + word.offset)
-      store(edit memory, at + word.offset, found ^ word.damage(found, tag))
+      store(edit memory, at + word.offset, word.armed(load(memory, at + word.offset), tag))
     })
   }
 }
@@ -94,9 +96,11 @@ pub fn Patterns.arm(self, edit memory: [u8], start: Size, end: Size) {
 // as far from its new pattern as it was from its old one, so damage is neither added nor lost.
 pub fn Patterns.retag(self, edit memory: [u8], start: Size, end: Size, old_start: Size) {
   for at in start..end by @record_size {
-    change = position_bits(@seed, at) ^ position_bits(@seed, old_start + (at - start))
+    old_tag = position_bits(@seed, old_start + (at - start))
+    tag = position_bits(@seed, at)
     @each_word(word => {
-      store(edit memory, at + word.offset, load(memory, at + word.offset) ^ (change & word.mask))
+      found = load(memory, at + word.offset)
+      store(edit memory, at + word.offset, word.retagged(found, old_tag, tag))
     })
   }
 }
@@ -158,6 +162,39 @@ pub fn Patterns.changed_bytes(self, memory: [u8], at: Size) -> List<ChangedByte>
 
 // The bits of the word's guards that aren't as they should be.
 inline fn Word.damage(self, found: u64, tag: u64) -> u64 { (found ^ @pattern ^ tag) & @mask }
+
+// Once a word is armed, its damage is exactly the guard bits that are flipped afterward.
+inline fn Word.armed(self, found: u64, tag: u64) -> u64 {
+  claim (result & ~@mask) == (found & ~@mask)
+  claim every flipped: u64 { @damage(result ^ flipped, tag) == (flipped & @mask) }
+
+  found ^ @damage(found, tag)
+}
+
+inline fn Word.retagged(self, found: u64, old_tag: u64, tag: u64) -> u64 {
+  claim (result & ~@mask) == (found & ~@mask)
+  claim @damage(result, tag) == @damage(found, old_tag)
+
+  found ^ ((old_tag ^ tag) & @mask)
+}
+
+// Whatever the seed and the position, text, zeros and 0xff never match a guard byte, and a fill
+// with any one value never matches two in a row. `lane` is the byte's place in its word.
+pub proof fn guard_bytes_stand_out(
+  seed: u64,
+  record_at: Size,
+  offset: Size,
+  found: u64,
+  lane: Int,
+) {
+  require 0 <= lane < 8
+
+  spec armed = word_at(seed, offset, u64.max_value()).armed(found, position_bits(seed, record_at))
+  spec byte = (armed >> (8 * lane)) & 0xff
+
+  claim 0x80 <= byte < 0xff
+  claim (byte & 3) == if lane % 2 == 0 { 1 } else { 2 }
+}
 
 // A record's last word may stick out past the record, and so past the memory. No mask has those
 // bytes.

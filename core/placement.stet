@@ -9,7 +9,7 @@ import ./tree { Tree, max_size }
 // there, as the node's own padding.
 data Site { node: Int, head_start: Int }
 
-// `padding` is the plain layout, which has to fit the budget.
+// `padding` is the plain layout.
 pub fn place_guards(
   tree: Tree,
   padding: Coverage,
@@ -17,6 +17,9 @@ pub fn place_guards(
   budget: Int,
   guard_size: Int,
 ) -> Geometry {
+  require padding.geometry.record_size(tree) <= budget
+  claim result.record_size(tree) <= budget
+
   var geometry = copy padding.geometry
   var sites = ranked.filter_map(each => site_for(tree, padding, each.array))
 
