@@ -72,3 +72,11 @@ test "every member of a union that could have overrun is named" {
   layout = plan(record([field("value", value), field("id", int64)]), 24)
   expect overrun(layout, "value.short", 5) == ["value.long@0 value.short@0 value.n@0"]
 }
+
+test "a record that's one array is named as a whole" {
+  layout = plan(array(char, 4), 5)
+  var memory = fresh(layout, 1)
+  memory[4] = 0
+  expect "{layout.scan(memory, 0)[0]}"
+    == "the guard changed at 4, probably by an overrun of the record at 0"
+}

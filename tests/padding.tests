@@ -52,3 +52,12 @@ test "an array that a union or a fixed record hems in is listed as immovable" {
   expect protections_of(plan(union(fields), 8)) == ["a immovable 0", "b over_budget 0"]
   expect protections_of(plan(fixed(fields), 12)) == ["a immovable 0", "b over_budget 0"]
 }
+
+test "a refused budget says how much is needed" {
+  _ = plan(int64, 7) catch e {
+    expect "{e}" == "the record needs 8 bytes, and its budget is 7"
+    return
+  }
+
+  panic("the budget was accepted")
+}
