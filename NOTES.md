@@ -13,3 +13,11 @@
 5. Guards never change my data: fields keep their values, order and alignment, and records with the same fields compare equal wherever they are.
 6. Padding is used before the record grows, and the riskiest arrays get the budget first.
 7. Writing a field or copying a record never hides damage that has already been done to a live record.
+
+## Other rules
+- Arrays with equal scores are served in the order that they were declared.
+- Every array is a risk, including each row of an array of arrays. A guard between rows or elements changes the array's stride, and is given to all of them or to none.
+- A fixed record or a union at the top level may still grow by a guard at its end. A budget of its plain size prevents that.
+- A damaged guard's suspects are, in order: the origin of an overrun that seems to have come through the guard before, the arrays right before the guard, unguarded arrays further back, and the scalar right before it. Only records in the same scan are named. An underrun or a stray write is reported at its offset too, but is blamed as if it were an overrun.
+- A value that's shorter than its field is followed by zeros.
+- A shape is refused if a record or an array is empty, a name is empty, repeated or has one of `. [ ]`, or an alignment isn't a power of two. So there are no flexible array members or anonymous fields.
