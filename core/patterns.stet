@@ -4,7 +4,6 @@
 // visited. A word's pattern is a constant for its place in the record, XORed with a tag for the
 // record's place in memory. So a scan computes one hash for each record, and not for each guard.
 
-import hint
 import ./spans { Span }
 
 // A guard byte is 1xxxxx01 at an even offset in its record and 1xxxxx10 at an odd one. So it's
@@ -131,8 +130,6 @@ pub inline fn Patterns.first_damaged(self, memory: [u8], start: Size, end: Size)
 }
 
 fn Patterns.is_damaged(self, memory: [u8], at: Size) -> Bool {
-  hint.no_inline()
-
   tag = position_bits(@seed, at)
   var damage: u64 = 0
   @each_word(word => { damage |= word.damage(load(memory, at + word.offset), tag) })
