@@ -62,6 +62,16 @@ test "an unguarded array at a record's end is blamed for a guard in the next rec
   expect overrun(layout, "name", 2) == ["name@0 flag@12"]
 }
 
+test "a record before the start of a scan isn't named" {
+  layout =
+    plan(record([field("flag", char), field("id", int32), field("name", array(char, 4))]), 12)
+  var memory = fresh(layout, 3)
+  memory[13] = 0
+  memory[25] = 0
+  expect layout.scan(memory, 12, 2).map(damage => damage.suspects.map(each => each.record_at))
+    == [[12], [12, 24]]
+}
+
 test "of many unguarded rows, only the nearest is named" {
   layout = plan(record([field("rows", array(array(char, 2), 9)), field("id", int32)]), 24)
   expect overrun(layout, "rows[3]", 11) == ["rows[8]@0 rows@0"]

@@ -76,3 +76,22 @@ test "clearing a union drops what its last member left behind" {
   place_of(layout, "short").write(edit memory, 0, "a")
   expect layout.equal(memory, 0, memory, 5) and layout.is_intact(memory, 0, 2)
 }
+
+test "a record with a long guard moves without an alarm, and its damage goes with it" {
+  layout = plan(array(char, 5), 999, guard_size: 200)
+  var memory = List.filled(500, u8(0x55))
+  layout.move_records_from(edit memory, 7, fresh(layout, 1), 0)
+  expect layout.is_intact(memory, 7)
+
+  memory[7 + 100] ^= 1
+  layout.move_records(edit memory, 60, 7)
+  expect layout.scan(memory, 60).flat_map(damage => damage.bytes).map(byte => byte.offset) == [160]
+}
+
+test "records in two memories are compared" {
+  layout = entry()
+  ours = entries(["ann12", "bob34"])
+  theirs = entries(["bob34", "ann12"])
+  expect [0, 15].map(at => layout.equal(ours, 0, theirs, at)) == [false, true]
+  expect [0, 15].map(at => layout.compare(ours, 15, theirs, at)) == [0, 1]
+}

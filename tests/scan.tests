@@ -48,6 +48,14 @@ test "arming a record mends its guards, and keeps its fields" {
   expect layout.is_intact(memory, 0) and memory[..2] == "xx" and memory[5..7] == "xx"
 }
 
+test "arming mends as many records as it's asked to, and no others" {
+  layout = two_arrays(2)
+  var memory = fresh(layout, 4)
+  for at in [2, 12, 22, 32] { memory[at] = 0 }
+  layout.arm(edit memory, 10, count: 2)
+  expect changed_offsets(layout, memory) == [2, 32]
+}
+
 test "no guard byte is ASCII or 0xff, or equals its neighbor" (seed: u64) {
   layout = two_arrays(2, seed)
   memory = fresh(layout, 20)
