@@ -1,0 +1,75 @@
+// A call that would reach outside its records has to panic, and not damage a guard or a neighbor.
+import fieldguards { Layout, plan }
+import sim
+import tasks
+import ../shapes { array, char, field, record }
+import ./helpers { fresh, place_of }
+
+// This is 10 bytes. Its last 3 are a guard, so a call could stay in the memory when the record
+// doesn't.
+fn pair() -> Layout {
+  plan(record([field("a", array(char, 2)), field("b", array(char, 2))]), 10, guard_size: 3)
+}
+
+type Call =
+  | initialize
+  | arm
+  | is_intact
+  | scan
+  | copy_to
+  | copy_from
+  | copy_across_to
+  | copy_across_from
+  | move_to
+  | move_from
+  | move_across_to
+  | move_across_from
+  | equal_first
+  | equal_second
+  | compare_first
+  | compare_second
+  | write
+  | read
+
+// Makes a call on 40 bytes. One of its records is at `at`, and any other is at 10.
+fn make(call: Call, at: Int) {
+  layout = pair()
+  other = fresh(layout, 4)
+  var memory = fresh(layout, 4)
+  match call {
+    :initialize => layout.initialize(edit memory, at)
+    :arm => layout.arm(edit memory, at)
+    :is_intact => _ = layout.is_intact(memory, at)
+    :scan => _ = layout.scan(memory, at)
+    :copy_to => layout.copy_record(edit memory, at, 10)
+    :copy_from => layout.copy_record(edit memory, 10, at)
+    :copy_across_to => layout.copy_record_from(edit memory, at, other, 10)
+    :copy_across_from => layout.copy_record_from(edit memory, 10, other, at)
+    :move_to => layout.move_records(edit memory, at, 10)
+    :move_from => layout.move_records(edit memory, 10, at)
+    :move_across_to => layout.move_records_from(edit memory, at, other, 10)
+    :move_across_from => layout.move_records_from(edit memory, 10, other, at)
+    :equal_first => _ = layout.equal(memory, at, other, 10)
+    :equal_second => _ = layout.equal(memory, 10, other, at)
+    :compare_first => _ = layout.compare(memory, at, other, 10)
+    :compare_second => _ = layout.compare(memory, 10, other, at)
+    :write => place_of(layout, "b").write(edit memory, at, "x")
+    :read => _ = place_of(layout, "b").read(memory, at)
+  }
+}
+
+fn panics(call: Call, at: Int) -> Bool {
+  sim.allow_panics(1)
+  tasks.isolated(() => make(call, at)) catch tasks.StopReport(_) { return true }
+  false
+}
+
+test "a record that sticks out of the memory by one byte is a panic" {
+  call = each(Call.all)
+  expect [-1, 0, 30, 31].map(at => panics(call, at)) == [true, false, false, true]
+}
+
+test "a copy between records that partly overlap is a panic" {
+  at = each(0..=20)
+  expect panics(each(Call.copy_to, :copy_from), at) == (at is not 0 | 10 | 20)
+}
