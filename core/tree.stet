@@ -45,15 +45,57 @@ pub data Node {
 
 // A parent comes before its children, and siblings are in the order that they were declared.
 pub type Tree { pub readonly nodes: List<Node> }
+  claim @nodes.size > 0 and @nodes[root].parent is none
+  claim every id in 0..@nodes.size { is_complete(@nodes, id) }
+  claim every id in 1..@nodes.size { @nodes[id].parent is some(parent) and 0 <= parent < id }
+
+// Whether a node has all that its kind calls for, and its children point back to it.
+pub spec fn is_complete(nodes: [Node], id: Int) -> Bool {
+  require 0 <= id < nodes.size
+
+  node = nodes[id]
+  children = node.children
+  has_contents = match node.kind {
+    :scalar(_) => node.scalar_size > 0 and children.is_empty()
+    :array(count) => count > 0 and children.size == 1
+    :group(_) => children.size > 0
+  }
+
+  has_contents
+    and node.alignment.is_power_of_two()
+    and node.start_alignment.is_power_of_two()
+    and every child in children { id < child < nodes.size and nodes[child].parent == id }
+    and every i in 0..children.size {
+      every j in 0..i { children[j] < children[i] }
+    }
+}
 
 pub fn Tree.new(shape: Shape) -> Tree fails BadShape {
-  var tree = Tree { nodes: [] }
-  _ = tree.add(shape, Node {})
-  tree
+  var draft = Draft { nodes: [] }
+  _ = draft.add(shape, Node {})
+  Tree { nodes: draft.nodes }
+}
+
+// A tree whose latest nodes may still be waiting for their children.
+type Draft { nodes: List<Node> }
+
+// Whether the nodes from `first` on are complete, and those after it hang from one of them.
+spec fn is_subtree(nodes: [Node], first: Int) -> Bool {
+  0 <= first < nodes.size
+    and every id in first..nodes.size { is_complete(nodes, id) }
+    and every id in first + 1..nodes.size { nodes[id].parent is some(parent) and 0 <= parent < id }
 }
 
 // Adds a shape and all that's in it. `context` has what the node gets from its field and parent.
-fn Tree.add(edit self, shape: Shape, take context: Node) -> Int fails BadShape {
+fn Draft.add(edit self, shape: Shape, take context: Node) -> Int fails BadShape {
+  proved require context.children.is_empty(), context.alignment == 1, context.start_alignment == 1
+  claim if succeeds {
+    result == old @nodes.size
+      and is_subtree(@nodes, result)
+      and @nodes[result].parent == context.parent
+      and every id in 0..result { @nodes[id] == (old @nodes)[id] }
+  }
+
   id = @nodes.size
   @nodes.push(context)
   match shape {
@@ -83,9 +125,22 @@ fn Tree.add(edit self, shape: Shape, take context: Node) -> Int fails BadShape {
   id
 }
 
-fn Tree.add_fields(edit self, id: Int, fields: [Field], is_packed: Bool) fails BadShape {
+fn Draft.add_fields(edit self, id: Int, fields: [Field], is_packed: Bool) fails BadShape {
+  proved require id == @nodes.size - 1, id >= 0, fields.size > 0
+  proved require @nodes[id].kind is :group(_), @nodes[id].children.is_empty()
+  proved require @nodes[id].alignment == 1, @nodes[id].start_alignment == 1
+  claim if succeeds {
+    is_subtree(@nodes, id)
+      and @nodes[id].parent == (old @nodes)[id].parent
+      and every other in 0..id { @nodes[other] == (old @nodes)[other] }
+  }
+
   var names = Set<Text>()
-  for field in fields {
+  for index, field in fields {
+    invariant if index == 0 { @nodes == old @nodes } else { is_subtree(@nodes, id) }
+    invariant @nodes[id].kind is :group(_), @nodes[id].parent == (old @nodes)[id].parent
+    invariant every other in 0..id { @nodes[other] == (old @nodes)[other] }
+
     var context = @context_inside(id)
     context.name = field.name
     context.is_untrusted |= field.is_untrusted
@@ -106,15 +161,17 @@ fn Tree.add_fields(edit self, id: Int, fields: [Field], is_packed: Bool) fails B
 
 pub const path_marks = ascii_set(".[]")
 
-fn Tree.context_inside(self, id: Int) -> Node {
+fn Draft.context_inside(self, id: Int) -> Node {
   Node { parent: id, is_untrusted: @nodes[id].is_untrusted, is_sensitive: @nodes[id].is_sensitive }
 }
 
-fn Tree.adopt(edit self, id: Int, child: Int, start_alignment: Int) {
+fn Draft.adopt(edit self, id: Int, child: Int, start_alignment: Int) {
   @nodes[child].start_alignment = start_alignment
   @nodes[id].children.push(child)
   @nodes[id].alignment = max(@nodes[id].alignment, start_alignment)
 }
+
+fn Draft.bad(self, id: Int, flaw: Flaw) -> BadShape { BadShape { path: path_of(@nodes, id), flaw } }
 
 pub fn Tree.bad(self, id: Int, flaw: Flaw) -> BadShape { BadShape { path: @path(id), flaw } }
 
@@ -130,11 +187,13 @@ pub fn Tree.rigid_ancestor(self, id: Int) -> Int? {
 }
 
 // The path of all of a node's instances, such as "items[].name".
+pub fn Tree.path(self, id: Int) -> Text { path_of(@nodes, id) }
+
 // allow(may-not-terminate): Each call goes one level up the tree.
-pub fn Tree.path(self, id: Int) -> Text {
-  parent = @nodes[id].parent else return ""
-  if @nodes[parent].kind is :array(_) { return "{@path(parent)}[]" }
-  join_path(@path(parent), @nodes[id].name)
+fn path_of(nodes: [Node], id: Int) -> Text {
+  parent = nodes[id].parent else return ""
+  if nodes[parent].kind is :array(_) { return "{path_of(nodes, parent)}[]" }
+  join_path(path_of(nodes, parent), nodes[id].name)
 }
 
 pub fn join_path(outer: Str, name: Str) -> Text {
