@@ -16,10 +16,61 @@ pub data Extent {
 // An extent for each node of a tree.
 pub type Geometry { pub readonly extents: List<Extent> }
 
+// Whether every node of the tree is measured, and holds its children.
+pub spec fn Geometry.lays_out(self, tree: Tree) -> Bool {
+  @is_ready(tree) and every id in 0..tree.nodes.size { @is_measured(tree, id) }
+}
+
+// What's true even before anything is measured.
+pub spec fn Geometry.is_ready(self, tree: Tree) -> Bool {
+  @extents.size == tree.nodes.size and every id in 0..tree.nodes.size {
+    0 <= @extents[id].clearance
+      and if tree.nodes[id].parent is some(parent)
+          and tree.nodes[parent].kind is :array(_) | :group(:union) {
+            @extents[id].offset == 0
+          }
+  }
+}
+
+// Whether a node's children lie inside it. A record's fields are also aligned, and in order with
+// no overlap.
+pub spec fn Geometry.is_measured(self, tree: Tree, id: Int) -> Bool {
+  require @extents.size == tree.nodes.size, 0 <= id < tree.nodes.size
+
+  node = tree.nodes[id]
+  children = node.children
+  size = @extents[id].size
+  0 < size <= @extents[id].reach <= max_size and match node.kind {
+    :scalar(_) => node.scalar_size <= size
+    :array(count) => size % count == 0 and @extents[children[0]].size <= size / count
+    :group(:union) => every child in children { @extents[child].size <= size }
+    :group(_) => @are_placed(tree, children, size)
+  }
+}
+
+pub spec fn Geometry.are_placed(self, tree: Tree, fields: [Int], size: Int) -> Bool {
+  require @extents.size == tree.nodes.size, every id in fields { 0 <= id < tree.nodes.size }
+
+  every i in 0..fields.size {
+    extent = @extents[fields[i]]
+    0 <= extent.offset
+      and extent.offset + extent.size <= size
+      and extent.offset % tree.nodes[fields[i]].start_alignment == 0
+      and every j in 0..i {
+        @extents[fields[j]].offset + @extents[fields[j]].size <= extent.offset
+      }
+  }
+}
+
 // The layout that a C compiler would give.
 pub fn Geometry.plain(tree: Tree) -> Geometry fails BadShape {
+  claim if succeeds { result.lays_out(tree) }
+
   var geometry = Geometry { extents: List.filled(tree.nodes.size, Extent {}) }
   for id in reverse 0..tree.nodes.size {
+    invariant geometry.is_ready(tree)
+    invariant every done in id..tree.nodes.size { geometry.is_measured(tree, done) }
+
     if not geometry.measure(tree, id) { fail tree.bad(id, :too_large) }
   }
 
@@ -28,12 +79,16 @@ pub fn Geometry.plain(tree: Tree) -> Geometry fails BadShape {
 
 // The size of the whole record, with any clearance that follows its last field.
 pub fn Geometry.record_size(self, tree: Tree) -> Int {
+  claim if @lays_out(tree) { @extents[root].size <= result }
+
   align_up(@extents[root].reach, tree.nodes[root].alignment)
 }
 
 // Keeps `clearance` bytes free after every instance of a node, if the record then fits its budget.
 // Otherwise it changes nothing, and returns false.
 pub fn Geometry.try_to_clear(edit self, tree: Tree, id: Int, clearance: Int, budget: Int) -> Bool {
+  proved require @lays_out(tree)
+  claim @lays_out(tree)
   claim if result {
     @record_size(tree) <= max(budget, (old self).record_size(tree))
   } else {
@@ -50,28 +105,66 @@ pub fn Geometry.try_to_clear(edit self, tree: Tree, id: Int, clearance: Int, bud
 }
 
 fn Geometry.measure_outward(edit self, tree: Tree, id: Int) -> Bool {
+  proved require @lays_out(tree), 0 <= id < tree.nodes.size
+  claim if result { @lays_out(tree) }
+
   var inner = id
-  while @measure(tree, inner) { inner = tree.nodes[inner].parent else return true }
-  false
+  loop {
+    invariant @is_ready(tree), 0 <= inner < tree.nodes.size
+    invariant 0 < @extents[inner].size <= @extents[inner].reach <= max_size
+    invariant every other in 0..tree.nodes.size { other == inner or @is_measured(tree, other) }
+    decreases inner
+
+    if not @measure(tree, inner) { return false }
+    inner = tree.nodes[inner].parent else return true
+  }
 }
 
 // Places a node's children, which have been measured already, and sets the node's size and reach.
 // Returns false if it's too large.
 fn Geometry.measure(edit self, tree: Tree, id: Int) -> Bool {
+  proved require @is_ready(tree), 0 <= id < tree.nodes.size
+  proved require every child in tree.nodes[id].children { @is_measured(tree, child) }
+  claim if result { @is_ready(tree) and @is_measured(tree, id) }
+  claim if result {
+    every other in 0..tree.nodes.size {
+      if tree.nodes[id].parent != other and (old self).is_measured(tree, other) {
+        @is_measured(tree, other)
+      }
+    }
+  }
+
+  claim if result and tree.nodes[id].parent is some(parent) {
+    @extents[parent].size == (old @extents)[parent].size
+      and @extents[parent].reach == (old @extents)[parent].reach
+  }
+
   node = tree.nodes[id]
   var end = 0, reach = 0
   match node.kind {
     :scalar(_) => end = node.scalar_size
     // A lone element has no neighbor, so what follows the array can serve as its clearance.
-    :array(1) | :group(:union) => for child in node.children {
+    :array(1) | :group(:union) => for index, child in node.children {
+      invariant every earlier in node.children[..index] { @extents[earlier].size <= end }
+      invariant index == 0 or end > 0
+
       end = max(end, @extents[child].size)
       reach = max(reach, @extents[child].reach)
     }
     :array(count) => {
       stride = align_up(@extents[node.children[0]].reach, node.alignment)
       end = stride.checked_mul(count) else return false
+      proof multiples_stay_aligned(stride, count, node.alignment)
     }
-    :group(_) => for child in node.children {
+    :group(_) => for index, child in node.children {
+      invariant @extents.size == tree.nodes.size, 0 <= end <= reach, index == 0 or end > 0
+      invariant @are_placed(tree, node.children[..index], end)
+      invariant every other in 0..tree.nodes.size {
+        was = (old @extents)[other]
+        @extents[other] == Extent { ..was, offset: @extents[other].offset }
+          and (tree.nodes[other].parent == id or @extents[other].offset == was.offset)
+      }
+
       edit extent = @extents[child]
       extent.offset = align_up(reach, tree.nodes[child].start_alignment)
       end = extent.offset + extent.size
@@ -118,4 +211,16 @@ pub fn Instances.end(self, number: Int) -> Int {
   end
 }
 
-fn align_up(offset: Int, alignment: Int) -> Int { (offset + alignment - 1) & ~(alignment - 1) }
+fn align_up(offset: Int, alignment: Int) -> Int {
+  claim if offset >= 0 and alignment.is_power_of_two() {
+    offset <= result < offset + alignment and result % alignment == 0
+  }
+
+  (offset + alignment - 1) & ~(alignment - 1)
+}
+
+proof fn multiples_stay_aligned(stride: Int, count: Int, alignment: Int) {
+  require alignment > 0, stride >= 0, count > 0, stride % alignment == 0
+  claim stride * count % alignment == 0
+  claim stride * count % count == 0, stride * count / count == stride
+}

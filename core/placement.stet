@@ -18,7 +18,8 @@ pub fn place_guards(
   guard_size: Int,
 ) -> Geometry {
   require padding.geometry.record_size(tree) <= budget
-  claim result.record_size(tree) <= budget
+  proved require padding.geometry.lays_out(tree)
+  claim result.lays_out(tree), result.record_size(tree) <= budget
 
   var geometry = copy padding.geometry
   var sites = ranked.filter_map(each => site_for(tree, padding, each.array))
