@@ -9,7 +9,7 @@ import ./core/patterns { Patterns }
 import ./core/placement
 import ./core/places
 import ./core/ranking { Ranked }
-import ./core/spans
+import ./core/spans { are_apart, covers, holds_data, lie_within }
 import ./core/tree { Tree, root }
 import ./shapes { Shape }
 
@@ -70,6 +70,15 @@ pub type Layout {
   scores: Map<Int, Int>,
   patterns: Patterns,
 }
+  claim @plain.lays_out(@tree), @guarded.lays_out(@tree), @size == @guarded.record_size(@tree)
+  claim @size > 0, are_apart(@guards), are_apart(@used)
+
+  // Every field and every guard is inside the record, and each byte is one or the other.
+  claim every offset: Int {
+    covers(@used, offset) == holds_data(@tree, @guarded, root, offset)
+  }
+  claim lie_within(@used, @size), lie_within(@guards, @size)
+  claim every offset in 0..@size { covers(@guards, offset) != covers(@used, offset) }
 
 pub type GuardSize = Int where it >= 1
 

@@ -2,7 +2,7 @@
 // asked for, so a slip in placing guards can't make an array look safer than it is.
 
 import ./geometry { Geometry }
-import ./spans { Span }
+import ./spans { Span, are_apart, covers, holds_data, lie_within }
 import ./tree { Tree, root }
 
 pub type Coverage {
@@ -10,9 +10,18 @@ pub type Coverage {
   pub readonly used: List<Span>,
   pub readonly guards: List<Span>,
 }
+  claim are_apart(@used), are_apart(@guards)
 
 pub fn Coverage.new(tree: Tree, take geometry: Geometry) -> Coverage {
+  proved require geometry.lays_out(tree)
+  spec size = (old geometry).record_size(tree)
   claim result.geometry == old geometry
+  claim lie_within(result.used, size), lie_within(result.guards, size)
+  claim every offset: Int {
+    covers(result.used, offset) == holds_data(tree, result.geometry, root, offset)
+  }
+
+  claim every offset in 0..size { covers(result.guards, offset) != covers(result.used, offset) }
 
   used = spans.used_spans(tree, geometry, root)
   guards = spans.gaps(used, geometry.record_size(tree))

@@ -24,6 +24,8 @@ TooLong is Shown {
 }
 
 pub fn find(tree: Tree, plain: Geometry, guarded: Geometry, path: Str) -> Place? {
+  proved require plain.lays_out(tree), guarded.lays_out(tree)
+
   (id, offset) = try follow(tree, guarded, path)
   pieces = pair_up(spans.used_spans(tree, plain, id), spans.used_spans(tree, guarded, id), offset)
   Place { offset, size: plain.extents[id].size, record_size: guarded.record_size(tree), pieces }

@@ -1,34 +1,120 @@
 // Divides a record's bytes into those that some field uses, and the gaps, which become its guards.
 
 import ./geometry { Geometry }
-import ./tree { Tree }
+import ./tree { Tree, max_size }
 
 pub data Span { offset: Int, size: Int }
 
 pub fn Span.end(self) -> Int { @offset + @size }
 
+pub spec fn covers(spans: [Span], offset: Int) -> Bool {
+  any span in spans { span.offset <= offset < span.offset + span.size }
+}
+
+// Whether the spans are in order, and none is empty or touches another.
+pub spec fn are_apart(spans: [Span]) -> Bool {
+  every i in 0..spans.size {
+    spans[i].size > 0 and every j in 0..i { spans[j].offset + spans[j].size < spans[i].offset }
+  }
+}
+
+pub spec fn lie_within(spans: [Span], size: Int) -> Bool {
+  every span in spans { 0 <= span.offset and span.offset + span.size <= size }
+}
+
+// Whether some scalar lies on the byte at `offset` from a node's start.
+pub spec fn holds_data(tree: Tree, geometry: Geometry, id: Int, offset: Int) -> Bool {
+  require geometry.lays_out(tree), 0 <= id < tree.nodes.size
+  decreases tree.nodes.size - id
+  claim if result { 0 <= offset < geometry.extents[id].size }
+
+  node = tree.nodes[id]
+  size = geometry.extents[id].size
+  match node.kind {
+    :scalar(_) => 0 <= offset < size
+    :array(count) =>
+      0 <= offset < size and holds_data(tree, geometry, node.children[0], offset % (size / count))
+    :group(_) => any child in node.children {
+      holds_data(tree, geometry, child, offset - geometry.extents[child].offset)
+    }
+  }
+}
+
 // The bytes of a node that hold data, in order and from the node's start. In a union, those are the
 // bytes that any member uses, so a change of member can't touch a gap.
 // allow(may-not-terminate): Each call goes one level down the tree.
 pub fn used_spans(tree: Tree, geometry: Geometry, id: Int) -> List<Span> {
+  proved require geometry.lays_out(tree), 0 <= id < tree.nodes.size
+  claim are_apart(result), lie_within(result, geometry.extents[id].size)
+  claim every offset: Int {
+    covers(result, offset) == holds_data(tree, geometry, id, offset)
+  }
+
   node = tree.nodes[id]
   size = geometry.extents[id].size
   var spans = List<Span>()
   match node.kind {
     :scalar(_) => spans.push(Span { offset: 0, size })
-    :array(count) => {
-      element = used_spans(tree, geometry, node.children[0])
-      stride = size / count
-      if element[0].size == stride { return [Span { offset: 0, size }] }
-      for index in 0..count { add_shifted(edit spans, element, index * stride) }
-    }
+    :array(count) =>
+      return repeated(used_spans(tree, geometry, node.children[0]), size / count, count)
     :group(:union) => {
-      members = node.children.flat_map(child => used_spans(tree, geometry, child))
+      var members = List<Span>()
+      for index, child in node.children {
+        invariant every span in members { 0 <= span.offset < span.offset + span.size <= size }
+        invariant every offset: Int {
+          covers(members, offset)
+            == any done in node.children[..index] { holds_data(tree, geometry, done, offset) }
+        }
+
+        members.append(used_spans(tree, geometry, child))
+      }
+
       add_shifted(edit spans, members.sorted_by(span => span.offset), 0)
     }
-    :group(_) => for child in node.children {
-      add_shifted(edit spans, used_spans(tree, geometry, child), geometry.extents[child].offset)
+    :group(_) => for index, child in node.children {
+      spec last = geometry.extents[node.children[max(index - 1, 0)]]
+
+      invariant are_apart(spans),
+        lie_within(spans, if index == 0 { 0 } else { last.offset + last.size })
+      invariant every offset: Int {
+        covers(spans, offset) == any done in node.children[..index] {
+          holds_data(tree, geometry, done, offset - geometry.extents[done].offset)
+        }
+      }
+
+      extent = geometry.extents[child]
+      add_shifted(edit spans, used_spans(tree, geometry, child), extent.offset)
     }
+  }
+
+  spans
+}
+
+// The spans of an array, given those of its first element.
+fn repeated(element: [Span], stride: Int, count: Int) -> List<Span> {
+  proved require are_apart(element),
+    lie_within(element, stride),
+    stride > 0,
+    count > 0,
+    stride * count <= max_size
+  claim are_apart(result), lie_within(result, stride * count)
+  claim every offset: Int {
+    covers(result, offset) == (0 <= offset < stride * count and covers(element, offset % stride))
+  }
+
+  if element[0].size == stride { return [Span { offset: 0, size: stride * count }] }
+  var spans = List<Span>()
+  for index in 0..count {
+    invariant are_apart(spans), lie_within(spans, index * stride)
+    invariant every offset: Int {
+      covers(spans, offset) == (0 <= offset < index * stride and covers(element, offset % stride))
+    }
+
+    prove every offset in index * stride..index * stride + stride {
+      offset % stride == offset - index * stride
+    }
+
+    add_shifted(edit spans, element, index * stride)
   }
 
   spans
@@ -36,7 +122,35 @@ pub fn used_spans(tree: Tree, geometry: Geometry, id: Int) -> List<Span> {
 
 // Appends spans that are in order of their offsets, and joins any that touch or overlap.
 fn add_shifted(edit spans: List<Span>, more: [Span], shift: Int) {
-  for span in more {
+  proved require are_apart(spans), lie_within(spans, shift), shift >= 0
+  proved require every span in more { span.offset >= 0 and span.size > 0 }
+  proved require every i in 0..more.size {
+    every j in 0..i { more[j].offset <= more[i].offset }
+  }
+
+  claim are_apart(spans)
+  claim every size: Size {
+    if lie_within(more, size) { lie_within(spans, shift + size) }
+  }
+
+  claim every offset: Int {
+    covers(spans, offset) == (covers(old spans, offset) or covers(more, offset - shift))
+  }
+
+  for index, span in more {
+    invariant are_apart(spans)
+    invariant every size: Size {
+      if lie_within(more, size) { lie_within(spans, shift + size) }
+    }
+
+    invariant every next in more[index..] {
+      every done in spans { done.offset <= next.offset + shift }
+    }
+
+    invariant every offset: Int {
+      covers(spans, offset) == (covers(old spans, offset) or covers(more[..index], offset - shift))
+    }
+
     offset = span.offset + shift
     if edit spans.last() is some(last) and offset <= last.end() {
       last.size = max(last.size, offset + span.size - last.offset)
@@ -46,14 +160,27 @@ fn add_shifted(edit spans: List<Span>, more: [Span], shift: Int) {
   }
 }
 
-// The gap after each used span. A record's first byte is always used, so there are no others.
+// The bytes of a record that aren't in a used span.
 pub fn gaps(used: [Span], record_size: Int) -> List<Span> {
-  var found = List<Span>()
+  proved require are_apart(used), lie_within(used, record_size)
+  claim are_apart(result), lie_within(result, record_size)
+  claim every offset in 0..record_size { covers(result, offset) != covers(used, offset) }
+
+  var found = List<Span>(), start = 0
   for index, span in used {
-    next = if index + 1 < used.size { used[index + 1].offset } else { record_size }
-    if next > span.end() {
-      found.push(Span { offset: span.end(), size: next - span.end() })
+    invariant start == if index == 0 { 0 } else { used[index - 1].offset + used[index - 1].size }
+    invariant are_apart(found), lie_within(found, start - 1)
+    invariant every offset in 0..start { covers(found, offset) != covers(used, offset) }
+
+    if start < span.offset {
+      found.push(Span { offset: start, size: span.offset - start })
     }
+
+    start = span.end()
+  }
+
+  if start < record_size {
+    found.push(Span { offset: start, size: record_size - start })
   }
 
   found
