@@ -80,6 +80,10 @@ pub type Layout {
   claim lie_within(@used, @size), lie_within(@guards, @size)
   claim every offset in 0..@size { covers(@guards, offset) != covers(@used, offset) }
 
+  // The masks cover exactly the guard bytes.
+  claim @patterns.record_size == @size
+  claim every offset: Int { @patterns.is_guard(offset) == covers(@guards, offset) }
+
 pub type GuardSize = Int where it >= 1
 
 // Lays out a record in at most `budget` bytes. Once every array has a guard or can't have one,

@@ -4,7 +4,7 @@
 // visited. A word's pattern is a constant for its place in the record, XORed with a tag for the
 // record's place in memory. So a scan computes one hash for each record, and not for each guard.
 
-import ./spans { Span }
+import ./spans { Span, are_apart, covers, lie_within }
 
 // A guard byte is 1xxxxx01 at an even offset in its record and 1xxxxx10 at an odd one. So it's
 // never ASCII, 0 or 0xff, and never equals its neighbor.
@@ -16,7 +16,44 @@ data Word { offset: Size, mask: u64, pattern: u64 }
 
 // The whole words in the middle of a long guard are kept as a stretch, and are worked out as
 // they're visited. So the table grows with the number of guards, and not with their size.
-pub type Patterns { record_size: Size, seed: u64, words: List<Word>, stretches: List<Span> }
+pub type Patterns {
+  pub readonly record_size: Size,
+  seed: u64,
+  words: List<Word>,
+  stretches: List<Span>,
+}
+  claim @record_size > 0, are_sound(@words, @seed), are_apart(@stretches)
+  claim every stretch in @stretches { stretch.offset % 8 == 0 and stretch.size % 8 == 0 }
+  claim every word in @words { not covers(@stretches, word.offset) }
+  claim every offset: Int {
+    if @is_guard(offset) { 0 <= offset < @record_size }
+  }
+
+// Whether the byte at `offset` in a record is in a mask or a stretch.
+pub spec fn Patterns.is_guard(self, offset: Int) -> Bool {
+  are_masked(@words, offset) or covers(@stretches, offset)
+}
+
+spec fn are_masked(words: [Word], offset: Int) -> Bool {
+  any word in words { word.has(offset) }
+}
+
+spec fn Word.has(self, offset: Int) -> Bool {
+  @offset <= offset < @offset + 8 and byte_of(@mask, offset - @offset) != 0
+}
+
+// Whether a word is aligned, has its place's pattern, and masks only whole bytes.
+spec fn Word.is_sound(self, seed: u64) -> Bool {
+  @offset % 8 == 0
+    and @pattern == word_at(seed, @offset, @mask).pattern
+    and every lane in 0..8 { byte_of(@mask, lane) is 0 | 0xff }
+}
+
+spec fn are_sound(words: [Word], seed: u64) -> Bool {
+  every i in 0..words.size {
+    words[i].is_sound(seed) and every j in 0..i { words[j].offset < words[i].offset }
+  }
+}
 
 const min_stretch_size = 128
 
@@ -24,30 +61,74 @@ const min_stretch_size = 128
 pub data ChangedByte { offset: Int, expected: u8, found: u8 }
 
 pub fn Patterns.new(guards: [Span], record_size: Size, seed: u64) -> Patterns {
-  var patterns = Patterns { record_size, seed, words: [], stretches: [] }
-  for guard in guards {
+  proved require record_size > 0, are_apart(guards), lie_within(guards, record_size)
+  claim result.record_size == record_size
+  claim every offset: Int { result.is_guard(offset) == covers(guards, offset) }
+
+  var words = List<Word>(), stretches = List<Span>()
+  for index, guard in guards {
+    spec done = if index == 0 { 0 } else { guards[index - 1].offset + guards[index - 1].size }
+
+    invariant are_sound(words, seed), are_apart(stretches), lie_within(stretches, done)
+    invariant every stretch in stretches { stretch.offset % 8 == 0 and stretch.size % 8 == 0 }
+    invariant every word in words { word.offset < done and not covers(stretches, word.offset) }
+    invariant every offset: Int {
+      (are_masked(words, offset) or covers(stretches, offset)) == covers(guards[..index], offset)
+    }
+
     whole_start = guard.offset.round_up(8)
     whole_end = guard.end() & ~7
     if whole_end - whole_start < min_stretch_size {
-      patterns.add_words(guard.offset, guard.end())
+      add_words(edit words, seed, guard.offset, guard.end())
     } else {
-      patterns.add_words(guard.offset, whole_start)
-      patterns.stretches.push(Span { offset: whole_start, size: whole_end - whole_start })
-      patterns.add_words(whole_end, guard.end())
+      add_words(edit words, seed, guard.offset, whole_start)
+      stretches.push(Span { offset: whole_start, size: whole_end - whole_start })
+      add_words(edit words, seed, whole_end, guard.end())
     }
   }
 
-  patterns
+  Patterns { record_size, seed, words, stretches }
 }
 
-fn Patterns.add_words(edit self, start: Int, end: Int) {
-  for offset in (start & ~7)..end by 8 {
+// Masks the bytes from `start` up to `end`. The first of them may share the last word so far.
+fn add_words(edit words: List<Word>, seed: u64, start: Size, end: Size) {
+  proved require are_sound(words, seed), start <= end, every word in words { word.offset <= start }
+  claim are_sound(words, seed)
+  claim every offset: Int {
+    are_masked(words, offset) == (are_masked(old words, offset) or start <= offset < end)
+  }
+
+  claim every word in words {
+    start - 8 < word.offset < end or any earlier in old words { earlier.offset == word.offset }
+  }
+
+  var offset = start & ~7
+  while offset < end {
+    invariant offset % 8 == 0, start - 8 < offset, offset >= 0
+    invariant are_sound(words, seed), every word in words { word.offset <= offset }
+    invariant every byte: Int {
+      are_masked(words, byte) == (are_masked(old words, byte) or start <= byte < min(offset, end))
+    }
+
+    invariant every word in words {
+      start - 8 < word.offset < end or any earlier in old words { earlier.offset == word.offset }
+    }
+
     mask = byte_mask(max(start - offset, 0), min(end - offset, 8))
-    if edit @words.last() is some(last) and last.offset == offset {
+    if edit words.last() is some(last) and last.offset == offset {
+      proof bytes_combine(last.mask, mask)
       last.mask |= mask
     } else {
-      @words.push(word_at(@seed, offset, mask))
+      words.push(word_at(seed, offset, mask))
     }
+
+    offset += 8
+  }
+}
+
+proof fn bytes_combine(a: u64, b: u64) {
+  claim every lane in 0..8 {
+    byte_of(a | b, lane) == (byte_of(a, lane) | byte_of(b, lane))
   }
 }
 
@@ -69,7 +150,7 @@ inline fn Patterns.each_word(self, visit: fn(Word)) {
 fn byte_mask(from: Int, to: Int) -> u64 {
   require 0 <= from < to <= 8
   claim every lane in 0..8 {
-    ((result >> (8 * lane)) & 0xff) == if from <= lane < to { 0xff } else { 0 }
+    byte_of(result, lane) == if from <= lane < to { 0xff } else { 0 }
   }
 
   (u64.max_value() >> (64 - 8 * (to - from))) <<% (8 * from)
