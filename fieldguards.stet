@@ -10,7 +10,7 @@ import ./core/placement
 import ./core/places
 import ./core/ranking { Ranked }
 import ./core/spans { are_apart, covers, holds_data, lie_within }
-import ./core/tree { Tree, root }
+import ./core/tree { Tree, max_size, root }
 import ./shapes { Shape }
 
 pub type BadShape = tree.BadShape
@@ -155,10 +155,20 @@ pub inline fn Layout.fits(self, memory: [u8], at: Int, count: Int = 1) -> Bool {
     and size <= memory.size - at
 }
 
+// What the memory should hold at `index`, if that's a guard byte of one of these records.
+pub spec fn Layout.expected(self, at: Int, count: Int, index: Int) -> u8? {
+  end = at + count * @size
+  if 0 <= at <= end <= max_size { @patterns.expected_in(at, end, index) } else { none }
+}
+
 // Makes new records, with their fields zeroed and their guards set.
 pub fn Layout.initialize(self, edit memory: [u8], at: Int, count: Int = 1) {
   require @fits(memory, at, count)
   claim never allocates
+  claim every i in 0..memory.size {
+    memory[i]
+      == if at <= i < at + count * @size { @expected(at, count, i) else 0 } else { (old memory)[i] }
+  }
 
   memory[at..at + count * @size].fill(0)
   @patterns.arm(edit memory, at, at + count * @size)
@@ -168,6 +178,7 @@ pub fn Layout.initialize(self, edit memory: [u8], at: Int, count: Int = 1) {
 pub fn Layout.arm(self, edit memory: [u8], at: Int, count: Int = 1) {
   require @fits(memory, at, count)
   claim never allocates
+  claim every i in 0..memory.size { memory[i] == (@expected(at, count, i) else (old memory)[i]) }
 
   @patterns.arm(edit memory, at, at + count * @size)
 }

@@ -4,6 +4,8 @@
 // visited. A word's pattern is a constant for its place in the record, XORed with a tag for the
 // record's place in memory. So a scan computes one hash for each record, and not for each guard.
 
+part lemmas/patterns
+
 import ./spans { Span, are_apart, covers, lie_within }
 
 // A guard byte is 1xxxxx01 at an even offset in its record and 1xxxxx10 at an odd one. So it's
@@ -32,6 +34,24 @@ pub type Patterns {
 // Whether the byte at `offset` in a record is in a mask or a stretch.
 pub spec fn Patterns.is_guard(self, offset: Int) -> Bool {
   are_masked(@words, offset) or covers(@stretches, offset)
+}
+
+// What the byte at `offset` should hold in the record at `at`, or none if it isn't a guard.
+pub spec fn Patterns.expected(self, at: Size, offset: Int) -> u8? {
+  opaque
+
+  claim (result is not none) == @is_guard(offset)
+
+  if not @is_guard(offset) { return none }
+  lane = offset % 8
+  byte_of(word_at(@seed, offset - lane, 0).pattern ^ position_bits(@seed, at), lane)
+}
+
+// Whether a word's mask has just the guards among its 8 bytes.
+spec fn Patterns.has_word(self, word: Word) -> Bool {
+  opaque
+  word.is_sound(@seed)
+    and every offset in word.offset..word.offset + 8 { word.has(offset) == @is_guard(offset) }
 }
 
 spec fn are_masked(words: [Word], offset: Int) -> Bool {
@@ -126,22 +146,61 @@ fn add_words(edit words: List<Word>, seed: u64, start: Size, end: Size) {
   }
 }
 
-proof fn bytes_combine(a: u64, b: u64) {
-  claim every lane in 0..8 {
-    byte_of(a | b, lane) == (byte_of(a, lane) | byte_of(b, lane))
-  }
-}
-
 inline fn word_at(seed: u64, offset: Size, mask: u64) -> Word {
   Word { offset, mask, pattern: fixed_bits | position_bits(~seed, offset) }
 }
 
-// Visits each word that has a guard byte, in no particular order.
-inline fn Patterns.each_word(self, visit: fn(Word)) {
-  for word in @words { visit(word) }
-  for stretch in @stretches {
-    for offset in stretch.offset..stretch.end() by 8 {
-      visit(word_at(@seed, offset, u64.max_value()))
+// How far `each_word` has got through the words and through the stretches, as offsets.
+spec data Progress { words: Int = 0, stretches: Int = 0 }
+
+spec fn Patterns.is_done(self, progress: Progress, offset: Int) -> Bool {
+  opaque
+  (are_masked(@words, offset) and offset < progress.words)
+    or (covers(@stretches, offset) and offset < progress.stretches)
+}
+
+// Visits each word that has a guard byte, once and in no particular order. `progress` lets a
+// visitor's invariant say which bytes are done.
+inline fn Patterns.each_word(self, edit progress: ProofOnly<Progress>, visit: fn(Word)) {
+  proved require progress == Progress {}
+  claim every offset: Int { @is_done(progress, offset) == @is_guard(offset) }
+
+  prove every offset: Int { not @is_done(progress, offset) }
+  for index, word in @words {
+    invariant progress.stretches == 0
+    invariant progress.words == if index == 0 { 0 } else { @words[index - 1].offset + 8 }
+
+    spec next = Progress { ..progress, words: word.offset + 8 }
+    prove @is_step(progress, word, next) by { word_is_next(self, progress, index) }
+    visit(word)
+    progress = proof_only(next)
+  }
+
+  for index, stretch in @stretches {
+    spec start = if index == 0 {
+      0
+    } else {
+      @stretches[index - 1].offset + @stretches[index - 1].size
+    }
+
+    invariant every word in @words { word.offset + 8 <= progress.words }
+    invariant progress.stretches == start
+
+    var offset = stretch.offset
+    while offset < stretch.end() {
+      invariant every word in @words { word.offset + 8 <= progress.words }
+      invariant offset % 8 == 0, stretch.offset <= offset <= stretch.offset + stretch.size
+      invariant progress.stretches == if offset == stretch.offset { start } else { offset }
+
+      word = word_at(@seed, offset, u64.max_value())
+      spec next = Progress { ..progress, stretches: offset + 8 }
+      prove @is_step(progress, word, next) by {
+        stretch_word_is_next(self, progress, index, offset)
+      }
+
+      visit(word)
+      progress = proof_only(next)
+      offset += 8
     }
   }
 }
@@ -162,14 +221,72 @@ inline fn position_bits(seed: u64, offset: Size) -> u64 {
   (second ^ (second >> 32)) & varied_bits
 }
 
+// Whether whole records fill the bytes from `start` up to `end`.
+pub spec fn Patterns.tiles(self, start: Int, end: Int) -> Bool {
+  opaque
+
+  claim if result { start <= end }
+
+  start <= end and (end - start) % @record_size == 0
+}
+
+// What the memory should hold at `index`, if that's a guard of a record from `start` up to `end`.
+pub spec fn Patterns.expected_in(self, start: Size, end: Size, index: Int) -> u8? {
+  opaque
+
+  claim if result is not none { start <= index < end }
+
+  if not start <= index < end { return none }
+  offset = (index - start) % @record_size
+  @expected(index - offset, offset)
+}
+
 // Writes the guards of the records from `start` up to `end`, and leaves their fields alone.
 pub fn Patterns.arm(self, edit memory: [u8], start: Size, end: Size) {
-  for at in start..end by @record_size {
-    tag = position_bits(@seed, at)
-    @each_word(word => {
-      store(edit memory, at + word.offset, word.armed(load(memory, at + word.offset), tag))
-    })
+  proved require @tiles(start, end), end <= memory.size
+  claim every i in 0..memory.size {
+    memory[i] == (@expected_in(start, end, i) else (old memory)[i])
   }
+
+  var at = start
+  while at < end {
+    invariant @tiles(start, at), at <= end
+    invariant every i in 0..memory.size {
+      memory[i]
+        == if i < at { @expected_in(start, end, i) else (old memory)[i] } else { (old memory)[i] }
+    }
+
+    proof record_is_next(self, start, at, end)
+    @arm_record(edit memory, at)
+    at += @record_size
+  }
+}
+
+inline fn Patterns.arm_record(self, edit memory: [u8], at: Size) {
+  proved require at + @record_size <= memory.size
+  claim every i in 0..memory.size { memory[i] == (@expected(at, i - at) else (old memory)[i]) }
+
+  tag = position_bits(@seed, at)
+  var progress: ProofOnly<Progress> = proof_only(Progress {})
+  @each_word(edit progress, word => {
+    invariant every i in 0..memory.size {
+      memory[i]
+        == if @is_done(progress, i - at) { @expected(at, i - at) else 0 } else { (old memory)[i] }
+    }
+
+    @arm_word(edit memory, at, word, tag)
+  })
+}
+
+inline fn Patterns.arm_word(self, edit memory: [u8], at: Size, word: Word, tag: u64) {
+  proved require @has_word(word), tag == position_bits(@seed, at)
+  claim every i in 0..memory.size {
+    if word.has(i - at) { memory[i] == @expected(at, i - at) } else { memory[i] == (old memory)[i] }
+  }
+
+  found = load(memory, at + word.offset)
+  proof word_has_pattern(self, at, word)
+  store(edit memory, at + word.offset, word.armed(found, tag))
 }
 
 // Updates the guards of records whose bytes have been copied from `old_start`. Each guard ends up
@@ -178,7 +295,8 @@ pub fn Patterns.retag(self, edit memory: [u8], start: Size, end: Size, old_start
   for at in start..end by @record_size {
     old_tag = position_bits(@seed, old_start + (at - start))
     tag = position_bits(@seed, at)
-    @each_word(word => {
+    var progress: ProofOnly<Progress> = proof_only(Progress {})
+    @each_word(edit progress, word => {
       found = load(memory, at + word.offset)
       store(edit memory, at + word.offset, word.retagged(found, old_tag, tag))
     })
@@ -213,7 +331,8 @@ pub inline fn Patterns.first_damaged(self, memory: [u8], start: Size, end: Size)
 fn Patterns.is_damaged(self, memory: [u8], at: Size) -> Bool {
   tag = position_bits(@seed, at)
   var damage: u64 = 0
-  @each_word(word => { damage |= word.damage(load(memory, at + word.offset), tag) })
+  var progress: ProofOnly<Progress> = proof_only(Progress {})
+  @each_word(edit progress, word => { damage |= word.damage(load(memory, at + word.offset), tag) })
   damage != 0
 }
 
@@ -221,7 +340,8 @@ fn Patterns.is_damaged(self, memory: [u8], at: Size) -> Bool {
 pub fn Patterns.changed_bytes(self, memory: [u8], at: Size) -> List<ChangedByte> {
   tag = position_bits(@seed, at)
   var changed = List<ChangedByte>()
-  @each_word(word => {
+  var progress: ProofOnly<Progress> = proof_only(Progress {})
+  @each_word(edit progress, word => {
     damage = word.damage(load(memory, at + word.offset), tag)
     for lane, flipped in damage.le_bytes() {
       if flipped == 0 { continue }
@@ -245,6 +365,13 @@ inline fn Word.damage(self, found: u64, tag: u64) -> u64 { (found ^ @pattern ^ t
 inline fn Word.armed(self, found: u64, tag: u64) -> u64 {
   claim (result & ~@mask) == (found & ~@mask)
   claim every flipped: u64 { @damage(result ^ flipped, tag) == (flipped & @mask) }
+  claim every lane in 0..8 {
+    if byte_of(@mask, lane) == 0 {
+      byte_of(result, lane) == byte_of(found, lane)
+    } else if byte_of(@mask, lane) == 0xff {
+      byte_of(result, lane) == byte_of(@pattern ^ tag, lane)
+    }
+  }
 
   found ^ @damage(found, tag)
 }
@@ -277,10 +404,16 @@ pub proof fn guard_bytes_stand_out(
 // A record's last word may stick out past the record, and so past the memory. No mask has those
 // bytes.
 inline fn load(memory: [u8], at: Int) -> u64 {
+  claim every lane in 0..8 { byte_of(result, lane) == (memory.get(at + lane) else 0) }
+
   if at <= memory.size - 8 { memory.load_le64(at) } else { memory[at..].load_le64_padded() }
 }
 
 inline fn store(edit memory: [u8], at: Int, word: u64) {
+  claim every i in 0..memory.size {
+    memory[i] == if at <= i < at + 8 { byte_of(word, i - at) } else { (old memory)[i] }
+  }
+
   if at <= memory.size - 8 {
     memory.store_le64(at, word)
   } else {
