@@ -2,10 +2,10 @@
 
 pub module
 
-import ./core/blame { Scene }
+import ./core/blame { Scene, reported_bytes }
 import ./core/coverage { Coverage }
 import ./core/geometry { Geometry }
-import ./core/patterns { Patterns }
+import ./core/patterns { Patterns, are_in_order }
 import ./core/placement
 import ./core/places
 import ./core/ranking { Ranked }
@@ -161,6 +161,11 @@ pub spec fn Layout.expected(self, at: Int, count: Int, index: Int) -> u8? {
   if 0 <= at <= end <= max_size { @patterns.expected_in(at, end, index) } else { none }
 }
 
+// Whether the byte at `index` is a guard of one of these records, and isn't as it was set.
+pub spec fn Layout.is_changed(self, memory: [u8], at: Int, count: Int, index: Int) -> Bool {
+  @expected(at, count, index) is some(byte) and memory.get(index) != byte
+}
+
 // Makes new records, with their fields zeroed and their guards set.
 pub fn Layout.initialize(self, edit memory: [u8], at: Int, count: Int = 1) {
   require @fits(memory, at, count)
@@ -187,6 +192,7 @@ pub fn Layout.arm(self, edit memory: [u8], at: Int, count: Int = 1) {
 pub fn Layout.is_intact(self, memory: [u8], at: Int, count: Int = 1) -> Bool {
   require @fits(memory, at, count)
   claim never allocates
+  claim result == every i in 0..memory.size { not @is_changed(memory, at, count, i) }
 
   @patterns.first_damaged(memory, at, at + count * @size) is none
 }
@@ -194,6 +200,19 @@ pub fn Layout.is_intact(self, memory: [u8], at: Int, count: Int = 1) -> Bool {
 // Every damaged guard of these records, in order, with its changed bytes and what probably overran.
 pub fn Layout.scan(self, memory: [u8], at: Int, count: Int = 1) -> List<Damage> {
   require @fits(memory, at, count)
+
+  // Every changed guard byte is reported once, at its exact offset, and no other byte is.
+  claim every i in 0..memory.size {
+    if @is_changed(memory, at, count, i) {
+      any byte in reported_bytes(result) { byte.offset == i }
+    }
+  }
+
+  claim every byte in reported_bytes(result) {
+    byte.is_true(memory, @expected(at, count, byte.offset))
+  }
+
+  claim are_in_order(reported_bytes(result))
 
   end = at + count * @size
   scene = Scene {
@@ -206,11 +225,34 @@ pub fn Layout.scan(self, memory: [u8], at: Int, count: Int = 1) -> List<Damage> 
 
   var found = List<Damage>(), next = at
   while @patterns.first_damaged(memory, next, end) is some(record_at) {
+    spec bytes = reported_bytes(found)
+
+    invariant @patterns.tiles(at, next), @patterns.tiles(next, end)
+    invariant every i in at..next {
+      if @patterns.is_changed_in(memory, at, end, i) {
+        any byte in bytes { byte.offset == i }
+      }
+    }
+
+    invariant every byte in bytes {
+      byte.offset < next and byte.is_true(memory, @patterns.expected_in(at, end, byte.offset))
+    }
+
+    invariant are_in_order(bytes)
+
+    proof {
+      patterns.skips_records(@patterns, at, next, end)
+      patterns.tiles_join(@patterns, at, next, record_at)
+      patterns.record_is_checked(@patterns, memory, at, record_at, end)
+      patterns.record_is_next(@patterns, at, record_at, end)
+    }
+
     changed = @patterns.changed_bytes(memory, record_at)
     scene.add_damage(edit found, changed, record_at, is_first_record: record_at == at)
     next = record_at + @size
   }
 
+  proof patterns.skips_records(@patterns, at, next, end)
   found
 }
 

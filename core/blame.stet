@@ -14,6 +14,10 @@ pub data Damage {
   suspects: List<Suspect>,
 }
 
+pub spec fn reported_bytes(report: [Damage]) -> [ChangedByte] {
+  report.flat_map(damage => damage.bytes)
+}
+
 // A field such as "items[2].name". It may be in an earlier record than the guard.
 pub data Suspect { record_at: Int, path: Text }
 
@@ -48,7 +52,13 @@ pub fn Scene.add_damage(
   at: Int,
   is_first_record: Bool,
 ) {
-  for bytes in changed.chunks_by(byte => @guard_number(byte.offset - at)) {
+  claim reported_bytes(found) == reported_bytes(old found) + changed
+
+  by_guard = changed.chunks_by(byte => @guard_number(byte.offset - at))
+  for index, bytes in by_guard {
+    invariant reported_bytes(found)
+      == reported_bytes(old found) + by_guard[..index].flat_map(each => each)
+
     number = @guard_number(bytes[0].offset - at)
     guard = Span { offset: at + @guards[number].offset, size: @guards[number].size }
 

@@ -46,12 +46,12 @@ proof fn stretch_word_is_next(patterns: Patterns, before: Progress, index: Int, 
 }
 
 // The record at `at` is whole, and its bytes are that record's guards and fields.
-proof fn record_is_next(patterns: Patterns, start: Size, at: Size, end: Size) {
+pub proof fn record_is_next(patterns: Patterns, start: Size, at: Size, end: Size) {
   spec next = at + patterns.record_size
 
   require patterns.tiles(start, at), patterns.tiles(start, end), at < end
 
-  claim next <= end, patterns.tiles(start, next), patterns.tiles(at, end)
+  claim next <= end, patterns.tiles(start, next), patterns.tiles(next, end)
   claim every index in at..next {
     patterns.expected_in(start, end, index) == patterns.expected(at, index - at)
   }
@@ -67,5 +67,86 @@ proof fn word_has_pattern(patterns: Patterns, at: Size, word: Word) {
         and patterns.expected(at, word.offset + lane)
           == byte_of(word.pattern ^ position_bits(patterns.seed, at), lane)
     }
+  }
+}
+
+proof fn table_has_word(patterns: Patterns, index: Int) {
+  require 0 <= index < patterns.words.size
+  claim patterns.has_word(patterns.words[index])
+}
+
+// A word's damage has the flipped bits of each of its guard bytes.
+proof fn damage_is_exact(patterns: Patterns, memory: [u8], at: Size, word: Word, found: u64) {
+  require patterns.has_word(word)
+  require every lane in 0..8 {
+    byte_of(found, lane) == (memory.get(at + word.offset + lane) else 0)
+  }
+
+  spec tag = position_bits(patterns.seed, at)
+  spec damage = word.damage(found, tag)
+  claim every lane in 0..8 {
+    byte_of(damage, lane) == patterns.flipped(memory, at, word.offset + lane)
+  }
+
+  claim (damage != 0) == any offset in 0..patterns.record_size {
+    word.has(offset) and patterns.flipped(memory, at, offset) != 0
+  }
+
+  claim every lane in 0..8 {
+    if byte_of(damage, lane) != 0 { word.has(word.offset + lane) }
+  }
+
+  word_has_pattern(patterns, at, word)
+  damage_by_bytes(word, found, tag)
+  prove every lane in 0..8 {
+    byte_of(damage, lane) == patterns.flipped(memory, at, word.offset + lane)
+  }
+
+  prove every offset in word.offset..word.offset + 8 {
+    byte_of(damage, offset - word.offset) == patterns.flipped(memory, at, offset)
+  }
+}
+
+proof fn damage_by_bytes(word: Word, found: u64, tag: u64) {
+  spec damage = word.damage(found, tag)
+  claim (damage != 0) == any lane in 0..8 { byte_of(damage, lane) != 0 }
+  claim every lane in 0..8 {
+    byte_of(damage, lane)
+      == ((byte_of(found, lane) ^ byte_of(word.pattern ^ tag, lane)) & byte_of(word.mask, lane))
+  }
+}
+
+pub proof fn record_is_checked(patterns: Patterns, memory: [u8], start: Size, at: Size, end: Size) {
+  spec next = at + patterns.record_size
+
+  require patterns.tiles(start, at), patterns.tiles(start, end), at < end <= memory.size
+
+  claim next <= end, patterns.tiles(start, next), patterns.tiles(next, end)
+  claim every i in at..next {
+    patterns.is_changed_in(memory, start, end, i) == (patterns.flipped(memory, at, i - at) != 0)
+  }
+
+  record_is_next(patterns, start, at, end)
+}
+
+proof fn flip_is_undone(patterns: Patterns, memory: [u8], at: Size, offset: Int) {
+  spec flipped = patterns.flipped(memory, at, offset)
+
+  require flipped != 0, 0 <= at + offset < memory.size
+
+  claim patterns.expected(at, offset) == (memory[at + offset] ^ flipped)
+  claim (memory[at + offset] ^ flipped) != memory[at + offset]
+}
+
+pub proof fn tiles_join(patterns: Patterns, start: Size, middle: Size, end: Size) {
+  require patterns.tiles(start, middle), patterns.tiles(middle, end)
+  claim patterns.tiles(start, end)
+}
+
+// Starting at a later record doesn't change what the guards from there on should hold.
+pub proof fn skips_records(patterns: Patterns, start: Size, next: Size, end: Size) {
+  require patterns.tiles(start, next)
+  claim every i in next..end {
+    patterns.expected_in(next, end, i) == patterns.expected_in(start, end, i)
   }
 }
