@@ -155,6 +155,9 @@ pub inline fn Layout.fits(self, memory: [u8], at: Int, count: Int = 1) -> Bool {
     and size <= memory.size - at
 }
 
+// Whether the byte at `offset` in a record belongs to a field.
+pub spec fn Layout.is_field(self, offset: Int) -> Bool { covers(@used, offset) }
+
 // What the memory should hold at `index`, if that's a guard byte of one of these records.
 pub spec fn Layout.expected(self, at: Int, count: Int, index: Int) -> u8? {
   end = at + count * @size
@@ -262,8 +265,15 @@ pub fn Layout.copy_record(self, edit memory: [u8], to: Int, from: Int) {
   require @fits(memory, to), @fits(memory, from)
   require to == from or (to - from).abs() >= @size
   claim never allocates
+  claim every i in 0..memory.size {
+    memory[i] == (old memory)[if @is_field(i - to) { from + (i - to) } else { i }]
+  }
 
-  for span in @used {
+  for index, span in @used {
+    invariant every i in 0..memory.size {
+      memory[i] == (old memory)[if covers(@used[..index], i - to) { from + (i - to) } else { i }]
+    }
+
     memory.copy_items(from + span.offset, to + span.offset, span.size)
   }
 }
@@ -272,8 +282,16 @@ pub fn Layout.copy_record(self, edit memory: [u8], to: Int, from: Int) {
 pub fn Layout.copy_record_from(self, edit memory: [u8], to: Int, source: [u8], from: Int) {
   require @fits(memory, to), @fits(source, from)
   claim never allocates
+  claim every i in 0..memory.size {
+    memory[i] == if @is_field(i - to) { source[from + (i - to)] } else { (old memory)[i] }
+  }
 
-  for span in @used {
+  for index, span in @used {
+    invariant every i in 0..memory.size {
+      memory[i]
+        == if covers(@used[..index], i - to) { source[from + (i - to)] } else { (old memory)[i] }
+    }
+
     memory[to + span.offset..to + span.end()].copy_from(bytes_of(span, source, from))
   }
 }
@@ -310,6 +328,7 @@ pub fn Layout.move_records_from(
 pub fn Layout.equal(self, a: [u8], a_at: Int, b: [u8], b_at: Int) -> Bool {
   require @fits(a, a_at), @fits(b, b_at)
   claim never allocates
+  claim result == @agree_before(a, a_at, b, b_at, @size)
 
   @used.all(span => bytes_of(span, a, a_at) == bytes_of(span, b, b_at))
 }
@@ -318,9 +337,32 @@ pub fn Layout.equal(self, a: [u8], a_at: Int, b: [u8], b_at: Int) -> Bool {
 pub fn Layout.compare(self, a: [u8], a_at: Int, b: [u8], b_at: Int) -> Int {
   require @fits(a, a_at), @fits(b, b_at)
   claim never allocates
+  claim (result == 0) == @agree_before(a, a_at, b, b_at, @size)
+  claim every i in 0..@size {
+    if @is_field(i) and a[a_at + i] != b[b_at + i] and @agree_before(a, a_at, b, b_at, i) {
+      result == if a[a_at + i] < b[b_at + i] { -1 } else { 1 }
+    }
+  }
 
   span = @used.first_where(each => bytes_of(each, a, a_at) != bytes_of(each, b, b_at)) else return 0
+  proof first_difference_decides(bytes_of(span, a, a_at), bytes_of(span, b, b_at))
   if bytes_of(span, a, a_at).less(bytes_of(span, b, b_at)) { -1 } else { 1 }
+}
+
+// Whether two records have the same field bytes, up to the offset `end`.
+pub spec fn Layout.agree_before(self, a: [u8], a_at: Int, b: [u8], b_at: Int, end: Int) -> Bool {
+  every i in 0..end {
+    if @is_field(i) { a.get(a_at + i) == b.get(b_at + i) }
+  }
+}
+
+proof fn first_difference_decides(a: [u8], b: [u8]) {
+  require a.size == b.size
+  claim every i in 0..a.size {
+    if a[i] != b[i] and a[..i] == b[..i] { a.less(b) == (a[i] < b[i]) }
+  } by {
+    less_past(a, b, i)
+  }
 }
 
 inline fn bytes_of(span: Span, memory: [u8], at: Int) -> [u8] {
