@@ -169,6 +169,11 @@ pub spec fn Layout.is_changed(self, memory: [u8], at: Int, count: Int, index: In
   @expected(at, count, index) is some(byte) and memory.get(index) != byte
 }
 
+// What a move keeps of the byte at `index`: a field's value, or the bits of a guard that changed.
+pub spec fn Layout.content(self, memory: [u8], at: Int, count: Int, index: Int) -> u8 {
+  (memory.get(index) else 0) ^ (@expected(at, count, index) else 0)
+}
+
 // Makes new records, with their fields zeroed and their guards set.
 pub fn Layout.initialize(self, edit memory: [u8], at: Int, count: Int = 1) {
   require @fits(memory, at, count)
@@ -301,6 +306,13 @@ pub fn Layout.copy_record_from(self, edit memory: [u8], to: Int, source: [u8], f
 pub fn Layout.move_records(self, edit memory: [u8], to: Int, from: Int, count: Int = 1) {
   require @fits(memory, to, count), @fits(memory, from, count)
   claim never allocates
+  claim every i in 0..memory.size {
+    if to <= i < to + count * @size {
+      @content(memory, to, count, i) == @content(old memory, from, count, from + (i - to))
+    } else {
+      memory[i] == (old memory)[i]
+    }
+  }
 
   memory.copy_items(from, to, count * @size)
   @patterns.retag(edit memory, to, to + count * @size, from)
@@ -317,6 +329,13 @@ pub fn Layout.move_records_from(
 ) {
   require @fits(memory, to, count), @fits(source, from, count)
   claim never allocates
+  claim every i in 0..memory.size {
+    if to <= i < to + count * @size {
+      @content(memory, to, count, i) == @content(source, from, count, from + (i - to))
+    } else {
+      memory[i] == (old memory)[i]
+    }
+  }
 
   size = count * @size
   memory[to..to + size].copy_from(source[from..from + size])

@@ -7,6 +7,7 @@
 part lemmas/patterns
 
 import ./spans { Span, are_apart, covers, lie_within }
+import ./tree { max_size }
 
 // A guard byte is 1xxxxx01 at an even offset in its record and 1xxxxx10 at an odd one. So it's
 // never ASCII, 0 or 0xff, and never equals its neighbor.
@@ -292,15 +293,75 @@ inline fn Patterns.arm_word(self, edit memory: [u8], at: Size, word: Word, tag: 
 // Updates the guards of records whose bytes have been copied from `old_start`. Each guard ends up
 // as far from its new pattern as it was from its old one, so damage is neither added nor lost.
 pub fn Patterns.retag(self, edit memory: [u8], start: Size, end: Size, old_start: Size) {
-  for at in start..end by @record_size {
-    old_tag = position_bits(@seed, old_start + (at - start))
-    tag = position_bits(@seed, at)
-    var progress: ProofOnly<Progress> = proof_only(Progress {})
-    @each_word(edit progress, word => {
-      found = load(memory, at + word.offset)
-      store(edit memory, at + word.offset, word.retagged(found, old_tag, tag))
-    })
+  proved require @tiles(start, end), end <= memory.size, old_start + (end - start) <= max_size
+  spec old_end = old_start + (end - start)
+  claim every i in 0..memory.size {
+    if not start <= i < end { memory[i] == (old memory)[i] }
   }
+
+  claim every i in start..end {
+    (memory[i] ^ (@expected_in(start, end, i) else 0))
+      == ((old memory)[i] ^ (@expected_in(old_start, old_end, old_start + (i - start)) else 0))
+  } by {
+    pattern_is_swapped(
+      (old memory)[i],
+      @expected_in(start, end, i) else 0,
+      @expected_in(old_start, old_end, old_start + (i - start)) else 0,
+    )
+  }
+
+  var at = start
+  while at < end {
+    invariant @tiles(start, at), at <= end
+    invariant every i in 0..memory.size {
+      memory[i]
+        == if i < at {
+          (old memory)[i] ^ @shift_in(start, end, old_start, i)
+        } else {
+          (old memory)[i]
+        }
+    }
+
+    proof record_is_shifted(self, start, at, end, old_start)
+    @retag_record(edit memory, at, old_start + (at - start))
+    at += @record_size
+  }
+}
+
+// The bits by which a guard byte's value differs between a record's two places. It's 0 for a field.
+spec fn Patterns.shift(self, at: Size, old_at: Size, offset: Int) -> u8 {
+  (@expected(at, offset) else 0) ^ (@expected(old_at, offset) else 0)
+}
+
+// The same, for the byte at `index` and any record from `start` up to `end`.
+spec fn Patterns.shift_in(self, start: Size, end: Size, old_start: Size, index: Int) -> u8 {
+  require 0 <= old_start + (end - start) <= max_size
+
+  (@expected_in(start, end, index) else 0)
+    ^ (@expected_in(old_start, old_start + (end - start), old_start + (index - start)) else 0)
+}
+
+inline fn Patterns.retag_record(self, edit memory: [u8], at: Size, old_at: Size) {
+  proved require at + @record_size <= memory.size
+  claim every i in 0..memory.size { memory[i] == ((old memory)[i] ^ @shift(at, old_at, i - at)) }
+
+  old_tag = position_bits(@seed, old_at)
+  tag = position_bits(@seed, at)
+  var progress: ProofOnly<Progress> = proof_only(Progress {})
+  @each_word(edit progress, word => {
+    invariant every i in 0..memory.size {
+      memory[i]
+        == if @is_done(progress, i - at) {
+          (old memory)[i] ^ @shift(at, old_at, i - at)
+        } else {
+          (old memory)[i]
+        }
+    }
+
+    found = load(memory, at + word.offset)
+    proof word_is_shifted(self, at, old_at, word, found)
+    store(edit memory, at + word.offset, word.retagged(found, old_tag, tag))
+  })
 }
 
 // The bits that have changed in the byte at `offset` of the record at `at`, if it's a guard.
@@ -499,6 +560,10 @@ inline fn Word.armed(self, found: u64, tag: u64) -> u64 {
 inline fn Word.retagged(self, found: u64, old_tag: u64, tag: u64) -> u64 {
   claim (result & ~@mask) == (found & ~@mask)
   claim @damage(result, tag) == @damage(found, old_tag)
+  claim every lane in 0..8 {
+    change = byte_of(@pattern ^ tag, lane) ^ byte_of(@pattern ^ old_tag, lane)
+    byte_of(result, lane) == (byte_of(found, lane) ^ (change & byte_of(@mask, lane)))
+  }
 
   found ^ ((old_tag ^ tag) & @mask)
 }

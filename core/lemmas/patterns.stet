@@ -150,3 +150,41 @@ pub proof fn skips_records(patterns: Patterns, start: Size, next: Size, end: Siz
     patterns.expected_in(next, end, i) == patterns.expected_in(start, end, i)
   }
 }
+
+proof fn record_is_shifted(patterns: Patterns, start: Size, at: Size, end: Size, old_start: Size) {
+  spec next = at + patterns.record_size
+  spec old_at = old_start + (at - start)
+
+  require patterns.tiles(start, at), patterns.tiles(start, end), at < end
+  require old_start + (end - start) <= max_size
+
+  claim next <= end, patterns.tiles(start, next)
+  claim every i in at..next {
+    patterns.shift_in(start, end, old_start, i) == patterns.shift(at, old_at, i - at)
+  }
+
+  record_is_next(patterns, start, at, end)
+  record_is_next(patterns, old_start, old_at, old_start + (end - start))
+}
+
+proof fn word_is_shifted(patterns: Patterns, at: Size, old_at: Size, word: Word, found: u64) {
+  require patterns.has_word(word)
+
+  spec old_tag = position_bits(patterns.seed, old_at)
+  spec tag = position_bits(patterns.seed, at)
+  claim every lane in 0..8 {
+    byte_of(word.retagged(found, old_tag, tag), lane)
+      == if word.has(word.offset + lane) {
+        byte_of(found, lane) ^ patterns.shift(at, old_at, word.offset + lane)
+      } else {
+        byte_of(found, lane)
+      }
+  }
+
+  word_has_pattern(patterns, at, word)
+  word_has_pattern(patterns, old_at, word)
+}
+
+proof fn pattern_is_swapped(byte: u8, pattern: u8, old_pattern: u8) {
+  claim ((byte ^ (pattern ^ old_pattern)) ^ pattern) == (byte ^ old_pattern)
+}
