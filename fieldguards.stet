@@ -141,7 +141,15 @@ pub fn Layout.unguarded(self) -> List<Risk> {
 }
 
 // Finds a field by a path such as "items[2].name". The empty path is the whole record.
-pub fn Layout.place(self, path: Str) -> Place? { places.find(@tree, @plain, @guarded, path) }
+pub fn Layout.place(self, path: Str) -> Place? {
+  claim if result is some(place) {
+    place.is_in_record_of(@size) and every offset: Int {
+      if place.has(offset) { @is_field(offset) }
+    }
+  }
+
+  places.find(@tree, @plain, @guarded, path)
+}
 
 // The methods below work on records in the caller's memory. `at` is a record's offset there, and
 // `count` is a number of records that lie end to end. Guards are tied to `at`, so always pass the

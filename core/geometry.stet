@@ -53,7 +53,7 @@ pub spec fn Geometry.are_placed(self, tree: Tree, fields: [Int], size: Int) -> B
 
   every i in 0..fields.size {
     extent = @extents[fields[i]]
-    0 <= extent.offset
+    (if i == 0 { extent.offset == 0 } else { extent.offset > 0 })
       and extent.offset + extent.size <= size
       and extent.offset % tree.nodes[fields[i]].start_alignment == 0
       and every j in 0..i {
@@ -157,7 +157,10 @@ fn Geometry.measure(edit self, tree: Tree, id: Int) -> Bool {
       proof multiples_stay_aligned(stride, count, node.alignment)
     }
     :group(_) => for index, child in node.children {
-      invariant @extents.size == tree.nodes.size, 0 <= end <= reach, index == 0 or end > 0
+      invariant @extents.size == tree.nodes.size,
+        0 <= end <= reach,
+        (index == 0) == (reach == 0),
+        index == 0 or end > 0
       invariant @are_placed(tree, node.children[..index], end)
       invariant every other in 0..tree.nodes.size {
         was = (old @extents)[other]

@@ -1,7 +1,7 @@
 // Reads and writes one field of a record, around any guards that are inside it.
 
 import ./geometry { Geometry }
-import ./spans { Span }
+import ./spans { Span, are_apart, covers, holds_data, lie_within }
 import ./tree { Tree, path_marks, root }
 
 // A field, an element or a whole record. Its value is the `size` bytes that C would give it,
@@ -13,9 +13,32 @@ pub type Place {
   record_size: Int,
   pieces: List<Piece>,
 }
+  claim are_in_order(@pieces), @pieces.size > 0 and @pieces[0].in_record == @offset
+  claim every offset: Int {
+    if @has(offset) { 0 <= offset < @record_size }
+  }
+
+// Whether the byte at `offset` in a record holds a part of this field's value.
+pub spec fn Place.has(self, offset: Int) -> Bool { is_in_piece(@pieces, offset) }
+
+spec fn is_in_piece(pieces: [Piece], offset: Int) -> Bool {
+  any piece in pieces { piece.in_record <= offset < piece.in_record + piece.size }
+}
+
+// Whether the pieces follow each other without overlap, both in the value and in the record.
+spec fn are_in_order(pieces: [Piece]) -> Bool {
+  every i in 0..pieces.size {
+    pieces[i].size > 0 and pieces[i].in_value >= 0 and every j in 0..i {
+      pieces[j].in_value + pieces[j].size <= pieces[i].in_value
+        and pieces[j].in_record + pieces[j].size <= pieces[i].in_record
+    }
+  }
+}
 
 // Bytes that are together both in the value and in the record.
 data Piece { in_value: Int, in_record: Int, size: Int }
+
+pub spec fn Place.is_in_record_of(self, size: Int) -> Bool { @record_size == size }
 
 pub data TooLong { size: Int, room: Int }
 
@@ -25,6 +48,11 @@ TooLong is Shown {
 
 pub fn find(tree: Tree, plain: Geometry, guarded: Geometry, path: Str) -> Place? {
   proved require plain.lays_out(tree), guarded.lays_out(tree)
+  claim if result is some(place) {
+    place.is_in_record_of(guarded.record_size(tree)) and every offset: Int {
+      if place.has(offset) { holds_data(tree, guarded, root, offset) }
+    }
+  }
 
   (id, offset) = try follow(tree, guarded, path)
   pieces = pair_up(spans.used_spans(tree, plain, id), spans.used_spans(tree, guarded, id), offset)
@@ -33,13 +61,19 @@ pub fn find(tree: Tree, plain: Geometry, guarded: Geometry, path: Str) -> Place?
 
 // The node that a path such as "items[2].name" leads to, and the offset of that instance.
 fn follow(tree: Tree, geometry: Geometry, path: Str) -> (Int, Int)? {
+  proved require geometry.lays_out(tree)
+  claim if result is some((id, offset)) { is_part_of_record(tree, geometry, id, offset) }
+
   var id = root, offset = 0, rest: Str = path
   while not rest.is_empty() {
+    invariant is_part_of_record(tree, geometry, id, offset)
+
     node = tree.nodes[id]
     if node.kind is :array(count) {
       (digits, after) = (try rest.strip_prefix("[")).cut(']')
       index = try digits.parse_digits(10)
       if index >= count { return none }
+      proof element_is_part(tree, geometry, id, index)
       offset += index * (geometry.extents[id].size / count)
       id = node.children[0]
       rest = try after
@@ -55,12 +89,59 @@ fn follow(tree: Tree, geometry: Geometry, path: Str) -> (Int, Int)? {
   (id, offset)
 }
 
+// Whether a node's data is all data of the record, if the node starts at `start`.
+spec fn is_part_of_record(tree: Tree, geometry: Geometry, id: Int, start: Int) -> Bool {
+  require geometry.lays_out(tree)
+
+  0 <= id < tree.nodes.size
+    and 0 <= start
+    and start + geometry.extents[id].size <= geometry.extents[root].size
+    and every offset: Int {
+      if holds_data(tree, geometry, id, offset - start) { holds_data(tree, geometry, root, offset) }
+    }
+}
+
+proof fn element_is_part(tree: Tree, geometry: Geometry, array: Int, index: Int) {
+  require geometry.lays_out(tree), 0 <= array < tree.nodes.size
+  require tree.nodes[array].kind is :array(count) and 0 <= index < count
+  claim if tree.nodes[array].kind is :array(count) {
+    size = geometry.extents[array].size
+    start = index * (size / count)
+    element = tree.nodes[array].children[0]
+    0 <= start and start + geometry.extents[element].size <= size and every offset: Int {
+      if holds_data(tree, geometry, element, offset) {
+        holds_data(tree, geometry, array, start + offset)
+      }
+    }
+  }
+}
+
 // Both layouts have the same data bytes in the same order, but their gaps fall in different places.
 fn pair_up(plain: [Span], guarded: [Span], offset: Int) -> List<Piece> {
+  proved require are_apart(plain), are_apart(guarded), every span in plain { span.offset >= 0 }
+  claim are_in_order(result)
+  claim every byte: Int {
+    if is_in_piece(result, byte) { covers(guarded, byte - offset) }
+  }
+
+  claim if plain.size > 0 {
+    result.size > 0 and result[0].in_record == offset + guarded[0].offset
+  }
+
   var pieces = List<Piece>(), index = 0, done = 0
-  for span in plain {
+  for number, span in plain {
+    invariant can_go_on(pieces, guarded, offset, index, done), (number > 0) == (pieces.size > 0)
+    invariant every piece in pieces {
+      piece.in_value + piece.size <= plain[number - 1].offset + plain[number - 1].size
+    }
+
     var in_value = span.offset
     while in_value < span.end() {
+      invariant can_go_on(pieces, guarded, offset, index, done)
+      invariant span.offset <= in_value <= span.offset + span.size,
+        (number > 0 or in_value > span.offset) == (pieces.size > 0)
+      invariant every piece in pieces { piece.in_value + piece.size <= in_value }
+
       size = min(span.end() - in_value, guarded[index].size - done)
       pieces.push(Piece { in_value, in_record: offset + guarded[index].offset + done, size })
       in_value += size
@@ -72,19 +153,64 @@ fn pair_up(plain: [Span], guarded: [Span], offset: Int) -> List<Piece> {
   pieces
 }
 
+// Whether the pieces so far lie in the spans, and before the byte `done` of the span at `index`.
+spec fn can_go_on(pieces: [Piece], spans: [Span], offset: Int, index: Int, done: Int) -> Bool {
+  are_in_order(pieces)
+    and 0 <= index <= spans.size
+    and 0 <= done
+    and (if pieces.is_empty() {
+      index == 0 and done == 0
+    } else {
+      spans.size > 0 and pieces[0].in_record == offset + spans[0].offset
+    })
+    and every byte: Int {
+      if is_in_piece(pieces, byte) { covers(spans, byte - offset) }
+    }
+    and if index < spans.size {
+      done < spans[index].size and every piece in pieces {
+        piece.in_record + piece.size <= offset + spans[index].offset + done
+      }
+    }
+}
+
 // Whether the place is exactly the `size` bytes at `offset`, so that it's safe to write them
 // directly.
-pub fn Place.is_contiguous(self) -> Bool { @pieces[0].size == @size }
+pub fn Place.is_contiguous(self) -> Bool {
+  claim if result {
+    every offset in @offset..@offset + @size { @has(offset) }
+  }
+
+  @pieces[0].size == @size
+}
+
+// Whether this field of the record at `at` holds the value, followed by zeros.
+pub spec fn Place.holds(self, memory: [u8], at: Int, value: [u8]) -> Bool {
+  every piece in @pieces { piece.holds(memory, at, value) }
+}
+
+spec fn Piece.holds(self, memory: [u8], at: Int, value: [u8]) -> Bool {
+  every i in 0..@size {
+    memory.get(at + @in_record + i) == (value.get(@in_value + i) else 0)
+  }
+}
 
 // Sets this field of the record at `at`. A value that's short is followed by zeros, and one that's
 // too long changes nothing. Whatever is in the value's own padding is ignored.
 pub fn Place.write(self, edit memory: [u8], at: Int, value: [u8]) fails TooLong {
   require 0 <= at <= memory.size - @record_size
   claim fails == (value.size > @size)
-  claim if fails { memory == old memory }
+  claim if fails { memory == old memory } else { @holds(memory, at, value) }
+  claim every i in 0..memory.size {
+    if not @has(i - at) { memory[i] == (old memory)[i] }
+  }
 
   if value.size > @size { fail TooLong { size: value.size, room: @size } }
-  for piece in @pieces {
+  for index, piece in @pieces {
+    invariant every done in @pieces[..index] { done.holds(memory, at, value) }
+    invariant every i in 0..memory.size {
+      if not @has(i - at) { memory[i] == (old memory)[i] }
+    }
+
     given = value[min(piece.in_value, value.size)..min(piece.in_value + piece.size, value.size)]
     start = at + piece.in_record
     memory[start..start + given.size].copy_from(given)
@@ -95,9 +221,12 @@ pub fn Place.write(self, edit memory: [u8], at: Int, value: [u8]) fails TooLong 
 // The value of this field of the record at `at`, with zeros for its padding.
 pub fn Place.read(self, memory: [u8], at: Int) -> List<u8> {
   require 0 <= at <= memory.size - @record_size
+  claim result.size == @size, @holds(memory, at, result)
 
   var value = List.filled(@size, u8(0))
-  for piece in @pieces {
+  for index, piece in @pieces {
+    invariant value.size == @size, every done in @pieces[..index] { done.holds(memory, at, value) }
+
     start = at + piece.in_record
     value[piece.in_value..piece.in_value + piece.size].copy_from(memory[start..start + piece.size])
   }

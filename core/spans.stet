@@ -26,7 +26,7 @@ pub spec fn lie_within(spans: [Span], size: Int) -> Bool {
 pub spec fn holds_data(tree: Tree, geometry: Geometry, id: Int, offset: Int) -> Bool {
   require geometry.lays_out(tree), 0 <= id < tree.nodes.size
   decreases tree.nodes.size - id
-  claim if result { 0 <= offset < geometry.extents[id].size }
+  claim if result { 0 <= offset < geometry.extents[id].size } else { offset != 0 }
 
   node = tree.nodes[id]
   size = geometry.extents[id].size
