@@ -3,7 +3,7 @@
 pub module
 
 import ./core/blame { Scene, reported_bytes }
-import ./core/coverage { Coverage }
+import ./core/coverage { Coverage, is_followed }
 import ./core/geometry { Geometry }
 import ./core/patterns { Patterns, are_in_order }
 import ./core/placement
@@ -92,6 +92,13 @@ pub type GuardSize = Int where it >= 1
 pub fn plan(shape: Shape, budget: Int, guard_size: GuardSize = 1, seed: u64 = 0) -> Layout
     fails BadShape | OverBudget {
   claim if succeeds { result.size <= budget }
+  claim if fails OverBudget { plain_size, .. } { plain_size > budget }
+  claim if succeeds { result.lists_every_array() }
+
+  // The riskiest comes first.
+  claim if succeeds {
+    every i in 1..result.risks.size { result.risks[i - 1].score >= result.risks[i].score }
+  }
 
   checked = Tree.new(shape)
   plain = Geometry.plain(checked)
@@ -118,7 +125,30 @@ pub fn plan(shape: Shape, budget: Int, guard_size: GuardSize = 1, seed: u64 = 0)
   }
 }
 
+pub spec fn Layout.lists_every_array(self) -> Bool {
+  every id, node in @tree.nodes {
+    if node.kind is :array(_) {
+      any risk in @risks { risk.describes(@tree, @guarded, @guards, id) }
+    }
+  }
+}
+
+// Whether a risk names an array, and calls it guarded just if a guard follows its every instance.
+spec fn Risk.describes(self, checked: Tree, geometry: Geometry, guards: [Span], id: Int) -> Bool {
+  require geometry.extents.size == checked.nodes.size, 0 <= id < checked.nodes.size
+
+  @path == checked.path(id)
+    and @protection.is_guarded == is_followed(checked, geometry, guards, id, 1)
+    and is_followed(checked, geometry, guards, id, @guard_size)
+}
+
 fn assess(checked: Tree, ranked: Ranked, padding: Coverage, guarded: Coverage) -> Risk {
+  proved require padding.geometry.lays_out(checked),
+    guarded.geometry.lays_out(checked),
+    0 <= ranked.array < checked.nodes.size
+  claim result.describes(checked, guarded.geometry, guarded.guards, ranked.array)
+  claim result.score == ranked.score
+
   guard_size = guarded.guard_size(checked, ranked.array)
   protection: Protection = if guard_size > 0 {
     if padding.guard_size(checked, ranked.array) > 0 { :padding } else { :inserted }
@@ -137,6 +167,8 @@ fn assess(checked: Tree, ranked: Ranked, padding: Coverage, guarded: Coverage) -
 
 // The arrays that don't have a guard right after them, riskiest first.
 pub fn Layout.unguarded(self) -> List<Risk> {
+  claim every risk in @risks { result.has(risk) == not risk.protection.is_guarded }
+
   @risks.filter(risk => not risk.protection.is_guarded)
 }
 

@@ -1,7 +1,7 @@
 // Says which arrays a layout guards. It goes by where the gaps really are, and not by what was
 // asked for, so a slip in placing guards can't make an array look safer than it is.
 
-import ./geometry { Geometry }
+import ./geometry { Geometry, instance_count }
 import ./spans { Span, are_apart, covers, holds_data, lie_within }
 import ./tree { Tree, root }
 
@@ -28,11 +28,42 @@ pub fn Coverage.new(tree: Tree, take geometry: Geometry) -> Coverage {
   Coverage { geometry, used, guards }
 }
 
+// Whether `size` guard bytes come right after every instance of a node.
+pub spec fn is_followed(
+  tree: Tree,
+  geometry: Geometry,
+  guards: [Span],
+  id: Int,
+  size: Int,
+) -> Bool {
+  require geometry.extents.size == tree.nodes.size, 0 <= id < tree.nodes.size
+
+  every number in 0..instance_count(tree, id) {
+    is_run(guards, geometry.start_of(tree, id, number) + geometry.extents[id].size, size)
+  }
+}
+
+spec fn is_run(guards: [Span], start: Int, size: Int) -> Bool {
+  size == 0 or any guard in guards {
+    guard.offset <= start and start + size <= guard.offset + guard.size
+  }
+}
+
 // The fewest guard bytes that come right after any instance of a node.
 pub fn Coverage.guard_size(self, tree: Tree, id: Int) -> Int {
+  claim result >= 0
+  claim if @geometry.lays_out(tree) {
+    is_followed(tree, @geometry, @guards, id, result)
+      and not is_followed(tree, @geometry, @guards, id, result + 1)
+  }
+
   instances = @geometry.instances(tree, id)
   var fewest = @guard_bytes_from(instances.end(0))
   for number in 1..instances.count {
+    invariant fewest >= 0,
+      every done in 0..number { is_run(@guards, instances.end_of(done), fewest) }
+    invariant any done in 0..number { not is_run(@guards, instances.end_of(done), fewest + 1) }
+
     if fewest == 0 { break }
     fewest = min(fewest, @guard_bytes_from(instances.end(number)))
   }
@@ -57,6 +88,8 @@ pub fn Coverage.is_hemmed_in(self, tree: Tree, id: Int) -> Bool {
 }
 
 fn Coverage.guard_bytes_from(self, offset: Int) -> Int {
+  claim result >= 0, is_run(@guards, offset, result), not is_run(@guards, offset, result + 1)
+
   guard = @guards.get(@guards.partition_point(each => each.end() <= offset)) else return 0
   if guard.offset <= offset { guard.end() - offset } else { 0 }
 }

@@ -183,14 +183,59 @@ fn Geometry.measure(edit self, tree: Tree, id: Int) -> Bool {
   measured.reach <= max_size
 }
 
-// Where a node's instances lie in the record. There's one for each element of the arrays around it.
+// A node has an instance for each element of the arrays around it.
+pub spec fn instance_count(tree: Tree, id: Int) -> Int {
+  require 0 <= id < tree.nodes.size
+  decreases id
+  claim result > 0
+
+  parent = tree.nodes[id].parent else return 1
+  instance_count(tree, parent) * if tree.nodes[parent].kind is :array(count) { count } else { 1 }
+}
+
+// Where one of a node's instances starts in the record.
+pub spec fn Geometry.start_of(self, tree: Tree, id: Int, number: Int) -> Int {
+  require @extents.size == tree.nodes.size, 0 <= id < tree.nodes.size
+  decreases id
+
+  parent = tree.nodes[id].parent else return 0
+  @extents[id].offset
+    + if tree.nodes[parent].kind is :array(count) {
+      @start_of(tree, parent, number / count) + number % count * (@extents[parent].size / count)
+    } else {
+      @start_of(tree, parent, number)
+    }
+}
+
+// Where a node's instances lie in the record.
 pub type Instances { first: Int, size: Int, repeats: List<Repeat>, pub readonly count: Int }
 
-data Repeat { count: Int, stride: Int }
+data Repeat { count: Int, stride: Int } where count > 0
 
 pub fn Geometry.instances(self, tree: Tree, id: Int) -> Instances {
+  claim if @lays_out(tree) {
+    result.count == instance_count(tree, id) and every number in 0..result.count {
+      result.end_of(number) == @start_of(tree, id, number) + @extents[id].size
+    }
+  } by {
+    prove every number in 0..result.count {
+      @start_of(tree, id, number)
+        == @first_start(tree, id) + shift_of(@repeats_of(tree, id), number)
+    } by {
+      start_is_shifted(self, tree, id, number)
+    }
+  }
+
   var found = Instances { first: 0, size: @extents[id].size, repeats: [], count: 1 }, inner = id
   while tree.nodes[inner].parent is some(parent) {
+    invariant found.size == @extents[id].size
+    invariant if @lays_out(tree) {
+      0 <= inner < tree.nodes.size
+        and found.first + @first_start(tree, inner) == @first_start(tree, id)
+        and found.repeats + @repeats_of(tree, inner) == @repeats_of(tree, id)
+        and found.count * instance_count(tree, inner) == instance_count(tree, id)
+    }
+
     found.first += @extents[inner].offset
     if tree.nodes[parent].kind is :array(count) {
       found.repeats.push(Repeat { count, stride: @extents[parent].size / count })
@@ -203,10 +248,57 @@ pub fn Geometry.instances(self, tree: Tree, id: Int) -> Instances {
   found
 }
 
+spec fn Geometry.first_start(self, tree: Tree, id: Int) -> Int {
+  require @extents.size == tree.nodes.size, 0 <= id < tree.nodes.size
+  decreases id
+
+  parent = tree.nodes[id].parent else return 0
+  @extents[id].offset + @first_start(tree, parent)
+}
+
+spec fn Geometry.repeats_of(self, tree: Tree, id: Int) -> [Repeat] {
+  require @extents.size == tree.nodes.size, 0 <= id < tree.nodes.size
+  decreases id
+
+  parent = tree.nodes[id].parent else return []
+  :array(count) = tree.nodes[parent].kind else return @repeats_of(tree, parent)
+  [Repeat { count, stride: @extents[parent].size / count }] + @repeats_of(tree, parent)
+}
+
+proof fn start_is_shifted(geometry: Geometry, tree: Tree, id: Int, number: Int) {
+  require geometry.extents.size == tree.nodes.size, 0 <= id < tree.nodes.size
+  decreases id
+  claim geometry.start_of(tree, id, number)
+    == geometry.first_start(tree, id) + shift_of(geometry.repeats_of(tree, id), number)
+
+  if tree.nodes[id].parent is some(parent) {
+    start_is_shifted(
+      geometry,
+      tree,
+      parent,
+      if tree.nodes[parent].kind is :array(count) { number / count } else { number },
+    )
+  }
+}
+
+// How far an instance is from the first. The innermost array comes first.
+spec fn shift_of(repeats: [Repeat], number: Int) -> Int {
+  repeat = repeats.first() else return 0
+  number % repeat.count * repeat.stride + shift_of(repeats[1..], number / repeat.count)
+}
+
+pub spec fn Instances.end_of(self, number: Int) -> Int {
+  @first + @size + shift_of(@repeats, number)
+}
+
 // The offset just past an instance. They're numbered from 0, in order of their offsets.
 pub fn Instances.end(self, number: Int) -> Int {
+  claim result == @end_of(number)
+
   var end = @first + @size, rest = number
-  for repeat in @repeats {
+  for index, repeat in @repeats {
+    invariant end + shift_of(@repeats[index..], rest) == @end_of(number)
+
     end += rest % repeat.count * repeat.stride
     rest /= repeat.count
   }

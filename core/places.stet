@@ -1,6 +1,6 @@
 // Reads and writes one field of a record, around any guards that are inside it.
 
-import ./geometry { Geometry }
+import ./geometry { Geometry, instance_count }
 import ./spans { Span, are_apart, covers, holds_data, lie_within }
 import ./tree { Tree, path_marks, root }
 
@@ -64,9 +64,16 @@ fn follow(tree: Tree, geometry: Geometry, path: Str) -> (Int, Int)? {
   proved require geometry.lays_out(tree)
   claim if result is some((id, offset)) { is_part_of_record(tree, geometry, id, offset) }
 
+  // So what's proved of all of an array's instances holds of each one that a path can reach.
+  claim if result is some((id, offset)) {
+    any number in 0..instance_count(tree, id) { geometry.start_of(tree, id, number) == offset }
+  }
+
   var id = root, offset = 0, rest: Str = path
+  spec var number = 0
   while not rest.is_empty() {
     invariant is_part_of_record(tree, geometry, id, offset)
+    invariant 0 <= number < instance_count(tree, id), geometry.start_of(tree, id, number) == offset
 
     node = tree.nodes[id]
     if node.kind is :array(count) {
@@ -74,6 +81,7 @@ fn follow(tree: Tree, geometry: Geometry, path: Str) -> (Int, Int)? {
       index = try digits.parse_digits(10)
       if index >= count { return none }
       proof element_is_part(tree, geometry, id, index)
+      spec number = number * count + index
       offset += index * (geometry.extents[id].size / count)
       id = node.children[0]
       rest = try after

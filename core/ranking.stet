@@ -7,6 +7,20 @@ pub data Ranked { array: Int, victim: Int?, score: Int }
 
 // Every array in the tree, riskiest first. Arrays with equal scores stay in their declared order.
 pub fn rank(tree: Tree) -> List<Ranked> {
+  claim every each in result {
+    0 <= each.array < tree.nodes.size and tree.nodes[each.array].kind is :array(_)
+  }
+
+  claim every id in 0..tree.nodes.size {
+    if tree.nodes[id].kind is :array(_) {
+      any each in result { each.array == id }
+    }
+  }
+
+  claim every i in 0..result.size {
+    every j in 0..i { result[j].score >= result[i].score }
+  }
+
   victims = find_victims(tree)
   var ranked = List<Ranked>()
   for id, node in tree.nodes {
