@@ -200,6 +200,19 @@ pub spec fn Layout.is_field(self, offset: Int) -> Bool { covers(@used, offset) }
 
 // What the memory should hold at `index`, if that's a guard byte of one of these records.
 pub spec fn Layout.expected(self, at: Int, count: Int, index: Int) -> u8? {
+  spec offset = (index - at) % @size
+  claim if 0 <= at <= at + count * @size <= max_size {
+    (result is not none) == (at <= index < at + count * @size and covers(@guards, offset))
+  }
+
+  claim if result is not none { at <= index < at + count * @size }
+
+  // Text, zeros and 0xff never match a guard byte, and a fill with one value never matches two in
+  // a row.
+  claim if result is some(byte) {
+    0x80 <= byte < 0xff and (byte & 3) == if offset % 2 == 0 { 1 } else { 2 }
+  }
+
   end = at + count * @size
   if 0 <= at <= end <= max_size { @patterns.expected_in(at, end, index) } else { none }
 }

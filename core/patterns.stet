@@ -42,6 +42,11 @@ pub spec fn Patterns.expected(self, at: Size, offset: Int) -> u8? {
   opaque
 
   claim (result is not none) == (0 <= offset < @record_size and @is_guard(offset))
+  claim if result is some(byte) {
+    0x80 <= byte < 0xff and (byte & 3) == if offset % 2 == 0 { 1 } else { 2 }
+  } by {
+    guard_bytes_stand_out(@seed, at, offset - offset % 8, 0, offset % 8)
+  }
 
   if not (0 <= offset < @record_size and @is_guard(offset)) { return none }
   lane = offset % 8

@@ -1,0 +1,205 @@
+// The package's promises, as its users would put them. Each function makes the real calls, and is
+// only here for its proof. Users can't import this file.
+import ./core/blame { reported_bytes }
+import ./core/spans { covers }
+import ./core/tree { max_size }
+import ./fieldguards { Layout }
+
+// `count` records that lie end to end from `at`.
+pub data Records { at: Size, count: Size }
+
+fn Records.start_of(self, layout: Layout, number: Int) -> Int {
+  require 0 <= number < @count
+
+  @at + number * layout.size
+}
+
+// Whether the same guard bytes have changed in both memories, and by the same bits.
+spec fn Records.have_same_damage(self, layout: Layout, before: [u8], after: [u8]) -> Bool {
+  every i in 0..before.size {
+    if layout.expected(@at, @count, i) is not none { after.get(i) == before[i] }
+  }
+}
+
+// Arms the records, and flips some bits of one byte. That's reported just if the byte is in
+// `layout.guards`, and then at its exact offset.
+pub fn flip_a_byte(
+  layout: Layout,
+  edit memory: [u8],
+  records: Records,
+  number: Int,
+  offset: Int,
+  bits: u8,
+) -> ProofOnly<Bool> {
+  require 0 <= offset < layout.size
+  claim result
+
+  layout.arm(edit memory, records.at, records.count)
+  index = records.start_of(layout, number) + offset
+  proof record_has_its_guards(layout, records, number)
+  spec is_harm = bits != 0 and covers(layout.guards, offset)
+  prove (layout.expected(records.at, records.count, index) is not none)
+    == covers(layout.guards, offset)
+  prove ((memory[index] ^ bits) != memory[index]) == (bits != 0)
+  memory[index] ^= bits
+  prove every i in 0..memory.size {
+    layout.is_changed(memory, records.at, records.count, i) == (is_harm and i == index)
+  }
+
+  is_intact = layout.is_intact(memory, records.at, records.count)
+  report = layout.scan(memory, records.at, records.count)
+
+  spec bytes = reported_bytes(report)
+  prove is_intact == not is_harm
+  prove every byte in bytes { is_harm and byte.offset == index }
+  prove if bytes.size > 1 { bytes[0].offset < bytes[1].offset }
+  proof_only(
+    is_intact == not is_harm
+      and if is_harm { bytes.size == 1 and bytes[0].offset == index } else { bytes.is_empty() }
+  )
+}
+
+// A write to any field or union member neither raises an alarm nor hides damage, and stays in its
+// record.
+pub fn write_a_field(
+  layout: Layout,
+  edit memory: [u8],
+  records: Records,
+  number: Int,
+  path: Str,
+  value: [u8],
+) {
+  spec start = records.at + number * layout.size
+  claim records.have_same_damage(layout, old memory, memory)
+  claim every i in 0..memory.size {
+    start <= i < start + layout.size or memory[i] == (old memory)[i]
+  }
+
+  place = layout.place(path) else return
+  at = records.start_of(layout, number)
+  proof record_has_its_guards(layout, records, number)
+  place.write(edit memory, at, value)
+}
+
+// Nor does a copy, and the two records then compare equal.
+pub fn copy_a_record(
+  layout: Layout,
+  edit memory: [u8],
+  records: Records,
+  number: Int,
+  from: Int,
+) -> Bool {
+  spec start = records.at + number * layout.size
+  claim records.have_same_damage(layout, old memory, memory)
+  claim every i in 0..memory.size {
+    start <= i < start + layout.size or memory[i] == (old memory)[i]
+  }
+
+  claim result
+
+  to = records.start_of(layout, number)
+  proof record_has_its_guards(layout, records, number)
+  layout.copy_record(edit memory, to, from)
+  layout.equal(memory, to, memory, from)
+}
+
+pub fn copy_from_other_memory(
+  layout: Layout,
+  edit memory: [u8],
+  records: Records,
+  number: Int,
+  source: [u8],
+  from: Int,
+) -> Bool {
+  spec start = records.at + number * layout.size
+  claim records.have_same_damage(layout, old memory, memory)
+  claim every i in 0..memory.size {
+    start <= i < start + layout.size or memory[i] == (old memory)[i]
+  }
+
+  claim result
+
+  to = records.start_of(layout, number)
+  proof record_has_its_guards(layout, records, number)
+  layout.copy_record_from(edit memory, to, source, from)
+  layout.equal(memory, to, source, from)
+}
+
+// Records are intact after a move just if they were before it, however the two places overlap.
+pub fn move_some_records(layout: Layout, edit memory: [u8], records: Records, to: Int) -> Bool {
+  claim result
+
+  was_intact = layout.is_intact(memory, records.at, records.count)
+  spec before = memory
+  layout.move_records(edit memory, to, records.at, records.count)
+  proof same_content_is_same_damage(layout, before, records, memory, to)
+  layout.is_intact(memory, to, records.count) == was_intact
+}
+
+pub fn move_from_other_memory(
+  layout: Layout,
+  edit memory: [u8],
+  to: Int,
+  source: [u8],
+  records: Records,
+) -> Bool {
+  claim result
+
+  layout.move_records_from(edit memory, to, source, records.at, records.count)
+  proof same_content_is_same_damage(layout, source, records, memory, to)
+  layout.is_intact(memory, to, records.count) == layout.is_intact(source, records.at, records.count)
+}
+
+proof fn same_content_is_same_damage(
+  layout: Layout,
+  before: [u8],
+  records: Records,
+  after: [u8],
+  to: Size,
+) {
+  spec from = records.at
+  spec count = records.count
+  spec size = count * layout.size
+
+  require from + size <= before.size <= max_size, to + size <= after.size <= max_size
+  require every i in to..to + size {
+    layout.content(after, to, count, i) == layout.content(before, from, count, from + (i - to))
+  }
+
+  claim every i in to..to + size {
+    layout.is_changed(after, to, count, i)
+      == layout.is_changed(before, from, count, from + (i - to))
+  }
+
+  claim every i in from..from + size {
+    layout.is_changed(before, from, count, i)
+      == layout.is_changed(after, to, count, to + (i - from))
+  }
+
+  prove every i in to..to + size {
+    layout.is_changed(after, to, count, i)
+      == layout.is_changed(before, from, count, from + (i - to))
+  } by {
+    prove (layout.expected(to, count, i) is none)
+      == (layout.expected(from, count, from + (i - to)) is none)
+    is_changed_by_content(layout, after, to, count, i)
+    is_changed_by_content(layout, before, from, count, from + (i - to))
+  }
+}
+
+proof fn is_changed_by_content(layout: Layout, memory: [u8], at: Int, count: Int, index: Int) {
+  require 0 <= index < memory.size
+  claim layout.is_changed(memory, at, count, index)
+    == (layout.expected(at, count, index) is not none
+      and layout.content(memory, at, count, index) != 0)
+}
+
+// A scan of many records expects guards in each one just where the layout has them.
+proof fn record_has_its_guards(layout: Layout, records: Records, number: Int) {
+  spec start = records.at + number * layout.size
+
+  require 0 <= number < records.count
+
+  claim start + layout.size <= records.at + records.count * layout.size
+  claim every i in start..start + layout.size { (i - records.at) % layout.size == i - start }
+}
