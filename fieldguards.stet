@@ -231,6 +231,7 @@ pub spec fn Layout.content(self, memory: [u8], at: Int, count: Int, index: Int) 
 pub fn Layout.initialize(self, edit memory: [u8], at: Int, count: Int = 1) {
   require @fits(memory, at, count)
   claim never allocates
+  claim never panics
   claim every i in 0..memory.size {
     memory[i]
       == if at <= i < at + count * @size { @expected(at, count, i) else 0 } else { (old memory)[i] }
@@ -244,6 +245,7 @@ pub fn Layout.initialize(self, edit memory: [u8], at: Int, count: Int = 1) {
 pub fn Layout.arm(self, edit memory: [u8], at: Int, count: Int = 1) {
   require @fits(memory, at, count)
   claim never allocates
+  claim never panics
   claim every i in 0..memory.size { memory[i] == (@expected(at, count, i) else (old memory)[i]) }
 
   @patterns.arm(edit memory, at, at + count * @size)
@@ -253,6 +255,7 @@ pub fn Layout.arm(self, edit memory: [u8], at: Int, count: Int = 1) {
 pub fn Layout.is_intact(self, memory: [u8], at: Int, count: Int = 1) -> Bool {
   require @fits(memory, at, count)
   claim never allocates
+  claim never panics
   claim result == every i in 0..memory.size { not @is_changed(memory, at, count, i) }
 
   @patterns.first_damaged(memory, at, at + count * @size) is none
@@ -323,6 +326,7 @@ pub fn Layout.copy_record(self, edit memory: [u8], to: Int, from: Int) {
   require @fits(memory, to), @fits(memory, from)
   require to == from or (to - from).abs() >= @size
   claim never allocates
+  claim never panics
   claim every i in 0..memory.size {
     memory[i] == (old memory)[if @is_field(i - to) { from + (i - to) } else { i }]
   }
@@ -340,6 +344,7 @@ pub fn Layout.copy_record(self, edit memory: [u8], to: Int, from: Int) {
 pub fn Layout.copy_record_from(self, edit memory: [u8], to: Int, source: [u8], from: Int) {
   require @fits(memory, to), @fits(source, from)
   claim never allocates
+  claim never panics
   claim every i in 0..memory.size {
     memory[i] == if @is_field(i - to) { source[from + (i - to)] } else { (old memory)[i] }
   }
@@ -359,6 +364,7 @@ pub fn Layout.copy_record_from(self, edit memory: [u8], to: Int, source: [u8], f
 pub fn Layout.move_records(self, edit memory: [u8], to: Int, from: Int, count: Int = 1) {
   require @fits(memory, to, count), @fits(memory, from, count)
   claim never allocates
+  claim never panics
   claim every i in 0..memory.size {
     if to <= i < to + count * @size {
       @content(memory, to, count, i) == @content(old memory, from, count, from + (i - to))
@@ -382,6 +388,7 @@ pub fn Layout.move_records_from(
 ) {
   require @fits(memory, to, count), @fits(source, from, count)
   claim never allocates
+  claim never panics
   claim every i in 0..memory.size {
     if to <= i < to + count * @size {
       @content(memory, to, count, i) == @content(source, from, count, from + (i - to))
@@ -400,6 +407,7 @@ pub fn Layout.move_records_from(
 pub fn Layout.equal(self, a: [u8], a_at: Int, b: [u8], b_at: Int) -> Bool {
   require @fits(a, a_at), @fits(b, b_at)
   claim never allocates
+  claim never panics
   claim result == @agree_before(a, a_at, b, b_at, @size)
 
   @used.all(span => bytes_of(span, a, a_at) == bytes_of(span, b, b_at))
@@ -409,6 +417,7 @@ pub fn Layout.equal(self, a: [u8], a_at: Int, b: [u8], b_at: Int) -> Bool {
 pub fn Layout.compare(self, a: [u8], a_at: Int, b: [u8], b_at: Int) -> Int {
   require @fits(a, a_at), @fits(b, b_at)
   claim never allocates
+  claim never panics
   claim (result == 0) == @agree_before(a, a_at, b, b_at, @size)
   claim every i in 0..@size {
     if @is_field(i) and a[a_at + i] != b[b_at + i] and @agree_before(a, a_at, b, b_at, i) {

@@ -27,7 +27,10 @@ pub type Patterns {
 }
   claim @record_size > 0, are_sound(@words, @seed), are_apart(@stretches)
   claim every stretch in @stretches { stretch.offset % 8 == 0 and stretch.size % 8 == 0 }
-  claim every word in @words { not covers(@stretches, word.offset) }
+  claim every word in @words {
+    word.offset < @record_size and not covers(@stretches, word.offset)
+  }
+  claim lie_within(@stretches, @record_size)
   claim every offset: Int {
     if @is_guard(offset) { 0 <= offset < @record_size }
   }
@@ -57,6 +60,7 @@ pub spec fn Patterns.expected(self, at: Size, offset: Int) -> u8? {
 spec fn Patterns.has_word(self, word: Word) -> Bool {
   opaque
   word.is_sound(@seed)
+    and word.offset < @record_size
     and every offset in word.offset..word.offset + 8 { word.has(offset) == @is_guard(offset) }
 }
 

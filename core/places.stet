@@ -2,7 +2,7 @@
 
 import ./geometry { Geometry, instance_count }
 import ./spans { Span, are_apart, covers, holds_data, lie_within }
-import ./tree { Tree, path_marks, root }
+import ./tree { Tree, max_size, path_marks, root }
 
 // A field, an element or a whole record. Its value is the `size` bytes that C would give it,
 // whatever guards have been inserted in it.
@@ -14,8 +14,11 @@ pub type Place {
   pieces: List<Piece>,
 }
   claim are_in_order(@pieces), @pieces.size > 0 and @pieces[0].in_record == @offset
-  claim every offset: Int {
-    if @has(offset) { 0 <= offset < @record_size }
+  claim 0 < @record_size, 0 < @size <= max_size
+  claim every piece in @pieces {
+    0 <= piece.in_record
+      and piece.in_record + piece.size <= @record_size
+      and piece.in_value + piece.size <= @size
   }
 
 // Whether the byte at `offset` in a record holds a part of this field's value.
@@ -56,6 +59,10 @@ pub fn find(tree: Tree, plain: Geometry, guarded: Geometry, path: Str) -> Place?
 
   (id, offset) = try follow(tree, guarded, path)
   pieces = pair_up(spans.used_spans(tree, plain, id), spans.used_spans(tree, guarded, id), offset)
+  prove every piece in pieces {
+    is_in_piece(pieces, piece.in_record) and is_in_piece(pieces, piece.in_record + piece.size - 1)
+  }
+
   Place { offset, size: plain.extents[id].size, record_size: guarded.record_size(tree), pieces }
 }
 
@@ -128,6 +135,10 @@ proof fn element_is_part(tree: Tree, geometry: Geometry, array: Int, index: Int)
 fn pair_up(plain: [Span], guarded: [Span], offset: Int) -> List<Piece> {
   proved require are_apart(plain), are_apart(guarded), every span in plain { span.offset >= 0 }
   claim are_in_order(result)
+  claim every piece in result {
+    piece.in_value + piece.size <= plain[plain.size - 1].offset + plain[plain.size - 1].size
+  }
+
   claim every byte: Int {
     if is_in_piece(result, byte) { covers(guarded, byte - offset) }
   }
@@ -206,6 +217,7 @@ spec fn Piece.holds(self, memory: [u8], at: Int, value: [u8]) -> Bool {
 // too long changes nothing. Whatever is in the value's own padding is ignored.
 pub fn Place.write(self, edit memory: [u8], at: Int, value: [u8]) fails TooLong {
   require 0 <= at <= memory.size - @record_size
+  claim never panics
   claim fails == (value.size > @size)
   claim if fails { memory == old memory } else { @holds(memory, at, value) }
   claim every i in 0..memory.size {
@@ -229,6 +241,7 @@ pub fn Place.write(self, edit memory: [u8], at: Int, value: [u8]) fails TooLong 
 // The value of this field of the record at `at`, with zeros for its padding.
 pub fn Place.read(self, memory: [u8], at: Int) -> List<u8> {
   require 0 <= at <= memory.size - @record_size
+  claim never panics
   claim result.size == @size, @holds(memory, at, result)
 
   var value = List.filled(@size, u8(0))
