@@ -1,5 +1,5 @@
 import fieldguards { ChangedByte, Layout, Span, plan }
-import ../shapes { array, char, field, int16, int32, int64, record, union }
+import ../shapes { array, char, field, fixed, int16, int32, int64, record, union }
 import ./helpers { fresh, place_of }
 
 // Fills a field of the first of three records with text, and goes on for `excess` more bytes.
@@ -70,6 +70,26 @@ test "a record before the start of a scan isn't named" {
   memory[25] = 0
   expect layout.scan(memory, 12, 2).map(damage => damage.suspects.map(each => each.record_at))
     == [[12], [12, 24]]
+}
+
+test "the array right before a guard comes ahead of a riskier one further back" {
+  far = field("far", array(char, 4)).untrusted()
+  layout = plan(fixed([far, field("near", array(int16, 1)), field("id", int64)]), 16)
+  expect overrun(layout, "near", 1) == ["near@0 far@0"]
+}
+
+test "an unguarded array is blamed for a guard in the next element" {
+  item = record([field("flag", char), field("id", int16), field("name", array(char, 2))])
+  expect overrun(plan(array(item, 3), 18), "[0].name", 2) == ["[0].name@0 [1].flag@0"]
+}
+
+test "an array that ends in its own padding is blamed for a guard in the next record" {
+  item = record([field("id", int16), field("flag", char)])
+  layout = plan(record([field("kind", char), field("items", array(item, 2))]), 10)
+  var memory = fresh(layout, 2)
+  memory[11] = 0
+  expect layout.scan(memory, 0, 2)[0].suspects.map(each => "{each.path}@{each.record_at}")
+    == ["items@0", "kind@10"]
 }
 
 test "of many unguarded rows, only the nearest is named" {

@@ -47,6 +47,14 @@ test "an array is only guarded if it is in every element" {
   expect protections_of(plan(shape, 16)) == ["rows[] over_budget 0", "rows padding 2"]
 }
 
+test "an array is unguarded if another member uses the byte after its last instance" {
+  items = array(record([field("name", array(char, 2)).aligned(4)]), 2)
+  late = record([field("a", char), field("b", array(char, 3)).aligned(4)])
+  layout = plan(union([field("items", items), field("late", late)]), 8)
+  expect guards_of(layout) == [(2, 2), (7, 1)]
+  expect layout.unguarded().any(risk => risk.path == "items[].name")
+}
+
 test "an array that a union or a fixed record hems in is listed as immovable" {
   fields = [field("a", array(char, 4)), field("b", array(char, 8))]
   expect protections_of(plan(union(fields), 8)) == ["a immovable 0", "b over_budget 0"]

@@ -18,6 +18,10 @@ test "a path leads to a field's offset among the guards" {
   expect place_of(plan(array(int16, 3), 6), "[2]").offset == 4
 }
 
+test "a record whose fields touch is contiguous" {
+  expect place_of(plan(record([field("a", int16), field("b", int16)]), 4), "").is_contiguous()
+}
+
 test "a path that leads nowhere finds nothing" {
   path = each(
     "nothing",

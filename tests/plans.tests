@@ -111,6 +111,15 @@ test "with enough budget, only a union or a fixed record leaves an array unguard
   })
 }
 
+test "a record doesn't grow if padding guards all of its arrays" (seed: u64) {
+  each_plan(seed, (shape, _, _) => {
+    layout = plan(shape, Int.max_value()) catch e { panic("{e}") }
+    if layout.risks.all(risk => risk.protection is :padding) {
+      expect layout.size == layout.plain_size
+    }
+  })
+}
+
 // The size of a flat record with one extra byte after each of the named fields.
 fn size_with_guards(fields: [Field], guarded: [Text]) -> Int {
   size_of(record(fields.flat_map(each => if guarded.has(each.name) {

@@ -54,3 +54,8 @@ test "a union is as harmful to hit as its worst member, and its members don't fo
   expect ranking_of([field("name", array(char, 8)), field("value", value)])
     == ["name 20 value", "value.text 4 (outside)"]
 }
+
+test "every field inside a sensitive one is sensitive" {
+  account = record([field("name", array(char, 8)), field("role", byte)])
+  expect ranking_of([field("account", account).sensitive()]) == ["account.name 20 account.role"]
+}

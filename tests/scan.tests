@@ -31,6 +31,15 @@ test "records that are smaller than a word are guarded, up to the memory's last 
   expect changed_offsets(layout, memory) == [5]
 }
 
+test "a record's last word is checked, however few bytes come after the record" {
+  layout = plan(array(char, each(1..=9)), 99)
+  var memory = fresh(layout, 2)
+  memory.grow_by(each(0..=8), 0)
+  expect layout.is_intact(memory, 0, 2)
+  memory[2 * layout.size - 1] = 0
+  expect not layout.is_intact(memory, 0, 2)
+}
+
 test "initializing a record zeroes its fields, and leaves its neighbors alone" {
   layout = two_arrays(2)
   var memory = List.filled(30, u8(0x55))
