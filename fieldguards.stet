@@ -331,11 +331,7 @@ pub fn Layout.copy_record(self, edit memory: [u8], to: Int, from: Int) {
     memory[i] == (old memory)[if @is_field(i - to) { from + (i - to) } else { i }]
   }
 
-  for index, span in @used {
-    invariant every i in 0..memory.size {
-      memory[i] == (old memory)[if covers(@used[..index], i - to) { from + (i - to) } else { i }]
-    }
-
+  for span in @used {
     memory.copy_items(from + span.offset, to + span.offset, span.size)
   }
 }
@@ -349,12 +345,7 @@ pub fn Layout.copy_record_from(self, edit memory: [u8], to: Int, source: [u8], f
     memory[i] == if @is_field(i - to) { source[from + (i - to)] } else { (old memory)[i] }
   }
 
-  for index, span in @used {
-    invariant every i in 0..memory.size {
-      memory[i]
-        == if covers(@used[..index], i - to) { source[from + (i - to)] } else { (old memory)[i] }
-    }
-
+  for span in @used {
     memory[to + span.offset..to + span.end()].copy_from(bytes_of(span, source, from))
   }
 }
@@ -441,8 +432,6 @@ proof fn first_difference_decides(a: [u8], b: [u8]) {
   require a.size == b.size
   claim every i in 0..a.size {
     if a[i] != b[i] and a[..i] == b[..i] { a.less(b) == (a[i] < b[i]) }
-  } by {
-    less_past(a, b, i)
   }
 }
 

@@ -36,10 +36,7 @@ pub fn flip_a_byte(
 
   layout.arm(edit memory, records.at, records.count)
   index = records.start_of(layout, number) + offset
-  proof record_has_its_guards(layout, records, number)
   spec is_harm = bits != 0 and covers(layout.guards, offset)
-  prove (layout.expected(records.at, records.count, index) is not none)
-    == covers(layout.guards, offset)
   prove ((memory[index] ^ bits) != memory[index]) == (bits != 0)
   memory[index] ^= bits
   prove every i in 0..memory.size {
@@ -50,7 +47,6 @@ pub fn flip_a_byte(
   report = layout.scan(memory, records.at, records.count)
 
   spec bytes = reported_bytes(report)
-  prove is_intact == not is_harm
   prove every byte in bytes { is_harm and byte.offset == index }
   prove if bytes.size > 1 { bytes[0].offset < bytes[1].offset }
   proof_only(
@@ -77,7 +73,6 @@ pub fn write_a_field(
 
   place = layout.place(path) else return
   at = records.start_of(layout, number)
-  proof record_has_its_guards(layout, records, number)
   place.write(edit memory, at, value)
 }
 
@@ -98,7 +93,6 @@ pub fn copy_a_record(
   claim result
 
   to = records.start_of(layout, number)
-  proof record_has_its_guards(layout, records, number)
   layout.copy_record(edit memory, to, from)
   layout.equal(memory, to, memory, from)
 }
@@ -120,7 +114,6 @@ pub fn copy_from_other_memory(
   claim result
 
   to = records.start_of(layout, number)
-  proof record_has_its_guards(layout, records, number)
   layout.copy_record_from(edit memory, to, source, from)
   layout.equal(memory, to, source, from)
 }
@@ -180,10 +173,7 @@ proof fn same_content_is_same_damage(
     layout.is_changed(after, to, count, i)
       == layout.is_changed(before, from, count, from + (i - to))
   } by {
-    prove (layout.expected(to, count, i) is none)
-      == (layout.expected(from, count, from + (i - to)) is none)
     is_changed_by_content(layout, after, to, count, i)
-    is_changed_by_content(layout, before, from, count, from + (i - to))
   }
 }
 
@@ -192,14 +182,4 @@ proof fn is_changed_by_content(layout: Layout, memory: [u8], at: Int, count: Int
   claim layout.is_changed(memory, at, count, index)
     == (layout.expected(at, count, index) is not none
       and layout.content(memory, at, count, index) != 0)
-}
-
-// A scan of many records expects guards in each one just where the layout has them.
-proof fn record_has_its_guards(layout: Layout, records: Records, number: Int) {
-  spec start = records.at + number * layout.size
-
-  require 0 <= number < records.count
-
-  claim start + layout.size <= records.at + records.count * layout.size
-  claim every i in start..start + layout.size { (i - records.at) % layout.size == i - start }
 }

@@ -62,7 +62,6 @@ pub fn Coverage.guard_size(self, tree: Tree, id: Int) -> Int {
   for number in 1..instances.count {
     invariant fewest >= 0,
       every done in 0..number { is_run(@guards, instances.end_of(done), fewest) }
-    invariant any done in 0..number { not is_run(@guards, instances.end_of(done), fewest + 1) }
 
     if fewest == 0 { break }
     fewest = min(fewest, @guard_bytes_from(instances.end(number)))

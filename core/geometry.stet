@@ -68,7 +68,6 @@ pub fn Geometry.plain(tree: Tree) -> Geometry fails BadShape {
 
   var geometry = Geometry { extents: List.filled(tree.nodes.size, Extent {}) }
   for id in reverse 0..tree.nodes.size {
-    invariant geometry.is_ready(tree)
     invariant every done in id..tree.nodes.size { geometry.is_measured(tree, done) }
 
     if not geometry.measure(tree, id) { fail tree.bad(id, :too_large) }
@@ -110,8 +109,6 @@ fn Geometry.measure_outward(edit self, tree: Tree, id: Int) -> Bool {
 
   var inner = id
   loop {
-    invariant @is_ready(tree), 0 <= inner < tree.nodes.size
-    invariant 0 < @extents[inner].size <= @extents[inner].reach <= max_size
     invariant every other in 0..tree.nodes.size { other == inner or @is_measured(tree, other) }
     decreases inner
 
@@ -228,7 +225,6 @@ pub fn Geometry.instances(self, tree: Tree, id: Int) -> Instances {
 
   var found = Instances { first: 0, size: @extents[id].size, repeats: [], count: 1 }, inner = id
   while tree.nodes[inner].parent is some(parent) {
-    invariant found.size == @extents[id].size
     invariant if @lays_out(tree) {
       0 <= inner < tree.nodes.size
         and found.first + @first_start(tree, inner) == @first_start(tree, id)
@@ -296,9 +292,7 @@ pub fn Instances.end(self, number: Int) -> Int {
   claim result == @end_of(number)
 
   var end = @first + @size, rest = number
-  for index, repeat in @repeats {
-    invariant end + shift_of(@repeats[index..], rest) == @end_of(number)
-
+  for repeat in @repeats {
     end += rest % repeat.count * repeat.stride
     rest /= repeat.count
   }

@@ -102,6 +102,8 @@ pub fn Patterns.new(guards: [Span], record_size: Size, seed: u64) -> Patterns {
     invariant are_sound(words, seed), are_apart(stretches), lie_within(stretches, done)
     invariant every stretch in stretches { stretch.offset % 8 == 0 and stretch.size % 8 == 0 }
     invariant every word in words { word.offset < done and not covers(stretches, word.offset) }
+
+    // The guards so far are covered, and nothing else is.
     invariant every offset: Int {
       (are_masked(words, offset) or covers(stretches, offset)) == covers(guards[..index], offset)
     }
@@ -138,10 +140,6 @@ fn add_words(edit words: List<Word>, seed: u64, start: Size, end: Size) {
     invariant are_sound(words, seed), every word in words { word.offset <= offset }
     invariant every byte: Int {
       are_masked(words, byte) == (are_masked(old words, byte) or start <= byte < min(offset, end))
-    }
-
-    invariant every word in words {
-      start - 8 < word.offset < end or any earlier in old words { earlier.offset == word.offset }
     }
 
     mask = byte_mask(max(start - offset, 0), min(end - offset, 8))
@@ -198,7 +196,6 @@ inline fn Patterns.each_word(self, edit progress: ProofOnly<Progress>, visit: fn
 
     var offset = stretch.offset
     while offset < stretch.end() {
-      invariant every word in @words { word.offset + 8 <= progress.words }
       invariant offset % 8 == 0, stretch.offset <= offset <= stretch.offset + stretch.size
       invariant progress.stretches == if offset == stretch.offset { start } else { offset }
 
@@ -260,7 +257,6 @@ pub fn Patterns.arm(self, edit memory: [u8], start: Size, end: Size) {
 
   var at = start
   while at < end {
-    invariant @tiles(start, at), at <= end
     invariant every i in 0..memory.size {
       memory[i]
         == if i < at { @expected_in(start, end, i) else (old memory)[i] } else { (old memory)[i] }
@@ -311,17 +307,10 @@ pub fn Patterns.retag(self, edit memory: [u8], start: Size, end: Size, old_start
   claim every i in start..end {
     (memory[i] ^ (@expected_in(start, end, i) else 0))
       == ((old memory)[i] ^ (@expected_in(old_start, old_end, old_start + (i - start)) else 0))
-  } by {
-    pattern_is_swapped(
-      (old memory)[i],
-      @expected_in(start, end, i) else 0,
-      @expected_in(old_start, old_end, old_start + (i - start)) else 0,
-    )
   }
 
   var at = start
   while at < end {
-    invariant @tiles(start, at), at <= end
     invariant every i in 0..memory.size {
       memory[i]
         == if i < at {
@@ -438,7 +427,6 @@ inline fn Patterns.has_damaged_word(self, memory: [u8], at: Size) -> Bool {
     found = memory.load_le64(at + word.offset)
     proof {
       loaded_word_has_bytes(memory, at + word.offset)
-      table_has_word(self, index)
       damage_is_exact(self, memory, at, word, found)
     }
 
@@ -515,6 +503,7 @@ pub fn Patterns.changed_bytes(self, memory: [u8], at: Size) -> List<ChangedByte>
   var changed = List<ChangedByte>()
   var progress: ProofOnly<Progress> = proof_only(Progress {})
   @each_word(edit progress, word => {
+    // The changed bytes of the words so far are listed.
     invariant @are_listed(changed, memory, at, offset => @is_done(progress, offset))
 
     found = load(memory, at + word.offset)

@@ -149,11 +149,6 @@ fn pair_up(plain: [Span], guarded: [Span], offset: Int) -> List<Piece> {
 
   var pieces = List<Piece>(), index = 0, done = 0
   for number, span in plain {
-    invariant can_go_on(pieces, guarded, offset, index, done), (number > 0) == (pieces.size > 0)
-    invariant every piece in pieces {
-      piece.in_value + piece.size <= plain[number - 1].offset + plain[number - 1].size
-    }
-
     var in_value = span.offset
     while in_value < span.end() {
       invariant can_go_on(pieces, guarded, offset, index, done)
@@ -225,12 +220,7 @@ pub fn Place.write(self, edit memory: [u8], at: Int, value: [u8]) fails TooLong 
   }
 
   if value.size > @size { fail TooLong { size: value.size, room: @size } }
-  for index, piece in @pieces {
-    invariant every done in @pieces[..index] { done.holds(memory, at, value) }
-    invariant every i in 0..memory.size {
-      if not @has(i - at) { memory[i] == (old memory)[i] }
-    }
-
+  for piece in @pieces {
     given = value[min(piece.in_value, value.size)..min(piece.in_value + piece.size, value.size)]
     start = at + piece.in_record
     memory[start..start + given.size].copy_from(given)
@@ -245,9 +235,7 @@ pub fn Place.read(self, memory: [u8], at: Int) -> List<u8> {
   claim result.size == @size, @holds(memory, at, result)
 
   var value = List.filled(@size, u8(0))
-  for index, piece in @pieces {
-    invariant value.size == @size, every done in @pieces[..index] { done.holds(memory, at, value) }
-
+  for piece in @pieces {
     start = at + piece.in_record
     value[piece.in_value..piece.in_value + piece.size].copy_from(memory[start..start + piece.size])
   }

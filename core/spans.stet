@@ -104,18 +104,7 @@ fn repeated(element: [Span], stride: Int, count: Int) -> List<Span> {
 
   if element[0].size == stride { return [Span { offset: 0, size: stride * count }] }
   var spans = List<Span>()
-  for index in 0..count {
-    invariant are_apart(spans), lie_within(spans, index * stride)
-    invariant every offset: Int {
-      covers(spans, offset) == (0 <= offset < index * stride and covers(element, offset % stride))
-    }
-
-    prove every offset in index * stride..index * stride + stride {
-      offset % stride == offset - index * stride
-    }
-
-    add_shifted(edit spans, element, index * stride)
-  }
+  for index in 0..count { add_shifted(edit spans, element, index * stride) }
 
   spans
 }
@@ -138,17 +127,8 @@ fn add_shifted(edit spans: List<Span>, more: [Span], shift: Int) {
   }
 
   for index, span in more {
-    invariant are_apart(spans)
-    invariant every size: Size {
-      if lie_within(more, size) { lie_within(spans, shift + size) }
-    }
-
     invariant every next in more[index..] {
       every done in spans { done.offset <= next.offset + shift }
-    }
-
-    invariant every offset: Int {
-      covers(spans, offset) == (covers(old spans, offset) or covers(more[..index], offset - shift))
     }
 
     offset = span.offset + shift

@@ -139,7 +139,6 @@ fn Draft.add_fields(edit self, id: Int, fields: [Field], is_packed: Bool) fails 
   for index, field in fields {
     invariant if index == 0 { @nodes == old @nodes } else { is_subtree(@nodes, id) }
     invariant @nodes[id].kind is :group(_), @nodes[id].parent == (old @nodes)[id].parent
-    invariant every other in 0..id { @nodes[other] == (old @nodes)[other] }
 
     var context = @context_inside(id)
     context.name = field.name

@@ -70,11 +70,6 @@ proof fn word_has_pattern(patterns: Patterns, at: Size, word: Word) {
   }
 }
 
-proof fn table_has_word(patterns: Patterns, index: Int) {
-  require 0 <= index < patterns.words.size
-  claim patterns.has_word(patterns.words[index])
-}
-
 // A word's damage has the flipped bits of each of its guard bytes.
 proof fn damage_is_exact(patterns: Patterns, memory: [u8], at: Size, word: Word, found: u64) {
   require patterns.has_word(word)
@@ -98,13 +93,6 @@ proof fn damage_is_exact(patterns: Patterns, memory: [u8], at: Size, word: Word,
 
   word_has_pattern(patterns, at, word)
   damage_by_bytes(word, found, tag)
-  prove every lane in 0..8 {
-    byte_of(damage, lane) == patterns.flipped(memory, at, word.offset + lane)
-  }
-
-  prove every offset in word.offset..word.offset + 8 {
-    byte_of(damage, offset - word.offset) == patterns.flipped(memory, at, offset)
-  }
 }
 
 proof fn damage_by_bytes(word: Word, found: u64, tag: u64) {
@@ -162,9 +150,6 @@ proof fn record_is_shifted(patterns: Patterns, start: Size, at: Size, end: Size,
   claim every i in at..next {
     patterns.shift_in(start, end, old_start, i) == patterns.shift(at, old_at, i - at)
   }
-
-  record_is_next(patterns, start, at, end)
-  record_is_next(patterns, old_start, old_at, old_start + (end - start))
 }
 
 proof fn word_is_shifted(patterns: Patterns, at: Size, old_at: Size, word: Word, found: u64) {
@@ -183,8 +168,4 @@ proof fn word_is_shifted(patterns: Patterns, at: Size, old_at: Size, word: Word,
 
   word_has_pattern(patterns, at, word)
   word_has_pattern(patterns, old_at, word)
-}
-
-proof fn pattern_is_swapped(byte: u8, pattern: u8, old_pattern: u8) {
-  claim ((byte ^ (pattern ^ old_pattern)) ^ pattern) == (byte ^ old_pattern)
 }
