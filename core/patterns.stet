@@ -4,7 +4,7 @@
 // visited. A word's pattern is a constant for its place in the record, XORed with a tag for the
 // record's place in memory. So a scan computes one hash for each record, and not for each guard.
 
-part lemmas/patterns
+part patterns/checking, patterns/writing, lemmas/patterns
 
 import ./spans { Span, are_apart, covers, lie_within }
 import ./tree { max_size }
@@ -54,14 +54,6 @@ pub spec fn Patterns.expected(self, at: Size, offset: Int) -> u8? {
   if not (0 <= offset < @record_size and @is_guard(offset)) { return none }
   lane = offset % 8
   byte_of(word_at(@seed, offset - lane, 0).pattern ^ position_bits(@seed, at), lane)
-}
-
-// Whether a word's mask has just the guards among its 8 bytes.
-spec fn Patterns.has_word(self, word: Word) -> Bool {
-  opaque
-  word.is_sound(@seed)
-    and word.offset < @record_size
-    and every offset in word.offset..word.offset + 8 { word.has(offset) == @is_guard(offset) }
 }
 
 spec fn are_masked(words: [Word], offset: Int) -> Bool {
@@ -158,15 +150,6 @@ inline fn word_at(seed: u64, offset: Size, mask: u64) -> Word {
   Word { offset, mask, pattern: fixed_bits | position_bits(~seed, offset) }
 }
 
-// How far `each_word` has got through the words and through the stretches, as offsets.
-spec data Progress { words: Int = 0, stretches: Int = 0 }
-
-spec fn Patterns.is_done(self, progress: Progress, offset: Int) -> Bool {
-  opaque
-  (are_masked(@words, offset) and offset < progress.words)
-    or (covers(@stretches, offset) and offset < progress.stretches)
-}
-
 // Visits each word that has a guard byte, once and in no particular order. `progress` lets a
 // visitor's invariant say which bytes are done.
 inline fn Patterns.each_word(self, edit progress: ProofOnly<Progress>, visit: fn(Word)) {
@@ -246,295 +229,6 @@ pub spec fn Patterns.expected_in(self, start: Size, end: Size, index: Int) -> u8
   if not start <= index < end { return none }
   offset = (index - start) % @record_size
   @expected(index - offset, offset)
-}
-
-// Writes the guards of the records from `start` up to `end`, and leaves their fields alone.
-pub fn Patterns.arm(self, edit memory: [u8], start: Size, end: Size) {
-  proved require @tiles(start, end), end <= memory.size
-  claim every i in 0..memory.size {
-    memory[i] == (@expected_in(start, end, i) else (old memory)[i])
-  }
-
-  var at = start
-  while at < end {
-    invariant every i in 0..memory.size {
-      memory[i]
-        == if i < at { @expected_in(start, end, i) else (old memory)[i] } else { (old memory)[i] }
-    }
-
-    proof record_is_next(self, start, at, end)
-    @arm_record(edit memory, at)
-    at += @record_size
-  }
-}
-
-inline fn Patterns.arm_record(self, edit memory: [u8], at: Size) {
-  proved require at + @record_size <= memory.size
-  claim every i in 0..memory.size { memory[i] == (@expected(at, i - at) else (old memory)[i]) }
-
-  tag = position_bits(@seed, at)
-  var progress: ProofOnly<Progress> = proof_only(Progress {})
-  @each_word(edit progress, word => {
-    invariant every i in 0..memory.size {
-      memory[i]
-        == if @is_done(progress, i - at) { @expected(at, i - at) else 0 } else { (old memory)[i] }
-    }
-
-    @arm_word(edit memory, at, word, tag)
-  })
-}
-
-inline fn Patterns.arm_word(self, edit memory: [u8], at: Size, word: Word, tag: u64) {
-  proved require @has_word(word), tag == position_bits(@seed, at)
-  claim every i in 0..memory.size {
-    if word.has(i - at) { memory[i] == @expected(at, i - at) } else { memory[i] == (old memory)[i] }
-  }
-
-  found = load(memory, at + word.offset)
-  proof word_has_pattern(self, at, word)
-  store(edit memory, at + word.offset, word.armed(found, tag))
-}
-
-// Updates the guards of records whose bytes have been copied from `old_start`. Each guard ends up
-// as far from its new pattern as it was from its old one, so damage is neither added nor lost.
-pub fn Patterns.retag(self, edit memory: [u8], start: Size, end: Size, old_start: Size) {
-  proved require @tiles(start, end), end <= memory.size, old_start + (end - start) <= max_size
-  spec old_end = old_start + (end - start)
-  claim every i in 0..memory.size {
-    if not start <= i < end { memory[i] == (old memory)[i] }
-  }
-
-  claim every i in start..end {
-    (memory[i] ^ (@expected_in(start, end, i) else 0))
-      == ((old memory)[i] ^ (@expected_in(old_start, old_end, old_start + (i - start)) else 0))
-  }
-
-  var at = start
-  while at < end {
-    invariant every i in 0..memory.size {
-      memory[i]
-        == if i < at {
-          (old memory)[i] ^ @shift_in(start, end, old_start, i)
-        } else {
-          (old memory)[i]
-        }
-    }
-
-    proof record_is_shifted(self, start, at, end, old_start)
-    @retag_record(edit memory, at, old_start + (at - start))
-    at += @record_size
-  }
-}
-
-// The bits by which a guard byte's value differs between a record's two places. It's 0 for a field.
-spec fn Patterns.shift(self, at: Size, old_at: Size, offset: Int) -> u8 {
-  (@expected(at, offset) else 0) ^ (@expected(old_at, offset) else 0)
-}
-
-// The same, for the byte at `index` and any record from `start` up to `end`.
-spec fn Patterns.shift_in(self, start: Size, end: Size, old_start: Size, index: Int) -> u8 {
-  require 0 <= old_start + (end - start) <= max_size
-
-  (@expected_in(start, end, index) else 0)
-    ^ (@expected_in(old_start, old_start + (end - start), old_start + (index - start)) else 0)
-}
-
-inline fn Patterns.retag_record(self, edit memory: [u8], at: Size, old_at: Size) {
-  proved require at + @record_size <= memory.size
-  claim every i in 0..memory.size { memory[i] == ((old memory)[i] ^ @shift(at, old_at, i - at)) }
-
-  old_tag = position_bits(@seed, old_at)
-  tag = position_bits(@seed, at)
-  var progress: ProofOnly<Progress> = proof_only(Progress {})
-  @each_word(edit progress, word => {
-    invariant every i in 0..memory.size {
-      memory[i]
-        == if @is_done(progress, i - at) {
-          (old memory)[i] ^ @shift(at, old_at, i - at)
-        } else {
-          (old memory)[i]
-        }
-    }
-
-    found = load(memory, at + word.offset)
-    proof word_is_shifted(self, at, old_at, word, found)
-    store(edit memory, at + word.offset, word.retagged(found, old_tag, tag))
-  })
-}
-
-// The bits that have changed in the byte at `offset` of the record at `at`, if it's a guard.
-pub spec fn Patterns.flipped(self, memory: [u8], at: Size, offset: Int) -> u8 {
-  opaque
-
-  claim if result != 0 { @is_guard(offset) }
-
-  byte = @expected(at, offset) else return 0
-  byte ^ (memory.get(at + offset) else 0)
-}
-
-pub spec fn Patterns.has_changed(self, memory: [u8], at: Size) -> Bool {
-  any offset in 0..@record_size { @flipped(memory, at, offset) != 0 }
-}
-
-// Whether the byte at `index` is a changed guard of a record from `start` up to `end`.
-pub spec fn Patterns.is_changed_in(self, memory: [u8], start: Size, end: Size, index: Int) -> Bool {
-  @expected_in(start, end, index) is some(byte) and memory.get(index) != byte
-}
-
-// The offset of the first record from `start` up to `end` that has a changed guard byte.
-pub inline fn Patterns.first_damaged(self, memory: [u8], start: Size, end: Size) -> Size? {
-  proved require @tiles(start, end), end <= memory.size
-  claim every i in start..(result else end) { not @is_changed_in(memory, start, end, i) }
-  claim if result is some(at) { @tiles(start, at) and at < end and @has_changed(memory, at) }
-
-  // Most records have no stretch, and end well before the memory does, so every load is a whole
-  // word.
-  fast_end = if @stretches.is_empty() { min(end, memory.size - @record_size - 6) } else { start }
-  var at = start
-  while at < fast_end {
-    invariant @tiles(start, at), at <= end
-    invariant every i in start..at { not @is_changed_in(memory, start, end, i) }
-
-    proof record_is_checked(self, memory, start, at, end)
-    if @has_damaged_word(memory, at) { return at }
-    at += @record_size
-  }
-
-  while at < end {
-    invariant @tiles(start, at), at <= end
-    invariant every i in start..at { not @is_changed_in(memory, start, end, i) }
-
-    proof record_is_checked(self, memory, start, at, end)
-    if @is_damaged(memory, at) { return at }
-    at += @record_size
-  }
-
-  none
-}
-
-// The fast path of `is_damaged`.
-inline fn Patterns.has_damaged_word(self, memory: [u8], at: Size) -> Bool {
-  proved require @stretches.is_empty(), at + @record_size + 7 <= memory.size
-  claim result == @has_changed(memory, at)
-
-  tag = position_bits(@seed, at)
-  var damage: u64 = 0
-  for index, word in @words {
-    invariant (damage != 0) == any offset in 0..@record_size {
-      are_masked(@words[..index], offset) and @flipped(memory, at, offset) != 0
-    }
-
-    found = memory.load_le64(at + word.offset)
-    proof {
-      loaded_word_has_bytes(memory, at + word.offset)
-      damage_is_exact(self, memory, at, word, found)
-    }
-
-    damage |= word.damage(found, tag)
-  }
-
-  damage != 0
-}
-
-fn Patterns.is_damaged(self, memory: [u8], at: Size) -> Bool {
-  claim result == @has_changed(memory, at)
-
-  tag = position_bits(@seed, at)
-  var damage: u64 = 0
-  var progress: ProofOnly<Progress> = proof_only(Progress {})
-  @each_word(edit progress, word => {
-    invariant (damage != 0) == any offset in 0..@record_size {
-      @is_done(progress, offset) and @flipped(memory, at, offset) != 0
-    }
-
-    found = load(memory, at + word.offset)
-    proof damage_is_exact(self, memory, at, word, found)
-    damage |= word.damage(found, tag)
-  })
-
-  damage != 0
-}
-
-pub spec fn are_in_order(bytes: [ChangedByte]) -> Bool {
-  every i in 0..bytes.size {
-    every j in 0..i { bytes[j].offset < bytes[i].offset }
-  }
-}
-
-// Whether this truly describes a changed guard byte that should hold `expected`.
-pub spec fn ChangedByte.is_true(self, memory: [u8], expected: u8?) -> Bool {
-  expected == @expected and memory.get(@offset) == @found and @found != @expected
-}
-
-// Whether the list has each changed guard byte of a record that `is_seen` allows, once, and no
-// other.
-spec fn Patterns.are_listed(
-  self,
-  changed: [ChangedByte],
-  memory: [u8],
-  at: Size,
-  is_seen: fn(Int) -> Bool,
-) -> Bool {
-  every byte in changed {
-    is_seen(byte.offset - at) and byte.is_true(memory, @expected(at, byte.offset - at))
-  }
-    and every offset in 0..@record_size {
-      if is_seen(offset) and @flipped(memory, at, offset) != 0 {
-        any byte in changed { byte.offset == at + offset }
-      }
-    }
-    and every i in 0..changed.size {
-      every j in 0..i { changed[j].offset != changed[i].offset }
-    }
-}
-
-// Each changed guard byte of one record, in order.
-pub fn Patterns.changed_bytes(self, memory: [u8], at: Size) -> List<ChangedByte> {
-  claim every byte in result { byte.is_true(memory, @expected(at, byte.offset - at)) }
-  claim every offset in 0..@record_size {
-    if @flipped(memory, at, offset) != 0 {
-      any byte in result { byte.offset == at + offset }
-    }
-  }
-
-  claim are_in_order(result)
-
-  tag = position_bits(@seed, at)
-  var changed = List<ChangedByte>()
-  var progress: ProofOnly<Progress> = proof_only(Progress {})
-  @each_word(edit progress, word => {
-    // The changed bytes of the words so far are listed.
-    invariant @are_listed(changed, memory, at, offset => @is_done(progress, offset))
-
-    found = load(memory, at + word.offset)
-    damage = word.damage(found, tag)
-    proof damage_is_exact(self, memory, at, word, found)
-    for lane, flipped in damage.le_bytes() {
-      invariant @are_listed(
-        changed,
-        memory,
-        at,
-        offset => @is_done(progress, offset) or (word.has(offset) and offset < word.offset + lane),
-      )
-
-      prove flipped == @flipped(memory, at, word.offset + lane) by {
-        prove flipped == byte_of(damage, lane)
-      }
-
-      if flipped == 0 { continue }
-      offset = at + word.offset + lane
-      changed.push(ChangedByte {
-        offset,
-        expected: memory[offset] ^ flipped,
-        found: memory[offset],
-      })
-
-      proof flip_is_undone(self, memory, at, word.offset + lane)
-    }
-  })
-
-  changed.sort_by(byte => byte.offset)
-  changed
 }
 
 // The bits of the word's guards that aren't as they should be.

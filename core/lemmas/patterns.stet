@@ -1,6 +1,58 @@
-// The lemmas that the claims in patterns.stet rest on.
+// The terms and lemmas that only the proofs about patterns use.
 
 part of patterns
+
+// Whether a word's mask has just the guards among its 8 bytes.
+spec fn Patterns.has_word(self, word: Word) -> Bool {
+  opaque
+  word.is_sound(@seed)
+    and word.offset < @record_size
+    and every offset in word.offset..word.offset + 8 { word.has(offset) == @is_guard(offset) }
+}
+
+// How far `each_word` has got through the words and through the stretches, as offsets.
+spec data Progress { words: Int = 0, stretches: Int = 0 }
+
+spec fn Patterns.is_done(self, progress: Progress, offset: Int) -> Bool {
+  opaque
+  (are_masked(@words, offset) and offset < progress.words)
+    or (covers(@stretches, offset) and offset < progress.stretches)
+}
+
+// The bits by which a guard byte's value differs between a record's two places. It's 0 for a field.
+spec fn Patterns.shift(self, at: Size, old_at: Size, offset: Int) -> u8 {
+  (@expected(at, offset) else 0) ^ (@expected(old_at, offset) else 0)
+}
+
+// The same, for the byte at `index` and any record from `start` up to `end`.
+spec fn Patterns.shift_in(self, start: Size, end: Size, old_start: Size, index: Int) -> u8 {
+  require 0 <= old_start + (end - start) <= max_size
+
+  (@expected_in(start, end, index) else 0)
+    ^ (@expected_in(old_start, old_start + (end - start), old_start + (index - start)) else 0)
+}
+
+// Whether the list has each changed guard byte of a record that `is_seen` allows, once, and no
+// other.
+spec fn Patterns.are_listed(
+  self,
+  changed: [ChangedByte],
+  memory: [u8],
+  at: Size,
+  is_seen: fn(Int) -> Bool,
+) -> Bool {
+  every byte in changed {
+    is_seen(byte.offset - at) and byte.is_true(memory, @expected(at, byte.offset - at))
+  }
+    and every offset in 0..@record_size {
+      if is_seen(offset) and @flipped(memory, at, offset) != 0 {
+        any byte in changed { byte.offset == at + offset }
+      }
+    }
+    and every i in 0..changed.size {
+      every j in 0..i { changed[j].offset != changed[i].offset }
+    }
+}
 
 proof fn bytes_combine(a: u64, b: u64) {
   claim every lane in 0..8 {
@@ -45,7 +97,7 @@ proof fn stretch_word_is_next(patterns: Patterns, before: Progress, index: Int, 
   })
 }
 
-// The record at `at` is whole, and its bytes are that record's guards and fields.
+// The record at `at` ends by `end`, and a run of records expects of it what it would alone.
 pub proof fn record_is_next(patterns: Patterns, start: Size, at: Size, end: Size) {
   spec next = at + patterns.record_size
 
