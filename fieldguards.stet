@@ -189,6 +189,8 @@ pub fn Layout.place(self, path: Str) -> Place? {
 
 // Whether the records lie inside the memory. The other methods panic if they don't.
 pub inline fn Layout.fits(self, memory: [u8], at: Int, count: Int = 1) -> Bool {
+  claim result == (at >= 0 and count >= 0 and at + count * @size <= memory.size)
+
   0 <= at <= memory.size
     and count >= 0
     and count.checked_mul(@size) is some(size)
@@ -215,6 +217,21 @@ pub spec fn Layout.expected(self, at: Int, count: Int, index: Int) -> u8? {
 
   end = at + count * @size
   if 0 <= at <= end <= max_size { @patterns.expected_in(at, end, index) } else { none }
+}
+
+// A record's guards are the same whether it's handled alone or with others.
+pub proof fn grouping_is_ignored(layout: Layout, at: Size, count: Size, number: Int) {
+  spec start = at + number * layout.size
+  spec end = at + count * layout.size
+
+  require 0 <= number < count, end <= max_size
+
+  claim every i in start..start + layout.size {
+    layout.expected(at, count, i) == layout.expected(start, 1, i)
+  }
+
+  patterns.record_is_next(layout.patterns, at, start, end)
+  patterns.record_is_next(layout.patterns, start, start, start + layout.size)
 }
 
 // Whether the byte at `index` is a guard of one of these records, and isn't as it was set.
@@ -277,6 +294,7 @@ pub fn Layout.scan(self, memory: [u8], at: Int, count: Int = 1) -> List<Damage> 
   }
 
   claim are_in_order(reported_bytes(result))
+  claim every damage in result { not damage.bytes.is_empty() }
 
   end = at + count * @size
   scene = Scene {

@@ -14,7 +14,7 @@ fn Records.start_of(self, layout: Layout, number: Int) -> Int {
   @at + number * layout.size
 }
 
-// Whether the same guard bytes have changed in both memories, and by the same bits.
+// Whether each of the records' guard bytes is the same in both memories, damaged or not.
 spec fn Records.have_same_damage(self, layout: Layout, before: [u8], after: [u8]) -> Bool {
   every i in 0..before.size {
     if layout.expected(@at, @count, i) is not none { after.get(i) == before[i] }
@@ -49,9 +49,10 @@ pub fn flip_a_byte(
   spec bytes = reported_bytes(report)
   prove every byte in bytes { is_harm and byte.offset == index }
   prove if bytes.size > 1 { bytes[0].offset < bytes[1].offset }
+  prove if report.size > 0 { bytes.has(report[0].bytes[0]) }
   proof_only(
     is_intact == not is_harm
-      and if is_harm { bytes.size == 1 and bytes[0].offset == index } else { bytes.is_empty() }
+      and if is_harm { bytes.size == 1 and bytes[0].offset == index } else { report.is_empty() }
   )
 }
 

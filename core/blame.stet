@@ -53,6 +53,7 @@ pub fn Scene.add_damage(
   is_first_record: Bool,
 ) {
   claim reported_bytes(found) == reported_bytes(old found) + changed
+  claim every damage in found { (old found).has(damage) or not damage.bytes.is_empty() }
 
   by_guard = changed.chunks_by(byte => @guard_number(byte.offset - at))
   for index, bytes in by_guard {
