@@ -2,15 +2,15 @@
 
 pub module
 
-import ./core/blame { Scene, reported_bytes }
-import ./core/coverage { Coverage, is_followed }
-import ./core/geometry { Geometry }
-import ./core/patterns { Patterns, are_in_order }
-import ./core/placement
-import ./core/places
-import ./core/ranking { Ranked }
-import ./core/spans { are_apart, covers, holds_data, lie_within }
-import ./core/tree { Tree, max_size, root }
+import ./blame { Scene, reported_bytes }
+import ./coverage { Coverage, is_followed }
+import ./geometry { Geometry }
+import ./patterns { Patterns, are_in_order }
+import ./placement
+import ./places
+import ./ranking { Ranked }
+import ./spans { are_apart, covers, holds_data, lie_within }
+import ./tree { Tree, max_size, root }
 import ./shapes { Shape }
 
 pub type BadShape = tree.BadShape

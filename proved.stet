@@ -1,8 +1,8 @@
 // The package's promises, as its users would put them. Each function makes the real calls, and is
 // only here for its proof. Users can't import this file.
-import ./core/blame { reported_bytes }
-import ./core/spans { covers }
-import ./core/tree { max_size }
+import ./blame { reported_bytes }
+import ./spans { covers }
+import ./tree { max_size }
 import ./fieldguards { Layout }
 
 // `count` records that lie end to end from `at`.

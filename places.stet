@@ -51,7 +51,7 @@ TooLong is Shown {
   fn text(self) -> Text { "a value of {@size} bytes doesn't fit in a field of {@room}" }
 }
 
-pub fn find(tree: Tree, plain: Geometry, guarded: Geometry, path: Str) -> Place? {
+internal fn find(tree: Tree, plain: Geometry, guarded: Geometry, path: Str) -> Place? {
   proved require plain.lays_out(tree), guarded.lays_out(tree)
   claim if result is some(place) {
     place.is_in_record_of(guarded.record_size(tree)) and every offset: Int {

@@ -1,7 +1,7 @@
 // A shape that has been checked, as a list of nodes. An array has one child, which stands for all
 // of its elements, so a node may have many instances in one record.
 
-import ../shapes { Content, Field, Grouping, Shape }
+import ./shapes { Content, Field, Grouping, Shape }
 
 // The part of a shape at `path` doesn't describe a C type. The whole record's path is empty.
 pub data BadShape { path: Text, flaw: Flaw }

@@ -12,7 +12,7 @@ pub type Coverage {
 }
   claim are_apart(@used), are_apart(@guards)
 
-pub fn Coverage.new(tree: Tree, take geometry: Geometry) -> Coverage {
+internal fn Coverage.new(tree: Tree, take geometry: Geometry) -> Coverage {
   proved require geometry.lays_out(tree)
   spec size = (old geometry).record_size(tree)
   claim result.geometry == old geometry

@@ -87,7 +87,13 @@ pub fn Geometry.record_size(self, tree: Tree) -> Int {
 
 // Keeps `clearance` bytes free after every instance of a node, if the record then fits its budget.
 // Otherwise it changes nothing, and returns false.
-pub fn Geometry.try_to_clear(edit self, tree: Tree, id: Int, clearance: Int, budget: Int) -> Bool {
+internal fn Geometry.try_to_clear(
+  edit self,
+  tree: Tree,
+  id: Int,
+  clearance: Int,
+  budget: Int,
+) -> Bool {
   proved require @lays_out(tree)
   claim @lays_out(tree)
   claim if result {

@@ -22,7 +22,7 @@ pub spec fn Patterns.is_changed_in(self, memory: [u8], start: Size, end: Size, i
 }
 
 // The offset of the first record from `start` up to `end` that has a changed guard byte.
-pub inline fn Patterns.first_damaged(self, memory: [u8], start: Size, end: Size) -> Size? {
+internal inline fn Patterns.first_damaged(self, memory: [u8], start: Size, end: Size) -> Size? {
   proved require @tiles(start, end), end <= memory.size
   claim every i in start..(result else end) { not @is_changed_in(memory, start, end, i) }
   claim if result is some(at) { @tiles(start, at) and at < end and @has_changed(memory, at) }

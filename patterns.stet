@@ -82,7 +82,7 @@ const min_stretch_size = 128
 // The offset is from the start of the memory, and not of the record.
 pub data ChangedByte { offset: Int, expected: u8, found: u8 }
 
-pub fn Patterns.new(guards: [Span], record_size: Size, seed: u64) -> Patterns {
+internal fn Patterns.new(guards: [Span], record_size: Size, seed: u64) -> Patterns {
   proved require record_size > 0, are_apart(guards), lie_within(guards, record_size)
   claim result.record_size == record_size
   claim every offset: Int { result.is_guard(offset) == covers(guards, offset) }

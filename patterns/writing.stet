@@ -3,7 +3,7 @@
 part of patterns
 
 // Writes the guards of the records from `start` up to `end`, and leaves their fields alone.
-pub fn Patterns.arm(self, edit memory: [u8], start: Size, end: Size) {
+internal fn Patterns.arm(self, edit memory: [u8], start: Size, end: Size) {
   proved require @tiles(start, end), end <= memory.size
   claim every i in 0..memory.size {
     memory[i] == (@expected_in(start, end, i) else (old memory)[i])
@@ -51,7 +51,7 @@ inline fn Patterns.arm_word(self, edit memory: [u8], at: Size, word: Word, tag: 
 
 // Updates the guards of records whose bytes have been copied from `old_start`. Each guard ends up
 // as far from its new pattern as it was from its old one, so damage is neither added nor lost.
-pub fn Patterns.retag(self, edit memory: [u8], start: Size, end: Size, old_start: Size) {
+internal fn Patterns.retag(self, edit memory: [u8], start: Size, end: Size, old_start: Size) {
   proved require @tiles(start, end), end <= memory.size, old_start + (end - start) <= max_size
   spec old_end = old_start + (end - start)
   claim every i in 0..memory.size {

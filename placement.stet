@@ -10,7 +10,7 @@ import ./tree { Tree, max_size }
 data Site { node: Int, head_start: Int }
 
 // `padding` is the plain layout.
-pub fn place_guards(
+internal fn place_guards(
   tree: Tree,
   padding: Coverage,
   ranked: [Ranked],

@@ -30,6 +30,12 @@ pub spec fn holds_data(tree: Tree, geometry: Geometry, id: Int, offset: Int) -> 
 
   node = tree.nodes[id]
   size = geometry.extents[id].size
+
+  // A node's first byte is that of its first child.
+  prove if node.children.first() is some(first) {
+    geometry.extents[first].offset == 0 and holds_data(tree, geometry, first, 0)
+  }
+
   match node.kind {
     :scalar(_) => 0 <= offset < size
     :array(count) =>
@@ -43,7 +49,7 @@ pub spec fn holds_data(tree: Tree, geometry: Geometry, id: Int, offset: Int) -> 
 // The bytes of a node that hold data, in order and from the node's start. In a union, those are the
 // bytes that any member uses, so a change of member can't touch a gap.
 // allow(may-not-terminate): Each call goes one level down the tree.
-pub fn used_spans(tree: Tree, geometry: Geometry, id: Int) -> List<Span> {
+internal fn used_spans(tree: Tree, geometry: Geometry, id: Int) -> List<Span> {
   proved require geometry.lays_out(tree), 0 <= id < tree.nodes.size
   claim are_apart(result), lie_within(result, geometry.extents[id].size)
   claim every offset: Int {
@@ -141,7 +147,7 @@ fn add_shifted(edit spans: List<Span>, more: [Span], shift: Int) {
 }
 
 // The bytes of a record that aren't in a used span.
-pub fn gaps(used: [Span], record_size: Int) -> List<Span> {
+internal fn gaps(used: [Span], record_size: Int) -> List<Span> {
   proved require are_apart(used), lie_within(used, record_size)
   claim are_apart(result), lie_within(result, record_size)
   claim every offset in 0..record_size { covers(result, offset) != covers(used, offset) }

@@ -1,4 +1,4 @@
-import ../shapes { Shape, array, char, field, float64, int16, int32, packed, record, scalar, union }
+import ./shapes { Shape, array, char, field, float64, int16, int32, packed, record, scalar, union }
 
 // The offsets of a shape's own fields, and then its size.
 fn offsets_and_size(shape: Shape) -> List<Int> {
