@@ -229,9 +229,6 @@ pub proof fn grouping_is_ignored(layout: Layout, at: Size, count: Size, number: 
   claim every i in start..start + layout.size {
     layout.expected(at, count, i) == layout.expected(start, 1, i)
   }
-
-  patterns.record_is_next(layout.patterns, at, start, end)
-  patterns.record_is_next(layout.patterns, start, start, start + layout.size)
 }
 
 // Whether the byte at `index` is a guard of one of these records, and isn't as it was set.

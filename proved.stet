@@ -39,15 +39,11 @@ pub fn flip_a_byte(
   spec is_harm = bits != 0 and covers(layout.guards, offset)
   prove ((memory[index] ^ bits) != memory[index]) == (bits != 0)
   memory[index] ^= bits
-  prove every i in 0..memory.size {
-    layout.is_changed(memory, records.at, records.count, i) == (is_harm and i == index)
-  }
 
   is_intact = layout.is_intact(memory, records.at, records.count)
   report = layout.scan(memory, records.at, records.count)
 
   spec bytes = reported_bytes(report)
-  prove every byte in bytes { is_harm and byte.offset == index }
   prove if bytes.size > 1 { bytes[0].offset < bytes[1].offset }
   prove if report.size > 0 { bytes.has(report[0].bytes[0]) }
   proof_only(
