@@ -68,3 +68,19 @@ test "a union's longest array is guarded, and the union's padding counts toward 
   expect outline(plan(shape, 99, guard_size: 2)) == "8 [6+2] []"
   expect outline(plan(shape, 99, guard_size: 3)) == "12 [6+6] []"
 }
+
+test "no guard is added after a fixed record whose own padding would catch the overrun" {
+  name = field("name", array(char, 8)).untrusted()
+  header = fixed([name, field("size", int32), field("id", int64)])
+  expect outline(plan(header, 99)) == "24 [12+4] [name]"
+  expect outline(plan(header, 99, guard_size: 5)) == "32 [12+4 24+8] [name]"
+
+  shape = record([
+    field("header", header),
+    field("count", int64),
+    field("note", array(char, 8)),
+    field("on_close", code_pointer),
+  ])
+
+  expect outline(plan(shape, 56)) == "56 [12+4 40+8] [header.name]"
+}
