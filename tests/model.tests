@@ -68,7 +68,7 @@ pub fn size_of(shape: Shape) -> Int {
   }
 }
 
-fn field_offsets(grouping: Grouping, fields: [Field]) -> List<Int> {
+pub fn field_offsets(grouping: Grouping, fields: [Field]) -> List<Int> {
   var offsets = List<Int>(), next = 0
   for field in fields {
     while next % field_alignment(grouping, field) != 0 { next += 1 }

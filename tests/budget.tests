@@ -1,0 +1,125 @@
+// Checks how the budget is spent on random nested shapes. The model writes each guard into the
+// shape as a field of its own, and lets C lay that out.
+import fieldguards { Layout, plan }
+import random { Rng }
+import ../shapes { Field, Shape, field, record, scalar }
+import ./helpers { place_of }
+import ./model { Part, field_offsets, parts_of, random_shape, size_of, used_bytes }
+
+// A shape in its plain layout.
+data Original { shape: Shape, parts: List<Part>, used: List<Bool> }
+
+// A record of a few random fields, so that several arrays compete for its bytes.
+fn Original.random(edit rng: Rng) -> Original {
+  shape = record(List.filled_by(1 + rng.below(4), number => {
+    Field { name: "top{number}", shape: random_shape(edit rng, 1 + rng.below(3)) }
+  }))
+
+  parts = parts_of(shape)
+  Original { shape, parts, used: used_bytes(parts, size_of(shape), each => each.offset) }
+}
+
+fn end_of(inner: Part) -> Int { inner.offset + size_of(inner.shape) }
+
+// How many bytes have to stay free after each field, by its path with no indexes.
+type Wants = Map<Text, Int>
+
+// Asks for a guard of `width` bytes for the array at `path`.
+fn Original.ask(self, edit wants: Wants, path: Str, width: Int) {
+  instances = @parts.filter(each => each.declared == path)
+  rigid = instances[0].rigid else {
+    wants[path] = width
+    return
+  }
+
+  // Nothing moves in a union or a fixed record, so the guard is the padding that an overrun crosses
+  // on its way out, and then whatever more it takes.
+  ends = instances.filter(each => each.rigid == rigid).map(each => end_of(each))
+  outer = @parts[rigid]
+  way_out = @used[ends[ends.size - 1]..end_of(outer)]
+  is_enclosed_by_padding = way_out.has(true) and ends.all(end => not @used[end])
+  if is_enclosed_by_padding { return }
+
+  edit wanted = wants.get_or_insert(outer.declared, 0)
+  wanted = max(wanted, width - way_out.count(is_used => not is_used))
+}
+
+fn guard_field(size: Int) -> Field { field("guard", scalar(:bytes, size, 1)) }
+
+// The shape with its guards as fields, and how many bytes still have to stay free after it.
+fn with_inner_guards(shape: Shape, path: Str, wants: Wants) -> (Shape, Int) {
+  wanted = wants.get(path) else 0
+  match shape {
+    :array(element, 1) => {
+      (guarded, owed) = with_inner_guards(element, "{path}[]", wants)
+      (:array(guarded, 1), max(wanted, owed))
+    }
+    :array(element, count) => (:array(with_guards(element, "{path}[]", wants), count), wanted)
+    :group(:record, fields) => {
+      var guarded = List<Field>(), owed = 0
+      for each in fields {
+        if owed > 0 { guarded.push(guard_field(owed)) }
+        inner_path = if path.is_empty() { each.name } else { "{path}.{each.name}" }
+        (inner, inner_owed) = with_inner_guards(each.shape, inner_path, wants)
+        guarded.push(Field { ..each, shape: inner })
+        owed = inner_owed
+      }
+
+      last = guarded.size - 1
+      end = field_offsets(:record, guarded)[last] + size_of(guarded[last].shape)
+      tail_padding = size_of(record(guarded)) - end
+      (record(guarded), max(owed - tail_padding, 0))
+    }
+    else => (shape, wanted)
+  }
+}
+
+// An element or a whole record has to hold all of its guards.
+fn with_guards(shape: Shape, path: Str, wants: Wants) -> Shape {
+  (guarded, owed) = with_inner_guards(shape, path, wants)
+  if owed == 0 { guarded } else { record([field("value", guarded), guard_field(owed)]) }
+}
+
+// Expects the layout to have the model's size, and every scalar to be where the model has it.
+fn Original.check(self, layout: Layout, wants: Wants) {
+  guarded = with_guards(@shape, "", wants)
+  expect layout.size == size_of(guarded)
+
+  scalars = @parts.filter(each => each.shape is :scalar(_))
+  expected =
+    parts_of(guarded).filter(each => each.shape is :scalar(_) and not each.path.ends_with("guard"))
+  expect scalars.map(each => place_of(layout, each.path).offset)
+    == expected.map(each => each.offset)
+}
+
+test "with enough budget, a record gets just the bytes that its padding doesn't supply" (
+  seed: u64,
+) {
+  var rng = random.new(seed)
+  for _ in 0..10 {
+    original = Original.random(edit rng)
+    guard_size = 1 + rng.below(2) * rng.below(12)
+    layout = plan(original.shape, Int.max_value(), guard_size)
+    var wants = Wants()
+    for risk in layout.risks { original.ask(edit wants, risk.path, guard_size) }
+    original.check(layout, wants)
+  }
+}
+
+test "with enough budget, no overrun gets out of a union or a fixed record unseen" (seed: u64) {
+  var rng = random.new(seed)
+  for _ in 0..10 {
+    original = Original.random(edit rng)
+    layout = plan(original.shape, Int.max_value())
+    for inner in original.parts {
+      rigid = inner.rigid else continue
+      if inner.shape is not :array(_, _) { continue }
+
+      outer = original.parts[rigid]
+      shift = place_of(layout, outer.path).offset - outer.offset
+      expect layout.guards.any(
+        guard => guard.end() > shift + end_of(inner) and guard.offset <= shift + end_of(outer)
+      )
+    }
+  }
+}
