@@ -1,7 +1,7 @@
 # Notes
 
 ## Open questions about the spec
-- **Should a guard inside a union follow the active member?** Here it doesn't. A guard is a byte that no member uses, so any code may change members without telling the package. The price is that an array whose next byte belongs to another member can't have its own guard. It's listed as unguarded, and the union gets a guard after it if the budget allows.
+- **Should a guard inside a union follow the active member?** Here it doesn't. A guard is a byte that no member uses, so any code may change members without telling the package. The price is that an array whose next byte belongs to another member can't have its own guard. It's listed as unguarded, and the union gets a guard after it if its own padding isn't enough and the budget allows.
 - **Is the budget the record's whole size, or the bytes that may be added?** Here it's the whole size, padding included. A budget below the record's plain C size is refused.
 - **Is a guard's "position" within the record or within memory?** Here it's both. So a raw byte copy of a whole record to another offset counts as damage, and a "record copy" is one of the package's copies.
 

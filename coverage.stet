@@ -93,8 +93,13 @@ fn Coverage.guard_bytes_from(self, offset: Int) -> Int {
   if guard.offset <= offset { guard.end() - offset } else { 0 }
 }
 
-// How many guard bytes come right before an offset.
-pub fn Coverage.guard_bytes_before(self, offset: Int) -> Int {
-  guard = @guards.get(@guards.partition_point(each => each.end() < offset)) else return 0
-  if guard.offset < offset { offset - guard.offset } else { 0 }
+// How many guard bytes lie from `start` up to `end`.
+pub fn Coverage.guard_bytes_between(self, start: Int, end: Int) -> Int {
+  var total = 0
+  for guard in @guards[@guards.partition_point(each => each.end() <= start)..] {
+    if guard.offset >= end { break }
+    total += min(guard.end(), end) - max(guard.offset, start)
+  }
+
+  total
 }

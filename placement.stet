@@ -5,8 +5,8 @@ import ./geometry { Geometry }
 import ./ranking { Ranked }
 import ./tree { Tree, max_size }
 
-// A place for a guard, at the end of a node. The guard's first `head_start` bytes are already
-// there, as the node's own padding.
+// A place for a guard, at the end of a node. `head_start` of the guard's bytes are already there,
+// as the node's own padding, which an overrun crosses on its way out.
 data Site { node: Int, head_start: Int }
 
 // `padding` is the plain layout.
@@ -45,16 +45,17 @@ internal fn place_guards(
 }
 
 // An array's guard goes right after it. Inside a union or a fixed record it can only go at the end
-// of that, where it still catches an overrun that gets out. There's no site if padding inside is
-// enough.
+// of that, where it still catches an overrun that gets out. There's no site if the array has
+// padding that can't be widened, because more data follows it there.
 fn site_for(tree: Tree, padding: Coverage, array: Int) -> Site? {
   rigid = tree.rigid_ancestor(array) else return Site { node: array, head_start: 0 }
 
   outer = padding.geometry.instances(tree, rigid)
   inner = padding.geometry.instances(tree, array)
-  bytes_after_array = outer.end(0) - inner.end(inner.count / outer.count - 1)
-  tail_padding = padding.guard_bytes_before(outer.end(0))
-  if bytes_after_array > tail_padding and not padding.is_hemmed_in(tree, array) { return none }
+  array_end = inner.end(inner.count / outer.count - 1)
+  head_start = padding.guard_bytes_between(array_end, outer.end(0))
+  is_followed_by_data = head_start < outer.end(0) - array_end
+  if is_followed_by_data and not padding.is_hemmed_in(tree, array) { return none }
 
-  Site { node: rigid, head_start: min(bytes_after_array, tail_padding) }
+  Site { node: rigid, head_start }
 }
