@@ -84,3 +84,11 @@ test "no guard is added after a fixed record whose own padding would catch the o
 
   expect outline(plan(shape, 56)) == "56 [12+4 40+8] [header.name]"
 }
+
+test "padding after a union or a fixed record isn't held back from a riskier array" {
+  name = field("name", array(char, 4))
+  code = field("code", fixed([field("letters", array(char, 2)), field("digit", char)]))
+  id = field("id", int32)
+  expect outline(plan(record([name.untrusted(), code, id]), 12)) == "12 [4+1] [code.letters]"
+  expect outline(plan(record([name, code.untrusted(), id]), 12)) == "12 [7+1] [code.letters name]"
+}
