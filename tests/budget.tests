@@ -2,22 +2,41 @@
 // shape as a field of its own, and lets C lay that out.
 import fieldguards { Layout, plan }
 import random { Rng }
-import ../shapes { Field, Shape, field, record, scalar }
+import ../shapes { Field, Grouping, Shape, array, char, field, int32, int64, record, scalar }
 import ./helpers { place_of }
 import ./model { Part, field_offsets, parts_of, random_shape, size_of, used_bytes }
 
 // A shape in its plain layout.
 data Original { shape: Shape, parts: List<Part>, used: List<Bool> }
 
-// A record of a few random fields, so that several arrays compete for its bytes.
+// A record of a few fields. Most are small, so that several arrays compete for the same padding.
 fn Original.random(edit rng: Rng) -> Original {
-  shape = record(List.filled_by(1 + rng.below(4), number => {
-    Field { name: "top{number}", shape: random_shape(edit rng, 1 + rng.below(3)) }
+  shape = record(List.filled_by(1 + rng.below(6), number => Field {
+    name: "top{number}",
+    shape: random_field(edit rng),
+    is_untrusted: rng.below(3) == 0,
   }))
 
   parts = parts_of(shape)
   Original { shape, parts, used: used_bytes(parts, size_of(shape), each => each.offset) }
 }
+
+fn random_field(edit rng: Rng) -> Shape {
+  match rng.below(4) {
+    0 => [int32, int64][rng.below(2)]
+    1 => random_text(edit rng)
+    2 => {
+      scalars = List.filled_by(1 + rng.below(2), number => {
+        field("f{number}", [char, char, int32][rng.below(3)])
+      })
+
+      :group(Grouping.all[rng.below(4)], [field("text", random_text(edit rng))] + scalars)
+    }
+    else => random_shape(edit rng, 1 + rng.below(3))
+  }
+}
+
+fn random_text(edit rng: Rng) -> Shape { array(char, 1 + rng.below(4)) }
 
 fn end_of(inner: Part) -> Int { inner.offset + size_of(inner.shape) }
 
@@ -103,6 +122,45 @@ test "with enough budget, a record gets just the bytes that its padding doesn't 
     var wants = Wants()
     for risk in layout.risks { original.ask(edit wants, risk.path, guard_size) }
     original.check(layout, wants)
+  }
+}
+
+// README.md's three steps. `arrays` are paths, riskiest first.
+fn Original.spend(self, arrays: [Text], budget: Int, guard_size: Int) -> Wants {
+  var wants = Wants()
+  for path in arrays {
+    has_padding = @parts.all(each => each.declared != path or @used.get(end_of(each)) == false)
+    if has_padding { @ask(edit wants, path, 1) }
+  }
+
+  var width = 1
+  loop {
+    for path in arrays {
+      var trial = copy wants
+      @ask(edit trial, path, width)
+      if size_of(with_guards(@shape, "", trial)) <= budget { wants = trial }
+    }
+
+    if width == guard_size { return wants }
+    width = min(2 * width, guard_size)
+  }
+}
+
+test "an array keeps its own padding, and the rest of a tight budget goes in order of risk" (
+  seed: u64,
+) {
+  var rng = random.new(seed)
+  for _ in 0..10 {
+    original = Original.random(edit rng)
+    guard_size = 1 + rng.below(2) * rng.below(12)
+    for spare in [0, rng.below(12), rng.below(60)] {
+      budget = size_of(original.shape) + spare
+      layout = plan(original.shape, budget, guard_size)
+      original.check(
+        layout,
+        original.spend(layout.risks.map(risk => risk.path), budget, guard_size),
+      )
+    }
   }
 }
 
