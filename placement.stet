@@ -6,8 +6,9 @@ import ./ranking { Ranked }
 import ./tree { Tree, max_size }
 
 // A place for a guard, at the end of a node. `head_start` of the guard's bytes are already there,
-// as the node's own padding, which an overrun crosses on its way out.
-data Site { node: Int, head_start: Int }
+// as the node's own padding, which an overrun crosses on its way out. `has_padding` says whether
+// padding comes right after the array that the guard is for.
+data Site { node: Int, head_start: Int, has_padding: Bool }
 
 // `padding` is the plain layout.
 internal fn place_guards(
@@ -27,7 +28,7 @@ internal fn place_guards(
   // A new guard shifts the later fields, which could use up the padding after another array. So the
   // first byte of that padding is set aside before anything moves, which costs nothing.
   for site in sites {
-    if padding.guard_size(tree, site.node) > 0 {
+    if site.has_padding {
       _ = geometry.try_to_clear(tree, site.node, 1 - site.head_start, budget)
     }
   }
@@ -48,14 +49,15 @@ internal fn place_guards(
 // of that, where it still catches an overrun that gets out. There's no site if the array has
 // padding that can't be widened, because more data follows it there.
 fn site_for(tree: Tree, padding: Coverage, array: Int) -> Site? {
-  rigid = tree.rigid_ancestor(array) else return Site { node: array, head_start: 0 }
+  has_padding = padding.guard_size(tree, array) > 0
+  rigid = tree.rigid_ancestor(array) else return Site { node: array, head_start: 0, has_padding }
 
   outer = padding.geometry.instances(tree, rigid)
   inner = padding.geometry.instances(tree, array)
   array_end = inner.end(inner.count / outer.count - 1)
   head_start = padding.guard_bytes_between(array_end, outer.end(0))
   is_followed_by_data = head_start < outer.end(0) - array_end
-  if is_followed_by_data and not padding.is_hemmed_in(tree, array) { return none }
+  if has_padding and is_followed_by_data { return none }
 
-  Site { node: rigid, head_start }
+  Site { node: rigid, head_start, has_padding }
 }
