@@ -43,7 +43,7 @@ pub spec fn Geometry.is_measured(self, tree: Tree, id: Int) -> Bool {
   children = node.children
   size = @extents[id].size
   0 < size <= @extents[id].reach <= max_size and match node.kind {
-    :scalar(_) => node.scalar_size <= size
+    :scalar(_) => size == node.scalar_size
     :array(count) => size % count == 0 and @extents[children[0]].size <= size / count
     :group(:union) => every child in children { @extents[child].size <= size }
     :group(_) => @are_placed(tree, children, size)

@@ -64,6 +64,7 @@ pub spec fn is_complete(nodes: [Node], id: Int) -> Bool {
   has_contents
     and node.alignment.is_power_of_two()
     and node.start_alignment.is_power_of_two()
+    and (if node.kind is :scalar(_) { node.scalar_size % node.alignment == 0 })
     and every child in children { id < child < nodes.size and nodes[child].parent == id }
     and every i in 0..children.size {
       every j in 0..i { children[j] < children[i] }
