@@ -1,6 +1,6 @@
 // Runs random histories of writes, copies and damage on random shapes, beside a model that keeps
 // each record in its plain layout and remembers which guard bits have been flipped.
-import fieldguards { Layout, plan }
+import fieldguards { Layout, Span, plan }
 import random { Rng }
 import ./helpers { place_of }
 import ./model { Part, parts_of, random_shape, size_of, used_bytes }
@@ -166,6 +166,12 @@ fn World.check_scan(self, first: Int, count: Int) {
   expect changed.map(byte => (byte.offset, byte.expected ^ byte.found)) == flips
   expect changed.all(byte => byte.found == @here.memory[byte.offset])
   for damage in report {
+    expect any slot in first..first + count { @at(slot) == damage.record_at }
+    expect @layout.guards.has(Span {
+      ..damage.guard,
+      offset: damage.guard.offset - damage.record_at,
+    })
+
     expect damage.bytes.all(byte => damage.guard.offset <= byte.offset < damage.guard.end())
     expect not damage.suspects.is_empty()
     for suspect in damage.suspects {
@@ -206,5 +212,29 @@ test "text that overruns a guarded array of scalars is always caught, and that a
     [first, ..] = layout.scan(memory, start, slots) else panic("{target.path} wasn't caught")
     expect first.bytes[0].offset == end
     expect first.suspects.any(suspect => suspect.path == target.path and suspect.record_at == start)
+  }
+}
+
+test "any array whose overrun reaches a guard is a suspect, and the trail leads back there" (
+  seed: u64,
+  guards: Guards,
+) {
+  var rng = random.new(seed)
+  world = World.new(guards, edit rng)
+  start = world.at(0)
+  layout = world.layout
+  for target in world.parts {
+    if target.shape is not :array(:scalar(_), _) { continue }
+
+    var memory = copy world.here.memory
+    end = start + place_of(layout, target.path).offset + size_of(target.shape)
+    memory[end..end + 1 + rng.below(2 * layout.size)].fill(u8(rng.below(128)))
+    report = layout.scan(memory, start, slots)
+    first = report.first() else continue
+
+    // Of an unguarded array's instances, only the nearest is named.
+    instances = world.parts.filter(each => each.declared == target.declared).map(each => each.path)
+    expect first.suspects.any(suspect => instances.has(suspect.path))
+    expect report.all(damage => damage.suspects[0] == first.suspects[0])
   }
 }
