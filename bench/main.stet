@@ -66,6 +66,11 @@ fn time_operations(name: Str, shape: Shape) {
     0
   })
 
+  report("arm", layout, count, () => {
+    layout.arm(edit memory, 0, count)
+    0
+  })
+
   saved = copy memory
   report("plain scan", layout, count, () => scan_bytes(layout, memory, saved).size)
   report("scan", layout, count, () => layout.scan(memory, 0, count).size)
