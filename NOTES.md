@@ -4,7 +4,6 @@
 - **Should a guard inside a union follow the active member?** Here it doesn't. A guard is a byte that no member uses, so any code may change members without telling the package. The price is that an array whose next byte belongs to another member can't have its own guard. It's listed as unguarded, and the union gets a guard after it if its own padding isn't enough and the budget allows. That guard is bought at the array's own rank, so it can leave a less risky array with none.
 - **Is the budget the record's whole size, or the bytes that may be added?** Here it's the whole size, padding included. A budget below the record's plain C size is refused.
 - **Is a guard's "position" within the record or within memory?** Here it's both. So a raw byte copy of a whole record to another offset usually counts as damage, and a "record copy" is one of the package's copies.
-- **Must a raw copy from another record always be caught?** Here it isn't. Two records' guards match 1 time in 32 if they're one byte long. More such guards don't help if they're a multiple of 8 bytes apart, since they all match together. Varying each guard separately would mend that, and add work to every scan.
 - **Should comparisons ignore what a union's earlier member left?** Here they don't, since the package doesn't know which member is active. So two records that were given the same short member can differ. Writing a member could zero the rest of its union instead, but then a partial write couldn't be read through a larger member.
 - **Are two damaged one-byte guards in a row one overrun, or two?** The bytes can't tell, and here they're taken for one. So if the same off-by-one bug hits every record, each report names the first record's array first, and its own second. A `guard_size` of 2 tells the two cases apart.
 
@@ -16,6 +15,7 @@
 5. Guards never change my data: fields keep their values, order and alignment, and records with the same fields compare equal wherever they are.
 6. Padding is used before the record grows, and the riskiest arrays get the budget first.
 7. Writing a field or copying a record never hides damage that has already been done to a live record.
+8. The more guard bytes a raw copy from a record at another offset covers, the surer it is to be caught, wherever they lie. README.md gives the odds.
 
 ## Other rules
 - Arrays with equal scores are served in the order that they were declared.

@@ -1,8 +1,9 @@
 // What guards hold, and the loops that write and check them.
 //
 // A record is seen as 8-byte words from its start, and only the words that have a guard byte are
-// visited. A word's pattern is a constant for its place in the record, XORed with a tag for the
-// record's place in memory. So a scan computes one hash for each record, and not for each guard.
+// visited. A word's pattern is a hash of a key for its place in the record, and a tag for the
+// record's place in memory. So two records that match in one guard byte are no likelier to match
+// in another.
 
 part patterns/checking, patterns/writing, lemmas/patterns
 
@@ -15,17 +16,18 @@ const fixed_bits: u64 = 0x8281_8281_8281_8281
 const varied_bits: u64 = 0x7c7c_7c7c_7c7c_7c7c
 
 // `mask` has 0xff for each of the word's guard bytes.
-data Word { offset: Size, mask: u64, pattern: u64 }
+data Word { offset: Size, mask: u64, key: u64 }
 
 // The whole words in the middle of a long guard are kept as a stretch, and are worked out as
 // they're visited. So the table grows with the number of guards, and not with their size.
 pub type Patterns {
   pub readonly record_size: Size,
-  seed: u64,
+  // The seed, scrambled so that a nearby seed isn't the same as a nearby place in memory.
+  salt: u64,
   words: List<Word>,
   stretches: List<Span>,
 }
-  claim @record_size > 0, are_sound(@words, @seed), are_apart(@stretches)
+  claim @record_size > 0, are_sound(@words), are_apart(@stretches)
   claim every stretch in @stretches { stretch.offset % 8 == 0 and stretch.size % 8 == 0 }
   claim every word in @words {
     word.offset < @record_size and not covers(@stretches, word.offset)
@@ -48,12 +50,12 @@ pub spec fn Patterns.expected(self, at: Size, offset: Int) -> u8? {
   claim if result is some(byte) {
     0x80 <= byte < 0xff and (byte & 3) == if offset % 2 == 0 { 1 } else { 2 }
   } by {
-    guard_bytes_stand_out(@seed, at, offset - offset % 8, 0, offset % 8)
+    guard_bytes_stand_out(@salt, at, offset - offset % 8, 0, offset % 8)
   }
 
   if not (0 <= offset < @record_size and @is_guard(offset)) { return none }
   lane = offset % 8
-  byte_of(word_at(@seed, offset - lane, 0).pattern ^ position_bits(@seed, at), lane)
+  byte_of(word_at(offset - lane, 0).pattern(record_tag(@salt, at)), lane)
 }
 
 spec fn are_masked(words: [Word], offset: Int) -> Bool {
@@ -64,16 +66,16 @@ spec fn Word.has(self, offset: Int) -> Bool {
   @offset <= offset < @offset + 8 and byte_of(@mask, offset - @offset) != 0
 }
 
-// Whether a word is aligned, has its place's pattern, and masks only whole bytes.
-spec fn Word.is_sound(self, seed: u64) -> Bool {
+// Whether a word is aligned, has its place's key, and masks only whole bytes.
+spec fn Word.is_sound(self) -> Bool {
   @offset % 8 == 0
-    and @pattern == word_at(seed, @offset, @mask).pattern
+    and @key == word_at(@offset, @mask).key
     and every lane in 0..8 { byte_of(@mask, lane) is 0 | 0xff }
 }
 
-spec fn are_sound(words: [Word], seed: u64) -> Bool {
+spec fn are_sound(words: [Word]) -> Bool {
   every i in 0..words.size {
-    words[i].is_sound(seed) and every j in 0..i { words[j].offset < words[i].offset }
+    words[i].is_sound() and every j in 0..i { words[j].offset < words[i].offset }
   }
 }
 
@@ -91,7 +93,7 @@ internal fn Patterns.new(guards: [Span], record_size: Size, seed: u64) -> Patter
   for index, guard in guards {
     spec done = if index == 0 { 0 } else { guards[index - 1].offset + guards[index - 1].size }
 
-    invariant are_sound(words, seed), are_apart(stretches), lie_within(stretches, done)
+    invariant are_sound(words), are_apart(stretches), lie_within(stretches, done)
     invariant every stretch in stretches { stretch.offset % 8 == 0 and stretch.size % 8 == 0 }
     invariant every word in words { word.offset < done and not covers(stretches, word.offset) }
 
@@ -103,21 +105,21 @@ internal fn Patterns.new(guards: [Span], record_size: Size, seed: u64) -> Patter
     whole_start = guard.offset.round_up(8)
     whole_end = guard.end() & ~7
     if whole_end - whole_start < min_stretch_size {
-      add_words(edit words, seed, guard.offset, guard.end())
+      add_words(edit words, guard.offset, guard.end())
     } else {
-      add_words(edit words, seed, guard.offset, whole_start)
+      add_words(edit words, guard.offset, whole_start)
       stretches.push(Span { offset: whole_start, size: whole_end - whole_start })
-      add_words(edit words, seed, whole_end, guard.end())
+      add_words(edit words, whole_end, guard.end())
     }
   }
 
-  Patterns { record_size, seed, words, stretches }
+  Patterns { record_size, salt: scrambled(seed), words, stretches }
 }
 
 // Masks the bytes from `start` up to `end`. The first of them may share the last word so far.
-fn add_words(edit words: List<Word>, seed: u64, start: Size, end: Size) {
-  proved require are_sound(words, seed), start <= end, every word in words { word.offset <= start }
-  claim are_sound(words, seed)
+fn add_words(edit words: List<Word>, start: Size, end: Size) {
+  proved require are_sound(words), start <= end, every word in words { word.offset <= start }
+  claim are_sound(words)
   claim every offset: Int {
     are_masked(words, offset) == (are_masked(old words, offset) or start <= offset < end)
   }
@@ -129,7 +131,7 @@ fn add_words(edit words: List<Word>, seed: u64, start: Size, end: Size) {
   var offset = start & ~7
   while offset < end {
     invariant offset % 8 == 0, start - 8 < offset, offset >= 0
-    invariant are_sound(words, seed), every word in words { word.offset <= offset }
+    invariant are_sound(words), every word in words { word.offset <= offset }
     invariant every byte: Int {
       are_masked(words, byte) == (are_masked(old words, byte) or start <= byte < min(offset, end))
     }
@@ -139,15 +141,15 @@ fn add_words(edit words: List<Word>, seed: u64, start: Size, end: Size) {
       proof bytes_combine(last.mask, mask)
       last.mask |= mask
     } else {
-      words.push(word_at(seed, offset, mask))
+      words.push(word_at(offset, mask))
     }
 
     offset += 8
   }
 }
 
-inline fn word_at(seed: u64, offset: Size, mask: u64) -> Word {
-  Word { offset, mask, pattern: fixed_bits | position_bits(~seed, offset) }
+inline fn word_at(offset: Size, mask: u64) -> Word {
+  Word { offset, mask, key: u64(offset) *% 0x2d35_8dcc_aa6c_78a5 }
 }
 
 // Visits each word that has a guard byte, once and in no particular order. `progress` lets a
@@ -182,7 +184,7 @@ inline fn Patterns.each_word(self, edit progress: ProofOnly<Progress>, visit: fn
       invariant offset % 8 == 0, stretch.offset <= offset <= stretch.offset + stretch.size
       invariant progress.stretches == if offset == stretch.offset { start } else { offset }
 
-      word = word_at(@seed, offset, u64.max_value())
+      word = word_at(offset, u64.max_value())
       spec next = Progress { ..progress, stretches: offset + 8 }
       prove @is_step(progress, word, next) by {
         stretch_word_is_next(self, progress, index, offset)
@@ -205,11 +207,24 @@ fn byte_mask(from: Int, to: Int) -> u64 {
   (u64.max_value() >> (64 - 8 * (to - from))) <<% (8 * from)
 }
 
-inline fn position_bits(seed: u64, offset: Size) -> u64 {
-  first = (u64(offset) +% seed) *% 0x9e37_79b9_7f4a_7c15
+// The first constant keeps 0, the default seed and the usual first place, from giving a tag of 0.
+inline fn scrambled(value: u64) -> u64 {
+  first = (value ^ 0x8bb8_4b93_962e_acc9) *% 0x9e37_79b9_7f4a_7c15
   second = (first ^ (first >> 32)) *% 0xd6e8_feb8_6659_fd93
-  (second ^ (second >> 32)) & varied_bits
+  second ^ (second >> 32)
 }
+
+inline fn record_tag(salt: u64, at: Size) -> u64 { scrambled(salt +% u64(at)) }
+
+// Multiplying by the tag makes two words differ in another way in each record, however alike their
+// keys are. It takes both halves of the product for each byte to depend on the whole key.
+inline fn Word.hash(self, tag: u64) -> u64 {
+  both = tag ^ @key
+  (both *% tag) ^ both.mul_high(tag)
+}
+
+// What the word would hold in the record with this tag, if all of its bytes were guards.
+inline fn Word.pattern(self, tag: u64) -> u64 { fixed_bits | (@hash(tag) & varied_bits) }
 
 // Whether whole records fill the bytes from `start` up to `end`.
 pub spec fn Patterns.tiles(self, start: Int, end: Int) -> Bool {
@@ -232,7 +247,7 @@ pub spec fn Patterns.expected_in(self, start: Size, end: Size, index: Int) -> u8
 }
 
 // The bits of the word's guards that aren't as they should be.
-inline fn Word.damage(self, found: u64, tag: u64) -> u64 { (found ^ @pattern ^ tag) & @mask }
+inline fn Word.damage(self, found: u64, tag: u64) -> u64 { (found ^ @pattern(tag)) & @mask }
 
 // Once a word is armed, its damage is exactly the guard bits that are flipped afterward.
 inline fn Word.armed(self, found: u64, tag: u64) -> u64 {
@@ -242,7 +257,7 @@ inline fn Word.armed(self, found: u64, tag: u64) -> u64 {
     if byte_of(@mask, lane) == 0 {
       byte_of(result, lane) == byte_of(found, lane)
     } else if byte_of(@mask, lane) == 0xff {
-      byte_of(result, lane) == byte_of(@pattern ^ tag, lane)
+      byte_of(result, lane) == byte_of(@pattern(tag), lane)
     }
   }
 
@@ -253,17 +268,18 @@ inline fn Word.retagged(self, found: u64, old_tag: u64, tag: u64) -> u64 {
   claim (result & ~@mask) == (found & ~@mask)
   claim @damage(result, tag) == @damage(found, old_tag)
   claim every lane in 0..8 {
-    change = byte_of(@pattern ^ tag, lane) ^ byte_of(@pattern ^ old_tag, lane)
+    change = byte_of(@pattern(tag), lane) ^ byte_of(@pattern(old_tag), lane)
     byte_of(result, lane) == (byte_of(found, lane) ^ (change & byte_of(@mask, lane)))
   }
 
-  found ^ ((old_tag ^ tag) & @mask)
+  // The fixed bits cancel out, and a move is much faster for not working them out.
+  found ^ ((@hash(old_tag) ^ @hash(tag)) & varied_bits & @mask)
 }
 
 // Whatever the seed and the position, text, zeros and 0xff never match a guard byte, and a fill
 // with any one value never matches two in a row. `lane` is the byte's place in its word.
 pub proof fn guard_bytes_stand_out(
-  seed: u64,
+  salt: u64,
   record_at: Size,
   offset: Size,
   found: u64,
@@ -271,7 +287,7 @@ pub proof fn guard_bytes_stand_out(
 ) {
   require 0 <= lane < 8
 
-  spec armed = word_at(seed, offset, u64.max_value()).armed(found, position_bits(seed, record_at))
+  spec armed = word_at(offset, u64.max_value()).armed(found, record_tag(salt, record_at))
   spec byte = (armed >> (8 * lane)) & 0xff
 
   claim 0x80 <= byte < 0xff

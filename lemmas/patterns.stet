@@ -5,7 +5,7 @@ part of patterns
 // Whether a word's mask has just the guards among its 8 bytes.
 spec fn Patterns.has_word(self, word: Word) -> Bool {
   opaque
-  word.is_sound(@seed)
+  word.is_sound()
     and word.offset < @record_size
     and every offset in word.offset..word.offset + 8 { word.has(offset) == @is_guard(offset) }
 }
@@ -91,7 +91,7 @@ proof fn stretch_word_is_next(patterns: Patterns, before: Progress, index: Int, 
   require before.stretches <= offset,
     every other in before.stretches..offset { not covers(stretches, other) }
 
-  claim patterns.is_step(before, word_at(patterns.seed, offset, u64.max_value()), Progress {
+  claim patterns.is_step(before, word_at(offset, u64.max_value()), Progress {
     ..before,
     stretches: offset + 8,
   })
@@ -117,7 +117,7 @@ proof fn word_has_pattern(patterns: Patterns, at: Size, word: Word) {
     } else {
       byte_of(word.mask, lane) == 0xff
         and patterns.expected(at, word.offset + lane)
-          == byte_of(word.pattern ^ position_bits(patterns.seed, at), lane)
+          == byte_of(word.pattern(record_tag(patterns.salt, at)), lane)
     }
   }
 }
@@ -129,7 +129,7 @@ proof fn damage_is_exact(patterns: Patterns, memory: [u8], at: Size, word: Word,
     byte_of(found, lane) == (memory.get(at + word.offset + lane) else 0)
   }
 
-  spec tag = position_bits(patterns.seed, at)
+  spec tag = record_tag(patterns.salt, at)
   spec damage = word.damage(found, tag)
   claim every lane in 0..8 {
     byte_of(damage, lane) == patterns.flipped(memory, at, word.offset + lane)
@@ -152,7 +152,7 @@ proof fn damage_by_bytes(word: Word, found: u64, tag: u64) {
   claim (damage != 0) == any lane in 0..8 { byte_of(damage, lane) != 0 }
   claim every lane in 0..8 {
     byte_of(damage, lane)
-      == ((byte_of(found, lane) ^ byte_of(word.pattern ^ tag, lane)) & byte_of(word.mask, lane))
+      == ((byte_of(found, lane) ^ byte_of(word.pattern(tag), lane)) & byte_of(word.mask, lane))
   }
 }
 
@@ -207,8 +207,8 @@ proof fn record_is_shifted(patterns: Patterns, start: Size, at: Size, end: Size,
 proof fn word_is_shifted(patterns: Patterns, at: Size, old_at: Size, word: Word, found: u64) {
   require patterns.has_word(word)
 
-  spec old_tag = position_bits(patterns.seed, old_at)
-  spec tag = position_bits(patterns.seed, at)
+  spec old_tag = record_tag(patterns.salt, old_at)
+  spec tag = record_tag(patterns.salt, at)
   claim every lane in 0..8 {
     byte_of(word.retagged(found, old_tag, tag), lane)
       == if word.has(word.offset + lane) {

@@ -57,7 +57,7 @@ inline fn Patterns.has_damaged_word(self, memory: [u8], at: Size) -> Bool {
   proved require @stretches.is_empty(), at + @record_size + 7 <= memory.size
   claim result == @has_changed(memory, at)
 
-  tag = position_bits(@seed, at)
+  tag = record_tag(@salt, at)
   var damage: u64 = 0
   for index, word in @words {
     invariant (damage != 0) == any offset in 0..@record_size {
@@ -79,7 +79,7 @@ inline fn Patterns.has_damaged_word(self, memory: [u8], at: Size) -> Bool {
 fn Patterns.is_damaged(self, memory: [u8], at: Size) -> Bool {
   claim result == @has_changed(memory, at)
 
-  tag = position_bits(@seed, at)
+  tag = record_tag(@salt, at)
   var damage: u64 = 0
   var progress: ProofOnly<Progress> = proof_only(Progress {})
   @each_word(edit progress, word => {
@@ -117,7 +117,7 @@ pub fn Patterns.changed_bytes(self, memory: [u8], at: Size) -> List<ChangedByte>
 
   claim are_in_order(result)
 
-  tag = position_bits(@seed, at)
+  tag = record_tag(@salt, at)
   var changed = List<ChangedByte>()
   var progress: ProofOnly<Progress> = proof_only(Progress {})
   @each_word(edit progress, word => {

@@ -26,7 +26,7 @@ inline fn Patterns.arm_record(self, edit memory: [u8], at: Size) {
   proved require at + @record_size <= memory.size
   claim every i in 0..memory.size { memory[i] == (@expected(at, i - at) else (old memory)[i]) }
 
-  tag = position_bits(@seed, at)
+  tag = record_tag(@salt, at)
   var progress: ProofOnly<Progress> = proof_only(Progress {})
   @each_word(edit progress, word => {
     invariant every i in 0..memory.size {
@@ -39,7 +39,7 @@ inline fn Patterns.arm_record(self, edit memory: [u8], at: Size) {
 }
 
 inline fn Patterns.arm_word(self, edit memory: [u8], at: Size, word: Word, tag: u64) {
-  proved require @has_word(word), tag == position_bits(@seed, at)
+  proved require @has_word(word), tag == record_tag(@salt, at)
   claim every i in 0..memory.size {
     if word.has(i - at) { memory[i] == @expected(at, i - at) } else { memory[i] == (old memory)[i] }
   }
@@ -84,8 +84,8 @@ inline fn Patterns.retag_record(self, edit memory: [u8], at: Size, old_at: Size)
   proved require at + @record_size <= memory.size
   claim every i in 0..memory.size { memory[i] == ((old memory)[i] ^ @shift(at, old_at, i - at)) }
 
-  old_tag = position_bits(@seed, old_at)
-  tag = position_bits(@seed, at)
+  old_tag = record_tag(@salt, old_at)
+  tag = record_tag(@salt, at)
   var progress: ProofOnly<Progress> = proof_only(Progress {})
   @each_word(edit progress, word => {
     invariant every i in 0..memory.size {

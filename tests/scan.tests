@@ -88,6 +88,20 @@ test "guards differ with their place in the record, the record's place and the s
   expect seen.size == 4 * 200 * 2
 }
 
+test "a change of seed or of either place isn't undone by a change of another" {
+  var seen = Set<List<u8>>()
+  for seed in 0..=16 {
+    layout = plan(array(char, 8), 136, guard_size: 128, seed: u64(seed))
+    var memory = List.filled(300, u8(0))
+    for at in 0..128 {
+      layout.arm(edit memory, at)
+      for word in memory[at + 8..at + 136].chunks(8) { seen.add(copy word) }
+    }
+  }
+
+  expect seen.size == 17 * 128 * 16
+}
+
 test "records have to lie inside the memory" {
   layout = two_arrays(2)
   memory = fresh(layout, 2)
