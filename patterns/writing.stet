@@ -75,8 +75,47 @@ internal fn Patterns.retag(self, edit memory: [u8], start: Size, end: Size, old_
     }
 
     proof record_is_shifted(self, start, at, end, old_start)
-    @retag_record(edit memory, at, old_start + (at - start))
+    old_at = old_start + (at - start)
+    if @stretches.is_empty() and at + @record_size + 7 <= memory.size {
+      @retag_words(edit memory, at, old_at)
+    } else {
+      @retag_record(edit memory, at, old_at)
+    }
+
     at += @record_size
+  }
+}
+
+// The fast path of `retag_record`, where every load and store is a whole word.
+inline fn Patterns.retag_words(self, edit memory: [u8], at: Size, old_at: Size) {
+  proved require @stretches.is_empty(), at + @record_size + 7 <= memory.size
+  claim every i in 0..memory.size { memory[i] == ((old memory)[i] ^ @shift(at, old_at, i - at)) }
+
+  old_tag = record_tag(@salt, old_at)
+  tag = record_tag(@salt, at)
+  for index, word in @words {
+    invariant every i in 0..memory.size {
+      memory[i]
+        == if are_masked(@words[..index], i - at) {
+          (old memory)[i] ^ @shift(at, old_at, i - at)
+        } else {
+          (old memory)[i]
+        }
+    }
+
+    prove @has_word(word)
+    prove every offset in word.offset..word.offset + 8 { not are_masked(@words[..index], offset) }
+    spec before = memory
+    found = memory.load_le64(at + word.offset)
+    proof {
+      loaded_word_has_bytes(memory, at + word.offset)
+      word_is_shifted(self, at, old_at, word, found)
+    }
+
+    memory.store_le64(at + word.offset, word.retagged(found, old_tag, tag))
+    prove every i in 0..memory.size {
+      memory[i] == if word.has(i - at) { before[i] ^ @shift(at, old_at, i - at) } else { before[i] }
+    }
   }
 }
 
