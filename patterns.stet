@@ -160,11 +160,10 @@ inline fn Patterns.each_word(self, edit progress: ProofOnly<Progress>, visit: fn
 
   prove every offset: Int { not @is_done(progress, offset) }
   for index, word in @words {
-    invariant progress.stretches == 0
     invariant progress.words == if index == 0 { 0 } else { @words[index - 1].offset + 8 }
 
     spec next = Progress { ..progress, words: word.offset + 8 }
-    prove @is_step(progress, word, next) by { word_is_next(self, progress, index) }
+    prove @is_step(progress, word, next)
     visit(word)
     progress = proof_only(next)
   }

@@ -71,18 +71,6 @@ spec fn Patterns.is_step(self, before: Progress, word: Word, after: Progress) ->
   }
 }
 
-proof fn word_is_next(patterns: Patterns, before: Progress, index: Int) {
-  spec words = patterns.words
-
-  require 0 <= index < words.size,
-    before.words == if index == 0 { 0 } else { words[index - 1].offset + 8 }
-
-  claim patterns.is_step(before, words[index], Progress {
-    ..before,
-    words: words[index].offset + 8,
-  })
-}
-
 proof fn stretch_word_is_next(patterns: Patterns, before: Progress, index: Int, offset: Size) {
   spec stretches = patterns.stretches
 

@@ -65,11 +65,7 @@ inline fn Patterns.has_damaged_word(self, memory: [u8], at: Size) -> Bool {
     }
 
     found = memory.load_le64(at + word.offset)
-    proof {
-      loaded_word_has_bytes(memory, at + word.offset)
-      damage_is_exact(self, memory, at, word, found)
-    }
-
+    proof damage_is_exact(self, memory, at, word, found)
     damage |= word.damage(found, tag)
   }
 

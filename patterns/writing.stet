@@ -103,7 +103,6 @@ inline fn Patterns.retag_words(self, edit memory: [u8], at: Size, old_at: Size) 
         }
     }
 
-    prove @has_word(word)
     prove every offset in word.offset..word.offset + 8 { not are_masked(@words[..index], offset) }
     spec before = memory
     found = memory.load_le64(at + word.offset)
