@@ -1,11 +1,7 @@
 # Notes
 
 ## Open questions about the spec
-- **Should a guard inside a union follow the active member?** Here it doesn't. A guard is a byte that no member uses, so any code may change members without telling the package. The price is that an array whose next byte belongs to another member can't have its own guard. It's listed as unguarded, and the union gets a guard after it if its own padding isn't enough and the budget allows. That guard is bought at the array's own rank, so it can leave a less risky array with none.
-- **Is the budget the record's whole size, or the bytes that may be added?** Here it's the whole size, padding included. A budget below the record's plain C size is refused.
-- **Is a guard's "position" within the record or within memory?** Here it's both. So a raw byte copy of a whole record to another offset usually counts as damage, and a "record copy" is one of the package's copies.
-- **Should comparisons ignore what a union's earlier member left?** Here they don't, since the package doesn't know which member is active. So two records that were given the same short member can differ. Writing a member could zero the rest of its union instead, but then a partial write couldn't be read through a larger member.
-- **Are two damaged one-byte guards in a row one overrun, or two?** The bytes can't tell, and here they're taken for one. So if the same off-by-one bug hits every record, each report names the first record's array first, and its own second. A `guard_size` of 2 tells the two cases apart.
+None.
 
 ## Rules that must always hold
 1. Writing a field, changing a union's member or copying a record never raises an alarm.
@@ -18,6 +14,12 @@
 8. The more guard bytes a raw copy from a record at another offset covers, the surer it is to be caught, wherever they lie. README.md gives the odds.
 
 ## Other rules
+- The budget is the record's whole size, padding included. A budget below the record's plain C size is refused.
+- A guard's position is both its place in the record and the record's place in memory. So a "record copy" is one of the package's copies, and a raw copy to another offset counts as damage, by the odds of rule 8.
+- A move erases any damage at its target.
+- A plain union has no active member. Its guards are the bytes that no member uses, and comparisons see what an earlier member left.
+- An array inside a union buys the guard after the union at its own rank, even if it's still listed as unguarded. That can leave a less risky array with none.
+- Two damaged one-byte guards in a row are taken for one overrun, and the nearer array is still named after its origin. README.md must give this limit where it describes a scan.
 - Arrays with equal scores are served in the order that they were declared.
 - Every array is a risk, including each row of an array of arrays. A guard between rows or elements changes the array's stride, and is given to all of them or to none.
 - A fixed record or a union at the top level may still grow by a guard at its end. A budget of its plain size prevents that.

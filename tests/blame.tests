@@ -1,6 +1,6 @@
 import fieldguards { ChangedByte, Layout, Span, plan }
 import ../shapes { array, char, field, fixed, int16, int32, int64, record, union }
-import ./helpers { fresh, place_of }
+import ./helpers { changed_offsets, fresh, place_of }
 
 // Fills a field of the first of three records with text, and goes on for `excess` more bytes.
 // Returns the suspects of each damaged guard.
@@ -8,7 +8,11 @@ fn overrun(layout: Layout, path: Str, excess: Int) -> List<Text> {
   var memory = fresh(layout, 3)
   place = place_of(layout, path)
   memory[place.offset..place.offset + place.size + excess].fill('A')
-  layout.scan(memory, 0, 3).map(damage => {
+  suspects_in(layout, memory)
+}
+
+fn suspects_in(layout: Layout, memory: [u8]) -> List<Text> {
+  layout.scan(memory, 0, memory.size / layout.size).map(damage => {
     damage.suspects.map(suspect => "{suspect.path}@{suspect.record_at}").join(" ")
   })
 }
@@ -43,6 +47,21 @@ test "two short overruns aren't taken for one long one" {
   memory[10] = 0
   expect layout.scan(memory, 0).map(damage => damage.suspects.map(each => each.path))
     == [["a"], ["b"]]
+}
+
+// Puts a terminator one byte too far in each of two records.
+fn repeated_off_by_one(budget: Int, guard_size: Int) -> List<Text> {
+  shape = record([field("name", array(char, 15)), field("id", int64)])
+  layout = plan(shape, budget, guard_size)
+  var memory = fresh(layout, 2)
+  for at in [15, layout.size + 15] { memory[at] = 0 }
+  expect changed_offsets(layout, memory) == [15, layout.size + 15]
+  suspects_in(layout, memory)
+}
+
+test "two damaged one-byte guards in a row are taken for one overrun, and wider guards aren't" {
+  expect repeated_off_by_one(budget: 24, guard_size: 1) == ["name@0", "name@0 name@24"]
+  expect repeated_off_by_one(budget: 32, guard_size: 2) == ["name@0", "name@32"]
 }
 
 test "an unguarded array is blamed for the next guard, ahead of a number" {

@@ -1,4 +1,4 @@
-import fieldguards { Layout, plan }
+import fieldguards { Layout, Suspect, plan }
 import ../shapes { array, char, field, record, union }
 import ./helpers { changed_offsets, fresh, place_of }
 
@@ -94,4 +94,19 @@ test "records in two memories are compared" {
   theirs = entries(["bob34", "ann12"])
   expect [0, 15].map(at => layout.equal(ours, 0, theirs, at)) == [false, true]
   expect [0, 15].map(at => layout.compare(ours, 15, theirs, at)) == [0, 1]
+}
+
+test "of 4,000 records that move, just the one damaged byte is reported" {
+  shape = record(["a", "b", "c", "d"].map(name => field(name, array(char, 15))))
+  layout = plan(shape, 64)
+  var memory = List.filled(256_003, u8(0))
+  layout.initialize(edit memory, 0, 4000)
+  layout.copy_record(edit memory, to: 64, from: 0)
+  expect layout.is_intact(memory, 0, 4000)
+
+  memory[159] ^= 1
+  layout.move_records(edit memory, to: 3, from: 0, count: 4000)
+  [damage] = layout.scan(memory, 3, 4000) else panic("one guard is damaged")
+  expect damage.bytes.map(byte => byte.offset) == [162]
+  expect damage.suspects[0] == Suspect { record_at: 131, path: "b" }
 }
