@@ -4,21 +4,23 @@
 None.
 
 ## Rules that must always hold
-1. Writing a field, changing a union's member or copying a record never raises an alarm.
-2. Every guard byte that has changed is reported at its exact offset, and no other byte is.
+1. Writing a field, changing a union's member or copying a record never raises an alarm. That holds whether a tagged union's member changes by a switch, a write or a copy.
+2. While the tags are as the package left them, every guard byte that has changed is reported at its exact offset, and no other byte is.
 3. My record is never larger than its budget.
-4. Every array either has a guard right after it or is listed as unguarded.
+4. Every array either has a guard right after it, whenever its member is active, or is listed as unguarded.
 5. Guards never change my data: fields keep their values, order and alignment, and records with the same fields compare equal wherever they are.
 6. Padding is used before the record grows, and the riskiest arrays get the budget first.
-7. Writing a field or copying a record never hides damage that has already been done to a live record.
+7. Writing a field, switching a member or copying a record never hides damage that has already been done to a live record.
 8. The more guard bytes a raw copy from a record at another offset covers, the surer it is to be caught, wherever they lie. README.md gives the odds.
+9. A refusal says why, changes nothing, and isn't a panic.
+10. Shapes without a tagged union keep the layouts, guard values, answers, speed and proofs that they had before there were any.
 
 ## Other rules
 - The budget is the record's whole size, padding included. A budget below the record's plain C size is refused.
 - A guard's position is both its place in the record and the record's place in memory. So a "record copy" is one of the package's copies, and a raw copy to another offset counts as damage, by the odds of rule 8.
 - A move erases any damage at its target.
 - A plain union has no active member. Its guards are the bytes that no member uses, and comparisons see what an earlier member left.
-- An array inside a union buys the guard after the union at its own rank, even if it's still listed as unguarded. That can leave a less risky array with none.
+- An array inside a plain union buys the guard after the union at its own rank, even if it's still listed as unguarded. That can leave a less risky array with none.
 - Two damaged one-byte guards in a row are taken for one overrun, and the nearer array is still named after its origin. README.md must give this limit where it describes a scan.
 - Arrays with equal scores are served in the order that they were declared.
 - Every array is a risk, including each row of an array of arrays. A guard between rows or elements changes the array's stride, and is given to all of them or to none.
@@ -27,3 +29,18 @@ None.
 - Of an array's instances between two guards, only the last is named as a suspect.
 - A value that's shorter than its field is followed by zeros.
 - A shape is refused if a record or an array is empty, a name is empty, repeated or has one of `. [ ]`, or an alignment isn't a power of two. So there are no flexible array members or anonymous fields.
+
+## Rules for tagged unions
+- The plain layout is a record of the tag and then a union of the members. A tag is 1, 2 or 4 bytes, and holds the active member's number, little-endian, from 0. Any other size is refused, and so are a tag that's too small and a tagged union anywhere inside a plain one.
+- Each byte that neither the tag nor the active member uses is a guard.
+- Members start at one offset, and their fields may be moved apart, except in a fixed or packed record. The room that a shorter member leaves is its padding. In scores, a tag is a sensitive field.
+- An overrun that crosses a tagged union on its way out of a fixed record is credited with the padding of the member that has the least.
+- Initializing makes every first member active, and arming keeps the members. A switch starts its member afresh, even if it's the active one.
+- Reading, writing or switching anything in an inactive member is refused. So is asking which member is active there.
+- A place that holds whole tagged unions reads as their tags and active members, with zeros for the rest. Writing it switches to the members that the value names, and is refused if a tag in it names none. It's never contiguous.
+- Copies and moves give the target the source's members. Comparisons go by the bytes of the tags and active members alone.
+- A switch, write or copy is refused if it would turn a damaged guard byte into data. A damaged byte that stays a guard stays damaged.
+- A tag that names no member is damage. Its union, with any inside it, is then scanned, armed, moved and compared as a plain one. Any switch, read, write or copy that involves it is refused, including a switch of a union around it and a copy of its record onto itself.
+- Such a tag is blamed like a guard of its own whose bytes have all changed. If that gives no suspect, it has those of a guard right before it in its record, or else its own union is named.
+- No field of an inactive member is a suspect. Where the tag is one, it goes by its union's path.
+- A tag that's overwritten with another member's number is believed. README.md must give this limit.
