@@ -94,8 +94,11 @@ fn follow(tree: Tree, geometry: Geometry, path: Str) -> (Int, Int)? {
       offset += index * (geometry.extents[id].size / count)
       id = node.children[0]
       rest = try after
+    } else if node.tag_size > 0 {
+      id = node.children[1]
+      offset += geometry.extents[id].offset
     } else {
-      named = if id == root { rest } else { try rest.strip_prefix(".") }
+      named = if rest.size == path.size { rest } else { try rest.strip_prefix(".") }
       name = named[..named.find_in_or_end(path_marks)]
       id = try node.children.first_where(child => tree.nodes[child].name == name)
       offset += geometry.extents[id].offset

@@ -7,7 +7,11 @@ pub module
 // hurts to overwrite one.
 pub type Content = text | bytes | number | pointer | code_pointer
 
-pub type Shape = scalar(Scalar) | array(Shape, Int) | group(Grouping, List<Field>)
+pub type Shape =
+  | scalar(Scalar)
+  | array(Shape, Int)
+  | group(Grouping, List<Field>)
+  | tagged(Int, List<Field>)
 
 pub data Scalar { content: Content, size: Int, alignment: Int }
 
@@ -49,6 +53,12 @@ pub fn packed(take fields: List<Field>) -> Shape { :group(:packed, fields) }
 
 // Nothing in a union moves, so what's written through one member can be read through another.
 pub fn union(take members: List<Field>) -> Shape { :group(:union, members) }
+
+// A tag of 1, 2 or 4 bytes, and then a union whose guards follow its active member. The tag holds
+// that member's number, little-endian, from 0 in declared order.
+pub fn tagged_union(tag_size: Int, take members: List<Field>) -> Shape {
+  :tagged(tag_size, members)
+}
 
 pub fn field(take name: Text, take shape: Shape) -> Field { Field { name, shape } }
 

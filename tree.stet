@@ -1,17 +1,21 @@
 // A shape that has been checked, as a list of nodes. An array has one child, which stands for all
-// of its elements, so a node may have many instances in one record.
+// of its elements, so a node may have many instances in one record. A tagged union is a record of
+// two nodes that no path names: its tag, and a union of its members.
 
 import ./shapes { Content, Field, Grouping, Shape }
 
 // The part of a shape at `path` doesn't describe a C type. The whole record's path is empty.
 pub data BadShape { path: Text, flaw: Flaw }
 
-pub table Flaw  | words: Str {
-  empty         | "has no bytes"
-  bad_name      | "has a name that's empty or contains one of . [ ]"
-  repeated_name | "is declared twice"
-  bad_alignment | "has an alignment that isn't a power of two, or doesn't divide its size"
-  too_large     | "is larger than memory can be"
+pub table Flaw    | words: Str {
+  empty           | "has no bytes"
+  bad_name        | "has a name that's empty or contains one of . [ ]"
+  repeated_name   | "is declared twice"
+  bad_alignment   | "has an alignment that isn't a power of two, or doesn't divide its size"
+  too_large       | "is larger than memory can be"
+  bad_tag_size    | "has a tag that isn't 1, 2 or 4 bytes"
+  tag_too_small   | "has more members than its tag can name"
+  tagged_in_union | "is a tagged union inside a plain one"
 }
 
 BadShape is Shown {
@@ -41,7 +45,14 @@ pub data Node {
   start_alignment: Int = 1,
   is_untrusted: Bool = false,
   is_sensitive: Bool = false,
+  // This is 0 unless the node is a tagged union.
+  tag_size: Int = 0,
+  // Whether it's the union of a tagged union's members.
+  is_switched: Bool = false,
+  is_in_plain_union: Bool = false,
 }
+
+pub fn Node.is_plain_union(self) -> Bool { @kind is :group(:union) and not @is_switched }
 
 // A parent comes before its children, and siblings are in the order that they were declared.
 pub type Tree { pub readonly nodes: List<Node> }
@@ -121,6 +132,18 @@ fn Draft.add(edit self, shape: Shape, take context: Node) -> Int fails BadShape 
       @nodes[id].kind = :group(grouping)
       @add_fields(id, fields, grouping is :packed)
     }
+    :tagged(tag_size, members) => {
+      if tag_size is not 1 | 2 | 4 { fail @bad(id, :bad_tag_size) }
+      if members.size > 1 << (8 * tag_size) { fail @bad(id, :tag_too_small) }
+      if @nodes[id].is_in_plain_union { fail @bad(id, :tagged_in_union) }
+      @nodes[id].kind = :group(:record)
+      @nodes[id].tag_size = tag_size
+      inside = @context_inside(id)
+      tag = @add(shapes.scalar(:number, tag_size, tag_size), Node { ..inside, is_sensitive: true })
+      @adopt(id, tag, tag_size)
+      union = @add(shapes.union(members), Node { ..inside, is_switched: true })
+      @adopt(id, union, @nodes[union].alignment)
+    }
   }
 
   id
@@ -162,7 +185,13 @@ fn Draft.add_fields(edit self, id: Int, fields: [Field], is_packed: Bool) fails 
 pub const path_marks = ascii_set(".[]")
 
 fn Draft.context_inside(self, id: Int) -> Node {
-  Node { parent: id, is_untrusted: @nodes[id].is_untrusted, is_sensitive: @nodes[id].is_sensitive }
+  node = @nodes[id]
+  Node {
+    parent: id,
+    is_untrusted: node.is_untrusted,
+    is_sensitive: node.is_sensitive,
+    is_in_plain_union: node.is_in_plain_union or node.is_plain_union(),
+  }
 }
 
 fn Draft.adopt(edit self, id: Int, child: Int, start_alignment: Int) {
@@ -193,6 +222,7 @@ pub fn Tree.path(self, id: Int) -> Text { path_of(@nodes, id) }
 fn path_of(nodes: [Node], id: Int) -> Text {
   parent = nodes[id].parent else return ""
   if nodes[parent].kind is :array(_) { return "{path_of(nodes, parent)}[]" }
+  if nodes[parent].tag_size > 0 { return path_of(nodes, parent) }
   join_path(path_of(nodes, parent), nodes[id].name)
 }
 

@@ -1,7 +1,10 @@
 // Random shapes, and a slow, plain account of how C lays them out. It calls nothing of the
 // package's.
 import random { Rng }
-import ../shapes { Field, Grouping, Shape, byte, char, code_pointer, int16, int32, int64, scalar }
+import ../shapes {
+  Field, Grouping, Shape, byte, char, code_pointer, int16, int32, int64, scalar, field, record,
+  union,
+}
 
 pub fn random_shape(edit rng: Rng, depth: Int = 3) -> Shape {
   if depth == 0 or rng.below(8) == 0 {
@@ -39,14 +42,29 @@ pub data Part {
   offset: Int = 0,
   // The outermost union or fixed record that it's in, as an index of the parts.
   rigid: Int? = none,
+  // The members that it's in, outermost first.
+  within: List<Member> = [],
 }
+
+// A member's number, and its tagged union as an index of the parts.
+pub data Member { union: Int, number: Int }
 
 pub fn alignment_of(shape: Shape) -> Int {
   match shape {
     :scalar(each) => each.alignment
     :array(element, _) => alignment_of(element)
     :group(grouping, fields) => fields.map(field => field_alignment(grouping, field)).max() else 1
+    :tagged(tag_size, members) => alignment_of(as_record(tag_size, members))
   }
+}
+
+// The record that has a tagged union's plain layout.
+pub fn as_record(tag_size: Int, members: [Field]) -> Shape {
+  record([field("tag", scalar(:number, tag_size, tag_size)), field("members", union(members))])
+}
+
+pub fn members_offset(tag_size: Int, members: [Field]) -> Int {
+  tag_size.round_up(alignment_of(union(members)))
 }
 
 fn field_alignment(grouping: Grouping, field: Field) -> Int {
@@ -65,6 +83,7 @@ pub fn size_of(shape: Shape) -> Int {
 
       size.round_up(alignment_of(shape))
     }
+    :tagged(tag_size, members) => size_of(as_record(tag_size, members))
   }
 }
 
@@ -97,15 +116,12 @@ fn add_parts(edit parts: List<Part>, outer: Part) {
         shape: element,
         offset: outer.offset + index * size_of(element),
         rigid: outer.rigid,
+        within: outer.within,
       })
     }
     :group(grouping, fields) => for index, offset in field_offsets(grouping, fields) {
-      step = "{if outer.path.is_empty() { "" } else { "." }}{fields[index].name}"
       add_parts(edit parts, Part {
-        path: outer.path + step,
-        declared: outer.declared + step,
-        shape: fields[index].shape,
-        offset: outer.offset + offset,
+        ..outer.inner(fields[index], offset),
         rigid: if outer.rigid is none and grouping is not :record {
           own_index
         } else {
@@ -113,6 +129,24 @@ fn add_parts(edit parts: List<Part>, outer: Part) {
         },
       })
     }
+    :tagged(tag_size, members) => for number, member in members {
+      add_parts(edit parts, Part {
+        ..outer.inner(member, members_offset(tag_size, members)),
+        within: outer.within + [Member { union: own_index, number }],
+      })
+    }
+  }
+}
+
+fn Part.inner(self, named: Field, offset: Int) -> Part {
+  step = "{if @path.is_empty() { "" } else { "." }}{named.name}"
+  Part {
+    path: @path + step,
+    declared: @declared + step,
+    shape: named.shape,
+    offset: @offset + offset,
+    rigid: @rigid,
+    within: @within,
   }
 }
 

@@ -1,0 +1,21 @@
+// The shapes that the examples of tagged unions share.
+import ../shapes { Shape, array, char, code_pointer, field, int32, record, tagged_union }
+
+pub fn message(length: Shape = int32) -> Shape {
+  tagged_union(4, [
+    field("login", record([
+      field("user", array(char, 16)).untrusted(),
+      field("on_done", code_pointer),
+    ])),
+    field("chat", record([field("text", array(char, 64)).untrusted(), field("len", length)])),
+  ])
+}
+
+pub fn named_message() -> Shape {
+  record([field("name", array(char, 8)), field("body", message())])
+}
+
+pub fn nested() -> Shape {
+  inner = tagged_union(1, [field("a", array(char, 3)), field("b", array(char, 6))])
+  tagged_union(1, [field("wide", array(char, 8)), field("inner", inner)])
+}
