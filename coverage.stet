@@ -3,29 +3,55 @@
 
 import ./geometry { Geometry, instance_count }
 import ./spans { Span, are_apart, covers, holds_data, lie_within }
-import ./tree { Tree, root }
+import ./tree { Active, Tree, root }
 
+// A record's bytes, while the members in `active` are.
 pub type Coverage {
   pub readonly geometry: Geometry,
+  pub readonly active: List<Int?>,
   pub readonly used: List<Span>,
   pub readonly guards: List<Span>,
 }
   claim are_apart(@used), are_apart(@guards)
 
-internal fn Coverage.new(tree: Tree, take geometry: Geometry) -> Coverage {
+internal fn Coverage.new(tree: Tree, take geometry: Geometry, active: Active = []) -> Coverage {
   proved require geometry.lays_out(tree)
   spec size = (old geometry).record_size(tree)
-  claim result.geometry == old geometry
+  claim result.geometry == old geometry, result.active == active
   claim lie_within(result.used, size), lie_within(result.guards, size)
   claim every offset: Int {
-    covers(result.used, offset) == holds_data(tree, result.geometry, root, offset)
+    covers(result.used, offset) == holds_data(tree, result.geometry, root, offset, active)
   }
 
   claim every offset in 0..size { covers(result.guards, offset) != covers(result.used, offset) }
 
-  used = spans.used_spans(tree, geometry, root)
+  used = spans.used_spans(tree, geometry, root, active)
   guards = spans.gaps(used, geometry.record_size(tree))
-  Coverage { geometry, used, guards }
+  Coverage { geometry, active: copy active, used, guards }
+}
+
+// The members that use the most bytes. With those active, an overrun crosses the least padding.
+internal fn fullest_members(tree: Tree, geometry: Geometry) -> List<Int?> {
+  proved require geometry.lays_out(tree)
+
+  var active = List<Int?>.filled(tree.nodes.size, none)
+  for id, node in reverse tree.nodes {
+    if not node.is_switched { continue }
+    fullest = node.children.find_max_by(member => {
+      spans.used_spans(tree, geometry, member, active).sum(span => span.size)
+    })
+
+    active[id] = fullest
+  }
+
+  active
+}
+
+// The coverage while the members around a node are active, or none if it isn't in any.
+internal fn Coverage.around(self, tree: Tree, id: Int) -> Coverage? {
+  proved require @geometry.lays_out(tree)
+
+  Coverage.new(tree, @geometry, try tree.activate(@active, id))
 }
 
 // Whether `size` guard bytes come right after every instance of a node.

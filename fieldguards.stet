@@ -39,11 +39,12 @@ pub data Risk {
   // The field that an overrun would reach first, or none if it would leave the record.
   victim: Text?,
   protection: Protection,
-  // How many guard bytes come right after the array. If it has many instances, it's the fewest.
+  // How many guard bytes come right after the array, whenever its member is active. If it has many
+  // instances, it's the fewest.
   guard_size: Int,
 }
 
-// An array is `immovable` if a union or a fixed record uses the byte after it.
+// An array is `immovable` if a plain union or a fixed record uses the byte after it.
 pub table Protection | is_guarded: Bool | words: Str {
   padding            | true             | "guarded by padding"
   inserted           | true             | "guarded by inserted bytes"
@@ -57,14 +58,14 @@ pub type Layout {
   pub readonly alignment: Int,
   // The size that C gives the record, with no guards inserted.
   pub readonly plain_size: Int,
-  // Every byte that no field uses, in order and from the record's start.
+  // Every byte that no field of any member uses, in order and from the record's start.
   pub readonly guards: List<Span>,
   // Every array, riskiest first.
   pub readonly risks: List<Risk>,
   tree: Tree,
   plain: Geometry,
   guarded: Geometry,
-  // Every byte that isn't a guard.
+  // Every byte that isn't in `guards`.
   used: List<Span>,
   // Each array's risk, by its node.
   scores: Map<Int, Int>,
@@ -75,7 +76,7 @@ pub type Layout {
 
   // Every field and every guard is inside the record, and each byte is one or the other.
   claim every offset: Int {
-    covers(@used, offset) == holds_data(@tree, @guarded, root, offset)
+    covers(@used, offset) == holds_data(@tree, @guarded, root, offset, [])
   }
   claim lie_within(@used, @size), lie_within(@guards, @size)
   claim every offset in 0..@size { covers(@guards, offset) != covers(@used, offset) }
@@ -106,7 +107,7 @@ pub fn plan(shape: Shape, budget: Int, guard_size: GuardSize = 1, seed: u64 = 0)
   if plain_size > budget { fail OverBudget { plain_size, budget } }
 
   ranked = ranking.rank(checked)
-  padding = Coverage.new(checked, plain)
+  padding = Coverage.new(checked, plain, coverage.fullest_members(checked, plain))
   guarded =
     Coverage.new(checked, placement.place_guards(checked, padding, ranked, budget, guard_size))
   size = guarded.geometry.record_size(checked)
@@ -115,7 +116,14 @@ pub fn plan(shape: Shape, budget: Int, guard_size: GuardSize = 1, seed: u64 = 0)
     alignment: checked.nodes[root].alignment,
     plain_size,
     guards: guarded.guards,
-    risks: ranked.map(each => assess(checked, each, padding, guarded)),
+    risks: ranked.map(each => {
+      if padding.around(checked, each.array) is some(before)
+          and guarded.around(checked, each.array) is some(after) {
+        assess(checked, each, before, after)
+      } else {
+        assess(checked, each, padding, guarded)
+      }
+    }),
     used: guarded.used,
     scores: Map.of(ranked, each => (each.array, each.score)),
     patterns: Patterns.new(guarded.guards, size, seed),

@@ -23,7 +23,10 @@ internal fn place_guards(
   claim result.lays_out(tree), result.record_size(tree) <= budget
 
   var geometry = copy padding.geometry
-  var sites = ranked.filter_map(each => site_for(tree, padding, each.array))
+  var sites = ranked.filter_map(each => match padding.around(tree, each.array) {
+    some(in_member) => site_for(tree, in_member, each.array)
+    none => site_for(tree, padding, each.array)
+  })
 
   // A new guard shifts the later fields, which could use up the padding after another array. So the
   // first byte of that padding is set aside before anything moves, which costs nothing.
@@ -45,9 +48,9 @@ internal fn place_guards(
   geometry
 }
 
-// An array's guard goes right after it. Inside a union or a fixed record it can only go at the end
-// of that, where it still catches an overrun that gets out. There's no site if the array has
-// padding that can't be widened, because more data follows it there.
+// An array's guard goes right after it. Inside a plain union or a fixed record it can only go at
+// the end of that, where it still catches an overrun that gets out. There's no site if the array
+// has padding that can't be widened, because more data follows it there.
 fn site_for(tree: Tree, padding: Coverage, array: Int) -> Site? {
   has_padding = padding.guard_size(tree, array) > 0
   rigid = tree.rigid_ancestor(array) else return Site { node: array, head_start: 0, has_padding }

@@ -55,7 +55,7 @@ internal fn find(tree: Tree, plain: Geometry, guarded: Geometry, path: Str) -> P
   proved require plain.lays_out(tree), guarded.lays_out(tree)
   claim if result is some(place) {
     place.is_in_record_of(guarded.record_size(tree)) and every offset: Int {
-      if place.has(offset) { holds_data(tree, guarded, root, offset) }
+      if place.has(offset) { holds_data(tree, guarded, root, offset, []) }
     }
   }
 

@@ -1,7 +1,7 @@
 // Divides a record's bytes into those that some field uses, and the gaps, which become its guards.
 
 import ./geometry { Geometry }
-import ./tree { Tree, max_size }
+import ./tree { Active, Tree, max_size }
 
 pub data Span { offset: Int, size: Int }
 
@@ -23,7 +23,13 @@ pub spec fn lie_within(spans: [Span], size: Int) -> Bool {
 }
 
 // Whether some scalar lies on the byte at `offset` from a node's start.
-pub spec fn holds_data(tree: Tree, geometry: Geometry, id: Int, offset: Int) -> Bool {
+pub spec fn holds_data(
+  tree: Tree,
+  geometry: Geometry,
+  id: Int,
+  offset: Int,
+  active: Active,
+) -> Bool {
   require geometry.lays_out(tree), 0 <= id < tree.nodes.size
   decreases tree.nodes.size - id
   claim if result { 0 <= offset < geometry.extents[id].size } else { offset != 0 }
@@ -31,29 +37,33 @@ pub spec fn holds_data(tree: Tree, geometry: Geometry, id: Int, offset: Int) -> 
   node = tree.nodes[id]
   size = geometry.extents[id].size
 
+  if node.kind is :group(:union) and tree.active_member(active, id) is some(member) {
+    return holds_data(tree, geometry, member, offset, active)
+  }
+
   // A node's first byte is that of its first child.
   prove if node.children.first() is some(first) {
-    geometry.extents[first].offset == 0 and holds_data(tree, geometry, first, 0)
+    geometry.extents[first].offset == 0 and holds_data(tree, geometry, first, 0, active)
   }
 
   match node.kind {
     :scalar(_) => 0 <= offset < size
-    :array(count) =>
-      0 <= offset < size and holds_data(tree, geometry, node.children[0], offset % (size / count))
+    :array(count) => 0 <= offset < size
+      and holds_data(tree, geometry, node.children[0], offset % (size / count), active)
     :group(_) => any child in node.children {
-      holds_data(tree, geometry, child, offset - geometry.extents[child].offset)
+      holds_data(tree, geometry, child, offset - geometry.extents[child].offset, active)
     }
   }
 }
 
-// The bytes of a node that hold data, in order and from the node's start. In a union, those are the
-// bytes that any member uses, so a change of member can't touch a gap.
+// The bytes of a node that hold data, in order and from the node's start. In a union with no active
+// member, those are the bytes that any member uses, so a change of member can't touch a gap.
 // allow(may-not-terminate): Each call goes one level down the tree.
-internal fn used_spans(tree: Tree, geometry: Geometry, id: Int) -> List<Span> {
+internal fn used_spans(tree: Tree, geometry: Geometry, id: Int, active: Active = []) -> List<Span> {
   proved require geometry.lays_out(tree), 0 <= id < tree.nodes.size
   claim are_apart(result), lie_within(result, geometry.extents[id].size)
   claim every offset: Int {
-    covers(result, offset) == holds_data(tree, geometry, id, offset)
+    covers(result, offset) == holds_data(tree, geometry, id, offset, active)
   }
 
   node = tree.nodes[id]
@@ -62,17 +72,22 @@ internal fn used_spans(tree: Tree, geometry: Geometry, id: Int) -> List<Span> {
   match node.kind {
     :scalar(_) => spans.push(Span { offset: 0, size })
     :array(count) =>
-      return repeated(used_spans(tree, geometry, node.children[0]), size / count, count)
+      return repeated(used_spans(tree, geometry, node.children[0], active), size / count, count)
     :group(:union) => {
+      if tree.active_member(active, id) is some(member) {
+        return used_spans(tree, geometry, member, active)
+      }
+
       var members = List<Span>()
       for index, child in node.children {
         invariant every span in members { 0 <= span.offset < span.offset + span.size <= size }
         invariant every offset: Int {
-          covers(members, offset)
-            == any done in node.children[..index] { holds_data(tree, geometry, done, offset) }
+          covers(members, offset) == any done in node.children[..index] {
+            holds_data(tree, geometry, done, offset, active)
+          }
         }
 
-        members.append(used_spans(tree, geometry, child))
+        members.append(used_spans(tree, geometry, child, active))
       }
 
       add_shifted(edit spans, members.sorted_by(span => span.offset), 0)
@@ -84,12 +99,12 @@ internal fn used_spans(tree: Tree, geometry: Geometry, id: Int) -> List<Span> {
         lie_within(spans, if index == 0 { 0 } else { last.offset + last.size })
       invariant every offset: Int {
         covers(spans, offset) == any done in node.children[..index] {
-          holds_data(tree, geometry, done, offset - geometry.extents[done].offset)
+          holds_data(tree, geometry, done, offset - geometry.extents[done].offset, active)
         }
       }
 
       extent = geometry.extents[child]
-      add_shifted(edit spans, used_spans(tree, geometry, child), extent.offset)
+      add_shifted(edit spans, used_spans(tree, geometry, child, active), extent.offset)
     }
   }
 

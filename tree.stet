@@ -204,15 +204,44 @@ fn Draft.bad(self, id: Int, flaw: Flaw) -> BadShape { BadShape { path: path_of(@
 
 pub fn Tree.bad(self, id: Int, flaw: Flaw) -> BadShape { BadShape { path: @path(id), flaw } }
 
-// The outermost union or fixed record around a node. Nothing inside one may move.
+// The outermost plain union or fixed record around a node. Nothing inside one may move.
 pub fn Tree.rigid_ancestor(self, id: Int) -> Int? {
   var found: Int? = none, inner = id
   while @nodes[inner].parent is some(parent) {
-    if @nodes[parent].kind is :group(grouping) and grouping is not :record { found = parent }
+    node = @nodes[parent]
+    if node.is_plain_union() or node.kind is :group(:fixed | :packed) { found = parent }
     inner = parent
   }
 
   found
+}
+
+// A choice of members. For each union of members, by its node, it may have the position of the
+// active one. Any other union is taken as a plain one.
+pub type Active = [Int?]
+
+pub fn Tree.active_member(self, active: Active, id: Int) -> Int? {
+  require 0 <= id < @nodes.size
+  claim if result is some(member) { @nodes[id].children.has(member) }
+
+  @nodes[id].children.get(try try active.get(id))
+}
+
+// Changes a choice so that the members around a node are active. Returns none if it isn't in any.
+pub fn Tree.activate(self, others: Active, id: Int) -> List<Int?>? {
+  var active: List<Int?>? = none, inner = id
+  while @nodes[inner].parent is some(parent) {
+    if @nodes[parent].is_switched {
+      var changed = active.take() else copy others
+      changed.grow_to(@nodes.size, none)
+      changed[parent] = @nodes[parent].children.find(inner)
+      active = changed
+    }
+
+    inner = parent
+  }
+
+  active
 }
 
 // The path of all of a node's instances, such as "items[].name".

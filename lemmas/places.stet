@@ -10,7 +10,9 @@ spec fn is_part_of_record(tree: Tree, geometry: Geometry, id: Int, start: Int) -
     and 0 <= start
     and start + geometry.extents[id].size <= geometry.extents[root].size
     and every offset: Int {
-      if holds_data(tree, geometry, id, offset - start) { holds_data(tree, geometry, root, offset) }
+      if holds_data(tree, geometry, id, offset - start, []) {
+        holds_data(tree, geometry, root, offset, [])
+      }
     }
 }
 
@@ -22,8 +24,8 @@ proof fn element_is_part(tree: Tree, geometry: Geometry, array: Int, index: Int)
     start = index * (size / count)
     element = tree.nodes[array].children[0]
     0 <= start and start + geometry.extents[element].size <= size and every offset: Int {
-      if holds_data(tree, geometry, element, offset) {
-        holds_data(tree, geometry, array, start + offset)
+      if holds_data(tree, geometry, element, offset, []) {
+        holds_data(tree, geometry, array, start + offset, [])
       }
     }
   }

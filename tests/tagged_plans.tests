@@ -1,5 +1,7 @@
-import fieldguards { BadShape, plan }
-import ../shapes { Field, Shape, array, char, field, int16, packed, record, tagged_union, union }
+import fieldguards { BadShape, Layout, plan }
+import ../shapes {
+  Field, Shape, array, char, field, fixed, int16, int32, int64, packed, record, tagged_union, union,
+}
 import ./helpers { place_of }
 import ./messages { message, named_message, nested }
 
@@ -57,4 +59,52 @@ test "members are checked as fields are" {
   expect refusal(record([field("u", tagged_union(1, []))])) == "u has no bytes"
   expect refusal(record([field("u", tagged_union(1, members(1) + members(1)))]))
     == "u.m0 is declared twice"
+}
+
+fn protections_of(layout: Layout) -> List<Text> {
+  layout.risks.map(risk => "{risk.path} {risk.protection.name} {risk.guard_size}")
+}
+
+fn offsets_of(layout: Layout, paths: [Str]) -> List<Int> {
+  paths.map(path => place_of(layout, path).offset)
+}
+
+test "members start at one offset, and their fields are moved apart" {
+  layout = plan(message(), 80)
+  expect layout.size == 80
+  expect protections_of(layout) == ["login.user inserted 8", "chat.text inserted 4"]
+  expect offsets_of(layout, ["login.user", "chat.text", "login.on_done", "chat.len"])
+    == [8, 8, 32, 76]
+}
+
+test "members share the budget with each other, and with the other fields" {
+  expect protections_of(plan(message(int64), 80))
+    == ["login.user inserted 8", "chat.text over_budget 0"]
+
+  roomy = plan(message(int64), 88)
+  expect roomy.unguarded().is_empty() and offsets_of(roomy, ["chat.len"]) == [80]
+  expect protections_of(plan(named_message(), 88))
+    == ["body.login.user inserted 8", "body.chat.text inserted 4", "name over_budget 0"]
+}
+
+test "the room that a shorter member leaves is its padding" {
+  layout = plan(nested(), 10)
+  expect layout.size == 10
+  expect protections_of(layout) == ["wide inserted 1", "inner.a padding 5", "inner.b padding 2"]
+}
+
+test "nothing moves in a tagged union that's in a fixed record" {
+  layout = plan(fixed([field("body", message())]), 999)
+  expect offsets_of(layout, ["body.login.on_done", "body.chat.len"]) == [24, 72]
+  expect protections_of(layout) == ["body.login.user immovable 0", "body.chat.text immovable 0"]
+}
+
+test "an overrun out of a fixed record is credited with the least padding of any member" {
+  // No byte is a guard in both members, but each has at least three.
+  value = tagged_union(4, [
+    field("n", int32),
+    field("pair", record([field("a", char), field("b", int32)])),
+  ])
+  shape = fixed([field("name", array(char, 4)), field("value", value)])
+  expect [3, 4].map(guard_size => plan(shape, 99, guard_size).size) == [16, 20]
 }
