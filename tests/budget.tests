@@ -4,25 +4,41 @@ import fieldguards { Layout, plan }
 import random { Rng }
 import ../shapes { Field, Grouping, Shape, array, char, field, int32, int64, record, scalar }
 import ./helpers { place_of }
-import ./model { Part, field_offsets, parts_of, random_shape, size_of, used_bytes }
+import ./model {
+  Member, Part, field_offsets, join, live_parts, members_offset, parts_of, random_shape, size_of,
+  used_bytes,
+}
 
-// A shape in its plain layout.
-data Original { shape: Shape, parts: List<Part>, used: List<Bool> }
+// A shape in its plain layout, and the members that leave it the least padding.
+data Original { shape: Shape, parts: List<Part>, fullest: List<Member> }
 
 // A record of a few fields. Most are small, so that several arrays compete for the same padding.
-fn Original.random(edit rng: Rng) -> Original {
+fn Original.random(edit rng: Rng, with_tags: Bool) -> Original {
   shape = record(List.filled_by(1 + rng.below(6), number => Field {
     name: "top{number}",
-    shape: random_field(edit rng),
+    shape: random_field(edit rng, with_tags),
     is_untrusted: rng.below(3) == 0,
   }))
 
   parts = parts_of(shape)
-  Original { shape, parts, used: used_bytes(parts, size_of(shape), each => each.offset) }
+  var original = Original { shape, parts, fullest: [] }
+  for index, inner in reverse parts {
+    :tagged(_, members) = inner.shape else continue
+    choices = List.filled_by(members.size, number => Member { union: index, number })
+    fullest = choices.max_by(choice => original.used([choice]).count(is_used => is_used))
+    original.fullest.push(fullest else panic("a union has members"))
+  }
+
+  original
 }
 
-fn random_field(edit rng: Rng) -> Shape {
-  match rng.below(4) {
+// The bytes that are in use while these members are active, and elsewhere the fullest ones.
+fn Original.used(self, active: [Member]) -> List<Bool> {
+  used_bytes(live_parts(@parts, active + @fullest), size_of(@shape), each => each.offset)
+}
+
+fn random_field(edit rng: Rng, with_tags: Bool) -> Shape {
+  match rng.below(if with_tags { 6 } else { 4 }) {
     0 => [int32, int64][rng.below(2)]
     1 => random_text(edit rng)
     2 => {
@@ -32,7 +48,13 @@ fn random_field(edit rng: Rng) -> Shape {
 
       :group(Grouping.all[rng.below(4)], [field("text", random_text(edit rng))] + scalars)
     }
-    else => random_shape(edit rng, 1 + rng.below(3))
+    3 | 4 => random_shape(edit rng, 1 + rng.below(3), with_tags)
+    else => {
+      members =
+        List.filled_by(2, number => field("m{number}", random_shape(edit rng, rng.below(3), true)))
+      value = field("value", :tagged(1 << rng.below(3), members))
+      :group(Grouping.all[rng.below(3)], [field("text", random_text(edit rng)), value])
+    }
   }
 }
 
@@ -55,8 +77,9 @@ fn Original.ask(self, edit wants: Wants, path: Str, width: Int) {
   // on its way out, and then whatever more it takes.
   ends = instances.filter(each => each.rigid == rigid).map(each => end_of(each))
   outer = @parts[rigid]
-  way_out = @used[ends[ends.size - 1]..end_of(outer)]
-  is_enclosed_by_padding = way_out.has(true) and ends.all(end => not @used[end])
+  used = @used(instances.flat_map(each => each.within))
+  way_out = used[ends[ends.size - 1]..end_of(outer)]
+  is_enclosed_by_padding = way_out.has(true) and ends.all(end => not used[end])
   if is_enclosed_by_padding { return }
 
   edit wanted = wants.get_or_insert(outer.declared, 0)
@@ -78,8 +101,7 @@ fn with_inner_guards(shape: Shape, path: Str, wants: Wants) -> (Shape, Int) {
       var guarded = List<Field>(), owed = 0
       for each in fields {
         if owed > 0 { guarded.push(guard_field(owed)) }
-        inner_path = if path.is_empty() { each.name } else { "{path}.{each.name}" }
-        (inner, inner_owed) = with_inner_guards(each.shape, inner_path, wants)
+        (inner, inner_owed) = with_inner_guards(each.shape, join(path, each.name), wants)
         guarded.push(Field { ..each, shape: inner })
         owed = inner_owed
       }
@@ -88,6 +110,17 @@ fn with_inner_guards(shape: Shape, path: Str, wants: Wants) -> (Shape, Int) {
       end = field_offsets(:record, guarded)[last] + size_of(guarded[last].shape)
       tail_padding = size_of(record(guarded)) - end
       (record(guarded), max(owed - tail_padding, 0))
+    }
+    :tagged(tag_size, members) => {
+      var guarded = List<Field>(), reach = 0
+      for each in members {
+        (inner, owed) = with_inner_guards(each.shape, join(path, each.name), wants)
+        guarded.push(Field { ..each, shape: inner })
+        reach = max(reach, size_of(inner) + owed)
+      }
+
+      whole = Shape.tagged(tag_size, guarded)
+      (whole, max(members_offset(tag_size, members) + reach - size_of(whole), 0))
     }
     else => (shape, wanted)
   }
@@ -115,8 +148,8 @@ test "with enough budget, a record gets just the bytes that its padding doesn't 
   seed: u64,
 ) {
   var rng = random.new(seed)
-  for _ in 0..10 {
-    original = Original.random(edit rng)
+  for round in 0..13 {
+    original = Original.random(edit rng, with_tags: round >= 10)
     guard_size = 1 + rng.below(2) * rng.below(12)
     layout = plan(original.shape, Int.max_value(), guard_size)
     var wants = Wants()
@@ -129,7 +162,9 @@ test "with enough budget, a record gets just the bytes that its padding doesn't 
 fn Original.spend(self, arrays: [Text], budget: Int, guard_size: Int) -> Wants {
   var wants = Wants()
   for path in arrays {
-    has_padding = @parts.all(each => each.declared != path or @used.get(end_of(each)) == false)
+    instances = @parts.filter(each => each.declared == path)
+    used = @used(instances.flat_map(each => each.within))
+    has_padding = instances.all(each => used.get(end_of(each)) == false)
     if has_padding { @ask(edit wants, path, 1) }
   }
 
@@ -150,8 +185,8 @@ test "an array keeps its own padding, and the rest of a tight budget goes in ord
   seed: u64,
 ) {
   var rng = random.new(seed)
-  for _ in 0..10 {
-    original = Original.random(edit rng)
+  for round in 0..13 {
+    original = Original.random(edit rng, with_tags: round >= 10)
     guard_size = 1 + rng.below(2) * rng.below(12)
     for spare in [0, rng.below(12), rng.below(60)] {
       budget = size_of(original.shape) + spare
@@ -167,7 +202,7 @@ test "an array keeps its own padding, and the rest of a tight budget goes in ord
 test "with enough budget, no overrun gets out of a union or a fixed record unseen" (seed: u64) {
   var rng = random.new(seed)
   for _ in 0..10 {
-    original = Original.random(edit rng)
+    original = Original.random(edit rng, with_tags: false)
     layout = plan(original.shape, Int.max_value())
     for inner in original.parts {
       rigid = inner.rigid else continue

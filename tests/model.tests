@@ -6,7 +6,7 @@ import ../shapes {
   union,
 }
 
-pub fn random_shape(edit rng: Rng, depth: Int = 3) -> Shape {
+pub fn random_shape(edit rng: Rng, depth: Int = 3, with_tags: Bool = false) -> Shape {
   if depth == 0 or rng.below(8) == 0 {
     scalars = [char, char, char, byte, int16, int32, int64, code_pointer, scalar(:number, 12, 4)]
     return scalars[rng.below(scalars.size)]
@@ -14,7 +14,7 @@ pub fn random_shape(edit rng: Rng, depth: Int = 3) -> Shape {
 
   if rng.below(3) == 0 or depth == 1 {
     count = 1 + rng.below(if depth == 1 { 9 } else { 3 })
-    return :array(random_shape(edit rng, depth - 1), count)
+    return :array(random_shape(edit rng, depth - 1, with_tags), count)
   }
 
   var fields = List<Field>()
@@ -22,7 +22,7 @@ pub fn random_shape(edit rng: Rng, depth: Int = 3) -> Shape {
     inner_depth = if rng.below(2) == 0 { depth - 1 } else { rng.below(2) }
     fields.push(Field {
       name: "f{number}",
-      shape: random_shape(edit rng, inner_depth),
+      shape: random_shape(edit rng, inner_depth, with_tags),
       min_alignment: if rng.below(12) == 0 { 1 << rng.below(6) } else { 1 },
       is_untrusted: rng.below(5) == 0,
       is_sensitive: rng.below(5) == 0,
@@ -30,7 +30,19 @@ pub fn random_shape(edit rng: Rng, depth: Int = 3) -> Shape {
   }
 
   groupings = [Grouping.record, :record, :record, :record, :union, :union, :fixed, :packed]
-  :group(groupings[rng.below(groupings.size)], fields)
+  grouping = groupings[rng.below(groupings.size)]
+  is_tagged = with_tags
+    and (rng.below(3) == 0 or (grouping is :union and fields.any(each => holds_tags(each.shape))))
+  if is_tagged { :tagged(1 << rng.below(3), fields) } else { :group(grouping, fields) }
+}
+
+pub fn holds_tags(shape: Shape) -> Bool {
+  match shape {
+    :scalar(_) => false
+    :array(element, _) => holds_tags(element)
+    :group(_, fields) => fields.any(each => holds_tags(each.shape))
+    :tagged(_, _) => true
+  }
 }
 
 // One instance of a field or an element, or the whole record, in the plain layout.
@@ -40,7 +52,7 @@ pub data Part {
   declared: Text = "",
   shape: Shape,
   offset: Int = 0,
-  // The outermost union or fixed record that it's in, as an index of the parts.
+  // The outermost plain union or fixed record that it's in, as an index of the parts.
   rigid: Int? = none,
   // The members that it's in, outermost first.
   within: List<Member> = [],
@@ -54,17 +66,17 @@ pub fn alignment_of(shape: Shape) -> Int {
     :scalar(each) => each.alignment
     :array(element, _) => alignment_of(element)
     :group(grouping, fields) => fields.map(field => field_alignment(grouping, field)).max() else 1
-    :tagged(tag_size, members) => alignment_of(as_record(tag_size, members))
+    :tagged(tag_size, members) => max(tag_size, members_offset(1, members))
   }
 }
 
 // The record that has a tagged union's plain layout.
-pub fn as_record(tag_size: Int, members: [Field]) -> Shape {
+fn as_record(tag_size: Int, members: [Field]) -> Shape {
   record([field("tag", scalar(:number, tag_size, tag_size)), field("members", union(members))])
 }
 
 pub fn members_offset(tag_size: Int, members: [Field]) -> Int {
-  tag_size.round_up(alignment_of(union(members)))
+  tag_size.round_up(members.map(member => field_alignment(:union, member)).max() else 1)
 }
 
 fn field_alignment(grouping: Grouping, field: Field) -> Int {
@@ -138,11 +150,14 @@ fn add_parts(edit parts: List<Part>, outer: Part) {
   }
 }
 
+pub fn join(outer: Str, name: Str) -> Text {
+  if outer.is_empty() { name } else { "{outer}.{name}" }
+}
+
 fn Part.inner(self, named: Field, offset: Int) -> Part {
-  step = "{if @path.is_empty() { "" } else { "." }}{named.name}"
   Part {
-    path: @path + step,
-    declared: @declared + step,
+    path: join(@path, named.name),
+    declared: join(@declared, named.name),
     shape: named.shape,
     offset: @offset + offset,
     rigid: @rigid,
@@ -150,13 +165,24 @@ fn Part.inner(self, named: Field, offset: Int) -> Part {
   }
 }
 
-// For each of `size` bytes, whether some scalar lies on it.
+// The parts that aren't in another member than one of these.
+pub fn live_parts(parts: [Part], active: [Member]) -> List<Part> {
+  parts.filter(each => each.within.all(member => {
+    (active.first_where(chosen => chosen.union == member.union) else member) == member
+  }))
+}
+
+// For each of `size` bytes, whether some scalar or tag lies on it.
 pub fn used_bytes(parts: [Part], size: Int, offset_of: fn(Part) -> Int) -> List<Bool> {
   var used = List.filled(size, false)
   for each in parts {
-    if each.shape is :scalar(_) {
-      used[offset_of(each)..offset_of(each) + size_of(each.shape)].fill(true)
+    own_size = match each.shape {
+      :scalar(own) => own.size
+      :tagged(tag_size, _) => tag_size
+      else => continue
     }
+
+    used[offset_of(each)..offset_of(each) + own_size].fill(true)
   }
 
   used

@@ -3,13 +3,16 @@ import fieldguards { Layout, plan }
 import random
 import ../shapes { Field, Shape, array, char, field, int16, int32, int64, record }
 import ./helpers { place_of }
-import ./model { Part, alignment_of, parts_of, random_shape, size_of, used_bytes }
+import ./model {
+  Part, alignment_of, join, live_parts, members_offset, parts_of, random_shape, size_of, used_bytes,
+}
 
-// Calls `check` on many shapes, each with a tight budget and a loose one.
+// Calls `check` on many shapes, each with a tight budget and a loose one. The last five may have
+// tagged unions.
 fn each_plan(seed: u64, check: fn(Shape, Int, Layout)) {
   var rng = random.new(seed)
-  for _ in 0..10 {
-    shape = random_shape(edit rng, 2 + rng.below(3))
+  for round in 0..15 {
+    shape = random_shape(edit rng, 2 + rng.below(3), with_tags: round >= 10)
     for spare in [rng.below(12), rng.below(200)] {
       budget = size_of(shape) + spare
       check(shape, budget, plan(shape, budget, 1 + rng.below(3) * rng.below(6)) catch e {
@@ -45,6 +48,16 @@ test "fields keep their order and alignment, and nothing moves in a union or fix
     var end = 0
     for inner in parts {
       offset = offset_in(layout, inner)
+
+      // Members start at one offset, after their tag.
+      if inner.within.last() is some(member)
+          and parts[member.union].shape is :tagged(tag_size, members)
+          and inner.rigid is none
+          and inner.path == join(parts[member.union].path, members[member.number].name) {
+        end = offset_in(layout, parts[member.union]) + members_offset(tag_size, members)
+        expect offset == end
+      }
+
       if inner.rigid is some(index) {
         expect offset - offset_in(layout, parts[index]) == inner.offset - parts[index].offset
         continue
@@ -52,11 +65,10 @@ test "fields keep their order and alignment, and nothing moves in a union or fix
 
       expect offset >= end and offset % alignment_of(inner.shape) == 0
       if inner.shape is :group(:record, fields) {
-        prefix = if inner.path.is_empty() { "" } else { "{inner.path}." }
         expect fields.all(
-          each => place_of(layout, prefix + each.name).offset % each.min_alignment == 0
+          each => place_of(layout, join(inner.path, each.name)).offset % each.min_alignment == 0
         )
-      } else if inner.shape is not :array(_, _) {
+      } else if inner.shape is not :array(_, _) | :tagged(_, _) {
         end = offset + size_of(inner.shape)
       }
     }
@@ -78,14 +90,17 @@ fn array_end(layout: Layout, inner: Part) -> Int? {
 test "every array has a guard or is listed, and none loses its padding" (seed: u64) {
   each_plan(seed, (shape, _, layout) => {
     parts = parts_of(shape)
-    plain_used = used_bytes(parts, layout.plain_size, inner => inner.offset)
-    used = used_bytes(parts, layout.size, inner => offset_in(layout, inner))
+    offsets = Map.of(parts, inner => (inner.path, offset_in(layout, inner)))
     arrays = parts.filter(inner => inner.shape is :array(_, _)).group_by(inner => inner.declared)
     expect layout.risks.map(risk => risk.path).sorted() == arrays.keys().sorted()
     expect layout.risks.is_sorted_by(risk => -risk.score)
 
     for risk in layout.risks {
       instances = arrays.get(risk.path) else panic("it's one of the arrays")
+      live = live_parts(parts, instances.flat_map(each => each.within))
+      plain_used = used_bytes(live, layout.plain_size, inner => inner.offset)
+      used =
+        used_bytes(live, layout.size, inner => offsets.get(inner.path) else panic("it's a part"))
       had_padding =
         instances.all(each => free_bytes_from(plain_used, each.offset + size_of(each.shape)) > 0)
       expect (risk.protection is :padding) == had_padding
