@@ -5,11 +5,14 @@ pub module
 import ./blame { Scene, reported_bytes }
 import ./coverage { Coverage, is_followed }
 import ./geometry { Geometry }
-import ./patterns { Patterns, are_in_order }
+import ./patterns { Pattern, Patterns, are_in_order }
 import ./placement
 import ./places
 import ./ranking { Ranked }
+import ./regions
+import ./runs { Region }
 import ./spans { are_apart, covers, holds_data, lie_within }
+import ./tagged
 import ./tree { Tree, max_size, root }
 import ./shapes { Shape }
 
@@ -70,6 +73,8 @@ pub type Layout {
   // Each array's risk, by its node.
   scores: Map<Int, Int>,
   patterns: Patterns,
+  // Where the guards are for each choice of members. It's none if there's no tagged union.
+  region: Region?,
 }
   claim @plain.lays_out(@tree), @guarded.lays_out(@tree), @size == @guarded.record_size(@tree)
   claim @size > 0, are_apart(@guards), are_apart(@used)
@@ -127,6 +132,11 @@ pub fn plan(shape: Shape, budget: Int, guard_size: GuardSize = 1, seed: u64 = 0)
     used: guarded.used,
     scores: Map.of(ranked, each => (each.array, each.score)),
     patterns: Patterns.new(guarded.guards, size, seed),
+    region: if checked.nodes[root].holds_tags {
+      regions.region_of(checked, plain, guarded.geometry, root, size)
+    } else {
+      none
+    },
     tree: checked,
     plain,
     guarded: guarded.geometry,
@@ -205,6 +215,19 @@ pub inline fn Layout.fits(self, memory: [u8], at: Int, count: Int = 1) -> Bool {
     and size <= memory.size - at
 }
 
+pub spec fn Layout.has_tags(self) -> Bool { @region is not none }
+
+inline fn Layout.pattern(self, at: Size) -> Pattern { Pattern.new(@patterns.salt, at) }
+
+// The bytes of a record that are guards just now, in order and from its start. That's `guards`, and
+// whatever else its active members don't use.
+pub fn Layout.guards_now(self, memory: [u8], at: Int) -> List<Span> {
+  require @fits(memory, at)
+
+  region = @region else return @guards
+  tagged.guards(region, memory[at..at + @size])
+}
+
 // Whether the byte at `offset` in a record belongs to a field.
 pub spec fn Layout.is_field(self, offset: Int) -> Bool { covers(@used, offset) }
 
@@ -249,38 +272,50 @@ pub spec fn Layout.content(self, memory: [u8], at: Int, count: Int, index: Int) 
   (memory.get(index) else 0) ^ (@expected(at, count, index) else 0)
 }
 
-// Makes new records, with their fields zeroed and their guards set.
+// Makes new records, with their fields zeroed, their first members active and their guards set.
 pub fn Layout.initialize(self, edit memory: [u8], at: Int, count: Int = 1) {
   require @fits(memory, at, count)
   claim never allocates
   claim never panics
-  claim every i in 0..memory.size {
+  claim @has_tags() or every i in 0..memory.size {
     memory[i]
       == if at <= i < at + count * @size { @expected(at, count, i) else 0 } else { (old memory)[i] }
   }
 
   memory[at..at + count * @size].fill(0)
-  @patterns.arm(edit memory, at, at + count * @size)
+  @arm(edit memory, at, count)
 }
 
-// Sets records' guards, and keeps their fields. This erases any damage, so scan first.
+// Sets records' guards, and keeps their fields and members. This erases any damage to a guard, so
+// scan first.
 pub fn Layout.arm(self, edit memory: [u8], at: Int, count: Int = 1) {
   require @fits(memory, at, count)
   claim never allocates
   claim never panics
-  claim every i in 0..memory.size { memory[i] == (@expected(at, count, i) else (old memory)[i]) }
+  claim @has_tags()
+    or every i in 0..memory.size { memory[i] == (@expected(at, count, i) else (old memory)[i]) }
 
-  @patterns.arm(edit memory, at, at + count * @size)
+  region = @region else return @patterns.arm(edit memory, at, at + count * @size)
+  for number in 0..count {
+    start = at + number * @size
+    tagged.arm(region, edit memory[start..start + @size], @pattern(start))
+  }
 }
 
-// Whether every guard of these records is as it was set.
+// Whether every guard of these records is as it was set, and every tag names a member.
 pub fn Layout.is_intact(self, memory: [u8], at: Int, count: Int = 1) -> Bool {
   require @fits(memory, at, count)
   claim never allocates
   claim never panics
-  claim result == every i in 0..memory.size { not @is_changed(memory, at, count, i) }
+  claim @has_tags() or result == every i in 0..memory.size { not @is_changed(memory, at, count, i) }
 
-  @patterns.first_damaged(memory, at, at + count * @size) is none
+  region = @region else return @patterns.first_damaged(memory, at, at + count * @size) is none
+  for number in 0..count {
+    start = at + number * @size
+    if not tagged.is_intact(region, memory[start..start + @size], @pattern(start)) { return false }
+  }
+
+  true
 }
 
 // Every damaged guard of these records, in order, with its changed bytes and what probably overran.

@@ -5,7 +5,7 @@
 // record's place in memory. So two records that match in one guard byte are no likelier to match
 // in another.
 
-part patterns/checking, patterns/writing, lemmas/patterns
+part patterns/checking, patterns/ranges, patterns/writing, lemmas/patterns
 
 import ./spans { Span, are_apart, covers, lie_within }
 import ./tree { max_size }
@@ -23,7 +23,7 @@ data Word { offset: Size, mask: u64, key: u64 }
 pub type Patterns {
   pub readonly record_size: Size,
   // The seed, scrambled so that a nearby seed isn't the same as a nearby place in memory.
-  salt: u64,
+  pub readonly salt: u64,
   words: List<Word>,
   stretches: List<Span>,
 }

@@ -50,6 +50,8 @@ pub data Node {
   // Whether it's the union of a tagged union's members.
   is_switched: Bool = false,
   is_in_plain_union: Bool = false,
+  // Whether it's a tagged union, or has one inside it.
+  holds_tags: Bool = false,
 }
 
 pub fn Node.is_plain_union(self) -> Bool { @kind is :group(:union) and not @is_switched }
@@ -138,6 +140,7 @@ fn Draft.add(edit self, shape: Shape, take context: Node) -> Int fails BadShape 
       if @nodes[id].is_in_plain_union { fail @bad(id, :tagged_in_union) }
       @nodes[id].kind = :group(:record)
       @nodes[id].tag_size = tag_size
+      @nodes[id].holds_tags = true
       inside = @context_inside(id)
       tag = @add(shapes.scalar(:number, tag_size, tag_size), Node { ..inside, is_sensitive: true })
       @adopt(id, tag, tag_size)
@@ -197,6 +200,7 @@ fn Draft.context_inside(self, id: Int) -> Node {
 fn Draft.adopt(edit self, id: Int, child: Int, start_alignment: Int) {
   @nodes[child].start_alignment = start_alignment
   @nodes[id].children.push(child)
+  @nodes[id].holds_tags |= @nodes[child].holds_tags
   @nodes[id].alignment = max(@nodes[id].alignment, start_alignment)
 }
 

@@ -15,3 +15,8 @@ pub fn changed_offsets(layout: Layout, memory: [u8]) -> List<Int> {
   layout.scan(memory, 0, memory.size / layout.size)
     .flat_map(damage => damage.bytes.map(byte => byte.offset))
 }
+
+// A record's guards just now, as ranges that include both ends.
+pub fn guards_now(layout: Layout, memory: [u8], at: Int) -> Text {
+  layout.guards_now(memory, at).map(guard => "{guard.offset}-{guard.end() - 1}").join(" ")
+}
