@@ -319,22 +319,25 @@ pub fn Layout.is_intact(self, memory: [u8], at: Int, count: Int = 1) -> Bool {
 }
 
 // Every damaged guard of these records, in order, with its changed bytes and what probably overran.
+// A tag that names no member is listed among them.
 pub fn Layout.scan(self, memory: [u8], at: Int, count: Int = 1) -> List<Damage> {
   require @fits(memory, at, count)
 
   // Every changed guard byte is reported once, at its exact offset, and no other byte is.
-  claim every i in 0..memory.size {
+  claim @has_tags() or every i in 0..memory.size {
     if @is_changed(memory, at, count, i) {
       any byte in reported_bytes(result) { byte.offset == i }
     }
   }
 
-  claim every byte in reported_bytes(result) {
+  claim @has_tags() or every byte in reported_bytes(result) {
     byte.is_true(memory, @expected(at, count, byte.offset))
   }
 
   claim are_in_order(reported_bytes(result))
-  claim every damage in result { not damage.bytes.is_empty() }
+  claim every damage in result {
+    not damage.bytes.is_empty() or (@has_tags() and damage.bad_tag is not none)
+  }
 
   end = at + count * @size
   scene = Scene {
@@ -343,7 +346,12 @@ pub fn Layout.scan(self, memory: [u8], at: Int, count: Int = 1) -> List<Damage> 
     guards: @guards,
     scores: @scores,
     record_size: @size,
+    region: @region,
+    memory,
+    first_at: at,
   }
+
+  if @region is some(region) { return @scan_tagged(scene, region, at, count) }
 
   var found = List<Damage>(), next = at
   while @patterns.first_damaged(memory, next, end) is some(record_at) {
@@ -370,11 +378,24 @@ pub fn Layout.scan(self, memory: [u8], at: Int, count: Int = 1) -> List<Damage> 
     }
 
     changed = @patterns.changed_bytes(memory, record_at)
-    scene.add_damage(edit found, changed, record_at, is_first_record: record_at == at)
+    scene.add_damage(edit found, changed, record_at)
     next = record_at + @size
   }
 
   proof patterns.skips_records(@patterns, at, next, end)
+  found
+}
+
+fn Layout.scan_tagged(self, scene: Scene, region: Region, at: Int, count: Int) -> List<Damage> {
+  var found = List<Damage>()
+  for number in 0..count {
+    start = at + number * @size
+    record = scene.memory[start..start + @size]
+    if tagged.is_intact(region, record, @pattern(start)) { continue }
+    changed = tagged.changed_bytes(region, record, @pattern(start), start)
+    scene.add_tagged_damage(edit found, region, changed, start)
+  }
+
   found
 }
 

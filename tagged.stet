@@ -1,6 +1,6 @@
 // Works on one record that has tagged unions, a run at a time.
 
-import ./patterns { Pattern }
+import ./patterns { ChangedByte, Pattern }
 import ./runs { Region }
 import ./spans { Span }
 
@@ -44,4 +44,44 @@ internal fn guards(region: Region, record: [u8]) -> List<Span> {
   }
 
   found
+}
+
+// The record's tags that name no member, in order.
+internal fn bad_tags(region: Region, record: [u8]) -> List<Span> {
+  var found = List<Span>(), offset = 0
+  while offset < region.size {
+    run = region.run_at(record, offset)
+    if run.is_bad_tag(record) {
+      found.push(Span { offset: run.start, size: run.end - run.start })
+    }
+
+    offset = run.end
+  }
+
+  found
+}
+
+// Each changed guard byte of the record, in order. `at` is the record's offset in its memory.
+internal fn changed_bytes(
+  region: Region,
+  record: [u8],
+  pattern: Pattern,
+  at: Size,
+) -> List<ChangedByte> {
+  var changed = List<ChangedByte>(), offset = 0
+  while offset < region.size {
+    run = region.run_at(record, offset)
+    if run.role is :guard and not pattern.is_set(record, run.start, run.end) {
+      for index in run.start..run.end {
+        expected = pattern.byte(index)
+        if record[index] != expected {
+          changed.push(ChangedByte { offset: at + index, expected, found: record[index] })
+        }
+      }
+    }
+
+    offset = run.end
+  }
+
+  changed
 }
