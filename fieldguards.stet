@@ -435,7 +435,7 @@ pub fn Layout.move_records(self, edit memory: [u8], to: Int, from: Int, count: I
   require @fits(memory, to, count), @fits(memory, from, count)
   claim never allocates
   claim never panics
-  claim every i in 0..memory.size {
+  claim @has_tags() or every i in 0..memory.size {
     if to <= i < to + count * @size {
       @content(memory, to, count, i) == @content(old memory, from, count, from + (i - to))
     } else {
@@ -444,7 +444,7 @@ pub fn Layout.move_records(self, edit memory: [u8], to: Int, from: Int, count: I
   }
 
   memory.copy_items(from, to, count * @size)
-  @patterns.retag(edit memory, to, to + count * @size, from)
+  @rearm(edit memory, to, from, count)
 }
 
 // Like `move_records`, for records in other memory, which is left as it was.
@@ -459,7 +459,7 @@ pub fn Layout.move_records_from(
   require @fits(memory, to, count), @fits(source, from, count)
   claim never allocates
   claim never panics
-  claim every i in 0..memory.size {
+  claim @has_tags() or every i in 0..memory.size {
     if to <= i < to + count * @size {
       @content(memory, to, count, i) == @content(source, from, count, from + (i - to))
     } else {
@@ -469,16 +469,30 @@ pub fn Layout.move_records_from(
 
   size = count * @size
   memory[to..to + size].copy_from(source[from..from + size])
-  @patterns.retag(edit memory, to, to + size, from)
+  @rearm(edit memory, to, from, count)
 }
 
-// Whether two records' fields have the same bytes. For a union, that's the bytes of all its
-// members.
+// Updates the guards of records whose bytes have been copied.
+inline fn Layout.rearm(self, edit memory: [u8], to: Size, from: Size, count: Size) {
+  region = @region else return @patterns.retag(edit memory, to, to + count * @size, from)
+  for number in 0..count {
+    start = to + number * @size
+    earlier = @pattern(from + number * @size)
+    tagged.rearm(region, edit memory[start..start + @size], @pattern(start), earlier)
+  }
+}
+
+// Whether two records' fields have the same bytes. For a plain union, that's the bytes of all its
+// members, and for a tagged one, those of its tag and its active member.
 pub fn Layout.equal(self, a: [u8], a_at: Int, b: [u8], b_at: Int) -> Bool {
   require @fits(a, a_at), @fits(b, b_at)
   claim never allocates
   claim never panics
-  claim result == @agree_before(a, a_at, b, b_at, @size)
+  claim @has_tags() or result == @agree_before(a, a_at, b, b_at, @size)
+
+  if @region is some(region) {
+    return tagged.compare(region, a[a_at..a_at + @size], b[b_at..b_at + @size]) == 0
+  }
 
   @used.all(span => bytes_of(span, a, a_at) == bytes_of(span, b, b_at))
 }
@@ -488,11 +502,15 @@ pub fn Layout.compare(self, a: [u8], a_at: Int, b: [u8], b_at: Int) -> Int {
   require @fits(a, a_at), @fits(b, b_at)
   claim never allocates
   claim never panics
-  claim (result == 0) == @agree_before(a, a_at, b, b_at, @size)
-  claim every i in 0..@size {
+  claim @has_tags() or (result == 0) == @agree_before(a, a_at, b, b_at, @size)
+  claim @has_tags() or every i in 0..@size {
     if @is_field(i) and a[a_at + i] != b[b_at + i] and @agree_before(a, a_at, b, b_at, i) {
       result == if a[a_at + i] < b[b_at + i] { -1 } else { 1 }
     }
+  }
+
+  if @region is some(region) {
+    return tagged.compare(region, a[a_at..a_at + @size], b[b_at..b_at + @size])
   }
 
   span = @used.first_where(each => bytes_of(each, a, a_at) != bytes_of(each, b, b_at)) else return 0

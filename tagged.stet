@@ -85,3 +85,29 @@ internal fn changed_bytes(
 
   changed
 }
+
+// Updates the guards of a record whose bytes have been copied from where it had another pattern.
+internal fn rearm(region: Region, edit record: [u8], pattern: Pattern, earlier: Pattern) {
+  var offset = 0
+  while offset < region.size {
+    run = region.run_at(record, offset)
+    if run.role is :guard { pattern.replace(edit record, run.start, run.end, earlier) }
+    offset = run.end
+  }
+}
+
+// Orders two records by their tags and active members. They have the same runs up to the first byte
+// of those that differs.
+internal fn compare(region: Region, a: [u8], b: [u8]) -> Int {
+  var offset = 0
+  while offset < region.size {
+    run = region.run_at(a, offset)
+    if run.role is not :guard and a[run.start..run.end] != b[run.start..run.end] {
+      return if a[run.start..run.end].less(b[run.start..run.end]) { -1 } else { 1 }
+    }
+
+    offset = run.end
+  }
+
+  0
+}

@@ -35,3 +35,14 @@ pub inline fn Pattern.is_set(self, record: [u8], start: Size, end: Size) -> Bool
 
   true
 }
+
+// Changes the bytes from one pattern to this one. They end up as far from it as they were from
+// that.
+pub inline fn Pattern.replace(self, edit record: [u8], start: Size, end: Size, earlier: Pattern) {
+  var offset = start & ~7
+  while offset < end {
+    word = word_within(offset, start, end)
+    store(edit record, offset, word.retagged(load(record, offset), earlier.tag, @tag))
+    offset += 8
+  }
+}
