@@ -9,6 +9,7 @@ import ./patterns { Pattern, Patterns, are_in_order }
 import ./placement
 import ./places
 import ./ranking { Ranked }
+import ./refusals
 import ./regions
 import ./runs { Region }
 import ./spans { are_apart, covers, holds_data, lie_within }
@@ -21,6 +22,7 @@ pub type ChangedByte = patterns.ChangedByte
 pub type Damage = blame.Damage
 pub type Flaw = tree.Flaw
 pub type Place = places.Place
+pub type Refusal = refusals.Refusal
 pub type Span = spans.Span
 pub type Suspect = blame.Suspect
 pub type TooLong = places.TooLong
@@ -215,7 +217,8 @@ pub inline fn Layout.fits(self, memory: [u8], at: Int, count: Int = 1) -> Bool {
     and size <= memory.size - at
 }
 
-pub spec fn Layout.has_tags(self) -> Bool { @region is not none }
+// Whether the shape has a tagged union.
+pub fn Layout.has_tags(self) -> Bool { @region is not none }
 
 inline fn Layout.pattern(self, at: Size) -> Pattern { Pattern.new(@patterns.salt, at) }
 
@@ -392,22 +395,47 @@ fn Layout.scan_tagged(self, scene: Scene, region: Region, at: Int, count: Int) -
     start = at + number * @size
     record = scene.memory[start..start + @size]
     if tagged.is_intact(region, record, @pattern(start)) { continue }
-    changed = tagged.changed_bytes(region, record, @pattern(start), start)
+    changed = tagged.changed_bytes(region, record, @pattern(start))
     scene.add_tagged_damage(edit found, region, changed, start)
   }
 
   found
 }
 
-// Gives the record at `to` the fields of the one at `from`. Both have to be initialized. No guard
-// is written, so any damage stays where it happened.
-pub fn Layout.copy_record(self, edit memory: [u8], to: Int, from: Int) {
+// Gives the record at `to` the fields and members of the one at `from`. Both have to be
+// initialized. Any damage stays where it happened, so it's refused if a damaged guard byte would
+// become data, or if either record has a tag that names no member.
+pub fn Layout.copy_record(self, edit memory: [u8], to: Int, from: Int) fails Refusal {
   require @fits(memory, to), @fits(memory, from)
   require to == from or (to - from).abs() >= @size
   claim never allocates
   claim never panics
-  claim every i in 0..memory.size {
+  claim @has_tags() or succeeds
+  claim @has_tags() or every i in 0..memory.size {
     memory[i] == (old memory)[if @is_field(i - to) { from + (i - to) } else { i }]
+  }
+
+  if @region is some(region) {
+    tagged.check_tags(region, memory[from..from + @size], from)
+    if to < from {
+      tagged.assign(
+        region,
+        edit memory[..from][to..to + @size],
+        0,
+        @pattern(to),
+        memory[from..][..@size],
+      )
+    } else if from < to {
+      tagged.assign(
+        region,
+        edit memory[to..][..@size],
+        0,
+        @pattern(to),
+        memory[..to][from..from + @size],
+      )
+    }
+
+    return
   }
 
   for span in @used {
@@ -416,12 +444,25 @@ pub fn Layout.copy_record(self, edit memory: [u8], to: Int, from: Int) {
 }
 
 // Like `copy_record`, for a record in other memory.
-pub fn Layout.copy_record_from(self, edit memory: [u8], to: Int, source: [u8], from: Int) {
+pub fn Layout.copy_record_from(self, edit memory: [u8], to: Int, source: [u8], from: Int)
+    fails Refusal {
   require @fits(memory, to), @fits(source, from)
   claim never allocates
   claim never panics
-  claim every i in 0..memory.size {
+  claim @has_tags() or succeeds
+  claim @has_tags() or every i in 0..memory.size {
     memory[i] == if @is_field(i - to) { source[from + (i - to)] } else { (old memory)[i] }
+  }
+
+  if @region is some(region) {
+    tagged.check_tags(region, source[from..from + @size], from)
+    return tagged.assign(
+      region,
+      edit memory[to..to + @size],
+      0,
+      @pattern(to),
+      source[from..from + @size],
+    )
   }
 
   for span in @used {

@@ -31,7 +31,7 @@ pub fn flip_a_byte(
   offset: Int,
   bits: u8,
 ) -> ProofOnly<Bool> {
-  require 0 <= offset < layout.size
+  require not layout.has_tags(), 0 <= offset < layout.size
   claim result
 
   layout.arm(edit memory, records.at, records.count)
@@ -62,6 +62,7 @@ pub fn write_a_field(
   path: Str,
   value: [u8],
 ) {
+  require not layout.has_tags()
   spec start = records.at + number * layout.size
   claim records.have_same_damage(layout, old memory, memory)
   claim every i in 0..memory.size {
@@ -81,13 +82,14 @@ pub fn copy_a_record(
   number: Int,
   from: Int,
 ) -> Bool {
+  require not layout.has_tags()
   spec start = records.at + number * layout.size
   claim records.have_same_damage(layout, old memory, memory)
   claim every i in 0..memory.size {
     start <= i < start + layout.size or memory[i] == (old memory)[i]
   }
 
-  claim result
+  claim succeeds and result
 
   to = records.start_of(layout, number)
   layout.copy_record(edit memory, to, from)
@@ -102,13 +104,14 @@ pub fn copy_from_other_memory(
   source: [u8],
   from: Int,
 ) -> Bool {
+  require not layout.has_tags()
   spec start = records.at + number * layout.size
   claim records.have_same_damage(layout, old memory, memory)
   claim every i in 0..memory.size {
     start <= i < start + layout.size or memory[i] == (old memory)[i]
   }
 
-  claim result
+  claim succeeds and result
 
   to = records.start_of(layout, number)
   layout.copy_record_from(edit memory, to, source, from)
@@ -117,6 +120,7 @@ pub fn copy_from_other_memory(
 
 // Records are intact after a move just if they were before it, however the two places overlap.
 pub fn move_some_records(layout: Layout, edit memory: [u8], records: Records, to: Int) -> Bool {
+  require not layout.has_tags()
   claim result
 
   was_intact = layout.is_intact(memory, records.at, records.count)
@@ -133,6 +137,7 @@ pub fn move_from_other_memory(
   source: [u8],
   records: Records,
 ) -> Bool {
+  require not layout.has_tags()
   claim result
 
   layout.move_records_from(edit memory, to, source, records.at, records.count)

@@ -1,6 +1,7 @@
 // Works on one record that has tagged unions, a run at a time.
 
 import ./patterns { ChangedByte, Pattern }
+import ./refusals { Refusal }
 import ./runs { Region }
 import ./spans { Span }
 
@@ -61,13 +62,8 @@ internal fn bad_tags(region: Region, record: [u8]) -> List<Span> {
   found
 }
 
-// Each changed guard byte of the record, in order. `at` is the record's offset in its memory.
-internal fn changed_bytes(
-  region: Region,
-  record: [u8],
-  pattern: Pattern,
-  at: Size,
-) -> List<ChangedByte> {
+// Each changed guard byte of the record, in order.
+internal fn changed_bytes(region: Region, record: [u8], pattern: Pattern) -> List<ChangedByte> {
   var changed = List<ChangedByte>(), offset = 0
   while offset < region.size {
     run = region.run_at(record, offset)
@@ -75,7 +71,7 @@ internal fn changed_bytes(
       for index in run.start..run.end {
         expected = pattern.byte(index)
         if record[index] != expected {
-          changed.push(ChangedByte { offset: at + index, expected, found: record[index] })
+          changed.push(ChangedByte { offset: pattern.at + index, expected, found: record[index] })
         }
       }
     }
@@ -110,4 +106,57 @@ internal fn compare(region: Region, a: [u8], b: [u8]) -> Int {
   }
 
   0
+}
+
+// Refuses a tag that names no member. The bytes begin at `at` in their memory.
+internal fn check_tags(region: Region, bytes: [u8], at: Size) fails Refusal {
+  var offset = 0
+  while offset < region.size {
+    run = region.run_at(bytes, offset)
+    if run.is_bad_tag(bytes) { fail :bad_tag(at + run.start) }
+    offset = run.end
+  }
+}
+
+// Gives a region of a record the tags and data of `source`, whose tags have been checked. The
+// region begins at `start` in the record, and `source` has just its bytes. Every change of members
+// comes through here.
+internal fn assign(region: Region, edit record: [u8], start: Size, pattern: Pattern, source: [u8])
+    fails Refusal {
+  check_target(region, record, start, pattern, source)
+
+  // This goes backward, so that the old tags last until the bytes that they describe are done.
+  var end = region.size
+  while end > 0 {
+    before = region.run_at(record[start..], end - 1)
+    after = region.run_at(source, end - 1)
+    offset = max(before.start, after.start)
+    if after.role is not :guard {
+      record[start + offset..start + end].copy_from(source[offset..end])
+    } else if before.role is not :guard {
+      pattern.set(edit record, start + offset, start + end)
+    }
+
+    end = offset
+  }
+}
+
+// Refuses an `assign` that would hide damage.
+fn check_target(region: Region, record: [u8], start: Size, pattern: Pattern, source: [u8])
+    fails Refusal {
+  var offset = 0
+  while offset < region.size {
+    run = region.run_at(record[start..], offset)
+    if run.is_bad_tag(record[start..]) { fail :bad_tag(pattern.at + start + run.start) }
+    if run.role is :guard and not pattern.is_set(record, start + run.start, start + run.end) {
+      for index in run.start..run.end {
+        is_changed = record[start + index] != pattern.byte(start + index)
+        if is_changed and region.run_at(source, index).role is not :guard {
+          fail :damaged_guard(pattern.at + start + index)
+        }
+      }
+    }
+
+    offset = run.end
+  }
 }

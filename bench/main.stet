@@ -26,7 +26,7 @@ fn directory() -> Shape {
 }
 
 // Prints the best of several runs of `work`, which handles `count` records and returns a checksum.
-fn report(name: Str, layout: Layout, count: Int, work: fn() -> Int) {
+fn report<E>(name: Str, layout: Layout, count: Int, work: fn() -> Int fails E) fails E {
   var best = 1h, checksum = 0
   for _ in 0..5 {
     start = Clock.monotonic()

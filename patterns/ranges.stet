@@ -3,10 +3,12 @@
 
 part of patterns
 
-// What each byte of one record holds while it's a guard.
-pub type Pattern { tag: u64 }
+// What each byte of the record at `at` holds while it's a guard.
+pub type Pattern { pub readonly at: Size, tag: u64 }
 
-pub inline fn Pattern.new(salt: u64, at: Size) -> Pattern { Pattern { tag: record_tag(salt, at) } }
+pub inline fn Pattern.new(salt: u64, at: Size) -> Pattern {
+  Pattern { at, tag: record_tag(salt, at) }
+}
 
 pub inline fn Pattern.byte(self, offset: Size) -> u8 {
   u8.wrap(word_at(offset & ~7, 0).pattern(@tag) >> (8 * (offset & 7)))

@@ -53,3 +53,39 @@ test "a union whose tag is bad is compared as a plain one" {
   memory[160 + 50] = 1
   expect [80, 160, 240].map(at => messages().compare(memory, 0, memory, at)) == [0, -1, -1]
 }
+
+test "a copy gives its target the source's member, and neither spreads damage nor erases it" {
+  layout = messages()
+  (to, from) = each((0, 80), (160, 80))
+  var memory = with_tags([0, 1, 0])
+  memory[88..90].copy_from("hi")
+  memory[from + 73] = 0
+  memory[to + 72] = 0
+  layout.copy_record(edit memory, to, from)
+  expect guards_now(layout, memory, to) == "4-7 72-75" and layout.equal(memory, to, memory, from)
+  expect damage_in(memory, 0, 3) == [to + 72, from + 73].sorted()
+
+  layout.copy_record_from(edit memory, to, with_tags([0]), 0)
+  layout.copy_record(edit memory, from, from)
+  expect guards_now(layout, memory, to) == "4-7 24-31 40-79"
+  expect damage_in(memory, 0, 3) == [to + 72, from + 73].sorted()
+}
+
+test "a copy that would turn a damaged guard byte into data is refused" {
+  var memory = with_tags([1, 0])
+  offset = 80 + each(24, 31, 40, 71, 76, 79)
+  memory[offset] = 0
+  before = copy memory
+  expect messages().copy_record(edit memory, 80, 0) fails :damaged_guard(offset)
+  expect messages().copy_record_from(edit memory, 80, before, 0) fails :damaged_guard(offset)
+  expect memory == before
+}
+
+test "a copy to or from a record with a bad tag is refused" {
+  var memory = with_tags([0, 2])
+  before = copy memory
+  (to, from) = each((0, 80), (80, 0), (80, 80))
+  expect messages().copy_record(edit memory, to, from) fails :bad_tag(80)
+  expect messages().copy_record_from(edit memory, to, before, from) fails :bad_tag(80)
+  expect memory == before
+}
