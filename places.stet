@@ -3,6 +3,8 @@
 part lemmas/places
 
 import ./geometry { Geometry, instance_count }
+import ./refusals { Refusal }
+import ./runs { read_tag }
 import ./spans { Span, are_apart, covers, holds_data, lie_within }
 import ./tree { Tree, max_size, path_marks, root }
 
@@ -14,6 +16,8 @@ pub type Place {
   pub readonly size: Int,
   record_size: Int,
   pieces: List<Piece>,
+  // The members of tagged unions that it's in, outermost first.
+  members: List<Member>,
 }
   claim are_in_order(@pieces), @pieces.size > 0 and @pieces[0].in_record == @offset
   claim 0 < @record_size, 0 < @size <= max_size
@@ -43,7 +47,12 @@ spec fn are_in_order(pieces: [Piece]) -> Bool {
 // Bytes that are together both in the value and in the record.
 data Piece { in_value: Int, in_record: Int, size: Int }
 
+// `tag_offset` is from the start of the record, and `count` is how many members the union has.
+data Member { path: Text, number: Int, count: Int, tag_offset: Int, tag_size: Int }
+
 pub spec fn Place.is_in_record_of(self, size: Int) -> Bool { @record_size == size }
+
+pub spec fn Place.involves_tags(self) -> Bool { not @members.is_empty() }
 
 pub data TooLong { size: Int, room: Int }
 
@@ -59,17 +68,25 @@ internal fn find(tree: Tree, plain: Geometry, guarded: Geometry, path: Str) -> P
     }
   }
 
-  (id, offset) = try follow(tree, guarded, path)
+  var members = List<Member>()
+  (id, offset) = try follow(tree, guarded, path, edit members)
   pieces = pair_up(spans.used_spans(tree, plain, id), spans.used_spans(tree, guarded, id), offset)
   prove every piece in pieces {
     is_in_piece(pieces, piece.in_record) and is_in_piece(pieces, piece.in_record + piece.size - 1)
   }
 
-  Place { offset, size: plain.extents[id].size, record_size: guarded.record_size(tree), pieces }
+  Place {
+    offset,
+    size: plain.extents[id].size,
+    record_size: guarded.record_size(tree),
+    pieces,
+    members,
+  }
 }
 
-// The node that a path such as "items[2].name" leads to, and the offset of that instance.
-fn follow(tree: Tree, geometry: Geometry, path: Str) -> (Int, Int)? {
+// The node that a path such as "items[2].name" leads to, and the offset of that instance. It adds
+// the members on the way there to `members`.
+fn follow(tree: Tree, geometry: Geometry, path: Str, edit members: List<Member>) -> (Int, Int)? {
   proved require geometry.lays_out(tree)
   claim if result is some((id, offset)) { is_part_of_record(tree, geometry, id, offset) }
 
@@ -100,9 +117,20 @@ fn follow(tree: Tree, geometry: Geometry, path: Str) -> (Int, Int)? {
     } else {
       named = if rest.size == path.size { rest } else { try rest.strip_prefix(".") }
       name = named[..named.find_in_or_end(path_marks)]
-      id = try node.children.first_where(child => tree.nodes[child].name == name)
-      offset += geometry.extents[id].offset
+      position = try node.children.find_where(child => tree.nodes[child].name == name)
       rest = named[name.size..]
+      if node.is_switched and node.parent is some(parent) {
+        members.push(Member {
+          path: path[..path.size - rest.size],
+          number: position,
+          count: node.children.size,
+          tag_offset: offset - geometry.extents[id].offset,
+          tag_size: tree.nodes[parent].tag_size,
+        })
+      }
+
+      id = node.children[position]
+      offset += geometry.extents[id].offset
     }
   }
 
@@ -146,7 +174,7 @@ fn pair_up(plain: [Span], guarded: [Span], offset: Int) -> List<Piece> {
 }
 
 // Whether the place is exactly the `size` bytes at `offset`, so that it's safe to write them
-// directly.
+// directly while its member is active.
 pub fn Place.is_contiguous(self) -> Bool {
   claim if result {
     every offset in @offset..@offset + @size { @has(offset) }
@@ -166,18 +194,28 @@ spec fn Piece.holds(self, memory: [u8], at: Int, value: [u8]) -> Bool {
   }
 }
 
+// Refuses a place that's in a member which isn't active in the record at `at`.
+inline fn Place.check_active(self, memory: [u8], at: Int) fails Refusal {
+  for member in @members {
+    number = read_tag(memory, at + member.tag_offset, member.tag_size)
+    if number >= member.count { fail :bad_tag(at + member.tag_offset) }
+    if number != member.number { fail :inactive(member.path) }
+  }
+}
+
 // Sets this field of the record at `at`. A value that's short is followed by zeros, and one that's
 // too long changes nothing. Whatever is in the value's own padding is ignored.
-pub fn Place.write(self, edit memory: [u8], at: Int, value: [u8]) fails TooLong {
+pub fn Place.write(self, edit memory: [u8], at: Int, value: [u8]) fails TooLong | Refusal {
   require 0 <= at <= memory.size - @record_size
   claim never panics
-  claim fails == (value.size > @size)
+  claim @involves_tags() or fails == (value.size > @size)
   claim if fails { memory == old memory } else { @holds(memory, at, value) }
   claim every i in 0..memory.size {
     if not @has(i - at) { memory[i] == (old memory)[i] }
   }
 
   if value.size > @size { fail TooLong { size: value.size, room: @size } }
+  @check_active(memory, at)
   for piece in @pieces {
     given = value[min(piece.in_value, value.size)..min(piece.in_value + piece.size, value.size)]
     start = at + piece.in_record
@@ -187,11 +225,13 @@ pub fn Place.write(self, edit memory: [u8], at: Int, value: [u8]) fails TooLong 
 }
 
 // The value of this field of the record at `at`, with zeros for its padding.
-pub fn Place.read(self, memory: [u8], at: Int) -> List<u8> {
+pub fn Place.read(self, memory: [u8], at: Int) -> List<u8> fails Refusal {
   require 0 <= at <= memory.size - @record_size
   claim never panics
-  claim result.size == @size, @holds(memory, at, result)
+  claim @involves_tags() or succeeds
+  claim if succeeds { result.size == @size and @holds(memory, at, result) }
 
+  @check_active(memory, at)
   var value = List.filled(@size, u8(0))
   for piece in @pieces {
     start = at + piece.in_record

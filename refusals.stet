@@ -1,6 +1,8 @@
 // Why a call on a record with tagged unions did nothing.
 
 pub type Refusal =
+  // The place is in this member, such as "items[2].login", and another is active.
+  | inactive(Text)
   // The tag at this offset of its memory names no member.
   | bad_tag(Int)
   // The guard byte at this offset of the memory is damaged, and would have become data.
@@ -9,6 +11,7 @@ pub type Refusal =
 Refusal is Shown {
   fn text(self) -> Text {
     match self {
+      :inactive(member) => "{member} isn't the active member"
       :bad_tag(offset) => "the tag at {offset} names no member"
       :damaged_guard(offset) => "the guard at {offset} is damaged, and would become data"
     }
