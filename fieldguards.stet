@@ -200,7 +200,7 @@ pub fn Layout.place(self, path: Str) -> Place? {
     }
   }
 
-  places.find(@tree, @plain, @guarded, path)
+  places.find(@tree, @plain, @guarded, @patterns.salt, path)
 }
 
 // The methods below work on records in the caller's memory. `at` is a record's offset there, and

@@ -3,9 +3,12 @@
 part lemmas/places
 
 import ./geometry { Geometry, instance_count }
+import ./patterns { Pattern }
 import ./refusals { Refusal }
-import ./runs { read_tag }
+import ./regions
+import ./runs { Region, read_tag }
 import ./spans { Span, are_apart, covers, holds_data, lie_within }
+import ./tagged
 import ./tree { Tree, max_size, path_marks, root }
 
 // A field, an element or a whole record. Its value is the `size` bytes that C would give it,
@@ -15,11 +18,14 @@ pub type Place {
   pub readonly offset: Int,
   pub readonly size: Int,
   record_size: Int,
+  // A place that holds whole tagged unions has those, and no pieces.
   pieces: List<Piece>,
+  unions: Unions?,
   // The members of tagged unions that it's in, outermost first.
   members: List<Member>,
 }
-  claim are_in_order(@pieces), @pieces.size > 0 and @pieces[0].in_record == @offset
+  claim are_in_order(@pieces)
+  claim if @unions is none { @pieces.size > 0 and @pieces[0].in_record == @offset }
   claim 0 < @record_size, 0 < @size <= max_size
   claim every piece in @pieces {
     0 <= piece.in_record
@@ -47,12 +53,15 @@ spec fn are_in_order(pieces: [Piece]) -> Bool {
 // Bytes that are together both in the value and in the record.
 data Piece { in_value: Int, in_record: Int, size: Int }
 
+// `salt` is that of the layout's patterns.
+data Unions { region: Region, salt: u64 }
+
 // `tag_offset` is from the start of the record, and `count` is how many members the union has.
 data Member { path: Text, number: Int, count: Int, tag_offset: Int, tag_size: Int }
 
 pub spec fn Place.is_in_record_of(self, size: Int) -> Bool { @record_size == size }
 
-pub spec fn Place.involves_tags(self) -> Bool { not @members.is_empty() }
+pub spec fn Place.involves_tags(self) -> Bool { @unions is not none or not @members.is_empty() }
 
 pub data TooLong { size: Int, room: Int }
 
@@ -60,7 +69,7 @@ TooLong is Shown {
   fn text(self) -> Text { "a value of {@size} bytes doesn't fit in a field of {@room}" }
 }
 
-internal fn find(tree: Tree, plain: Geometry, guarded: Geometry, path: Str) -> Place? {
+internal fn find(tree: Tree, plain: Geometry, guarded: Geometry, salt: u64, path: Str) -> Place? {
   proved require plain.lays_out(tree), guarded.lays_out(tree)
   claim if result is some(place) {
     place.is_in_record_of(guarded.record_size(tree)) and every offset: Int {
@@ -70,18 +79,20 @@ internal fn find(tree: Tree, plain: Geometry, guarded: Geometry, path: Str) -> P
 
   var members = List<Member>()
   (id, offset) = try follow(tree, guarded, path, edit members)
-  pieces = pair_up(spans.used_spans(tree, plain, id), spans.used_spans(tree, guarded, id), offset)
+  var pieces = List<Piece>(), unions: Unions? = none
+  if tree.nodes[id].holds_tags {
+    region = regions.region_of(tree, plain, guarded, id, guarded.extents[id].size)
+    unions = Unions { region, salt }
+  } else {
+    pieces = pair_up(spans.used_spans(tree, plain, id), spans.used_spans(tree, guarded, id), offset)
+  }
+
   prove every piece in pieces {
     is_in_piece(pieces, piece.in_record) and is_in_piece(pieces, piece.in_record + piece.size - 1)
   }
 
-  Place {
-    offset,
-    size: plain.extents[id].size,
-    record_size: guarded.record_size(tree),
-    pieces,
-    members,
-  }
+  record_size = guarded.record_size(tree)
+  Place { offset, size: plain.extents[id].size, record_size, pieces, unions, members }
 }
 
 // The node that a path such as "items[2].name" leads to, and the offset of that instance. It adds
@@ -180,7 +191,7 @@ pub fn Place.is_contiguous(self) -> Bool {
     every offset in @offset..@offset + @size { @has(offset) }
   }
 
-  @pieces[0].size == @size
+  @unions is none and @pieces[0].size == @size
 }
 
 // Whether this field of the record at `at` holds the value, followed by zeros.
@@ -204,18 +215,20 @@ inline fn Place.check_active(self, memory: [u8], at: Int) fails Refusal {
 }
 
 // Sets this field of the record at `at`. A value that's short is followed by zeros, and one that's
-// too long changes nothing. Whatever is in the value's own padding is ignored.
+// too long changes nothing. Whatever is in the value's own padding is ignored. Any tagged unions in
+// it switch to the members that the value's tags name.
 pub fn Place.write(self, edit memory: [u8], at: Int, value: [u8]) fails TooLong | Refusal {
   require 0 <= at <= memory.size - @record_size
   claim never panics
   claim @involves_tags() or fails == (value.size > @size)
   claim if fails { memory == old memory } else { @holds(memory, at, value) }
-  claim every i in 0..memory.size {
+  claim @unions is not none or every i in 0..memory.size {
     if not @has(i - at) { memory[i] == (old memory)[i] }
   }
 
   if value.size > @size { fail TooLong { size: value.size, room: @size } }
   @check_active(memory, at)
+  if @unions is some(unions) { return @write_unions(unions, edit memory, at, value) }
   for piece in @pieces {
     given = value[min(piece.in_value, value.size)..min(piece.in_value + piece.size, value.size)]
     start = at + piece.in_record
@@ -224,7 +237,15 @@ pub fn Place.write(self, edit memory: [u8], at: Int, value: [u8]) fails TooLong 
   }
 }
 
-// The value of this field of the record at `at`, with zeros for its padding.
+fn Place.write_unions(self, unions: Unions, edit memory: [u8], at: Size, value: [u8])
+    fails Refusal {
+  source = tagged.unpack(unions.region, value)
+  pattern = Pattern.new(unions.salt, at)
+  tagged.assign(unions.region, edit memory[at..at + @record_size], @offset, pattern, source)
+}
+
+// The value of this field of the record at `at`, with zeros for its padding, and for the bytes that
+// its active members don't use.
 pub fn Place.read(self, memory: [u8], at: Int) -> List<u8> fails Refusal {
   require 0 <= at <= memory.size - @record_size
   claim never panics
@@ -232,6 +253,12 @@ pub fn Place.read(self, memory: [u8], at: Int) -> List<u8> fails Refusal {
   claim if succeeds { result.size == @size and @holds(memory, at, result) }
 
   @check_active(memory, at)
+  if @unions is some(unions) {
+    bytes = memory[at + @offset..at + @offset + unions.region.size]
+    tagged.check_tags(unions.region, bytes, at + @offset)
+    return tagged.pack(unions.region, bytes)
+  }
+
   var value = List.filled(@size, u8(0))
   for piece in @pieces {
     start = at + piece.in_record

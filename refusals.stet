@@ -5,6 +5,8 @@ pub type Refusal =
   | inactive(Text)
   // The tag at this offset of its memory names no member.
   | bad_tag(Int)
+  // The tag at this offset of the value to be written names no member.
+  | bad_tag_in_value(Int)
   // The guard byte at this offset of the memory is damaged, and would have become data.
   | damaged_guard(Int)
 
@@ -13,6 +15,7 @@ Refusal is Shown {
     match self {
       :inactive(member) => "{member} isn't the active member"
       :bad_tag(offset) => "the tag at {offset} names no member"
+      :bad_tag_in_value(offset) => "the tag at {offset} of the value names no member"
       :damaged_guard(offset) => "the guard at {offset} is damaged, and would become data"
     }
   }

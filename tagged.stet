@@ -160,3 +160,35 @@ fn check_target(region: Region, record: [u8], start: Size, pattern: Pattern, sou
     offset = run.end
   }
 }
+
+// The tags and active members in their plain layout, with zeros for the rest.
+internal fn pack(region: Region, bytes: [u8]) -> List<u8> {
+  var value = List.filled(region.plain_size, u8(0)), offset = 0
+  while offset < region.size {
+    run = region.run_at(bytes, offset)
+    if run.role is :tag | :field {
+      value[run.in_plain..run.in_plain + (run.end - run.start)].copy_from(bytes[run.start..run.end])
+    }
+
+    offset = run.end
+  }
+
+  value
+}
+
+// The reverse of `pack`, with zeros for the guards. A value that's short is followed by zeros.
+internal fn unpack(region: Region, value: [u8]) -> List<u8> fails Refusal {
+  var bytes = List.filled(region.size, u8(0)), offset = 0
+  while offset < region.size {
+    run = region.run_at(bytes, offset)
+    if run.role is :tag | :field {
+      given = value[min(run.in_plain, value.size)..].first_items(run.end - run.start)
+      bytes[run.start..run.start + given.size].copy_from(given)
+    }
+
+    if run.is_bad_tag(bytes) { fail :bad_tag_in_value(run.in_plain) }
+    offset = run.end
+  }
+
+  bytes
+}
