@@ -53,8 +53,9 @@ spec fn are_in_order(pieces: [Piece]) -> Bool {
 // Bytes that are together both in the value and in the record.
 data Piece { in_value: Int, in_record: Int, size: Int }
 
-// `salt` is that of the layout's patterns.
-data Unions { region: Region, salt: u64 }
+// `salt` is that of the layout's patterns. If the place is itself a tagged union, it has the names
+// of its members.
+data Unions { region: Region, salt: u64, names: List<Text> }
 
 // `tag_offset` is from the start of the record, and `count` is how many members the union has.
 data Member { path: Text, number: Int, count: Int, tag_offset: Int, tag_size: Int }
@@ -82,7 +83,7 @@ internal fn find(tree: Tree, plain: Geometry, guarded: Geometry, salt: u64, path
   var pieces = List<Piece>(), unions: Unions? = none
   if tree.nodes[id].holds_tags {
     region = regions.region_of(tree, plain, guarded, id, guarded.extents[id].size)
-    unions = Unions { region, salt }
+    unions = Unions { region, salt, names: tree.member_names(id) }
   } else {
     pieces = pair_up(spans.used_spans(tree, plain, id), spans.used_spans(tree, guarded, id), offset)
   }
@@ -266,4 +267,32 @@ pub fn Place.read(self, memory: [u8], at: Int) -> List<u8> fails Refusal {
   }
 
   value
+}
+
+// The name of this tagged union's active member, in the record at `at`.
+pub fn Place.active_member(self, memory: [u8], at: Int) -> Text fails Refusal {
+  require 0 <= at <= memory.size - @record_size
+
+  unions = @as_tagged_union()
+  @check_active(memory, at)
+  bytes = memory[at + @offset..]
+  tag = unions.region.run_at(bytes, 0)
+  unions.names.get(read_tag(bytes, 0, tag.end)) else fail :bad_tag(at + @offset)
+}
+
+// Makes a member of this tagged union active, and starts it afresh, even if it was active already.
+pub fn Place.switch(self, edit memory: [u8], at: Int, member: Str) fails Refusal {
+  require 0 <= at <= memory.size - @record_size
+
+  unions = @as_tagged_union()
+  number = unions.names.find_where(name => name == member) else fail :no_such_member(member)
+  @check_active(memory, at)
+
+  // The value is the tag, followed by zeros.
+  @write_unions(unions, edit memory, at, u64(number).le_bytes())
+}
+
+fn Place.as_tagged_union(self) -> read Unions fails Refusal {
+  if @unions is some(unions) and not unions.names.is_empty() { return unions }
+  fail :not_a_tagged_union
 }

@@ -9,6 +9,8 @@ pub type Refusal =
   | bad_tag_in_value(Int)
   // The guard byte at this offset of the memory is damaged, and would have become data.
   | damaged_guard(Int)
+  | no_such_member(Text)
+  | not_a_tagged_union
 
 Refusal is Shown {
   fn text(self) -> Text {
@@ -17,6 +19,8 @@ Refusal is Shown {
       :bad_tag(offset) => "the tag at {offset} names no member"
       :bad_tag_in_value(offset) => "the tag at {offset} of the value names no member"
       :damaged_guard(offset) => "the guard at {offset} is damaged, and would become data"
+      :no_such_member(name) => "the union has no member named {name}"
+      :not_a_tagged_union => "the place isn't a tagged union"
     }
   }
 }

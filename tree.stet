@@ -220,6 +220,12 @@ pub fn Tree.rigid_ancestor(self, id: Int) -> Int? {
   found
 }
 
+// This is empty unless the node is a tagged union.
+pub fn Tree.member_names(self, id: Int) -> List<Text> {
+  if @nodes[id].tag_size == 0 { return [] }
+  @nodes[@nodes[id].children[1]].children.map(member => @nodes[member].name)
+}
+
 // A choice of members. For each union of members, by its node, it may have the position of the
 // active one. Any other union is taken as a plain one.
 pub type Active = [Int?]

@@ -1,6 +1,6 @@
 import fieldguards { Layout, Span, plan }
 import ../shapes { Shape, array, char, field, int8, int32, record, tagged_union }
-import ./helpers { changed_offsets, fresh }
+import ./helpers { changed_offsets, fresh, place_of }
 import ./messages { message, named_message }
 
 // Each damage's offset and suspects.
@@ -29,8 +29,13 @@ test "a tag that names no member is reported at its offset" {
   expect "{damage}"
     == "the tag at 8 changed to 65, which names no member, probably by an overrun of name in the record at 0"
 
+  expect not layout.is_intact(memory, 0)
+  expect place_of(layout, "body").switch(edit memory, 0, "chat") fails :bad_tag(8)
+  expect place_of(layout, "name").write(edit memory, 0, "ann") succeeds
   layout.arm(edit memory, 0)
   expect layout.scan(memory, 0) == [damage]
+  layout.initialize(edit memory, 0)
+  expect layout.is_intact(memory, 0)
 }
 
 test "a long overrun is traced back through a tag, whose union is scanned as a plain one" {
