@@ -1,6 +1,8 @@
-// Times each operation on three kinds of record, in 256 MB of memory.
+// Times each operation on five kinds of record, in 256 MB of memory.
 import fieldguards { Layout, plan }
-import ../shapes { Shape, array, byte, char, code_pointer, field, int32, int64, pointer, record }
+import ../shapes {
+  Shape, array, byte, char, code_pointer, field, int32, int64, pointer, record, tagged_union,
+}
 
 const memory_size = 256 << 20
 
@@ -24,6 +26,15 @@ fn directory() -> Shape {
     field("entries", array(record([field("name", array(char, 11)), field("inode", int32)]), 256)),
   ])
 }
+
+fn message() -> Shape {
+  tagged_union(4, [
+    field("login", record([field("user", array(char, 16)), field("on_done", code_pointer)])),
+    field("chat", record([field("text", array(char, 64)), field("len", int32)])),
+  ])
+}
+
+fn inbox() -> Shape { record([field("items", array(message(), 50))]) }
 
 // Prints the best of several runs of `work`, which handles `count` records and returns a checksum.
 fn report<E>(name: Str, layout: Layout, count: Int, work: fn() -> Int fails E) fails E {
@@ -54,7 +65,8 @@ fn scan_bytes(layout: Layout, memory: [u8], saved: [u8]) -> List<Int> {
   changed
 }
 
-fn time_operations(name: Str, shape: Shape) {
+// `messages` are the paths of the record's messages. Every other one is made a chat.
+fn time_operations(name: Str, shape: Shape, messages: [Text] = []) {
   layout = plan(shape, 1 << 20)
   size = layout.size
   count = memory_size / size
@@ -65,6 +77,23 @@ fn time_operations(name: Str, shape: Shape) {
     layout.initialize(edit memory, 0, count)
     0
   })
+
+  if not messages.is_empty() {
+    places = messages.map(path => layout.place(path) else panic("there's no {path}"))
+    report("switch all", layout, count, () => {
+      for index in 0..count {
+        for number, place in places {
+          place.switch(
+            edit memory,
+            index * size,
+            if (index + number) % 2 == 0 { "login" } else { "chat" },
+          )
+        }
+      }
+
+      0
+    })
+  }
 
   report("arm", layout, count, () => {
     layout.arm(edit memory, 0, count)
@@ -116,5 +145,7 @@ fn main() {
   time_operations("session", session())
   time_operations("packet", packet())
   time_operations("directory", directory())
+  time_operations("message", message(), [""])
+  time_operations("inbox", inbox(), List.filled_by(50, index => "items[{index}]"))
   for field_count in [100, 10_000] { time_planning(field_count) }
 }
