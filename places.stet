@@ -53,9 +53,9 @@ spec fn are_in_order(pieces: [Piece]) -> Bool {
 // Bytes that are together both in the value and in the record.
 data Piece { in_value: Int, in_record: Int, size: Int }
 
-// `salt` is that of the layout's patterns. If the place is itself a tagged union, it has the names
-// of its members.
-data Unions { region: Region, salt: u64, names: List<Text> }
+// `salt` is that of the layout's patterns. If the place is itself a tagged union, it has its tag's
+// size and its members' names.
+data Unions { region: Region, salt: u64, tag_size: Int, names: List<Text> }
 
 // `tag_offset` is from the start of the record, and `count` is how many members the union has.
 data Member { path: Text, number: Int, count: Int, tag_offset: Int, tag_size: Int }
@@ -83,7 +83,12 @@ internal fn find(tree: Tree, plain: Geometry, guarded: Geometry, salt: u64, path
   var pieces = List<Piece>(), unions: Unions? = none
   if tree.nodes[id].holds_tags {
     region = regions.region_of(tree, plain, guarded, id, guarded.extents[id].size)
-    unions = Unions { region, salt, names: tree.member_names(id) }
+    unions = Unions {
+      region,
+      salt,
+      tag_size: tree.nodes[id].tag_size,
+      names: tree.member_names(id),
+    }
   } else {
     pieces = pair_up(spans.used_spans(tree, plain, id), spans.used_spans(tree, guarded, id), offset)
   }
@@ -275,9 +280,7 @@ pub fn Place.active_member(self, memory: [u8], at: Int) -> Text fails Refusal {
 
   unions = @as_tagged_union()
   @check_active(memory, at)
-  bytes = memory[at + @offset..]
-  tag = unions.region.run_at(bytes, 0)
-  unions.names.get(read_tag(bytes, 0, tag.end)) else fail :bad_tag(at + @offset)
+  unions.names.get(read_tag(memory, at + @offset, unions.tag_size)) else fail :bad_tag(at + @offset)
 }
 
 // Makes a member of this tagged union active, and starts it afresh, even if it was active already.
@@ -293,6 +296,6 @@ pub fn Place.switch(self, edit memory: [u8], at: Int, member: Str) fails Refusal
 }
 
 fn Place.as_tagged_union(self) -> read Unions fails Refusal {
-  if @unions is some(unions) and not unions.names.is_empty() { return unions }
+  if @unions is some(unions) and unions.tag_size > 0 { return unions }
   fail :not_a_tagged_union
 }

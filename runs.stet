@@ -1,18 +1,11 @@
 // Divides bytes that hold tagged unions into runs, each of which is a guard, a tag or data. Which
 // runs there are depends on what the tags hold.
 
-// A byte is `overlaid` if some member uses it, and its union's tag names none.
-pub type Role = guard | tag | field | overlaid
+// A `bad_tag` names no member, and then the bytes that any member uses are `overlaid`.
+pub type Role = guard | tag | bad_tag | field | overlaid
 
-pub data Run {
-  start: Int,
-  end: Int,
-  role: Role,
-  // Where a tag or a field starts in the plain layout.
-  in_plain: Int,
-  // How many members a tag can name.
-  member_count: Int = 0,
-}
+// `in_plain` is where a tag or a field starts in the plain layout.
+pub data Run { start: Int, end: Int, role: Role, in_plain: Int }
 
 // Some bytes of a record, as segments that lie end to end. `plain_size` is their room in the plain
 // layout.
@@ -23,8 +16,7 @@ pub data Segment { offset: Int, size: Int, in_plain: Int = 0, content: Content }
 // The elements of an array share one Choice.
 pub type Content = guard | field | overlaid | union(Frozen<Choice>)
 
-// A tagged union. Its regions are what may follow the tag, and `unknown` is for a tag that names no
-// member.
+// A tagged union. Its regions are what may follow the tag, and `unknown` is for a bad tag.
 pub data Choice { tag_size: Int, plain_size: Int, members: List<Region>, unknown: Region }
 
 // Makes guards of the bytes that these segments leave.
@@ -46,11 +38,16 @@ pub fn Region.new(used: [Segment], size: Int, plain_size: Int) -> Region {
   Region { size, plain_size, segments }
 }
 
-// The run that has the byte at `offset`. That depends only on the tags before it.
-pub inline fn Region.run_at(self, bytes: [u8], offset: Int) -> Run {
-  var segments: [Segment] = @segments, base = 0, plain_base = 0
+// The segments that the last search found, by their depth. They only make the next one faster.
+pub data Hints { indexes: [Int; 4] = [0; 4] }
+
+// The run that has the byte at `offset`.
+pub inline fn Region.run_at(self, bytes: [u8], offset: Int, edit hints: Hints) -> Run {
+  var region: read Region = self, base = 0, plain_base = 0, depth = 0
   loop {
-    segment = segments[segments.partition_point(each => each.offset <= offset - base) - 1]
+    index = region.find(offset - base, hints.indexes[depth])
+    hints.indexes[depth] = index
+    segment = region.segments[index]
     start = base + segment.offset
     in_plain = plain_base + segment.in_plain
     role: Role = match segment.content {
@@ -58,20 +55,19 @@ pub inline fn Region.run_at(self, bytes: [u8], offset: Int) -> Run {
       :field => :field
       :overlaid => :overlaid
       :union(choice) => {
+        number = read_tag(bytes, start, choice.tag_size)
         end = start + choice.tag_size
         if offset < end {
-          return Run { start, end, role: :tag, in_plain, member_count: choice.members.size }
+          return Run {
+            start,
+            end,
+            role: if number < choice.members.size { :tag } else { :bad_tag },
+            in_plain,
+          }
         }
 
-        number = read_tag(bytes, start, choice.tag_size)
-        segments = if number < choice.members.size {
-          choice.members[number].segments[..]
-        } else {
-          choice.unknown.segments[..]
-        }
-
-        base = end
-        plain_base = in_plain
+        region = choice.members.get(number) else choice.unknown
+        (base, plain_base, depth) = (end, in_plain, (depth + 1) & 3)
         continue
       }
     }
@@ -80,15 +76,24 @@ pub inline fn Region.run_at(self, bytes: [u8], offset: Int) -> Run {
   }
 }
 
+// The index of the segment that has the byte at `offset`. A walk usually wants the one that it had
+// last, or a neighbor, or else has just entered the region at one end.
+inline fn Region.find(self, offset: Int, hint: Int) -> Int {
+  if @segments.get(hint) is some(last) {
+    if last.offset <= offset < last.offset + last.size { return hint }
+    if offset == last.offset + last.size { return hint + 1 }
+    if offset == last.offset - 1 { return hint - 1 }
+  }
+
+  if offset == 0 { return 0 }
+  if offset == @size - 1 { return @segments.size - 1 }
+  @segments.partition_point(each => each.offset + each.size <= offset)
+}
+
 pub inline fn read_tag(bytes: [u8], offset: Int, size: Int) -> Int {
   match size {
     1 => Int(bytes[offset])
     2 => Int(bytes.load_le16(offset))
     else => Int(bytes.load_le32(offset))
   }
-}
-
-// Whether it's a tag that names no member.
-pub inline fn Run.is_bad_tag(self, bytes: [u8]) -> Bool {
-  @role is :tag and read_tag(bytes, @start, @end - @start) >= @member_count
 }

@@ -2,14 +2,14 @@
 
 import ./patterns { ChangedByte, Pattern }
 import ./refusals { Refusal }
-import ./runs { Region }
+import ./runs { Hints, Region }
 import ./spans { Span }
 
 // Sets the active members' guards.
 internal fn arm(region: Region, edit record: [u8], pattern: Pattern) {
-  var offset = 0
+  var offset = 0, hints = Hints {}
   while offset < region.size {
-    run = region.run_at(record, offset)
+    run = region.run_at(record, offset, edit hints)
     if run.role is :guard { pattern.set(edit record, run.start, run.end) }
     offset = run.end
   }
@@ -17,10 +17,10 @@ internal fn arm(region: Region, edit record: [u8], pattern: Pattern) {
 
 // Whether every tag names a member, and every guard is as it was set.
 internal fn is_intact(region: Region, record: [u8], pattern: Pattern) -> Bool {
-  var offset = 0
+  var offset = 0, hints = Hints {}
   while offset < region.size {
-    run = region.run_at(record, offset)
-    if run.is_bad_tag(record) { return false }
+    run = region.run_at(record, offset, edit hints)
+    if run.role is :bad_tag { return false }
     if run.role is :guard and not pattern.is_set(record, run.start, run.end) { return false }
     offset = run.end
   }
@@ -30,9 +30,9 @@ internal fn is_intact(region: Region, record: [u8], pattern: Pattern) -> Bool {
 
 // The record's guards, in order. Any that touch are joined.
 internal fn guards(region: Region, record: [u8]) -> List<Span> {
-  var found = List<Span>(), offset = 0
+  var found = List<Span>(), offset = 0, hints = Hints {}
   while offset < region.size {
-    run = region.run_at(record, offset)
+    run = region.run_at(record, offset, edit hints)
     if run.role is :guard {
       if edit found.last() is some(last) and last.end() == run.start {
         last.size += run.end - run.start
@@ -49,10 +49,10 @@ internal fn guards(region: Region, record: [u8]) -> List<Span> {
 
 // The record's tags that name no member, in order.
 internal fn bad_tags(region: Region, record: [u8]) -> List<Span> {
-  var found = List<Span>(), offset = 0
+  var found = List<Span>(), offset = 0, hints = Hints {}
   while offset < region.size {
-    run = region.run_at(record, offset)
-    if run.is_bad_tag(record) {
+    run = region.run_at(record, offset, edit hints)
+    if run.role is :bad_tag {
       found.push(Span { offset: run.start, size: run.end - run.start })
     }
 
@@ -64,9 +64,9 @@ internal fn bad_tags(region: Region, record: [u8]) -> List<Span> {
 
 // Each changed guard byte of the record, in order.
 internal fn changed_bytes(region: Region, record: [u8], pattern: Pattern) -> List<ChangedByte> {
-  var changed = List<ChangedByte>(), offset = 0
+  var changed = List<ChangedByte>(), offset = 0, hints = Hints {}
   while offset < region.size {
-    run = region.run_at(record, offset)
+    run = region.run_at(record, offset, edit hints)
     if run.role is :guard and not pattern.is_set(record, run.start, run.end) {
       for index in run.start..run.end {
         expected = pattern.byte(index)
@@ -84,9 +84,9 @@ internal fn changed_bytes(region: Region, record: [u8], pattern: Pattern) -> Lis
 
 // Updates the guards of a record whose bytes have been copied from where it had another pattern.
 internal fn rearm(region: Region, edit record: [u8], pattern: Pattern, earlier: Pattern) {
-  var offset = 0
+  var offset = 0, hints = Hints {}
   while offset < region.size {
-    run = region.run_at(record, offset)
+    run = region.run_at(record, offset, edit hints)
     if run.role is :guard { pattern.replace(edit record, run.start, run.end, earlier) }
     offset = run.end
   }
@@ -95,9 +95,9 @@ internal fn rearm(region: Region, edit record: [u8], pattern: Pattern, earlier: 
 // Orders two records by their tags and active members. They have the same runs up to the first byte
 // of those that differs.
 internal fn compare(region: Region, a: [u8], b: [u8]) -> Int {
-  var offset = 0
+  var offset = 0, hints = Hints {}
   while offset < region.size {
-    run = region.run_at(a, offset)
+    run = region.run_at(a, offset, edit hints)
     if run.role is not :guard and a[run.start..run.end] != b[run.start..run.end] {
       return if a[run.start..run.end].less(b[run.start..run.end]) { -1 } else { 1 }
     }
@@ -110,10 +110,10 @@ internal fn compare(region: Region, a: [u8], b: [u8]) -> Int {
 
 // Refuses a tag that names no member. The bytes begin at `at` in their memory.
 internal fn check_tags(region: Region, bytes: [u8], at: Size) fails Refusal {
-  var offset = 0
+  var offset = 0, hints = Hints {}
   while offset < region.size {
-    run = region.run_at(bytes, offset)
-    if run.is_bad_tag(bytes) { fail :bad_tag(at + run.start) }
+    run = region.run_at(bytes, offset, edit hints)
+    if run.role is :bad_tag { fail :bad_tag(at + run.start) }
     offset = run.end
   }
 }
@@ -126,10 +126,10 @@ internal fn assign(region: Region, edit record: [u8], start: Size, pattern: Patt
   check_target(region, record, start, pattern, source)
 
   // This goes backward, so that the old tags last until the bytes that they describe are done.
-  var end = region.size
+  var end = region.size, hints = Hints {}, source_hints = Hints {}
   while end > 0 {
-    before = region.run_at(record[start..], end - 1)
-    after = region.run_at(source, end - 1)
+    before = region.run_at(record[start..], end - 1, edit hints)
+    after = region.run_at(source, end - 1, edit source_hints)
     offset = max(before.start, after.start)
     if after.role is not :guard {
       record[start + offset..start + end].copy_from(source[offset..end])
@@ -144,14 +144,14 @@ internal fn assign(region: Region, edit record: [u8], start: Size, pattern: Patt
 // Refuses an `assign` that would hide damage.
 fn check_target(region: Region, record: [u8], start: Size, pattern: Pattern, source: [u8])
     fails Refusal {
-  var offset = 0
+  var offset = 0, hints = Hints {}
   while offset < region.size {
-    run = region.run_at(record[start..], offset)
-    if run.is_bad_tag(record[start..]) { fail :bad_tag(pattern.at + start + run.start) }
+    run = region.run_at(record[start..], offset, edit hints)
+    if run.role is :bad_tag { fail :bad_tag(pattern.at + start + run.start) }
     if run.role is :guard and not pattern.is_set(record, start + run.start, start + run.end) {
       for index in run.start..run.end {
         is_changed = record[start + index] != pattern.byte(start + index)
-        if is_changed and region.run_at(source, index).role is not :guard {
+        if is_changed and region.run_at(source, index, edit hints).role is not :guard {
           fail :damaged_guard(pattern.at + start + index)
         }
       }
@@ -163,9 +163,9 @@ fn check_target(region: Region, record: [u8], start: Size, pattern: Pattern, sou
 
 // The tags and active members in their plain layout, with zeros for the rest.
 internal fn pack(region: Region, bytes: [u8]) -> List<u8> {
-  var value = List.filled(region.plain_size, u8(0)), offset = 0
+  var value = List.filled(region.plain_size, u8(0)), offset = 0, hints = Hints {}
   while offset < region.size {
-    run = region.run_at(bytes, offset)
+    run = region.run_at(bytes, offset, edit hints)
     if run.role is :tag | :field {
       value[run.in_plain..run.in_plain + (run.end - run.start)].copy_from(bytes[run.start..run.end])
     }
@@ -178,15 +178,18 @@ internal fn pack(region: Region, bytes: [u8]) -> List<u8> {
 
 // The reverse of `pack`, with zeros for the guards. A value that's short is followed by zeros.
 internal fn unpack(region: Region, value: [u8]) -> List<u8> fails Refusal {
-  var bytes = List.filled(region.size, u8(0)), offset = 0
+  var bytes = List.filled(region.size, u8(0)), offset = 0, hints = Hints {}
   while offset < region.size {
-    run = region.run_at(bytes, offset)
+    run = region.run_at(bytes, offset, edit hints)
     if run.role is :tag | :field {
       given = value[min(run.in_plain, value.size)..].first_items(run.end - run.start)
       bytes[run.start..run.start + given.size].copy_from(given)
     }
 
-    if run.is_bad_tag(bytes) { fail :bad_tag_in_value(run.in_plain) }
+    if run.role is :tag and region.run_at(bytes, offset, edit hints).role is :bad_tag {
+      fail :bad_tag_in_value(run.in_plain)
+    }
+
     offset = run.end
   }
 
