@@ -135,17 +135,11 @@ fn Draft.add(edit self, shape: Shape, take context: Node) -> Int fails BadShape 
       @add_fields(id, fields, grouping is :packed)
     }
     :tagged(tag_size, members) => {
+      if members.is_empty() { fail @bad(id, :empty) }
       if tag_size is not 1 | 2 | 4 { fail @bad(id, :bad_tag_size) }
       if members.size > 1 << (8 * tag_size) { fail @bad(id, :tag_too_small) }
       if @nodes[id].is_in_plain_union { fail @bad(id, :tagged_in_union) }
-      @nodes[id].kind = :group(:record)
-      @nodes[id].tag_size = tag_size
-      @nodes[id].holds_tags = true
-      inside = @context_inside(id)
-      tag = @add(shapes.scalar(:number, tag_size, tag_size), Node { ..inside, is_sensitive: true })
-      @adopt(id, tag, tag_size)
-      union = @add(shapes.union(members), Node { ..inside, is_switched: true })
-      @adopt(id, union, @nodes[union].alignment)
+      @add_tag_and_members(id, tag_size, members)
     }
   }
 
@@ -183,6 +177,36 @@ fn Draft.add_fields(edit self, id: Int, fields: [Field], is_packed: Bool) fails 
     natural_alignment = if is_packed { 1 } else { @nodes[child].alignment }
     @adopt(id, child, max(natural_alignment, field.min_alignment))
   }
+}
+
+fn Draft.add_tag_and_members(edit self, id: Int, tag_size: Int, members: [Field]) fails BadShape {
+  proved require id == @nodes.size - 1, id >= 0, members.size > 0, tag_size is 1 | 2 | 4
+  proved require @nodes[id].children.is_empty()
+  proved require @nodes[id].alignment == 1, @nodes[id].start_alignment == 1
+  claim if succeeds {
+    is_subtree(@nodes, id)
+      and @nodes[id].parent == (old @nodes)[id].parent
+      and every other in 0..id { @nodes[other] == (old @nodes)[other] }
+  }
+
+  @nodes[id].kind = :group(:record)
+  @nodes[id].tag_size = tag_size
+  @nodes[id].holds_tags = true
+
+  inside = @context_inside(id)
+  (tag, union) = (id + 1, id + 2)
+  @nodes.push(Node {
+    ..inside,
+    kind: :scalar(:number),
+    scalar_size: tag_size,
+    alignment: tag_size,
+    is_sensitive: true,
+  })
+
+  @nodes.push(Node { ..inside, kind: :group(:union), is_switched: true })
+  @add_fields(union, members, is_packed: false)
+  @adopt(id, tag, tag_size)
+  @adopt(id, union, @nodes[union].alignment)
 }
 
 pub const path_marks = ascii_set(".[]")
