@@ -50,6 +50,16 @@ internal fn fullest_members(tree: Tree, geometry: Geometry) -> List<Int?> {
 // The coverage while the members around a node are active, or none if it isn't in any.
 internal fn Coverage.around(self, tree: Tree, id: Int) -> Coverage? {
   proved require @geometry.lays_out(tree)
+  claim (result is none) == (tree.activate(@active, id) is none)
+  claim if result is some(found) {
+    size = @geometry.record_size(tree)
+    found.geometry == @geometry
+      and found.active == tree.activate(@active, id)
+      and lie_within(found.guards, size)
+      and every offset in 0..size {
+        covers(found.guards, offset) != holds_data(tree, @geometry, root, offset, found.active)
+      }
+  }
 
   Coverage.new(tree, @geometry, try tree.activate(@active, id))
 }
@@ -66,6 +76,55 @@ pub spec fn is_followed(
 
   every number in 0..instance_count(tree, id) {
     is_run(guards, geometry.start_of(tree, id, number) + geometry.extents[id].size, size)
+  }
+}
+
+// The same, where the guards are the record's bytes that aren't in use while these members are.
+pub spec fn is_followed_while(
+  tree: Tree,
+  geometry: Geometry,
+  active: Active,
+  id: Int,
+  size: Int,
+) -> Bool {
+  require geometry.lays_out(tree), 0 <= id < tree.nodes.size
+
+  every number in 0..instance_count(tree, id) {
+    end = geometry.start_of(tree, id, number) + geometry.extents[id].size
+    every offset in end..end + size {
+      0 <= offset < geometry.record_size(tree)
+        and not holds_data(tree, geometry, root, offset, active)
+    }
+  }
+}
+
+pub proof fn runs_are_free_bytes(
+  tree: Tree,
+  geometry: Geometry,
+  active: Active,
+  guards: [Span],
+  id: Int,
+  size: Int,
+) {
+  spec record_size = geometry.record_size(tree)
+
+  require geometry.lays_out(tree), 0 <= id < tree.nodes.size, lie_within(guards, record_size)
+  require every offset in 0..record_size {
+    covers(guards, offset) != holds_data(tree, geometry, root, offset, active)
+  }
+
+  claim if is_followed(tree, geometry, guards, id, size) {
+    is_followed_while(tree, geometry, active, id, size)
+  }
+
+  claim if is_followed_while(tree, geometry, active, id, 1) {
+    is_followed(tree, geometry, guards, id, 1)
+  }
+
+  prove every start: Int { is_run(guards, start, 1) == covers(guards, start) }
+  prove every number in 0..instance_count(tree, id) {
+    end = geometry.start_of(tree, id, number) + geometry.extents[id].size
+    if is_followed_while(tree, geometry, active, id, 1) { covers(guards, end) }
   }
 }
 

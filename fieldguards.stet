@@ -3,7 +3,7 @@
 pub module
 
 import ./blame { Scene, reported_bytes }
-import ./coverage { Coverage, is_followed }
+import ./coverage { Coverage, is_followed, is_followed_while }
 import ./geometry { Geometry }
 import ./patterns { Pattern, Patterns, are_in_order }
 import ./placement
@@ -14,7 +14,7 @@ import ./regions
 import ./runs { Region }
 import ./spans { are_apart, covers, holds_data, lie_within }
 import ./tagged
-import ./tree { Tree, max_size, root }
+import ./tree { Active, Tree, max_size, root }
 import ./shapes { Shape }
 
 pub type BadShape = tree.BadShape
@@ -88,6 +88,9 @@ pub type Layout {
   claim lie_within(@used, @size), lie_within(@guards, @size)
   claim every offset in 0..@size { covers(@guards, offset) != covers(@used, offset) }
 
+  claim (@region is not none) == @tree.nodes[root].holds_tags
+  claim if @region is some(region) { region.size == @size }
+
   // The masks cover exactly the guard bytes.
   claim @patterns.record_size == @size
   claim every offset: Int { @patterns.is_guard(offset) == covers(@guards, offset) }
@@ -102,6 +105,7 @@ pub fn plan(shape: Shape, budget: Int, guard_size: GuardSize = 1, seed: u64 = 0)
   claim if succeeds { result.size <= budget }
   claim if fails OverBudget { plain_size, .. } { plain_size > budget }
   claim if succeeds { result.lists_every_array() }
+  claim if succeeds { result.has_tags() == shape.has_tags() }
 
   // The riskiest comes first.
   claim if succeeds {
@@ -123,14 +127,10 @@ pub fn plan(shape: Shape, budget: Int, guard_size: GuardSize = 1, seed: u64 = 0)
     alignment: checked.nodes[root].alignment,
     plain_size,
     guards: guarded.guards,
-    risks: ranked.map(each => {
-      if padding.around(checked, each.array) is some(before)
-          and guarded.around(checked, each.array) is some(after) {
-        assess(checked, each, before, after)
-      } else {
-        assess(checked, each, padding, guarded)
-      }
-    }),
+    risks: ranked.map(
+      each => assess_in_member(checked, each, padding, guarded)
+        else assess(checked, each, padding, guarded)
+    ),
     used: guarded.used,
     scores: Map.of(ranked, each => (each.array, each.score)),
     patterns: Patterns.new(guarded.guards, size, seed),
@@ -148,7 +148,12 @@ pub fn plan(shape: Shape, budget: Int, guard_size: GuardSize = 1, seed: u64 = 0)
 pub spec fn Layout.lists_every_array(self) -> Bool {
   every id, node in @tree.nodes {
     if node.kind is :array(_) {
-      any risk in @risks { risk.describes(@tree, @guarded, @guards, id) }
+      any risk in @risks {
+        match @tree.activate([], id) {
+          some(active) => risk.describes_while(@tree, @guarded, active, id)
+          none => risk.describes(@tree, @guarded, @guards, id)
+        }
+      }
     }
   }
 }
@@ -160,6 +165,53 @@ spec fn Risk.describes(self, checked: Tree, geometry: Geometry, guards: [Span], 
   @path == checked.path(id)
     and @protection.is_guarded == is_followed(checked, geometry, guards, id, 1)
     and is_followed(checked, geometry, guards, id, @guard_size)
+}
+
+// The same, while these members are active.
+spec fn Risk.describes_while(
+  self,
+  checked: Tree,
+  geometry: Geometry,
+  active: Active,
+  id: Int,
+) -> Bool {
+  require geometry.lays_out(checked), 0 <= id < checked.nodes.size
+
+  @path == checked.path(id)
+    and @protection.is_guarded == is_followed_while(checked, geometry, active, id, 1)
+    and is_followed_while(checked, geometry, active, id, @guard_size)
+}
+
+// Assesses an array while its members are active. It's none if the array isn't in any.
+fn assess_in_member(checked: Tree, ranked: Ranked, padding: Coverage, guarded: Coverage) -> Risk? {
+  proved require padding.geometry.lays_out(checked),
+    guarded.geometry.lays_out(checked),
+    0 <= ranked.array < checked.nodes.size
+  claim match checked.activate(guarded.active, ranked.array) {
+    some(active) => result is some(risk)
+      and risk.score == ranked.score
+      and risk.describes_while(checked, guarded.geometry, active, ranked.array)
+    none => result is none
+  }
+
+  after = try guarded.around(checked, ranked.array)
+  before = padding.around(checked, ranked.array) else panic("the array is in a member")
+  risk = assess(checked, ranked, before, after)
+  proof {
+    coverage.runs_are_free_bytes(
+      checked,
+      after.geometry,
+      after.active,
+      after.guards,
+      ranked.array,
+      1,
+    )
+    coverage.runs_are_free_bytes(
+      checked, after.geometry, after.active, after.guards, ranked.array, risk.guard_size,
+    )
+  }
+
+  risk
 }
 
 fn assess(checked: Tree, ranked: Ranked, padding: Coverage, guarded: Coverage) -> Risk {
@@ -199,6 +251,8 @@ pub fn Layout.place(self, path: Str) -> Place? {
       if place.has(offset) { @is_field(offset) }
     }
   }
+
+  claim if result is some(place) and place.involves_tags() { @has_tags() }
 
   places.find(@tree, @plain, @guarded, @patterns.salt, path)
 }

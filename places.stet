@@ -6,7 +6,7 @@ import ./geometry { Geometry, instance_count }
 import ./patterns { Pattern }
 import ./refusals { Refusal }
 import ./regions
-import ./runs { Region, read_tag }
+import ./runs { Region, TagSize, read_tag }
 import ./spans { Span, are_apart, covers, holds_data, lie_within }
 import ./tagged
 import ./tree { Tree, max_size, path_marks, root }
@@ -23,9 +23,19 @@ pub type Place {
   unions: Unions?,
   // The members of tagged unions that it's in, outermost first.
   members: List<Member>,
-}
+} where members.all(member => member.tag_offset + member.tag_size <= record_size)
   claim are_in_order(@pieces)
-  claim if @unions is none { @pieces.size > 0 and @pieces[0].in_record == @offset }
+  claim if @unions is none {
+    @pieces.size > 0 and @pieces[0].in_record == @offset
+  } else {
+    @pieces.is_empty()
+  }
+  claim if @unions is some(unions) {
+    unions.region.plain_size == @size
+      and 0 <= @offset
+      and @offset + unions.region.size <= @record_size
+  }
+
   claim 0 < @record_size, 0 < @size <= max_size
   claim every piece in @pieces {
     0 <= piece.in_record
@@ -58,7 +68,7 @@ data Piece { in_value: Int, in_record: Int, size: Int }
 data Unions { region: Region, salt: u64, tag_size: Int, names: List<Text> }
 
 // `tag_offset` is from the start of the record, and `count` is how many members the union has.
-data Member { path: Text, number: Int, count: Int, tag_offset: Int, tag_size: Int }
+data Member { path: Text, number: Int, count: Int, tag_offset: Size, tag_size: TagSize }
 
 pub spec fn Place.is_in_record_of(self, size: Int) -> Bool { @record_size == size }
 
@@ -77,6 +87,8 @@ internal fn find(tree: Tree, plain: Geometry, guarded: Geometry, salt: u64, path
       if place.has(offset) { holds_data(tree, guarded, root, offset, []) }
     }
   }
+
+  claim if result is some(place) and place.involves_tags() { tree.nodes[root].holds_tags }
 
   var members = List<Member>()
   (id, offset) = try follow(tree, guarded, path, edit members)
@@ -106,6 +118,9 @@ internal fn find(tree: Tree, plain: Geometry, guarded: Geometry, salt: u64, path
 fn follow(tree: Tree, geometry: Geometry, path: Str, edit members: List<Member>) -> (Int, Int)? {
   proved require geometry.lays_out(tree)
   claim if result is some((id, offset)) { is_part_of_record(tree, geometry, id, offset) }
+  claim if not tree.nodes[root].holds_tags and result is some((id, _)) {
+    not tree.nodes[id].holds_tags and members == old members
+  }
 
   // So what's proved of all of an array's instances holds of each one that a path can reach.
   claim if result is some((id, offset)) {
@@ -117,6 +132,8 @@ fn follow(tree: Tree, geometry: Geometry, path: Str, edit members: List<Member>)
   while not rest.is_empty() {
     invariant is_part_of_record(tree, geometry, id, offset)
     invariant 0 <= number < instance_count(tree, id), geometry.start_of(tree, id, number) == offset
+    invariant tree.nodes[root].holds_tags
+      or (not tree.nodes[id].holds_tags and members == old members)
 
     node = tree.nodes[id]
     if node.kind is :array(count) {

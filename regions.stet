@@ -14,6 +14,7 @@ internal fn region_of(
   size: Int,
 ) -> Region {
   proved require plain.lays_out(tree), guarded.lays_out(tree), 0 <= id < tree.nodes.size
+  claim result.size == size, result.plain_size == plain.extents[id].size
 
   Region.new(used_segments(tree, plain, guarded, id), size, plain.extents[id].size)
 }
@@ -88,7 +89,7 @@ fn choice_of(tree: Tree, plain: Geometry, guarded: Geometry, id: Int) -> Choice 
     Segment { offset: shift + span.offset, size: span.size, content: :overlaid }
   })
 
-  Choice { tag_size, plain_size, members, unknown: Region.new(overlaid, size, plain_size) }
+  Choice { tag_size, members, unknown: Region.new(overlaid, size, plain_size) }
 }
 
 // Appends segments, and joins fields that touch in both layouts.

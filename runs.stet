@@ -1,6 +1,8 @@
 // Divides bytes that hold tagged unions into runs, each of which is a guard, a tag or data. Which
 // runs there are depends on what the tags hold.
 
+import ./tree { max_size }
+
 // A `bad_tag` names no member, and then the bytes that any member uses are `overlaid`.
 pub type Role = guard | tag | bad_tag | field | overlaid
 
@@ -10,19 +12,56 @@ pub data Run { start: Int, end: Int, role: Role, in_plain: Int }
 // Some bytes of a record, as segments that lie end to end. `plain_size` is their room in the plain
 // layout.
 pub type Region { pub readonly size: Int, pub readonly plain_size: Int, segments: List<Segment> }
+  claim 0 < @size <= max_size, 0 < @plain_size <= max_size, fill(@segments, @size)
+  claim every segment in @segments { segment.fits(@plain_size) }
+
+// Whether the segments are in order, and each of `size` bytes is in just one.
+spec fn fill(segments: [Segment], size: Int) -> Bool {
+  every i in 0..segments.size {
+    segments[i].size > 0
+      and segments[i].offset == (if i == 0 { 0 } else { segments[i - 1].end() })
+      and segments[i].end() <= size
+      and every j in 0..i { segments[j].end() <= segments[i].offset }
+  } and size == if segments.last() is some(last) { last.end() } else { 0 }
+}
 
 pub data Segment { offset: Int, size: Int, in_plain: Int = 0, content: Content }
+
+spec fn Segment.end(self) -> Int { @offset + @size }
+
+// Whether it has the size of what it holds, and that's within the plain layout.
+inline fn Segment.fits(self, plain_size: Size) -> Bool {
+  0 <= @in_plain <= plain_size and match @content {
+    :guard | :overlaid => true
+    :field => @size <= plain_size - @in_plain
+    :union(choice) => @size == choice.tag_size + choice.unknown.size
+      and choice.unknown.plain_size <= plain_size - @in_plain
+  }
+}
 
 // The elements of an array share one Choice.
 pub type Content = guard | field | overlaid | union(Frozen<Choice>)
 
 // A tagged union. Its regions are what may follow the tag, and `unknown` is for a bad tag.
-pub data Choice { tag_size: Int, plain_size: Int, members: List<Region>, unknown: Region }
+pub data Choice { tag_size: TagSize, members: List<Region>, unknown: Region }
+  where tag_size <= unknown.plain_size
+    and members.all(each => each.size == unknown.size and each.plain_size == unknown.plain_size)
+
+pub type TagSize = Int where it is 1 | 2 | 4
 
 // Makes guards of the bytes that these segments leave.
-pub fn Region.new(used: [Segment], size: Int, plain_size: Int) -> Region {
+pub fn Region.new(used: [Segment], size: Size, plain_size: Size) -> Region {
+  require size > 0, plain_size > 0
+  claim result.size == size, result.plain_size == plain_size
+
   var segments = List<Segment>(), end = 0
   for segment in used {
+    invariant 0 <= end <= size,
+      fill(segments, end),
+      every done in segments { done.fits(plain_size) }
+
+    is_next = end <= segment.offset <= size and 0 < segment.size <= size - segment.offset
+    if not is_next or not segment.fits(plain_size) { panic("a segment is out of place") }
     if end < segment.offset {
       segments.push(Segment { offset: end, size: segment.offset - end, content: :guard })
     }
@@ -42,9 +81,21 @@ pub fn Region.new(used: [Segment], size: Int, plain_size: Int) -> Region {
 pub data Hints { indexes: [Int; 4] = [0; 4] }
 
 // The run that has the byte at `offset`.
-pub inline fn Region.run_at(self, bytes: [u8], offset: Int, edit hints: Hints) -> Run {
+internal inline fn Region.run_at(self, bytes: [u8], offset: Int, edit hints: Hints) -> Run {
+  proved require 0 <= offset < @size <= bytes.size
+  claim 0 <= result.start <= offset < result.end <= @size, 0 <= result.in_plain <= @plain_size
+  claim if result.role is :tag | :field {
+    result.in_plain + (result.end - result.start) <= @plain_size
+  }
+
+  claim never panics
+
   var region: read Region = self, base = 0, plain_base = 0, depth = 0
   loop {
+    invariant 0 <= base <= offset < base + region.size <= @size, 0 <= depth < 4
+    invariant 0 <= plain_base, plain_base + region.plain_size <= @plain_size
+    decreases region.size
+
     index = region.find(offset - base, hints.indexes[depth])
     hints.indexes[depth] = index
     segment = region.segments[index]
@@ -79,6 +130,9 @@ pub inline fn Region.run_at(self, bytes: [u8], offset: Int, edit hints: Hints) -
 // The index of the segment that has the byte at `offset`. A walk usually wants the one that it had
 // last, or a neighbor, or else has just entered the region at one end.
 inline fn Region.find(self, offset: Int, hint: Int) -> Int {
+  proved require 0 <= offset < @size
+  claim 0 <= result < @segments.size, @segments[result].offset <= offset < @segments[result].end()
+
   if @segments.get(hint) is some(last) {
     if last.offset <= offset < last.offset + last.size { return hint }
     if offset == last.offset + last.size { return hint + 1 }
@@ -90,7 +144,7 @@ inline fn Region.find(self, offset: Int, hint: Int) -> Int {
   @segments.partition_point(each => each.offset + each.size <= offset)
 }
 
-pub inline fn read_tag(bytes: [u8], offset: Int, size: Int) -> Int {
+pub inline fn read_tag(bytes: [u8], offset: Int, size: TagSize) -> Size {
   match size {
     1 => Int(bytes[offset])
     2 => Int(bytes.load_le16(offset))

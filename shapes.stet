@@ -13,6 +13,15 @@ pub type Shape =
   | group(Grouping, List<Field>)
   | tagged(Int, List<Field>)
 
+pub spec fn Shape.has_tags(self) -> Bool {
+  match self {
+    :scalar(_) => false
+    :array(element, _) => element.has_tags()
+    :group(_, fields) => any each in fields { each.shape.has_tags() }
+    :tagged(_, _) => true
+  }
+}
+
 pub data Scalar { content: Content, size: Int, alignment: Int }
 
 pub type Grouping = record | fixed | packed | union

@@ -50,7 +50,7 @@ pub data Node {
   // Whether it's the union of a tagged union's members.
   is_switched: Bool = false,
   is_in_plain_union: Bool = false,
-  // Whether it's a tagged union, or has one inside it.
+  // Whether it's a tagged union or its members, or has one inside it.
   holds_tags: Bool = false,
 }
 
@@ -79,12 +79,18 @@ pub spec fn is_complete(nodes: [Node], id: Int) -> Bool {
     and node.start_alignment.is_power_of_two()
     and (if node.kind is :scalar(_) { node.scalar_size % node.alignment == 0 })
     and every child in children { id < child < nodes.size and nodes[child].parent == id }
+    and (if node.is_switched { node.holds_tags })
+    and every child in children {
+      if nodes[child].holds_tags { node.holds_tags }
+    }
     and every i in 0..children.size {
       every j in 0..i { children[j] < children[i] }
     }
 }
 
 pub fn Tree.new(shape: Shape) -> Tree fails BadShape {
+  claim if succeeds { result.nodes[root].holds_tags == shape.has_tags() }
+
   var draft = Draft { nodes: [] }
   _ = draft.add(shape, Node {})
   Tree { nodes: draft.nodes }
@@ -103,10 +109,12 @@ spec fn is_subtree(nodes: [Node], first: Int) -> Bool {
 // Adds a shape and all that's in it. `context` has what the node gets from its field and parent.
 fn Draft.add(edit self, shape: Shape, take context: Node) -> Int fails BadShape {
   proved require context.children.is_empty(), context.alignment == 1, context.start_alignment == 1
+  proved require not context.is_switched, not context.holds_tags
   claim if succeeds {
     result == old @nodes.size
       and is_subtree(@nodes, result)
       and @nodes[result].parent == context.parent
+      and @nodes[result].holds_tags == shape.has_tags()
       and every id in 0..result { @nodes[id] == (old @nodes)[id] }
   }
 
@@ -150,9 +158,12 @@ fn Draft.add_fields(edit self, id: Int, fields: [Field], is_packed: Bool) fails 
   proved require id == @nodes.size - 1, id >= 0, fields.size > 0
   proved require @nodes[id].kind is :group(_), @nodes[id].children.is_empty()
   proved require @nodes[id].alignment == 1, @nodes[id].start_alignment == 1
+  proved require if @nodes[id].is_switched { @nodes[id].holds_tags }
   claim if succeeds {
     is_subtree(@nodes, id)
       and @nodes[id].parent == (old @nodes)[id].parent
+      and @nodes[id].holds_tags
+        == ((old @nodes)[id].holds_tags or any each in fields { each.shape.has_tags() })
       and every other in 0..id { @nodes[other] == (old @nodes)[other] }
   }
 
@@ -160,6 +171,8 @@ fn Draft.add_fields(edit self, id: Int, fields: [Field], is_packed: Bool) fails 
   for index, field in fields {
     invariant if index == 0 { @nodes == old @nodes } else { is_subtree(@nodes, id) }
     invariant @nodes[id].kind is :group(_), @nodes[id].parent == (old @nodes)[id].parent
+    invariant @nodes[id].holds_tags
+      == ((old @nodes)[id].holds_tags or any each in fields[..index] { each.shape.has_tags() })
 
     var context = @context_inside(id)
     context.name = field.name
@@ -186,6 +199,7 @@ fn Draft.add_tag_and_members(edit self, id: Int, tag_size: Int, members: [Field]
   claim if succeeds {
     is_subtree(@nodes, id)
       and @nodes[id].parent == (old @nodes)[id].parent
+      and @nodes[id].holds_tags
       and every other in 0..id { @nodes[other] == (old @nodes)[other] }
   }
 
@@ -203,7 +217,7 @@ fn Draft.add_tag_and_members(edit self, id: Int, tag_size: Int, members: [Field]
     is_sensitive: true,
   })
 
-  @nodes.push(Node { ..inside, kind: :group(:union), is_switched: true })
+  @nodes.push(Node { ..inside, kind: :group(:union), is_switched: true, holds_tags: true })
   @add_fields(union, members, is_packed: false)
   @adopt(id, tag, tag_size)
   @adopt(id, union, @nodes[union].alignment)
