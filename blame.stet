@@ -84,7 +84,7 @@ internal fn Scene.add_tagged_damage(
   changed: [ChangedByte],
   at: Int,
 ) {
-  record = @memory[at..at + @record_size]
+  record = @memory[at..at + region.size]
   guards = guards_and_bad_tags(region, record)
   scene = Scene { ..self, guards }
   var rest = changed
@@ -106,6 +106,8 @@ internal fn Scene.add_tagged_damage(
 
 // A bad tag is blamed like a guard whose bytes have all changed.
 fn guards_and_bad_tags(region: Region, record: [u8]) -> List<Span> {
+  proved require record.size == region.size
+
   (tagged.guards(region, record) + tagged.bad_tags(region, record)).sorted_by(span => span.offset)
 }
 
@@ -157,7 +159,7 @@ fn Scene.previous_end(self, at: Int, number: Int) -> Int? {
   while start > @first_at {
     start -= @record_size
     region = @region else return start - at + @guards[@guards.size - 1].end()
-    guards = guards_and_bad_tags(region, @memory[start..start + @record_size])
+    guards = guards_and_bad_tags(region, @memory[start..start + region.size])
     if guards.last() is some(last) { return start - at + last.end() }
   }
 

@@ -1,6 +1,8 @@
 // Divides bytes that hold tagged unions into runs, each of which is a guard, a tag or data. Which
 // runs there are depends on what the tags hold.
 
+part lemmas/runs
+
 import ./tree { max_size }
 
 // A `bad_tag` names no member, and then the bytes that any member uses are `overlaid`.
@@ -77,6 +79,43 @@ pub fn Region.new(used: [Segment], size: Size, plain_size: Size) -> Region {
   Region { size, plain_size, segments }
 }
 
+// What the byte at `offset` is, by the tags in `bytes`.
+pub spec fn Region.role(self, bytes: [u8], offset: Int) -> Role {
+  opaque
+
+  claim if result is not :field { 0 <= offset < @size }
+
+  @role_from(bytes, 0, offset)
+}
+
+// Only tags decide the roles, and only those before a byte decide whether it's a guard.
+pub proof fn tags_decide(region: Region, a: [u8], b: [u8], limit: Int) {
+  require every i in 0..limit {
+    if region.role(a, i) is :tag | :bad_tag { a.get(i) == b.get(i) }
+  }
+
+  claim every i in 0..=limit {
+    (region.role(a, i) is :guard) == (region.role(b, i) is :guard)
+  }
+
+  claim if limit >= region.size {
+    every i: Int { region.role(a, i) == region.role(b, i) }
+  }
+
+  prove every i: Int {
+    region.role(a, i) == region.role_from(a, 0, i)
+      and region.role(b, i) == region.role_from(b, 0, i)
+  }
+
+  prove every i: Int {
+    (if i <= limit {
+      (region.role(a, i) is :guard) == (region.role(b, i) is :guard)
+    }) and if limit >= region.size { region.role(a, i) == region.role(b, i) }
+  } by {
+    role_is_decided(region, a, b, 0, limit, i)
+  }
+}
+
 // The segments that the last search found, by their depth. They only make the next one faster.
 pub data Hints { indexes: [Int; 4] = [0; 4] }
 
@@ -88,16 +127,22 @@ internal inline fn Region.run_at(self, bytes: [u8], offset: Int, edit hints: Hin
     result.in_plain + (result.end - result.start) <= @plain_size
   }
 
+  claim every i in result.start..result.end { @role(bytes, i) == result.role }
   claim never panics
 
   var region: read Region = self, base = 0, plain_base = 0, depth = 0
   loop {
     invariant 0 <= base <= offset < base + region.size <= @size, 0 <= depth < 4
     invariant 0 <= plain_base, plain_base + region.plain_size <= @plain_size
+    invariant every i in base..base + region.size {
+      @role(bytes, i) == region.role_from(bytes, base, i)
+    }
+
     decreases region.size
 
     index = region.find(offset - base, hints.indexes[depth])
     hints.indexes[depth] = index
+    proof segment_has_roles(region, bytes, base, index)
     segment = region.segments[index]
     start = base + segment.offset
     in_plain = plain_base + segment.in_plain
@@ -144,7 +189,20 @@ inline fn Region.find(self, offset: Int, hint: Int) -> Int {
   @segments.partition_point(each => each.offset + each.size <= offset)
 }
 
+// The little-endian number in `size` bytes.
+spec fn number_at(bytes: [u8], offset: Int, size: TagSize) -> Int {
+  low = byte_at(bytes, offset)
+  if size == 1 { return low }
+  pair = low + 0x100 * byte_at(bytes, offset + 1)
+  if size == 2 { return pair }
+  pair + 0x1_0000 * byte_at(bytes, offset + 2) + 0x100_0000 * byte_at(bytes, offset + 3)
+}
+
+spec fn byte_at(bytes: [u8], offset: Int) -> Int { Int(bytes.get(offset) else 0) }
+
 pub inline fn read_tag(bytes: [u8], offset: Int, size: TagSize) -> Size {
+  claim result == number_at(bytes, offset, size)
+
   match size {
     1 => Int(bytes[offset])
     2 => Int(bytes.load_le16(offset))

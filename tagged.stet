@@ -7,6 +7,8 @@ import ./spans { Span }
 
 // Sets the active members' guards.
 internal fn arm(region: Region, edit record: [u8], pattern: Pattern) {
+  proved require record.size == region.size
+
   var offset = 0, hints = Hints {}
   while offset < region.size {
     run = region.run_at(record, offset, edit hints)
@@ -17,6 +19,8 @@ internal fn arm(region: Region, edit record: [u8], pattern: Pattern) {
 
 // Whether every tag names a member, and every guard is as it was set.
 internal fn is_intact(region: Region, record: [u8], pattern: Pattern) -> Bool {
+  proved require record.size == region.size
+
   var offset = 0, hints = Hints {}
   while offset < region.size {
     run = region.run_at(record, offset, edit hints)
@@ -30,6 +34,8 @@ internal fn is_intact(region: Region, record: [u8], pattern: Pattern) -> Bool {
 
 // The record's guards, in order. Any that touch are joined.
 internal fn guards(region: Region, record: [u8]) -> List<Span> {
+  proved require record.size == region.size
+
   var found = List<Span>(), offset = 0, hints = Hints {}
   while offset < region.size {
     run = region.run_at(record, offset, edit hints)
@@ -49,6 +55,8 @@ internal fn guards(region: Region, record: [u8]) -> List<Span> {
 
 // The record's tags that name no member, in order.
 internal fn bad_tags(region: Region, record: [u8]) -> List<Span> {
+  proved require record.size == region.size
+
   var found = List<Span>(), offset = 0, hints = Hints {}
   while offset < region.size {
     run = region.run_at(record, offset, edit hints)
@@ -64,6 +72,8 @@ internal fn bad_tags(region: Region, record: [u8]) -> List<Span> {
 
 // Each changed guard byte of the record, in order.
 internal fn changed_bytes(region: Region, record: [u8], pattern: Pattern) -> List<ChangedByte> {
+  proved require record.size == region.size
+
   var changed = List<ChangedByte>(), offset = 0, hints = Hints {}
   while offset < region.size {
     run = region.run_at(record, offset, edit hints)
@@ -84,6 +94,8 @@ internal fn changed_bytes(region: Region, record: [u8], pattern: Pattern) -> Lis
 
 // Updates the guards of a record whose bytes have been copied from where it had another pattern.
 internal fn rearm(region: Region, edit record: [u8], pattern: Pattern, earlier: Pattern) {
+  proved require record.size == region.size
+
   var offset = 0, hints = Hints {}
   while offset < region.size {
     run = region.run_at(record, offset, edit hints)
@@ -95,6 +107,8 @@ internal fn rearm(region: Region, edit record: [u8], pattern: Pattern, earlier: 
 // Orders two records by their tags and active members. They have the same runs up to the first byte
 // of those that differs.
 internal fn compare(region: Region, a: [u8], b: [u8]) -> Int {
+  proved require a.size == region.size, b.size == region.size
+
   var offset = 0, hints = Hints {}
   while offset < region.size {
     run = region.run_at(a, offset, edit hints)
@@ -110,6 +124,8 @@ internal fn compare(region: Region, a: [u8], b: [u8]) -> Int {
 
 // Refuses a tag that names no member. The bytes begin at `at` in their memory.
 internal fn check_tags(region: Region, bytes: [u8], at: Size) fails Refusal {
+  proved require bytes.size == region.size
+
   var offset = 0, hints = Hints {}
   while offset < region.size {
     run = region.run_at(bytes, offset, edit hints)
@@ -123,6 +139,8 @@ internal fn check_tags(region: Region, bytes: [u8], at: Size) fails Refusal {
 // comes through here.
 internal fn assign(region: Region, edit record: [u8], start: Size, pattern: Pattern, source: [u8])
     fails Refusal {
+  proved require start + region.size <= record.size, source.size == region.size
+
   check_target(region, record, start, pattern, source)
 
   // This goes backward, so that the old tags last until the bytes that they describe are done.
@@ -144,6 +162,8 @@ internal fn assign(region: Region, edit record: [u8], start: Size, pattern: Patt
 // Refuses an `assign` that would hide damage.
 fn check_target(region: Region, record: [u8], start: Size, pattern: Pattern, source: [u8])
     fails Refusal {
+  proved require start + region.size <= record.size, source.size == region.size
+
   var offset = 0, hints = Hints {}
   while offset < region.size {
     run = region.run_at(record[start..], offset, edit hints)
@@ -163,6 +183,8 @@ fn check_target(region: Region, record: [u8], start: Size, pattern: Pattern, sou
 
 // The tags and active members in their plain layout, with zeros for the rest.
 internal fn pack(region: Region, bytes: [u8]) -> List<u8> {
+  proved require bytes.size == region.size
+
   var value = List.filled(region.plain_size, u8(0)), offset = 0, hints = Hints {}
   while offset < region.size {
     run = region.run_at(bytes, offset, edit hints)

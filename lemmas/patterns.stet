@@ -209,3 +209,65 @@ proof fn word_is_shifted(patterns: Patterns, at: Size, old_at: Size, word: Word,
   word_has_pattern(patterns, at, word)
   word_has_pattern(patterns, old_at, word)
 }
+
+proof fn word_is_expected(pattern: Pattern, word: Word) {
+  require word.is_sound(), word.offset < max_size
+  claim every lane in 0..8 {
+    pattern.expected(word.offset + lane) == byte_of(word.pattern(pattern.tag), lane)
+  }
+}
+
+proof fn word_is_checked(
+  pattern: Pattern,
+  word: Word,
+  found: u64,
+  record: [u8],
+  start: Int,
+  end: Int,
+) {
+  require word.is_sound(), word.offset < max_size, 0 <= start, end <= record.size
+  require every lane in 0..8 {
+    byte_of(found, lane) == (record.get(word.offset + lane) else 0)
+  }
+
+  require every lane in 0..8 {
+    byte_of(word.mask, lane) == if start <= word.offset + lane < end { 0xff } else { 0 }
+  }
+
+  claim (word.damage(found, pattern.tag) == 0)
+    == every i in max(start, word.offset)..min(end, word.offset + 8) {
+      record[i] == pattern.expected(i)
+    }
+
+  word_is_expected(pattern, word)
+  damage_by_bytes(word, found, pattern.tag)
+  prove every i in word.offset..word.offset + 8 {
+    (byte_of(word.damage(found, pattern.tag), i - word.offset) != 0)
+      == (start <= i < end and record[i] != pattern.expected(i))
+  } by {
+    lane_is_checked(word, found, pattern.tag, i - word.offset)
+  }
+}
+
+proof fn lane_is_checked(word: Word, found: u64, tag: u64, lane: Int) {
+  require 0 <= lane < 8, byte_of(word.mask, lane) is 0 | 0xff
+  claim (byte_of(word.damage(found, tag), lane) != 0)
+    == (byte_of(word.mask, lane) != 0 and byte_of(found, lane) != byte_of(word.pattern(tag), lane))
+
+  damage_by_bytes(word, found, tag)
+}
+
+proof fn word_is_replaced(pattern: Pattern, earlier: Pattern, word: Word, found: u64) {
+  require word.is_sound(), word.offset < max_size
+  claim every lane in 0..8 {
+    byte_of(word.retagged(found, earlier.tag, pattern.tag), lane)
+      == if byte_of(word.mask, lane) == 0 {
+        byte_of(found, lane)
+      } else {
+        byte_of(found, lane) ^ pattern.shift(earlier, word.offset + lane)
+      }
+  }
+
+  word_is_expected(pattern, word)
+  word_is_expected(earlier, word)
+}

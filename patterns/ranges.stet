@@ -10,28 +10,65 @@ pub inline fn Pattern.new(salt: u64, at: Size) -> Pattern {
   Pattern { at, tag: record_tag(salt, at) }
 }
 
+pub spec fn Pattern.expected(self, offset: Int) -> u8 {
+  opaque
+
+  if not 0 <= offset <= max_size { return 0 }
+  lane = offset % 8
+  byte_of(word_at(offset - lane, 0).pattern(@tag), lane)
+}
+
 pub inline fn Pattern.byte(self, offset: Size) -> u8 {
+  claim result == @expected(offset)
+
   u8.wrap(word_at(offset & ~7, 0).pattern(@tag) >> (8 * (offset & 7)))
 }
 
 // The word at `offset`, with a mask for its bytes from `start` up to `end`.
 inline fn word_within(offset: Size, start: Size, end: Size) -> Word {
+  proved require offset % 8 == 0, start < end, start - 8 < offset < end
+  claim result.offset == offset, result.is_sound()
+  claim every lane in 0..8 {
+    byte_of(result.mask, lane) == if start <= offset + lane < end { 0xff } else { 0 }
+  }
+
   word_at(offset, byte_mask(max(start - offset, 0), min(end - offset, 8)))
 }
 
-pub inline fn Pattern.set(self, edit record: [u8], start: Size, end: Size) {
+internal inline fn Pattern.set(self, edit record: [u8], start: Size, end: Size) {
+  proved require start < end <= record.size
+  claim every i in 0..record.size {
+    record[i] == if start <= i < end { @expected(i) } else { (old record)[i] }
+  }
+
   var offset = start & ~7
   while offset < end {
-    store(edit record, offset, word_within(offset, start, end).armed(load(record, offset), @tag))
+    invariant offset % 8 == 0, start - 8 < offset, offset >= 0
+    invariant every i in 0..record.size {
+      record[i] == if start <= i < min(offset, end) { @expected(i) } else { (old record)[i] }
+    }
+
+    word = word_within(offset, start, end)
+    proof word_is_expected(self, word)
+    store(edit record, offset, word.armed(load(record, offset), @tag))
     offset += 8
   }
 }
 
 // Whether the bytes from `start` up to `end` are as `set` leaves them.
-pub inline fn Pattern.is_set(self, record: [u8], start: Size, end: Size) -> Bool {
+internal inline fn Pattern.is_set(self, record: [u8], start: Size, end: Size) -> Bool {
+  proved require start < end <= record.size
+  claim result == every i in start..end { record[i] == @expected(i) }
+
   var offset = start & ~7
   while offset < end {
-    if word_within(offset, start, end).damage(load(record, offset), @tag) != 0 { return false }
+    invariant offset % 8 == 0, start - 8 < offset, offset >= 0
+    invariant every i in start..min(offset, end) { record[i] == @expected(i) }
+
+    word = word_within(offset, start, end)
+    found = load(record, offset)
+    proof word_is_checked(self, word, found, record, start, end)
+    if word.damage(found, @tag) != 0 { return false }
     offset += 8
   }
 
@@ -40,11 +77,40 @@ pub inline fn Pattern.is_set(self, record: [u8], start: Size, end: Size) -> Bool
 
 // Changes the bytes from one pattern to this one. They end up as far from it as they were from
 // that.
-pub inline fn Pattern.replace(self, edit record: [u8], start: Size, end: Size, earlier: Pattern) {
+internal inline fn Pattern.replace(
+  self,
+  edit record: [u8],
+  start: Size,
+  end: Size,
+  earlier: Pattern,
+) {
+  proved require start < end <= record.size
+  claim every i in 0..record.size {
+    record[i]
+      == if start <= i < end { (old record)[i] ^ @shift(earlier, i) } else { (old record)[i] }
+  }
+
   var offset = start & ~7
   while offset < end {
+    invariant offset % 8 == 0, start - 8 < offset, offset >= 0
+    invariant every i in 0..record.size {
+      record[i]
+        == if start <= i < min(offset, end) {
+          (old record)[i] ^ @shift(earlier, i)
+        } else {
+          (old record)[i]
+        }
+    }
+
     word = word_within(offset, start, end)
-    store(edit record, offset, word.retagged(load(record, offset), earlier.tag, @tag))
+    found = load(record, offset)
+    proof word_is_replaced(self, earlier, word, found)
+    store(edit record, offset, word.retagged(found, earlier.tag, @tag))
     offset += 8
   }
+}
+
+// The bits in which two patterns differ.
+pub spec fn Pattern.shift(self, earlier: Pattern, offset: Int) -> u8 {
+  @expected(offset) ^ earlier.expected(offset)
 }

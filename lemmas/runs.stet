@@ -1,0 +1,92 @@
+// The terms and lemmas that only the proofs about runs use.
+
+part of runs
+
+// The role of the byte at `index`, if the region begins at `base`. It's a field if it's outside.
+spec fn Region.role_from(self, bytes: [u8], base: Int, index: Int) -> Role {
+  decreases @size
+
+  segment = @segments.first_where(each => each.has(index - base)) else return :field
+  :union(choice) = segment.content else return segment.role()
+  start = base + segment.offset
+  number = number_at(bytes, start, choice.tag_size)
+  if index >= start + choice.tag_size {
+    choice.region_for(number).role_from(bytes, start + choice.tag_size, index)
+  } else if number < choice.members.size {
+    :tag
+  } else {
+    :bad_tag
+  }
+}
+
+spec fn Segment.has(self, offset: Int) -> Bool { @offset <= offset < @end() }
+
+spec fn Segment.role(self) -> Role {
+  match @content {
+    :guard => :guard
+    :overlaid => :overlaid
+    else => :field
+  }
+}
+
+spec fn Choice.region_for(self, number: Int) -> Region { @members.get(number) else @unknown }
+
+// A segment decides the roles of all of its bytes.
+proof fn segment_has_roles(region: Region, bytes: [u8], base: Int, position: Int) {
+  require 0 <= position < region.segments.size
+
+  spec segment = region.segments[position]
+  spec start = base + segment.offset
+  claim every index in start..start + segment.size {
+    region.role_from(bytes, base, index)
+      == if segment.content is :union(choice) {
+        number = number_at(bytes, start, choice.tag_size)
+        if index >= start + choice.tag_size {
+          choice.region_for(number).role_from(bytes, start + choice.tag_size, index)
+        } else if number < choice.members.size {
+          :tag
+        } else {
+          :bad_tag
+        }
+      } else {
+        segment.role()
+      }
+  }
+}
+
+proof fn role_is_decided(region: Region, a: [u8], b: [u8], base: Int, limit: Int, index: Int) {
+  require every i in base..min(limit, base + region.size) {
+    if region.role_from(a, base, i) is :tag | :bad_tag { a.get(i) == b.get(i) }
+  }
+
+  decreases region.size
+  claim if index <= limit {
+    (region.role_from(a, base, index) is :guard) == (region.role_from(b, base, index) is :guard)
+  }
+
+  claim if limit >= base + region.size {
+    region.role_from(a, base, index) == region.role_from(b, base, index)
+  }
+
+  if region.segments.find_where(each => each.has(index - base)) is some(position) {
+    spec segment = region.segments[position]
+    segment_has_roles(region, a, base, position)
+    segment_has_roles(region, b, base, position)
+    if segment.content is :union(choice) {
+      spec start = base + segment.offset
+      spec end = start + choice.tag_size
+      if end <= limit {
+        prove every i in start..end { a.get(i) == b.get(i) }
+        prove number_at(a, start, choice.tag_size) == number_at(b, start, choice.tag_size)
+        role_is_decided(
+          choice.region_for(number_at(a, start, choice.tag_size)),
+          a,
+          b,
+          end,
+          limit,
+          index,
+        )
+      }
+    }
+  }
+}
