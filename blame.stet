@@ -84,11 +84,18 @@ internal fn Scene.add_tagged_damage(
   changed: [ChangedByte],
   at: Int,
 ) {
+  claim reported_bytes(found) == reported_bytes(old found) + changed
+  claim every damage in found {
+    (old found).has(damage) or not damage.bytes.is_empty() or damage.bad_tag is not none
+  }
+
   record = @memory[at..at + region.size]
   guards = guards_and_bad_tags(region, record)
   scene = Scene { ..self, guards }
   var rest = changed
   for tag in tagged.bad_tags(region, record) {
+    invariant reported_bytes(found) + rest == reported_bytes(old found) + changed
+
     before = rest.partition_point(byte => byte.offset < at + tag.offset)
     scene.add_damage(edit found, rest[..before], at)
     rest = rest[before..]

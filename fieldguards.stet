@@ -5,13 +5,13 @@ pub module
 import ./blame { Scene, reported_bytes }
 import ./coverage { Coverage, is_followed, is_followed_while }
 import ./geometry { Geometry }
-import ./patterns { Pattern, Patterns, are_in_order }
+import ./patterns { Patterns, are_in_order }
 import ./placement
 import ./places
 import ./ranking { Ranked }
+import ./records { Tagged }
 import ./refusals
 import ./regions
-import ./runs { Region }
 import ./spans { are_apart, covers, holds_data, lie_within }
 import ./tagged
 import ./tree { Active, Tree, max_size, root }
@@ -76,7 +76,7 @@ pub type Layout {
   scores: Map<Int, Int>,
   patterns: Patterns,
   // Where the guards are for each choice of members. It's none if there's no tagged union.
-  region: Region?,
+  tagged: Tagged?,
 }
   claim @plain.lays_out(@tree), @guarded.lays_out(@tree), @size == @guarded.record_size(@tree)
   claim @size > 0, are_apart(@guards), are_apart(@used)
@@ -88,8 +88,8 @@ pub type Layout {
   claim lie_within(@used, @size), lie_within(@guards, @size)
   claim every offset in 0..@size { covers(@guards, offset) != covers(@used, offset) }
 
-  claim (@region is not none) == @tree.nodes[root].holds_tags
-  claim if @region is some(region) { region.size == @size }
+  claim (@tagged is not none) == @tree.nodes[root].holds_tags
+  claim if @tagged is some(unions) { unions.region.size == @size }
 
   // The masks cover exactly the guard bytes.
   claim @patterns.record_size == @size
@@ -122,6 +122,7 @@ pub fn plan(shape: Shape, budget: Int, guard_size: GuardSize = 1, seed: u64 = 0)
   guarded =
     Coverage.new(checked, placement.place_guards(checked, padding, ranked, budget, guard_size))
   size = guarded.geometry.record_size(checked)
+  masks = Patterns.new(guarded.guards, size, seed)
   Layout {
     size,
     alignment: checked.nodes[root].alignment,
@@ -133,12 +134,15 @@ pub fn plan(shape: Shape, budget: Int, guard_size: GuardSize = 1, seed: u64 = 0)
     ),
     used: guarded.used,
     scores: Map.of(ranked, each => (each.array, each.score)),
-    patterns: Patterns.new(guarded.guards, size, seed),
-    region: if checked.nodes[root].holds_tags {
-      regions.region_of(checked, plain, guarded.geometry, root, size)
+    tagged: if checked.nodes[root].holds_tags {
+      Tagged {
+        region: regions.region_of(checked, plain, guarded.geometry, root, size),
+        salt: masks.salt,
+      }
     } else {
       none
     },
+    patterns: masks,
     tree: checked,
     plain,
     guarded: guarded.geometry,
@@ -272,23 +276,31 @@ pub inline fn Layout.fits(self, memory: [u8], at: Int, count: Int = 1) -> Bool {
 }
 
 // Whether the shape has a tagged union.
-pub fn Layout.has_tags(self) -> Bool { @region is not none }
-
-inline fn Layout.pattern(self, at: Size) -> Pattern { Pattern.new(@patterns.salt, at) }
+pub fn Layout.has_tags(self) -> Bool { @tagged is not none }
 
 // The bytes of a record that are guards just now, in order and from its start. That's `guards`, and
 // whatever else its active members don't use.
 pub fn Layout.guards_now(self, memory: [u8], at: Int) -> List<Span> {
   require @fits(memory, at)
+  claim are_apart(result)
+  claim every offset in 0..@size { covers(result, offset) != @is_field_now(memory, at, offset) }
 
-  region = @region else return @guards
-  tagged.guards(region, memory[at..at + @size])
+  unions = @tagged else return @guards
+  tagged.guards(unions.region, memory[at..at + @size])
 }
 
 // Whether the byte at `offset` in a record belongs to a field.
 pub spec fn Layout.is_field(self, offset: Int) -> Bool { covers(@used, offset) }
 
-// What the memory should hold at `index`, if that's a guard byte of one of these records.
+// Whether it belongs to a tag, or to a field that isn't in an inactive member, in the record at
+// `at`.
+pub spec fn Layout.is_field_now(self, memory: [u8], at: Int, offset: Int) -> Bool {
+  unions = @tagged else return @is_field(offset)
+  record = memory.slice(at, at + @size) else return false
+  0 <= offset < @size and unions.region.role(record, offset) is not :guard
+}
+
+// What the memory should hold at `index`, if that's in the `guards` of one of these records.
 pub spec fn Layout.expected(self, at: Int, count: Int, index: Int) -> u8? {
   spec offset = (index - at) % @size
   claim if 0 <= at <= at + count * @size <= max_size {
@@ -307,6 +319,25 @@ pub spec fn Layout.expected(self, at: Int, count: Int, index: Int) -> u8? {
   if 0 <= at <= end <= max_size { @patterns.expected_in(at, end, index) } else { none }
 }
 
+// The same, for a byte that's a guard just now.
+pub spec fn Layout.expected_now(self, memory: [u8], at: Int, count: Int, index: Int) -> u8? {
+  claim if not @has_tags() { result == @expected(at, count, index) }
+  claim if result is some(byte) {
+    at <= index < at + count * @size and patterns.stands_out(byte, (index - at) % @size)
+  }
+
+  unions = @tagged else return @expected(at, count, index)
+  end = at + count * @size
+  if 0 <= at <= end <= max_size { unions.expected_in(memory, at, end, index) } else { none }
+}
+
+// Whether the byte at `index` is in a tag of one of these records that names no member.
+pub spec fn Layout.is_bad_tag(self, memory: [u8], at: Int, count: Int, index: Int) -> Bool {
+  unions = @tagged else return false
+  end = at + count * @size
+  0 <= at <= end <= max_size and unions.role_in(memory, at, end, index) is some(:bad_tag)
+}
+
 // A record's guards are the same whether it's handled alone or with others.
 pub proof fn grouping_is_ignored(layout: Layout, at: Size, count: Size, number: Int) {
   spec start = at + number * layout.size
@@ -321,12 +352,12 @@ pub proof fn grouping_is_ignored(layout: Layout, at: Size, count: Size, number: 
 
 // Whether the byte at `index` is a guard of one of these records, and isn't as it was set.
 pub spec fn Layout.is_changed(self, memory: [u8], at: Int, count: Int, index: Int) -> Bool {
-  @expected(at, count, index) is some(byte) and memory.get(index) != byte
+  @expected_now(memory, at, count, index) is some(byte) and memory.get(index) != byte
 }
 
 // What a move keeps of the byte at `index`: a field's value, or the bits of a guard that changed.
 pub spec fn Layout.content(self, memory: [u8], at: Int, count: Int, index: Int) -> u8 {
-  (memory.get(index) else 0) ^ (@expected(at, count, index) else 0)
+  (memory.get(index) else 0) ^ (@expected_now(memory, at, count, index) else 0)
 }
 
 // Makes new records, with their fields zeroed, their first members active and their guards set.
@@ -334,9 +365,13 @@ pub fn Layout.initialize(self, edit memory: [u8], at: Int, count: Int = 1) {
   require @fits(memory, at, count)
   claim never allocates
   claim never panics
-  claim @has_tags() or every i in 0..memory.size {
+  claim every i in 0..memory.size {
     memory[i]
-      == if at <= i < at + count * @size { @expected(at, count, i) else 0 } else { (old memory)[i] }
+      == if at <= i < at + count * @size {
+        @expected_now(memory, at, count, i) else 0
+      } else {
+        (old memory)[i]
+      }
   }
 
   memory[at..at + count * @size].fill(0)
@@ -349,14 +384,16 @@ pub fn Layout.arm(self, edit memory: [u8], at: Int, count: Int = 1) {
   require @fits(memory, at, count)
   claim never allocates
   claim never panics
-  claim @has_tags()
-    or every i in 0..memory.size { memory[i] == (@expected(at, count, i) else (old memory)[i]) }
-
-  region = @region else return @patterns.arm(edit memory, at, at + count * @size)
-  for number in 0..count {
-    start = at + number * @size
-    tagged.arm(region, edit memory[start..start + @size], @pattern(start))
+  claim every i in 0..memory.size {
+    memory[i] == (@expected_now(old memory, at, count, i) else (old memory)[i])
   }
+
+  claim every i: Int {
+    @expected_now(memory, at, count, i) == @expected_now(old memory, at, count, i)
+  }
+
+  if @tagged is some(unions) { return unions.arm(edit memory, at, at + count * @size) }
+  @patterns.arm(edit memory, at, at + count * @size)
 }
 
 // Whether every guard of these records is as it was set, and every tag names a member.
@@ -364,15 +401,12 @@ pub fn Layout.is_intact(self, memory: [u8], at: Int, count: Int = 1) -> Bool {
   require @fits(memory, at, count)
   claim never allocates
   claim never panics
-  claim @has_tags() or result == every i in 0..memory.size { not @is_changed(memory, at, count, i) }
-
-  region = @region else return @patterns.first_damaged(memory, at, at + count * @size) is none
-  for number in 0..count {
-    start = at + number * @size
-    if not tagged.is_intact(region, memory[start..start + @size], @pattern(start)) { return false }
+  claim result == every i in 0..memory.size {
+    not @is_changed(memory, at, count, i) and not @is_bad_tag(memory, at, count, i)
   }
 
-  true
+  if @tagged is some(unions) { return unions.is_intact(memory, at, at + count * @size) }
+  @patterns.first_damaged(memory, at, at + count * @size) is none
 }
 
 // Every damaged guard of these records, in order, with its changed bytes and what probably overran.
@@ -381,14 +415,14 @@ pub fn Layout.scan(self, memory: [u8], at: Int, count: Int = 1) -> List<Damage> 
   require @fits(memory, at, count)
 
   // Every changed guard byte is reported once, at its exact offset, and no other byte is.
-  claim @has_tags() or every i in 0..memory.size {
+  claim every i in 0..memory.size {
     if @is_changed(memory, at, count, i) {
       any byte in reported_bytes(result) { byte.offset == i }
     }
   }
 
-  claim @has_tags() or every byte in reported_bytes(result) {
-    byte.is_true(memory, @expected(at, count, byte.offset))
+  claim every byte in reported_bytes(result) {
+    byte.is_true(memory, @expected_now(memory, at, count, byte.offset))
   }
 
   claim are_in_order(reported_bytes(result))
@@ -403,12 +437,12 @@ pub fn Layout.scan(self, memory: [u8], at: Int, count: Int = 1) -> List<Damage> 
     guards: @guards,
     scores: @scores,
     record_size: @size,
-    region: @region,
+    region: @tagged?.region,
     memory,
     first_at: at,
   }
 
-  if @region is some(region) { return @scan_tagged(scene, region, at, count) }
+  if @tagged is some(unions) { return unions.scan(scene, at, end) }
 
   var found = List<Damage>(), next = at
   while @patterns.first_damaged(memory, next, end) is some(record_at) {
@@ -443,19 +477,6 @@ pub fn Layout.scan(self, memory: [u8], at: Int, count: Int = 1) -> List<Damage> 
   found
 }
 
-fn Layout.scan_tagged(self, scene: Scene, region: Region, at: Int, count: Int) -> List<Damage> {
-  var found = List<Damage>()
-  for number in 0..count {
-    start = at + number * @size
-    record = scene.memory[start..start + @size]
-    if tagged.is_intact(region, record, @pattern(start)) { continue }
-    changed = tagged.changed_bytes(region, record, @pattern(start))
-    scene.add_tagged_damage(edit found, region, changed, start)
-  }
-
-  found
-}
-
 // Gives the record at `to` the fields and members of the one at `from`. Both have to be
 // initialized. Any damage stays where it happened, so it's refused if a damaged guard byte would
 // become data, or if either record has a tag that names no member.
@@ -464,32 +485,27 @@ pub fn Layout.copy_record(self, edit memory: [u8], to: Int, from: Int) fails Ref
   require to == from or (to - from).abs() >= @size
   claim never allocates
   claim never panics
-  claim @has_tags() or succeeds
+  claim fails == @refuses_copy(old memory, to, old memory, from)
+  claim if fails {
+    memory == old memory
+  } else {
+    @is_copy(old memory, memory, to, old memory, from)
+  }
+
   claim @has_tags() or every i in 0..memory.size {
     memory[i] == (old memory)[if @is_field(i - to) { from + (i - to) } else { i }]
   }
 
-  if @region is some(region) {
-    tagged.check_tags(region, memory[from..from + @size], from)
-    if to < from {
-      tagged.assign(
-        region,
-        edit memory[..from][to..to + @size],
-        0,
-        @pattern(to),
-        memory[from..][..@size],
-      )
-    } else if from < to {
-      tagged.assign(
-        region,
-        edit memory[to..][..@size],
-        0,
-        @pattern(to),
-        memory[..to][from..from + @size],
-      )
+  if @tagged is some(unions) {
+    if to == from {
+      return tagged.check_tags(unions.region, memory[to..to + @size], to)
     }
 
-    return
+    if to < from {
+      return unions.assign(edit memory[..from][to..to + @size], to, memory[from..][..@size], from)
+    }
+
+    return unions.assign(edit memory[to..][..@size], to, memory[..to][from..from + @size], from)
   }
 
   for span in @used {
@@ -503,24 +519,72 @@ pub fn Layout.copy_record_from(self, edit memory: [u8], to: Int, source: [u8], f
   require @fits(memory, to), @fits(source, from)
   claim never allocates
   claim never panics
-  claim @has_tags() or succeeds
+  claim fails == @refuses_copy(old memory, to, source, from)
+  claim if fails { memory == old memory } else { @is_copy(old memory, memory, to, source, from) }
   claim @has_tags() or every i in 0..memory.size {
     memory[i] == if @is_field(i - to) { source[from + (i - to)] } else { (old memory)[i] }
   }
 
-  if @region is some(region) {
-    tagged.check_tags(region, source[from..from + @size], from)
-    return tagged.assign(
-      region,
-      edit memory[to..to + @size],
-      0,
-      @pattern(to),
-      source[from..from + @size],
-    )
+  if @tagged is some(unions) {
+    return unions.assign(edit memory[to..to + @size], to, source[from..from + @size], from)
   }
 
   for span in @used {
     memory[to + span.offset..to + span.end()].copy_from(bytes_of(span, source, from))
+  }
+}
+
+// Whether either record has a bad tag, or a damaged guard byte of the target would become data.
+pub spec fn Layout.refuses_copy(self, memory: [u8], to: Size, source: [u8], from: Size) -> Bool {
+  require to + @size <= memory.size, from + @size <= source.size
+
+  @tagged is some(unions) and unions.refuses(memory[to..to + @size], to, source[from..from + @size])
+}
+
+// Whether a record with tagged unions has been given its source's tags and active members, and has
+// kept its own damage, with no change outside it.
+pub spec fn Layout.is_copy(
+  self,
+  before: [u8],
+  after: [u8],
+  to: Size,
+  source: [u8],
+  from: Size,
+) -> Bool {
+  require to + @size <= before.size, after.size == before.size, from + @size <= source.size
+
+  end = to + @size
+  if @tagged is some(unions) {
+    unions.is_assigned(before[to..end], after[to..end], to, source[from..from + @size])
+      and every i in 0..after.size { to <= i < end or after[i] == before[i] }
+  }
+}
+
+// A copy that isn't refused leaves the same guard bytes changed, and no bad tag.
+pub proof fn copy_keeps_damage(
+  layout: Layout,
+  before: [u8],
+  after: [u8],
+  to: Size,
+  source: [u8],
+  from: Size,
+) {
+  require layout.has_tags(), to + layout.size <= before.size <= max_size, after.size == before.size
+  require from + layout.size <= source.size
+  require not layout.refuses_copy(before, to, source, from),
+    layout.is_copy(before, after, to, source, from)
+
+  claim every i: Int {
+    layout.is_changed(after, to, 1, i) == layout.is_changed(before, to, 1, i)
+  }
+
+  claim every i: Int {
+    not layout.is_bad_tag(before, to, 1, i) and not layout.is_bad_tag(after, to, 1, i)
+  }
+
+  if layout.tagged is some(unions) {
+    records.record_is_next(unions, before, to, to, to + layout.size)
+    records.record_is_next(unions, after, to, to, to + layout.size)
   }
 }
 
@@ -530,7 +594,7 @@ pub fn Layout.move_records(self, edit memory: [u8], to: Int, from: Int, count: I
   require @fits(memory, to, count), @fits(memory, from, count)
   claim never allocates
   claim never panics
-  claim @has_tags() or every i in 0..memory.size {
+  claim every i in 0..memory.size {
     if to <= i < to + count * @size {
       @content(memory, to, count, i) == @content(old memory, from, count, from + (i - to))
     } else {
@@ -538,8 +602,16 @@ pub fn Layout.move_records(self, edit memory: [u8], to: Int, from: Int, count: I
     }
   }
 
+  claim @has_same_runs(memory, to, old memory, from, count)
+
   memory.copy_items(from, to, count * @size)
-  @rearm(edit memory, to, from, count)
+  if @tagged is some(unions) {
+    spec copied = memory
+    unions.rearm(edit memory, to, to + count * @size, from)
+    proof records.content_is_moved(unions, old memory, from, copied, memory, to, count * @size)
+  } else {
+    @patterns.retag(edit memory, to, to + count * @size, from)
+  }
 }
 
 // Like `move_records`, for records in other memory, which is left as it was.
@@ -554,7 +626,7 @@ pub fn Layout.move_records_from(
   require @fits(memory, to, count), @fits(source, from, count)
   claim never allocates
   claim never panics
-  claim @has_tags() or every i in 0..memory.size {
+  claim every i in 0..memory.size {
     if to <= i < to + count * @size {
       @content(memory, to, count, i) == @content(source, from, count, from + (i - to))
     } else {
@@ -562,18 +634,32 @@ pub fn Layout.move_records_from(
     }
   }
 
+  claim @has_same_runs(memory, to, source, from, count)
+
   size = count * @size
   memory[to..to + size].copy_from(source[from..from + size])
-  @rearm(edit memory, to, from, count)
+  if @tagged is some(unions) {
+    spec copied = memory
+    unions.rearm(edit memory, to, to + size, from)
+    proof records.content_is_moved(unions, source, from, copied, memory, to, size)
+  } else {
+    @patterns.retag(edit memory, to, to + size, from)
+  }
 }
 
-// Updates the guards of records whose bytes have been copied.
-inline fn Layout.rearm(self, edit memory: [u8], to: Size, from: Size, count: Size) {
-  region = @region else return @patterns.retag(edit memory, to, to + count * @size, from)
-  for number in 0..count {
-    start = to + number * @size
-    earlier = @pattern(from + number * @size)
-    tagged.rearm(region, edit memory[start..start + @size], @pattern(start), earlier)
+// Whether records have their guards and any bad tags where those at `from` in `source` do.
+pub spec fn Layout.has_same_runs(
+  self,
+  memory: [u8],
+  to: Int,
+  source: [u8],
+  from: Int,
+  count: Int,
+) -> Bool {
+  every i in to..to + count * @size {
+    j = from + (i - to)
+    (@expected_now(memory, to, count, i) is none) == (@expected_now(source, from, count, j) is none)
+      and @is_bad_tag(memory, to, count, i) == @is_bad_tag(source, from, count, j)
   }
 }
 
@@ -583,10 +669,10 @@ pub fn Layout.equal(self, a: [u8], a_at: Int, b: [u8], b_at: Int) -> Bool {
   require @fits(a, a_at), @fits(b, b_at)
   claim never allocates
   claim never panics
-  claim @has_tags() or result == @agree_before(a, a_at, b, b_at, @size)
+  claim result == @agree_before(a, a_at, b, b_at, @size)
 
-  if @region is some(region) {
-    return tagged.compare(region, a[a_at..a_at + @size], b[b_at..b_at + @size]) == 0
+  if @tagged is some(unions) {
+    return tagged.compare(unions.region, a[a_at..a_at + @size], b[b_at..b_at + @size]) == 0
   }
 
   @used.all(span => bytes_of(span, a, a_at) == bytes_of(span, b, b_at))
@@ -597,33 +683,28 @@ pub fn Layout.compare(self, a: [u8], a_at: Int, b: [u8], b_at: Int) -> Int {
   require @fits(a, a_at), @fits(b, b_at)
   claim never allocates
   claim never panics
-  claim @has_tags() or (result == 0) == @agree_before(a, a_at, b, b_at, @size)
-  claim @has_tags() or every i in 0..@size {
-    if @is_field(i) and a[a_at + i] != b[b_at + i] and @agree_before(a, a_at, b, b_at, i) {
+  claim (result == 0) == @agree_before(a, a_at, b, b_at, @size)
+  claim every i in 0..@size {
+    if @is_field_now(a, a_at, i)
+        and a[a_at + i] != b[b_at + i]
+        and @agree_before(a, a_at, b, b_at, i) {
       result == if a[a_at + i] < b[b_at + i] { -1 } else { 1 }
     }
   }
 
-  if @region is some(region) {
-    return tagged.compare(region, a[a_at..a_at + @size], b[b_at..b_at + @size])
+  if @tagged is some(unions) {
+    return tagged.compare(unions.region, a[a_at..a_at + @size], b[b_at..b_at + @size])
   }
 
   span = @used.first_where(each => bytes_of(each, a, a_at) != bytes_of(each, b, b_at)) else return 0
-  proof first_difference_decides(bytes_of(span, a, a_at), bytes_of(span, b, b_at))
+  proof spans.first_difference_decides(bytes_of(span, a, a_at), bytes_of(span, b, b_at))
   if bytes_of(span, a, a_at).less(bytes_of(span, b, b_at)) { -1 } else { 1 }
 }
 
 // Whether two records have the same field bytes, up to the offset `end`.
 pub spec fn Layout.agree_before(self, a: [u8], a_at: Int, b: [u8], b_at: Int, end: Int) -> Bool {
   every i in 0..end {
-    if @is_field(i) { a.get(a_at + i) == b.get(b_at + i) }
-  }
-}
-
-proof fn first_difference_decides(a: [u8], b: [u8]) {
-  require a.size == b.size
-  claim every i in 0..a.size {
-    if a[i] != b[i] and a[..i] == b[..i] { a.less(b) == (a[i] < b[i]) }
+    if @is_field_now(a, a_at, i) { a.get(a_at + i) == b.get(b_at + i) }
   }
 }
 

@@ -245,8 +245,11 @@ pub fn Place.write(self, edit memory: [u8], at: Int, value: [u8]) fails TooLong 
   claim never panics
   claim @involves_tags() or fails == (value.size > @size)
   claim if fails { memory == old memory } else { @holds(memory, at, value) }
-  claim @unions is not none or every i in 0..memory.size {
-    if not @has(i - at) { memory[i] == (old memory)[i] }
+  claim match @unions {
+    some(unions) => @keeps_damage(unions, old memory, memory, at)
+    none => every i in 0..memory.size {
+      if not @has(i - at) { memory[i] == (old memory)[i] }
+    }
   }
 
   if value.size > @size { fail TooLong { size: value.size, room: @size } }
@@ -260,8 +263,28 @@ pub fn Place.write(self, edit memory: [u8], at: Int, value: [u8]) fails TooLong 
   }
 }
 
+// Whether nothing outside the place has changed, and it has the same bad tags and damaged guard
+// bytes.
+spec fn Place.keeps_damage(self, unions: Unions, before: [u8], after: [u8], at: Size) -> Bool {
+  region = unions.region
+  (start, end) = (at + @offset, at + @offset + region.size)
+  pattern = Pattern.new(unions.salt, at)
+  old_bytes = before.slice(start, end) else return false
+  bytes = after.slice(start, end) else return false
+  every i in 0..before.size { start <= i < end or after.get(i) == before[i] }
+    and every i in 0..region.size {
+      (region.role(bytes, i) is :bad_tag) == (region.role(old_bytes, i) is :bad_tag)
+        and tagged.changed_to(region, bytes, @offset, pattern, i)
+          == tagged.changed_to(region, old_bytes, @offset, pattern, i)
+    }
+}
+
 fn Place.write_unions(self, unions: Unions, edit memory: [u8], at: Size, value: [u8])
     fails Refusal {
+  proved require @unions == unions, at <= memory.size - @record_size
+  claim if fails { memory == old memory }
+  claim @keeps_damage(unions, old memory, memory, at)
+
   source = tagged.unpack(unions.region, value)
   pattern = Pattern.new(unions.salt, at)
   tagged.assign(unions.region, edit memory[at..at + @record_size], @offset, pattern, source)
@@ -303,6 +326,9 @@ pub fn Place.active_member(self, memory: [u8], at: Int) -> Text fails Refusal {
 // Makes a member of this tagged union active, and starts it afresh, even if it was active already.
 pub fn Place.switch(self, edit memory: [u8], at: Int, member: Str) fails Refusal {
   require 0 <= at <= memory.size - @record_size
+  claim never panics
+  claim if fails { memory == old memory }
+  claim if @unions is some(unions) { @keeps_damage(unions, old memory, memory, at) }
 
   unions = @as_tagged_union()
   number = unions.names.find_where(name => name == member) else fail :no_such_member(member)

@@ -118,9 +118,24 @@ pub fn copy_from_other_memory(
   layout.equal(memory, to, source, from)
 }
 
+// With tagged unions, a copy may change the members, or be refused. Either way its target is intact
+// afterward just if it was before, and if it isn't refused the two records compare equal.
+pub fn copy_members(layout: Layout, edit memory: [u8], to: Int, source: [u8], from: Int) -> Bool {
+  require layout.has_tags()
+  claim result
+
+  was_intact = layout.is_intact(memory, to)
+  spec before = memory
+  layout.copy_record_from(edit memory, to, source, from) catch _ {
+    return layout.is_intact(memory, to) == was_intact
+  }
+
+  proof fieldguards.copy_keeps_damage(layout, before, memory, to, source, from)
+  layout.is_intact(memory, to) == was_intact and layout.equal(source, from, memory, to)
+}
+
 // Records are intact after a move just if they were before it, however the two places overlap.
 pub fn move_some_records(layout: Layout, edit memory: [u8], records: Records, to: Int) -> Bool {
-  require not layout.has_tags()
   claim result
 
   was_intact = layout.is_intact(memory, records.at, records.count)
@@ -137,7 +152,6 @@ pub fn move_from_other_memory(
   source: [u8],
   records: Records,
 ) -> Bool {
-  require not layout.has_tags()
   claim result
 
   layout.move_records_from(edit memory, to, source, records.at, records.count)
@@ -161,6 +175,13 @@ proof fn same_content_is_same_damage(
     layout.content(after, to, count, i) == layout.content(before, from, count, from + (i - to))
   }
 
+  require layout.has_same_runs(after, to, before, from, count)
+
+  claim every i in from..from + size {
+    layout.is_bad_tag(before, from, count, i)
+      == layout.is_bad_tag(after, to, count, to + (i - from))
+  }
+
   claim every i in to..to + size {
     layout.is_changed(after, to, count, i)
       == layout.is_changed(before, from, count, from + (i - to))
@@ -182,6 +203,6 @@ proof fn same_content_is_same_damage(
 proof fn is_changed_by_content(layout: Layout, memory: [u8], at: Int, count: Int, index: Int) {
   require 0 <= index < memory.size
   claim layout.is_changed(memory, at, count, index)
-    == (layout.expected(at, count, index) is not none
+    == (layout.expected_now(memory, at, count, index) is not none
       and layout.content(memory, at, count, index) != 0)
 }

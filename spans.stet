@@ -186,3 +186,10 @@ internal fn gaps(used: [Span], record_size: Int) -> List<Span> {
 
   found
 }
+
+pub proof fn first_difference_decides(a: [u8], b: [u8]) {
+  require a.size == b.size
+  claim every i in 0..a.size {
+    if a[i] != b[i] and a[..i] == b[..i] { a.less(b) == (a[i] < b[i]) }
+  }
+}

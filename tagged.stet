@@ -1,18 +1,87 @@
-// Works on one record that has tagged unions, a run at a time.
+// Works on the tagged unions of one record, a run at a time.
 
-import ./patterns { ChangedByte, Pattern }
+import ./patterns { ChangedByte, Pattern, are_in_order }
 import ./refusals { Refusal }
-import ./runs { Hints, Region }
-import ./spans { Span }
+import ./runs { Hints, Region, Run }
+import ./spans { Span, are_apart, covers, lie_within }
+
+// What the byte at `offset` in a record should hold, or none if it isn't a guard just now.
+pub spec fn expected(region: Region, record: [u8], pattern: Pattern, offset: Int) -> u8? {
+  if region.role(record, offset) is :guard { pattern.expected(offset) } else { none }
+}
+
+// What the byte at `offset` of a region has changed to, or none unless it's a damaged guard. The
+// region begins at `start` in its record.
+pub spec fn changed_to(
+  region: Region,
+  bytes: [u8],
+  start: Int,
+  pattern: Pattern,
+  offset: Int,
+) -> u8? {
+  byte = try bytes.get(offset)
+  if region.role(bytes, offset) is :guard and byte != pattern.expected(start + offset) {
+    byte
+  } else {
+    none
+  }
+}
+
+pub spec fn has_bad_tag(region: Region, bytes: [u8]) -> Bool {
+  any offset in 0..region.size { region.role(bytes, offset) is :bad_tag }
+}
 
 // Sets the active members' guards.
 internal fn arm(region: Region, edit record: [u8], pattern: Pattern) {
   proved require record.size == region.size
+  claim every i in 0..record.size {
+    record[i] == (expected(region, old record, pattern, i) else (old record)[i])
+  }
 
   var offset = 0, hints = Hints {}
   while offset < region.size {
+    invariant every i in 0..record.size {
+      record[i]
+        == if i < offset {
+          expected(region, old record, pattern, i) else (old record)[i]
+        } else {
+          (old record)[i]
+        }
+    }
+
+    proof runs.tags_decide(region, old record, record, region.size)
     run = region.run_at(record, offset, edit hints)
-    if run.role is :guard { pattern.set(edit record, run.start, run.end) }
+    if run.role is :guard { pattern.set(edit record, offset, run.end) }
+    offset = run.end
+  }
+}
+
+// Updates the guards of a record whose bytes have been copied from where it had another pattern.
+internal fn rearm(region: Region, edit record: [u8], pattern: Pattern, earlier: Pattern) {
+  proved require record.size == region.size
+  claim every i in 0..record.size {
+    record[i]
+      == if region.role(old record, i) is :guard {
+        (old record)[i] ^ pattern.shift(earlier, i)
+      } else {
+        (old record)[i]
+      }
+  }
+
+  var offset = 0, hints = Hints {}
+  while offset < region.size {
+    invariant every i in 0..record.size {
+      record[i]
+        == if i < offset and region.role(old record, i) is :guard {
+          (old record)[i] ^ pattern.shift(earlier, i)
+        } else {
+          (old record)[i]
+        }
+    }
+
+    proof runs.tags_decide(region, old record, record, region.size)
+    run = region.run_at(record, offset, edit hints)
+    if run.role is :guard { pattern.replace(edit record, offset, run.end, earlier) }
     offset = run.end
   }
 }
@@ -20,30 +89,46 @@ internal fn arm(region: Region, edit record: [u8], pattern: Pattern) {
 // Whether every tag names a member, and every guard is as it was set.
 internal fn is_intact(region: Region, record: [u8], pattern: Pattern) -> Bool {
   proved require record.size == region.size
+  claim result == every i in 0..record.size { is_sound(region, record, pattern, i) }
 
   var offset = 0, hints = Hints {}
   while offset < region.size {
+    invariant every i in 0..offset { is_sound(region, record, pattern, i) }
+
     run = region.run_at(record, offset, edit hints)
+    prove region.role(record, offset) == run.role
     if run.role is :bad_tag { return false }
-    if run.role is :guard and not pattern.is_set(record, run.start, run.end) { return false }
+    if run.role is :guard and not pattern.is_set(record, offset, run.end) { return false }
     offset = run.end
   }
 
   true
 }
 
+pub spec fn is_sound(region: Region, record: [u8], pattern: Pattern, offset: Int) -> Bool {
+  role = region.role(record, offset)
+  role is not :bad_tag and if role is :guard { record.get(offset) == pattern.expected(offset) }
+}
+
 // The record's guards, in order. Any that touch are joined.
 internal fn guards(region: Region, record: [u8]) -> List<Span> {
   proved require record.size == region.size
+  claim are_apart(result)
+  claim every i: Int { covers(result, i) == (region.role(record, i) is :guard) }
 
   var found = List<Span>(), offset = 0, hints = Hints {}
   while offset < region.size {
+    invariant are_apart(found), lie_within(found, offset)
+    invariant every i: Int {
+      covers(found, i) == (i < offset and region.role(record, i) is :guard)
+    }
+
     run = region.run_at(record, offset, edit hints)
     if run.role is :guard {
-      if edit found.last() is some(last) and last.end() == run.start {
-        last.size += run.end - run.start
+      if edit found.last() is some(last) and last.end() == offset {
+        last.size += run.end - offset
       } else {
-        found.push(Span { offset: run.start, size: run.end - run.start })
+        found.push(Span { offset, size: run.end - offset })
       }
     }
 
@@ -60,10 +145,7 @@ internal fn bad_tags(region: Region, record: [u8]) -> List<Span> {
   var found = List<Span>(), offset = 0, hints = Hints {}
   while offset < region.size {
     run = region.run_at(record, offset, edit hints)
-    if run.role is :bad_tag {
-      found.push(Span { offset: run.start, size: run.end - run.start })
-    }
-
+    if run.role is :bad_tag { found.push(Span { offset, size: run.end - offset }) }
     offset = run.end
   }
 
@@ -73,15 +155,24 @@ internal fn bad_tags(region: Region, record: [u8]) -> List<Span> {
 // Each changed guard byte of the record, in order.
 internal fn changed_bytes(region: Region, record: [u8], pattern: Pattern) -> List<ChangedByte> {
   proved require record.size == region.size
+  claim are_listed(result, region, record, pattern, region.size)
 
   var changed = List<ChangedByte>(), offset = 0, hints = Hints {}
   while offset < region.size {
+    invariant are_listed(changed, region, record, pattern, offset)
+
     run = region.run_at(record, offset, edit hints)
-    if run.role is :guard and not pattern.is_set(record, run.start, run.end) {
-      for index in run.start..run.end {
-        expected = pattern.byte(index)
-        if record[index] != expected {
-          changed.push(ChangedByte { offset: pattern.at + index, expected, found: record[index] })
+    if run.role is :guard and not pattern.is_set(record, offset, run.end) {
+      for index in offset..run.end {
+        invariant are_listed(changed, region, record, pattern, index)
+
+        byte = pattern.byte(index)
+        if record[index] != byte {
+          changed.push(ChangedByte {
+            offset: pattern.at + index,
+            expected: byte,
+            found: record[index],
+          })
         }
       }
     }
@@ -92,28 +183,48 @@ internal fn changed_bytes(region: Region, record: [u8], pattern: Pattern) -> Lis
   changed
 }
 
-// Updates the guards of a record whose bytes have been copied from where it had another pattern.
-internal fn rearm(region: Region, edit record: [u8], pattern: Pattern, earlier: Pattern) {
-  proved require record.size == region.size
-
-  var offset = 0, hints = Hints {}
-  while offset < region.size {
-    run = region.run_at(record, offset, edit hints)
-    if run.role is :guard { pattern.replace(edit record, run.start, run.end, earlier) }
-    offset = run.end
-  }
+// Whether the list has each changed guard byte before `end`, in order, and no other.
+pub spec fn are_listed(
+  changed: [ChangedByte],
+  region: Region,
+  record: [u8],
+  pattern: Pattern,
+  end: Int,
+) -> Bool {
+  are_in_order(changed)
+    and every byte in changed {
+      offset = byte.offset - pattern.at
+      offset < end
+        and expected(region, record, pattern, offset) == byte.expected
+        and record.get(offset) == byte.found
+        and byte.found != byte.expected
+    }
+    and every offset in 0..end {
+      if expected(region, record, pattern, offset) is some(value) and record.get(offset) != value {
+        any byte in changed { byte.offset == pattern.at + offset }
+      }
+    }
 }
 
 // Orders two records by their tags and active members. They have the same runs up to the first byte
 // of those that differs.
 internal fn compare(region: Region, a: [u8], b: [u8]) -> Int {
   proved require a.size == region.size, b.size == region.size
+  claim (result == 0) == agree_before(region, a, b, region.size)
+  claim every i in 0..region.size {
+    if region.role(a, i) is not :guard and a[i] != b[i] and agree_before(region, a, b, i) {
+      result == if a[i] < b[i] { -1 } else { 1 }
+    }
+  }
 
   var offset = 0, hints = Hints {}
   while offset < region.size {
+    invariant agree_before(region, a, b, offset)
+
     run = region.run_at(a, offset, edit hints)
-    if run.role is not :guard and a[run.start..run.end] != b[run.start..run.end] {
-      return if a[run.start..run.end].less(b[run.start..run.end]) { -1 } else { 1 }
+    if run.role is not :guard and a[offset..run.end] != b[offset..run.end] {
+      proof spans.first_difference_decides(a[offset..run.end], b[offset..run.end])
+      return if a[offset..run.end].less(b[offset..run.end]) { -1 } else { 1 }
     }
 
     offset = run.end
@@ -122,15 +233,76 @@ internal fn compare(region: Region, a: [u8], b: [u8]) -> Int {
   0
 }
 
-// Refuses a tag that names no member. The bytes begin at `at` in their memory.
-internal fn check_tags(region: Region, bytes: [u8], at: Size) fails Refusal {
+pub spec fn agree_before(region: Region, a: [u8], b: [u8], end: Int) -> Bool {
+  every i in 0..end {
+    if region.role(a, i) is not :guard { a.get(i) == b.get(i) }
+  }
+}
+
+fn first_bad_tag(region: Region, bytes: [u8]) -> Run? {
   proved require bytes.size == region.size
+  claim (result is not none) == has_bad_tag(region, bytes)
+  claim if result is some(run) { 0 <= run.start < region.size }
 
   var offset = 0, hints = Hints {}
   while offset < region.size {
+    invariant every i in 0..offset { region.role(bytes, i) is not :bad_tag }
+
     run = region.run_at(bytes, offset, edit hints)
-    if run.role is :bad_tag { fail :bad_tag(at + run.start) }
+    prove region.role(bytes, offset) == run.role
+    if run.role is :bad_tag { return run }
     offset = run.end
+  }
+
+  none
+}
+
+// Refuses a tag that names no member. The bytes begin at `at` in their memory.
+internal fn check_tags(region: Region, bytes: [u8], at: Size) fails Refusal {
+  proved require bytes.size == region.size
+  claim fails == has_bad_tag(region, bytes)
+
+  if first_bad_tag(region, bytes) is some(tag) { fail :bad_tag(at + tag.start) }
+}
+
+// Whether `bytes` have a bad tag, or a damaged guard byte that isn't a guard in `source`.
+pub spec fn would_hide_damage(
+  region: Region,
+  bytes: [u8],
+  start: Int,
+  pattern: Pattern,
+  source: [u8],
+) -> Bool {
+  any offset in 0..region.size { would_hide(region, bytes, start, pattern, source, offset) }
+}
+
+spec fn would_hide(
+  region: Region,
+  bytes: [u8],
+  start: Int,
+  pattern: Pattern,
+  source: [u8],
+  offset: Int,
+) -> Bool {
+  region.role(bytes, offset) is :bad_tag
+    or (changed_to(region, bytes, start, pattern, offset) is not none
+      and region.role(source, offset) is not :guard)
+}
+
+// Whether `after` has the tags and data of `source`, and just the damage that `before` had.
+pub spec fn is_assigned(
+  region: Region,
+  before: [u8],
+  after: [u8],
+  start: Int,
+  pattern: Pattern,
+  source: [u8],
+) -> Bool {
+  every i in 0..region.size {
+    region.role(after, i) == region.role(source, i)
+      and (region.role(source, i) is :guard or after.get(i) == source.get(i))
+      and changed_to(region, after, start, pattern, i)
+        == changed_to(region, before, start, pattern, i)
   }
 }
 
@@ -140,37 +312,73 @@ internal fn check_tags(region: Region, bytes: [u8], at: Size) fails Refusal {
 internal fn assign(region: Region, edit record: [u8], start: Size, pattern: Pattern, source: [u8])
     fails Refusal {
   proved require start + region.size <= record.size, source.size == region.size
+  spec before = (old record)[start..start + region.size]
+  claim fails == would_hide_damage(region, before, start, pattern, source)
+  claim every i in 0..record.size {
+    if fails or not start <= i < start + region.size { record[i] == (old record)[i] }
+  }
+
+  claim if succeeds {
+    is_assigned(region, before, record[start..start + region.size], start, pattern, source)
+  }
 
   check_target(region, record, start, pattern, source)
 
   // This goes backward, so that the old tags last until the bytes that they describe are done.
   var end = region.size, hints = Hints {}, source_hints = Hints {}
   while end > 0 {
-    before = region.run_at(record[start..], end - 1, edit hints)
-    after = region.run_at(source, end - 1, edit source_hints)
-    offset = max(before.start, after.start)
-    if after.role is not :guard {
+    invariant 0 <= end <= region.size
+    invariant every i in 0..record.size {
+      offset = i - start
+      record[i]
+        == if not end <= offset < region.size {
+          (old record)[i]
+        } else if region.role(source, offset) is not :guard {
+          source[offset]
+        } else if region.role(before, offset) is not :guard {
+          pattern.expected(i)
+        } else {
+          (old record)[i]
+        }
+    }
+
+    proof runs.tags_decide(region, before, record[start..start + region.size], end)
+    was = region.run_at(record[start..start + region.size], end - 1, edit hints)
+    run = region.run_at(source, end - 1, edit source_hints)
+    offset = max(was.start, run.start)
+    if run.role is not :guard {
       record[start + offset..start + end].copy_from(source[offset..end])
-    } else if before.role is not :guard {
+    } else if was.role is not :guard {
       pattern.set(edit record, start + offset, start + end)
     }
 
     end = offset
   }
+
+  proof runs.tags_decide(region, source, record[start..start + region.size], region.size)
 }
 
 // Refuses an `assign` that would hide damage.
 fn check_target(region: Region, record: [u8], start: Size, pattern: Pattern, source: [u8])
     fails Refusal {
   proved require start + region.size <= record.size, source.size == region.size
+  claim fails
+    == would_hide_damage(region, record[start..start + region.size], start, pattern, source)
 
+  bytes = record[start..start + region.size]
   var offset = 0, hints = Hints {}
   while offset < region.size {
-    run = region.run_at(record[start..], offset, edit hints)
-    if run.role is :bad_tag { fail :bad_tag(pattern.at + start + run.start) }
-    if run.role is :guard and not pattern.is_set(record, start + run.start, start + run.end) {
-      for index in run.start..run.end {
-        is_changed = record[start + index] != pattern.byte(start + index)
+    invariant every i in 0..offset { not would_hide(region, bytes, start, pattern, source, i) }
+
+    run = region.run_at(bytes, offset, edit hints)
+    prove region.role(bytes, offset) == run.role
+    if run.role is :bad_tag { fail :bad_tag(pattern.at + start + offset) }
+    if run.role is :guard and not pattern.is_set(record, start + offset, start + run.end) {
+      for index in offset..run.end {
+        invariant every i in 0..index { not would_hide(region, bytes, start, pattern, source, i) }
+
+        is_changed = bytes[index] != pattern.byte(start + index)
+        prove is_changed == (changed_to(region, bytes, start, pattern, index) is not none)
         if is_changed and region.run_at(source, index, edit hints).role is not :guard {
           fail :damaged_guard(pattern.at + start + index)
         }
@@ -184,6 +392,7 @@ fn check_target(region: Region, record: [u8], start: Size, pattern: Pattern, sou
 // The tags and active members in their plain layout, with zeros for the rest.
 internal fn pack(region: Region, bytes: [u8]) -> List<u8> {
   proved require bytes.size == region.size
+  claim result.size == region.plain_size
 
   var value = List.filled(region.plain_size, u8(0)), offset = 0, hints = Hints {}
   while offset < region.size {
@@ -200,6 +409,10 @@ internal fn pack(region: Region, bytes: [u8]) -> List<u8> {
 
 // The reverse of `pack`, with zeros for the guards. A value that's short is followed by zeros.
 internal fn unpack(region: Region, value: [u8]) -> List<u8> fails Refusal {
+  claim if succeeds {
+    result.size == region.size and not has_bad_tag(region, result)
+  }
+
   var bytes = List.filled(region.size, u8(0)), offset = 0, hints = Hints {}
   while offset < region.size {
     run = region.run_at(bytes, offset, edit hints)
@@ -208,12 +421,9 @@ internal fn unpack(region: Region, value: [u8]) -> List<u8> fails Refusal {
       bytes[run.start..run.start + given.size].copy_from(given)
     }
 
-    if run.role is :tag and region.run_at(bytes, offset, edit hints).role is :bad_tag {
-      fail :bad_tag_in_value(run.in_plain)
-    }
-
     offset = run.end
   }
 
+  if first_bad_tag(region, bytes) is some(tag) { fail :bad_tag_in_value(tag.in_plain) }
   bytes
 }

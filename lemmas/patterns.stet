@@ -271,3 +271,8 @@ proof fn word_is_replaced(pattern: Pattern, earlier: Pattern, word: Word, found:
   word_is_expected(pattern, word)
   word_is_expected(earlier, word)
 }
+
+proof fn pattern_stands_out(word: Word, tag: u64, lane: Int) {
+  require 0 <= lane < 8
+  claim stands_out(byte_of(word.pattern(tag), lane), lane)
+}

@@ -13,9 +13,17 @@ pub inline fn Pattern.new(salt: u64, at: Size) -> Pattern {
 pub spec fn Pattern.expected(self, offset: Int) -> u8 {
   opaque
 
+  claim if 0 <= offset <= max_size { stands_out(result, offset) } by {
+    pattern_stands_out(word_at(offset - offset % 8, 0), @tag, offset % 8)
+  }
+
   if not 0 <= offset <= max_size { return 0 }
   lane = offset % 8
   byte_of(word_at(offset - lane, 0).pattern(@tag), lane)
+}
+
+pub spec fn stands_out(byte: u8, offset: Int) -> Bool {
+  0x80 <= byte < 0xff and (byte & 3) == if offset % 2 == 0 { 1 } else { 2 }
 }
 
 pub inline fn Pattern.byte(self, offset: Size) -> u8 {

@@ -1,0 +1,178 @@
+// Works on records that have tagged unions, and lie end to end from `start` up to `end`.
+
+part lemmas/records
+
+import ./blame { Damage, Scene, reported_bytes }
+import ./patterns { Pattern, are_in_order, stands_out }
+import ./refusals { Refusal }
+import ./runs { Region, Role }
+import ./tagged
+import ./tree { max_size }
+
+// `salt` is that of the layout's patterns.
+pub data Tagged { region: Region, salt: u64 }
+
+pub inline fn Tagged.pattern(self, at: Size) -> Pattern { Pattern.new(@salt, at) }
+
+pub spec fn Tagged.tiles(self, start: Int, end: Int) -> Bool {
+  opaque
+
+  claim if result { start <= end }
+
+  start <= end and (end - start) % @region.size == 0
+}
+
+// What the byte at `index` is, by the tags of its record. It's none if that isn't one of these.
+pub spec fn Tagged.role_in(self, memory: [u8], start: Size, end: Size, index: Int) -> Role? {
+  opaque
+
+  claim if result is not none { start <= index < end }
+
+  if not start <= index < end { return none }
+  at = index - (index - start) % @region.size
+  @region.role(try memory.slice(at, at + @region.size), index - at)
+}
+
+// What the byte at `index` holds while it's a guard.
+pub spec fn Tagged.pattern_in(self, start: Size, index: Int) -> u8 {
+  opaque
+
+  claim if start <= index <= max_size { stands_out(result, (index - start) % @region.size) }
+
+  if not start <= index <= max_size { return 0 }
+  offset = (index - start) % @region.size
+  @pattern(index - offset).expected(offset)
+}
+
+pub spec fn Tagged.expected_in(self, memory: [u8], start: Size, end: Size, index: Int) -> u8? {
+  if @role_in(memory, start, end, index) == Role.guard { @pattern_in(start, index) } else { none }
+}
+
+spec fn Tagged.is_changed_in(self, memory: [u8], start: Size, end: Size, index: Int) -> Bool {
+  @expected_in(memory, start, end, index) is some(byte) and memory.get(index) != byte
+}
+
+pub spec fn Tagged.is_damaged_in(self, memory: [u8], start: Size, end: Size, index: Int) -> Bool {
+  @is_changed_in(memory, start, end, index) or @role_in(memory, start, end, index) == Role.bad_tag
+}
+
+internal fn Tagged.arm(self, edit memory: [u8], start: Size, end: Size) {
+  proved require @tiles(start, end), end <= memory.size
+  claim every i in 0..memory.size {
+    memory[i] == (@expected_in(old memory, start, end, i) else (old memory)[i])
+  }
+
+  claim every i: Int {
+    @role_in(memory, start, end, i) == @role_in(old memory, start, end, i)
+  }
+
+  var at = start
+  while at < end {
+    invariant @tiles(start, at), at <= end
+    invariant every i in 0..memory.size {
+      memory[i]
+        == if i < at {
+          @expected_in(old memory, start, end, i) else (old memory)[i]
+        } else {
+          (old memory)[i]
+        }
+    }
+
+    proof record_is_next(self, old memory, start, at, end)
+    prove memory[at..at + @region.size] == (old memory)[at..at + @region.size]
+    tagged.arm(@region, edit memory[at..at + @region.size], @pattern(at))
+    at += @region.size
+  }
+
+  proof tags_decide(self, old memory, start, memory, start, end - start)
+}
+
+// Updates the guards of records whose bytes have been copied from `old_start`.
+internal fn Tagged.rearm(self, edit memory: [u8], start: Size, end: Size, old_start: Size) {
+  proved require @tiles(start, end), end <= memory.size, old_start + (end - start) <= max_size
+  claim every i in 0..memory.size { memory[i] == @rearmed(old memory, start, end, old_start, i) }
+
+  var at = start
+  while at < end {
+    invariant @tiles(start, at), at <= end
+    invariant every i in 0..memory.size {
+      memory[i]
+        == if i < at { @rearmed(old memory, start, end, old_start, i) } else { (old memory)[i] }
+    }
+
+    old_at = old_start + (at - start)
+    proof {
+      record_is_next(self, old memory, start, at, end)
+      record_has_pattern(self, old_start, old_at)
+    }
+
+    prove memory[at..at + @region.size] == (old memory)[at..at + @region.size]
+    tagged.rearm(@region, edit memory[at..at + @region.size], @pattern(at), @pattern(old_at))
+    at += @region.size
+  }
+}
+
+internal fn Tagged.is_intact(self, memory: [u8], start: Size, end: Size) -> Bool {
+  proved require @tiles(start, end), end <= memory.size
+  claim result == every i in start..end { not @is_damaged_in(memory, start, end, i) }
+
+  var at = start
+  while at < end {
+    invariant @tiles(start, at), at <= end
+    invariant every i in start..at { not @is_damaged_in(memory, start, end, i) }
+
+    proof record_is_checked(self, memory, start, at, end)
+    if not tagged.is_intact(@region, memory[at..at + @region.size], @pattern(at)) { return false }
+    at += @region.size
+  }
+
+  true
+}
+
+internal fn Tagged.scan(self, scene: Scene, start: Size, end: Size) -> List<Damage> {
+  proved require @tiles(start, end), end <= scene.memory.size
+  claim @are_listed(reported_bytes(result), scene.memory, start, end, end)
+  claim every damage in result { not damage.bytes.is_empty() or damage.bad_tag is not none }
+
+  var found = List<Damage>(), at = start
+  while at < end {
+    invariant @tiles(start, at), at <= end
+    invariant @are_listed(reported_bytes(found), scene.memory, start, end, at)
+
+    proof {
+      record_is_next(self, scene.memory, start, at, end)
+      record_is_checked(self, scene.memory, start, at, end)
+    }
+
+    record = scene.memory[at..at + @region.size]
+    if not tagged.is_intact(@region, record, @pattern(at)) {
+      changed = tagged.changed_bytes(@region, record, @pattern(at))
+      proof record_is_listed(self, reported_bytes(found), changed, scene.memory, start, at, end)
+      scene.add_tagged_damage(edit found, @region, changed, at)
+    }
+
+    at += @region.size
+  }
+
+  found
+}
+
+// Gives the record at `to` the members and fields of one that's at `from` in its own memory.
+internal fn Tagged.assign(self, edit record: [u8], to: Size, source: [u8], from: Size)
+    fails Refusal {
+  proved require record.size == @region.size, source.size == @region.size
+  claim fails == @refuses(old record, to, source)
+  claim if fails { record == old record } else { @is_assigned(old record, record, to, source) }
+
+  tagged.check_tags(@region, source, from)
+  tagged.assign(@region, edit record, 0, @pattern(to), source)
+}
+
+pub spec fn Tagged.refuses(self, record: [u8], to: Size, source: [u8]) -> Bool {
+  tagged.has_bad_tag(@region, source)
+    or tagged.would_hide_damage(@region, record, 0, @pattern(to), source)
+}
+
+pub spec fn Tagged.is_assigned(self, before: [u8], after: [u8], to: Size, source: [u8]) -> Bool {
+  tagged.is_assigned(@region, before, after, 0, @pattern(to), source)
+}
