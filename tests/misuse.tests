@@ -2,7 +2,7 @@
 import fieldguards { Layout, plan }
 import sim
 import tasks
-import ../shapes { array, char, field, record }
+import ../shapes { array, char, field, record, tagged_union }
 import ./helpers { fresh, place_of }
 
 // This is 10 bytes. Its last 3 are a guard, so a call could stay in the memory when the record
@@ -72,4 +72,28 @@ test "a record that sticks out of the memory by one byte is a panic" {
 test "a copy between records that partly overlap is a panic" {
   at = each(0..=20)
   expect panics(each(Call.copy_to, :copy_from), at) == (at is not 0 | 10 | 20)
+}
+
+type TaggedCall = switch | active_member | guards_now
+
+// Its last 3 bytes of 10 are a guard here too.
+fn make_tagged(call: TaggedCall, at: Int) {
+  layout = plan(tagged_union(1, [field("a", array(char, 6))]), 10, guard_size: 3)
+  var memory = fresh(layout, 4)
+  match call {
+    :switch => place_of(layout, "").switch(edit memory, at, "a")
+    :active_member => _ = place_of(layout, "").active_member(memory, at)
+    :guards_now => _ = layout.guards_now(memory, at)
+  }
+}
+
+fn tagged_panics(call: TaggedCall, at: Int) -> Bool {
+  sim.allow_panics(1)
+  tasks.isolated(() => make_tagged(call, at)) catch tasks.StopReport(_) { return true }
+  false
+}
+
+test "the calls on a tagged union check that its record is in the memory too" {
+  call = each(TaggedCall.all)
+  expect [-1, 0, 30, 31].map(at => tagged_panics(call, at)) == [true, false, false, true]
 }
