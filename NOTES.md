@@ -29,18 +29,12 @@ None.
 - Of an array's instances between two guards, only the last is named as a suspect.
 - A value that's shorter than its field is followed by zeros.
 - A shape is refused if a record or an array is empty, a name is empty, repeated or has one of `. [ ]`, or an alignment isn't a power of two. So there are no flexible array members or anonymous fields.
-
-## Rules for tagged unions
-- The plain layout is a record of the tag and then a union of the members. A tag is 1, 2 or 4 bytes, and holds the active member's number, little-endian, from 0. Any other size is refused, and so are a tag that's too small and a tagged union anywhere inside a plain one.
-- Each byte that neither the tag nor the active member uses is a guard.
-- Members start at one offset, and their fields may be moved apart, except in a fixed or packed record. The room that a shorter member leaves is its padding. In scores, a tag is a sensitive field.
+- A tagged union is refused if its tag isn't 1, 2 or 4 bytes or is too small for its members, or if it's anywhere inside a plain union.
 - An overrun that crosses a tagged union on its way out of a fixed record is credited with the padding of the member that has the least.
-- Initializing makes every first member active, and arming keeps the members. A switch starts its member afresh, even if it's the active one.
-- Reading, writing or switching anything in an inactive member is refused. So is asking which member is active there.
-- A place that holds whole tagged unions reads as their tags and active members, with zeros for the rest. Writing it switches to the members that the value names, and is refused if a tag in it names none. It's never contiguous.
-- Copies and moves give the target the source's members. Comparisons go by the bytes of the tags and active members alone.
-- A switch, write or copy is refused if it would turn a damaged guard byte into data. A damaged byte that stays a guard stays damaged.
-- A tag that names no member is damage. Its union, with any inside it, is then scanned, armed, moved and compared as a plain one. Any switch, read, write or copy that involves it is refused, including a switch of a union around it and a copy of its record onto itself.
-- Such a tag is blamed like a guard of its own whose bytes have all changed. If that gives no suspect, it has those of a guard right before it in its record, or else its own union is named.
-- No field of an inactive member is a suspect. Where the tag is one, it goes by its union's path.
+- Asking which member is active is refused as a read is: inside an inactive member, or if the tag names none.
+- Inside a union whose tag names no member, other tags mean nothing, and their unions are plain too.
+- A bad tag also refuses a switch of a union around it, and a copy of its record onto itself.
+- A bad tag is blamed like a guard of its own whose bytes have all changed. If that gives no suspect, it has those of the guard right before it in its record, or else its own union is named.
+- Where a tag is a suspect, it goes by its union's path.
+- `compare` orders tags by their bytes, like any other field, and not by their numbers.
 - A tag that's overwritten with another member's number is believed. README.md must give this limit.
