@@ -350,6 +350,30 @@ pub proof fn grouping_is_ignored(layout: Layout, at: Size, count: Size, number: 
   }
 }
 
+// So are those that depend on its tags.
+pub proof fn grouping_is_ignored_now(
+  layout: Layout,
+  memory: [u8],
+  at: Size,
+  count: Size,
+  number: Int,
+) {
+  spec start = at + number * layout.size
+  spec end = at + count * layout.size
+
+  require 0 <= number < count, end <= memory.size <= max_size
+
+  claim every i in start..start + layout.size {
+    layout.expected_now(memory, at, count, i) == layout.expected_now(memory, start, 1, i)
+  }
+
+  grouping_is_ignored(layout, at, count, number)
+  if layout.tagged is some(unions) {
+    records.record_is_next(unions, memory, at, start, end)
+    records.record_is_next(unions, memory, start, start, start + layout.size)
+  }
+}
+
 // Whether the byte at `index` is a guard of one of these records, and isn't as it was set.
 pub spec fn Layout.is_changed(self, memory: [u8], at: Int, count: Int, index: Int) -> Bool {
   @expected_now(memory, at, count, index) is some(byte) and memory.get(index) != byte
