@@ -366,12 +366,6 @@ pub proof fn grouping_is_ignored_now(
   claim every i in start..start + layout.size {
     layout.expected_now(memory, at, count, i) == layout.expected_now(memory, start, 1, i)
   }
-
-  grouping_is_ignored(layout, at, count, number)
-  if layout.tagged is some(unions) {
-    records.record_is_next(unions, memory, at, start, end)
-    records.record_is_next(unions, memory, start, start, start + layout.size)
-  }
 }
 
 // Whether the byte at `index` is a guard of one of these records, and isn't as it was set.

@@ -132,8 +132,6 @@ fn follow(tree: Tree, geometry: Geometry, path: Str, edit members: List<Member>)
   while not rest.is_empty() {
     invariant is_part_of_record(tree, geometry, id, offset)
     invariant 0 <= number < instance_count(tree, id), geometry.start_of(tree, id, number) == offset
-    invariant tree.nodes[root].holds_tags
-      or (not tree.nodes[id].holds_tags and members == old members)
 
     node = tree.nodes[id]
     if node.kind is :array(count) {

@@ -79,7 +79,6 @@ internal fn Tagged.arm(self, edit memory: [u8], start: Size, end: Size) {
     }
 
     proof record_is_next(self, old memory, start, at, end)
-    prove memory[at..at + @region.size] == (old memory)[at..at + @region.size]
     tagged.arm(@region, edit memory[at..at + @region.size], @pattern(at))
     at += @region.size
   }
@@ -106,7 +105,6 @@ internal fn Tagged.rearm(self, edit memory: [u8], start: Size, end: Size, old_st
       record_has_pattern(self, old_start, old_at)
     }
 
-    prove memory[at..at + @region.size] == (old memory)[at..at + @region.size]
     tagged.rearm(@region, edit memory[at..at + @region.size], @pattern(at), @pattern(old_at))
     at += @region.size
   }
@@ -118,9 +116,6 @@ internal fn Tagged.is_intact(self, memory: [u8], start: Size, end: Size) -> Bool
 
   var at = start
   while at < end {
-    invariant @tiles(start, at), at <= end
-    invariant every i in start..at { not @is_damaged_in(memory, start, end, i) }
-
     proof record_is_checked(self, memory, start, at, end)
     if not tagged.is_intact(@region, memory[at..at + @region.size], @pattern(at)) { return false }
     at += @region.size
@@ -136,13 +131,9 @@ internal fn Tagged.scan(self, scene: Scene, start: Size, end: Size) -> List<Dama
 
   var found = List<Damage>(), at = start
   while at < end {
-    invariant @tiles(start, at), at <= end
     invariant @are_listed(reported_bytes(found), scene.memory, start, end, at)
 
-    proof {
-      record_is_next(self, scene.memory, start, at, end)
-      record_is_checked(self, scene.memory, start, at, end)
-    }
+    proof { record_is_next(self, scene.memory, start, at, end) }
 
     record = scene.memory[at..at + @region.size]
     if not tagged.is_intact(@region, record, @pattern(at)) {

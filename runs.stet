@@ -103,11 +103,6 @@ pub proof fn tags_decide(region: Region, a: [u8], b: [u8], limit: Int) {
   }
 
   prove every i: Int {
-    region.role(a, i) == region.role_from(a, 0, i)
-      and region.role(b, i) == region.role_from(b, 0, i)
-  }
-
-  prove every i: Int {
     (if i <= limit {
       (region.role(a, i) is :guard) == (region.role(b, i) is :guard)
     }) and if limit >= region.size { region.role(a, i) == region.role(b, i) }

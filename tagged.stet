@@ -96,7 +96,6 @@ internal fn is_intact(region: Region, record: [u8], pattern: Pattern) -> Bool {
     invariant every i in 0..offset { is_sound(region, record, pattern, i) }
 
     run = region.run_at(record, offset, edit hints)
-    prove region.role(record, offset) == run.role
     if run.role is :bad_tag { return false }
     if run.role is :guard and not pattern.is_set(record, offset, run.end) { return false }
     offset = run.end
@@ -119,9 +118,6 @@ internal fn guards(region: Region, record: [u8]) -> List<Span> {
   var found = List<Span>(), offset = 0, hints = Hints {}
   while offset < region.size {
     invariant are_apart(found), lie_within(found, offset)
-    invariant every i: Int {
-      covers(found, i) == (i < offset and region.role(record, i) is :guard)
-    }
 
     run = region.run_at(record, offset, edit hints)
     if run.role is :guard {
@@ -159,8 +155,6 @@ internal fn changed_bytes(region: Region, record: [u8], pattern: Pattern) -> Lis
 
   var changed = List<ChangedByte>(), offset = 0, hints = Hints {}
   while offset < region.size {
-    invariant are_listed(changed, region, record, pattern, offset)
-
     run = region.run_at(record, offset, edit hints)
     if run.role is :guard and not pattern.is_set(record, offset, run.end) {
       for index in offset..run.end {
@@ -219,6 +213,7 @@ internal fn compare(region: Region, a: [u8], b: [u8]) -> Int {
 
   var offset = 0, hints = Hints {}
   while offset < region.size {
+    // So far the tags are the same, so the runs of `a` are those of `b` too.
     invariant agree_before(region, a, b, offset)
 
     run = region.run_at(a, offset, edit hints)
@@ -246,10 +241,7 @@ fn first_bad_tag(region: Region, bytes: [u8]) -> Run? {
 
   var offset = 0, hints = Hints {}
   while offset < region.size {
-    invariant every i in 0..offset { region.role(bytes, i) is not :bad_tag }
-
     run = region.run_at(bytes, offset, edit hints)
-    prove region.role(bytes, offset) == run.role
     if run.role is :bad_tag { return run }
     offset = run.end
   }
@@ -327,7 +319,6 @@ internal fn assign(region: Region, edit record: [u8], start: Size, pattern: Patt
   // This goes backward, so that the old tags last until the bytes that they describe are done.
   var end = region.size, hints = Hints {}, source_hints = Hints {}
   while end > 0 {
-    invariant 0 <= end <= region.size
     invariant every i in 0..record.size {
       offset = i - start
       record[i]
@@ -368,8 +359,6 @@ fn check_target(region: Region, record: [u8], start: Size, pattern: Pattern, sou
   bytes = record[start..start + region.size]
   var offset = 0, hints = Hints {}
   while offset < region.size {
-    invariant every i in 0..offset { not would_hide(region, bytes, start, pattern, source, i) }
-
     run = region.run_at(bytes, offset, edit hints)
     prove region.role(bytes, offset) == run.role
     if run.role is :bad_tag { fail :bad_tag(pattern.at + start + offset) }
@@ -378,7 +367,6 @@ fn check_target(region: Region, record: [u8], start: Size, pattern: Pattern, sou
         invariant every i in 0..index { not would_hide(region, bytes, start, pattern, source, i) }
 
         is_changed = bytes[index] != pattern.byte(start + index)
-        prove is_changed == (changed_to(region, bytes, start, pattern, index) is not none)
         if is_changed and region.run_at(source, index, edit hints).role is not :guard {
           fail :damaged_guard(pattern.at + start + index)
         }

@@ -239,7 +239,6 @@ proof fn word_is_checked(
       record[i] == pattern.expected(i)
     }
 
-  word_is_expected(pattern, word)
   damage_by_bytes(word, found, pattern.tag)
   prove every i in word.offset..word.offset + 8 {
     (byte_of(word.damage(found, pattern.tag), i - word.offset) != 0)
@@ -253,8 +252,6 @@ proof fn lane_is_checked(word: Word, found: u64, tag: u64, lane: Int) {
   require 0 <= lane < 8, byte_of(word.mask, lane) is 0 | 0xff
   claim (byte_of(word.damage(found, tag), lane) != 0)
     == (byte_of(word.mask, lane) != 0 and byte_of(found, lane) != byte_of(word.pattern(tag), lane))
-
-  damage_by_bytes(word, found, tag)
 }
 
 proof fn word_is_replaced(pattern: Pattern, earlier: Pattern, word: Word, found: u64) {
@@ -270,6 +267,12 @@ proof fn word_is_replaced(pattern: Pattern, earlier: Pattern, word: Word, found:
 
   word_is_expected(pattern, word)
   word_is_expected(earlier, word)
+
+  // Without this, the proof takes a long search.
+  prove every lane in 0..8 {
+    change = byte_of(word.pattern(pattern.tag), lane) ^ byte_of(word.pattern(earlier.tag), lane)
+    pattern.shift(earlier, word.offset + lane) == change
+  }
 }
 
 proof fn pattern_stands_out(word: Word, tag: u64, lane: Int) {

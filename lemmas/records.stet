@@ -71,15 +71,6 @@ proof fn record_is_checked(records: Tagged, memory: [u8], start: Size, at: Size,
     }
 
   record_is_next(records, memory, start, at, end)
-  prove every offset in 0..records.region.size {
-    tagged.is_sound(records.region, memory[at..next], records.pattern(at), offset)
-      == not records.is_damaged_in(memory, start, end, at + offset)
-  }
-
-  prove every i in at..next {
-    tagged.is_sound(records.region, memory[at..next], records.pattern(at), i - at)
-      == not records.is_damaged_in(memory, start, end, i)
-  }
 }
 
 proof fn record_is_listed(
@@ -105,7 +96,6 @@ proof fn record_is_listed(
 
   claim records.are_listed(earlier + changed, memory, start, end, next)
 
-  record_is_next(records, memory, start, at, end)
   prove every i in at..next {
     records.expected_in(memory, start, end, i)
       == tagged.expected(records.region, memory[at..next], records.pattern(at), i - at)
@@ -142,13 +132,6 @@ pub proof fn tags_decide(
     spec a_at = a_start + shift
     spec b_at = b_start + shift
     spec own = records.region.size
-    prove records.tiles(a_start, a_at), records.tiles(b_start, b_at), records.tiles(b_start, b_end)
-    record_is_next(records, a, a_start, a_at, a_end)
-    record_is_next(records, b, b_start, b_at, b_end)
-    prove every offset in 0..own {
-      records.role_in(a, a_start, a_end, a_at + offset)
-        == records.region.role(a[a_at..a_at + own], offset)
-    }
 
     runs.tags_decide(records.region, a[a_at..a_at + own], b[b_at..b_at + own], own)
   }

@@ -71,13 +71,11 @@ proof fn role_is_decided(region: Region, a: [u8], b: [u8], base: Int, limit: Int
   if region.segments.find_where(each => each.has(index - base)) is some(position) {
     spec segment = region.segments[position]
     segment_has_roles(region, a, base, position)
-    segment_has_roles(region, b, base, position)
     if segment.content is :union(choice) {
       spec start = base + segment.offset
       spec end = start + choice.tag_size
       if end <= limit {
         prove every i in start..end { a.get(i) == b.get(i) }
-        prove number_at(a, start, choice.tag_size) == number_at(b, start, choice.tag_size)
         role_is_decided(
           choice.region_for(number_at(a, start, choice.tag_size)),
           a,

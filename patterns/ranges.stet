@@ -51,7 +51,6 @@ internal inline fn Pattern.set(self, edit record: [u8], start: Size, end: Size) 
 
   var offset = start & ~7
   while offset < end {
-    invariant offset % 8 == 0, start - 8 < offset, offset >= 0
     invariant every i in 0..record.size {
       record[i] == if start <= i < min(offset, end) { @expected(i) } else { (old record)[i] }
     }
@@ -70,9 +69,6 @@ internal inline fn Pattern.is_set(self, record: [u8], start: Size, end: Size) ->
 
   var offset = start & ~7
   while offset < end {
-    invariant offset % 8 == 0, start - 8 < offset, offset >= 0
-    invariant every i in start..min(offset, end) { record[i] == @expected(i) }
-
     word = word_within(offset, start, end)
     found = load(record, offset)
     proof word_is_checked(self, word, found, record, start, end)
@@ -100,7 +96,6 @@ internal inline fn Pattern.replace(
 
   var offset = start & ~7
   while offset < end {
-    invariant offset % 8 == 0, start - 8 < offset, offset >= 0
     invariant every i in 0..record.size {
       record[i]
         == if start <= i < min(offset, end) {
