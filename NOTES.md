@@ -14,6 +14,9 @@ None.
 8. The more guard bytes a raw copy from a record at another offset covers, the surer it is to be caught, wherever they lie. README.md gives the odds.
 9. A refusal says why, changes nothing, and isn't a panic.
 10. Shapes without a tagged union keep the layouts, guard values, answers, speed and proofs that they had before there were any.
+11. A tag means the member that has its number, to every call alike.
+12. Members' numbers never change a size, an offset, a score or which arrays are guarded, and a large number takes no more memory than a small one.
+13. A shape that gives no numbers keeps the answers and speed that it had before it could give any.
 
 ## Other rules
 - The budget is the record's whole size, padding included. A budget below the record's plain C size is refused.
@@ -27,9 +30,13 @@ None.
 - A fixed record or a union at the top level may still grow by a guard at its end. A budget of its plain size prevents that.
 - A damaged guard's suspects are, in order: the origin of an overrun that seems to have come through the guard before, the arrays right before the guard, unguarded arrays further back, and the scalar right before it. Only records in the same scan are named. An underrun or a stray write is reported at its offset too, but is blamed as if it were an overrun.
 - Of an array's instances between two guards, only the last is named as a suspect.
-- A value that's shorter than its field is followed by zeros.
+- A value that's shorter than its field is followed by zeros. So a tag that it leaves out holds 0, and the write is refused if no member has that number.
 - A shape is refused if a record or an array is empty, a name is empty, repeated or has one of `. [ ]`, or an alignment isn't a power of two. So there are no flexible array members or anonymous fields.
-- A tagged union is refused if its tag isn't 1, 2 or 4 bytes or is too small for its members, or if it's anywhere inside a plain union.
+- A tagged union is refused if its tag isn't 1, 2 or 4 bytes, or if it's anywhere inside a plain union.
+- A member with no number of its own has one more than the member before it, or 0 if it's the first.
+- A shape is refused if a member's number is negative, too large for its tag or that of an earlier member of its union, or if anything else has a number. The refusal names the first such member in declared order, where a member comes before those inside it.
+- A union that gives no numbers, and has more members than its tag can name, is itself what the refusal names.
+- A new record, and a member that's started afresh, have the first declared member of each union active, whatever its number.
 - An overrun that crosses a tagged union on its way out of a fixed record is credited with the padding of the member that has the least.
 - Asking which member is active is refused as a read is: inside an inactive member, or if the tag names none.
 - Inside a union whose tag names no member, other tags mean nothing, and their unions are plain too.
