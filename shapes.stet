@@ -32,6 +32,7 @@ pub data Field {
   min_alignment: Int = 1,
   is_untrusted: Bool = false,
   is_sensitive: Bool = false,
+  number: Int? = none,
 }
 
 pub const char: Shape = scalar(:text, 1, 1)
@@ -64,7 +65,8 @@ pub fn packed(take fields: List<Field>) -> Shape { :group(:packed, fields) }
 pub fn union(take members: List<Field>) -> Shape { :group(:union, members) }
 
 // A tag of 1, 2 or 4 bytes, and then a union whose guards follow its active member. The tag holds
-// that member's number, little-endian, from 0 in declared order.
+// that member's number, little-endian. A member that isn't `numbered` has one more than the member
+// before it, or 0 if it's the first.
 pub fn tagged_union(tag_size: Int, take members: List<Field>) -> Shape {
   :tagged(tag_size, members)
 }
@@ -81,3 +83,6 @@ pub fn Field.sensitive(take self) -> Field { Field { ..self, is_sensitive: true 
 pub fn Field.aligned(take self, alignment: Int) -> Field {
   Field { ..self, min_alignment: alignment }
 }
+
+// Gives a member of a tagged union its number, from 0 to the largest that the tag holds.
+pub fn Field.numbered(take self, number: Int) -> Field { Field { ..self, number } }

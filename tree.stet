@@ -2,20 +2,25 @@
 // of its elements, so a node may have many instances in one record. A tagged union is a record of
 // two nodes that no path names: its tag, and a union of its members.
 
+import ./numbering { Numbering }
 import ./shapes { Content, Field, Grouping, Shape }
 
 // The part of a shape at `path` doesn't describe a C type. The whole record's path is empty.
 pub data BadShape { path: Text, flaw: Flaw }
 
-pub table Flaw    | words: Str {
-  empty           | "has no bytes"
-  bad_name        | "has a name that's empty or contains one of . [ ]"
-  repeated_name   | "is declared twice"
-  bad_alignment   | "has an alignment that isn't a power of two, or doesn't divide its size"
-  too_large       | "is larger than memory can be"
-  bad_tag_size    | "has a tag that isn't 1, 2 or 4 bytes"
-  tag_too_small   | "has more members than its tag can name"
-  tagged_in_union | "is a tagged union inside a plain one"
+pub table Flaw     | words: Str {
+  empty            | "has no bytes"
+  bad_name         | "has a name that's empty or contains one of . [ ]"
+  repeated_name    | "is declared twice"
+  bad_alignment    | "has an alignment that isn't a power of two, or doesn't divide its size"
+  too_large        | "is larger than memory can be"
+  bad_tag_size     | "has a tag that isn't 1, 2 or 4 bytes"
+  tag_too_small    | "has more members than its tag can name"
+  tagged_in_union  | "is a tagged union inside a plain one"
+  negative_number  | "has a negative number"
+  number_too_large | "has a number that's too large for its tag"
+  repeated_number  | "has the same number as an earlier member"
+  stray_number     | "has a number, but isn't a member of a tagged union"
 }
 
 BadShape is Shown {
@@ -140,12 +145,15 @@ fn Draft.add(edit self, shape: Shape, take context: Node) -> Int fails BadShape 
     :group(grouping, fields) => {
       if fields.is_empty() { fail @bad(id, :empty) }
       @nodes[id].kind = :group(grouping)
-      @add_fields(id, fields, grouping is :packed)
+      _ = @add_fields(id, fields, grouping is :packed, numbering: none)
     }
     :tagged(tag_size, members) => {
       if members.is_empty() { fail @bad(id, :empty) }
       if tag_size is not 1 | 2 | 4 { fail @bad(id, :bad_tag_size) }
-      if members.size > 1 << (8 * tag_size) { fail @bad(id, :tag_too_small) }
+      if members.size > 1 << (8 * tag_size) and members.all(member => member.number is none) {
+        fail @bad(id, :tag_too_small)
+      }
+
       if @nodes[id].is_in_plain_union { fail @bad(id, :tagged_in_union) }
       @add_tag_and_members(id, tag_size, members)
     }
@@ -154,7 +162,15 @@ fn Draft.add(edit self, shape: Shape, take context: Node) -> Int fails BadShape 
   id
 }
 
-fn Draft.add_fields(edit self, id: Int, fields: [Field], is_packed: Bool) fails BadShape {
+// Only the members of a tagged union have a `numbering`, which is returned with their numbers in
+// it.
+fn Draft.add_fields(
+  edit self,
+  id: Int,
+  fields: [Field],
+  is_packed: Bool,
+  take numbering: Numbering?,
+) -> Numbering? fails BadShape {
   proved require id == @nodes.size - 1, id >= 0, fields.size > 0
   proved require @nodes[id].kind is :group(_), @nodes[id].children.is_empty()
   proved require @nodes[id].alignment == 1, @nodes[id].start_alignment == 1
@@ -174,6 +190,10 @@ fn Draft.add_fields(edit self, id: Int, fields: [Field], is_packed: Bool) fails 
     invariant @nodes[id].holds_tags
       == ((old @nodes)[id].holds_tags or any each in fields[..index] { each.shape.has_tags() })
 
+    if number_field(edit numbering, field) is some(flaw) {
+      fail BadShape { path: join_path(path_of(@nodes, id), field.name), flaw }
+    }
+
     var context = @context_inside(id)
     context.name = field.name
     context.is_untrusted |= field.is_untrusted
@@ -190,6 +210,13 @@ fn Draft.add_fields(edit self, id: Int, fields: [Field], is_packed: Bool) fails 
     natural_alignment = if is_packed { 1 } else { @nodes[child].alignment }
     @adopt(id, child, max(natural_alignment, field.min_alignment))
   }
+
+  numbering
+}
+
+fn number_field(edit numbering: Numbering?, field: Field) -> Flaw? {
+  if edit numbering is some(members) { return members.add(field.number) }
+  if field.number is none { none } else { :stray_number }
 }
 
 fn Draft.add_tag_and_members(edit self, id: Int, tag_size: Int, members: [Field]) fails BadShape {
@@ -218,7 +245,7 @@ fn Draft.add_tag_and_members(edit self, id: Int, tag_size: Int, members: [Field]
   })
 
   @nodes.push(Node { ..inside, kind: :group(:union), is_switched: true, holds_tags: true })
-  @add_fields(union, members, is_packed: false)
+  _ = @add_fields(union, members, is_packed: false, numbering: Numbering(tag_size))
   @adopt(id, tag, tag_size)
   @adopt(id, union, @nodes[union].alignment)
 }

@@ -1,4 +1,5 @@
-import fieldguards { Layout, Place }
+import fieldguards { Layout, Place, plan }
+import ../shapes { Shape }
 
 // Memory that holds `count` new records.
 pub fn fresh(layout: Layout, count: Int) -> List<u8> {
@@ -19,4 +20,9 @@ pub fn changed_offsets(layout: Layout, memory: [u8]) -> List<Int> {
 // A record's guards just now, as ranges that include both ends.
 pub fn guards_now(layout: Layout, memory: [u8], at: Int) -> Text {
   layout.guards_now(memory, at).map(guard => "{guard.offset}-{guard.end() - 1}").join(" ")
+}
+
+pub fn refusal_of(shape: Shape) -> Text {
+  _ = plan(shape, 9999) catch e { return "{e}" }
+  "accepted"
 }

@@ -1,5 +1,5 @@
 // The shapes that the examples of tagged unions share.
-import ../shapes { Shape, array, char, code_pointer, field, int32, record, tagged_union }
+import ../shapes { Shape, array, char, code_pointer, field, int32, int8, record, tagged_union }
 
 pub fn message(length: Shape = int32) -> Shape {
   tagged_union(4, [
@@ -18,4 +18,15 @@ pub fn named_message() -> Shape {
 pub fn nested() -> Shape {
   inner = tagged_union(1, [field("a", array(char, 3)), field("b", array(char, 6))])
   tagged_union(1, [field("wide", array(char, 8)), field("inner", inner)])
+}
+
+// Only `b` and `d` are given numbers.
+pub fn letters(d: Int = 2) -> Shape {
+  tagged_union(1, [
+    field("a", int8),
+    field("b", int8).numbered(5),
+    field("c", int8),
+    field("d", int8).numbered(d),
+    field("e", int8),
+  ])
 }
