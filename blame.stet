@@ -263,7 +263,8 @@ fn Scene.collect(
       @collect(edit found, search, tag, start, path)
       members_start = start + @geometry.extents[union].offset
       number = read_tag(@memory, search.at + start, node.tag_size)
-      if not search.is_past_bad_tag and @tree.nodes[union].children.get(number) is some(member) {
+      if not search.is_past_bad_tag and @tree.numbering(id).position_of(number) is some(position) {
+        member = @tree.nodes[union].children[position]
         @collect(
           edit found,
           search,

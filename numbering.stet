@@ -21,3 +21,9 @@ pub fn Numbering.add(edit self, given: Int?) -> Flaw? {
   @numbers.push(number)
   none
 }
+
+// The position of the member that has this number. Every call finds what a tag means by this.
+pub inline fn Numbering.position_of(self, number: Int) -> Int? {
+  // Where no numbers are given, each is its member's position, and needs no hashing.
+  if @numbers.get(number) == number { number } else { @positions.get(number) }
+}

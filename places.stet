@@ -3,6 +3,7 @@
 part lemmas/places
 
 import ./geometry { Geometry, instance_count }
+import ./numbering { Numbering }
 import ./patterns { Pattern }
 import ./refusals { Refusal }
 import ./regions
@@ -64,11 +65,23 @@ spec fn are_in_order(pieces: [Piece]) -> Bool {
 data Piece { in_value: Int, in_record: Int, size: Int }
 
 // `salt` is that of the layout's patterns. If the place is itself a tagged union, it has its tag's
-// size and its members' names.
-data Unions { region: Region, salt: u64, tag_size: Int, names: List<Text> }
+// size and its members' names and numbers.
+data Unions {
+  region: Region,
+  salt: u64,
+  tag_size: Int,
+  names: List<Text>,
+  numbering: Frozen<Numbering>?,
+} where names.size == (numbering?.numbers.size else 0)
 
-// `tag_offset` is from the start of the record, and `count` is how many members the union has.
-data Member { path: Text, number: Int, count: Int, tag_offset: Size, tag_size: TagSize }
+// `position` is among the members of its union, and `tag_offset` is from the start of the record.
+data Member {
+  path: Text,
+  position: Int,
+  numbering: Frozen<Numbering>,
+  tag_offset: Size,
+  tag_size: TagSize,
+}
 
 pub spec fn Place.is_in_record_of(self, size: Int) -> Bool { @record_size == size }
 
@@ -100,6 +113,7 @@ internal fn find(tree: Tree, plain: Geometry, guarded: Geometry, salt: u64, path
       salt,
       tag_size: tree.nodes[id].tag_size,
       names: tree.member_names(id),
+      numbering: tree.nodes[id].numbering,
     }
   } else {
     pieces = pair_up(spans.used_spans(tree, plain, id), spans.used_spans(tree, guarded, id), offset)
@@ -154,8 +168,8 @@ fn follow(tree: Tree, geometry: Geometry, path: Str, edit members: List<Member>)
       if node.is_switched and node.parent is some(parent) {
         members.push(Member {
           path: path[..path.size - rest.size],
-          number: position,
-          count: node.children.size,
+          position,
+          numbering: tree.numbering(parent),
           tag_offset: offset - geometry.extents[id].offset,
           tag_size: tree.nodes[parent].tag_size,
         })
@@ -230,8 +244,8 @@ spec fn Piece.holds(self, memory: [u8], at: Int, value: [u8]) -> Bool {
 inline fn Place.check_active(self, memory: [u8], at: Int) fails Refusal {
   for member in @members {
     number = read_tag(memory, at + member.tag_offset, member.tag_size)
-    if number >= member.count { fail :bad_tag(at + member.tag_offset) }
-    if number != member.number { fail :inactive(member.path) }
+    active = member.numbering.position_of(number) else fail :bad_tag(at + member.tag_offset)
+    if active != member.position { fail :inactive(member.path) }
   }
 }
 
@@ -316,9 +330,10 @@ pub fn Place.read(self, memory: [u8], at: Int) -> List<u8> fails Refusal {
 pub fn Place.active_member(self, memory: [u8], at: Int) -> Text fails Refusal {
   require 0 <= at <= memory.size - @record_size
 
-  unions = @as_tagged_union()
+  (unions, numbering) = @as_tagged_union()
   @check_active(memory, at)
-  unions.names.get(read_tag(memory, at + @offset, unions.tag_size)) else fail :bad_tag(at + @offset)
+  number = read_tag(memory, at + @offset, unions.tag_size)
+  unions.names[numbering.position_of(number) else fail :bad_tag(at + @offset)]
 }
 
 // Makes a member of this tagged union active, and starts it afresh, even if it was active already.
@@ -328,15 +343,15 @@ pub fn Place.switch(self, edit memory: [u8], at: Int, member: Str) fails Refusal
   claim if fails { memory == old memory }
   claim if @unions is some(unions) { @keeps_damage(unions, old memory, memory, at) }
 
-  unions = @as_tagged_union()
-  number = unions.names.find_where(name => name == member) else fail :no_such_member(member)
+  (unions, numbering) = @as_tagged_union()
+  position = unions.names.find_where(name => name == member) else fail :no_such_member(member)
   @check_active(memory, at)
 
   // The value is the tag, followed by zeros.
-  @write_unions(unions, edit memory, at, u64(number).le_bytes())
+  @write_unions(unions, edit memory, at, u64(numbering.numbers[position]).le_bytes())
 }
 
-fn Place.as_tagged_union(self) -> read Unions fails Refusal {
-  if @unions is some(unions) and unions.tag_size > 0 { return unions }
+fn Place.as_tagged_union(self) -> (read Unions, read Frozen<Numbering>) fails Refusal {
+  if @unions is some(unions) and unions.numbering is some(numbering) { return (unions, numbering) }
   fail :not_a_tagged_union
 }

@@ -89,7 +89,12 @@ fn choice_of(tree: Tree, plain: Geometry, guarded: Geometry, id: Int) -> Choice 
     Segment { offset: shift + span.offset, size: span.size, content: :overlaid }
   })
 
-  Choice { tag_size, members, unknown: Region.new(overlaid, size, plain_size) }
+  Choice {
+    tag_size,
+    numbering: tree.numbering(id),
+    members,
+    unknown: Region.new(overlaid, size, plain_size),
+  }
 }
 
 // Appends segments, and joins fields that touch in both layouts.

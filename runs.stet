@@ -3,6 +3,7 @@
 
 part lemmas/runs
 
+import ./numbering { Numbering }
 import ./tree { max_size }
 
 // A `bad_tag` names no member, and then the bytes that any member uses are `overlaid`.
@@ -45,8 +46,14 @@ inline fn Segment.fits(self, plain_size: Size) -> Bool {
 pub type Content = guard | field | overlaid | union(Frozen<Choice>)
 
 // A tagged union. Its regions are what may follow the tag, and `unknown` is for a bad tag.
-pub data Choice { tag_size: TagSize, members: List<Region>, unknown: Region }
+pub data Choice {
+  tag_size: TagSize,
+  numbering: Frozen<Numbering>,
+  members: List<Region>,
+  unknown: Region,
+}
   where tag_size <= unknown.plain_size
+    and members.size == numbering.numbers.size
     and members.all(each => each.size == unknown.size and each.plain_size == unknown.plain_size)
 
 pub type TagSize = Int where it is 1 | 2 | 4
@@ -118,7 +125,7 @@ pub data Hints { indexes: [Int; 4] = [0; 4] }
 internal inline fn Region.run_at(self, bytes: [u8], offset: Int, edit hints: Hints) -> Run {
   proved require 0 <= offset < @size <= bytes.size
   claim 0 <= result.start <= offset < result.end <= @size, 0 <= result.in_plain <= @plain_size
-  claim if result.role is :tag | :field {
+  claim if result.role is :tag | :bad_tag | :field {
     result.in_plain + (result.end - result.start) <= @plain_size
   }
 
@@ -146,18 +153,13 @@ internal inline fn Region.run_at(self, bytes: [u8], offset: Int, edit hints: Hin
       :field => :field
       :overlaid => :overlaid
       :union(choice) => {
-        number = read_tag(bytes, start, choice.tag_size)
+        position = choice.numbering.position_of(read_tag(bytes, start, choice.tag_size))
         end = start + choice.tag_size
         if offset < end {
-          return Run {
-            start,
-            end,
-            role: if number < choice.members.size { :tag } else { :bad_tag },
-            in_plain,
-          }
+          return Run { start, end, role: if position is none { :bad_tag } else { :tag }, in_plain }
         }
 
-        region = choice.members.get(number) else choice.unknown
+        region = if position is some(active) { choice.members[active] } else { choice.unknown }
         (base, plain_base, depth) = (end, in_plain, (depth + 1) & 3)
         continue
       }

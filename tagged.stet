@@ -403,8 +403,9 @@ internal fn unpack(region: Region, value: [u8]) -> List<u8> fails Refusal {
 
   var bytes = List.filled(region.size, u8(0)), offset = 0, hints = Hints {}
   while offset < region.size {
+    // Until a tag is copied it holds 0, which may name no member.
     run = region.run_at(bytes, offset, edit hints)
-    if run.role is :tag | :field {
+    if run.role is :tag | :bad_tag | :field {
       given = value[min(run.in_plain, value.size)..].first_items(run.end - run.start)
       bytes[run.start..run.start + given.size].copy_from(given)
     }

@@ -52,6 +52,8 @@ pub data Node {
   is_sensitive: Bool = false,
   // This is 0 unless the node is a tagged union.
   tag_size: Int = 0,
+  // The numbers of a tagged union's members.
+  numbering: Frozen<Numbering>? = none,
   // Whether it's the union of a tagged union's members.
   is_switched: Bool = false,
   is_in_plain_union: Bool = false,
@@ -245,7 +247,8 @@ fn Draft.add_tag_and_members(edit self, id: Int, tag_size: Int, members: [Field]
   })
 
   @nodes.push(Node { ..inside, kind: :group(:union), is_switched: true, holds_tags: true })
-  _ = @add_fields(union, members, is_packed: false, numbering: Numbering(tag_size))
+  numbering = @add_fields(union, members, is_packed: false, numbering: Numbering(tag_size))
+  @nodes[id].numbering = numbering.map(complete => Frozen.of(complete))
   @adopt(id, tag, tag_size)
   @adopt(id, union, @nodes[union].alignment)
 }
@@ -283,6 +286,10 @@ pub fn Tree.rigid_ancestor(self, id: Int) -> Int? {
   }
 
   found
+}
+
+pub fn Tree.numbering(self, id: Int) -> read Frozen<Numbering> {
+  @nodes[id].numbering else panic("the node is a tagged union")
 }
 
 // This is empty unless the node is a tagged union.

@@ -12,7 +12,7 @@ spec fn Region.role_from(self, bytes: [u8], base: Int, index: Int) -> Role {
   number = number_at(bytes, start, choice.tag_size)
   if index >= start + choice.tag_size {
     choice.region_for(number).role_from(bytes, start + choice.tag_size, index)
-  } else if number < choice.members.size {
+  } else if choice.numbering.position_of(number) is not none {
     :tag
   } else {
     :bad_tag
@@ -29,7 +29,10 @@ spec fn Segment.role(self) -> Role {
   }
 }
 
-spec fn Choice.region_for(self, number: Int) -> Region { @members.get(number) else @unknown }
+spec fn Choice.region_for(self, number: Int) -> Region {
+  position = @numbering.position_of(number) else return @unknown
+  @members.get(position) else @unknown
+}
 
 // A segment decides the roles of all of its bytes.
 proof fn segment_has_roles(region: Region, bytes: [u8], base: Int, position: Int) {
@@ -43,7 +46,7 @@ proof fn segment_has_roles(region: Region, bytes: [u8], base: Int, position: Int
         number = number_at(bytes, start, choice.tag_size)
         if index >= start + choice.tag_size {
           choice.region_for(number).role_from(bytes, start + choice.tag_size, index)
-        } else if number < choice.members.size {
+        } else if choice.numbering.position_of(number) is not none {
           :tag
         } else {
           :bad_tag

@@ -1,5 +1,7 @@
 // The shapes that the examples of tagged unions share.
-import ../shapes { Shape, array, char, code_pointer, field, int32, int8, record, tagged_union }
+import ../shapes {
+  Shape, array, byte, char, code_pointer, field, int16, int32, int8, record, tagged_union,
+}
 
 pub fn message(length: Shape = int32) -> Shape {
   tagged_union(4, [
@@ -28,5 +30,14 @@ pub fn letters(d: Int = 2) -> Shape {
     field("c", int8),
     field("d", int8).numbered(d),
     field("e", int8),
+  ])
+}
+
+pub fn address() -> Shape {
+  tagged_union(2, [
+    field("unset", int8).numbered(0),
+    field("inet", record([field("port", int16), field("host", array(byte, 4))])).numbered(2),
+    field("inet6", record([field("port", int16), field("host", array(byte, 16))])).numbered(10),
+    field("local", record([field("path", array(char, 12))])).numbered(1),
   ])
 }
