@@ -393,6 +393,10 @@ pub fn Layout.initialize(self, edit memory: [u8], at: Int, count: Int = 1) {
   }
 
   memory[at..at + count * @size].fill(0)
+  if @tagged is some(unions) {
+    return unions.initialize(edit memory, at, at + count * @size)
+  }
+
   @arm(edit memory, at, count)
 }
 

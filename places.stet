@@ -266,7 +266,10 @@ pub fn Place.write(self, edit memory: [u8], at: Int, value: [u8]) fails TooLong 
 
   if value.size > @size { fail TooLong { size: value.size, room: @size } }
   @check_active(memory, at)
-  if @unions is some(unions) { return @write_unions(unions, edit memory, at, value) }
+  if @unions is some(unions) {
+    return @write_unions(unions, edit memory, at, value, is_switch: false)
+  }
+
   for piece in @pieces {
     given = value[min(piece.in_value, value.size)..min(piece.in_value + piece.size, value.size)]
     start = at + piece.in_record
@@ -291,13 +294,19 @@ spec fn Place.keeps_damage(self, unions: Unions, before: [u8], after: [u8], at: 
     }
 }
 
-fn Place.write_unions(self, unions: Unions, edit memory: [u8], at: Size, value: [u8])
-    fails Refusal {
+fn Place.write_unions(
+  self,
+  unions: Unions,
+  edit memory: [u8],
+  at: Size,
+  value: [u8],
+  is_switch: Bool,
+) fails Refusal {
   proved require @unions == unions, at <= memory.size - @record_size
   claim if fails { memory == old memory }
   claim @keeps_damage(unions, old memory, memory, at)
 
-  source = tagged.unpack(unions.region, value)
+  source = tagged.unpack(unions.region, value, is_switch)
   pattern = Pattern.new(unions.salt, at)
   tagged.assign(unions.region, edit memory[at..at + @record_size], @offset, pattern, source)
 }
@@ -346,9 +355,8 @@ pub fn Place.switch(self, edit memory: [u8], at: Int, member: Str) fails Refusal
   (unions, numbering) = @as_tagged_union()
   position = unions.names.find_where(name => name == member) else fail :no_such_member(member)
   @check_active(memory, at)
-
-  // The value is the tag, followed by zeros.
-  @write_unions(unions, edit memory, at, u64(numbering.numbers[position]).le_bytes())
+  tag = u64(numbering.numbers[position]).le_bytes()
+  @write_unions(unions, edit memory, at, tag, is_switch: true)
 }
 
 fn Place.as_tagged_union(self) -> (read Unions, read Frozen<Numbering>) fails Refusal {

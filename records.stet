@@ -56,6 +56,17 @@ pub spec fn Tagged.is_damaged_in(self, memory: [u8], start: Size, end: Size, ind
   @is_changed_in(memory, start, end, index) or @role_in(memory, start, end, index) == Role.bad_tag
 }
 
+// Makes new records of zeros.
+internal fn Tagged.initialize(self, edit memory: [u8], start: Size, end: Size) {
+  proved require @tiles(start, end), end <= memory.size
+
+  var at = start
+  while at < end {
+    tagged.initialize(@region, edit memory[at..at + @region.size], @pattern(at))
+    at += @region.size
+  }
+}
+
 internal fn Tagged.arm(self, edit memory: [u8], start: Size, end: Size) {
   proved require @tiles(start, end), end <= memory.size
   claim every i in 0..memory.size {

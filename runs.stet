@@ -9,8 +9,9 @@ import ./tree { max_size }
 // A `bad_tag` names no member, and then the bytes that any member uses are `overlaid`.
 pub type Role = guard | tag | bad_tag | field | overlaid
 
-// `in_plain` is where a tag or a field starts in the plain layout.
-pub data Run { start: Int, end: Int, role: Role, in_plain: Int }
+// `in_plain` is where a tag or a field starts in the plain layout. A tag's `first_number` is that
+// of its union's first member.
+pub data Run { start: Int, end: Int, role: Role, in_plain: Int, first_number: Int = 0 }
 
 // Some bytes of a record, as segments that lie end to end. `plain_size` is their room in the plain
 // layout.
@@ -53,7 +54,7 @@ pub data Choice {
   unknown: Region,
 }
   where tag_size <= unknown.plain_size
-    and members.size == numbering.numbers.size
+    and 0 < members.size == numbering.numbers.size
     and members.all(each => each.size == unknown.size and each.plain_size == unknown.plain_size)
 
 pub type TagSize = Int where it is 1 | 2 | 4
@@ -156,7 +157,13 @@ internal inline fn Region.run_at(self, bytes: [u8], offset: Int, edit hints: Hin
         position = choice.numbering.position_of(read_tag(bytes, start, choice.tag_size))
         end = start + choice.tag_size
         if offset < end {
-          return Run { start, end, role: if position is none { :bad_tag } else { :tag }, in_plain }
+          return Run {
+            start,
+            end,
+            role: if position is none { :bad_tag } else { :tag },
+            in_plain,
+            first_number: choice.numbering.numbers[0],
+          }
         }
 
         region = if position is some(active) { choice.members[active] } else { choice.unknown }
@@ -204,5 +211,13 @@ pub inline fn read_tag(bytes: [u8], offset: Int, size: TagSize) -> Size {
     1 => Int(bytes[offset])
     2 => Int(bytes.load_le16(offset))
     else => Int(bytes.load_le32(offset))
+  }
+}
+
+pub inline fn write_tag(edit bytes: [u8], offset: Int, size: TagSize, number: Int) {
+  match size {
+    1 => bytes[offset] = u8(number)
+    2 => bytes.store_le16(offset, u16(number))
+    else => bytes.store_le32(offset, u32(number))
   }
 }

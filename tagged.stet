@@ -2,7 +2,7 @@
 
 import ./patterns { ChangedByte, Pattern, are_in_order }
 import ./refusals { Refusal }
-import ./runs { Hints, Region, Run }
+import ./runs { Hints, Region, Run, write_tag }
 import ./spans { Span, are_apart, covers, lie_within }
 
 // What the byte at `offset` in a record should hold, or none if it isn't a guard just now.
@@ -29,6 +29,27 @@ pub spec fn changed_to(
 
 pub spec fn has_bad_tag(region: Region, bytes: [u8]) -> Bool {
   any offset in 0..region.size { region.role(bytes, offset) is :bad_tag }
+}
+
+// Makes a new record of zeros, by making its first members active and setting their guards.
+internal fn initialize(region: Region, edit record: [u8], pattern: Pattern) {
+  proved require record.size == region.size
+
+  var offset = 0, hints = Hints {}
+  while offset < region.size {
+    run = region.run_at(record, offset, edit hints)
+    match run.role {
+      :tag | :bad_tag => name_first_member(edit record, run)
+      :guard => pattern.set(edit record, offset, run.end)
+      :field | :overlaid => {}
+    }
+
+    offset = run.end
+  }
+}
+
+inline fn name_first_member(edit bytes: [u8], tag: Run) {
+  write_tag(edit bytes, tag.start, tag.end - tag.start, tag.first_number)
 }
 
 // Sets the active members' guards.
@@ -395,8 +416,9 @@ internal fn pack(region: Region, bytes: [u8]) -> List<u8> {
   value
 }
 
-// The reverse of `pack`, with zeros for the guards. A value that's short is followed by zeros.
-internal fn unpack(region: Region, value: [u8]) -> List<u8> fails Refusal {
+// The reverse of `pack`, with zeros for the guards. A value that's short is followed by zeros. For
+// a switch it's just the outermost tag, and the tags after that name their first members.
+internal fn unpack(region: Region, value: [u8], is_switch: Bool) -> List<u8> fails Refusal {
   claim if succeeds {
     result.size == region.size and not has_bad_tag(region, result)
   }
@@ -405,7 +427,9 @@ internal fn unpack(region: Region, value: [u8]) -> List<u8> fails Refusal {
   while offset < region.size {
     // Until a tag is copied it holds 0, which may name no member.
     run = region.run_at(bytes, offset, edit hints)
-    if run.role is :tag | :bad_tag | :field {
+    if is_switch and offset > 0 {
+      if run.role is :tag | :bad_tag { name_first_member(edit bytes, run) }
+    } else if run.role is :tag | :bad_tag | :field {
       given = value[min(run.in_plain, value.size)..].first_items(run.end - run.start)
       bytes[run.start..run.start + given.size].copy_from(given)
     }

@@ -1,5 +1,5 @@
 import fieldguards { Layout, Refusal, Span, plan }
-import ../shapes { field, int32, int8, tagged_union }
+import ../shapes { array, field, int32, int8, record, tagged_union }
 import ./helpers { changed_offsets, fresh, guards_now, place_of }
 import ./messages { address, letters }
 
@@ -111,4 +111,57 @@ test "an overrun is blamed on the member that the numbers name" {
   memory[6..23].fill('A')
   expect changed_offsets(layout, memory) == [22]
   expect layout.scan(memory, 0).map(damage => damage.suspects[0].path) == ["peer.inet6.host"]
+}
+
+// No first member is numbered 0. In the inner unions no member is, or else only the second.
+fn pairs(second: Int) -> Layout {
+  inner = tagged_union(1, [field("x", int8).numbered(9), field("y", int8).numbered(second)])
+  pair = array(inner, 2)
+  plan(
+    tagged_union(1, [
+      field("a", pair).numbered(4),
+      field("b", record([field("n", int8), field("two", pair)])),
+    ]),
+    7,
+  )
+}
+
+test "a new record has its first members active, whatever their numbers" {
+  layout = pairs(each(0, 1))
+  memory = fresh(layout, 3)
+  expect layout.is_intact(memory, 0, 3)
+  expect place_of(layout, "").read(memory, each(0, 7, 14)) == [4, 9, 0, 9, 0, 0]
+}
+
+test "so has a member that's started afresh" {
+  layout = pairs(each(0, 1))
+  whole = place_of(layout, "")
+  var memory = fresh(layout, 1)
+  whole.switch(edit memory, 0, "b")
+  expect whole.read(memory, 0) == [5, 0, 9, 0, 9, 0] and layout.is_intact(memory, 0)
+
+  place_of(layout, "b.two[1]").switch(edit memory, 0, "y")
+  whole.switch(edit memory, 0, "a")
+  expect memory == fresh(layout, 1)
+}
+
+test "a tag that a short value leaves out holds 0" {
+  var memory = fresh(pairs(0), 1)
+  place_of(pairs(0), "").write(edit memory, 0, [4, 9, 1])
+  expect place_of(pairs(0), "a[1]").active_member(memory, 0) == "y"
+
+  memory = fresh(pairs(1), 1)
+  whole = place_of(pairs(1), "")
+  expect whole.write(edit memory, 0, [4, 9, 1]) fails Refusal(:bad_tag_in_value(3))
+  expect whole.write(edit memory, 0, "") fails Refusal(:bad_tag_in_value(0))
+  expect memory == fresh(pairs(1), 1)
+}
+
+test "a tag of 0 is damage if no member has that number" {
+  layout = pairs(1)
+  var memory = fresh(layout, 1)
+  memory[0] = 0
+  layout.arm(edit memory, 0)
+  expect layout.scan(memory, 0).map(damage => (damage.guard.offset, damage.bad_tag))
+    == [(0, some(0))]
 }
