@@ -24,7 +24,7 @@ fn Original.random(edit rng: Rng, with_tags: Bool) -> Original {
   var original = Original { shape, parts, fullest: [] }
   for index, inner in reverse parts {
     :tagged(_, members) = inner.shape else continue
-    choices = List.filled_by(members.size, number => Member { union: index, number })
+    choices = List.filled_by(members.size, position => Member { union: index, position })
     fullest = choices.max_by(choice => original.used([choice]).count(is_used => is_used))
     original.fullest.push(fullest else panic("a union has members"))
   }

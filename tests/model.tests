@@ -36,6 +36,60 @@ pub fn random_shape(edit rng: Rng, depth: Int = 3, with_tags: Bool = false) -> S
   if is_tagged { :tagged(1 << rng.below(3), fields) } else { :group(grouping, fields) }
 }
 
+// Gives random numbers to some of the members of a shape's tagged unions.
+pub fn with_numbers(shape: Shape, edit rng: Rng) -> Shape {
+  match shape {
+    :scalar(_) => shape
+    :array(element, count) => :array(with_numbers(element, edit rng), count)
+    :group(grouping, fields) => :group(grouping, with_numbers_inside(fields, edit rng))
+    :tagged(tag_size, members) => {
+      var numbered = with_numbers_inside(members, edit rng)
+      loop {
+        for edit member in numbered { member.number = random_number(tag_size, edit rng) }
+        if first_misnumbered(tag_size, numbered) is none { return :tagged(tag_size, numbered) }
+      }
+    }
+  }
+}
+
+fn with_numbers_inside(fields: [Field], edit rng: Rng) -> List<Field> {
+  fields.map(each => Field { ..each, shape: with_numbers(each.shape, edit rng) })
+}
+
+// It may be none, or just outside what the tag holds.
+pub fn random_number(tag_size: Int, edit rng: Rng) -> Int? {
+  limit = 256.pow(tag_size)
+  match rng.below(6) {
+    0 | 1 => none
+    2 | 3 => rng.below(7) - 1
+    4 => limit - rng.below(3)
+    else => rng.below(limit)
+  }
+}
+
+// What a tag holds for each of these members.
+pub fn numbers_of(members: [Field]) -> List<Int> {
+  var numbers = List<Int>(), next = 0
+  for member in members {
+    next = member.number else next
+    numbers.push(next)
+    next += 1
+  }
+
+  numbers
+}
+
+pub fn first_misnumbered(tag_size: Int, members: [Field]) -> Int? {
+  numbers = numbers_of(members)
+  for position, number in numbers {
+    if number < 0 or number >= 256.pow(tag_size) or numbers[..position].has(number) {
+      return position
+    }
+  }
+
+  none
+}
+
 pub fn holds_tags(shape: Shape) -> Bool {
   match shape {
     :scalar(_) => false
@@ -58,8 +112,8 @@ pub data Part {
   within: List<Member> = [],
 }
 
-// A member's number, and its tagged union as an index of the parts.
-pub data Member { union: Int, number: Int }
+// A member's position among the others, and its tagged union as an index of the parts.
+pub data Member { union: Int, position: Int }
 
 pub fn alignment_of(shape: Shape) -> Int {
   match shape {
@@ -141,10 +195,10 @@ fn add_parts(edit parts: List<Part>, outer: Part) {
         },
       })
     }
-    :tagged(tag_size, members) => for number, member in members {
+    :tagged(tag_size, members) => for position, member in members {
       add_parts(edit parts, Part {
         ..outer.inner(member, members_offset(tag_size, members)),
-        within: outer.within + [Member { union: own_index, number }],
+        within: outer.within + [Member { union: own_index, position }],
       })
     }
   }

@@ -1,7 +1,9 @@
 import fieldguards { BadShape, plan }
+import random
 import ../shapes { Field, Grouping, Shape, array, field, int8, record, tagged_union }
-import ./helpers { refusal_of }
+import ./helpers { place_of, refusal_of }
 import ./messages { letters }
+import ./model { first_misnumbered, parts_of, random_number, random_shape, size_of, with_numbers }
 
 test "a number that's negative, too large or repeated is refused, and its member is named" {
   expect refusal_of(letters(d: 6)) == "d has the same number as an earlier member"
@@ -59,5 +61,37 @@ test "a number on anything but a member of a tagged union is refused" {
   expect plan(record([field("u", letters()).numbered(1)]), 99) fails BadShape {
     path: "u",
     flaw: :stray_number,
+  }
+}
+
+test "random numbers are refused just as the model says" (seed: u64) {
+  var rng = random.new(seed)
+  tag_size = each(1, 2, 4)
+  members = List.filled_by(1 + rng.below(6), position => Field {
+    name: "m{position}",
+    shape: int8,
+    number: random_number(tag_size, edit rng),
+  })
+
+  shape = tagged_union(tag_size, members)
+  match first_misnumbered(tag_size, members) {
+    some(position) => expect refusal_of(shape).starts_with("m{position} has")
+    none => expect refusal_of(shape) == "accepted"
+  }
+}
+
+test "numbers never change a size, an offset, a score or which arrays are guarded" (seed: u64) {
+  var rng = random.new(seed)
+  shape = tagged_union(
+    2,
+    List.filled_by(2, position => field("m{position}", random_shape(edit rng, with_tags: true))),
+  )
+  (budget, guard_size) = (size_of(shape) + rng.below(30), 1 + rng.below(4))
+  bare = plan(shape, budget, guard_size)
+  numbered = plan(with_numbers(shape, edit rng), budget, guard_size)
+  expect numbered.size == bare.size and numbered.plain_size == bare.plain_size
+  expect numbered.guards == bare.guards and numbered.risks == bare.risks
+  for inner in parts_of(shape) {
+    expect place_of(numbered, inner.path).offset == place_of(bare, inner.path).offset
   }
 }

@@ -53,7 +53,7 @@ test "fields keep their order and alignment, and nothing moves in a union or fix
       if inner.within.last() is some(member)
           and parts[member.union].shape is :tagged(tag_size, members)
           and inner.rigid is none
-          and inner.path == join(parts[member.union].path, members[member.number].name) {
+          and inner.path == join(parts[member.union].path, members[member.position].name) {
         end = offset_in(layout, parts[member.union]) + members_offset(tag_size, members)
         expect offset == end
       }

@@ -3,8 +3,8 @@
 import fieldguards { Layout, Refusal, plan }
 import random { Rng }
 import ./helpers { place_of }
-import ./model { Part, holds_tags, parts_of, random_shape, size_of }
-import ./tagged_model { Model, Refused }
+import ./model { Part, holds_tags, numbers_of, parts_of, random_shape, size_of, with_numbers }
+import ./tagged_model { Model, Refused, fresh_value }
 
 const slots = 3
 
@@ -21,17 +21,19 @@ type Step =
   | move_across
   | damage_guard
   | damage_tag
+  | forge_tag
   | arm
   | initialize
 
 type World { layout: Layout, model: Model, memory: List<u8> }
 
-fn World.new(edit rng: Rng) -> World {
+fn World.new(edit rng: Rng, is_numbered: Bool) -> World {
   var shape = random_shape(edit rng, 2 + rng.below(3), with_tags: true)
   while not holds_tags(shape) or parts_of(shape).size > 60 {
     shape = random_shape(edit rng, 2 + rng.below(3), with_tags: true)
   }
 
+  if is_numbered { shape = with_numbers(shape, edit rng) }
   seed = u64(rng.below(1000))
   spare = [0, rng.below(12), rng.below(100)][rng.below(3)]
   layout = plan(shape, size_of(shape) + spare, 1 + rng.below(2) * rng.below(20), seed)
@@ -83,13 +85,11 @@ fn World.take_step(edit self, step: Step, edit rng: Rng) {
   :tagged(tag_size, members) = union.shape else panic("it's a tagged union")
   match step {
     :switch => {
-      number = rng.below(members.size)
-      expected: List<u8>? = @model.written(before, to, union, [u8(number)]) catch Refused(_) {
-        none
-      }
-
+      position = rng.below(members.size)
+      value = fresh_value(union.shape, position)
+      expected: List<u8>? = @model.written(before, to, union, value) catch Refused(_) { none }
       @change(expected, memory => {
-        place_of(layout, union.path).switch(edit memory, to, members[number].name) catch _ {
+        place_of(layout, union.path).switch(edit memory, to, members[position].name) catch _ {
           return false
         }
 
@@ -139,15 +139,18 @@ fn World.take_step(edit self, step: Step, edit rng: Rng) {
       @memory[to + guard.offset + rng.below(guard.size)] ^= u8(1 + rng.below(255))
     }
     :damage_tag => @memory[to + @model.offset_of(union) + rng.below(tag_size)] = u8(rng.below(6))
-    :arm | :initialize => {
-      if step is :arm {
-        layout.arm(edit @memory, to, count)
-      } else {
-        layout.initialize(edit @memory, to, count)
-        after[to..to + count * layout.size].fill(0)
-      }
-
+    :forge_tag => {
+      tag = u64(numbers_of(members)[rng.below(members.size)]).le_bytes()
+      @memory[to + @model.offset_of(union)..][..tag_size].copy_from(tag[..tag_size])
+    }
+    :arm => {
+      layout.arm(edit @memory, to, count)
       for index in 0..count { @model.arm(edit after, @at(to_slot + index)) }
+      expect @memory == after
+    }
+    :initialize => {
+      layout.initialize(edit @memory, to, count)
+      for index in 0..count { @model.initialize(edit after, @at(to_slot + index)) }
       expect @memory == after
     }
   }
@@ -204,13 +207,13 @@ fn World.check_record(self, at: Int, other_at: Int, edit rng: Rng) {
     name: Text? = place_of(@layout, union.path).active_member(@memory, at) catch Refusal(_) { none }
     expect name == state.active
       .first_where(each => each.union == index)
-      .map(each => members[each.number].name)
+      .map(each => members[each.position].name)
   }
 }
 
 test "records with tagged unions do as the model does" (seed: u64, steps: List<Step>) {
   var rng = random.new(seed)
-  var world = World.new(edit rng)
+  var world = World.new(edit rng, is_numbered: each(false, true))
   for step in [Step.switch, :switch, :switch] + steps + Step.all + Step.all {
     world.take_step(step, edit rng)
     world.check(edit rng)
@@ -221,7 +224,7 @@ test "text that overruns an active array is blamed on it, and caught at once if 
   seed: u64,
 ) {
   var rng = random.new(seed)
-  var world = World.new(edit rng)
+  var world = World.new(edit rng, is_numbered: each(false, true))
   for _ in 0..12 { world.take_step(:switch, edit rng) }
   layout = world.layout
   live = world.model.state(world.memory, first_at).live

@@ -3,7 +3,7 @@
 import fieldguards { Layout, plan }
 import ../shapes { Shape, array, char }
 import ./helpers { place_of }
-import ./model { Member, Part, live_parts, parts_of, size_of, used_bytes }
+import ./model { Member, Part, live_parts, numbers_of, parts_of, size_of, used_bytes }
 
 pub type Model { pub parts: List<Part>, offsets: Map<Text, Int>, size: Int, all_guard: Layout }
 
@@ -34,8 +34,8 @@ pub fn Model.state(self, memory: [u8], at: Int) -> State {
       number = 256 * number + Int(byte)
     }
 
-    if number < members.size {
-      active.push(Member { union: index, number })
+    if numbers_of(members).find(number) is some(position) {
+      active.push(Member { union: index, position })
     } else {
       bad.push(inner)
     }
@@ -66,6 +66,17 @@ pub fn Model.flips(self, memory: [u8], at: Int) -> List<(Int, u8)> {
 
 pub fn Model.arm(self, edit memory: [u8], at: Int) {
   for (offset, bits) in @flips(memory, at) { memory[offset] ^= bits }
+}
+
+pub fn Model.initialize(self, edit memory: [u8], at: Int) {
+  whole = @parts[0]
+  value = fresh_value(whole.shape)
+  memory[at..at + @size].fill(0)
+  for inner in @parts.filter(each => each.within.all(member => member.position == 0)) {
+    @each_byte(inner, whole, (in_record, in_value) => memory[at + in_record] = value[in_value])
+  }
+
+  @arm(edit memory, at)
 }
 
 pub fn Model.move(self, edit memory: [u8], to: Int, source: [u8], from: Int) {
@@ -112,6 +123,24 @@ fn Model.usable_state(self, memory: [u8], at: Int, target: Part) -> State {
   if not target.within.all(member => state.active.has(member)) { fail Refused {} }
   if state.bad.any(each => each.is_in(target)) { fail Refused {} }
   state
+}
+
+// The value of a part that's started afresh. If it's a tagged union, it gets the member at
+// `position`, and every union inside gets its first.
+pub fn fresh_value(shape: Shape, position: Int = 0) -> List<u8> {
+  var value = List.filled(size_of(shape), u8(0))
+  var active = List<Member>()
+  for index, inner in parts_of(shape) {
+    :tagged(tag_size, members) = inner.shape else continue
+    if not inner.within.all(member => active.has(member)) { continue }
+    chosen = if index == 0 { position } else { 0 }
+    active.push(Member { union: index, position: chosen })
+    for byte in 0..tag_size {
+      value[inner.offset + byte] = u8(numbers_of(members)[chosen] / 256.pow(byte) % 256)
+    }
+  }
+
+  value
 }
 
 // Calls `visit` for each byte of a scalar or a tag, with its offsets in the record and in the
