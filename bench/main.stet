@@ -1,4 +1,4 @@
-// Times each operation on five kinds of record, in 256 MB of memory.
+// Times each operation on six kinds of record, in 256 MB of memory.
 import fieldguards { Layout, plan }
 import ../shapes {
   Shape, array, byte, char, code_pointer, field, int32, int64, pointer, record, tagged_union,
@@ -27,9 +27,10 @@ fn directory() -> Shape {
   ])
 }
 
-fn message() -> Shape {
+fn message(first_number: Int = 0) -> Shape {
+  login = record([field("user", array(char, 16)), field("on_done", code_pointer)])
   tagged_union(4, [
-    field("login", record([field("user", array(char, 16)), field("on_done", code_pointer)])),
+    field("login", login).numbered(first_number),
     field("chat", record([field("text", array(char, 64)), field("len", int32)])),
   ])
 }
@@ -146,6 +147,7 @@ fn main() {
   time_operations("packet", packet())
   time_operations("directory", directory())
   time_operations("message", message(), [""])
+  time_operations("numbered message", message(4_000_000_000), [""])
   time_operations("inbox", inbox(), List.filled_by(50, index => "items[{index}]"))
   for field_count in [100, 10_000] { time_planning(field_count) }
 }
