@@ -64,15 +64,10 @@ spec fn are_in_order(pieces: [Piece]) -> Bool {
 // Bytes that are together both in the value and in the record.
 data Piece { in_value: Int, in_record: Int, size: Int }
 
-// `salt` is that of the layout's patterns. If the place is itself a tagged union, it has its tag's
-// size and its members' names and numbers.
-data Unions {
-  region: Region,
-  salt: u64,
-  tag_size: Int,
-  names: List<Text>,
-  numbering: Frozen<Numbering>?,
-} where names.size == (numbering?.numbers.size else 0)
+// `salt` is that of the layout's patterns. If the place is itself a tagged union, it has its
+// members' names and numbers.
+data Unions { region: Region, salt: u64, names: List<Text>, numbering: Frozen<Numbering>? }
+  where names.size == (numbering?.numbers.size else 0)
 
 // `position` is among the members of its union, and `tag_offset` is from the start of the record.
 data Member {
@@ -111,7 +106,6 @@ internal fn find(tree: Tree, plain: Geometry, guarded: Geometry, salt: u64, path
     unions = Unions {
       region,
       salt,
-      tag_size: tree.nodes[id].tag_size,
       names: tree.member_names(id),
       numbering: tree.nodes[id].numbering,
     }
@@ -341,7 +335,7 @@ pub fn Place.active_member(self, memory: [u8], at: Int) -> Text fails Refusal {
 
   (unions, numbering) = @as_tagged_union()
   @check_active(memory, at)
-  number = read_tag(memory, at + @offset, unions.tag_size)
+  number = read_tag(memory, at + @offset, numbering.tag_size)
   unions.names[numbering.position_of(number) else fail :bad_tag(at + @offset)]
 }
 

@@ -3,7 +3,7 @@
 
 part lemmas/runs
 
-import ./numbering { Numbering }
+import ./numbering { Numbering, fits_tag }
 import ./tree { max_size }
 
 // A `bad_tag` names no member, and then the bytes that any member uses are `overlaid`.
@@ -54,6 +54,7 @@ pub data Choice {
   unknown: Region,
 }
   where tag_size <= unknown.plain_size
+    and tag_size == numbering.tag_size
     and 0 < members.size == numbering.numbers.size
     and members.all(each => each.size == unknown.size and each.plain_size == unknown.plain_size)
 
@@ -128,6 +129,11 @@ internal inline fn Region.run_at(self, bytes: [u8], offset: Int, edit hints: Hin
   claim 0 <= result.start <= offset < result.end <= @size, 0 <= result.in_plain <= @plain_size
   claim if result.role is :tag | :bad_tag | :field {
     result.in_plain + (result.end - result.start) <= @plain_size
+  }
+
+  claim if result.role is :tag | :bad_tag {
+    size = result.end - result.start
+    size is 1 | 2 | 4 and fits_tag(result.first_number, size)
   }
 
   claim every i in result.start..result.end { @role(bytes, i) == result.role }
