@@ -338,6 +338,18 @@ pub spec fn Layout.is_bad_tag(self, memory: [u8], at: Int, count: Int, index: In
   0 <= at <= end <= max_size and unions.role_in(memory, at, end, index) is some(:bad_tag)
 }
 
+// Whether it's in one that names a member.
+pub spec fn Layout.is_tag(self, memory: [u8], at: Int, count: Int, index: Int) -> Bool {
+  unions = @tagged else return false
+  end = at + count * @size
+  0 <= at <= end <= max_size and unions.role_in(memory, at, end, index) is some(:tag)
+}
+
+// Whether it's in one that names its first member, if the records begin at `at`.
+pub spec fn Layout.names_first_member(self, memory: [u8], at: Size, index: Int) -> Bool {
+  @tagged is some(unions) and unions.names_first_in(memory, at, index)
+}
+
 // A record's guards are the same whether it's handled alone or with others.
 pub proof fn grouping_is_ignored(layout: Layout, at: Size, count: Size, number: Int) {
   spec start = at + number * layout.size
@@ -384,13 +396,16 @@ pub fn Layout.initialize(self, edit memory: [u8], at: Int, count: Int = 1) {
   claim never allocates
   claim never panics
   claim every i in 0..memory.size {
-    memory[i]
-      == if at <= i < at + count * @size {
-        @expected_now(memory, at, count, i) else 0
-      } else {
-        (old memory)[i]
-      }
+    if not at <= i < at + count * @size {
+      memory[i] == (old memory)[i]
+    } else if @is_tag(memory, at, count, i) {
+      @names_first_member(memory, at, i)
+    } else {
+      memory[i] == (@expected_now(memory, at, count, i) else 0)
+    }
   }
+
+  claim every i: Int { not @is_bad_tag(memory, at, count, i) }
 
   memory[at..at + count * @size].fill(0)
   if @tagged is some(unions) {

@@ -21,6 +21,14 @@ spec fn Records.have_same_damage(self, layout: Layout, before: [u8], after: [u8]
   }
 }
 
+// New records raise no alarm, whatever the memory held and whatever their members' numbers are.
+pub fn make_new_records(layout: Layout, edit memory: [u8], records: Records) -> Bool {
+  claim result
+
+  layout.initialize(edit memory, records.at, records.count)
+  layout.is_intact(memory, records.at, records.count)
+}
+
 // Arms the records, and flips some bits of one byte. That's reported just if the byte is in
 // `layout.guards`, and then at its exact offset.
 pub fn flip_a_byte(

@@ -56,13 +56,45 @@ pub spec fn Tagged.is_damaged_in(self, memory: [u8], start: Size, end: Size, ind
   @is_changed_in(memory, start, end, index) or @role_in(memory, start, end, index) == Role.bad_tag
 }
 
+// Whether the byte at `index` is in a tag that names its first member.
+pub spec fn Tagged.names_first_in(self, memory: [u8], start: Size, index: Int) -> Bool {
+  opaque
+
+  at = index - (index - start) % @region.size
+  record = memory.slice(at, at + @region.size) else return false
+  @region.tag_at(record, index - at) is some(tag) and tag.names_first_member(record)
+}
+
+pub spec fn Tagged.is_new_in(self, memory: [u8], start: Size, end: Size, index: Int) -> Bool {
+  match @role_in(memory, start, end, index) {
+    some(:bad_tag) => false
+    some(:tag) => @names_first_in(memory, start, index)
+    else => memory.get(index) == (@expected_in(memory, start, end, index) else 0)
+  }
+}
+
 // Makes new records of zeros.
 internal fn Tagged.initialize(self, edit memory: [u8], start: Size, end: Size) {
-  proved require @tiles(start, end), end <= memory.size
+  proved require @tiles(start, end), end <= memory.size, every i in start..end { memory[i] == 0 }
+  claim every i in 0..memory.size {
+    if start <= i < end { @is_new_in(memory, start, end, i) } else { memory[i] == (old memory)[i] }
+  }
 
   var at = start
   while at < end {
+    invariant @tiles(start, at), at <= end
+    invariant every i in 0..memory.size {
+      if start <= i < at { @is_new_in(memory, start, end, i) } else { memory[i] == (old memory)[i] }
+    }
+
+    spec before = memory
+    proof record_is_next(self, memory, start, at, end)
     tagged.initialize(@region, edit memory[at..at + @region.size], @pattern(at))
+    proof {
+      earlier_records_stay_new(self, before, memory, start, at, end)
+      record_is_new(self, memory, start, at, end)
+    }
+
     at += @region.size
   }
 }

@@ -97,6 +97,49 @@ pub spec fn Region.role(self, bytes: [u8], offset: Int) -> Role {
   @role_from(bytes, 0, offset)
 }
 
+// Where a tag lies, and the number of its union's first member.
+pub spec data Tag { start: Int, end: Int, first_number: Int }
+
+// The tag that has the byte at `offset`, by the tags in `bytes`.
+pub spec fn Region.tag_at(self, bytes: [u8], offset: Int) -> Tag? {
+  opaque
+
+  claim if result is some(tag) { 0 <= tag.start <= offset < tag.end <= @size }
+
+  @tag_from(bytes, 0, offset)
+}
+
+pub spec fn Tag.names_first_member(self, bytes: [u8]) -> Bool {
+  size = @end - @start
+  size is 1 | 2 | 4 and number_at(bytes, @start, size) == @first_number
+}
+
+// A byte is in a tag just if its role says so, and a tag that names its first member isn't bad.
+pub proof fn tag_has_role(region: Region, bytes: [u8], offset: Int) {
+  claim match region.tag_at(bytes, offset) {
+    some(tag) => region.role(bytes, offset) is :tag
+      or (region.role(bytes, offset) is :bad_tag and not tag.names_first_member(bytes))
+    none => region.role(bytes, offset) is not :tag | :bad_tag
+  }
+
+  tag_from_has_role(region, bytes, 0, offset)
+}
+
+// Only the tags before a tag decide that it's there, and only those before any other byte decide
+// its role.
+pub proof fn earlier_tags_decide(region: Region, a: [u8], b: [u8], offset: Int) {
+  spec tag = region.tag_at(a, offset)
+
+  require every i in 0..(tag?.start else offset) {
+    region.tag_at(a, i) is none or a.get(i) == b.get(i)
+  }
+
+  claim region.tag_at(b, offset) == tag
+  claim if tag is none { region.role(b, offset) == region.role(a, offset) }
+
+  tag_is_decided(region, a, b, 0, offset)
+}
+
 // Only tags decide the roles, and only those before a byte decide whether it's a guard.
 pub proof fn tags_decide(region: Region, a: [u8], b: [u8], limit: Int) {
   require every i in 0..limit {
@@ -137,6 +180,15 @@ internal inline fn Region.run_at(self, bytes: [u8], offset: Int, edit hints: Hin
   }
 
   claim every i in result.start..result.end { @role(bytes, i) == result.role }
+  claim every i in result.start..result.end {
+    @tag_at(bytes, i)
+      == if result.role is :tag | :bad_tag {
+        Tag { start: result.start, end: result.end, first_number: result.first_number }
+      } else {
+        none
+      }
+  }
+
   claim never panics
 
   var region: read Region = self, base = 0, plain_base = 0, depth = 0
@@ -147,11 +199,16 @@ internal inline fn Region.run_at(self, bytes: [u8], offset: Int, edit hints: Hin
       @role(bytes, i) == region.role_from(bytes, base, i)
     }
 
+    invariant every i in base..base + region.size {
+      @tag_at(bytes, i) == region.tag_from(bytes, base, i)
+    }
+
     decreases region.size
 
     index = region.find(offset - base, hints.indexes[depth])
     hints.indexes[depth] = index
     proof segment_has_roles(region, bytes, base, index)
+    proof segment_has_tags(region, bytes, base, index)
     segment = region.segments[index]
     start = base + segment.offset
     in_plain = plain_base + segment.in_plain
@@ -221,6 +278,9 @@ pub inline fn read_tag(bytes: [u8], offset: Int, size: TagSize) -> Size {
 }
 
 pub inline fn write_tag(edit bytes: [u8], offset: Int, size: TagSize, number: Int) {
+  claim number_at(bytes, offset, size) == number
+  claim every i in 0..bytes.size { offset <= i < offset + size or bytes[i] == (old bytes)[i] }
+
   match size {
     1 => bytes[offset] = u8(number)
     2 => bytes.store_le16(offset, u16(number))

@@ -31,17 +31,45 @@ pub spec fn has_bad_tag(region: Region, bytes: [u8]) -> Bool {
   any offset in 0..region.size { region.role(bytes, offset) is :bad_tag }
 }
 
+// Whether the byte at `offset` is as a new record has it: in a tag that names its first member and
+// ends by `limit`, or a guard that's set, or else zero.
+pub spec fn is_new(
+  region: Region,
+  record: [u8],
+  pattern: Pattern,
+  offset: Int,
+  limit: Int,
+) -> Bool {
+  match region.tag_at(record, offset) {
+    some(tag) => tag.end <= limit and tag.names_first_member(record)
+    none => record.get(offset) == (expected(region, record, pattern, offset) else 0)
+  }
+}
+
 // Makes a new record of zeros, by making its first members active and setting their guards.
 internal fn initialize(region: Region, edit record: [u8], pattern: Pattern) {
-  proved require record.size == region.size
+  proved require record.size == region.size, every byte in record { byte == 0 }
+  claim every i in 0..record.size { is_new(region, record, pattern, i, record.size) }
 
   var offset = 0, hints = Hints {}
   while offset < region.size {
+    invariant every i in 0..offset { is_new(region, record, pattern, i, offset) }
+    invariant every i in offset..record.size { record[i] == 0 }
+
+    spec before = record
     run = region.run_at(record, offset, edit hints)
+    prove if run.role is :tag | :bad_tag {
+      region.tag_at(record, run.start) is not none and run.start == offset
+    }
+
     match run.role {
       :tag | :bad_tag => name_first_member(edit record, run)
       :guard => pattern.set(edit record, offset, run.end)
       :field | :overlaid => {}
+    }
+
+    prove every i in 0..run.end { is_new(region, record, pattern, i, run.end) } by {
+      runs.earlier_tags_decide(region, before, record, i)
     }
 
     offset = run.end
