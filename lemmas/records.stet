@@ -70,10 +70,7 @@ proof fn record_is_new(records: Tagged, memory: [u8], start: Size, at: Size, end
 
   claim every i in at..at + size { records.is_new_in(memory, start, end, i) }
 
-  record_is_next(records, memory, start, at, end)
   prove every i in at..at + size { records.is_new_in(memory, start, end, i) } by {
-    prove (i - start) % size == i - at
-    prove tagged.is_new(records.region, memory[at..at + size], records.pattern(at), i - at, size)
     runs.tag_has_role(records.region, memory[at..at + size], i - at)
   }
 }
@@ -90,16 +87,6 @@ proof fn earlier_records_stay_new(
   require every i in start..at { a[i] == b[i] and records.is_new_in(a, start, end, i) }
 
   claim every i in start..at { records.is_new_in(b, start, end, i) }
-
-  prove every i in start..at { records.is_new_in(b, start, end, i) } by {
-    spec own_at = i - (i - start) % records.region.size
-    spec own_end = own_at + records.region.size
-
-    prove own_end <= at
-    prove a[own_at..own_end] == b[own_at..own_end]
-    prove records.role_in(a, start, end, i) == records.role_in(b, start, end, i)
-    prove records.names_first_in(a, start, i) == records.names_first_in(b, start, i)
-  }
 }
 
 proof fn record_is_checked(records: Tagged, memory: [u8], start: Size, at: Size, end: Size) {

@@ -140,8 +140,6 @@ proof fn tag_from_has_role(region: Region, bytes: [u8], base: Int, index: Int) {
 
   if region.segments.find_where(each => each.has(index - base)) is some(position) {
     spec segment = region.segments[position]
-    segment_has_roles(region, bytes, base, position)
-    segment_has_tags(region, bytes, base, position)
     if segment.content is :union(choice) {
       spec start = base + segment.offset
       spec inner = choice.region_for(number_at(bytes, start, choice.tag_size))
@@ -166,10 +164,7 @@ proof fn tag_is_decided(region: Region, a: [u8], b: [u8], base: Int, index: Int)
 
   if region.segments.find_where(each => each.has(index - base)) is some(position) {
     spec segment = region.segments[position]
-    segment_has_roles(region, a, base, position)
-    segment_has_roles(region, b, base, position)
     segment_has_tags(region, a, base, position)
-    segment_has_tags(region, b, base, position)
     if segment.content is :union(choice) {
       spec start = base + segment.offset
       spec end = start + choice.tag_size
