@@ -165,3 +165,15 @@ test "a tag of 0 is damage if no member has that number" {
   expect layout.scan(memory, 0).map(damage => (damage.guard.offset, damage.bad_tag))
     == [(0, some(0))]
 }
+
+test "every number of a tag can be used, in any order" {
+  members =
+    List.filled_by(65_536, position => field("m{position}", int8).numbered(65_535 - position))
+  layout = plan(tagged_union(2, members), 4)
+  whole = place_of(layout, "")
+  var memory = fresh(layout, 1)
+  for number in 0..65_536 {
+    memory.store_le16(0, u16(number))
+    expect whole.active_member(memory, 0) == "m{65_535 - number}" and layout.is_intact(memory, 0)
+  }
+}
