@@ -20,7 +20,7 @@ stet new user tool empty
 cd user
 stet add "$package" me/fieldguards
 rm -f src/main.tests
-for number in 1 2; do
+for number in 1 2 3; do
   block stet $number > src/main.stet
   test -n "$(block text $number)"
   test "$(stet run src/main.stet)" = "$(block text $number)"
