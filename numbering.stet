@@ -1,6 +1,5 @@
 // The numbers that a tag holds for the members of its union.
 
-import hint
 import ./runs { TagSize }
 import ./tree { Flaw }
 
@@ -55,13 +54,5 @@ pub fn Numbering.add(edit self, given: Int?) -> Flaw? {
 pub inline fn Numbering.position_of(self, number: Size) -> Int? {
   claim result == @numbers.find(number)
 
-  if number < @counted { return number }
-  hint.cold_path()
-  @look_up(number)
-}
-
-// Inlining this would slow the walks over records that never call it.
-fn Numbering.look_up(self, number: Int) -> Int? {
-  hint.no_inline()
-  @positions.get(number)
+  if number < @counted { number } else { @positions.get(number) }
 }

@@ -69,10 +69,10 @@ data Piece { in_value: Int, in_record: Int, size: Int }
 data Unions { region: Region, salt: u64, names: List<Text>, numbering: Frozen<Numbering>? }
   where names.size == (numbering?.numbers.size else 0)
 
-// `position` is among the members of its union, and `tag_offset` is from the start of the record.
+// `numbering` is that of its union, and `tag_offset` is from the start of the record.
 data Member {
   path: Text,
-  position: Int,
+  number: Int,
   numbering: Frozen<Numbering>,
   tag_offset: Size,
   tag_size: TagSize,
@@ -162,7 +162,7 @@ fn follow(tree: Tree, geometry: Geometry, path: Str, edit members: List<Member>)
       if node.is_switched and node.parent is some(parent) {
         members.push(Member {
           path: path[..path.size - rest.size],
-          position,
+          number: tree.numbering(parent).numbers[position],
           numbering: tree.numbering(parent),
           tag_offset: offset - geometry.extents[id].offset,
           tag_size: tree.nodes[parent].tag_size,
@@ -238,8 +238,9 @@ spec fn Piece.holds(self, memory: [u8], at: Int, value: [u8]) -> Bool {
 inline fn Place.check_active(self, memory: [u8], at: Int) fails Refusal {
   for member in @members {
     number = read_tag(memory, at + member.tag_offset, member.tag_size)
-    active = member.numbering.position_of(number) else fail :bad_tag(at + member.tag_offset)
-    if active != member.position { fail :inactive(member.path) }
+    if number == member.number { continue }
+    if member.numbering.position_of(number) is none { fail :bad_tag(at + member.tag_offset) }
+    fail :inactive(member.path)
   }
 }
 

@@ -217,19 +217,22 @@ internal inline fn Region.run_at(self, bytes: [u8], offset: Int, edit hints: Hin
       :field => :field
       :overlaid => :overlaid
       :union(choice) => {
-        position = choice.numbering.position_of(read_tag(bytes, start, choice.tag_size))
+        number = read_tag(bytes, start, choice.tag_size)
+
+        // This is past the last member if the tag is bad. An optional would slow every walk.
+        position = choice.numbering.position_of(number) else choice.members.size
         end = start + choice.tag_size
         if offset < end {
           return Run {
             start,
             end,
-            role: if position is none { :bad_tag } else { :tag },
+            role: if position < choice.members.size { :tag } else { :bad_tag },
             in_plain,
             first_number: choice.numbering.numbers[0],
           }
         }
 
-        region = if position is some(active) { choice.members[active] } else { choice.unknown }
+        region = choice.members.get(position) else choice.unknown
         (base, plain_base, depth) = (end, in_plain, (depth + 1) & 3)
         continue
       }
