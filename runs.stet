@@ -29,7 +29,7 @@ spec fn fill(segments: [Segment], size: Int) -> Bool {
   } and size == if segments.last() is some(last) { last.end() } else { 0 }
 }
 
-pub data Segment { offset: Int, size: Int, in_plain: Int = 0, content: Content }
+pub data Segment { offset: Size, size: Size, in_plain: Size = 0, content: Content }
 
 spec fn Segment.end(self) -> Int { @offset + @size }
 
