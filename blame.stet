@@ -20,6 +20,8 @@ pub data Damage {
   bad_tag: Int? = none,
 }
 
+pub spec fn Damage.is_brief(self) -> Bool { @suspects.size <= 8 }
+
 pub spec fn reported_bytes(report: [Damage]) -> [ChangedByte] {
   report.flat_map(damage => damage.bytes)
 }
