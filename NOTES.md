@@ -13,10 +13,12 @@ None.
 7. Writing a field, switching a member or copying a record never hides damage that has already been done to a live record.
 8. The more guard bytes a raw copy from a record at another offset covers, the surer it is to be caught, wherever they lie. README.md gives the odds.
 9. A refusal says why, changes nothing, and isn't a panic.
-10. Shapes without a tagged union keep the layouts, guard values, answers, speed and proofs that they had before there were any.
+10. Shapes without a tagged union keep the layouts, guard values, answers, speed and proofs that they had before there were any, except as rule 15 says.
 11. A tag means the member that has its number, to every call alike.
 12. Members' numbers never change a size, an offset, a score or which arrays are guarded, and a large number takes no more memory than a small one.
-13. A shape that gives no numbers keeps the answers and speed that it had before it could give any.
+13. A shape that gives no numbers keeps the answers and speed that it had before it could give any, except as rule 15 says.
+14. However much damage there is, every changed guard byte and every bad tag is reported, at its exact offset.
+15. Every report, for every shape, names from one to eight suspects, likeliest first, and says so exactly when it left some out.
 
 ## Other rules
 - The budget is the record's whole size, padding included. A budget below the record's plain C size is refused.

@@ -5,7 +5,9 @@ import ./patterns { ChangedByte }
 import ./runs { Region, read_tag }
 import ./spans { Span }
 import ./tagged
-import ./tree { Tree, join_path, root }
+import ./tree { Tree, root }
+
+const max_suspects = 8
 
 // One damaged guard, or a tag that names no member. All of its offsets are from the start of the
 // memory.
@@ -13,11 +15,13 @@ pub data Damage {
   record_at: Int,
   guard: Span,
   bytes: List<ChangedByte>,
-  // The likeliest comes first, and there's always at least one.
+  // The likeliest comes first, and there are from one to eight.
   suspects: List<Suspect>,
   // The number that the tag holds, if this is one. Then `guard` is where the tag lies, and `bytes`
   // is empty, since there's no telling what it should hold.
   bad_tag: Int? = none,
+  // Whether there were more than eight suspects. The field that overran may be one of the rest.
+  has_other_suspects: Bool = false,
 }
 
 pub spec fn Damage.is_brief(self) -> Bool { @suspects.size <= 8 }
@@ -44,8 +48,17 @@ Damage is Shown {
       none => "the guard changed at {offsets}"
     }
 
-    "{what}, probably by an overrun of {names.join(", or ")}"
+    others = if @has_other_suspects { ", or others" } else { "" }
+    "{what}, probably by an overrun of {names.join(", or ")}{others}"
   }
+}
+
+// The suspects that a report names, which are the first that it's offered.
+type Lineup { suspects: List<Suspect> = [], has_others: Bool = false }
+  claim @suspects.size <= max_suspects
+
+fn Lineup.add(edit self, take suspect: Suspect) {
+  if @suspects.size < max_suspects { @suspects.push(suspect) } else { @has_others = true }
 }
 
 // What blame needs to know of a layout, and of a scan that begins with the record at `first_at`.
@@ -65,6 +78,7 @@ pub data Scene {
 pub fn Scene.add_damage(self, edit found: List<Damage>, changed: [ChangedByte], at: Int) {
   claim reported_bytes(found) == reported_bytes(old found) + changed
   claim every damage in found { (old found).has(damage) or not damage.bytes.is_empty() }
+  claim every damage in found { (old found).has(damage) or damage.is_brief() }
 
   by_guard = changed.chunks_by(byte => @guard_number(byte.offset - at))
   for index, bytes in by_guard {
@@ -73,8 +87,15 @@ pub fn Scene.add_damage(self, edit found: List<Damage>, changed: [ChangedByte], 
 
     number = @guard_number(bytes[0].offset - at)
     guard = Span { offset: at + @guards[number].offset, size: @guards[number].size }
-    suspects = @suspects(found, at, number, bytes[0].offset, last_offset(bytes))
-    found.push(Damage { record_at: at, guard, bytes: copy bytes, suspects })
+    Lineup { suspects, has_others } =
+      @suspects(found, at, number, bytes[0].offset, last_offset(bytes))
+    found.push(Damage {
+      record_at: at,
+      guard,
+      bytes: copy bytes,
+      suspects,
+      has_other_suspects: has_others,
+    })
   }
 }
 
@@ -91,6 +112,8 @@ internal fn Scene.add_tagged_damage(
     (old found).has(damage) or not damage.bytes.is_empty() or damage.bad_tag is not none
   }
 
+  claim every damage in found { (old found).has(damage) or damage.is_brief() }
+
   record = @memory[at..at + region.size]
   guards = guards_and_bad_tags(region, record)
   scene = Scene { ..self, guards }
@@ -101,12 +124,14 @@ internal fn Scene.add_tagged_damage(
     before = rest.partition_point(byte => byte.offset < at + tag.offset)
     scene.add_damage(edit found, rest[..before], at)
     rest = rest[before..]
+    Lineup { suspects, has_others } = scene.suspects_of_tag(found, at, tag)
     found.push(Damage {
       record_at: at,
       guard: Span { ..tag, offset: at + tag.offset },
       bytes: [],
-      suspects: scene.suspects_of_tag(found, at, tag),
+      suspects,
       bad_tag: read_tag(record, tag.offset, tag.size),
+      has_other_suspects: has_others,
     })
   }
 
@@ -122,41 +147,38 @@ fn guards_and_bad_tags(region: Region, record: [u8]) -> List<Span> {
 
 // The suspects of a guard of the record at `at`, given the offsets of its first and last changed
 // bytes in the memory.
-fn Scene.suspects(
-  self,
-  found: [Damage],
-  at: Int,
-  number: Int,
-  first: Int,
-  last: Int,
-) -> List<Suspect> {
+fn Scene.suspects(self, found: [Damage], at: Int, number: Int, first: Int, last: Int) -> Lineup {
   guard = @guards[number]
   previous_end = @previous_end(at, number)
 
   // Damage that leaves one guard by its last byte and enters the next by its first is probably one
   // long overrun, which began further back.
-  var suspects = List<Suspect>()
+  var lineup = Lineup {}
   if found.last() is some(earlier)
       and previous_end == earlier.guard.end() - at
       and (earlier.bad_tag is not none or last_offset(earlier.bytes) == earlier.guard.end() - 1)
       and first == at + guard.offset {
-    suspects.push(earlier.suspects[0])
+    lineup.add(earlier.suspects[0])
   }
 
-  suspects + @nearby_fields(at, guard.offset, previous_end, last - at)
+  @add_nearby(edit lineup, at, guard.offset, previous_end, last - at)
+  lineup
 }
 
 // Unlike a guard, a tag may have no field right before it.
-fn Scene.suspects_of_tag(self, found: [Damage], at: Int, tag: Span) -> List<Suspect> {
+fn Scene.suspects_of_tag(self, found: [Damage], at: Int, tag: Span) -> Lineup {
   number = @guard_number(tag.offset)
-  suspects = @suspects(found, at, number, at + tag.offset, at + tag.end() - 1)
-  if not suspects.is_empty() { return suspects }
+  var lineup = @suspects(found, at, number, at + tag.offset, at + tag.end() - 1)
+  if not lineup.suspects.is_empty() { return lineup }
   if number > 0 {
-    return @nearby_fields(at, @guards[number - 1].offset, @previous_end(at, number - 1), tag.offset)
+    guard = @guards[number - 1]
+    @add_nearby(edit lineup, at, guard.offset, @previous_end(at, number - 1), tag.offset)
+  } else {
+    // This finds the tag itself, which goes by its union's path.
+    @add_nearby(edit lineup, at, tag.end(), tag.end(), tag.end())
   }
 
-  // This finds the tag itself, which goes by its union's path.
-  @nearby_fields(at, tag.end(), tag.end(), tag.end())
+  lineup
 }
 
 // Where the guard before this one ends, from the start of the record at `at`. It's none if that
@@ -183,7 +205,7 @@ fn last_offset(bytes: [ChangedByte]) -> Int { bytes[bytes.size - 1].offset }
 
 // An instance of a node. Its end, and the start of its own record, are from the damaged record's
 // start.
-data Candidate { node: Int, path: Text, end: Int, record_shift: Int }
+data Candidate { node: Int, end: Int, record_shift: Int }
 
 // An array is a candidate if it ends from `low` to `high`, and a scalar if it ends at
 // `guard_start`. Those are from `at`, which is the damaged record's start.
@@ -197,15 +219,16 @@ data Search {
   is_past_bad_tag: Bool = false,
 }
 
-// The fields that could have reached a guard without crossing another. First come the arrays that
-// it follows, then those further back, and last any scalar that it follows.
-fn Scene.nearby_fields(
+// Adds the fields that could have reached a guard without crossing another. First come the arrays
+// that it follows, then those further back, and last any scalar that it follows.
+fn Scene.add_nearby(
   self,
+  edit lineup: Lineup,
   at: Int,
   guard_start: Int,
   previous_end: Int?,
   last_changed: Int,
-) -> List<Suspect> {
+) {
   var found = List<Candidate>()
   var search = Search {
     at,
@@ -215,7 +238,7 @@ fn Scene.nearby_fields(
   }
 
   while search.low <= search.record_shift + @record_size {
-    @collect(edit found, search, root, search.record_shift, "")
+    @collect(edit found, search, root, search.record_shift)
     search.record_shift -= @record_size
   }
 
@@ -227,23 +250,40 @@ fn Scene.nearby_fields(
   // Of an array's many instances, only the nearest is named.
   var seen = Set<Int>()
   found.retain(candidate => seen.add(candidate.node))
-  found.map(candidate => Suspect { record_at: at + candidate.record_shift, path: candidate.path })
+  for candidate in found {
+    if lineup.has_others { break }
+    var path = ""
+    _ = @write_path(edit path, candidate.node, candidate.end - 1 - candidate.record_shift)
+    lineup.add(Suspect { record_at: at + candidate.record_shift, path })
+  }
+}
+
+// Writes the path of the instance of a node that has the byte at `offset` in its record. Returns
+// that byte's offset in the instance.
+// allow(may-not-terminate): Each call goes one level up the tree.
+fn Scene.write_path(self, edit path: Text, id: Int, offset: Int) -> Int {
+  node = @tree.nodes[id]
+  parent = node.parent else return offset
+  in_parent = @write_path(edit path, parent, offset)
+  if @tree.nodes[parent].kind is :array(count) {
+    stride = @geometry.extents[parent].size / count
+    path.add("[{in_parent / stride}]")
+    return in_parent % stride
+  }
+
+  // A tagged union's tag, and the union of its members, have no names.
+  if not path.is_empty() and not node.name.is_empty() { path.push('.') }
+  path.add(node.name)
+  in_parent - @geometry.extents[id].offset
 }
 
 // Looks in the instance of a node that starts at `start`.
 // allow(may-not-terminate): Each call goes one level down the tree.
-fn Scene.collect(
-  self,
-  edit found: List<Candidate>,
-  search: Search,
-  id: Int,
-  start: Int,
-  path: Str,
-) {
+fn Scene.collect(self, edit found: List<Candidate>, search: Search, id: Int, start: Int) {
   node = @tree.nodes[id]
   size = @geometry.extents[id].size
   end = start + size
-  candidate = Candidate { node: id, path, end, record_shift: search.record_shift }
+  candidate = Candidate { node: id, end, record_shift: search.record_shift }
   match node.kind {
     :scalar(_) => if end == search.guard_start { found.push(candidate) }
     :array(count) => {
@@ -257,32 +297,25 @@ fn Scene.collect(
       last = min((search.high - start) / stride, count - 1)
       first = if node.holds_tags { (search.low - start) / stride - 1 } else { last - 1 }
       for index in max(first, 0)..=last {
-        @collect(edit found, search, element, start + index * stride, "{path}[{index}]")
+        @collect(edit found, search, element, start + index * stride)
       }
     }
     :group(_) if node.tag_size > 0 => {
       [tag, union] = node.children else panic("a tagged union has a tag and members")
-      @collect(edit found, search, tag, start, path)
+      @collect(edit found, search, tag, start)
       members_start = start + @geometry.extents[union].offset
       number = read_tag(@memory, search.at + start, node.tag_size)
       if not search.is_past_bad_tag and @tree.numbering(id).position_of(number) is some(position) {
-        member = @tree.nodes[union].children[position]
-        @collect(
-          edit found,
-          search,
-          member,
-          members_start,
-          join_path(path, @tree.nodes[member].name),
-        )
+        @collect(edit found, search, @tree.nodes[union].children[position], members_start)
       } else {
-        @collect(edit found, Search { ..search, is_past_bad_tag: true }, union, members_start, path)
+        @collect(edit found, Search { ..search, is_past_bad_tag: true }, union, members_start)
       }
     }
     :group(_) => for child in node.children {
       extent = @geometry.extents[child]
       child_start = start + extent.offset
       if child_start <= search.high and child_start + extent.size >= search.low {
-        @collect(edit found, search, child, child_start, join_path(path, @tree.nodes[child].name))
+        @collect(edit found, search, child, child_start)
       }
     }
   }

@@ -171,6 +171,7 @@ internal fn Tagged.scan(self, scene: Scene, start: Size, end: Size) -> List<Dama
   proved require @tiles(start, end), end <= scene.memory.size
   claim @are_listed(reported_bytes(result), scene.memory, start, end, end)
   claim every damage in result { not damage.bytes.is_empty() or damage.bad_tag is not none }
+  claim every damage in result { damage.is_brief() }
 
   var found = List<Damage>(), at = start
   while at < end {

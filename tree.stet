@@ -337,6 +337,6 @@ fn path_of(nodes: [Node], id: Int) -> Text {
   join_path(path_of(nodes, parent), nodes[id].name)
 }
 
-pub fn join_path(outer: Str, name: Str) -> Text {
+fn join_path(outer: Str, name: Str) -> Text {
   if outer.is_empty() { name } else { "{outer}.{name}" }
 }

@@ -4,7 +4,10 @@ import ./helpers { fresh }
 
 fn paths_of(damage: Damage) -> List<Text> { damage.suspects.map(suspect => suspect.path) }
 
-fn leaves_others_out(damage: Damage) -> Bool { "{damage}".ends_with(", or others") }
+fn leaves_others_out(damage: Damage) -> Bool {
+  expect "{damage}".ends_with(", or others") == damage.has_other_suspects
+  damage.has_other_suspects
+}
 
 // The report for an overrun of `z`, which comes after these unguarded arrays.
 fn overrun_after(names: [Str]) -> Damage {

@@ -163,6 +163,7 @@ test "a report names the model's first eight suspects, and says whether there ar
     for index, damage in report {
       all = survey.suspects(damage, report.get(index - 1))
       expect not all.is_empty() and damage.suspects == all.first_items(8)
+      expect damage.has_other_suspects == (all.size > 8)
       expect "{damage}".ends_with(", or others") == (all.size > 8)
     }
   }
