@@ -233,8 +233,18 @@ test "text that overruns an active array is blamed on it, and caught at once if 
 
     var memory = copy world.memory
     end = first_at + world.model.offset_of(target) + size_of(target.shape)
-    memory[end..end + 1 + rng.below(2 * layout.size)].fill('A')
-    report = layout.scan(memory, first_at, slots)
+    stop = end + 1 + rng.below(2 * layout.size)
+    memory[end..stop].fill('A')
+
+    // A member may have the number that this leaves in its tag. It's then believed, so its guards
+    // may look damaged past the end of the overrun, and no trail leads to those.
+    is_forged = any slot in 0..slots {
+      before = world.model.state(world.memory, world.at(slot)).active
+      world.model.state(memory, world.at(slot)).active.any(member => not before.has(member))
+    }
+
+    var report = layout.scan(memory, first_at, slots)
+    if is_forged { report.retain(damage => damage.guard.offset < stop) }
     if not layout.unguarded().any(risk => risk.path == target.declared) {
       expect report[0].bytes[0].offset == end
     }
