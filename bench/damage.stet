@@ -2,9 +2,9 @@
 // case, so that the process's peak memory is that case's.
 import fieldguards { Damage, Layout, plan }
 import unix { Process }
-import ../shapes { Field, Shape, array, char, field, record, tagged_union, union }
+import ../shapes { Field, Shape, array, char, field, int8, record, tagged_union, union }
 
-type Case = wiped_tagged_union | wiped_plain_union
+type Case = wiped_tagged_union | wiped_plain_union | lone_guard
 
 data Missed { goal: Text }
 
@@ -28,6 +28,19 @@ fn scan_all(layout: Layout, memory: [u8]) -> List<Damage> {
   layout.scan(memory, 0, memory.size / layout.size)
 }
 
+// The best time of a few scans.
+fn time_scan(layout: Layout, memory: [u8], report_count: Int) -> Duration {
+  var best = 1h
+  for _ in 0..3 {
+    start = usage().time
+    report = scan_all(layout, memory)
+    best = min(best, usage().time - start)
+    demand(report.size == report_count, "{report_count} reports")
+  }
+
+  best
+}
+
 fn letters() -> List<Field> {
   letter = record([
     field("from", array(char, 16)),
@@ -47,10 +60,32 @@ fn scan_wiped(shape: Shape, count: Int, report_count: Int) {
   demand(used.megabytes < 1000, "under 1 GB")
 }
 
+// Of 256 MB of records, only the last has a guard.
+fn scan_lone_guard() {
+  layout = plan(tagged_union(1, [field("text", array(char, 15)), field("flag", int8)]), 16)
+  var memory = List.filled(1 << 28, u8(0))
+  layout.initialize(edit memory, 0, 1 << 24)
+  whole = layout.place("") else panic("the whole record is a place")
+  whole.switch(edit memory, 268_435_440, "flag")
+  clean = time_scan(layout, memory, 0)
+  before = usage().megabytes
+
+  memory[268_435_442] = 0
+  damaged = time_scan(layout, memory, 1)
+  more = usage().megabytes - before
+  Console.print("{clean} while it's intact, and then {damaged} and {more} MB more")
+  expected = "the guard changed at 268435442, probably by an overrun of "
+    + "text in the record at 268435424, or flag in the record at 268435440"
+  demand("{scan_all(layout, memory)[0]}" == expected, expected)
+  demand(more < 8, "no memory for the intact records")
+  demand(damaged <= clean * 3, "at most three times the clean scan's time")
+}
+
 fn main() {
   [name] = Env.args() else panic("give one of {Case.all}")
   match Case.from_name(name) else panic("give one of {Case.all}") {
     :wiped_tagged_union => scan_wiped(tagged_union(1, letters()), 300_000, 1_200_000)
     :wiped_plain_union => scan_wiped(union(letters()), 100_000, 100_000)
+    :lone_guard => scan_lone_guard()
   }
 }
