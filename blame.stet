@@ -184,6 +184,8 @@ fn Scene.suspects_of_tag(self, found: [Damage], at: Int, tag: Span) -> Lineup {
 // Where the guard before this one ends, from the start of the record at `at`. It's none if that
 // isn't scanned. A record with a tagged union may have no guards just now.
 fn Scene.previous_end(self, at: Int, number: Int) -> Int? {
+  claim never allocates
+
   if number > 0 { return @guards[number - 1].end() }
 
   var start = at
@@ -280,6 +282,8 @@ fn Scene.write_path(self, edit path: Text, id: Int, offset: Int) -> Int {
 // Looks in the instance of a node that starts at `start`.
 // allow(may-not-terminate): Each call goes one level down the tree.
 fn Scene.collect(self, edit found: List<Candidate>, search: Search, id: Int, start: Int) {
+  claim never allocates
+
   node = @tree.nodes[id]
   size = @geometry.extents[id].size
   end = start + size

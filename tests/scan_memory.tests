@@ -1,0 +1,52 @@
+// A little damage has to take little memory to report, however many intact records come before it.
+import fieldguards { plan }
+import random { Rng }
+import tasks
+import ../shapes { Shape, array, char, field, int8, record, tagged_union }
+import ./helpers { fresh, place_of }
+
+// A shape of exactly `size` bytes that has no padding, whichever members are active.
+fn dense_shape(edit rng: Rng, size: Int) -> Shape {
+  if size < 3 { return array(char, size) }
+  match rng.below(4) {
+    0 => array(char, size)
+    1 if size % 2 == 0 => array(dense_shape(edit rng, size / 2), 2)
+    2 => tagged_union(1, ["a", "b"].map(name => field(name, dense_shape(edit rng, size - 1))))
+    else => {
+      first = 1 + rng.below(size - 1)
+      record([
+        field("a", dense_shape(edit rng, first)),
+        field("b", dense_shape(edit rng, size - first)),
+      ])
+    }
+  }
+}
+
+// What comes before the damage, in 20,000 values.
+type Before = guardless_records | guardless_elements | guarded_records
+
+test "a scan's memory doesn't grow with the intact records that it passes" (seed: u64) {
+  var rng = random.new(seed)
+  before = each(Before.all)
+  size = 2 + rng.below(10)
+  value = tagged_union(1, [field("full", dense_shape(edit rng, size)), field("flag", int8)])
+  (layout, count, last_value) = match before {
+    :guardless_records => (plan(value, size + 1), 20_000, "")
+    :guardless_elements => (plan(array(value, 100), 100 * (size + 1)), 200, "[99]")
+    :guarded_records => (plan(value, 99), 20_000, "")
+  }
+
+  var memory = fresh(layout, count)
+  last = place_of(layout, last_value)
+  at = memory.size - layout.size
+  last.switch(edit memory, at, "flag")
+
+  // This is either the last tag, or the guard after its flag.
+  offset = at + last.offset + 2 * rng.below(2)
+  memory[offset] = 9
+  report = tasks.isolated(limits: tasks.Limits { memory: 100_000 }, () => {
+    layout.scan(memory, 0, count)
+  })
+
+  expect report.map(damage => damage.guard.offset) == [offset]
+}
