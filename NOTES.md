@@ -19,6 +19,7 @@ None.
 13. A shape that gives no numbers keeps the answers and speed that it had before it could give any, except as rule 15 says.
 14. However much damage there is, every changed guard byte and every bad tag is reported, at its exact offset.
 15. Every report, for every shape, names from one to eight suspects, likeliest first, and says so exactly when it left some out.
+16. The memory that a scan takes grows with the damage that it reports, and not with the intact records that it passes.
 
 ## Other rules
 - The budget is the record's whole size, padding included. A budget below the record's plain C size is refused.

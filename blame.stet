@@ -3,6 +3,7 @@
 import ./geometry { Geometry }
 import ./patterns { ChangedByte }
 import ./runs { Region, read_tag }
+import ./shortlist { Candidate, Shortlist, Tier }
 import ./spans { Span }
 import ./tagged
 import ./tree { Tree, root }
@@ -67,11 +68,15 @@ pub data Scene {
   tree: read Tree,
   geometry: read Geometry,
   guards: [Span],
-  scores: read Map<Int, Int>,
+  scores: [Int],
+  array_count: Int,
   record_size: Int,
-  region: read Region?,
   memory: [u8],
   first_at: Int,
+  // Where the last guard or bad tag before the damaged record ends, or at most `first_at` if none
+  // was scanned. It may be far back, since a record with a tagged union may have no guards just
+  // now.
+  earlier_end: Int,
 }
 
 // Adds the damage of the record at `at` to that of the earlier records in a scan.
@@ -99,14 +104,15 @@ pub fn Scene.add_damage(self, edit found: List<Damage>, changed: [ChangedByte], 
   }
 }
 
-// Like `add_damage`, for a record that has tagged unions. This adds its bad tags too.
+// Like `add_damage`, for a record that has tagged unions. This adds its bad tags too, and returns
+// where the last of its guards and bad tags ends in the memory.
 internal fn Scene.add_tagged_damage(
   self,
   edit found: List<Damage>,
   region: Region,
   changed: [ChangedByte],
   at: Int,
-) {
+) -> Int {
   claim reported_bytes(found) == reported_bytes(old found) + changed
   claim every damage in found {
     (old found).has(damage) or not damage.bytes.is_empty() or damage.bad_tag is not none
@@ -136,6 +142,7 @@ internal fn Scene.add_tagged_damage(
   }
 
   scene.add_damage(edit found, rest, at)
+  at + guards[guards.size - 1].end()
 }
 
 // A bad tag is blamed like a guard whose bytes have all changed.
@@ -155,13 +162,13 @@ fn Scene.suspects(self, found: [Damage], at: Int, number: Int, first: Int, last:
   // long overrun, which began further back.
   var lineup = Lineup {}
   if found.last() is some(earlier)
-      and previous_end == earlier.guard.end() - at
+      and previous_end == earlier.guard.end()
       and (earlier.bad_tag is not none or last_offset(earlier.bytes) == earlier.guard.end() - 1)
       and first == at + guard.offset {
     lineup.add(earlier.suspects[0])
   }
 
-  @add_nearby(edit lineup, at, guard.offset, previous_end, last - at)
+  @add_nearby(edit lineup, at, at + guard.offset, previous_end, last)
   lineup
 }
 
@@ -172,31 +179,21 @@ fn Scene.suspects_of_tag(self, found: [Damage], at: Int, tag: Span) -> Lineup {
   if not lineup.suspects.is_empty() { return lineup }
   if number > 0 {
     guard = @guards[number - 1]
-    @add_nearby(edit lineup, at, guard.offset, @previous_end(at, number - 1), tag.offset)
+    @add_nearby(edit lineup, at, at + guard.offset, @previous_end(at, number - 1), at + tag.offset)
   } else {
     // This finds the tag itself, which goes by its union's path.
-    @add_nearby(edit lineup, at, tag.end(), tag.end(), tag.end())
+    end = at + tag.end()
+    @add_nearby(edit lineup, at, end, end, end)
   }
 
   lineup
 }
 
-// Where the guard before this one ends, from the start of the record at `at`. It's none if that
-// isn't scanned. A record with a tagged union may have no guards just now.
-fn Scene.previous_end(self, at: Int, number: Int) -> Int? {
+// Where the guard before this one ends in the memory.
+fn Scene.previous_end(self, at: Int, number: Int) -> Int {
   claim never allocates
 
-  if number > 0 { return @guards[number - 1].end() }
-
-  var start = at
-  while start > @first_at {
-    start -= @record_size
-    region = @region else return start - at + @guards[@guards.size - 1].end()
-    guards = guards_and_bad_tags(region, @memory[start..start + region.size])
-    if guards.last() is some(last) { return start - at + last.end() }
-  }
-
-  none
+  if number > 0 { at + @guards[number - 1].end() } else { @earlier_end }
 }
 
 fn Scene.guard_number(self, offset: Int) -> Int {
@@ -205,18 +202,15 @@ fn Scene.guard_number(self, offset: Int) -> Int {
 
 fn last_offset(bytes: [ChangedByte]) -> Int { bytes[bytes.size - 1].offset }
 
-// An instance of a node. Its end, and the start of its own record, are from the damaged record's
-// start.
-data Candidate { node: Int, end: Int, record_shift: Int }
+// One more than a report names is enough to tell whether there are others.
+type Finalists = Shortlist<max_suspects + 1>
 
 // An array is a candidate if it ends from `low` to `high`, and a scalar if it ends at
-// `guard_start`. Those are from `at`, which is the damaged record's start.
+// `guard_start`. Those are offsets in the memory.
 data Search {
-  at: Int,
   low: Int,
   high: Int,
   guard_start: Int,
-  record_shift: Int = 0,
   // Inside a union whose tag is bad, the other tags mean nothing.
   is_past_bad_tag: Bool = false,
 }
@@ -228,36 +222,28 @@ fn Scene.add_nearby(
   edit lineup: Lineup,
   at: Int,
   guard_start: Int,
-  previous_end: Int?,
+  previous_end: Int,
   last_changed: Int,
 ) {
-  var found = List<Candidate>()
-  var search = Search {
-    at,
-    low: previous_end else (@first_at - at + 1),
-    high: last_changed,
-    guard_start,
+  search = Search { low: previous_end, high: last_changed, guard_start }
+  var found = Finalists.new(), start = at
+  while start >= @first_at and start + @record_size >= previous_end {
+    @collect(edit found, search, root, start)
+
+    // Further back there are only more instances of the same arrays.
+    if start < guard_start and found.array_count() == @array_count { break }
+    start -= @record_size
   }
 
-  while search.low <= search.record_shift + @record_size {
-    @collect(edit found, search, root, search.record_shift)
-    search.record_shift -= @record_size
-  }
+  for candidate in found.candidates() { lineup.add(@suspect(candidate)) }
+}
 
-  found.sort_by(candidate => match @scores.get(candidate.node) {
-    some(score) => (Int(candidate.end < guard_start), -score, -candidate.end)
-    none => (2, 0, 0)
-  })
-
-  // Of an array's many instances, only the nearest is named.
-  var seen = Set<Int>()
-  found.retain(candidate => seen.add(candidate.node))
-  for candidate in found {
-    if lineup.has_others { break }
-    var path = ""
-    _ = @write_path(edit path, candidate.node, candidate.end - 1 - candidate.record_shift)
-    lineup.add(Suspect { record_at: at + candidate.record_shift, path })
-  }
+fn Scene.suspect(self, candidate: Candidate) -> Suspect {
+  last = candidate.end - 1
+  offset = (last - @first_at) % @record_size
+  var path = ""
+  _ = @write_path(edit path, candidate.node, offset)
+  Suspect { record_at: last - offset, path }
 }
 
 // Writes the path of the instance of a node that has the byte at `offset` in its record. Returns
@@ -279,48 +265,71 @@ fn Scene.write_path(self, edit path: Text, id: Int, offset: Int) -> Int {
   in_parent - @geometry.extents[id].offset
 }
 
-// Looks in the instance of a node that starts at `start`.
-// allow(may-not-terminate): Each call goes one level down the tree.
-fn Scene.collect(self, edit found: List<Candidate>, search: Search, id: Int, start: Int) {
+// Looks at the instance of a node that starts at `start`, and at what's in it. Most nodes are
+// scalars or arrays of them, and being inline saves a call for each of those.
+inline fn Scene.collect(self, edit found: Finalists, search: Search, id: Int, start: Int) {
   claim never allocates
 
   node = @tree.nodes[id]
-  size = @geometry.extents[id].size
-  end = start + size
-  candidate = Candidate { node: id, end, record_shift: search.record_shift }
+  end = start + @geometry.extents[id].size
+  if end < search.low or start >= search.high { return }
   match node.kind {
-    :scalar(_) => if end == search.guard_start { found.push(candidate) }
+    :scalar(_) => if end == search.guard_start {
+      found.offer(Candidate { tier: :adjacent_scalar, score: 0, end, node: id })
+    }
     :array(count) => {
-      if search.low <= end <= search.high { found.push(candidate) }
-      element = node.children[0]
-      if @tree.nodes[element].kind is :scalar(_) { return }
+      if end <= search.high {
+        tier: Tier = if end < search.guard_start { :earlier_array } else { :adjacent_array }
+        found.offer(Candidate { tier, score: @scores[id], end, node: id })
+      }
 
-      // The nearest instance of anything is in the last element that was reached, or the one
-      // before. But a member may only be active in an earlier one.
-      stride = size / count
-      last = min((search.high - start) / stride, count - 1)
-      first = if node.holds_tags { (search.low - start) / stride - 1 } else { last - 1 }
-      for index in max(first, 0)..=last {
-        @collect(edit found, search, element, start + index * stride)
+      if @tree.nodes[node.children[0]].kind is not :scalar(_) {
+        @collect_elements(edit found, search, id, start, count)
       }
     }
-    :group(_) if node.tag_size > 0 => {
-      [tag, union] = node.children else panic("a tagged union has a tag and members")
-      @collect(edit found, search, tag, start)
-      members_start = start + @geometry.extents[union].offset
-      number = read_tag(@memory, search.at + start, node.tag_size)
-      if not search.is_past_bad_tag and @tree.numbering(id).position_of(number) is some(position) {
-        @collect(edit found, search, @tree.nodes[union].children[position], members_start)
-      } else {
-        @collect(edit found, Search { ..search, is_past_bad_tag: true }, union, members_start)
-      }
-    }
-    :group(_) => for child in node.children {
-      extent = @geometry.extents[child]
-      child_start = start + extent.offset
-      if child_start <= search.high and child_start + extent.size >= search.low {
-        @collect(edit found, search, child, child_start)
-      }
-    }
+    :group(_) if node.tag_size > 0 => @collect_tag_and_member(edit found, search, id, start)
+    :group(_) => @collect_fields(edit found, search, id, start)
+  }
+}
+
+// allow(may-not-terminate): Each call goes down the tree.
+fn Scene.collect_elements(
+  self,
+  edit found: Finalists,
+  search: Search,
+  id: Int,
+  start: Int,
+  count: Int,
+) {
+  node = @tree.nodes[id]
+
+  // The nearest instance of anything is in the last element that was reached, or the one before.
+  // But a member may only be active in an earlier one.
+  stride = @geometry.extents[id].size / count
+  last = min((search.high - start) / stride, count - 1)
+  first = if node.holds_tags { (search.low - start) / stride - 1 } else { last - 1 }
+  for index in reverse max(first, 0)..last + 1 {
+    @collect(edit found, search, node.children[0], start + index * stride)
+  }
+}
+
+// allow(may-not-terminate): Each call goes down the tree.
+fn Scene.collect_tag_and_member(self, edit found: Finalists, search: Search, id: Int, start: Int) {
+  node = @tree.nodes[id]
+  [tag, union] = node.children else panic("a tagged union has a tag and members")
+  @collect(edit found, search, tag, start)
+  members_start = start + @geometry.extents[union].offset
+  number = read_tag(@memory, start, node.tag_size)
+  if not search.is_past_bad_tag and @tree.numbering(id).position_of(number) is some(position) {
+    @collect(edit found, search, @tree.nodes[union].children[position], members_start)
+  } else {
+    @collect(edit found, Search { ..search, is_past_bad_tag: true }, union, members_start)
+  }
+}
+
+// allow(may-not-terminate): Each call goes down the tree.
+fn Scene.collect_fields(self, edit found: Finalists, search: Search, id: Int, start: Int) {
+  for child in @tree.nodes[id].children {
+    @collect(edit found, search, child, start + @geometry.extents[child].offset)
   }
 }

@@ -72,8 +72,8 @@ pub type Layout {
   guarded: Geometry,
   // Every byte that isn't in `guards`.
   used: List<Span>,
-  // Each array's risk, by its node.
-  scores: Map<Int, Int>,
+  // Each array's risk, by its node. Any other node's is 0.
+  scores: List<Int>,
   patterns: Patterns,
   // Where the guards are for each choice of members. It's none if there's no tagged union.
   tagged: Tagged?,
@@ -133,7 +133,7 @@ pub fn plan(shape: Shape, budget: Int, guard_size: GuardSize = 1, seed: u64 = 0)
         else assess(checked, each, padding, guarded)
     ),
     used: guarded.used,
-    scores: Map.of(ranked, each => (each.array, each.score)),
+    scores: ranking.scores_by_node(checked, ranked),
     tagged: if checked.nodes[root].holds_tags {
       Tagged {
         region: regions.region_of(checked, plain, guarded.geometry, root, size),
@@ -475,10 +475,11 @@ pub fn Layout.scan(self, memory: [u8], at: Int, count: Int = 1) -> List<Damage> 
     geometry: @guarded,
     guards: @guards,
     scores: @scores,
+    array_count: @risks.size,
     record_size: @size,
-    region: @tagged?.region,
     memory,
     first_at: at,
+    earlier_end: at,
   }
 
   if @tagged is some(unions) { return unions.scan(scene, at, end) }
@@ -508,7 +509,8 @@ pub fn Layout.scan(self, memory: [u8], at: Int, count: Int = 1) -> List<Damage> 
     }
 
     changed = @patterns.changed_bytes(memory, record_at)
-    scene.add_damage(edit found, changed, record_at)
+    earlier_end = record_at - @size + @guards[@guards.size - 1].end()
+    Scene { ..scene, earlier_end }.add_damage(edit found, changed, record_at)
     next = record_at + @size
   }
 

@@ -33,6 +33,12 @@ pub fn rank(tree: Tree) -> List<Ranked> {
   ranked.sorted_by(each => -each.score)
 }
 
+pub fn scores_by_node(tree: Tree, ranked: [Ranked]) -> List<Int> {
+  var scores = List.filled(tree.nodes.size, 0)
+  for each in ranked { scores[each.array] = each.score }
+  scores
+}
+
 fn likelihood(tree: Tree, array: Node) -> Int {
   by_content = match tree.nodes[array.children[0]].kind {
     :scalar(:text) => 4

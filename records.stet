@@ -157,10 +157,11 @@ internal fn Tagged.is_intact(self, memory: [u8], start: Size, end: Size) -> Bool
   proved require @tiles(start, end), end <= memory.size
   claim result == every i in start..end { not @is_damaged_in(memory, start, end, i) }
 
-  var at = start
+  var at = start, guard_end: Int = start
   while at < end {
     proof record_is_checked(self, memory, start, at, end)
-    if not tagged.is_intact(@region, memory[at..at + @region.size], @pattern(at)) { return false }
+    record = memory[at..at + @region.size]
+    if not tagged.is_intact(@region, record, @pattern(at), edit guard_end) { return false }
     at += @region.size
   }
 
@@ -173,17 +174,18 @@ internal fn Tagged.scan(self, scene: Scene, start: Size, end: Size) -> List<Dama
   claim every damage in result { not damage.bytes.is_empty() or damage.bad_tag is not none }
   claim every damage in result { damage.is_brief() }
 
-  var found = List<Damage>(), at = start
+  var found = List<Damage>(), at = start, guard_end: Int = start
   while at < end {
     invariant @are_listed(reported_bytes(found), scene.memory, start, end, at)
 
     proof { record_is_next(self, scene.memory, start, at, end) }
 
     record = scene.memory[at..at + @region.size]
-    if not tagged.is_intact(@region, record, @pattern(at)) {
+    earlier_end = guard_end
+    if not tagged.is_intact(@region, record, @pattern(at), edit guard_end) {
       changed = tagged.changed_bytes(@region, record, @pattern(at))
       proof record_is_listed(self, reported_bytes(found), changed, scene.memory, start, at, end)
-      scene.add_tagged_damage(edit found, @region, changed, at)
+      guard_end = Scene { ..scene, earlier_end }.add_tagged_damage(edit found, @region, changed, at)
     }
 
     at += @region.size

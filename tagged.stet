@@ -135,8 +135,9 @@ internal fn rearm(region: Region, edit record: [u8], pattern: Pattern, earlier: 
   }
 }
 
-// Whether every tag names a member, and every guard is as it was set.
-internal fn is_intact(region: Region, record: [u8], pattern: Pattern) -> Bool {
+// Whether every tag names a member, and every guard is as it was set. It sets `guard_end` to where
+// each guard that it passes ends in the memory, which saves a scan from walking back to find one.
+internal fn is_intact(region: Region, record: [u8], pattern: Pattern, edit guard_end: Int) -> Bool {
   proved require record.size == region.size
   claim result == every i in 0..record.size { is_sound(region, record, pattern, i) }
 
@@ -146,7 +147,11 @@ internal fn is_intact(region: Region, record: [u8], pattern: Pattern) -> Bool {
 
     run = region.run_at(record, offset, edit hints)
     if run.role is :bad_tag { return false }
-    if run.role is :guard and not pattern.is_set(record, offset, run.end) { return false }
+    if run.role is :guard {
+      if not pattern.is_set(record, offset, run.end) { return false }
+      guard_end = pattern.at + run.end
+    }
+
     offset = run.end
   }
 

@@ -112,3 +112,15 @@ test "a tag inside a union whose own tag is bad means nothing" {
   memory[9] = 0
   expect report(layout, memory) == ["0: @0", "8: inner.a@0 inner.b@0 n@0"]
 }
+
+test "the search goes on past records that have the same members, to an array that's new" {
+  layout = plan(
+    tagged_union(1, [
+      field("rare", array(char, 4)),
+      field("common", array(char, 4)),
+      field("small", int8),
+    ]),
+    5,
+  )
+  expect report(layout, damaged_values(layout, [0, 1, 1, 2])) == ["17: common@10 rare@0 small@15"]
+}
