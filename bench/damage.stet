@@ -4,7 +4,7 @@ import fieldguards { Damage, Layout, plan }
 import unix { Process }
 import ../shapes { Field, Shape, array, char, field, int8, record, tagged_union, union }
 
-type Case = wiped_tagged_union | wiped_plain_union | lone_guard
+type Case = wiped_tagged_union | wiped_plain_union | lone_guard | wide_record
 
 data Missed { goal: Text }
 
@@ -81,11 +81,35 @@ fn scan_lone_guard() {
   demand(damaged <= clean * 3, "at most three times the clean scan's time")
 }
 
+fn strings(count: Int) -> List<Field> {
+  List.filled_by(count, number => field("f{number}", array(char, 15)))
+}
+
+// Both are 16 MB, with every guard changed.
+fn scan_wide_record() {
+  memory = List.filled(16_000_000, u8(0))
+  (narrow, wide) = (plan(record(strings(10)), 160), plan(record(strings(10_000)), 160_000))
+  demand_same_speed(narrow, wide, memory, 1_000_000)
+  for layout in [narrow, wide] {
+    report = scan_all(layout, memory)
+    demand(report.sum(damage => damage.suspects.size) == 1_999_999, "1,999,999 suspects")
+    demand(not report.any(damage => damage.has_other_suspects), "none left out")
+  }
+}
+
+fn demand_same_speed(narrow: Layout, wide: Layout, memory: [u8], report_count: Int) {
+  narrow_time = time_scan(narrow, memory, report_count)
+  wide_time = time_scan(wide, memory, report_count)
+  Console.print("{narrow_time} for narrow records, and {wide_time} for wide ones")
+  demand(wide_time <= narrow_time * 3, "at most three times the narrow scan's time")
+}
+
 fn main() {
   [name] = Env.args() else panic("give one of {Case.all}")
   match Case.from_name(name) else panic("give one of {Case.all}") {
     :wiped_tagged_union => scan_wiped(tagged_union(1, letters()), 300_000, 1_200_000)
     :wiped_plain_union => scan_wiped(union(letters()), 100_000, 100_000)
     :lone_guard => scan_lone_guard()
+    :wide_record => scan_wide_record()
   }
 }
