@@ -2,9 +2,11 @@
 // case, so that the process's peak memory is that case's.
 import fieldguards { Damage, Layout, plan }
 import unix { Process }
-import ../shapes { Field, Shape, array, char, field, int8, record, tagged_union, union }
+import ../shapes {
+  Field, Shape, array, char, field, fixed, int32, int8, record, tagged_union, union,
+}
 
-type Case = wiped_tagged_union | wiped_plain_union | lone_guard | wide_record
+type Case = wiped_tagged_union | wiped_plain_union | lone_guard | wide_record | wide_anywhere
 
 data Missed { goal: Text }
 
@@ -29,13 +31,12 @@ fn scan_all(layout: Layout, memory: [u8]) -> List<Damage> {
 }
 
 // The best time of a few scans.
-fn time_scan(layout: Layout, memory: [u8], report_count: Int) -> Duration {
+fn time_scan(layout: Layout, memory: [u8]) -> Duration {
   var best = 1h
   for _ in 0..3 {
     start = usage().time
-    report = scan_all(layout, memory)
+    _ = scan_all(layout, memory)
     best = min(best, usage().time - start)
-    demand(report.size == report_count, "{report_count} reports")
   }
 
   best
@@ -67,16 +68,17 @@ fn scan_lone_guard() {
   layout.initialize(edit memory, 0, 1 << 24)
   whole = layout.place("") else panic("the whole record is a place")
   whole.switch(edit memory, 268_435_440, "flag")
-  clean = time_scan(layout, memory, 0)
+  demand(scan_all(layout, memory).is_empty(), "no report while it's intact")
+  clean = time_scan(layout, memory)
   before = usage().megabytes
 
   memory[268_435_442] = 0
-  damaged = time_scan(layout, memory, 1)
+  damaged = time_scan(layout, memory)
   more = usage().megabytes - before
   Console.print("{clean} while it's intact, and then {damaged} and {more} MB more")
   expected = "the guard changed at 268435442, probably by an overrun of "
     + "text in the record at 268435424, or flag in the record at 268435440"
-  demand("{scan_all(layout, memory)[0]}" == expected, expected)
+  demand(scan_all(layout, memory).map(damage => "{damage}") == [expected], expected)
   demand(more < 8, "no memory for the intact records")
   demand(damaged <= clean * 3, "at most three times the clean scan's time")
 }
@@ -89,19 +91,59 @@ fn strings(count: Int) -> List<Field> {
 fn scan_wide_record() {
   memory = List.filled(16_000_000, u8(0))
   (narrow, wide) = (plan(record(strings(10)), 160), plan(record(strings(10_000)), 160_000))
-  demand_same_speed(narrow, wide, memory, 1_000_000)
+  compare_widths("strings", narrow, wide, memory)
   for layout in [narrow, wide] {
     report = scan_all(layout, memory)
+    demand(report.size == 1_000_000, "1,000,000 reports")
     demand(report.sum(damage => damage.suspects.size) == 1_999_999, "1,999,999 suspects")
     demand(not report.any(damage => damage.has_other_suspects), "none left out")
   }
 }
 
-fn demand_same_speed(narrow: Layout, wide: Layout, memory: [u8], report_count: Int) {
-  narrow_time = time_scan(narrow, memory, report_count)
-  wide_time = time_scan(wide, memory, report_count)
-  Console.print("{narrow_time} for narrow records, and {wide_time} for wide ones")
+fn compare_widths(name: Str, narrow: Layout, wide: Layout, memory: [u8]) {
+  (narrow_time, wide_time) = (time_scan(narrow, memory), time_scan(wide, memory))
+  Console.print("{name}: {narrow_time} if it's narrow, and {wide_time} if it's wide")
   demand(wide_time <= narrow_time * 3, "at most three times the narrow scan's time")
+}
+
+// What a wide record's fields are. Each has padding, so each is damaged by a wipe.
+type Filling = scalars | records | arrays_of_records | tagged_unions
+
+// Where the wide record is. A wipe with 0xff selects the `active_member`.
+type Holder = top | fixed_record | field | element | plain_union | active_member | bad_tag
+
+fn wide_shape(filling: Filling, holder: Holder, width: Int) -> Shape {
+  pair = [field("a", int8), field("b", int32)]
+  shape = match filling {
+    :scalars => int8
+    :records => record(pair)
+    :arrays_of_records => array(record(pair), 2)
+    :tagged_unions => tagged_union(1, pair)
+  }
+
+  fields = List.filled_by(width, number => field("f{number}", shape).aligned(4))
+  inner = field("inner", record(fields))
+  match holder {
+    :top => record(fields)
+    :fixed_record => fixed(fields)
+    :field => record(pair + [inner])
+    :element => array(record(fields), 2)
+    :plain_union => union(pair + [inner])
+    :active_member => tagged_union(1, pair + [inner.numbered(0xff)])
+    :bad_tag => tagged_union(1, pair + [inner])
+  }
+}
+
+fn scan_wide_anywhere() {
+  memory = List.filled(400_000, u8(0xff))
+  for filling in Filling.all {
+    for holder in Holder.all {
+      if filling is :tagged_unions and holder is :plain_union { continue }
+      narrow = plan(wide_shape(filling, holder, 10), memory.size)
+      wide = plan(wide_shape(filling, holder, 1000), memory.size)
+      compare_widths("{filling}, {holder}", narrow, wide, memory)
+    }
+  }
 }
 
 fn main() {
@@ -111,5 +153,6 @@ fn main() {
     :wiped_plain_union => scan_wiped(union(letters()), 100_000, 100_000)
     :lone_guard => scan_lone_guard()
     :wide_record => scan_wide_record()
+    :wide_anywhere => scan_wide_anywhere()
   }
 }
