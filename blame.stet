@@ -329,7 +329,19 @@ fn Scene.collect_tag_and_member(self, edit found: Finalists, search: Search, id:
 
 // allow(may-not-terminate): Each call goes down the tree.
 fn Scene.collect_fields(self, edit found: Finalists, search: Search, id: Int, start: Int) {
-  for child in @tree.nodes[id].children {
-    @collect(edit found, search, child, start + @geometry.extents[child].offset)
+  node = @tree.nodes[id]
+  (low, high) = (search.low - start, search.high - start)
+
+  // A record's fields are in order, so only those in reach are looked at. A union's all start at 0.
+  first = if node.kind is :group(:union) {
+    0
+  } else {
+    node.children.partition_point(child => @geometry.extents[child].end() < low)
+  }
+
+  for child in node.children[first..] {
+    extent = @geometry.extents[child]
+    if extent.offset >= high { break }
+    if extent.end() >= low { @collect(edit found, search, child, start + extent.offset) }
   }
 }

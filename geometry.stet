@@ -15,6 +15,8 @@ pub data Extent {
   reach: Int = 0,
 }
 
+pub fn Extent.end(self) -> Int { @offset + @size }
+
 // An extent for each node of a tree.
 pub type Geometry { pub readonly extents: List<Extent> }
 
