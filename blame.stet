@@ -63,7 +63,7 @@ fn Lineup.add(edit self, take suspect: Suspect) {
 }
 
 // What blame needs to know of a layout, and of a scan that begins with the record at `first_at`.
-// `scores` has each array's risk, by its node.
+// `scores` has each array's risk by its node, and the highest inside each record and union.
 pub data Scene {
   tree: read Tree,
   geometry: read Geometry,
@@ -273,20 +273,22 @@ inline fn Scene.collect(self, edit found: Finalists, search: Search, id: Int, st
   node = @tree.nodes[id]
   end = start + @geometry.extents[id].size
   if end < search.low or start >= search.high { return }
+
+  reach = min(end, search.high)
+  tier: Tier = if reach < search.guard_start { :earlier_array } else { :adjacent_array }
+  candidate = Candidate { tier, score: @scores[id], end: reach, node: id }
   match node.kind {
     :scalar(_) => if end == search.guard_start {
-      found.offer(Candidate { tier: :adjacent_scalar, score: 0, end, node: id })
+      found.offer(Candidate { ..candidate, tier: :adjacent_scalar })
     }
     :array(count) => {
-      if end <= search.high {
-        tier: Tier = if end < search.guard_start { :earlier_array } else { :adjacent_array }
-        found.offer(Candidate { tier, score: @scores[id], end, node: id })
-      }
-
+      if end <= search.high { found.offer(candidate) }
       if @tree.nodes[node.children[0]].kind is not :scalar(_) {
         @collect_elements(edit found, search, id, start, count)
       }
     }
+    // Nothing inside it is likelier than `candidate`.
+    :group(_) if not found.has_room_for(candidate) => {}
     :group(_) if node.tag_size > 0 => @collect_tag_and_member(edit found, search, id, start)
     :group(_) => @collect_fields(edit found, search, id, start)
   }

@@ -72,7 +72,7 @@ pub type Layout {
   guarded: Geometry,
   // Every byte that isn't in `guards`.
   used: List<Span>,
-  // Each array's risk, by its node. Any other node's is 0.
+  // Each array's risk, by its node. A record or a union has the highest that's inside it.
   scores: List<Int>,
   patterns: Patterns,
   // Where the guards are for each choice of members. It's none if there's no tagged union.

@@ -33,9 +33,18 @@ pub fn rank(tree: Tree) -> List<Ranked> {
   ranked.sorted_by(each => -each.score)
 }
 
+// Each array's score. A record's or a union's is the highest that's inside it, or else 0.
 pub fn scores_by_node(tree: Tree, ranked: [Ranked]) -> List<Int> {
   var scores = List.filled(tree.nodes.size, 0)
-  for each in ranked { scores[each.array] = each.score }
+  for each in ranked {
+    scores[each.array] = each.score
+    var inner = each.array
+    while tree.nodes[inner].parent is some(parent) {
+      if tree.nodes[parent].kind is :group(_) { scores[parent] = max(scores[parent], each.score) }
+      inner = parent
+    }
+  }
+
   scores
 }
 

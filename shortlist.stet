@@ -25,8 +25,12 @@ pub fn Shortlist.array_count<n>(self) -> Int {
   @candidates().count(each => each.tier is not :adjacent_scalar)
 }
 
+pub inline fn Shortlist.has_room_for<n>(self, candidate: Candidate) -> Bool {
+  @count < n or candidate.is_likelier(@slots[n - 1])
+}
+
 pub inline fn Shortlist.offer<n>(edit self, candidate: Candidate) {
-  if @count == n and not candidate.is_likelier(@slots[n - 1]) { return }
+  if not @has_room_for(candidate) { return }
 
   // It takes the slot of its node's other instance, or else a free one, or else the last.
   var slot = @candidates().find_where(each => each.node == candidate.node) else min(@count, n - 1)
