@@ -124,3 +124,18 @@ test "the search goes on past records that have the same members, to an array th
   )
   expect report(layout, damaged_values(layout, [0, 1, 1, 2])) == ["17: common@10 rare@0 small@15"]
 }
+
+// Its tag is followed by a guard, at 1 to 3.
+fn number_or_char() -> Shape { tagged_union(1, [field("n", int32), field("c", char)]) }
+
+test "a bad tag that's the origin of an overrun, and is right before the guard, is named once" {
+  layout = plan(number_or_char(), 8)
+  var memory = fresh(layout, 1)
+  memory[..2].fill('A')
+  expect layout.scan(memory, 0).map(damage => "{damage}") == [
+    "the tag at 0 changed to 65, which names no member, probably by an overrun of the record at 0",
+    "the guard changed at 1, probably by an overrun of the record at 0",
+  ]
+
+  expect report(plan(record([field("v", number_or_char())]), 8), memory) == ["0: v@0", "1: v@0"]
+}
