@@ -25,7 +25,13 @@ pub data Damage {
   has_other_suspects: Bool = false,
 }
 
-pub spec fn Damage.is_brief(self) -> Bool { @suspects.size <= 8 }
+pub spec fn Damage.is_brief(self) -> Bool { @suspects.size <= 8 and are_distinct(@suspects) }
+
+spec fn are_distinct(suspects: [Suspect]) -> Bool {
+  every i in 0..suspects.size {
+    every j in 0..i { suspects[j] != suspects[i] }
+  }
+}
 
 pub spec fn reported_bytes(report: [Damage]) -> [ChangedByte] {
   report.flat_map(damage => damage.bytes)
@@ -56,7 +62,7 @@ Damage is Shown {
 
 // The suspects that a report names, which are the first that it's offered.
 type Lineup { suspects: List<Suspect> = [], has_others: Bool = false }
-  claim @suspects.size <= max_suspects
+  claim @suspects.size <= max_suspects, are_distinct(@suspects)
 
 fn Lineup.add(edit self, take suspect: Suspect) {
   if @suspects.size < max_suspects { @suspects.push(suspect) } else { @has_others = true }

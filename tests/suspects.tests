@@ -147,7 +147,7 @@ fn disturb(layout: Layout, model: Model, edit memory: [u8], edit rng: Rng) {
   }
 }
 
-test "a report names the model's first eight suspects, and says whether there are others" (
+test "a report names the model's first eight suspects once each, and says if there are others" (
   seed: u64,
 ) {
   var rng = random.new(seed)
@@ -161,7 +161,7 @@ test "a report names the model's first eight suspects, and says whether there ar
     survey = Survey.new(layout, model, memory, first_slot * layout.size)
     report = layout.scan(memory, survey.first_at, slots - first_slot)
     for index, damage in report {
-      all = survey.suspects(damage, report.get(index - 1))
+      all = Set.of(survey.suspects(damage, report.get(index - 1))).keys()
       expect not all.is_empty() and damage.suspects == all.first_items(8)
       expect damage.has_other_suspects == (all.size > 8)
       expect "{damage}".ends_with(", or others") == (all.size > 8)
