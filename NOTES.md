@@ -18,7 +18,7 @@ None.
 12. Members' numbers never change a size, an offset, a score or which arrays are guarded, and a large number takes no more memory than a small one.
 13. A shape that gives no numbers keeps the answers and speed that it had before it could give any, except as rule 15 says.
 14. However much damage there is, every changed guard byte and every bad tag is reported, at its exact offset.
-15. Every report, for every shape, names from one to eight suspects, likeliest first, and says so exactly when it left some out.
+15. Every report, for every shape, names from one to eight suspects, likeliest first and none twice, and says so exactly when it left some out.
 16. The memory that a scan takes grows with the damage that it reports, and not with the intact records that it passes.
 
 ## Other rules
@@ -32,6 +32,7 @@ None.
 - Every array is a risk, including each row of an array of arrays. A guard between rows or elements changes the array's stride, and is given to all of them or to none.
 - A fixed record or a union at the top level may still grow by a guard at its end. A budget of its plain size prevents that.
 - A damaged guard's suspects are, in order: the origin of an overrun that seems to have come through the guard before, the arrays right before the guard, unguarded arrays further back, and the scalar right before it. Only records in the same scan are named. An underrun or a stray write is reported at its offset too, but is blamed as if it were an overrun.
+- A path in a given record is named where it first comes in that order. A repeat doesn't count toward the eight, or as a suspect that was left out.
 - Of an array's instances between two guards, only the last is named as a suspect.
 - A value that's shorter than its field is followed by zeros. So a tag that it leaves out holds 0, and the write is refused if no member has that number.
 - A shape is refused if a record or an array is empty, a name is empty, repeated or has one of `. [ ]`, or an alignment isn't a power of two. So there are no flexible array members or anonymous fields.

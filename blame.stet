@@ -65,6 +65,7 @@ type Lineup { suspects: List<Suspect> = [], has_others: Bool = false }
   claim @suspects.size <= max_suspects, are_distinct(@suspects)
 
 fn Lineup.add(edit self, take suspect: Suspect) {
+  if @suspects.has(suspect) { return }
   if @suspects.size < max_suspects { @suspects.push(suspect) } else { @has_others = true }
 }
 
