@@ -36,6 +36,7 @@ None.
 - Of an array's instances between two guards, only the last is named as a suspect.
 - A value that's shorter than its field is followed by zeros. So a tag that it leaves out holds 0, and the write is refused if no member has that number.
 - A shape is refused if a record or an array is empty, a name is empty, repeated or has one of `. [ ]`, or an alignment isn't a power of two. So there are no flexible array members or anonymous fields.
+- For an empty name, the refusal names the record or union that holds the field. That comes before any other flaw of that field or inside it, and after those of earlier fields.
 - A tagged union is refused if its tag isn't 1, 2 or 4 bytes, or if it's anywhere inside a plain union.
 - A member with no number of its own has one more than the member before it, or 0 if it's the first.
 - A shape is refused if a member's number is negative, too large for its tag or that of an earlier member of its union, or if anything else has a number. The refusal names the first such member in declared order, where a member comes before those inside it.

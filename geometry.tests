@@ -39,10 +39,9 @@ test "a shape that C wouldn't accept is refused, with its path" {
   expect refusal(record([field("a", union([field("b", char), field("b", char)]))]))
     == "a.b is declared twice"
 
-  expect Tree.new(record([field(each("", "a.b", "a[0]"), char)])) fails BadShape {
-    flaw: :bad_name,
-    ..,
-  }
+  expect Tree.new(record([field(each("a.b", "a[0]"), char)])) fails BadShape { flaw: :bad_name, .. }
+
+  expect Tree.new(record([field("", char)])) fails BadShape { path: "", flaw: :nameless_field }
 }
 
 test "an alignment has to be a power of two that divides the size" {

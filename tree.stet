@@ -21,6 +21,7 @@ pub table Flaw     | words: Str {
   number_too_large | "has a number that's too large for its tag"
   repeated_number  | "has the same number as an earlier member"
   stray_number     | "has a number, but isn't a member of a tagged union"
+  nameless_field   | "has a field whose name is empty"
 }
 
 BadShape is Shown {
@@ -192,6 +193,8 @@ fn Draft.add_fields(
     invariant @nodes[id].holds_tags
       == ((old @nodes)[id].holds_tags or any each in fields[..index] { each.shape.has_tags() })
 
+    // This comes first, since such a field has no path to give for any other flaw.
+    if field.name.is_empty() { fail @bad(id, :nameless_field) }
     if number_field(edit numbering, field) is some(flaw) {
       fail BadShape { path: join_path(path_of(@nodes, id), field.name), flaw }
     }
@@ -202,10 +205,7 @@ fn Draft.add_fields(
     context.is_sensitive |= field.is_sensitive
     child = @add(field.shape, context)
 
-    if field.name.is_empty() or field.name.find_in(path_marks) is not none {
-      fail @bad(child, :bad_name)
-    }
-
+    if field.name.find_in(path_marks) is not none { fail @bad(child, :bad_name) }
     if names.has(field.name) { fail @bad(child, :repeated_name) }
     names.add(field.name)
     if not field.min_alignment.is_power_of_two() { fail @bad(child, :bad_alignment) }
