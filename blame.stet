@@ -25,7 +25,10 @@ pub data Damage {
   has_other_suspects: Bool = false,
 }
 
-pub spec fn Damage.is_brief(self) -> Bool { @suspects.size <= 8 and are_distinct(@suspects) }
+pub spec fn Damage.is_brief(self) -> Bool {
+  are_distinct(@suspects)
+    and if @has_other_suspects { @suspects.size == 8 } else { @suspects.size <= 8 }
+}
 
 spec fn are_distinct(suspects: [Suspect]) -> Bool {
   every i in 0..suspects.size {
@@ -63,6 +66,7 @@ Damage is Shown {
 // The suspects that a report names, which are the first that it's offered.
 type Lineup { suspects: List<Suspect> = [], has_others: Bool = false }
   claim @suspects.size <= max_suspects, are_distinct(@suspects)
+  claim if @has_others { @suspects.size == max_suspects }
 
 fn Lineup.add(edit self, take suspect: Suspect) {
   if @suspects.has(suspect) { return }
@@ -198,8 +202,6 @@ fn Scene.suspects_of_tag(self, found: [Damage], at: Int, tag: Span) -> Lineup {
 
 // Where the guard before this one ends in the memory.
 fn Scene.previous_end(self, at: Int, number: Int) -> Int {
-  claim never allocates
-
   if number > 0 { at + @guards[number - 1].end() } else { @earlier_end }
 }
 
@@ -274,6 +276,7 @@ fn Scene.write_path(self, edit path: Text, id: Int, offset: Int) -> Int {
 
 // Looks at the instance of a node that starts at `start`, and at what's in it. Most nodes are
 // scalars or arrays of them, and being inline saves a call for each of those.
+// allow(may-not-terminate): Each call goes down the tree.
 inline fn Scene.collect(self, edit found: Finalists, search: Search, id: Int, start: Int) {
   claim never allocates
 
@@ -294,14 +297,13 @@ inline fn Scene.collect(self, edit found: Finalists, search: Search, id: Int, st
         @collect_elements(edit found, search, id, start, count)
       }
     }
-    // Nothing inside it is likelier than `candidate`.
+    // A group has the highest score that's inside it, so nothing there is likelier than it is.
     :group(_) if not found.has_room_for(candidate) => {}
     :group(_) if node.tag_size > 0 => @collect_tag_and_member(edit found, search, id, start)
     :group(_) => @collect_fields(edit found, search, id, start)
   }
 }
 
-// allow(may-not-terminate): Each call goes down the tree.
 fn Scene.collect_elements(
   self,
   edit found: Finalists,
@@ -322,7 +324,6 @@ fn Scene.collect_elements(
   }
 }
 
-// allow(may-not-terminate): Each call goes down the tree.
 fn Scene.collect_tag_and_member(self, edit found: Finalists, search: Search, id: Int, start: Int) {
   node = @tree.nodes[id]
   [tag, union] = node.children else panic("a tagged union has a tag and members")
@@ -336,7 +337,6 @@ fn Scene.collect_tag_and_member(self, edit found: Finalists, search: Search, id:
   }
 }
 
-// allow(may-not-terminate): Each call goes down the tree.
 fn Scene.collect_fields(self, edit found: Finalists, search: Search, id: Int, start: Int) {
   node = @tree.nodes[id]
   (low, high) = (search.low - start, search.high - start)

@@ -467,7 +467,8 @@ pub fn Layout.scan(self, memory: [u8], at: Int, count: Int = 1) -> List<Damage> 
     not damage.bytes.is_empty() or (@has_tags() and damage.bad_tag is not none)
   }
 
-  // A report names eight suspects at most, and none twice.
+  // A report names eight suspects at most and none twice, and only leaves some out if it names
+  // eight.
   claim every damage in result { damage.is_brief() }
 
   end = at + count * @size
