@@ -30,15 +30,15 @@ fn scan_all(layout: Layout, memory: [u8]) -> List<Damage> {
   layout.scan(memory, 0, memory.size / layout.size)
 }
 
-// The best time of a few scans.
 fn time_scan(layout: Layout, memory: [u8]) -> Duration {
-  var best = 1h
-  for _ in 0..3 {
-    start = usage().time
-    _ = scan_all(layout, memory)
-    best = min(best, usage().time - start)
-  }
+  start = usage().time
+  _ = scan_all(layout, memory)
+  usage().time - start
+}
 
+fn best_time(layout: Layout, memory: [u8]) -> Duration {
+  var best = 1h
+  for _ in 0..3 { best = min(best, time_scan(layout, memory)) }
   best
 }
 
@@ -69,11 +69,11 @@ fn scan_lone_guard() {
   whole = layout.place("") else panic("the whole record is a place")
   whole.switch(edit memory, 268_435_440, "flag")
   demand(scan_all(layout, memory).is_empty(), "no report while it's intact")
-  clean = time_scan(layout, memory)
+  clean = best_time(layout, memory)
   before = usage().megabytes
 
   memory[268_435_442] = 0
-  damaged = time_scan(layout, memory)
+  damaged = best_time(layout, memory)
   more = usage().megabytes - before
   Console.print("{clean} while it's intact, and then {damaged} and {more} MB more")
   expected = "the guard changed at 268435442, probably by an overrun of "
@@ -101,7 +101,13 @@ fn scan_wide_record() {
 }
 
 fn compare_widths(name: Str, narrow: Layout, wide: Layout, memory: [u8]) {
-  (narrow_time, wide_time) = (time_scan(narrow, memory), time_scan(wide, memory))
+  // They take turns, so that a busy spell of the machine slows both.
+  var narrow_time = 1h, wide_time = 1h
+  for _ in 0..5 {
+    narrow_time = min(narrow_time, time_scan(narrow, memory))
+    wide_time = min(wide_time, time_scan(wide, memory))
+  }
+
   Console.print("{name}: {narrow_time} if it's narrow, and {wide_time} if it's wide")
   demand(wide_time <= narrow_time * 3, "at most three times the narrow scan's time")
 }

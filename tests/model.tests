@@ -3,7 +3,7 @@
 import random { Rng }
 import ../shapes {
   Field, Grouping, Shape, byte, char, code_pointer, int16, int32, int64, scalar, field, record,
-  union,
+  union, array, tagged_union,
 }
 
 pub fn random_shape(edit rng: Rng, depth: Int = 3, with_tags: Bool = false) -> Shape {
@@ -34,6 +34,23 @@ pub fn random_shape(edit rng: Rng, depth: Int = 3, with_tags: Bool = false) -> S
   is_tagged = with_tags
     and (rng.below(3) == 0 or (grouping is :union and fields.any(each => holds_tags(each.shape))))
   if is_tagged { :tagged(1 << rng.below(3), fields) } else { :group(grouping, fields) }
+}
+
+// A shape of exactly `size` bytes that has no padding, whichever members are active.
+pub fn dense_shape(edit rng: Rng, size: Int) -> Shape {
+  if size < 3 { return array(char, size) }
+  match rng.below(4) {
+    0 => array(char, size)
+    1 if size % 2 == 0 => array(dense_shape(edit rng, size / 2), 2)
+    2 => tagged_union(1, ["a", "b"].map(name => field(name, dense_shape(edit rng, size - 1))))
+    else => {
+      first = 1 + rng.below(size - 1)
+      record([
+        field("a", dense_shape(edit rng, first)),
+        field("b", dense_shape(edit rng, size - first)),
+      ])
+    }
+  }
 }
 
 // Gives random numbers to some of the members of a shape's tagged unions.

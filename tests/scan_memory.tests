@@ -1,26 +1,10 @@
 // A little damage has to take little memory to report, however many intact records come before it.
 import fieldguards { plan }
-import random { Rng }
+import random
 import tasks
-import ../shapes { Shape, array, char, field, int8, record, tagged_union }
+import ../shapes { array, field, int8, tagged_union }
 import ./helpers { fresh, place_of }
-
-// A shape of exactly `size` bytes that has no padding, whichever members are active.
-fn dense_shape(edit rng: Rng, size: Int) -> Shape {
-  if size < 3 { return array(char, size) }
-  match rng.below(4) {
-    0 => array(char, size)
-    1 if size % 2 == 0 => array(dense_shape(edit rng, size / 2), 2)
-    2 => tagged_union(1, ["a", "b"].map(name => field(name, dense_shape(edit rng, size - 1))))
-    else => {
-      first = 1 + rng.below(size - 1)
-      record([
-        field("a", dense_shape(edit rng, first)),
-        field("b", dense_shape(edit rng, size - first)),
-      ])
-    }
-  }
-}
+import ./model { dense_shape }
 
 // What comes before the damage, in 20,000 values.
 type Before = guardless_records | guardless_elements | guarded_records

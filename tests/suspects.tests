@@ -2,12 +2,14 @@
 // slow model, which lists every field of every record and goes by the words of NOTES.md.
 import fieldguards { Damage, Layout, Span, Suspect, plan }
 import random { Rng }
-import ../shapes { Field, Shape, array, char, field }
+import ../shapes { Field, Shape, array, char, field, int8, tagged_union }
 import ./helpers { fresh, place_of }
-import ./model { Part, alignment_of, holds_tags, join, parts_of, random_shape, size_of }
+import ./model {
+  Part, alignment_of, dense_shape, holds_tags, join, parts_of, random_shape, size_of,
+}
 import ./tagged_model { Model }
 
-const slots = 3
+const slots = 5
 
 // An array, a tag or a scalar that isn't an element. Only an array has a score.
 data Instance { suspect: Suspect, declared: Text, end: Int, score: Int? }
@@ -130,6 +132,15 @@ fn crowded_shape(edit rng: Rng) -> Shape {
   if rng.below(4) == 0 { array(shape, 1 + rng.below(3)) } else { shape }
 }
 
+// Only one of its members leaves room for a guard, so the guard before may be records away.
+fn seldom_guarded_shape(edit rng: Rng) -> Shape {
+  size = 2 + rng.below(8)
+  members =
+    List.filled_by(1 + rng.below(5), number => field("m{number}", dense_shape(edit rng, size)))
+  shape = tagged_union(1, members + [field("flag", int8)])
+  if rng.below(4) == 0 { array(shape, 1 + rng.below(3)) } else { shape }
+}
+
 // Switches some members, and then overwrites a byte, a few or very many.
 fn disturb(layout: Layout, model: Model, edit memory: [u8], edit rng: Rng) {
   for at in 0..memory.size by layout.size {
@@ -151,7 +162,12 @@ test "a report names the model's first eight suspects once each, and says if the
   seed: u64,
 ) {
   var rng = random.new(seed)
-  var shape = crowded_shape(edit rng)
+  var shape = if rng.below(3) == 0 {
+    seldom_guarded_shape(edit rng)
+  } else {
+    crowded_shape(edit rng)
+  }
+
   while parts_of(shape).size > 150 { shape = crowded_shape(edit rng) }
   layout = plan(shape, size_of(shape) + rng.below(2) * rng.below(16), 1 + rng.below(3))
   model = Model.new(shape, layout, 0)
