@@ -137,7 +137,12 @@ internal fn rearm(region: Region, edit record: [u8], pattern: Pattern, earlier: 
 
 // Whether every tag names a member, and every guard is as it was set. It sets `guard_end` to where
 // each guard that it passes ends in the memory, which saves a scan from walking back to find one.
-internal fn is_intact(region: Region, record: [u8], pattern: Pattern, edit guard_end: Int) -> Bool {
+internal inline fn is_intact(
+  region: Region,
+  record: [u8],
+  pattern: Pattern,
+  edit guard_end: Int,
+) -> Bool {
   proved require record.size == region.size
   claim result == every i in 0..record.size { is_sound(region, record, pattern, i) }
 
