@@ -22,6 +22,12 @@ test "a name that has a path's marks is blamed on its own field" {
     == "b.c has a name that's empty or contains one of . [ ]"
 }
 
+test "of a repeated name and an empty one, the earlier is refused" {
+  expect refusal_of(record(["a", "a", ""].map(name => field(name, int8)))) == "a is declared twice"
+  expect refusal_of(record(["a", "", "a"].map(name => field(name, int8))))
+    == "the record has a field whose name is empty"
+}
+
 // A field with no name, which may have any other flaw too, or hold one.
 fn nameless(edit rng: Rng) -> Field {
   shapes = [

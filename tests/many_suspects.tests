@@ -1,5 +1,5 @@
 import fieldguards { Damage, plan }
-import ../shapes { Field, array, char, field, int32, record, tagged_union, union }
+import ../shapes { Field, array, char, field, int32, int8, record, tagged_union, union }
 import ./helpers { fresh }
 
 fn paths_of(damage: Damage) -> List<Text> { damage.suspects.map(suspect => suspect.path) }
@@ -30,6 +30,27 @@ test "of eight suspects, it leaves none out" {
   damage = overrun_after(["a", "b", "c", "d", "e", "f", "g"])
   expect paths_of(damage) == ["z", "g", "f", "e", "d", "c", "b", "a"]
   expect not leaves_others_out(damage)
+}
+
+test "a bad tag's report leaves out suspects as a guard's does" {
+  arrays = ["a", "b", "c", "d", "e", "f", "g", "h", "i"].map(name => field(name, array(char, 4)))
+  layout = plan(record(arrays + [field("v", tagged_union(1, [field("x", int8)]))]), 38)
+  var memory = fresh(layout, 1)
+  memory[36] = 7
+  [damage] = layout.scan(memory, 0) else panic("only the tag is damaged")
+  expect damage.guard.offset == 36 and damage.bad_tag == 7
+  expect paths_of(damage) == ["i", "h", "g", "f", "e", "d", "c", "b"] and leaves_others_out(damage)
+}
+
+test "an overrun's origin counts toward the eight" {
+  member_count = each(7, 8)
+  names = ["a", "b", "c", "d", "e", "f", "g", "h"].first_items(member_count)
+  layout = plan(tagged_union(1, names.map(name => field(name, array(char, 3)))), 5)
+  [tag, guard] = layout.scan(List.filled(5, u8(0xff)), 0) else panic("there's a tag and a guard")
+  expect tag.bad_tag == 255 and paths_of(tag) == [""] and not leaves_others_out(tag)
+  expect guard.bytes.map(byte => byte.offset) == [4]
+  expect paths_of(guard) == ["", "a", "b", "c", "d", "e", "f", "g"]
+  expect leaves_others_out(guard) == (member_count == 8)
 }
 
 fn letters() -> List<Field> {
