@@ -653,7 +653,7 @@ pub fn Layout.move_records(self, edit memory: [u8], to: Int, from: Int, count: I
     unions.rearm(edit memory, to, to + count * @size, from)
     proof records.content_is_moved(unions, old memory, from, copied, memory, to, count * @size)
   } else {
-    @patterns.retag(edit memory, to, to + count * @size, from)
+    @patterns.rearm(edit memory, to, to + count * @size, from)
   }
 }
 
@@ -686,7 +686,7 @@ pub fn Layout.move_records_from(
     unions.rearm(edit memory, to, to + size, from)
     proof records.content_is_moved(unions, source, from, copied, memory, to, size)
   } else {
-    @patterns.retag(edit memory, to, to + size, from)
+    @patterns.rearm(edit memory, to, to + size, from)
   }
 }
 

@@ -1,9 +1,12 @@
 // What guards hold, and the loops that write and check them.
 //
 // A record is seen as 8-byte words from its start, and only the words that have a guard byte are
-// visited. A word's pattern is a hash of a key for its place in the record, and a tag for the
-// record's place in memory. So two records that match in one guard byte are no likelier to match
-// in another.
+// visited. A word's pattern is a hash of two numbers: a key for its place in the record, and a
+// stamp for the record's place in memory. So two records that match in one guard byte are no
+// likelier to match in another.
+//
+// To arm a guard is to give it its pattern. To rearm it, after a move, is to change it from the old
+// place's pattern to the new one's, so that any damage stays.
 
 part patterns/checking, patterns/ranges, patterns/writing, lemmas/patterns
 
@@ -55,7 +58,7 @@ pub spec fn Patterns.expected(self, at: Size, offset: Int) -> u8? {
 
   if not (0 <= offset < @record_size and @is_guard(offset)) { return none }
   lane = offset % 8
-  byte_of(word_at(offset - lane, 0).pattern(record_tag(@salt, at)), lane)
+  byte_of(word_at(offset - lane, 0).pattern(record_stamp(@salt, at)), lane)
 }
 
 spec fn are_masked(words: [Word], offset: Int) -> Bool {
@@ -206,24 +209,25 @@ fn byte_mask(from: Int, to: Int) -> u64 {
   (u64.max_value() >> (64 - 8 * (to - from))) <<% (8 * from)
 }
 
-// The first constant keeps 0, the default seed and the usual first place, from giving a tag of 0.
+// The first constant keeps 0, the default seed and the usual first place, from giving a stamp of 0.
 inline fn scrambled(value: u64) -> u64 {
   first = (value ^ 0x8bb8_4b93_962e_acc9) *% 0x9e37_79b9_7f4a_7c15
   second = (first ^ (first >> 32)) *% 0xd6e8_feb8_6659_fd93
   second ^ (second >> 32)
 }
 
-inline fn record_tag(salt: u64, at: Size) -> u64 { scrambled(salt +% u64(at)) }
+// A hash of the seed, and of the record's place in memory.
+inline fn record_stamp(salt: u64, at: Size) -> u64 { scrambled(salt +% u64(at)) }
 
-// Multiplying by the tag makes two words differ in another way in each record, however alike their
-// keys are. It takes both halves of the product for each byte to depend on the whole key.
-inline fn Word.hash(self, tag: u64) -> u64 {
-  both = tag ^ @key
-  (both *% tag) ^ both.mul_high(tag)
+// Multiplying by the stamp makes two words differ in another way in each record, however alike
+// their keys are. It takes both halves of the product for each byte to depend on the whole key.
+inline fn Word.hash(self, stamp: u64) -> u64 {
+  both = stamp ^ @key
+  (both *% stamp) ^ both.mul_high(stamp)
 }
 
-// What the word would hold in the record with this tag, if all of its bytes were guards.
-inline fn Word.pattern(self, tag: u64) -> u64 { fixed_bits | (@hash(tag) & varied_bits) }
+// What the word would hold in the record with this stamp, if all of its bytes were guards.
+inline fn Word.pattern(self, stamp: u64) -> u64 { fixed_bits | (@hash(stamp) & varied_bits) }
 
 // Whether whole records fill the bytes from `start` up to `end`.
 pub spec fn Patterns.tiles(self, start: Int, end: Int) -> Bool {
@@ -246,33 +250,33 @@ pub spec fn Patterns.expected_in(self, start: Size, end: Size, index: Int) -> u8
 }
 
 // The bits of the word's guards that aren't as they should be.
-inline fn Word.damage(self, found: u64, tag: u64) -> u64 { (found ^ @pattern(tag)) & @mask }
+inline fn Word.damage(self, found: u64, stamp: u64) -> u64 { (found ^ @pattern(stamp)) & @mask }
 
 // Once a word is armed, its damage is exactly the guard bits that are flipped afterward.
-inline fn Word.armed(self, found: u64, tag: u64) -> u64 {
+inline fn Word.armed(self, found: u64, stamp: u64) -> u64 {
   claim (result & ~@mask) == (found & ~@mask)
-  claim every flipped: u64 { @damage(result ^ flipped, tag) == (flipped & @mask) }
+  claim every flipped: u64 { @damage(result ^ flipped, stamp) == (flipped & @mask) }
   claim every lane in 0..8 {
     if byte_of(@mask, lane) == 0 {
       byte_of(result, lane) == byte_of(found, lane)
     } else if byte_of(@mask, lane) == 0xff {
-      byte_of(result, lane) == byte_of(@pattern(tag), lane)
+      byte_of(result, lane) == byte_of(@pattern(stamp), lane)
     }
   }
 
-  found ^ @damage(found, tag)
+  found ^ @damage(found, stamp)
 }
 
-inline fn Word.retagged(self, found: u64, old_tag: u64, tag: u64) -> u64 {
+inline fn Word.rearmed(self, found: u64, old_stamp: u64, stamp: u64) -> u64 {
   claim (result & ~@mask) == (found & ~@mask)
-  claim @damage(result, tag) == @damage(found, old_tag)
+  claim @damage(result, stamp) == @damage(found, old_stamp)
   claim every lane in 0..8 {
-    change = byte_of(@pattern(tag), lane) ^ byte_of(@pattern(old_tag), lane)
+    change = byte_of(@pattern(stamp), lane) ^ byte_of(@pattern(old_stamp), lane)
     byte_of(result, lane) == (byte_of(found, lane) ^ (change & byte_of(@mask, lane)))
   }
 
   // The fixed bits cancel out, and a move is much faster for not working them out.
-  found ^ ((@hash(old_tag) ^ @hash(tag)) & varied_bits & @mask)
+  found ^ ((@hash(old_stamp) ^ @hash(stamp)) & varied_bits & @mask)
 }
 
 // Whatever the seed and the position, text, zeros and 0xff never match a guard byte, and a fill
@@ -286,7 +290,7 @@ pub proof fn guard_bytes_stand_out(
 ) {
   require 0 <= lane < 8
 
-  spec armed = word_at(offset, u64.max_value()).armed(found, record_tag(salt, record_at))
+  spec armed = word_at(offset, u64.max_value()).armed(found, record_stamp(salt, record_at))
   spec byte = (armed >> (8 * lane)) & 0xff
 
   claim 0x80 <= byte < 0xff

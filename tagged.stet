@@ -130,7 +130,7 @@ internal fn rearm(region: Region, edit record: [u8], pattern: Pattern, earlier: 
 
     proof runs.tags_decide(region, old record, record, region.size)
     run = region.run_at(record, offset, edit hints)
-    if run.role is :guard { pattern.replace(edit record, offset, run.end, earlier) }
+    if run.role is :guard { pattern.rearm(edit record, offset, run.end, earlier) }
     offset = run.end
   }
 }

@@ -105,7 +105,7 @@ proof fn word_has_pattern(patterns: Patterns, at: Size, word: Word) {
     } else {
       byte_of(word.mask, lane) == 0xff
         and patterns.expected(at, word.offset + lane)
-          == byte_of(word.pattern(record_tag(patterns.salt, at)), lane)
+          == byte_of(word.pattern(record_stamp(patterns.salt, at)), lane)
     }
   }
 }
@@ -117,8 +117,8 @@ proof fn damage_is_exact(patterns: Patterns, memory: [u8], at: Size, word: Word,
     byte_of(found, lane) == (memory.get(at + word.offset + lane) else 0)
   }
 
-  spec tag = record_tag(patterns.salt, at)
-  spec damage = word.damage(found, tag)
+  spec stamp = record_stamp(patterns.salt, at)
+  spec damage = word.damage(found, stamp)
   claim every lane in 0..8 {
     byte_of(damage, lane) == patterns.flipped(memory, at, word.offset + lane)
   }
@@ -132,15 +132,15 @@ proof fn damage_is_exact(patterns: Patterns, memory: [u8], at: Size, word: Word,
   }
 
   word_has_pattern(patterns, at, word)
-  damage_by_bytes(word, found, tag)
+  damage_by_bytes(word, found, stamp)
 }
 
-proof fn damage_by_bytes(word: Word, found: u64, tag: u64) {
-  spec damage = word.damage(found, tag)
+proof fn damage_by_bytes(word: Word, found: u64, stamp: u64) {
+  spec damage = word.damage(found, stamp)
   claim (damage != 0) == any lane in 0..8 { byte_of(damage, lane) != 0 }
   claim every lane in 0..8 {
     byte_of(damage, lane)
-      == ((byte_of(found, lane) ^ byte_of(word.pattern(tag), lane)) & byte_of(word.mask, lane))
+      == ((byte_of(found, lane) ^ byte_of(word.pattern(stamp), lane)) & byte_of(word.mask, lane))
   }
 }
 
@@ -195,10 +195,10 @@ proof fn record_is_shifted(patterns: Patterns, start: Size, at: Size, end: Size,
 proof fn word_is_shifted(patterns: Patterns, at: Size, old_at: Size, word: Word, found: u64) {
   require patterns.has_word(word)
 
-  spec old_tag = record_tag(patterns.salt, old_at)
-  spec tag = record_tag(patterns.salt, at)
+  spec old_stamp = record_stamp(patterns.salt, old_at)
+  spec stamp = record_stamp(patterns.salt, at)
   claim every lane in 0..8 {
-    byte_of(word.retagged(found, old_tag, tag), lane)
+    byte_of(word.rearmed(found, old_stamp, stamp), lane)
       == if word.has(word.offset + lane) {
         byte_of(found, lane) ^ patterns.shift(at, old_at, word.offset + lane)
       } else {
@@ -213,7 +213,7 @@ proof fn word_is_shifted(patterns: Patterns, at: Size, old_at: Size, word: Word,
 proof fn word_is_expected(pattern: Pattern, word: Word) {
   require word.is_sound(), word.offset < max_size
   claim every lane in 0..8 {
-    pattern.expected(word.offset + lane) == byte_of(word.pattern(pattern.tag), lane)
+    pattern.expected(word.offset + lane) == byte_of(word.pattern(pattern.stamp), lane)
   }
 }
 
@@ -234,30 +234,31 @@ proof fn word_is_checked(
     byte_of(word.mask, lane) == if start <= word.offset + lane < end { 0xff } else { 0 }
   }
 
-  claim (word.damage(found, pattern.tag) == 0)
+  claim (word.damage(found, pattern.stamp) == 0)
     == every i in max(start, word.offset)..min(end, word.offset + 8) {
       record[i] == pattern.expected(i)
     }
 
-  damage_by_bytes(word, found, pattern.tag)
+  damage_by_bytes(word, found, pattern.stamp)
   prove every i in word.offset..word.offset + 8 {
-    (byte_of(word.damage(found, pattern.tag), i - word.offset) != 0)
+    (byte_of(word.damage(found, pattern.stamp), i - word.offset) != 0)
       == (start <= i < end and record[i] != pattern.expected(i))
   } by {
-    lane_is_checked(word, found, pattern.tag, i - word.offset)
+    lane_is_checked(word, found, pattern.stamp, i - word.offset)
   }
 }
 
-proof fn lane_is_checked(word: Word, found: u64, tag: u64, lane: Int) {
+proof fn lane_is_checked(word: Word, found: u64, stamp: u64, lane: Int) {
   require 0 <= lane < 8, byte_of(word.mask, lane) is 0 | 0xff
-  claim (byte_of(word.damage(found, tag), lane) != 0)
-    == (byte_of(word.mask, lane) != 0 and byte_of(found, lane) != byte_of(word.pattern(tag), lane))
+  claim (byte_of(word.damage(found, stamp), lane) != 0)
+    == (byte_of(word.mask, lane) != 0
+      and byte_of(found, lane) != byte_of(word.pattern(stamp), lane))
 }
 
-proof fn word_is_replaced(pattern: Pattern, earlier: Pattern, word: Word, found: u64) {
+proof fn word_is_rearmed(pattern: Pattern, earlier: Pattern, word: Word, found: u64) {
   require word.is_sound(), word.offset < max_size
   claim every lane in 0..8 {
-    byte_of(word.retagged(found, earlier.tag, pattern.tag), lane)
+    byte_of(word.rearmed(found, earlier.stamp, pattern.stamp), lane)
       == if byte_of(word.mask, lane) == 0 {
         byte_of(found, lane)
       } else {
@@ -270,12 +271,12 @@ proof fn word_is_replaced(pattern: Pattern, earlier: Pattern, word: Word, found:
 
   // Without this, the proof takes a long search.
   prove every lane in 0..8 {
-    change = byte_of(word.pattern(pattern.tag), lane) ^ byte_of(word.pattern(earlier.tag), lane)
+    change = byte_of(word.pattern(pattern.stamp), lane) ^ byte_of(word.pattern(earlier.stamp), lane)
     pattern.shift(earlier, word.offset + lane) == change
   }
 }
 
-proof fn pattern_stands_out(word: Word, tag: u64, lane: Int) {
+proof fn pattern_stands_out(word: Word, stamp: u64, lane: Int) {
   require 0 <= lane < 8
-  claim stands_out(byte_of(word.pattern(tag), lane), lane)
+  claim stands_out(byte_of(word.pattern(stamp), lane), lane)
 }

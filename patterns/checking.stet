@@ -57,7 +57,7 @@ inline fn Patterns.has_damaged_word(self, memory: [u8], at: Size) -> Bool {
   proved require @stretches.is_empty(), at + @record_size + 7 <= memory.size
   claim result == @has_changed(memory, at)
 
-  tag = record_tag(@salt, at)
+  stamp = record_stamp(@salt, at)
   var damage: u64 = 0
   for index, word in @words {
     invariant (damage != 0) == any offset in 0..@record_size {
@@ -66,7 +66,7 @@ inline fn Patterns.has_damaged_word(self, memory: [u8], at: Size) -> Bool {
 
     found = memory.load_le64(at + word.offset)
     proof damage_is_exact(self, memory, at, word, found)
-    damage |= word.damage(found, tag)
+    damage |= word.damage(found, stamp)
   }
 
   damage != 0
@@ -75,7 +75,7 @@ inline fn Patterns.has_damaged_word(self, memory: [u8], at: Size) -> Bool {
 fn Patterns.is_damaged(self, memory: [u8], at: Size) -> Bool {
   claim result == @has_changed(memory, at)
 
-  tag = record_tag(@salt, at)
+  stamp = record_stamp(@salt, at)
   var damage: u64 = 0
   var progress: ProofOnly<Progress> = proof_only(Progress {})
   @each_word(edit progress, word => {
@@ -85,7 +85,7 @@ fn Patterns.is_damaged(self, memory: [u8], at: Size) -> Bool {
 
     found = load(memory, at + word.offset)
     proof damage_is_exact(self, memory, at, word, found)
-    damage |= word.damage(found, tag)
+    damage |= word.damage(found, stamp)
   })
 
   damage != 0
@@ -113,7 +113,7 @@ pub fn Patterns.changed_bytes(self, memory: [u8], at: Size) -> List<ChangedByte>
 
   claim are_in_order(result)
 
-  tag = record_tag(@salt, at)
+  stamp = record_stamp(@salt, at)
   var changed = List<ChangedByte>()
   var progress: ProofOnly<Progress> = proof_only(Progress {})
   @each_word(edit progress, word => {
@@ -121,7 +121,7 @@ pub fn Patterns.changed_bytes(self, memory: [u8], at: Size) -> List<ChangedByte>
     invariant @are_listed(changed, memory, at, offset => @is_done(progress, offset))
 
     found = load(memory, at + word.offset)
-    damage = word.damage(found, tag)
+    damage = word.damage(found, stamp)
     proof damage_is_exact(self, memory, at, word, found)
     for lane, flipped in damage.le_bytes() {
       invariant @are_listed(

@@ -4,22 +4,22 @@
 part of patterns
 
 // What each byte of the record at `at` holds while it's a guard.
-pub type Pattern { pub readonly at: Size, tag: u64 }
+pub type Pattern { pub readonly at: Size, stamp: u64 }
 
 pub inline fn Pattern.new(salt: u64, at: Size) -> Pattern {
-  Pattern { at, tag: record_tag(salt, at) }
+  Pattern { at, stamp: record_stamp(salt, at) }
 }
 
 pub spec fn Pattern.expected(self, offset: Int) -> u8 {
   opaque
 
   claim if 0 <= offset <= max_size { stands_out(result, offset) } by {
-    pattern_stands_out(word_at(offset - offset % 8, 0), @tag, offset % 8)
+    pattern_stands_out(word_at(offset - offset % 8, 0), @stamp, offset % 8)
   }
 
   if not 0 <= offset <= max_size { return 0 }
   lane = offset % 8
-  byte_of(word_at(offset - lane, 0).pattern(@tag), lane)
+  byte_of(word_at(offset - lane, 0).pattern(@stamp), lane)
 }
 
 pub spec fn stands_out(byte: u8, offset: Int) -> Bool {
@@ -29,7 +29,7 @@ pub spec fn stands_out(byte: u8, offset: Int) -> Bool {
 pub inline fn Pattern.byte(self, offset: Size) -> u8 {
   claim result == @expected(offset)
 
-  u8.wrap(word_at(offset & ~7, 0).pattern(@tag) >> (8 * (offset & 7)))
+  u8.wrap(word_at(offset & ~7, 0).pattern(@stamp) >> (8 * (offset & 7)))
 }
 
 // The word at `offset`, with a mask for its bytes from `start` up to `end`.
@@ -57,7 +57,7 @@ internal inline fn Pattern.set(self, edit record: [u8], start: Size, end: Size) 
 
     word = word_within(offset, start, end)
     proof word_is_expected(self, word)
-    store(edit record, offset, word.armed(load(record, offset), @tag))
+    store(edit record, offset, word.armed(load(record, offset), @stamp))
     offset += 8
   }
 }
@@ -72,7 +72,7 @@ internal inline fn Pattern.is_set(self, record: [u8], start: Size, end: Size) ->
     word = word_within(offset, start, end)
     found = load(record, offset)
     proof word_is_checked(self, word, found, record, start, end)
-    if word.damage(found, @tag) != 0 { return false }
+    if word.damage(found, @stamp) != 0 { return false }
     offset += 8
   }
 
@@ -81,7 +81,7 @@ internal inline fn Pattern.is_set(self, record: [u8], start: Size, end: Size) ->
 
 // Changes the bytes from one pattern to this one. They end up as far from it as they were from
 // that.
-internal inline fn Pattern.replace(
+internal inline fn Pattern.rearm(
   self,
   edit record: [u8],
   start: Size,
@@ -107,8 +107,8 @@ internal inline fn Pattern.replace(
 
     word = word_within(offset, start, end)
     found = load(record, offset)
-    proof word_is_replaced(self, earlier, word, found)
-    store(edit record, offset, word.retagged(found, earlier.tag, @tag))
+    proof word_is_rearmed(self, earlier, word, found)
+    store(edit record, offset, word.rearmed(found, earlier.stamp, @stamp))
     offset += 8
   }
 }
