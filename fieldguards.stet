@@ -5,7 +5,7 @@ pub module
 import ./blame { Scene, reported_bytes }
 import ./coverage { Coverage, is_followed, is_followed_while }
 import ./geometry { Geometry }
-import ./patterns { Patterns, are_in_order }
+import ./patterns { GuardMasks, are_in_order }
 import ./placement
 import ./places
 import ./ranking { Ranked }
@@ -74,7 +74,7 @@ pub type Layout {
   used: List<Span>,
   // Each array's risk, by its node. A record or a union has the highest that's inside it.
   scores: List<Int>,
-  patterns: Patterns,
+  masks: GuardMasks,
   // Where the guards are for each choice of members. It's none if there's no tagged union.
   tagged: Tagged?,
 }
@@ -92,8 +92,8 @@ pub type Layout {
   claim if @tagged is some(unions) { unions.region.size == @size }
 
   // The masks cover exactly the guard bytes.
-  claim @patterns.record_size == @size
-  claim every offset: Int { @patterns.is_guard(offset) == covers(@guards, offset) }
+  claim @masks.record_size == @size
+  claim every offset: Int { @masks.is_guard(offset) == covers(@guards, offset) }
 
 pub type GuardSize = Int where it >= 1
 
@@ -122,7 +122,7 @@ pub fn plan(shape: Shape, budget: Int, guard_size: GuardSize = 1, seed: u64 = 0)
   guarded =
     Coverage.new(checked, placement.place_guards(checked, padding, ranked, budget, guard_size))
   size = guarded.geometry.record_size(checked)
-  masks = Patterns.new(guarded.guards, size, seed)
+  masks = GuardMasks.new(guarded.guards, size, seed)
   Layout {
     size,
     alignment: checked.nodes[root].alignment,
@@ -142,7 +142,7 @@ pub fn plan(shape: Shape, budget: Int, guard_size: GuardSize = 1, seed: u64 = 0)
     } else {
       none
     },
-    patterns: masks,
+    masks: masks,
     tree: checked,
     plain,
     guarded: guarded.geometry,
@@ -258,7 +258,7 @@ pub fn Layout.place(self, path: Str) -> Place? {
 
   claim if result is some(place) and place.involves_tags() { @has_tags() }
 
-  places.find(@tree, @plain, @guarded, @patterns.salt, path)
+  places.find(@tree, @plain, @guarded, @masks.salt, path)
 }
 
 // The methods below work on records in the caller's memory. `at` is a record's offset there, and
@@ -316,7 +316,7 @@ pub spec fn Layout.expected(self, at: Int, count: Int, index: Int) -> u8? {
   }
 
   end = at + count * @size
-  if 0 <= at <= end <= max_size { @patterns.expected_in(at, end, index) } else { none }
+  if 0 <= at <= end <= max_size { @masks.expected_in(at, end, index) } else { none }
 }
 
 // The same, for a byte that's a guard just now.
@@ -430,7 +430,7 @@ pub fn Layout.arm(self, edit memory: [u8], at: Int, count: Int = 1) {
   }
 
   if @tagged is some(unions) { return unions.arm(edit memory, at, at + count * @size) }
-  @patterns.arm(edit memory, at, at + count * @size)
+  @masks.arm(edit memory, at, at + count * @size)
 }
 
 // Whether every guard of these records is as it was set, and every tag names a member.
@@ -443,7 +443,7 @@ pub fn Layout.is_intact(self, memory: [u8], at: Int, count: Int = 1) -> Bool {
   }
 
   if @tagged is some(unions) { return unions.is_intact(memory, at, at + count * @size) }
-  @patterns.first_damaged(memory, at, at + count * @size) is none
+  @masks.first_damaged(memory, at, at + count * @size) is none
 }
 
 // Every damaged guard of these records, in order, with its changed bytes and what probably overran.
@@ -487,36 +487,36 @@ pub fn Layout.scan(self, memory: [u8], at: Int, count: Int = 1) -> List<Damage> 
   if @tagged is some(unions) { return unions.scan(scene, at, end) }
 
   var found = List<Damage>(), next = at
-  while @patterns.first_damaged(memory, next, end) is some(record_at) {
+  while @masks.first_damaged(memory, next, end) is some(record_at) {
     spec bytes = reported_bytes(found)
 
-    invariant @patterns.tiles(at, next), @patterns.tiles(next, end)
+    invariant @masks.tiles(at, next), @masks.tiles(next, end)
     invariant every i in at..next {
-      if @patterns.is_changed_in(memory, at, end, i) {
+      if @masks.is_changed_in(memory, at, end, i) {
         any byte in bytes { byte.offset == i }
       }
     }
 
     invariant every byte in bytes {
-      byte.offset < next and byte.is_true(memory, @patterns.expected_in(at, end, byte.offset))
+      byte.offset < next and byte.is_true(memory, @masks.expected_in(at, end, byte.offset))
     }
 
     invariant are_in_order(bytes)
 
     proof {
-      patterns.skips_records(@patterns, at, next, end)
-      patterns.tiles_join(@patterns, at, next, record_at)
-      patterns.record_is_checked(@patterns, memory, at, record_at, end)
-      patterns.record_is_next(@patterns, at, record_at, end)
+      patterns.skips_records(@masks, at, next, end)
+      patterns.tiles_join(@masks, at, next, record_at)
+      patterns.record_is_checked(@masks, memory, at, record_at, end)
+      patterns.record_is_next(@masks, at, record_at, end)
     }
 
-    changed = @patterns.changed_bytes(memory, record_at)
+    changed = @masks.changed_bytes(memory, record_at)
     earlier_end = record_at - @size + @guards[@guards.size - 1].end()
     Scene { ..scene, earlier_end }.add_damage(edit found, changed, record_at)
     next = record_at + @size
   }
 
-  proof patterns.skips_records(@patterns, at, next, end)
+  proof patterns.skips_records(@masks, at, next, end)
   found
 }
 
@@ -653,7 +653,7 @@ pub fn Layout.move_records(self, edit memory: [u8], to: Int, from: Int, count: I
     unions.rearm(edit memory, to, to + count * @size, from)
     proof records.content_is_moved(unions, old memory, from, copied, memory, to, count * @size)
   } else {
-    @patterns.rearm(edit memory, to, to + count * @size, from)
+    @masks.rearm(edit memory, to, to + count * @size, from)
   }
 }
 
@@ -686,7 +686,7 @@ pub fn Layout.move_records_from(
     unions.rearm(edit memory, to, to + size, from)
     proof records.content_is_moved(unions, source, from, copied, memory, to, size)
   } else {
-    @patterns.rearm(edit memory, to, to + size, from)
+    @masks.rearm(edit memory, to, to + size, from)
   }
 }
 

@@ -21,9 +21,10 @@ const varied_bits: u64 = 0x7c7c_7c7c_7c7c_7c7c
 // `mask` has 0xff for each of the word's guard bytes.
 data Word { offset: Size, mask: u64, key: u64 }
 
-// The whole words in the middle of a long guard are kept as a stretch, and are worked out as
-// they're visited. So the table grows with the number of guards, and not with their size.
-pub type Patterns {
+// Which bytes of a record's words are guards, for a layout whose guards never move. The whole words
+// in the middle of a long guard are kept as a stretch, and are worked out as they're visited. So
+// the table grows with the number of guards, and not with their size.
+pub type GuardMasks {
   pub readonly record_size: Size,
   // The seed, scrambled so that a nearby seed isn't the same as a nearby place in memory.
   pub readonly salt: u64,
@@ -41,12 +42,12 @@ pub type Patterns {
   }
 
 // Whether the byte at `offset` in a record is in a mask or a stretch.
-pub spec fn Patterns.is_guard(self, offset: Int) -> Bool {
+pub spec fn GuardMasks.is_guard(self, offset: Int) -> Bool {
   are_masked(@words, offset) or covers(@stretches, offset)
 }
 
 // What the byte at `offset` should hold in the record at `at`, or none if it isn't a guard.
-pub spec fn Patterns.expected(self, at: Size, offset: Int) -> u8? {
+pub spec fn GuardMasks.expected(self, at: Size, offset: Int) -> u8? {
   opaque
 
   claim (result is not none) == (0 <= offset < @record_size and @is_guard(offset))
@@ -87,7 +88,7 @@ const min_stretch_size = 128
 // The offset is from the start of the memory, and not of the record.
 pub data ChangedByte { offset: Int, expected: u8, found: u8 }
 
-internal fn Patterns.new(guards: [Span], record_size: Size, seed: u64) -> Patterns {
+internal fn GuardMasks.new(guards: [Span], record_size: Size, seed: u64) -> GuardMasks {
   proved require record_size > 0, are_apart(guards), lie_within(guards, record_size)
   claim result.record_size == record_size
   claim every offset: Int { result.is_guard(offset) == covers(guards, offset) }
@@ -116,7 +117,7 @@ internal fn Patterns.new(guards: [Span], record_size: Size, seed: u64) -> Patter
     }
   }
 
-  Patterns { record_size, salt: scrambled(seed), words, stretches }
+  GuardMasks { record_size, salt: scrambled(seed), words, stretches }
 }
 
 // Masks the bytes from `start` up to `end`. The first of them may share the last word so far.
@@ -157,7 +158,7 @@ inline fn word_at(offset: Size, mask: u64) -> Word {
 
 // Visits each word that has a guard byte, once and in no particular order. `progress` lets a
 // visitor's invariant say which bytes are done.
-inline fn Patterns.each_word(self, edit progress: ProofOnly<Progress>, visit: fn(Word)) {
+inline fn GuardMasks.each_word(self, edit progress: ProofOnly<Progress>, visit: fn(Word)) {
   proved require progress == Progress {}
   claim every offset: Int { @is_done(progress, offset) == @is_guard(offset) }
 
@@ -230,7 +231,7 @@ inline fn Word.hash(self, stamp: u64) -> u64 {
 inline fn Word.pattern(self, stamp: u64) -> u64 { fixed_bits | (@hash(stamp) & varied_bits) }
 
 // Whether whole records fill the bytes from `start` up to `end`.
-pub spec fn Patterns.tiles(self, start: Int, end: Int) -> Bool {
+pub spec fn GuardMasks.tiles(self, start: Int, end: Int) -> Bool {
   opaque
 
   claim if result { start <= end }
@@ -239,7 +240,7 @@ pub spec fn Patterns.tiles(self, start: Int, end: Int) -> Bool {
 }
 
 // What the memory should hold at `index`, if that's a guard of a record from `start` up to `end`.
-pub spec fn Patterns.expected_in(self, start: Size, end: Size, index: Int) -> u8? {
+pub spec fn GuardMasks.expected_in(self, start: Size, end: Size, index: Int) -> u8? {
   opaque
 
   claim if result is not none { start <= index < end }

@@ -64,7 +64,7 @@ spec fn are_in_order(pieces: [Piece]) -> Bool {
 // Bytes that are together both in the value and in the record.
 data Piece { in_value: Int, in_record: Int, size: Int }
 
-// `salt` is that of the layout's patterns. If the place is itself a tagged union, it has its
+// `salt` is that of the layout's masks. If the place is itself a tagged union, it has its
 // members' names and numbers.
 data Unions { region: Region, salt: u64, names: List<Text>, numbering: Frozen<Numbering>? }
   where names.size == (numbering?.numbers.size else 0)

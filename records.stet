@@ -9,7 +9,7 @@ import ./runs { Region, Role }
 import ./tagged
 import ./tree { max_size }
 
-// `salt` is that of the layout's patterns.
+// `salt` is that of the layout's masks.
 pub data Tagged { region: Region, salt: u64 }
 
 pub inline fn Tagged.pattern(self, at: Size) -> Pattern { Pattern.new(@salt, at) }

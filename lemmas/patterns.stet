@@ -3,7 +3,7 @@
 part of patterns
 
 // Whether a word's mask has just the guards among its 8 bytes.
-spec fn Patterns.has_word(self, word: Word) -> Bool {
+spec fn GuardMasks.has_word(self, word: Word) -> Bool {
   opaque
   word.is_sound()
     and word.offset < @record_size
@@ -13,19 +13,19 @@ spec fn Patterns.has_word(self, word: Word) -> Bool {
 // How far `each_word` has got through the words and through the stretches, as offsets.
 spec data Progress { words: Int = 0, stretches: Int = 0 }
 
-spec fn Patterns.is_done(self, progress: Progress, offset: Int) -> Bool {
+spec fn GuardMasks.is_done(self, progress: Progress, offset: Int) -> Bool {
   opaque
   (are_masked(@words, offset) and offset < progress.words)
     or (covers(@stretches, offset) and offset < progress.stretches)
 }
 
 // The bits by which a guard byte's value differs between a record's two places. It's 0 for a field.
-spec fn Patterns.shift(self, at: Size, old_at: Size, offset: Int) -> u8 {
+spec fn GuardMasks.shift(self, at: Size, old_at: Size, offset: Int) -> u8 {
   (@expected(at, offset) else 0) ^ (@expected(old_at, offset) else 0)
 }
 
 // The same, for the byte at `index` and any record from `start` up to `end`.
-spec fn Patterns.shift_in(self, start: Size, end: Size, old_start: Size, index: Int) -> u8 {
+spec fn GuardMasks.shift_in(self, start: Size, end: Size, old_start: Size, index: Int) -> u8 {
   require 0 <= old_start + (end - start) <= max_size
 
   (@expected_in(start, end, index) else 0)
@@ -34,7 +34,7 @@ spec fn Patterns.shift_in(self, start: Size, end: Size, old_start: Size, index: 
 
 // Whether the list has each changed guard byte of a record that `is_seen` allows, once, and no
 // other.
-spec fn Patterns.are_listed(
+spec fn GuardMasks.are_listed(
   self,
   changed: [ChangedByte],
   memory: [u8],
@@ -61,7 +61,7 @@ proof fn bytes_combine(a: u64, b: u64) {
 }
 
 // Whether going from `before` to `after` is a first visit to one word.
-spec fn Patterns.is_step(self, before: Progress, word: Word, after: Progress) -> Bool {
+spec fn GuardMasks.is_step(self, before: Progress, word: Word, after: Progress) -> Bool {
   @has_word(word) and every offset: Int {
     if word.has(offset) {
       not @is_done(before, offset) and @is_done(after, offset)
@@ -71,67 +71,67 @@ spec fn Patterns.is_step(self, before: Progress, word: Word, after: Progress) ->
   }
 }
 
-proof fn stretch_word_is_next(patterns: Patterns, before: Progress, index: Int, offset: Size) {
-  spec stretches = patterns.stretches
+proof fn stretch_word_is_next(masks: GuardMasks, before: Progress, index: Int, offset: Size) {
+  spec stretches = masks.stretches
 
   require 0 <= index < stretches.size, offset % 8 == 0
   require stretches[index].offset <= offset < stretches[index].offset + stretches[index].size
   require before.stretches <= offset,
     every other in before.stretches..offset { not covers(stretches, other) }
 
-  claim patterns.is_step(before, word_at(offset, u64.max_value()), Progress {
+  claim masks.is_step(before, word_at(offset, u64.max_value()), Progress {
     ..before,
     stretches: offset + 8,
   })
 }
 
 // The record at `at` ends by `end`, and a run of records expects of it what it would alone.
-pub proof fn record_is_next(patterns: Patterns, start: Size, at: Size, end: Size) {
-  spec next = at + patterns.record_size
+pub proof fn record_is_next(masks: GuardMasks, start: Size, at: Size, end: Size) {
+  spec next = at + masks.record_size
 
-  require patterns.tiles(start, at), patterns.tiles(start, end), at < end
+  require masks.tiles(start, at), masks.tiles(start, end), at < end
 
-  claim next <= end, patterns.tiles(start, next), patterns.tiles(next, end)
+  claim next <= end, masks.tiles(start, next), masks.tiles(next, end)
   claim every index in at..next {
-    patterns.expected_in(start, end, index) == patterns.expected(at, index - at)
+    masks.expected_in(start, end, index) == masks.expected(at, index - at)
   }
 }
 
-proof fn word_has_pattern(patterns: Patterns, at: Size, word: Word) {
-  require patterns.has_word(word)
+proof fn word_has_pattern(masks: GuardMasks, at: Size, word: Word) {
+  require masks.has_word(word)
   claim every lane in 0..8 {
     if byte_of(word.mask, lane) == 0 {
-      patterns.expected(at, word.offset + lane) is none
+      masks.expected(at, word.offset + lane) is none
     } else {
       byte_of(word.mask, lane) == 0xff
-        and patterns.expected(at, word.offset + lane)
-          == byte_of(word.pattern(record_stamp(patterns.salt, at)), lane)
+        and masks.expected(at, word.offset + lane)
+          == byte_of(word.pattern(record_stamp(masks.salt, at)), lane)
     }
   }
 }
 
 // A word's damage has the flipped bits of each of its guard bytes.
-proof fn damage_is_exact(patterns: Patterns, memory: [u8], at: Size, word: Word, found: u64) {
-  require patterns.has_word(word)
+proof fn damage_is_exact(masks: GuardMasks, memory: [u8], at: Size, word: Word, found: u64) {
+  require masks.has_word(word)
   require every lane in 0..8 {
     byte_of(found, lane) == (memory.get(at + word.offset + lane) else 0)
   }
 
-  spec stamp = record_stamp(patterns.salt, at)
+  spec stamp = record_stamp(masks.salt, at)
   spec damage = word.damage(found, stamp)
   claim every lane in 0..8 {
-    byte_of(damage, lane) == patterns.flipped(memory, at, word.offset + lane)
+    byte_of(damage, lane) == masks.flipped(memory, at, word.offset + lane)
   }
 
-  claim (damage != 0) == any offset in 0..patterns.record_size {
-    word.has(offset) and patterns.flipped(memory, at, offset) != 0
+  claim (damage != 0) == any offset in 0..masks.record_size {
+    word.has(offset) and masks.flipped(memory, at, offset) != 0
   }
 
   claim every lane in 0..8 {
     if byte_of(damage, lane) != 0 { word.has(word.offset + lane) }
   }
 
-  word_has_pattern(patterns, at, word)
+  word_has_pattern(masks, at, word)
   damage_by_bytes(word, found, stamp)
 }
 
@@ -144,70 +144,70 @@ proof fn damage_by_bytes(word: Word, found: u64, stamp: u64) {
   }
 }
 
-pub proof fn record_is_checked(patterns: Patterns, memory: [u8], start: Size, at: Size, end: Size) {
-  spec next = at + patterns.record_size
+pub proof fn record_is_checked(masks: GuardMasks, memory: [u8], start: Size, at: Size, end: Size) {
+  spec next = at + masks.record_size
 
-  require patterns.tiles(start, at), patterns.tiles(start, end), at < end <= memory.size
+  require masks.tiles(start, at), masks.tiles(start, end), at < end <= memory.size
 
-  claim next <= end, patterns.tiles(start, next), patterns.tiles(next, end)
+  claim next <= end, masks.tiles(start, next), masks.tiles(next, end)
   claim every i in at..next {
-    patterns.is_changed_in(memory, start, end, i) == (patterns.flipped(memory, at, i - at) != 0)
+    masks.is_changed_in(memory, start, end, i) == (masks.flipped(memory, at, i - at) != 0)
   }
 
-  record_is_next(patterns, start, at, end)
+  record_is_next(masks, start, at, end)
 }
 
-proof fn flip_is_undone(patterns: Patterns, memory: [u8], at: Size, offset: Int) {
-  spec flipped = patterns.flipped(memory, at, offset)
+proof fn flip_is_undone(masks: GuardMasks, memory: [u8], at: Size, offset: Int) {
+  spec flipped = masks.flipped(memory, at, offset)
 
   require flipped != 0, 0 <= at + offset < memory.size
 
-  claim patterns.expected(at, offset) == (memory[at + offset] ^ flipped)
+  claim masks.expected(at, offset) == (memory[at + offset] ^ flipped)
   claim (memory[at + offset] ^ flipped) != memory[at + offset]
 }
 
-pub proof fn tiles_join(patterns: Patterns, start: Size, middle: Size, end: Size) {
-  require patterns.tiles(start, middle), patterns.tiles(middle, end)
-  claim patterns.tiles(start, end)
+pub proof fn tiles_join(masks: GuardMasks, start: Size, middle: Size, end: Size) {
+  require masks.tiles(start, middle), masks.tiles(middle, end)
+  claim masks.tiles(start, end)
 }
 
 // Starting at a later record doesn't change what the guards from there on should hold.
-pub proof fn skips_records(patterns: Patterns, start: Size, next: Size, end: Size) {
-  require patterns.tiles(start, next)
+pub proof fn skips_records(masks: GuardMasks, start: Size, next: Size, end: Size) {
+  require masks.tiles(start, next)
   claim every i in next..end {
-    patterns.expected_in(next, end, i) == patterns.expected_in(start, end, i)
+    masks.expected_in(next, end, i) == masks.expected_in(start, end, i)
   }
 }
 
-proof fn record_is_shifted(patterns: Patterns, start: Size, at: Size, end: Size, old_start: Size) {
-  spec next = at + patterns.record_size
+proof fn record_is_shifted(masks: GuardMasks, start: Size, at: Size, end: Size, old_start: Size) {
+  spec next = at + masks.record_size
   spec old_at = old_start + (at - start)
 
-  require patterns.tiles(start, at), patterns.tiles(start, end), at < end
+  require masks.tiles(start, at), masks.tiles(start, end), at < end
   require old_start + (end - start) <= max_size
 
-  claim next <= end, patterns.tiles(start, next)
+  claim next <= end, masks.tiles(start, next)
   claim every i in at..next {
-    patterns.shift_in(start, end, old_start, i) == patterns.shift(at, old_at, i - at)
+    masks.shift_in(start, end, old_start, i) == masks.shift(at, old_at, i - at)
   }
 }
 
-proof fn word_is_shifted(patterns: Patterns, at: Size, old_at: Size, word: Word, found: u64) {
-  require patterns.has_word(word)
+proof fn word_is_shifted(masks: GuardMasks, at: Size, old_at: Size, word: Word, found: u64) {
+  require masks.has_word(word)
 
-  spec old_stamp = record_stamp(patterns.salt, old_at)
-  spec stamp = record_stamp(patterns.salt, at)
+  spec old_stamp = record_stamp(masks.salt, old_at)
+  spec stamp = record_stamp(masks.salt, at)
   claim every lane in 0..8 {
     byte_of(word.rearmed(found, old_stamp, stamp), lane)
       == if word.has(word.offset + lane) {
-        byte_of(found, lane) ^ patterns.shift(at, old_at, word.offset + lane)
+        byte_of(found, lane) ^ masks.shift(at, old_at, word.offset + lane)
       } else {
         byte_of(found, lane)
       }
   }
 
-  word_has_pattern(patterns, at, word)
-  word_has_pattern(patterns, old_at, word)
+  word_has_pattern(masks, at, word)
+  word_has_pattern(masks, old_at, word)
 }
 
 proof fn word_is_expected(pattern: Pattern, word: Word) {

@@ -3,7 +3,7 @@
 part of patterns
 
 // The bits that have changed in the byte at `offset` of the record at `at`, if it's a guard.
-pub spec fn Patterns.flipped(self, memory: [u8], at: Size, offset: Int) -> u8 {
+pub spec fn GuardMasks.flipped(self, memory: [u8], at: Size, offset: Int) -> u8 {
   opaque
 
   claim if result != 0 { @is_guard(offset) }
@@ -12,17 +12,23 @@ pub spec fn Patterns.flipped(self, memory: [u8], at: Size, offset: Int) -> u8 {
   byte ^ (memory.get(at + offset) else 0)
 }
 
-pub spec fn Patterns.has_changed(self, memory: [u8], at: Size) -> Bool {
+pub spec fn GuardMasks.has_changed(self, memory: [u8], at: Size) -> Bool {
   any offset in 0..@record_size { @flipped(memory, at, offset) != 0 }
 }
 
 // Whether the byte at `index` is a changed guard of a record from `start` up to `end`.
-pub spec fn Patterns.is_changed_in(self, memory: [u8], start: Size, end: Size, index: Int) -> Bool {
+pub spec fn GuardMasks.is_changed_in(
+  self,
+  memory: [u8],
+  start: Size,
+  end: Size,
+  index: Int,
+) -> Bool {
   @expected_in(start, end, index) is some(byte) and memory.get(index) != byte
 }
 
 // The offset of the first record from `start` up to `end` that has a changed guard byte.
-internal inline fn Patterns.first_damaged(self, memory: [u8], start: Size, end: Size) -> Size? {
+internal inline fn GuardMasks.first_damaged(self, memory: [u8], start: Size, end: Size) -> Size? {
   proved require @tiles(start, end), end <= memory.size
   claim every i in start..(result else end) { not @is_changed_in(memory, start, end, i) }
   claim if result is some(at) { @tiles(start, at) and at < end and @has_changed(memory, at) }
@@ -53,7 +59,7 @@ internal inline fn Patterns.first_damaged(self, memory: [u8], start: Size, end: 
 }
 
 // The fast path of `is_damaged`.
-inline fn Patterns.has_damaged_word(self, memory: [u8], at: Size) -> Bool {
+inline fn GuardMasks.has_damaged_word(self, memory: [u8], at: Size) -> Bool {
   proved require @stretches.is_empty(), at + @record_size + 7 <= memory.size
   claim result == @has_changed(memory, at)
 
@@ -72,7 +78,7 @@ inline fn Patterns.has_damaged_word(self, memory: [u8], at: Size) -> Bool {
   damage != 0
 }
 
-fn Patterns.is_damaged(self, memory: [u8], at: Size) -> Bool {
+fn GuardMasks.is_damaged(self, memory: [u8], at: Size) -> Bool {
   claim result == @has_changed(memory, at)
 
   stamp = record_stamp(@salt, at)
@@ -103,7 +109,7 @@ pub spec fn ChangedByte.is_true(self, memory: [u8], expected: u8?) -> Bool {
 }
 
 // Each changed guard byte of one record, in order.
-pub fn Patterns.changed_bytes(self, memory: [u8], at: Size) -> List<ChangedByte> {
+pub fn GuardMasks.changed_bytes(self, memory: [u8], at: Size) -> List<ChangedByte> {
   claim every byte in result { byte.is_true(memory, @expected(at, byte.offset - at)) }
   claim every offset in 0..@record_size {
     if @flipped(memory, at, offset) != 0 {

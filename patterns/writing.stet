@@ -3,7 +3,7 @@
 part of patterns
 
 // Writes the guards of the records from `start` up to `end`, and leaves their fields alone.
-internal fn Patterns.arm(self, edit memory: [u8], start: Size, end: Size) {
+internal fn GuardMasks.arm(self, edit memory: [u8], start: Size, end: Size) {
   proved require @tiles(start, end), end <= memory.size
   claim every i in 0..memory.size {
     memory[i] == (@expected_in(start, end, i) else (old memory)[i])
@@ -22,7 +22,7 @@ internal fn Patterns.arm(self, edit memory: [u8], start: Size, end: Size) {
   }
 }
 
-inline fn Patterns.arm_record(self, edit memory: [u8], at: Size) {
+inline fn GuardMasks.arm_record(self, edit memory: [u8], at: Size) {
   proved require at + @record_size <= memory.size
   claim every i in 0..memory.size { memory[i] == (@expected(at, i - at) else (old memory)[i]) }
 
@@ -38,7 +38,7 @@ inline fn Patterns.arm_record(self, edit memory: [u8], at: Size) {
   })
 }
 
-inline fn Patterns.arm_word(self, edit memory: [u8], at: Size, word: Word, stamp: u64) {
+inline fn GuardMasks.arm_word(self, edit memory: [u8], at: Size, word: Word, stamp: u64) {
   proved require @has_word(word), stamp == record_stamp(@salt, at)
   claim every i in 0..memory.size {
     if word.has(i - at) { memory[i] == @expected(at, i - at) } else { memory[i] == (old memory)[i] }
@@ -51,7 +51,7 @@ inline fn Patterns.arm_word(self, edit memory: [u8], at: Size, word: Word, stamp
 
 // Updates the guards of records whose bytes have been copied from `old_start`. Each guard ends up
 // as far from its new pattern as it was from its old one, so damage is neither added nor lost.
-internal fn Patterns.rearm(self, edit memory: [u8], start: Size, end: Size, old_start: Size) {
+internal fn GuardMasks.rearm(self, edit memory: [u8], start: Size, end: Size, old_start: Size) {
   proved require @tiles(start, end), end <= memory.size, old_start + (end - start) <= max_size
   spec old_end = old_start + (end - start)
   claim every i in 0..memory.size {
@@ -87,7 +87,7 @@ internal fn Patterns.rearm(self, edit memory: [u8], start: Size, end: Size, old_
 }
 
 // The fast path of `rearm_record`, where every load and store is a whole word.
-inline fn Patterns.rearm_words(self, edit memory: [u8], at: Size, old_at: Size) {
+inline fn GuardMasks.rearm_words(self, edit memory: [u8], at: Size, old_at: Size) {
   proved require @stretches.is_empty(), at + @record_size + 7 <= memory.size
   claim every i in 0..memory.size { memory[i] == ((old memory)[i] ^ @shift(at, old_at, i - at)) }
 
@@ -118,7 +118,7 @@ inline fn Patterns.rearm_words(self, edit memory: [u8], at: Size, old_at: Size) 
   }
 }
 
-inline fn Patterns.rearm_record(self, edit memory: [u8], at: Size, old_at: Size) {
+inline fn GuardMasks.rearm_record(self, edit memory: [u8], at: Size, old_at: Size) {
   proved require at + @record_size <= memory.size
   claim every i in 0..memory.size { memory[i] == ((old memory)[i] ^ @shift(at, old_at, i - at)) }
 
