@@ -2,7 +2,7 @@
 
 import ./geometry { Geometry }
 import ./patterns { ChangedByte }
-import ./runs { Region, read_tag }
+import ./regions { Region, read_tag }
 import ./shortlist { Candidate, Shortlist, Tier }
 import ./spans { Span }
 import ./tagged

@@ -9,9 +9,9 @@ import ./patterns { GuardMasks, are_in_order }
 import ./placement
 import ./places
 import ./ranking { Ranked }
-import ./records { Tagged }
+import ./tagged_records { TaggedRecords }
 import ./refusals
-import ./regions
+import ./region_builder
 import ./spans { are_apart, covers, holds_data, lie_within }
 import ./tagged
 import ./tree { Active, Tree, max_size, root }
@@ -76,7 +76,7 @@ pub type Layout {
   scores: List<Int>,
   masks: GuardMasks,
   // Where the guards are for each choice of members. It's none if there's no tagged union.
-  tagged: Tagged?,
+  tagged: TaggedRecords?,
 }
   claim @plain.lays_out(@tree), @guarded.lays_out(@tree), @size == @guarded.record_size(@tree)
   claim @size > 0, are_apart(@guards), are_apart(@used)
@@ -135,8 +135,8 @@ pub fn plan(shape: Shape, budget: Int, guard_size: GuardSize = 1, seed: u64 = 0)
     used: guarded.used,
     scores: ranking.scores_by_node(checked, ranked),
     tagged: if checked.nodes[root].holds_tags {
-      Tagged {
-        region: regions.region_of(checked, plain, guarded.geometry, root, size),
+      TaggedRecords {
+        region: region_builder.region_of(checked, plain, guarded.geometry, root, size),
         salt: masks.salt,
       }
     } else {
@@ -626,8 +626,8 @@ pub proof fn copy_keeps_damage(
   }
 
   if layout.tagged is some(unions) {
-    records.record_is_next(unions, before, to, to, to + layout.size)
-    records.record_is_next(unions, after, to, to, to + layout.size)
+    tagged_records.record_is_next(unions, before, to, to, to + layout.size)
+    tagged_records.record_is_next(unions, after, to, to, to + layout.size)
   }
 }
 
@@ -651,7 +651,15 @@ pub fn Layout.move_records(self, edit memory: [u8], to: Int, from: Int, count: I
   if @tagged is some(unions) {
     spec copied = memory
     unions.rearm(edit memory, to, to + count * @size, from)
-    proof records.content_is_moved(unions, old memory, from, copied, memory, to, count * @size)
+    proof tagged_records.content_is_moved(
+      unions,
+      old memory,
+      from,
+      copied,
+      memory,
+      to,
+      count * @size,
+    )
   } else {
     @masks.rearm(edit memory, to, to + count * @size, from)
   }
@@ -684,7 +692,7 @@ pub fn Layout.move_records_from(
   if @tagged is some(unions) {
     spec copied = memory
     unions.rearm(edit memory, to, to + size, from)
-    proof records.content_is_moved(unions, source, from, copied, memory, to, size)
+    proof tagged_records.content_is_moved(unions, source, from, copied, memory, to, size)
   } else {
     @masks.rearm(edit memory, to, to + size, from)
   }

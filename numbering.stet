@@ -1,6 +1,6 @@
 // The numbers that a tag holds for the members of its union.
 
-import ./runs { TagSize }
+import ./regions { TagSize }
 import ./tree { Flaw }
 
 // `numbers` is in the members' declared order, and `positions` is its inverse. The first

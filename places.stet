@@ -6,8 +6,8 @@ import ./geometry { Geometry, instance_count }
 import ./numbering { Numbering }
 import ./patterns { Pattern }
 import ./refusals { Refusal }
-import ./regions
-import ./runs { Region, TagSize, read_tag }
+import ./region_builder
+import ./regions { Region, TagSize, read_tag }
 import ./spans { Span, are_apart, covers, holds_data, lie_within }
 import ./tagged
 import ./tree { Tree, max_size, path_marks, root }
@@ -102,7 +102,7 @@ internal fn find(tree: Tree, plain: Geometry, guarded: Geometry, salt: u64, path
   (id, offset) = try follow(tree, guarded, path, edit members)
   var pieces = List<Piece>(), unions: Unions? = none
   if tree.nodes[id].holds_tags {
-    region = regions.region_of(tree, plain, guarded, id, guarded.extents[id].size)
+    region = region_builder.region_of(tree, plain, guarded, id, guarded.extents[id].size)
     unions = Unions {
       region,
       salt,

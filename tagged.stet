@@ -2,7 +2,7 @@
 
 import ./patterns { ChangedByte, Pattern, are_in_order }
 import ./refusals { Refusal }
-import ./runs { Hints, Region, Run, write_tag }
+import ./regions { Hints, Region, Run, write_tag }
 import ./spans { Span, are_apart, covers, lie_within }
 
 // What the byte at `offset` in a record should hold, or none if it isn't a guard just now.
@@ -69,7 +69,7 @@ internal fn initialize(region: Region, edit record: [u8], pattern: Pattern) {
     }
 
     prove every i in 0..run.end { is_new(region, record, pattern, i, run.end) } by {
-      runs.earlier_tags_decide(region, before, record, i)
+      regions.earlier_tags_decide(region, before, record, i)
     }
 
     offset = run.end
@@ -98,7 +98,7 @@ internal fn arm(region: Region, edit record: [u8], pattern: Pattern) {
         }
     }
 
-    proof runs.tags_decide(region, old record, record, region.size)
+    proof regions.tags_decide(region, old record, record, region.size)
     run = region.run_at(record, offset, edit hints)
     if run.role is :guard { pattern.set(edit record, offset, run.end) }
     offset = run.end
@@ -128,7 +128,7 @@ internal fn rearm(region: Region, edit record: [u8], pattern: Pattern, earlier: 
         }
     }
 
-    proof runs.tags_decide(region, old record, record, region.size)
+    proof regions.tags_decide(region, old record, record, region.size)
     run = region.run_at(record, offset, edit hints)
     if run.role is :guard { pattern.rearm(edit record, offset, run.end, earlier) }
     offset = run.end
@@ -392,7 +392,7 @@ internal fn assign(region: Region, edit record: [u8], start: Size, pattern: Patt
         }
     }
 
-    proof runs.tags_decide(region, before, record[start..start + region.size], end)
+    proof regions.tags_decide(region, before, record[start..start + region.size], end)
     was = region.run_at(record[start..start + region.size], end - 1, edit hints)
     run = region.run_at(source, end - 1, edit source_hints)
     offset = max(was.start, run.start)
@@ -405,7 +405,7 @@ internal fn assign(region: Region, edit record: [u8], start: Size, pattern: Patt
     end = offset
   }
 
-  proof runs.tags_decide(region, source, record[start..start + region.size], region.size)
+  proof regions.tags_decide(region, source, record[start..start + region.size], region.size)
 }
 
 // Refuses an `assign` that would hide damage.

@@ -1,20 +1,20 @@
 // Works on records that have tagged unions, and lie end to end from `start` up to `end`.
 
-part lemmas/records
+part lemmas/tagged_records
 
 import ./blame { Damage, Scene, reported_bytes }
 import ./patterns { Pattern, are_in_order, stands_out }
 import ./refusals { Refusal }
-import ./runs { Region, Role }
+import ./regions { Region, Role }
 import ./tagged
 import ./tree { max_size }
 
 // `salt` is that of the layout's masks.
-pub data Tagged { region: Region, salt: u64 }
+pub data TaggedRecords { region: Region, salt: u64 }
 
-pub inline fn Tagged.pattern(self, at: Size) -> Pattern { Pattern.new(@salt, at) }
+pub inline fn TaggedRecords.pattern(self, at: Size) -> Pattern { Pattern.new(@salt, at) }
 
-pub spec fn Tagged.tiles(self, start: Int, end: Int) -> Bool {
+pub spec fn TaggedRecords.tiles(self, start: Int, end: Int) -> Bool {
   opaque
 
   claim if result { start <= end }
@@ -23,7 +23,7 @@ pub spec fn Tagged.tiles(self, start: Int, end: Int) -> Bool {
 }
 
 // What the byte at `index` is, by the tags of its record. It's none if that isn't one of these.
-pub spec fn Tagged.role_in(self, memory: [u8], start: Size, end: Size, index: Int) -> Role? {
+pub spec fn TaggedRecords.role_in(self, memory: [u8], start: Size, end: Size, index: Int) -> Role? {
   opaque
 
   claim if result is not none { start <= index < end }
@@ -34,7 +34,7 @@ pub spec fn Tagged.role_in(self, memory: [u8], start: Size, end: Size, index: In
 }
 
 // What the byte at `index` holds while it's a guard.
-pub spec fn Tagged.pattern_in(self, start: Size, index: Int) -> u8 {
+pub spec fn TaggedRecords.pattern_in(self, start: Size, index: Int) -> u8 {
   opaque
 
   claim if start <= index <= max_size { stands_out(result, (index - start) % @region.size) }
@@ -44,20 +44,38 @@ pub spec fn Tagged.pattern_in(self, start: Size, index: Int) -> u8 {
   @pattern(index - offset).expected(offset)
 }
 
-pub spec fn Tagged.expected_in(self, memory: [u8], start: Size, end: Size, index: Int) -> u8? {
+pub spec fn TaggedRecords.expected_in(
+  self,
+  memory: [u8],
+  start: Size,
+  end: Size,
+  index: Int,
+) -> u8? {
   if @role_in(memory, start, end, index) == Role.guard { @pattern_in(start, index) } else { none }
 }
 
-spec fn Tagged.is_changed_in(self, memory: [u8], start: Size, end: Size, index: Int) -> Bool {
+spec fn TaggedRecords.is_changed_in(
+  self,
+  memory: [u8],
+  start: Size,
+  end: Size,
+  index: Int,
+) -> Bool {
   @expected_in(memory, start, end, index) is some(byte) and memory.get(index) != byte
 }
 
-pub spec fn Tagged.is_damaged_in(self, memory: [u8], start: Size, end: Size, index: Int) -> Bool {
+pub spec fn TaggedRecords.is_damaged_in(
+  self,
+  memory: [u8],
+  start: Size,
+  end: Size,
+  index: Int,
+) -> Bool {
   @is_changed_in(memory, start, end, index) or @role_in(memory, start, end, index) == Role.bad_tag
 }
 
 // Whether the byte at `index` is in a tag that names its first member.
-pub spec fn Tagged.names_first_in(self, memory: [u8], start: Size, index: Int) -> Bool {
+pub spec fn TaggedRecords.names_first_in(self, memory: [u8], start: Size, index: Int) -> Bool {
   opaque
 
   at = index - (index - start) % @region.size
@@ -65,7 +83,13 @@ pub spec fn Tagged.names_first_in(self, memory: [u8], start: Size, index: Int) -
   @region.tag_at(record, index - at) is some(tag) and tag.names_first_member(record)
 }
 
-pub spec fn Tagged.is_new_in(self, memory: [u8], start: Size, end: Size, index: Int) -> Bool {
+pub spec fn TaggedRecords.is_new_in(
+  self,
+  memory: [u8],
+  start: Size,
+  end: Size,
+  index: Int,
+) -> Bool {
   match @role_in(memory, start, end, index) {
     some(:bad_tag) => false
     some(:tag) => @names_first_in(memory, start, index)
@@ -74,7 +98,7 @@ pub spec fn Tagged.is_new_in(self, memory: [u8], start: Size, end: Size, index: 
 }
 
 // Makes new records of zeros.
-internal fn Tagged.initialize(self, edit memory: [u8], start: Size, end: Size) {
+internal fn TaggedRecords.initialize(self, edit memory: [u8], start: Size, end: Size) {
   proved require @tiles(start, end), end <= memory.size, every i in start..end { memory[i] == 0 }
   claim every i in 0..memory.size {
     if start <= i < end { @is_new_in(memory, start, end, i) } else { memory[i] == (old memory)[i] }
@@ -99,7 +123,7 @@ internal fn Tagged.initialize(self, edit memory: [u8], start: Size, end: Size) {
   }
 }
 
-internal fn Tagged.arm(self, edit memory: [u8], start: Size, end: Size) {
+internal fn TaggedRecords.arm(self, edit memory: [u8], start: Size, end: Size) {
   proved require @tiles(start, end), end <= memory.size
   claim every i in 0..memory.size {
     memory[i] == (@expected_in(old memory, start, end, i) else (old memory)[i])
@@ -130,7 +154,7 @@ internal fn Tagged.arm(self, edit memory: [u8], start: Size, end: Size) {
 }
 
 // Updates the guards of records whose bytes have been copied from `old_start`.
-internal fn Tagged.rearm(self, edit memory: [u8], start: Size, end: Size, old_start: Size) {
+internal fn TaggedRecords.rearm(self, edit memory: [u8], start: Size, end: Size, old_start: Size) {
   proved require @tiles(start, end), end <= memory.size, old_start + (end - start) <= max_size
   claim every i in 0..memory.size { memory[i] == @rearmed(old memory, start, end, old_start, i) }
 
@@ -153,7 +177,7 @@ internal fn Tagged.rearm(self, edit memory: [u8], start: Size, end: Size, old_st
   }
 }
 
-internal fn Tagged.is_intact(self, memory: [u8], start: Size, end: Size) -> Bool {
+internal fn TaggedRecords.is_intact(self, memory: [u8], start: Size, end: Size) -> Bool {
   proved require @tiles(start, end), end <= memory.size
   claim result == every i in start..end { not @is_damaged_in(memory, start, end, i) }
 
@@ -168,7 +192,7 @@ internal fn Tagged.is_intact(self, memory: [u8], start: Size, end: Size) -> Bool
   true
 }
 
-internal fn Tagged.scan(self, scene: Scene, start: Size, end: Size) -> List<Damage> {
+internal fn TaggedRecords.scan(self, scene: Scene, start: Size, end: Size) -> List<Damage> {
   proved require @tiles(start, end), end <= scene.memory.size
   claim @are_listed(reported_bytes(result), scene.memory, start, end, end)
   claim every damage in result { not damage.bytes.is_empty() or damage.bad_tag is not none }
@@ -195,7 +219,7 @@ internal fn Tagged.scan(self, scene: Scene, start: Size, end: Size) -> List<Dama
 }
 
 // Gives the record at `to` the members and fields of one that's at `from` in its own memory.
-internal fn Tagged.assign(self, edit record: [u8], to: Size, source: [u8], from: Size)
+internal fn TaggedRecords.assign(self, edit record: [u8], to: Size, source: [u8], from: Size)
     fails Refusal {
   proved require record.size == @region.size, source.size == @region.size
   claim fails == @refuses(old record, to, source)
@@ -205,11 +229,17 @@ internal fn Tagged.assign(self, edit record: [u8], to: Size, source: [u8], from:
   tagged.assign(@region, edit record, 0, @pattern(to), source)
 }
 
-pub spec fn Tagged.refuses(self, record: [u8], to: Size, source: [u8]) -> Bool {
+pub spec fn TaggedRecords.refuses(self, record: [u8], to: Size, source: [u8]) -> Bool {
   tagged.has_bad_tag(@region, source)
     or tagged.would_hide_damage(@region, record, 0, @pattern(to), source)
 }
 
-pub spec fn Tagged.is_assigned(self, before: [u8], after: [u8], to: Size, source: [u8]) -> Bool {
+pub spec fn TaggedRecords.is_assigned(
+  self,
+  before: [u8],
+  after: [u8],
+  to: Size,
+  source: [u8],
+) -> Bool {
   tagged.is_assigned(@region, before, after, 0, @pattern(to), source)
 }

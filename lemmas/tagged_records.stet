@@ -1,9 +1,9 @@
 // The terms and lemmas that only the proofs about records with tagged unions use.
 
-part of records
+part of tagged_records
 
 // What a byte that was copied from `old_start` holds once its guards are updated.
-pub spec fn Tagged.rearmed(
+pub spec fn TaggedRecords.rearmed(
   self,
   memory: [u8],
   start: Size,
@@ -17,7 +17,7 @@ pub spec fn Tagged.rearmed(
 }
 
 // Whether the list has each changed guard byte before `limit`, in order, and no other.
-pub spec fn Tagged.are_listed(
+pub spec fn TaggedRecords.are_listed(
   self,
   bytes: [patterns.ChangedByte],
   memory: [u8],
@@ -36,7 +36,7 @@ pub spec fn Tagged.are_listed(
     }
 }
 
-proof fn record_has_pattern(records: Tagged, start: Size, at: Size) {
+proof fn record_has_pattern(records: TaggedRecords, start: Size, at: Size) {
   require start <= at, (at - start) % records.region.size == 0, at + records.region.size <= max_size
   claim every i in at..at + records.region.size {
     records.pattern_in(start, i) == records.pattern(at).expected(i - at)
@@ -44,7 +44,13 @@ proof fn record_has_pattern(records: Tagged, start: Size, at: Size) {
 }
 
 // The record at `at` ends by `end`, and a run of records makes of it what it would alone.
-pub proof fn record_is_next(records: Tagged, memory: [u8], start: Size, at: Size, end: Size) {
+pub proof fn record_is_next(
+  records: TaggedRecords,
+  memory: [u8],
+  start: Size,
+  at: Size,
+  end: Size,
+) {
   spec next = at + records.region.size
 
   require records.tiles(start, at), records.tiles(start, end), at < end <= memory.size
@@ -59,7 +65,7 @@ pub proof fn record_is_next(records: Tagged, memory: [u8], start: Size, at: Size
   }
 }
 
-proof fn record_is_new(records: Tagged, memory: [u8], start: Size, at: Size, end: Size) {
+proof fn record_is_new(records: TaggedRecords, memory: [u8], start: Size, at: Size, end: Size) {
   spec size = records.region.size
 
   require records.tiles(start, at), records.tiles(start, end), at < end <= memory.size <= max_size
@@ -71,12 +77,12 @@ proof fn record_is_new(records: Tagged, memory: [u8], start: Size, at: Size, end
   claim every i in at..at + size { records.is_new_in(memory, start, end, i) }
 
   prove every i in at..at + size { records.is_new_in(memory, start, end, i) } by {
-    runs.tag_has_role(records.region, memory[at..at + size], i - at)
+    regions.tag_has_role(records.region, memory[at..at + size], i - at)
   }
 }
 
 proof fn earlier_records_stay_new(
-  records: Tagged,
+  records: TaggedRecords,
   a: [u8],
   b: [u8],
   start: Size,
@@ -89,7 +95,7 @@ proof fn earlier_records_stay_new(
   claim every i in start..at { records.is_new_in(b, start, end, i) }
 }
 
-proof fn record_is_checked(records: Tagged, memory: [u8], start: Size, at: Size, end: Size) {
+proof fn record_is_checked(records: TaggedRecords, memory: [u8], start: Size, at: Size, end: Size) {
   spec next = at + records.region.size
 
   require records.tiles(start, at), records.tiles(start, end), at < end <= memory.size
@@ -104,7 +110,7 @@ proof fn record_is_checked(records: Tagged, memory: [u8], start: Size, at: Size,
 }
 
 proof fn record_is_listed(
-  records: Tagged,
+  records: TaggedRecords,
   earlier: [patterns.ChangedByte],
   changed: [patterns.ChangedByte],
   memory: [u8],
@@ -134,7 +140,7 @@ proof fn record_is_listed(
 
 // Records that have the same tags have the same roles, wherever they are.
 pub proof fn tags_decide(
-  records: Tagged,
+  records: TaggedRecords,
   a: [u8],
   a_start: Size,
   b: [u8],
@@ -163,13 +169,13 @@ pub proof fn tags_decide(
     spec b_at = b_start + shift
     spec own = records.region.size
 
-    runs.tags_decide(records.region, a[a_at..a_at + own], b[b_at..b_at + own], own)
+    regions.tags_decide(records.region, a[a_at..a_at + own], b[b_at..b_at + own], own)
   }
 }
 
 // Copying records and then rearming them keeps their roles, their data and their flipped bits.
 pub proof fn content_is_moved(
-  records: Tagged,
+  records: TaggedRecords,
   source: [u8],
   from: Size,
   copied: [u8],

@@ -1,6 +1,6 @@
-// The terms and lemmas that only the proofs about runs use.
+// The terms and lemmas that only the proofs about regions use.
 
-part of runs
+part of regions
 
 // The role of the byte at `index`, if the region begins at `base`. It's a field if it's outside.
 spec fn Region.role_from(self, bytes: [u8], base: Int, index: Int) -> Role {
