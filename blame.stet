@@ -1,77 +1,14 @@
 // Groups changed bytes by their guard, and guesses which fields overran into it.
 
+import ./reports { Damage, Lineup, Suspect, max_suspects, reported_bytes }
 import ./geometry { Geometry }
+import ./paths
 import ./patterns { ChangedByte }
 import ./regions { Region, read_tag }
 import ./shortlist { Candidate, Shortlist, Tier }
 import ./spans { Span }
 import ./tagged
 import ./tree { Tree, root }
-
-const max_suspects = 8
-
-// One damaged guard, or a tag that names no member. All of its offsets are from the start of the
-// memory.
-pub data Damage {
-  record_at: Int,
-  guard: Span,
-  bytes: List<ChangedByte>,
-  // The likeliest comes first, and there are from one to eight.
-  suspects: List<Suspect>,
-  // The number that the tag holds, if this is one. Then `guard` is where the tag lies, and `bytes`
-  // is empty, since there's no telling what it should hold.
-  bad_tag: Int? = none,
-  // Whether there were more than eight suspects. The field that overran may be one of the rest.
-  has_other_suspects: Bool = false,
-}
-
-pub spec fn Damage.is_brief(self) -> Bool {
-  are_distinct(@suspects)
-    and if @has_other_suspects { @suspects.size == 8 } else { @suspects.size <= 8 }
-}
-
-spec fn are_distinct(suspects: [Suspect]) -> Bool {
-  every i in 0..suspects.size {
-    every j in 0..i { suspects[j] != suspects[i] }
-  }
-}
-
-pub spec fn reported_bytes(report: [Damage]) -> [ChangedByte] {
-  report.flat_map(damage => damage.bytes)
-}
-
-// A field such as "items[2].name". It may be in an earlier record than the guard.
-pub data Suspect { record_at: Int, path: Text }
-
-Suspect is Shown {
-  fn text(self) -> Text {
-    "{if @path.is_empty() { "" } else { "{@path} in " }}the record at {@record_at}"
-  }
-}
-
-Damage is Shown {
-  fn text(self) -> Text {
-    offsets = @bytes.map(byte => "{byte.offset}").join(", ")
-    names = @suspects.map(suspect => "{suspect}")
-    what = match @bad_tag {
-      some(number) => "the tag at {@guard.offset} changed to {number}, which names no member"
-      none => "the guard changed at {offsets}"
-    }
-
-    others = if @has_other_suspects { ", or others" } else { "" }
-    "{what}, probably by an overrun of {names.join(", or ")}{others}"
-  }
-}
-
-// The suspects that a report names, which are the first that it's offered.
-type Lineup { suspects: List<Suspect> = [], has_others: Bool = false }
-  claim @suspects.size <= max_suspects, are_distinct(@suspects)
-  claim if @has_others { @suspects.size == max_suspects }
-
-fn Lineup.add(edit self, take suspect: Suspect) {
-  if @suspects.has(suspect) { return }
-  if @suspects.size < max_suspects { @suspects.push(suspect) } else { @has_others = true }
-}
 
 // What blame needs to know of a layout, and of a scan that begins with the record at `first_at`.
 // `scores` has each array's risk by its node, and the highest inside each record and union.
@@ -103,15 +40,8 @@ pub fn Scene.add_damage(self, edit found: List<Damage>, changed: [ChangedByte], 
 
     number = @guard_number(bytes[0].offset - at)
     guard = Span { offset: at + @guards[number].offset, size: @guards[number].size }
-    Lineup { suspects, has_others } =
-      @suspects(found, at, number, bytes[0].offset, last_offset(bytes))
-    found.push(Damage {
-      record_at: at,
-      guard,
-      bytes: copy bytes,
-      suspects,
-      has_other_suspects: has_others,
-    })
+    lineup = @suspects(found, at, number, bytes[0].offset, last_offset(bytes))
+    found.push(Damage.of_guard(at, guard, bytes, lineup))
   }
 }
 
@@ -141,15 +71,9 @@ internal fn Scene.add_tagged_damage(
     before = rest.partition_point(byte => byte.offset < at + tag.offset)
     scene.add_damage(edit found, rest[..before], at)
     rest = rest[before..]
-    Lineup { suspects, has_others } = scene.suspects_of_tag(found, at, tag)
-    found.push(Damage {
-      record_at: at,
-      guard: Span { ..tag, offset: at + tag.offset },
-      bytes: [],
-      suspects,
-      bad_tag: read_tag(record, tag.offset, tag.size),
-      has_other_suspects: has_others,
-    })
+    lineup = scene.suspects_of_tag(found, at, tag)
+    number = read_tag(record, tag.offset, tag.size)
+    found.push(Damage.of_bad_tag(at, Span { ..tag, offset: at + tag.offset }, number, lineup))
   }
 
   scene.add_damage(edit found, rest, at)
@@ -171,7 +95,7 @@ fn Scene.suspects(self, found: [Damage], at: Int, number: Int, first: Int, last:
 
   // Damage that leaves one guard by its last byte and enters the next by its first is probably one
   // long overrun, which began further back.
-  var lineup = Lineup {}
+  var lineup = Lineup.new()
   if found.last() is some(earlier)
       and previous_end == earlier.guard.end()
       and (earlier.bad_tag is not none or last_offset(earlier.bytes) == earlier.guard.end() - 1)
@@ -250,28 +174,8 @@ fn Scene.add_nearby(
 fn Scene.suspect(self, candidate: Candidate) -> Suspect {
   last = candidate.end - 1
   offset = (last - @first_at) % @record_size
-  var path = ""
-  _ = @write_path(edit path, candidate.node, offset)
+  path = paths.of_instance(@tree, @geometry, candidate.node, offset)
   Suspect { record_at: last - offset, path }
-}
-
-// Writes the path of the instance of a node that has the byte at `offset` in its record. Returns
-// that byte's offset in the instance.
-// allow(may-not-terminate): Each call goes one level up the tree.
-fn Scene.write_path(self, edit path: Text, id: Int, offset: Int) -> Int {
-  node = @tree.nodes[id]
-  parent = node.parent else return offset
-  in_parent = @write_path(edit path, parent, offset)
-  if @tree.nodes[parent].kind is :array(count) {
-    stride = @geometry.extents[parent].size / count
-    path.add("[{in_parent / stride}]")
-    return in_parent % stride
-  }
-
-  // A tagged union's tag, and the union of its members, have no names.
-  if not path.is_empty() and not node.name.is_empty() { path.push('.') }
-  path.add(node.name)
-  in_parent - @geometry.extents[id].offset
 }
 
 // Looks at the instance of a node that starts at `start`, and at what's in it. Most nodes are

@@ -2,8 +2,9 @@
 
 pub module
 
-import ./blame { Scene, reported_bytes }
+import ./blame { Scene }
 import ./coverage { Coverage, is_followed, is_followed_while }
+import ./reports { reported_bytes }
 import ./geometry { Geometry }
 import ./patterns { GuardMasks, are_in_order }
 import ./placement
@@ -19,12 +20,12 @@ import ./shapes { Shape }
 
 pub type BadShape = tree.BadShape
 pub type ChangedByte = patterns.ChangedByte
-pub type Damage = blame.Damage
+pub type Damage = reports.Damage
 pub type Flaw = tree.Flaw
 pub type Place = places.Place
 pub type Refusal = refusals.Refusal
 pub type Span = spans.Span
-pub type Suspect = blame.Suspect
+pub type Suspect = reports.Suspect
 pub type TooLong = places.TooLong
 
 // The record is larger than its budget before any guard has been added.

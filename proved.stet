@@ -1,6 +1,6 @@
 // The package's promises, as its users would put them. Each function makes the real calls, and is
 // only here for its proof. Users can't import this file.
-import ./blame { reported_bytes }
+import ./reports { reported_bytes }
 import ./spans { covers }
 import ./tree { max_size }
 import ./fieldguards { Layout }

@@ -2,7 +2,8 @@
 
 part lemmas/tagged_records
 
-import ./blame { Damage, Scene, reported_bytes }
+import ./blame { Scene }
+import ./reports { Damage, reported_bytes }
 import ./patterns { Pattern, are_in_order, stands_out }
 import ./refusals { Refusal }
 import ./regions { Region, Role }
