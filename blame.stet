@@ -4,10 +4,9 @@ import ./reports { Damage, Lineup, Suspect, max_suspects, reported_bytes }
 import ./geometry { Geometry }
 import ./paths
 import ./patterns { ChangedByte }
-import ./regions { Region, read_tag }
+import ./regions { read_tag }
 import ./shortlist { Candidate, Shortlist, Tier }
 import ./spans { Span }
-import ./tagged
 import ./tree { Tree, root }
 
 // What blame needs to know of a layout, and of a scan that begins with the record at `first_at`.
@@ -15,45 +14,71 @@ import ./tree { Tree, root }
 pub data Scene {
   tree: read Tree,
   geometry: read Geometry,
-  guards: [Span],
   scores: [Int],
   array_count: Int,
   record_size: Int,
   memory: [u8],
   first_at: Int,
-  // Where the last guard or bad tag before the damaged record ends, or at most `first_at` if none
-  // was scanned. It may be far back, since a record with a tagged union may have no guards just
+}
+
+// The places where an overrun would show in the record at `at`. They're its guards just now, and
+// any bad tags, since one of those is blamed like a guard whose bytes have all changed.
+pub data Checkpoints {
+  at: Int,
+  // In order, and from the record's start.
+  spans: [Span],
+  // Where the last checkpoint of an earlier record ends in the memory, or at most the scan's start
+  // if there's none. It may be far back, since a record with a tagged union may have no guards just
   // now.
   earlier_end: Int,
 }
 
-// Adds the damage of the record at `at` to that of the earlier records in a scan.
-pub fn Scene.add_damage(self, edit found: List<Damage>, changed: [ChangedByte], at: Int) {
+// The number of the checkpoint that has the byte at `index` in the memory.
+pub fn Checkpoints.number_at(self, index: Int) -> Int {
+  offset = index - @at
+  @spans.partition_point(span => span.end() <= offset)
+}
+
+// Where a checkpoint lies in the memory.
+pub inline fn Checkpoints.span(self, number: Int) -> Span {
+  Span { ..@spans[number], offset: @at + @spans[number].offset }
+}
+
+// Where the checkpoint before this one ends in the memory.
+pub inline fn Checkpoints.end_before(self, number: Int) -> Int {
+  if number > 0 { @span(number - 1).end() } else { @earlier_end }
+}
+
+// Adds a report for each guard of a record that has some of these changed bytes.
+pub fn Scene.add_damage(
+  self,
+  edit found: List<Damage>,
+  checkpoints: Checkpoints,
+  changed: [ChangedByte],
+) {
   claim reported_bytes(found) == reported_bytes(old found) + changed
   claim every damage in found { (old found).has(damage) or not damage.bytes.is_empty() }
   claim every damage in found { (old found).has(damage) or damage.is_brief() }
 
-  by_guard = changed.chunks_by(byte => @guard_number(byte.offset - at))
+  by_guard = changed.chunks_by(byte => checkpoints.number_at(byte.offset))
   for index, bytes in by_guard {
     invariant reported_bytes(found)
       == reported_bytes(old found) + by_guard[..index].flat_map(each => each)
 
-    number = @guard_number(bytes[0].offset - at)
-    guard = Span { offset: at + @guards[number].offset, size: @guards[number].size }
-    lineup = @suspects(found, at, number, bytes[0].offset, last_offset(bytes))
-    found.push(Damage.of_guard(at, guard, bytes, lineup))
+    number = checkpoints.number_at(bytes[0].offset)
+    lineup = @suspects(found, checkpoints, number, bytes[0].offset, last_offset(bytes))
+    found.push(Damage.of_guard(checkpoints.at, checkpoints.span(number), bytes, lineup))
   }
 }
 
-// Like `add_damage`, for a record that has tagged unions. This adds its bad tags too, and returns
-// where the last of its guards and bad tags ends in the memory.
+// The same, with a report for each of the record's bad tags among them, in order.
 internal fn Scene.add_tagged_damage(
   self,
   edit found: List<Damage>,
-  region: Region,
+  checkpoints: Checkpoints,
   changed: [ChangedByte],
-  at: Int,
-) -> Int {
+  bad_tags: [Span],
+) {
   claim reported_bytes(found) == reported_bytes(old found) + changed
   claim every damage in found {
     (old found).has(damage) or not damage.bytes.is_empty() or damage.bad_tag is not none
@@ -61,37 +86,35 @@ internal fn Scene.add_tagged_damage(
 
   claim every damage in found { (old found).has(damage) or damage.is_brief() }
 
-  record = @memory[at..at + region.size]
-  guards = guards_and_bad_tags(region, record)
-  scene = Scene { ..self, guards }
   var rest = changed
-  for tag in tagged.bad_tags(region, record) {
+  for in_record in bad_tags {
     invariant reported_bytes(found) + rest == reported_bytes(old found) + changed
 
-    before = rest.partition_point(byte => byte.offset < at + tag.offset)
-    scene.add_damage(edit found, rest[..before], at)
+    tag = Span { ..in_record, offset: checkpoints.at + in_record.offset }
+    before = rest.partition_point(byte => byte.offset < tag.offset)
+    @add_damage(edit found, checkpoints, rest[..before])
     rest = rest[before..]
-    lineup = scene.suspects_of_tag(found, at, tag)
-    number = read_tag(record, tag.offset, tag.size)
-    found.push(Damage.of_bad_tag(at, Span { ..tag, offset: at + tag.offset }, number, lineup))
+    lineup = @suspects_of_tag(found, checkpoints, tag)
+    found.push(
+      Damage.of_bad_tag(checkpoints.at, tag, read_tag(@memory, tag.offset, tag.size), lineup)
+    )
   }
 
-  scene.add_damage(edit found, rest, at)
-  at + guards[guards.size - 1].end()
+  @add_damage(edit found, checkpoints, rest)
 }
 
-// A bad tag is blamed like a guard whose bytes have all changed.
-fn guards_and_bad_tags(region: Region, record: [u8]) -> List<Span> {
-  proved require record.size == region.size
-
-  (tagged.guards(region, record) + tagged.bad_tags(region, record)).sorted_by(span => span.offset)
-}
-
-// The suspects of a guard of the record at `at`, given the offsets of its first and last changed
-// bytes in the memory.
-fn Scene.suspects(self, found: [Damage], at: Int, number: Int, first: Int, last: Int) -> Lineup {
-  guard = @guards[number]
-  previous_end = @previous_end(at, number)
+// The suspects of a checkpoint, given the offsets of its first and last changed bytes in the
+// memory. `found` has the scan's reports so far.
+fn Scene.suspects(
+  self,
+  found: [Damage],
+  checkpoints: Checkpoints,
+  number: Int,
+  first: Int,
+  last: Int,
+) -> Lineup {
+  start = checkpoints.span(number).offset
+  previous_end = checkpoints.end_before(number)
 
   // Damage that leaves one guard by its last byte and enters the next by its first is probably one
   // long overrun, which began further back.
@@ -99,38 +122,37 @@ fn Scene.suspects(self, found: [Damage], at: Int, number: Int, first: Int, last:
   if found.last() is some(earlier)
       and previous_end == earlier.guard.end()
       and (earlier.bad_tag is not none or last_offset(earlier.bytes) == earlier.guard.end() - 1)
-      and first == at + guard.offset {
+      and first == start {
     lineup.add(earlier.suspects[0])
   }
 
-  @add_nearby(edit lineup, at, at + guard.offset, previous_end, last)
+  @add_nearby(edit lineup, checkpoints.at, Search {
+    low: previous_end,
+    high: last,
+    guard_start: start,
+  })
+
   lineup
 }
 
-// Unlike a guard, a tag may have no field right before it.
-fn Scene.suspects_of_tag(self, found: [Damage], at: Int, tag: Span) -> Lineup {
-  number = @guard_number(tag.offset)
-  var lineup = @suspects(found, at, number, at + tag.offset, at + tag.end() - 1)
+// Unlike a guard, a tag may have no field right before it. Then it either follows a guard, whose
+// suspects it takes, or begins its record, and its own union is named.
+fn Scene.suspects_of_tag(self, found: [Damage], checkpoints: Checkpoints, tag: Span) -> Lineup {
+  number = checkpoints.number_at(tag.offset)
+  var lineup = @suspects(found, checkpoints, number, tag.offset, tag.end() - 1)
   if not lineup.suspects.is_empty() { return lineup }
   if number > 0 {
-    guard = @guards[number - 1]
-    @add_nearby(edit lineup, at, at + guard.offset, @previous_end(at, number - 1), at + tag.offset)
+    @add_nearby(edit lineup, checkpoints.at, Search {
+      low: checkpoints.end_before(number - 1),
+      high: tag.offset,
+      guard_start: checkpoints.span(number - 1).offset,
+    })
   } else {
-    // This finds the tag itself, which goes by its union's path.
-    end = at + tag.end()
-    @add_nearby(edit lineup, at, end, end, end)
+    path = paths.of_instance(@tree, @geometry, @tree.leading_tagged_union(), offset: 0)
+    lineup.add(Suspect { record_at: checkpoints.at, path })
   }
 
   lineup
-}
-
-// Where the guard before this one ends in the memory.
-fn Scene.previous_end(self, at: Int, number: Int) -> Int {
-  if number > 0 { at + @guards[number - 1].end() } else { @earlier_end }
-}
-
-fn Scene.guard_number(self, offset: Int) -> Int {
-  @guards.partition_point(guard => guard.end() <= offset)
 }
 
 fn last_offset(bytes: [ChangedByte]) -> Int { bytes[bytes.size - 1].offset }
@@ -148,23 +170,16 @@ data Search {
   is_past_bad_tag: Bool = false,
 }
 
-// Adds the fields that could have reached a guard without crossing another. First come the arrays
-// that it follows, then those further back, and last any scalar that it follows.
-fn Scene.add_nearby(
-  self,
-  edit lineup: Lineup,
-  at: Int,
-  guard_start: Int,
-  previous_end: Int,
-  last_changed: Int,
-) {
-  search = Search { low: previous_end, high: last_changed, guard_start }
+// Adds the fields that could have reached a guard of the record at `at` without crossing another.
+// First come the arrays that it follows, then those further back, and last any scalar that it
+// follows.
+fn Scene.add_nearby(self, edit lineup: Lineup, at: Int, search: Search) {
   var found = Finalists.new(), start = at
-  while start >= @first_at and start + @record_size >= previous_end {
+  while start >= @first_at and start + @record_size >= search.low {
     @collect(edit found, search, root, start)
 
     // Further back there are only more instances of the same arrays.
-    if start < guard_start and found.array_count() == @array_count { break }
+    if start < search.guard_start and found.array_count() == @array_count { break }
     start -= @record_size
   }
 

@@ -2,7 +2,7 @@
 
 pub module
 
-import ./blame { Scene }
+import ./blame { Checkpoints, Scene }
 import ./coverage { Coverage, is_followed, is_followed_while }
 import ./reports { reported_bytes }
 import ./geometry { Geometry }
@@ -476,13 +476,11 @@ pub fn Layout.scan(self, memory: [u8], at: Int, count: Int = 1) -> List<Damage> 
   scene = Scene {
     tree: @tree,
     geometry: @guarded,
-    guards: @guards,
     scores: @scores,
     array_count: @risks.size,
     record_size: @size,
     memory,
     first_at: at,
-    earlier_end: at,
   }
 
   if @tagged is some(unions) { return unions.scan(scene, at, end) }
@@ -513,7 +511,11 @@ pub fn Layout.scan(self, memory: [u8], at: Int, count: Int = 1) -> List<Damage> 
 
     changed = @masks.changed_bytes(memory, record_at)
     earlier_end = record_at - @size + @guards[@guards.size - 1].end()
-    Scene { ..scene, earlier_end }.add_damage(edit found, changed, record_at)
+    scene.add_damage(
+      edit found,
+      Checkpoints { at: record_at, spans: @guards, earlier_end },
+      changed,
+    )
     next = record_at + @size
   }
 

@@ -135,32 +135,30 @@ internal fn rearm(region: Region, edit record: [u8], pattern: Pattern, earlier: 
   }
 }
 
-// Whether every tag names a member, and every guard is as it was set. It sets `guard_end` to where
-// each guard that it passes ends in the memory, which saves a scan from walking back to find one.
-internal inline fn is_intact(
-  region: Region,
-  record: [u8],
-  pattern: Pattern,
-  edit guard_end: Int,
-) -> Bool {
-  proved require record.size == region.size
-  claim result == every i in 0..record.size { is_sound(region, record, pattern, i) }
+// A record is intact if every tag names a member, and every guard is as it was set. The verdict
+// then has where its last guard ends, if it has any, which saves a scan from walking back to find
+// the guard before some later damage.
+pub type Verdict = intact(Int?) | damaged
 
-  var offset = 0, hints = Hints {}
+internal inline fn inspect(region: Region, record: [u8], pattern: Pattern) -> Verdict {
+  proved require record.size == region.size
+  claim (result is :intact(_)) == every i in 0..record.size { is_sound(region, record, pattern, i) }
+
+  var offset = 0, hints = Hints {}, guard_end: Int? = none
   while offset < region.size {
     invariant every i in 0..offset { is_sound(region, record, pattern, i) }
 
     run = region.run_at(record, offset, edit hints)
-    if run.role is :bad_tag { return false }
+    if run.role is :bad_tag { return :damaged }
     if run.role is :guard {
-      if not pattern.is_set(record, offset, run.end) { return false }
-      guard_end = pattern.at + run.end
+      if not pattern.is_set(record, offset, run.end) { return :damaged }
+      guard_end = run.end
     }
 
     offset = run.end
   }
 
-  true
+  :intact(guard_end)
 }
 
 pub spec fn is_sound(region: Region, record: [u8], pattern: Pattern, offset: Int) -> Bool {

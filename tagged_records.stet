@@ -2,7 +2,7 @@
 
 part lemmas/tagged_records
 
-import ./blame { Scene }
+import ./blame { Checkpoints, Scene }
 import ./reports { Damage, reported_bytes }
 import ./patterns { Pattern, are_in_order, stands_out }
 import ./refusals { Refusal }
@@ -182,11 +182,11 @@ internal fn TaggedRecords.is_intact(self, memory: [u8], start: Size, end: Size) 
   proved require @tiles(start, end), end <= memory.size
   claim result == every i in start..end { not @is_damaged_in(memory, start, end, i) }
 
-  var at = start, guard_end: Int = start
+  var at = start
   while at < end {
     proof record_is_checked(self, memory, start, at, end)
     record = memory[at..at + @region.size]
-    if not tagged.is_intact(@region, record, @pattern(at), edit guard_end) { return false }
+    if tagged.inspect(@region, record, @pattern(at)) is :damaged { return false }
     at += @region.size
   }
 
@@ -199,18 +199,29 @@ internal fn TaggedRecords.scan(self, scene: Scene, start: Size, end: Size) -> Li
   claim every damage in result { not damage.bytes.is_empty() or damage.bad_tag is not none }
   claim every damage in result { damage.is_brief() }
 
-  var found = List<Damage>(), at = start, guard_end: Int = start
+  var found = List<Damage>(), at = start, earlier_end: Int = start
   while at < end {
     invariant @are_listed(reported_bytes(found), scene.memory, start, end, at)
 
     proof { record_is_next(self, scene.memory, start, at, end) }
 
     record = scene.memory[at..at + @region.size]
-    earlier_end = guard_end
-    if not tagged.is_intact(@region, record, @pattern(at), edit guard_end) {
-      changed = tagged.changed_bytes(@region, record, @pattern(at))
-      proof record_is_listed(self, reported_bytes(found), changed, scene.memory, start, at, end)
-      guard_end = Scene { ..scene, earlier_end }.add_tagged_damage(edit found, @region, changed, at)
+    match tagged.inspect(@region, record, @pattern(at)) {
+      :intact(none) => {}
+      :intact(some(guard_end)) => earlier_end = at + guard_end
+      :damaged => {
+        changed = tagged.changed_bytes(@region, record, @pattern(at))
+        proof record_is_listed(self, reported_bytes(found), changed, scene.memory, start, at, end)
+        bad_tags = tagged.bad_tags(@region, record)
+        spans = (tagged.guards(@region, record) + bad_tags).sorted_by(span => span.offset)
+        scene.add_tagged_damage(
+          edit found,
+          Checkpoints { at, spans, earlier_end },
+          changed,
+          bad_tags,
+        )
+        earlier_end = at + spans[spans.size - 1].end()
+      }
     }
 
     at += @region.size

@@ -288,6 +288,13 @@ pub fn Tree.rigid_ancestor(self, id: Int) -> Int? {
   found
 }
 
+// The tagged union whose tag is at the very start of the record, which has to have one there.
+pub fn Tree.leading_tagged_union(self) -> Int {
+  var id = root
+  while @nodes[id].tag_size == 0 { id = @nodes[id].children[0] }
+  id
+}
+
 pub fn Tree.numbering(self, id: Int) -> read Frozen<Numbering> {
   @nodes[id].numbering else panic("the node is a tagged union")
 }
