@@ -2,7 +2,6 @@
 
 pub module
 
-import ./blame { Checkpoints, Scene }
 import ./coverage { Coverage, is_followed, is_followed_while }
 import ./reports { reported_bytes }
 import ./geometry { Geometry }
@@ -13,6 +12,8 @@ import ./ranking { Ranked }
 import ./tagged_records { TaggedRecords }
 import ./refusals
 import ./region_builder
+import ./scanning
+import ./search { Scene }
 import ./spans { are_apart, covers, holds_data, lie_within }
 import ./tagged
 import ./tree { Active, Tree, max_size, root }
@@ -483,44 +484,8 @@ pub fn Layout.scan(self, memory: [u8], at: Int, count: Int = 1) -> List<Damage> 
     first_at: at,
   }
 
-  if @tagged is some(unions) { return unions.scan(scene, at, end) }
-
-  var found = List<Damage>(), next = at
-  while @masks.first_damaged(memory, next, end) is some(record_at) {
-    spec bytes = reported_bytes(found)
-
-    invariant @masks.tiles(at, next), @masks.tiles(next, end)
-    invariant every i in at..next {
-      if @masks.is_changed_in(memory, at, end, i) {
-        any byte in bytes { byte.offset == i }
-      }
-    }
-
-    invariant every byte in bytes {
-      byte.offset < next and byte.is_true(memory, @masks.expected_in(at, end, byte.offset))
-    }
-
-    invariant are_in_order(bytes)
-
-    proof {
-      patterns.skips_records(@masks, at, next, end)
-      patterns.tiles_join(@masks, at, next, record_at)
-      patterns.record_is_checked(@masks, memory, at, record_at, end)
-      patterns.record_is_next(@masks, at, record_at, end)
-    }
-
-    changed = @masks.changed_bytes(memory, record_at)
-    earlier_end = record_at - @size + @guards[@guards.size - 1].end()
-    scene.add_damage(
-      edit found,
-      Checkpoints { at: record_at, spans: @guards, earlier_end },
-      changed,
-    )
-    next = record_at + @size
-  }
-
-  proof patterns.skips_records(@masks, at, next, end)
-  found
+  if @tagged is some(unions) { return scanning.scan_tagged(scene, unions, at, end) }
+  scanning.scan_untagged(scene, @masks, @guards, at, end)
 }
 
 // Gives the record at `to` the fields and members of the one at `from`. Both have to be

@@ -2,8 +2,6 @@
 
 part lemmas/tagged_records
 
-import ./blame { Checkpoints, Scene }
-import ./reports { Damage, reported_bytes }
 import ./patterns { Pattern, are_in_order, stands_out }
 import ./refusals { Refusal }
 import ./regions { Region, Role }
@@ -191,43 +189,6 @@ internal fn TaggedRecords.is_intact(self, memory: [u8], start: Size, end: Size) 
   }
 
   true
-}
-
-internal fn TaggedRecords.scan(self, scene: Scene, start: Size, end: Size) -> List<Damage> {
-  proved require @tiles(start, end), end <= scene.memory.size
-  claim @are_listed(reported_bytes(result), scene.memory, start, end, end)
-  claim every damage in result { not damage.bytes.is_empty() or damage.bad_tag is not none }
-  claim every damage in result { damage.is_brief() }
-
-  var found = List<Damage>(), at = start, earlier_end: Int = start
-  while at < end {
-    invariant @are_listed(reported_bytes(found), scene.memory, start, end, at)
-
-    proof { record_is_next(self, scene.memory, start, at, end) }
-
-    record = scene.memory[at..at + @region.size]
-    match tagged.inspect(@region, record, @pattern(at)) {
-      :intact(none) => {}
-      :intact(some(guard_end)) => earlier_end = at + guard_end
-      :damaged => {
-        changed = tagged.changed_bytes(@region, record, @pattern(at))
-        proof record_is_listed(self, reported_bytes(found), changed, scene.memory, start, at, end)
-        bad_tags = tagged.bad_tags(@region, record)
-        spans = (tagged.guards(@region, record) + bad_tags).sorted_by(span => span.offset)
-        scene.add_tagged_damage(
-          edit found,
-          Checkpoints { at, spans, earlier_end },
-          changed,
-          bad_tags,
-        )
-        earlier_end = at + spans[spans.size - 1].end()
-      }
-    }
-
-    at += @region.size
-  }
-
-  found
 }
 
 // Gives the record at `to` the members and fields of one that's at `from` in its own memory.

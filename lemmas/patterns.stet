@@ -54,6 +54,27 @@ spec fn GuardMasks.are_listed(
     }
 }
 
+// Whether the list has each changed guard byte before `limit`, in order, and no other. The records
+// lie from `start` up to `end`.
+pub spec fn GuardMasks.are_listed_in(
+  self,
+  bytes: [ChangedByte],
+  memory: [u8],
+  start: Size,
+  end: Size,
+  limit: Int,
+) -> Bool {
+  are_in_order(bytes)
+    and every byte in bytes {
+      byte.offset < limit and byte.is_true(memory, @expected_in(start, end, byte.offset))
+    }
+    and every i in start..limit {
+      if @is_changed_in(memory, start, end, i) {
+        any byte in bytes { byte.offset == i }
+      }
+    }
+}
+
 proof fn bytes_combine(a: u64, b: u64) {
   claim every lane in 0..8 {
     byte_of(a | b, lane) == (byte_of(a, lane) | byte_of(b, lane))

@@ -109,7 +109,7 @@ proof fn record_is_checked(records: TaggedRecords, memory: [u8], start: Size, at
   record_is_next(records, memory, start, at, end)
 }
 
-proof fn record_is_listed(
+pub proof fn record_is_listed(
   records: TaggedRecords,
   earlier: [patterns.ChangedByte],
   changed: [patterns.ChangedByte],
