@@ -48,7 +48,7 @@ pub spec fn Geometry.is_measured(self, tree: Tree, id: Int) -> Bool {
     :scalar(_) => size == node.scalar_size
     :array(count) => size % count == 0 and @extents[children[0]].size <= size / count
     :group(:union) => every child in children { @extents[child].size <= size }
-    :group(_) => @are_placed(tree, children, size)
+    :group(_) | :tagged(_) => @are_placed(tree, children, size)
   }
 }
 
@@ -163,7 +163,7 @@ fn Geometry.measure(edit self, tree: Tree, id: Int) -> Bool {
       end = stride.checked_mul(count) else return false
       proof multiples_stay_aligned(stride, count, node.alignment)
     }
-    :group(_) => for index, child in node.children {
+    :group(_) | :tagged(_) => for index, child in node.children {
       invariant @extents.size == tree.nodes.size,
         0 <= end <= reach,
         (index == 0) == (reach == 0),

@@ -22,7 +22,7 @@ fn write_path(edit path: Text, tree: Tree, geometry: Geometry, id: Int, offset: 
     return in_parent % stride
   }
 
-  // A tagged union's tag, and the union of its members, have no names.
+  // A tagged union's tag and body have no names.
   if not path.is_empty() and not node.name.is_empty() { path.push('.') }
   path.add(node.name)
   in_parent - geometry.extents[id].offset

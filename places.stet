@@ -64,10 +64,12 @@ spec fn are_in_order(pieces: [Piece]) -> Bool {
 // Bytes that are together both in the value and in the record.
 data Piece { in_value: Int, in_record: Int, size: Int }
 
-// `salt` is that of the layout's masks. If the place is itself a tagged union, it has its
-// members' names and numbers.
-data Unions { region: Region, salt: u64, names: List<Text>, numbering: Frozen<Numbering>? }
-  where names.size == (numbering?.numbers.size else 0)
+// `salt` is that of the layout's masks. There's a `roster` if the place is itself a tagged union.
+data Unions { region: Region, salt: u64, roster: Roster? }
+
+// The names and numbers of a tagged union's members, in their declared order.
+data Roster { names: List<Text>, numbering: Frozen<Numbering> }
+  where names.size == numbering.numbers.size
 
 // `numbering` is that of its union, and `tag_offset` is from the start of the record.
 data Member {
@@ -103,12 +105,7 @@ internal fn find(tree: Tree, plain: Geometry, guarded: Geometry, salt: u64, path
   var pieces = List<Piece>(), unions: Unions? = none
   if tree.nodes[id].holds_tags {
     region = region_builder.region_of(tree, plain, guarded, id, guarded.extents[id].size)
-    unions = Unions {
-      region,
-      salt,
-      names: tree.member_names(id),
-      numbering: tree.nodes[id].numbering,
-    }
+    unions = Unions { region, salt, roster: roster_of(tree, id) }
   } else {
     pieces = pair_up(spans.used_spans(tree, plain, id), spans.used_spans(tree, guarded, id), offset)
   }
@@ -119,6 +116,12 @@ internal fn find(tree: Tree, plain: Geometry, guarded: Geometry, salt: u64, path
 
   record_size = guarded.record_size(tree)
   Place { offset, size: plain.extents[id].size, record_size, pieces, unions, members }
+}
+
+fn roster_of(tree: Tree, id: Int) -> Roster? {
+  :tagged(union) = tree.nodes[id].kind else return none
+  names = tree.members(union).map(member => tree.nodes[member].name)
+  Roster { names, numbering: union.numbering }
 }
 
 // The node that a path such as "items[2].name" leads to, and the offset of that instance. It adds
@@ -151,25 +154,26 @@ fn follow(tree: Tree, geometry: Geometry, path: Str, edit members: List<Member>)
       offset += index * (geometry.extents[id].size / count)
       id = node.children[0]
       rest = try after
-    } else if node.tag_size > 0 {
-      id = node.children[1]
-      offset += geometry.extents[id].offset
-    } else {
-      named = if rest.size == path.size { rest } else { try rest.strip_prefix(".") }
-      name = named[..named.find_in_or_end(path_marks)]
-      position = try node.children.find_where(child => tree.nodes[child].name == name)
-      rest = named[name.size..]
-      if node.is_switched and node.parent is some(parent) {
-        members.push(Member {
-          path: path[..path.size - rest.size],
-          number: tree.numbering(parent).numbers[position],
-          numbering: tree.numbering(parent),
-          tag_offset: offset - geometry.extents[id].offset,
-          tag_size: tree.nodes[parent].tag_size,
-        })
-      }
+      continue
+    }
 
-      id = node.children[position]
+    named = if rest.size == path.size { rest } else { try rest.strip_prefix(".") }
+    name = named[..named.find_in_or_end(path_marks)]
+    rest = named[name.size..]
+    if node.kind is :tagged(union) {
+      position = try tree.members(union).find_where(member => tree.nodes[member].name == name)
+      members.push(Member {
+        path: path[..path.size - rest.size],
+        number: union.numbering.numbers[position],
+        numbering: union.numbering,
+        tag_offset: offset,
+        tag_size: union.numbering.tag_size,
+      })
+
+      id = tree.members(union)[position]
+      offset += geometry.extents[union.body].offset
+    } else {
+      id = try node.children.first_where(child => tree.nodes[child].name == name)
       offset += geometry.extents[id].offset
     }
   }
@@ -334,10 +338,10 @@ pub fn Place.read(self, memory: [u8], at: Int) -> List<u8> fails Refusal {
 pub fn Place.active_member(self, memory: [u8], at: Int) -> Text fails Refusal {
   require 0 <= at <= memory.size - @record_size
 
-  (unions, numbering) = @as_tagged_union()
+  (_, roster) = @as_tagged_union()
   @check_active(memory, at)
-  number = read_tag(memory, at + @offset, numbering.tag_size)
-  unions.names[numbering.position_of(number) else fail :bad_tag(at + @offset)]
+  number = read_tag(memory, at + @offset, roster.numbering.tag_size)
+  roster.names[roster.numbering.position_of(number) else fail :bad_tag(at + @offset)]
 }
 
 // Makes a member of this tagged union active, and starts it afresh, even if it was active already.
@@ -347,14 +351,14 @@ pub fn Place.switch(self, edit memory: [u8], at: Int, member: Str) fails Refusal
   claim if fails { memory == old memory }
   claim if @unions is some(unions) { @keeps_damage(unions, old memory, memory, at) }
 
-  (unions, numbering) = @as_tagged_union()
-  position = unions.names.find_where(name => name == member) else fail :no_such_member(member)
+  (unions, roster) = @as_tagged_union()
+  position = roster.names.find_where(name => name == member) else fail :no_such_member(member)
   @check_active(memory, at)
-  tag = u64(numbering.numbers[position]).le_bytes()
+  tag = u64(roster.numbering.numbers[position]).le_bytes()
   @write_unions(unions, edit memory, at, tag, is_switch: true)
 }
 
-fn Place.as_tagged_union(self) -> (read Unions, read Frozen<Numbering>) fails Refusal {
-  if @unions is some(unions) and unions.numbering is some(numbering) { return (unions, numbering) }
+fn Place.as_tagged_union(self) -> (read Unions, read Roster) fails Refusal {
+  if @unions is some(unions) and unions.roster is some(roster) { return (unions, roster) }
   fail :not_a_tagged_union
 }

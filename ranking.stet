@@ -40,7 +40,10 @@ pub fn scores_by_node(tree: Tree, ranked: [Ranked]) -> List<Int> {
     scores[each.array] = each.score
     var inner = each.array
     while tree.nodes[inner].parent is some(parent) {
-      if tree.nodes[parent].kind is :group(_) { scores[parent] = max(scores[parent], each.score) }
+      if tree.nodes[parent].kind is :group(_) | :tagged(_) {
+        scores[parent] = max(scores[parent], each.score)
+      }
+
       inner = parent
     }
   }
@@ -73,6 +76,7 @@ fn harm(tree: Tree, victim: Int?) -> Int {
       node.children.map(member => harm(tree, member)).max() else panic("a union has members")
     }
     :array(_) | :group(_) => harm(tree, node.children[0])
+    :tagged(union) => harm(tree, union.tag)
   }
 }
 

@@ -3,7 +3,7 @@
 import ./geometry { Geometry }
 import ./regions { Choice, Region, Segment }
 import ./spans
-import ./tree { Tree }
+import ./tree { TaggedUnion, Tree }
 
 // The region of the `size` bytes from a node's start.
 internal fn region_of(
@@ -27,12 +27,6 @@ fn used_segments(tree: Tree, plain: Geometry, guarded: Geometry, id: Int) -> Lis
   node = tree.nodes[id]
   size = guarded.extents[id].size
   plain_size = plain.extents[id].size
-  if node.tag_size > 0 {
-    return [
-      Segment { offset: 0, size, content: :union(Frozen.of(choice_of(tree, plain, guarded, id))) },
-    ]
-  }
-
   var segments = List<Segment>()
   match node.kind {
     // Nothing moves in these, so the two layouts agree.
@@ -54,6 +48,10 @@ fn used_segments(tree: Tree, plain: Geometry, guarded: Geometry, id: Int) -> Lis
         add_shifted(edit segments, element, index * (size / count), index * (plain_size / count))
       }
     }
+    :tagged(union) => {
+      choice = choice_of(tree, plain, guarded, union, size, plain_size)
+      return [Segment { offset: 0, size, content: :union(Frozen.of(choice)) }]
+    }
     :group(_) => for child in node.children {
       inner = used_segments(tree, plain, guarded, child)
       add_shifted(edit segments, inner, guarded.extents[child].offset, plain.extents[child].offset)
@@ -63,37 +61,43 @@ fn used_segments(tree: Tree, plain: Geometry, guarded: Geometry, id: Int) -> Lis
   segments
 }
 
+// `size` and `plain_size` are those of the whole union, with its tag.
 // allow(may-not-terminate): Each call goes down the tree.
-fn choice_of(tree: Tree, plain: Geometry, guarded: Geometry, id: Int) -> Choice {
-  proved require plain.lays_out(tree), guarded.lays_out(tree), 0 <= id < tree.nodes.size
+fn choice_of(
+  tree: Tree,
+  plain: Geometry,
+  guarded: Geometry,
+  union: TaggedUnion,
+  size: Int,
+  plain_size: Int,
+) -> Choice {
+  proved require plain.lays_out(tree), guarded.lays_out(tree), 0 <= union.body < tree.nodes.size
 
-  tag_size = tree.nodes[id].tag_size
-  union = tree.nodes[id].children[1]
-  shift = guarded.extents[union].offset - tag_size
-  size = guarded.extents[id].size - tag_size
-  plain_size = plain.extents[id].size
+  // Each of its regions begins where the tag ends.
+  shift = guarded.extents[union.body].offset - union.numbering.tag_size
+  room = size - union.numbering.tag_size
 
   var members = List<Region>()
-  for member in tree.nodes[union].children {
+  for member in tree.members(union) {
     var used = List<Segment>()
     add_shifted(
       edit used,
       used_segments(tree, plain, guarded, member),
       shift,
-      plain.extents[union].offset,
+      plain.extents[union.body].offset,
     )
-    members.push(Region.new(used, size, plain_size))
+    members.push(Region.new(used, room, plain_size))
   }
 
-  overlaid = spans.used_spans(tree, guarded, union).map(span => {
+  overlaid = spans.used_spans(tree, guarded, union.body).map(span => {
     Segment { offset: shift + span.offset, size: span.size, content: :overlaid }
   })
 
   Choice {
-    tag_size,
-    numbering: tree.numbering(id),
+    tag_size: union.numbering.tag_size,
+    numbering: union.numbering,
     members,
-    unknown: Region.new(overlaid, size, plain_size),
+    unknown: Region.new(overlaid, room, plain_size),
   }
 }
 

@@ -5,7 +5,7 @@ import ./paths
 import ./regions { read_tag }
 import ./reports { Lineup, Suspect, max_suspects }
 import ./shortlist { Candidate, Shortlist, Tier }
-import ./tree { Tree, root }
+import ./tree { TaggedUnion, Tree, root }
 
 // What a search needs to know of a layout, and of a scan that begins with the record at `first_at`.
 // `scores` has each array's risk by its node, and the highest inside each record and union.
@@ -79,9 +79,9 @@ inline fn Scene.collect(self, edit found: Finalists, search: Search, id: Int, st
       }
     }
     // A group has the highest score that's inside it, so nothing there is likelier than it is.
-    :group(_) if not found.has_room_for(candidate) => {}
-    :group(_) if node.tag_size > 0 => @collect_tag_and_member(edit found, search, id, start)
+    :group(_) | :tagged(_) if not found.has_room_for(candidate) => {}
     :group(_) => @collect_fields(edit found, search, id, start)
+    :tagged(union) => @collect_tag_and_member(edit found, search, union, start)
   }
 }
 
@@ -105,16 +105,20 @@ fn Scene.collect_elements(
   }
 }
 
-fn Scene.collect_tag_and_member(self, edit found: Finalists, search: Search, id: Int, start: Int) {
-  node = @tree.nodes[id]
-  [tag, union] = node.children else panic("a tagged union has a tag and members")
-  @collect(edit found, search, tag, start)
-  members_start = start + @geometry.extents[union].offset
-  number = read_tag(@memory, start, node.tag_size)
-  if not search.is_past_bad_tag and @tree.numbering(id).position_of(number) is some(position) {
-    @collect(edit found, search, @tree.nodes[union].children[position], members_start)
+fn Scene.collect_tag_and_member(
+  self,
+  edit found: Finalists,
+  search: Search,
+  union: TaggedUnion,
+  start: Int,
+) {
+  @collect(edit found, search, union.tag, start)
+  body_start = start + @geometry.extents[union.body].offset
+  number = read_tag(@memory, start, union.numbering.tag_size)
+  if not search.is_past_bad_tag and union.numbering.position_of(number) is some(position) {
+    @collect(edit found, search, @tree.members(union)[position], body_start)
   } else {
-    @collect(edit found, Search { ..search, is_past_bad_tag: true }, union, members_start)
+    @collect(edit found, Search { ..search, is_past_bad_tag: true }, union.body, body_start)
   }
 }
 

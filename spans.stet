@@ -50,7 +50,7 @@ pub spec fn holds_data(
     :scalar(_) => 0 <= offset < size
     :array(count) => 0 <= offset < size
       and holds_data(tree, geometry, node.children[0], offset % (size / count), active)
-    :group(_) => any child in node.children {
+    :group(_) | :tagged(_) => any child in node.children {
       holds_data(tree, geometry, child, offset - geometry.extents[child].offset, active)
     }
   }
@@ -92,7 +92,7 @@ internal fn used_spans(tree: Tree, geometry: Geometry, id: Int, active: Active =
 
       add_shifted(edit spans, members.sorted_by(span => span.offset), 0)
     }
-    :group(_) => for index, child in node.children {
+    :group(_) | :tagged(_) => for index, child in node.children {
       spec last = geometry.extents[node.children[max(index - 1, 0)]]
 
       invariant are_apart(spans),

@@ -1,6 +1,5 @@
 // A shape that has been checked, as a list of nodes. An array has one child, which stands for all
-// of its elements, so a node may have many instances in one record. A tagged union is a record of
-// two nodes that no path names: its tag, and a union of its members.
+// of its elements, so a node may have many instances in one record.
 
 import ./numbering { Numbering }
 import ./shapes { Content, Field, Grouping, Shape }
@@ -35,11 +34,15 @@ pub const max_size = 1 << 56
 
 pub const root = 0
 
-pub type Kind = scalar(Content) | array(Int) | group(Grouping)
+pub type Kind = scalar(Content) | array(Int) | group(Grouping) | tagged(TaggedUnion)
+
+// A tagged union is laid out as a record of its two children, which no path names. `tag` is a
+// scalar, and `body` is a union whose children are the members.
+pub data TaggedUnion { tag: Int, body: Int, numbering: Frozen<Numbering> }
 
 pub data Node {
   kind: Kind = :group(:record),
-  // This is empty for the root and for an array's element.
+  // This is empty for the root, an array's element, and a tagged union's tag and body.
   name: Text = "",
   parent: Int? = none,
   children: List<Int> = [],
@@ -51,14 +54,10 @@ pub data Node {
   start_alignment: Int = 1,
   is_untrusted: Bool = false,
   is_sensitive: Bool = false,
-  // This is 0 unless the node is a tagged union.
-  tag_size: Int = 0,
-  // The numbers of a tagged union's members.
-  numbering: Frozen<Numbering>? = none,
-  // Whether it's the union of a tagged union's members.
+  // Whether it's the body of a tagged union.
   is_switched: Bool = false,
   is_in_plain_union: Bool = false,
-  // Whether it's a tagged union or its members, or has one inside it.
+  // Whether it's a tagged union or its body, or has one inside it.
   holds_tags: Bool = false,
 }
 
@@ -80,6 +79,7 @@ pub spec fn is_complete(nodes: [Node], id: Int) -> Bool {
     :scalar(_) => node.scalar_size > 0 and children.is_empty()
     :array(count) => count > 0 and children.size == 1
     :group(_) => children.size > 0
+    :tagged(union) => children.size == 2 and children[0] == union.tag and children[1] == union.body
   }
 
   has_contents
@@ -148,7 +148,11 @@ fn Draft.add(edit self, shape: Shape, take context: Node) -> Int fails BadShape 
     :group(grouping, fields) => {
       if fields.is_empty() { fail @bad(id, :empty) }
       @nodes[id].kind = :group(grouping)
-      _ = @add_fields(id, fields, grouping is :packed, numbering: none)
+      @add_fields(id, fields, grouping is :packed, each => if each.number is none {
+        none
+      } else {
+        :stray_number
+      })
     }
     :tagged(tag_size, members) => {
       if members.is_empty() { fail @bad(id, :empty) }
@@ -165,15 +169,15 @@ fn Draft.add(edit self, shape: Shape, take context: Node) -> Int fails BadShape 
   id
 }
 
-// Only the members of a tagged union have a `numbering`, which is returned with their numbers in
-// it.
+// Adds a group's fields. `check_number` is called on each in turn, before anything inside it is
+// looked at, and says what's wrong with its number.
 fn Draft.add_fields(
   edit self,
   id: Int,
   fields: [Field],
   is_packed: Bool,
-  take numbering: Numbering?,
-) -> Numbering? fails BadShape {
+  check_number: fn(Field) -> Flaw?,
+) fails BadShape {
   proved require id == @nodes.size - 1, id >= 0, fields.size > 0
   proved require @nodes[id].kind is :group(_), @nodes[id].children.is_empty()
   proved require @nodes[id].alignment == 1, @nodes[id].start_alignment == 1
@@ -195,7 +199,7 @@ fn Draft.add_fields(
 
     // This comes first, since such a field has no path to give for any other flaw.
     if field.name.is_empty() { fail @bad(id, :nameless_field) }
-    if number_field(edit numbering, field) is some(flaw) {
+    if check_number(field) is some(flaw) {
       fail BadShape { path: join_path(path_of(@nodes, id), field.name), flaw }
     }
 
@@ -212,13 +216,6 @@ fn Draft.add_fields(
     natural_alignment = if is_packed { 1 } else { @nodes[child].alignment }
     @adopt(id, child, max(natural_alignment, field.min_alignment))
   }
-
-  numbering
-}
-
-fn number_field(edit numbering: Numbering?, field: Field) -> Flaw? {
-  if edit numbering is some(members) { return members.add(field.number) }
-  if field.number is none { none } else { :stray_number }
 }
 
 fn Draft.add_tag_and_members(edit self, id: Int, tag_size: Int, members: [Field]) fails BadShape {
@@ -232,12 +229,8 @@ fn Draft.add_tag_and_members(edit self, id: Int, tag_size: Int, members: [Field]
       and every other in 0..id { @nodes[other] == (old @nodes)[other] }
   }
 
-  @nodes[id].kind = :group(:record)
-  @nodes[id].tag_size = tag_size
-  @nodes[id].holds_tags = true
-
   inside = @context_inside(id)
-  (tag, union) = (id + 1, id + 2)
+  (tag, body) = (id + 1, id + 2)
   @nodes.push(Node {
     ..inside,
     kind: :scalar(:number),
@@ -247,10 +240,11 @@ fn Draft.add_tag_and_members(edit self, id: Int, tag_size: Int, members: [Field]
   })
 
   @nodes.push(Node { ..inside, kind: :group(:union), is_switched: true, holds_tags: true })
-  numbering = @add_fields(union, members, is_packed: false, numbering: Numbering(tag_size))
-  @nodes[id].numbering = numbering.map(complete => Frozen.of(complete))
+  var numbering = Numbering(tag_size)
+  @add_fields(body, members, is_packed: false, check_number: member => numbering.add(member.number))
+  @nodes[id].kind = :tagged(TaggedUnion { tag, body, numbering: Frozen.of(numbering) })
   @adopt(id, tag, tag_size)
-  @adopt(id, union, @nodes[union].alignment)
+  @adopt(id, body, @nodes[body].alignment)
 }
 
 pub const path_marks = ascii_set(".[]")
@@ -291,21 +285,14 @@ pub fn Tree.rigid_ancestor(self, id: Int) -> Int? {
 // The tagged union whose tag is at the very start of the record, which has to have one there.
 pub fn Tree.leading_tagged_union(self) -> Int {
   var id = root
-  while @nodes[id].tag_size == 0 { id = @nodes[id].children[0] }
+  while @nodes[id].kind is not :tagged(_) { id = @nodes[id].children[0] }
   id
 }
 
-pub fn Tree.numbering(self, id: Int) -> read Frozen<Numbering> {
-  @nodes[id].numbering else panic("the node is a tagged union")
-}
+// The nodes of a tagged union's members, in their declared order.
+pub inline fn Tree.members(self, union: TaggedUnion) -> [Int] { @nodes[union.body].children }
 
-// This is empty unless the node is a tagged union.
-pub fn Tree.member_names(self, id: Int) -> List<Text> {
-  if @nodes[id].tag_size == 0 { return [] }
-  @nodes[@nodes[id].children[1]].children.map(member => @nodes[member].name)
-}
-
-// A choice of members. For each union of members, by its node, it may have the position of the
+// A choice of members. For each tagged union's body, by its node, it may have the position of the
 // active one. Any other union is taken as a plain one.
 pub type Active = [Int?]
 
@@ -340,7 +327,7 @@ pub fn Tree.path(self, id: Int) -> Text { path_of(@nodes, id) }
 fn path_of(nodes: [Node], id: Int) -> Text {
   parent = nodes[id].parent else return ""
   if nodes[parent].kind is :array(_) { return "{path_of(nodes, parent)}[]" }
-  if nodes[parent].tag_size > 0 { return path_of(nodes, parent) }
+  if nodes[id].name.is_empty() { return path_of(nodes, parent) }
   join_path(path_of(nodes, parent), nodes[id].name)
 }
 
