@@ -1,7 +1,8 @@
-// The numbers that a tag holds for the members of its union.
+// A tag's size, and the numbers that it holds for the members of its union.
 
-import ./regions { TagSize }
 import ./tree { Flaw }
+
+pub type TagSize = Int where it is 1 | 2 | 4
 
 // `numbers` is in the members' declared order, and `positions` is its inverse. The first
 // `counted` members are numbered 0, 1, 2 and so on, as they all are if no numbers are given.

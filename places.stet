@@ -7,7 +7,7 @@ import ./numbering { Numbering }
 import ./patterns { Pattern }
 import ./refusals { Refusal }
 import ./region_builder
-import ./regions { Region, TagSize, read_tag }
+import ./regions { Region, read_tag }
 import ./spans { Span, are_apart, covers, holds_data, lie_within }
 import ./tagged
 import ./tree { Tree, max_size, path_marks, root }
@@ -24,7 +24,7 @@ pub type Place {
   unions: Unions?,
   // The members of tagged unions that it's in, outermost first.
   members: List<Member>,
-} where members.all(member => member.tag_offset + member.tag_size <= record_size)
+} where members.all(member => member.tag_offset + member.numbering.tag_size <= record_size)
   claim are_in_order(@pieces)
   claim if @unions is none {
     @pieces.size > 0 and @pieces[0].in_record == @offset
@@ -72,13 +72,7 @@ data Roster { names: List<Text>, numbering: Frozen<Numbering> }
   where names.size == numbering.numbers.size
 
 // `numbering` is that of its union, and `tag_offset` is from the start of the record.
-data Member {
-  path: Text,
-  number: Int,
-  numbering: Frozen<Numbering>,
-  tag_offset: Size,
-  tag_size: TagSize,
-}
+data Member { path: Text, number: Int, numbering: Frozen<Numbering>, tag_offset: Size }
 
 pub spec fn Place.is_in_record_of(self, size: Int) -> Bool { @record_size == size }
 
@@ -167,7 +161,6 @@ fn follow(tree: Tree, geometry: Geometry, path: Str, edit members: List<Member>)
         number: union.numbering.numbers[position],
         numbering: union.numbering,
         tag_offset: offset,
-        tag_size: union.numbering.tag_size,
       })
 
       id = tree.members(union)[position]
@@ -241,7 +234,7 @@ spec fn Piece.holds(self, memory: [u8], at: Int, value: [u8]) -> Bool {
 // Refuses a place that's in a member which isn't active in the record at `at`.
 inline fn Place.check_active(self, memory: [u8], at: Int) fails Refusal {
   for member in @members {
-    number = read_tag(memory, at + member.tag_offset, member.tag_size)
+    number = read_tag(memory, at + member.tag_offset, member.numbering.tag_size)
     if number == member.number { continue }
     if member.numbering.position_of(number) is none { fail :bad_tag(at + member.tag_offset) }
     fail :inactive(member.path)

@@ -3,7 +3,7 @@
 
 part lemmas/regions
 
-import ./numbering { Numbering, fits_tag }
+import ./numbering { Numbering, TagSize, fits_tag }
 import ./tree { max_size }
 
 // A `bad_tag` names no member, and then the bytes that any member uses are `overlaid`.
@@ -38,7 +38,7 @@ inline fn Segment.fits(self, plain_size: Size) -> Bool {
   0 <= @in_plain <= plain_size and match @content {
     :guard | :overlaid => true
     :field => @size <= plain_size - @in_plain
-    :union(choice) => @size == choice.tag_size + choice.unknown.size
+    :union(choice) => @size == choice.tag_size() + choice.unknown.size
       and choice.unknown.plain_size <= plain_size - @in_plain
   }
 }
@@ -47,18 +47,12 @@ inline fn Segment.fits(self, plain_size: Size) -> Bool {
 pub type Content = guard | field | overlaid | union(Frozen<Choice>)
 
 // A tagged union. Its regions are what may follow the tag, and `unknown` is for a bad tag.
-pub data Choice {
-  tag_size: TagSize,
-  numbering: Frozen<Numbering>,
-  members: List<Region>,
-  unknown: Region,
-}
-  where tag_size <= unknown.plain_size
-    and tag_size == numbering.tag_size
+pub data Choice { numbering: Frozen<Numbering>, members: List<Region>, unknown: Region }
+  where numbering.tag_size <= unknown.plain_size
     and 0 < members.size == numbering.numbers.size
     and members.all(each => each.size == unknown.size and each.plain_size == unknown.plain_size)
 
-pub type TagSize = Int where it is 1 | 2 | 4
+inline fn Choice.tag_size(self) -> TagSize { @numbering.tag_size }
 
 // Makes guards of the bytes that these segments leave.
 pub fn Region.new(used: [Segment], size: Size, plain_size: Size) -> Region {
@@ -217,11 +211,11 @@ internal inline fn Region.run_at(self, bytes: [u8], offset: Int, edit hints: Hin
       :field => :field
       :overlaid => :overlaid
       :union(choice) => {
-        number = read_tag(bytes, start, choice.tag_size)
+        number = read_tag(bytes, start, choice.tag_size())
 
         // This is past the last member if the tag is bad. An optional would slow every walk.
         position = choice.numbering.position_of(number) else choice.members.size
-        end = start + choice.tag_size
+        end = start + choice.tag_size()
         if offset < end {
           return Run {
             start,

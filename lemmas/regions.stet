@@ -9,9 +9,9 @@ spec fn Region.role_from(self, bytes: [u8], base: Int, index: Int) -> Role {
   segment = @segments.first_where(each => each.has(index - base)) else return :field
   :union(choice) = segment.content else return segment.role()
   start = base + segment.offset
-  number = number_at(bytes, start, choice.tag_size)
-  if index >= start + choice.tag_size {
-    choice.region_for(number).role_from(bytes, start + choice.tag_size, index)
+  number = number_at(bytes, start, choice.tag_size())
+  if index >= start + choice.tag_size() {
+    choice.region_for(number).role_from(bytes, start + choice.tag_size(), index)
   } else if choice.numbering.position_of(number) is not none {
     :tag
   } else {
@@ -43,9 +43,9 @@ proof fn segment_has_roles(region: Region, bytes: [u8], base: Int, position: Int
   claim every index in start..start + segment.size {
     region.role_from(bytes, base, index)
       == if segment.content is :union(choice) {
-        number = number_at(bytes, start, choice.tag_size)
-        if index >= start + choice.tag_size {
-          choice.region_for(number).role_from(bytes, start + choice.tag_size, index)
+        number = number_at(bytes, start, choice.tag_size())
+        if index >= start + choice.tag_size() {
+          choice.region_for(number).role_from(bytes, start + choice.tag_size(), index)
         } else if choice.numbering.position_of(number) is not none {
           :tag
         } else {
@@ -76,11 +76,11 @@ proof fn role_is_decided(region: Region, a: [u8], b: [u8], base: Int, limit: Int
     segment_has_roles(region, a, base, position)
     if segment.content is :union(choice) {
       spec start = base + segment.offset
-      spec end = start + choice.tag_size
+      spec end = start + choice.tag_size()
       if end <= limit {
         prove every i in start..end { a.get(i) == b.get(i) }
         role_is_decided(
-          choice.region_for(number_at(a, start, choice.tag_size)),
+          choice.region_for(number_at(a, start, choice.tag_size())),
           a,
           b,
           end,
@@ -100,12 +100,12 @@ spec fn Region.tag_from(self, bytes: [u8], base: Int, index: Int) -> Tag? {
   segment = @segments.first_where(each => each.has(index - base)) else return none
   :union(choice) = segment.content else return none
   start = base + segment.offset
-  end = start + choice.tag_size
+  end = start + choice.tag_size()
   if index < end {
     return Tag { start, end, first_number: choice.numbering.numbers[0] }
   }
 
-  choice.region_for(number_at(bytes, start, choice.tag_size)).tag_from(bytes, end, index)
+  choice.region_for(number_at(bytes, start, choice.tag_size())).tag_from(bytes, end, index)
 }
 
 proof fn segment_has_tags(region: Region, bytes: [u8], base: Int, position: Int) {
@@ -116,11 +116,11 @@ proof fn segment_has_tags(region: Region, bytes: [u8], base: Int, position: Int)
   claim every index in start..start + segment.size {
     region.tag_from(bytes, base, index)
       == if segment.content is :union(choice) {
-        end = start + choice.tag_size
+        end = start + choice.tag_size()
         if index < end {
           Tag { start, end, first_number: choice.numbering.numbers[0] }
         } else {
-          choice.region_for(number_at(bytes, start, choice.tag_size)).tag_from(bytes, end, index)
+          choice.region_for(number_at(bytes, start, choice.tag_size())).tag_from(bytes, end, index)
         }
       } else {
         none
@@ -142,8 +142,8 @@ proof fn tag_from_has_role(region: Region, bytes: [u8], base: Int, index: Int) {
     spec segment = region.segments[position]
     if segment.content is :union(choice) {
       spec start = base + segment.offset
-      spec inner = choice.region_for(number_at(bytes, start, choice.tag_size))
-      tag_from_has_role(inner, bytes, start + choice.tag_size, index)
+      spec inner = choice.region_for(number_at(bytes, start, choice.tag_size()))
+      tag_from_has_role(inner, bytes, start + choice.tag_size(), index)
     }
   }
 }
@@ -167,10 +167,10 @@ proof fn tag_is_decided(region: Region, a: [u8], b: [u8], base: Int, index: Int)
     segment_has_tags(region, a, base, position)
     if segment.content is :union(choice) {
       spec start = base + segment.offset
-      spec end = start + choice.tag_size
+      spec end = start + choice.tag_size()
       if end <= index {
         prove every i in start..end { a.get(i) == b.get(i) }
-        tag_is_decided(choice.region_for(number_at(a, start, choice.tag_size)), a, b, end, index)
+        tag_is_decided(choice.region_for(number_at(a, start, choice.tag_size())), a, b, end, index)
       }
     }
   }
