@@ -2,29 +2,34 @@
 
 pub module
 
-import ./coverage { Coverage, is_followed, is_followed_while }
-import ./reports { reported_bytes }
+part lemmas/fieldguards
+
+import ./coverage { Coverage }
 import ./geometry { Geometry }
 import ./patterns { GuardMasks, are_in_order }
 import ./placement
 import ./places
-import ./ranking { Ranked }
-import ./tagged_records { TaggedRecords }
+import ./ranking
 import ./refusals
 import ./region_builder
+import ./reports { reported_bytes }
+import ./risks
 import ./scanning
 import ./search { Scene }
+import ./shapes { Shape }
 import ./spans { are_apart, covers, holds_data, lie_within }
 import ./tagged
-import ./tree { Active, Tree, max_size, root }
-import ./shapes { Shape }
+import ./tagged_records { TaggedRecords }
+import ./tree { Tree, max_size, root }
 
 pub type BadShape = tree.BadShape
 pub type ChangedByte = patterns.ChangedByte
 pub type Damage = reports.Damage
 pub type Flaw = tree.Flaw
 pub type Place = places.Place
+pub type Protection = risks.Protection
 pub type Refusal = refusals.Refusal
+pub type Risk = risks.Risk
 pub type Span = spans.Span
 pub type Suspect = reports.Suspect
 pub type TooLong = places.TooLong
@@ -36,27 +41,6 @@ OverBudget is Shown {
   fn text(self) -> Text {
     "the record needs {@plain_size} bytes, and its budget is {@budget}"
   }
-}
-
-// An array that could overrun. One path, such as "items[].name", stands for it in every element.
-pub data Risk {
-  path: Text,
-  // From 1 to 80. README.md says how it's worked out.
-  score: Int,
-  // The field that an overrun would reach first, or none if it would leave the record.
-  victim: Text?,
-  protection: Protection,
-  // How many guard bytes come right after the array, whenever its member is active. If it has many
-  // instances, it's the fewest.
-  guard_size: Int,
-}
-
-// An array is `immovable` if a plain union or a fixed record uses the byte after it.
-pub table Protection | is_guarded: Bool | words: Str {
-  padding            | true             | "guarded by padding"
-  inserted           | true             | "guarded by inserted bytes"
-  over_budget        | false            | "unguarded, for lack of budget"
-  immovable          | false            | "unguarded, inside a union or a fixed record"
 }
 
 // Where a record's fields and guards lie.
@@ -131,8 +115,8 @@ pub fn plan(shape: Shape, budget: Int, guard_size: GuardSize = 1, seed: u64 = 0)
     plain_size,
     guards: guarded.guards,
     risks: ranked.map(
-      each => assess_in_member(checked, each, padding, guarded)
-        else assess(checked, each, padding, guarded)
+      each => risks.assess_in_member(checked, each, padding, guarded)
+        else risks.assess(checked, each, padding, guarded)
     ),
     used: guarded.used,
     scores: ranking.scores_by_node(checked, ranked),
@@ -148,98 +132,6 @@ pub fn plan(shape: Shape, budget: Int, guard_size: GuardSize = 1, seed: u64 = 0)
     tree: checked,
     plain,
     guarded: guarded.geometry,
-  }
-}
-
-pub spec fn Layout.lists_every_array(self) -> Bool {
-  every id, node in @tree.nodes {
-    if node.kind is :array(_) {
-      any risk in @risks {
-        match @tree.activate([], id) {
-          some(active) => risk.describes_while(@tree, @guarded, active, id)
-          none => risk.describes(@tree, @guarded, @guards, id)
-        }
-      }
-    }
-  }
-}
-
-// Whether a risk names an array, and calls it guarded just if a guard follows its every instance.
-spec fn Risk.describes(self, checked: Tree, geometry: Geometry, guards: [Span], id: Int) -> Bool {
-  require geometry.extents.size == checked.nodes.size, 0 <= id < checked.nodes.size
-
-  @path == checked.path(id)
-    and @protection.is_guarded == is_followed(checked, geometry, guards, id, 1)
-    and is_followed(checked, geometry, guards, id, @guard_size)
-}
-
-// The same, while these members are active.
-spec fn Risk.describes_while(
-  self,
-  checked: Tree,
-  geometry: Geometry,
-  active: Active,
-  id: Int,
-) -> Bool {
-  require geometry.lays_out(checked), 0 <= id < checked.nodes.size
-
-  @path == checked.path(id)
-    and @protection.is_guarded == is_followed_while(checked, geometry, active, id, 1)
-    and is_followed_while(checked, geometry, active, id, @guard_size)
-}
-
-// Assesses an array while its members are active. It's none if the array isn't in any.
-fn assess_in_member(checked: Tree, ranked: Ranked, padding: Coverage, guarded: Coverage) -> Risk? {
-  proved require padding.geometry.lays_out(checked),
-    guarded.geometry.lays_out(checked),
-    0 <= ranked.array < checked.nodes.size
-  claim match checked.activate(guarded.active, ranked.array) {
-    some(active) => result is some(risk)
-      and risk.score == ranked.score
-      and risk.describes_while(checked, guarded.geometry, active, ranked.array)
-    none => result is none
-  }
-
-  after = try guarded.around(checked, ranked.array)
-  before = padding.around(checked, ranked.array) else panic("the array is in a member")
-  risk = assess(checked, ranked, before, after)
-  proof {
-    coverage.runs_are_free_bytes(
-      checked,
-      after.geometry,
-      after.active,
-      after.guards,
-      ranked.array,
-      1,
-    )
-    coverage.runs_are_free_bytes(
-      checked, after.geometry, after.active, after.guards, ranked.array, risk.guard_size,
-    )
-  }
-
-  risk
-}
-
-fn assess(checked: Tree, ranked: Ranked, padding: Coverage, guarded: Coverage) -> Risk {
-  proved require padding.geometry.lays_out(checked),
-    guarded.geometry.lays_out(checked),
-    0 <= ranked.array < checked.nodes.size
-  claim result.describes(checked, guarded.geometry, guarded.guards, ranked.array)
-  claim result.score == ranked.score
-
-  guard_size = guarded.guard_size(checked, ranked.array)
-  protection: Protection = if guard_size > 0 {
-    if padding.guard_size(checked, ranked.array) > 0 { :padding } else { :inserted }
-  } else {
-    if guarded.is_hemmed_in(checked, ranked.array) { :immovable } else { :over_budget }
-  }
-
-  Risk {
-    path: checked.path(ranked.array),
-    score: ranked.score,
-    victim: ranked.victim.map(victim => checked.path(victim)),
-    protection,
-    guard_size,
   }
 }
 
@@ -289,107 +181,6 @@ pub fn Layout.guards_now(self, memory: [u8], at: Int) -> List<Span> {
 
   unions = @tagged else return @guards
   tagged.guards(unions.region, memory[at..at + @size])
-}
-
-// Whether the byte at `offset` in a record belongs to a field.
-pub spec fn Layout.is_field(self, offset: Int) -> Bool { covers(@used, offset) }
-
-// Whether it belongs to a tag, or to a field that isn't in an inactive member, in the record at
-// `at`.
-pub spec fn Layout.is_field_now(self, memory: [u8], at: Int, offset: Int) -> Bool {
-  unions = @tagged else return @is_field(offset)
-  record = memory.slice(at, at + @size) else return false
-  0 <= offset < @size and unions.region.role(record, offset) is not :guard
-}
-
-// What the memory should hold at `index`, if that's in the `guards` of one of these records.
-pub spec fn Layout.expected(self, at: Int, count: Int, index: Int) -> u8? {
-  spec offset = (index - at) % @size
-  claim if 0 <= at <= at + count * @size <= max_size {
-    (result is not none) == (at <= index < at + count * @size and covers(@guards, offset))
-  }
-
-  claim if result is not none { at <= index < at + count * @size }
-
-  // Text, zeros and 0xff never match a guard byte, and a fill with one value never matches two in
-  // a row.
-  claim if result is some(byte) {
-    0x80 <= byte < 0xff and (byte & 3) == if offset % 2 == 0 { 1 } else { 2 }
-  }
-
-  end = at + count * @size
-  if 0 <= at <= end <= max_size { @masks.expected_in(at, end, index) } else { none }
-}
-
-// The same, for a byte that's a guard just now.
-pub spec fn Layout.expected_now(self, memory: [u8], at: Int, count: Int, index: Int) -> u8? {
-  claim if not @has_tags() { result == @expected(at, count, index) }
-  claim if result is some(byte) {
-    at <= index < at + count * @size and patterns.stands_out(byte, (index - at) % @size)
-  }
-
-  unions = @tagged else return @expected(at, count, index)
-  end = at + count * @size
-  if 0 <= at <= end <= max_size { unions.expected_in(memory, at, end, index) } else { none }
-}
-
-// Whether the byte at `index` is in a tag of one of these records that names no member.
-pub spec fn Layout.is_bad_tag(self, memory: [u8], at: Int, count: Int, index: Int) -> Bool {
-  unions = @tagged else return false
-  end = at + count * @size
-  0 <= at <= end <= max_size and unions.role_in(memory, at, end, index) is some(:bad_tag)
-}
-
-// Whether it's in one that names a member.
-pub spec fn Layout.is_tag(self, memory: [u8], at: Int, count: Int, index: Int) -> Bool {
-  unions = @tagged else return false
-  end = at + count * @size
-  0 <= at <= end <= max_size and unions.role_in(memory, at, end, index) is some(:tag)
-}
-
-// Whether it's in one that names its first member, if the records begin at `at`.
-pub spec fn Layout.names_first_member(self, memory: [u8], at: Size, index: Int) -> Bool {
-  @tagged is some(unions) and unions.names_first_in(memory, at, index)
-}
-
-// A record's guards are the same whether it's handled alone or with others.
-pub proof fn grouping_is_ignored(layout: Layout, at: Size, count: Size, number: Int) {
-  spec start = at + number * layout.size
-  spec end = at + count * layout.size
-
-  require 0 <= number < count, end <= max_size
-
-  claim every i in start..start + layout.size {
-    layout.expected(at, count, i) == layout.expected(start, 1, i)
-  }
-}
-
-// So are those that depend on its tags.
-pub proof fn grouping_is_ignored_now(
-  layout: Layout,
-  memory: [u8],
-  at: Size,
-  count: Size,
-  number: Int,
-) {
-  spec start = at + number * layout.size
-  spec end = at + count * layout.size
-
-  require 0 <= number < count, end <= memory.size <= max_size
-
-  claim every i in start..start + layout.size {
-    layout.expected_now(memory, at, count, i) == layout.expected_now(memory, start, 1, i)
-  }
-}
-
-// Whether the byte at `index` is a guard of one of these records, and isn't as it was set.
-pub spec fn Layout.is_changed(self, memory: [u8], at: Int, count: Int, index: Int) -> Bool {
-  @expected_now(memory, at, count, index) is some(byte) and memory.get(index) != byte
-}
-
-// What a move keeps of the byte at `index`: a field's value, or the bits of a guard that changed.
-pub spec fn Layout.content(self, memory: [u8], at: Int, count: Int, index: Int) -> u8 {
-  (memory.get(index) else 0) ^ (@expected_now(memory, at, count, index) else 0)
 }
 
 // Makes new records, with their fields zeroed, their first members active and their guards set.
@@ -545,60 +336,6 @@ pub fn Layout.copy_record_from(self, edit memory: [u8], to: Int, source: [u8], f
   }
 }
 
-// Whether either record has a bad tag, or a damaged guard byte of the target would become data.
-pub spec fn Layout.refuses_copy(self, memory: [u8], to: Size, source: [u8], from: Size) -> Bool {
-  require to + @size <= memory.size, from + @size <= source.size
-
-  @tagged is some(unions) and unions.refuses(memory[to..to + @size], to, source[from..from + @size])
-}
-
-// Whether a record with tagged unions has been given its source's tags and active members, and has
-// kept its own damage, with no change outside it.
-pub spec fn Layout.is_copy(
-  self,
-  before: [u8],
-  after: [u8],
-  to: Size,
-  source: [u8],
-  from: Size,
-) -> Bool {
-  require to + @size <= before.size, after.size == before.size, from + @size <= source.size
-
-  end = to + @size
-  if @tagged is some(unions) {
-    unions.is_assigned(before[to..end], after[to..end], to, source[from..from + @size])
-      and every i in 0..after.size { to <= i < end or after[i] == before[i] }
-  }
-}
-
-// A copy that isn't refused leaves the same guard bytes changed, and no bad tag.
-pub proof fn copy_keeps_damage(
-  layout: Layout,
-  before: [u8],
-  after: [u8],
-  to: Size,
-  source: [u8],
-  from: Size,
-) {
-  require layout.has_tags(), to + layout.size <= before.size <= max_size, after.size == before.size
-  require from + layout.size <= source.size
-  require not layout.refuses_copy(before, to, source, from),
-    layout.is_copy(before, after, to, source, from)
-
-  claim every i: Int {
-    layout.is_changed(after, to, 1, i) == layout.is_changed(before, to, 1, i)
-  }
-
-  claim every i: Int {
-    not layout.is_bad_tag(before, to, 1, i) and not layout.is_bad_tag(after, to, 1, i)
-  }
-
-  if layout.tagged is some(unions) {
-    tagged_records.record_is_next(unions, before, to, to, to + layout.size)
-    tagged_records.record_is_next(unions, after, to, to, to + layout.size)
-  }
-}
-
 // Rebuilds records at a new offset, as a heap does when it compacts. Whatever was there is
 // discarded, and may overlap them. A damaged record is still damaged in its new place.
 pub fn Layout.move_records(self, edit memory: [u8], to: Int, from: Int, count: Int = 1) {
@@ -666,22 +403,6 @@ pub fn Layout.move_records_from(
   }
 }
 
-// Whether records have their guards and any bad tags where those at `from` in `source` do.
-pub spec fn Layout.has_same_runs(
-  self,
-  memory: [u8],
-  to: Int,
-  source: [u8],
-  from: Int,
-  count: Int,
-) -> Bool {
-  every i in to..to + count * @size {
-    j = from + (i - to)
-    (@expected_now(memory, to, count, i) is none) == (@expected_now(source, from, count, j) is none)
-      and @is_bad_tag(memory, to, count, i) == @is_bad_tag(source, from, count, j)
-  }
-}
-
 // Whether two records' fields have the same bytes. For a plain union, that's the bytes of all its
 // members, and for a tagged one, those of its tag and its active member.
 pub fn Layout.equal(self, a: [u8], a_at: Int, b: [u8], b_at: Int) -> Bool {
@@ -718,13 +439,6 @@ pub fn Layout.compare(self, a: [u8], a_at: Int, b: [u8], b_at: Int) -> Int {
   span = @used.first_where(each => bytes_of(each, a, a_at) != bytes_of(each, b, b_at)) else return 0
   proof spans.first_difference_decides(bytes_of(span, a, a_at), bytes_of(span, b, b_at))
   if bytes_of(span, a, a_at).less(bytes_of(span, b, b_at)) { -1 } else { 1 }
-}
-
-// Whether two records have the same field bytes, up to the offset `end`.
-pub spec fn Layout.agree_before(self, a: [u8], a_at: Int, b: [u8], b_at: Int, end: Int) -> Bool {
-  every i in 0..end {
-    if @is_field_now(a, a_at, i) { a.get(a_at + i) == b.get(b_at + i) }
-  }
 }
 
 inline fn bytes_of(span: Span, memory: [u8], at: Int) -> [u8] {
