@@ -47,21 +47,18 @@ internal fn fullest_members(tree: Tree, geometry: Geometry) -> List<Int?> {
   active
 }
 
-// The coverage while the members around a node are active, or none if it isn't in any.
-internal fn Coverage.around(self, tree: Tree, id: Int) -> Coverage? {
+// Asks something of the coverage while the members around a node are active. For a node that isn't
+// in a member that's this coverage, which is lent because it may be too large to copy for each one.
+internal inline fn Coverage.around<T: Owned>(
+  self,
+  tree: Tree,
+  id: Int,
+  ask: fn(Coverage) -> T,
+) -> T {
   proved require @geometry.lays_out(tree)
-  claim (result is none) == (tree.activate(@active, id) is none)
-  claim if result is some(found) {
-    size = @geometry.record_size(tree)
-    found.geometry == @geometry
-      and found.active == tree.activate(@active, id)
-      and lie_within(found.guards, size)
-      and every offset in 0..size {
-        covers(found.guards, offset) != holds_data(tree, @geometry, root, offset, found.active)
-      }
-  }
 
-  Coverage.new(tree, @geometry, try tree.activate(@active, id))
+  active = tree.activate(@active, id) else return ask(self)
+  ask(Coverage.new(tree, @geometry, active))
 }
 
 // Whether `size` guard bytes come right after every instance of a node.

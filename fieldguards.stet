@@ -99,14 +99,14 @@ pub fn plan(shape: Shape, budget: Int, guard_size: GuardSize = 1, seed: u64 = 0)
   }
 
   checked = Tree.new(shape)
-  plain = Geometry.plain(checked)
-  plain_size = plain.record_size(checked)
+  plain_geometry = Geometry.plain(checked)
+  plain_size = plain_geometry.record_size(checked)
   if plain_size > budget { fail OverBudget { plain_size, budget } }
 
   ranked = ranking.rank(checked)
-  padding = Coverage.new(checked, plain, coverage.fullest_members(checked, plain))
+  plain = Coverage.new(checked, plain_geometry, coverage.fullest_members(checked, plain_geometry))
   guarded =
-    Coverage.new(checked, placement.place_guards(checked, padding, ranked, budget, guard_size))
+    Coverage.new(checked, placement.place_guards(checked, plain, ranked, budget, guard_size))
   size = guarded.geometry.record_size(checked)
   masks = GuardMasks.new(guarded.guards, size, seed)
   Layout {
@@ -114,15 +114,12 @@ pub fn plan(shape: Shape, budget: Int, guard_size: GuardSize = 1, seed: u64 = 0)
     alignment: checked.nodes[root].alignment,
     plain_size,
     guards: guarded.guards,
-    risks: ranked.map(
-      each => risks.assess_in_member(checked, each, padding, guarded)
-        else risks.assess(checked, each, padding, guarded)
-    ),
+    risks: ranked.map(each => risks.assess(checked, each, plain, guarded)),
     used: guarded.used,
     scores: ranking.scores_by_node(checked, ranked),
     tagged: if checked.nodes[root].holds_tags {
       TaggedRecords {
-        region: region_builder.region_of(checked, plain, guarded.geometry, root, size),
+        region: region_builder.region_of(checked, plain.geometry, guarded.geometry, root, size),
         salt: masks.salt,
       }
     } else {
@@ -130,7 +127,7 @@ pub fn plan(shape: Shape, budget: Int, guard_size: GuardSize = 1, seed: u64 = 0)
     },
     masks: masks,
     tree: checked,
-    plain,
+    plain: plain.geometry,
     guarded: guarded.geometry,
   }
 }

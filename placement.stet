@@ -10,22 +10,21 @@ import ./tree { Tree, max_size }
 // padding comes right after the array that the guard is for.
 data Site { node: Int, head_start: Int, has_padding: Bool }
 
-// `padding` is the plain layout.
+// Moves the fields of the `plain` layout apart, to make room for guards.
 internal fn place_guards(
   tree: Tree,
-  padding: Coverage,
+  plain: Coverage,
   ranked: [Ranked],
   budget: Int,
   guard_size: Int,
 ) -> Geometry {
-  require padding.geometry.record_size(tree) <= budget
-  proved require padding.geometry.lays_out(tree)
+  require plain.geometry.record_size(tree) <= budget
+  proved require plain.geometry.lays_out(tree)
   claim result.lays_out(tree), result.record_size(tree) <= budget
 
-  var geometry = copy padding.geometry
-  var sites = ranked.filter_map(each => match padding.around(tree, each.array) {
-    some(in_member) => site_for(tree, in_member, each.array)
-    none => site_for(tree, padding, each.array)
+  var geometry = copy plain.geometry
+  var sites = ranked.filter_map(each => {
+    plain.around(tree, each.array, coverage => site_for(tree, coverage, each.array))
   })
 
   // A new guard shifts the later fields, which could use up the padding after another array. So the
@@ -51,14 +50,14 @@ internal fn place_guards(
 // An array's guard goes right after it. Inside a plain union or a fixed record it can only go at
 // the end of that, where it still catches an overrun that gets out. There's no site if the array
 // has padding that can't be widened, because more data follows it there.
-fn site_for(tree: Tree, padding: Coverage, array: Int) -> Site? {
-  has_padding = padding.guard_size(tree, array) > 0
+fn site_for(tree: Tree, plain: Coverage, array: Int) -> Site? {
+  has_padding = plain.guard_size(tree, array) > 0
   rigid = tree.rigid_ancestor(array) else return Site { node: array, head_start: 0, has_padding }
 
-  outer = padding.geometry.instances(tree, rigid)
-  inner = padding.geometry.instances(tree, array)
+  outer = plain.geometry.instances(tree, rigid)
+  inner = plain.geometry.instances(tree, array)
   array_end = inner.end(inner.count / outer.count - 1)
-  head_start = padding.guard_bytes_between(array_end, outer.end(0))
+  head_start = plain.guard_bytes_between(array_end, outer.end(0))
   is_followed_by_data = head_start < outer.end(0) - array_end
   if has_padding and is_followed_by_data { return none }
 

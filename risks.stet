@@ -57,55 +57,40 @@ internal spec fn Risk.describes_while(
     and is_followed_while(tree, geometry, active, id, @guard_size)
 }
 
-// Assesses an array while its members are active. It's none if the array isn't in any.
-internal fn assess_in_member(
-  tree: Tree,
-  ranked: Ranked,
-  padding: Coverage,
-  guarded: Coverage,
-) -> Risk? {
-  proved require padding.geometry.lays_out(tree),
+// Assesses an array of the `guarded` layout, while any members that it's in are active.
+internal fn assess(tree: Tree, ranked: Ranked, plain: Coverage, guarded: Coverage) -> Risk {
+  proved require plain.geometry.lays_out(tree),
     guarded.geometry.lays_out(tree),
     0 <= ranked.array < tree.nodes.size
-  claim match tree.activate(guarded.active, ranked.array) {
-    some(active) => result is some(risk)
-      and risk.score == ranked.score
-      and risk.describes_while(tree, guarded.geometry, active, ranked.array)
-    none => result is none
-  }
-
-  after = try guarded.around(tree, ranked.array)
-  before = padding.around(tree, ranked.array) else panic("the array is in a member")
-  risk = assess(tree, ranked, before, after)
-  proof {
-    coverage.runs_are_free_bytes(tree, after.geometry, after.active, after.guards, ranked.array, 1)
-    coverage.runs_are_free_bytes(
-      tree, after.geometry, after.active, after.guards, ranked.array, risk.guard_size,
-    )
-  }
-
-  risk
-}
-
-internal fn assess(tree: Tree, ranked: Ranked, padding: Coverage, guarded: Coverage) -> Risk {
-  proved require padding.geometry.lays_out(tree),
-    guarded.geometry.lays_out(tree),
-    0 <= ranked.array < tree.nodes.size
-  claim result.describes(tree, guarded.geometry, guarded.guards, ranked.array)
   claim result.score == ranked.score
-
-  guard_size = guarded.guard_size(tree, ranked.array)
-  protection: Protection = if guard_size > 0 {
-    if padding.guard_size(tree, ranked.array) > 0 { :padding } else { :inserted }
-  } else {
-    if guarded.is_hemmed_in(tree, ranked.array) { :immovable } else { :over_budget }
+  claim match tree.activate(guarded.active, ranked.array) {
+    some(active) => result.describes_while(tree, guarded.geometry, active, ranked.array)
+    none => result.describes(tree, guarded.geometry, guarded.guards, ranked.array)
   }
 
-  Risk {
-    path: tree.path(ranked.array),
-    score: ranked.score,
-    victim: ranked.victim.map(victim => tree.path(victim)),
-    protection,
-    guard_size,
-  }
+  array = ranked.array
+  had_padding = plain.around(tree, array, before => before.guard_size(tree, array) > 0)
+  guarded.around(tree, array, after => {
+    guard_size = after.guard_size(tree, array)
+    protection: Protection = if guard_size > 0 {
+      if had_padding { :padding } else { :inserted }
+    } else {
+      if after.is_hemmed_in(tree, array) { :immovable } else { :over_budget }
+    }
+
+    proof if tree.activate(guarded.active, array) is not none {
+      coverage.runs_are_free_bytes(tree, after.geometry, after.active, after.guards, array, 1)
+      coverage.runs_are_free_bytes(
+        tree, after.geometry, after.active, after.guards, array, guard_size,
+      )
+    }
+
+    Risk {
+      path: tree.path(array),
+      score: ranked.score,
+      victim: ranked.victim.map(victim => tree.path(victim)),
+      protection,
+      guard_size,
+    }
+  })
 }
