@@ -18,6 +18,12 @@ import ./tree { max_size }
 const fixed_bits: u64 = 0x8281_8281_8281_8281
 const varied_bits: u64 = 0x7c7c_7c7c_7c7c_7c7c
 
+// Text, zeros and 0xff never match such a byte, and a fill with one value never matches two in a
+// row. `offset` is from the start of the record.
+pub spec fn stands_out(byte: u8, offset: Int) -> Bool {
+  0x80 <= byte < 0xff and (byte & 3) == if offset % 2 == 0 { 1 } else { 2 }
+}
+
 // `mask` has 0xff for each of the word's guard bytes.
 data Word { offset: Size, mask: u64, key: u64 }
 
@@ -51,9 +57,7 @@ pub spec fn GuardMasks.expected(self, at: Size, offset: Int) -> u8? {
   opaque
 
   claim (result is not none) == (0 <= offset < @record_size and @is_guard(offset))
-  claim if result is some(byte) {
-    0x80 <= byte < 0xff and (byte & 3) == if offset % 2 == 0 { 1 } else { 2 }
-  } by {
+  claim if result is some(byte) { stands_out(byte, offset) } by {
     guard_bytes_stand_out(@salt, at, offset - offset % 8, 0, offset % 8)
   }
 

@@ -36,12 +36,7 @@ pub spec fn Layout.expected(self, at: Int, count: Int, index: Int) -> u8? {
   }
 
   claim if result is not none { at <= index < at + count * @size }
-
-  // Text, zeros and 0xff never match a guard byte, and a fill with one value never matches two in
-  // a row.
-  claim if result is some(byte) {
-    0x80 <= byte < 0xff and (byte & 3) == if offset % 2 == 0 { 1 } else { 2 }
-  }
+  claim if result is some(byte) { patterns.stands_out(byte, offset) }
 
   end = at + count * @size
   if 0 <= at <= end <= max_size { @masks.expected_in(at, end, index) } else { none }

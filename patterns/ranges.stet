@@ -22,10 +22,6 @@ pub spec fn Pattern.expected(self, offset: Int) -> u8 {
   byte_of(word_at(offset - lane, 0).pattern(@stamp), lane)
 }
 
-pub spec fn stands_out(byte: u8, offset: Int) -> Bool {
-  0x80 <= byte < 0xff and (byte & 3) == if offset % 2 == 0 { 1 } else { 2 }
-}
-
 pub inline fn Pattern.byte(self, offset: Size) -> u8 {
   claim result == @expected(offset)
 
