@@ -66,6 +66,7 @@ data Piece { in_value: Int, in_record: Int, size: Int }
 
 // `salt` is that of the layout's masks. There's a `roster` if the place is itself a tagged union.
 data Unions { region: Region, salt: u64, roster: Roster? }
+  where (roster?.names.size else 0) <= region.member_count()
 
 // The names and numbers of a tagged union's members, in their declared order.
 data Roster { names: List<Text>, numbering: Frozen<Numbering> }
@@ -259,7 +260,7 @@ pub fn Place.write(self, edit memory: [u8], at: Int, value: [u8]) fails TooLong 
   if value.size > @size { fail TooLong { size: value.size, room: @size } }
   @check_active(memory, at)
   if @unions is some(unions) {
-    return @write_unions(unions, edit memory, at, value, is_switch: false)
+    return @assign(unions, edit memory, at, tagged.unpack(unions.region, value))
   }
 
   for piece in @pieces {
@@ -286,19 +287,13 @@ spec fn Place.keeps_damage(self, unions: Unions, before: [u8], after: [u8], at: 
     }
 }
 
-fn Place.write_unions(
-  self,
-  unions: Unions,
-  edit memory: [u8],
-  at: Size,
-  value: [u8],
-  is_switch: Bool,
-) fails Refusal {
+// Gives the place the tags and data of `source`, which is laid out as the place is in its record.
+fn Place.assign(self, unions: Unions, edit memory: [u8], at: Size, source: [u8]) fails Refusal {
   proved require @unions == unions, at <= memory.size - @record_size
+  proved require source.size == unions.region.size, not tagged.has_bad_tag(unions.region, source)
   claim if fails { memory == old memory }
   claim @keeps_damage(unions, old memory, memory, at)
 
-  source = tagged.unpack(unions.region, value, is_switch)
   pattern = Pattern.new(unions.salt, at)
   tagged.assign(unions.region, edit memory[at..at + @record_size], @offset, pattern, source)
 }
@@ -347,8 +342,7 @@ pub fn Place.switch(self, edit memory: [u8], at: Int, member: Str) fails Refusal
   (unions, roster) = @as_tagged_union()
   position = roster.names.find_where(name => name == member) else fail :no_such_member(member)
   @check_active(memory, at)
-  tag = u64(roster.numbering.numbers[position]).le_bytes()
-  @write_unions(unions, edit memory, at, tag, is_switch: true)
+  @assign(unions, edit memory, at, tagged.fresh_member(unions.region, position))
 }
 
 fn Place.as_tagged_union(self) -> (read Unions, read Roster) fails Refusal {

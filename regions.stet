@@ -82,6 +82,21 @@ pub fn Region.new(used: [Segment], size: Size, plain_size: Size) -> Region {
   Region { size, plain_size, segments }
 }
 
+// How many members the tagged union at the region's start has, or 0 if there's none there.
+pub fn Region.member_count(self) -> Int {
+  if @segments[0].content is :union(choice) { choice.members.size } else { 0 }
+}
+
+// Puts a member's number in that union's tag, and returns where the tag ends.
+internal inline fn Region.name_member(self, edit bytes: [u8], position: Int) -> Int {
+  proved require 0 <= position < @member_count(), bytes.size == @size
+  claim @names_member(bytes, position), result == @first_tag_end()
+
+  :union(choice) = @segments[0].content else panic("the region has members")
+  write_tag(edit bytes, 0, choice.tag_size(), choice.numbering.numbers[position])
+  choice.tag_size()
+}
+
 // What the byte at `offset` is, by the tags in `bytes`.
 pub spec fn Region.role(self, bytes: [u8], offset: Int) -> Role {
   opaque

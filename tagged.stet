@@ -452,9 +452,8 @@ internal fn pack(region: Region, bytes: [u8]) -> List<u8> {
   value
 }
 
-// The reverse of `pack`, with zeros for the guards. A value that's short is followed by zeros. For
-// a switch it's just the outermost tag, and the tags after that name their first members.
-internal fn unpack(region: Region, value: [u8], is_switch: Bool) -> List<u8> fails Refusal {
+// The reverse of `pack`, with zeros for the guards. A value that's short is followed by zeros.
+internal fn unpack(region: Region, value: [u8]) -> List<u8> fails Refusal {
   claim if succeeds {
     result.size == region.size and not has_bad_tag(region, result)
   }
@@ -463,9 +462,7 @@ internal fn unpack(region: Region, value: [u8], is_switch: Bool) -> List<u8> fai
   while offset < region.size {
     // Until a tag is copied it holds 0, which may name no member.
     run = region.run_at(bytes, offset, edit hints)
-    if is_switch and offset > 0 {
-      if run.role is :tag | :bad_tag { name_first_member(edit bytes, run) }
-    } else if run.role is :tag | :bad_tag | :field {
+    if run.role is :tag | :bad_tag | :field {
       given = value[min(run.in_plain, value.size)..].first_items(run.end - run.start)
       bytes[run.start..run.start + given.size].copy_from(given)
     }
@@ -474,5 +471,44 @@ internal fn unpack(region: Region, value: [u8], is_switch: Bool) -> List<u8> fai
   }
 
   if first_bad_tag(region, bytes) is some(tag) { fail :bad_tag_in_value(tag.in_plain) }
+  bytes
+}
+
+// The bytes of a tagged union whose member at `position` has been started afresh. The tags inside
+// that member name their first members, and the fields and guards are zeros.
+internal fn fresh_member(region: Region, position: Int) -> List<u8> {
+  proved require 0 <= position < region.member_count()
+  claim result.size == region.size, not has_bad_tag(region, result)
+
+  var bytes = List.filled(region.size, u8(0)), hints = Hints {}
+  tag_end = region.name_member(edit bytes, position)
+  var offset = tag_end
+  while offset < region.size {
+    invariant bytes.size == region.size, offset >= tag_end, region.names_member(bytes, position)
+    invariant every i in 0..offset {
+      if region.tag_at(bytes, i) is some(tag) {
+        tag.end <= offset and (i < tag_end or tag.names_first_member(bytes))
+      }
+    }
+
+    spec before = bytes
+    run = region.run_at(bytes, offset, edit hints)
+    prove if run.role is :tag | :bad_tag {
+      region.tag_at(bytes, run.start) is not none and run.start == offset
+    }
+
+    if run.role is :tag | :bad_tag { name_first_member(edit bytes, run) }
+    prove every i in 0..run.end { region.tag_at(bytes, i) == region.tag_at(before, i) } by {
+      regions.earlier_tags_decide(region, before, bytes, i)
+    }
+
+    offset = run.end
+  }
+
+  prove every i in 0..region.size { region.role(bytes, i) is not :bad_tag } by {
+    regions.tag_has_role(region, bytes, i)
+    regions.named_member_is_sound(region, bytes, position)
+  }
+
   bytes
 }

@@ -175,3 +175,20 @@ proof fn tag_is_decided(region: Region, a: [u8], b: [u8], base: Int, index: Int)
     }
   }
 }
+
+// Whether the region starts with a tagged union, whose tag names its member at `position`.
+pub spec fn Region.names_member(self, bytes: [u8], position: Int) -> Bool {
+  @segments[0].content is :union(choice)
+    and choice.numbering.numbers.get(position) == number_at(bytes, 0, choice.tag_size())
+}
+
+pub spec fn Region.first_tag_end(self) -> Int {
+  if @segments[0].content is :union(choice) { choice.tag_size() } else { 0 }
+}
+
+pub proof fn named_member_is_sound(region: Region, bytes: [u8], position: Int) {
+  require region.names_member(bytes, position)
+  claim every i in 0..region.first_tag_end() { region.role(bytes, i) is :tag }
+
+  segment_has_roles(region, bytes, 0, 0)
+}
