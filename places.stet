@@ -139,6 +139,16 @@ fn follow(tree: Tree, geometry: Geometry, path: Str, edit members: List<Member>)
     invariant is_part_of_record(tree, geometry, id, offset)
     invariant 0 <= number < instance_count(tree, id), geometry.start_of(tree, id, number) == offset
 
+    // A tagged union's members are named as its own fields, but they lie in its body.
+    kind = tree.nodes[id].kind
+    start = offset
+    if kind is :tagged(union) {
+      id = union.body
+      offset += geometry.extents[id].offset
+      prove is_part_of_record(tree, geometry, id, offset)
+      prove 0 <= number < instance_count(tree, id), geometry.start_of(tree, id, number) == offset
+    }
+
     node = tree.nodes[id]
     if node.kind is :array(count) {
       (digits, after) = (try rest.strip_prefix("[")).cut(']')
@@ -149,25 +159,21 @@ fn follow(tree: Tree, geometry: Geometry, path: Str, edit members: List<Member>)
       offset += index * (geometry.extents[id].size / count)
       id = node.children[0]
       rest = try after
-      continue
-    }
-
-    named = if rest.size == path.size { rest } else { try rest.strip_prefix(".") }
-    name = named[..named.find_in_or_end(path_marks)]
-    rest = named[name.size..]
-    if node.kind is :tagged(union) {
-      position = try tree.members(union).find_where(member => tree.nodes[member].name == name)
-      members.push(Member {
-        path: path[..path.size - rest.size],
-        number: union.numbering.numbers[position],
-        numbering: union.numbering,
-        tag_offset: offset,
-      })
-
-      id = tree.members(union)[position]
-      offset += geometry.extents[union.body].offset
     } else {
-      id = try node.children.first_where(child => tree.nodes[child].name == name)
+      named = if rest.size == path.size { rest } else { try rest.strip_prefix(".") }
+      name = named[..named.find_in_or_end(path_marks)]
+      position = try node.children.find_where(child => tree.nodes[child].name == name)
+      rest = named[name.size..]
+      if kind is :tagged(union) {
+        members.push(Member {
+          path: path[..path.size - rest.size],
+          number: union.numbering.numbers[position],
+          numbering: union.numbering,
+          tag_offset: start,
+        })
+      }
+
+      id = node.children[position]
       offset += geometry.extents[id].offset
     }
   }

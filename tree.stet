@@ -79,7 +79,10 @@ pub spec fn is_complete(nodes: [Node], id: Int) -> Bool {
     :scalar(_) => node.scalar_size > 0 and children.is_empty()
     :array(count) => count > 0 and children.size == 1
     :group(_) => children.size > 0
-    :tagged(union) => children.size == 2 and children[0] == union.tag and children[1] == union.body
+    :tagged(union) => node.holds_tags
+      and children.size == 2
+      and children[0] == union.tag
+      and children[1] == union.body
   }
 
   has_contents
@@ -229,6 +232,7 @@ fn Draft.add_tag_and_members(edit self, id: Int, tag_size: Int, members: [Field]
       and every other in 0..id { @nodes[other] == (old @nodes)[other] }
   }
 
+  @nodes[id].holds_tags = true
   inside = @context_inside(id)
   (tag, body) = (id + 1, id + 2)
   @nodes.push(Node {
@@ -245,6 +249,7 @@ fn Draft.add_tag_and_members(edit self, id: Int, tag_size: Int, members: [Field]
   @nodes[id].kind = :tagged(TaggedUnion { tag, body, numbering: Frozen.of(numbering) })
   @adopt(id, tag, tag_size)
   @adopt(id, body, @nodes[body].alignment)
+  prove is_complete(@nodes, id)
 }
 
 pub const path_marks = ascii_set(".[]")
