@@ -29,8 +29,9 @@ fn used_segments(tree: Tree, plain: Geometry, guarded: Geometry, id: Int) -> Lis
   plain_size = plain.extents[id].size
   var segments = List<Segment>()
   match node.kind {
-    // Nothing moves in these, so the two layouts agree.
-    :scalar(_) | :group(:union) => for span in spans.used_spans(tree, guarded, id) {
+    :scalar(_) => segments.push(Segment { offset: 0, size, content: :field })
+    // Nothing moves in a plain union, so the two layouts agree.
+    :group(:union) => for span in spans.used_spans(tree, guarded, id) {
       segments.push(Segment {
         offset: span.offset,
         size: span.size,
@@ -93,7 +94,11 @@ fn choice_of(
     Segment { offset: shift + span.offset, size: span.size, content: :overlaid }
   })
 
-  Choice { numbering: union.numbering, members, unknown: Region.new(overlaid, room, plain_size) }
+  Choice {
+    numbering: union.numbering.value,
+    members,
+    unknown: Region.new(overlaid, room, plain_size),
+  }
 }
 
 // Appends segments, and joins fields that touch in both layouts.
