@@ -42,14 +42,14 @@ fn best_time(layout: Layout, memory: [u8]) -> Duration {
   best
 }
 
-fn letters() -> List<Field> {
-  letter = record([
+fn mail_members() -> List<Field> {
+  mail = record([
     field("from", array(char, 16)),
     field("to", array(char, 16)),
     field("text", array(char, 24)),
   ])
 
-  List.filled_by(200, number => field("m{number}", letter))
+  List.filled_by(200, number => field("m{number}", mail))
 }
 
 fn scan_wiped(shape: Shape, count: Int, report_count: Int) {
@@ -155,8 +155,8 @@ fn scan_wide_anywhere() {
 fn main() {
   [name] = Env.args() else panic("give one of {Case.all}")
   match Case.from_name(name) else panic("give one of {Case.all}") {
-    :wiped_tagged_union => scan_wiped(tagged_union(1, letters()), 300_000, 1_200_000)
-    :wiped_plain_union => scan_wiped(union(letters()), 100_000, 100_000)
+    :wiped_tagged_union => scan_wiped(tagged_union(1, mail_members()), 300_000, 1_200_000)
+    :wiped_plain_union => scan_wiped(union(mail_members()), 100_000, 100_000)
     :lone_guard => scan_lone_guard()
     :wide_record => scan_wide_record()
     :wide_anywhere => scan_wide_anywhere()

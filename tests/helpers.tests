@@ -22,7 +22,21 @@ pub fn guards_now(layout: Layout, memory: [u8], at: Int) -> Text {
   layout.guards_now(memory, at).map(guard => "{guard.offset}-{guard.end() - 1}").join(" ")
 }
 
+// Why a shape can't be planned.
 pub fn refusal_of(shape: Shape) -> Text {
   _ = plan(shape, 9999) catch e { return "{e}" }
   "accepted"
+}
+
+// Each array's path, protection and guard size, riskiest first.
+pub fn protections_of(layout: Layout) -> List<Text> {
+  layout.risks.map(risk => "{risk.path} {risk.protection.name} {risk.guard_size}")
+}
+
+// Each report of a scan, as its offset and its suspects, such as "24: name@16 id@16".
+pub fn suspects_in(layout: Layout, memory: [u8]) -> List<Text> {
+  layout.scan(memory, 0, memory.size / layout.size).map(damage => {
+    names = damage.suspects.map(suspect => "{suspect.path}@{suspect.record_at}")
+    "{damage.guard.offset}: {names.join(" ")}"
+  })
 }

@@ -53,14 +53,14 @@ test "an overrun's origin counts toward the eight" {
   expect leaves_others_out(guard) == (member_count == 8)
 }
 
-fn letters() -> List<Field> {
-  letter = record([
+fn mail_members() -> List<Field> {
+  mail = record([
     field("from", array(char, 16)),
     field("to", array(char, 16)),
     field("text", array(char, 24)),
   ])
 
-  List.filled_by(200, number => field("m{number}", letter))
+  List.filled_by(200, number => field("m{number}", mail))
 }
 
 fn in_first_members(count: Int, name: Str) -> List<Text> {
@@ -68,7 +68,7 @@ fn in_first_members(count: Int, name: Str) -> List<Text> {
 }
 
 test "a wiped tagged union of 200 members has eight suspects for each guard" {
-  layout = plan(tagged_union(1, letters()), 64)
+  layout = plan(tagged_union(1, mail_members()), 64)
   expect layout.size == 60
   report = layout.scan(List.filled(60, u8(0xff)), 0)
   expect report.map(damage => damage.guard.offset) == [0, 17, 34, 59]
@@ -81,7 +81,7 @@ test "a wiped tagged union of 200 members has eight suspects for each guard" {
 }
 
 test "so has a wiped plain union" {
-  layout = plan(union(letters()), 64)
+  layout = plan(union(mail_members()), 64)
   expect layout.size == 57
   [damage] = layout.scan(List.filled(57, u8(0xff)), 0) else panic("there's one guard")
   expect damage.bytes.map(byte => byte.offset) == [56]

@@ -58,20 +58,21 @@ fn make(call: Call, at: Int) {
   }
 }
 
-fn panics(call: Call, at: Int) -> Bool {
+fn panics<E: Copy + Owned>(call: fn() fails E) -> Bool fails E {
   sim.allow_panics(1)
-  tasks.isolated(() => make(call, at)) catch tasks.StopReport(_) { return true }
+  tasks.isolated(() => call()) catch tasks.StopReport(_) { return true }
   false
 }
 
 test "a record that sticks out of the memory by one byte is a panic" {
   call = each(Call.all)
-  expect [-1, 0, 30, 31].map(at => panics(call, at)) == [true, false, false, true]
+  expect [-1, 0, 30, 31].map(at => panics(() => make(call, at))) == [true, false, false, true]
 }
 
 test "a copy between records that partly overlap is a panic" {
   at = each(0..=20)
-  expect panics(each(Call.copy_to, :copy_from), at) == (at is not 0 | 10 | 20)
+  call = each(Call.copy_to, :copy_from)
+  expect panics(() => make(call, at)) == (at is not 0 | 10 | 20)
 }
 
 type TaggedCall = switch | active_member | guards_now
@@ -87,13 +88,8 @@ fn make_tagged(call: TaggedCall, at: Int) {
   }
 }
 
-fn tagged_panics(call: TaggedCall, at: Int) -> Bool {
-  sim.allow_panics(1)
-  tasks.isolated(() => make_tagged(call, at)) catch tasks.StopReport(_) { return true }
-  false
-}
-
 test "the calls on a tagged union check that its record is in the memory too" {
   call = each(TaggedCall.all)
-  expect [-1, 0, 30, 31].map(at => tagged_panics(call, at)) == [true, false, false, true]
+  expect [-1, 0, 30, 31].map(at => panics(() => make_tagged(call, at)))
+    == [true, false, false, true]
 }

@@ -2,19 +2,19 @@ import fieldguards { BadShape, plan }
 import random
 import ../shapes { Field, Grouping, Shape, array, field, int8, record, tagged_union }
 import ./helpers { place_of, refusal_of }
-import ./messages { letters }
+import ./sample_shapes { partly_numbered }
 import ./model { first_misnumbered, parts_of, random_number, random_shape, size_of, with_numbers }
 
 test "a number that's negative, too large or repeated is refused, and its member is named" {
-  expect refusal_of(letters(d: 6)) == "d has the same number as an earlier member"
-  expect refusal_of(letters(d: 256)) == "d has a number that's too large for its tag"
-  expect refusal_of(letters(d: -1)) == "d has a negative number"
-  expect refusal_of(letters(d: 254)) == "accepted"
+  expect refusal_of(partly_numbered(d: 6)) == "d has the same number as an earlier member"
+  expect refusal_of(partly_numbered(d: 256)) == "d has a number that's too large for its tag"
+  expect refusal_of(partly_numbered(d: -1)) == "d has a negative number"
+  expect refusal_of(partly_numbered(d: 254)) == "accepted"
 }
 
 test "so is a number that follows from the member before" {
-  expect refusal_of(letters(d: 4)) == "e has the same number as an earlier member"
-  expect refusal_of(letters(d: 255)) == "e has a number that's too large for its tag"
+  expect refusal_of(partly_numbered(d: 4)) == "e has the same number as an earlier member"
+  expect refusal_of(partly_numbered(d: 255)) == "e has a number that's too large for its tag"
 }
 
 fn member(name: Str, number: Int) -> Field { field(name, int8).numbered(number) }
@@ -58,7 +58,7 @@ test "a number on anything but a member of a tagged union is refused" {
     flaw: :stray_number,
   }
 
-  expect plan(record([field("u", letters()).numbered(1)]), 99) fails BadShape {
+  expect plan(record([field("u", partly_numbered()).numbered(1)]), 99) fails BadShape {
     path: "u",
     flaw: :stray_number,
   }

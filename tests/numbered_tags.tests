@@ -1,7 +1,7 @@
 import fieldguards { Layout, Refusal, Span, plan }
 import ../shapes { array, field, int32, int8, record, tagged_union }
 import ./helpers { changed_offsets, fresh, guards_now, place_of }
-import ./messages { address, letters }
+import ./sample_shapes { address, partly_numbered }
 
 fn addresses() -> Layout { plan(address(), 22) }
 
@@ -71,7 +71,7 @@ test "a number in a gap names no member, and another member's is believed" {
 }
 
 test "a member with no number has one more than the member before it" {
-  layout = plan(letters(), 2)
+  layout = plan(partly_numbered(), 2)
   var memory = fresh(layout, 1), tags = List<u8>()
   for name in ["a", "b", "c", "d", "e"] {
     place_of(layout, "").switch(edit memory, 0, name)

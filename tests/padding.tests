@@ -1,5 +1,6 @@
 import fieldguards { Layout, OverBudget, plan }
 import ../shapes { array, char, field, fixed, int16, int32, int64, record, union }
+import ./helpers { protections_of }
 
 fn guards_of(layout: Layout) -> List<(Int, Int)> {
   layout.guards.map(guard => (guard.offset, guard.size))
@@ -29,10 +30,6 @@ test "a huge array without padding costs nothing to plan" {
 test "a budget below the plain size is refused" {
   budget = each(Int.min_value(), 0, 7)
   expect plan(int64, budget) fails OverBudget { plain_size: 8, .. }
-}
-
-fn protections_of(layout: Layout) -> List<Text> {
-  layout.risks.map(risk => "{risk.path} {risk.protection.name} {risk.guard_size}")
 }
 
 test "an array that no padding follows is listed as unguarded" {

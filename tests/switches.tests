@@ -1,19 +1,17 @@
-import fieldguards { Layout, Refusal, Suspect, plan }
+import fieldguards { Refusal, Suspect, plan }
 import ../shapes { array, char, field, record, tagged_union }
 import ./helpers { changed_offsets, fresh, guards_now, place_of }
-import ./messages { message, named_message, nested }
-
-fn messages() -> Layout { plan(message(), 80) }
+import ./sample_shapes { message, message_layout, named_message, nested }
 
 // A login at 0, and a chat at 80.
 fn login_and_chat() -> List<u8> {
-  var memory = fresh(messages(), 2)
-  place_of(messages(), "").switch(edit memory, 80, "chat")
+  var memory = fresh(message_layout(), 2)
+  place_of(message_layout(), "").switch(edit memory, 80, "chat")
   memory
 }
 
 test "a switch changes the guards, raises no alarm, and starts its member afresh" {
-  layout = messages()
+  layout = message_layout()
   whole = place_of(layout, "")
   var memory = login_and_chat()
   place_of(layout, "chat.text").write(edit memory, 80, "x".repeat(64))
@@ -38,10 +36,10 @@ type Change = switch | copy_record | write
 
 // Makes the record at 0 a chat, like the one at 80.
 fn make_a_chat(edit memory: [u8], change: Change) {
-  whole = place_of(messages(), "")
+  whole = place_of(message_layout(), "")
   match change {
     :switch => whole.switch(edit memory, 0, "chat")
-    :copy_record => messages().copy_record(edit memory, 0, 80)
+    :copy_record => message_layout().copy_record(edit memory, 0, 80)
     :write => whole.write(edit memory, 0, whole.read(memory, 80))
   }
 }
@@ -58,12 +56,13 @@ test "a damaged byte that stays a guard stays damaged" {
   var memory = login_and_chat()
   memory[72] = 0
   make_a_chat(edit memory, each(Change.all))
-  expect changed_offsets(messages(), memory) == [72]
-  expect messages().scan(memory, 0, 2)[0].suspects[0] == Suspect { record_at: 0, path: "chat.text" }
+  expect changed_offsets(message_layout(), memory) == [72]
+  expect message_layout().scan(memory, 0, 2)[0].suspects[0]
+    == Suspect { record_at: 0, path: "chat.text" }
 }
 
 test "a copy and then a move take the member along" {
-  layout = messages()
+  layout = message_layout()
   whole = place_of(layout, "")
   var memory = login_and_chat()
   memory.grow_to(243, 0)
@@ -129,7 +128,7 @@ test "a tag holds its member's number, little-endian" {
     and layout.is_intact(memory, 0)
 }
 
-fn refusal(path: Str, member: Str) -> Text {
+fn switch_refusal(path: Str, member: Str) -> Text {
   layout = plan(named_message(), 88)
   var memory = fresh(layout, 1)
   place_of(layout, path).switch(edit memory, 0, member) catch e { return "{e}" }
@@ -137,6 +136,6 @@ fn refusal(path: Str, member: Str) -> Text {
 }
 
 test "only a tagged union can be switched, and only to a member" {
-  expect refusal(each("", "name", "body.login"), "user") == "the place isn't a tagged union"
-  expect refusal("body", "logout") == "the union has no member named logout"
+  expect switch_refusal(each("", "name", "body.login"), "user") == "the place isn't a tagged union"
+  expect switch_refusal("body", "logout") == "the union has no member named logout"
 }

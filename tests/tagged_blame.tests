@@ -1,22 +1,14 @@
 import fieldguards { Layout, Span, plan }
-import ../shapes { Shape, array, char, field, int8, int32, record, tagged_union }
-import ./helpers { changed_offsets, fresh, place_of }
-import ./messages { message, named_message }
-
-// Each damage's offset and suspects.
-fn report(layout: Layout, memory: [u8]) -> List<Text> {
-  layout.scan(memory, 0, memory.size / layout.size).map(damage => {
-    names = damage.suspects.map(suspect => "{suspect.path}@{suspect.record_at}")
-    "{damage.guard.offset}: {names.join(" ")}"
-  })
-}
+import ../shapes { Shape, array, char, field, int32, int8, record, tagged_union }
+import ./helpers { changed_offsets, fresh, place_of, suspects_in }
+import ./sample_shapes { message, message_layout, named_message }
 
 test "an overrun inside the active member is reported, and no other member is suspected" {
-  layout = plan(message(), 80)
+  layout = message_layout()
   var memory = fresh(layout, 2)
   memory[8..32].fill('A')
   expect changed_offsets(layout, memory) == List.filled_by(8, index => 24 + index)
-  expect report(layout, memory) == ["24: login.user@0"]
+  expect suspects_in(layout, memory) == ["24: login.user@0"]
 }
 
 test "a tag that names no member is reported at its offset" {
@@ -42,7 +34,7 @@ test "a long overrun is traced back through a tag, whose union is scanned as a p
   layout = plan(named_message(), 96)
   var memory = fresh(layout, 1)
   memory[..89].fill('A')
-  expect report(layout, memory) == [
+  expect suspects_in(layout, memory) == [
     "8: name@0",
     "16: name@0",
     "20: name@0 body@0",
@@ -54,13 +46,13 @@ test "a bad tag with no field right before it still has a suspect" {
   guarded = plan(named_message(), 96)
   var memory = fresh(guarded, 1)
   memory[16] = 2
-  expect report(guarded, memory) == ["16: name@0"]
+  expect suspects_in(guarded, memory) == ["16: name@0"]
 
   layout = plan(record([field("body", message())]), 80)
   memory = fresh(layout, 2)
   at = each(0, 80)
   memory[at] = 2
-  expect report(layout, memory) == ["{at}: body@{at}"]
+  expect suspects_in(layout, memory) == ["{at}: body@{at}"]
 }
 
 // This is 5 bytes. Only `small` has a guard, at 2 to 4.
@@ -83,23 +75,23 @@ fn damaged_values(layout: Layout, tags: [u8]) -> List<u8> {
 
 test "an earlier record's array is suspected only if it's active, however far back it is" {
   layout = plan(value(), 5)
-  expect report(layout, damaged_values(layout, [0, 1, 1, 2])) == ["17: text@0 small@15"]
-  expect report(layout, damaged_values(layout, [0, 0, 1, 2])) == ["17: text@5 small@15"]
-  expect report(layout, damaged_values(layout, [0, 2, 1, 2])) == ["17: small@15"]
+  expect suspects_in(layout, damaged_values(layout, [0, 1, 1, 2])) == ["17: text@0 small@15"]
+  expect suspects_in(layout, damaged_values(layout, [0, 0, 1, 2])) == ["17: text@5 small@15"]
+  expect suspects_in(layout, damaged_values(layout, [0, 2, 1, 2])) == ["17: small@15"]
   expect layout.scan(damaged_values(layout, [0, 1, 1, 2]), 5, 3)[0].suspects.size == 1
 }
 
 test "so is an earlier element's" {
   layout = plan(array(value(), 4), 20)
-  expect report(layout, damaged_values(layout, [0, 1, 1, 2])) == ["17: [0].text@0 [3].small@0"]
-  expect report(layout, damaged_values(layout, [0, 2, 1, 2])) == ["17: [3].small@0"]
+  expect suspects_in(layout, damaged_values(layout, [0, 1, 1, 2])) == ["17: [0].text@0 [3].small@0"]
+  expect suspects_in(layout, damaged_values(layout, [0, 2, 1, 2])) == ["17: [3].small@0"]
 }
 
 test "an unguarded array that overruns the next record's tag is blamed for it" {
   layout = plan(value(), 5)
   var memory = fresh(layout, 2)
   memory[1..6].fill('A')
-  expect report(layout, memory) == ["5: text@0"]
+  expect suspects_in(layout, memory) == ["5: text@0"]
 }
 
 test "a tag inside a union whose own tag is bad means nothing" {
@@ -110,7 +102,7 @@ test "a tag inside a union whose own tag is bad means nothing" {
   memory[4] = each(0, 9)
   layout.arm(edit memory, 0)
   memory[9] = 0
-  expect report(layout, memory) == ["0: @0", "8: inner.a@0 inner.b@0 n@0"]
+  expect suspects_in(layout, memory) == ["0: @0", "8: inner.a@0 inner.b@0 n@0"]
 }
 
 test "the search goes on past records that have the same members, to an array that's new" {
@@ -122,7 +114,8 @@ test "the search goes on past records that have the same members, to an array th
     ]),
     5,
   )
-  expect report(layout, damaged_values(layout, [0, 1, 1, 2])) == ["17: common@10 rare@0 small@15"]
+  expect suspects_in(layout, damaged_values(layout, [0, 1, 1, 2]))
+    == ["17: common@10 rare@0 small@15"]
 }
 
 // Its tag is followed by a guard, at 1 to 3.
@@ -137,5 +130,6 @@ test "a bad tag that's the origin of an overrun, and is right before the guard, 
     "the guard changed at 1, probably by an overrun of the record at 0",
   ]
 
-  expect report(plan(record([field("v", number_or_char())]), 8), memory) == ["0: v@0", "1: v@0"]
+  expect suspects_in(plan(record([field("v", number_or_char())]), 8), memory)
+    == ["0: v@0", "1: v@0"]
 }

@@ -1,17 +1,17 @@
 import fieldguards { plan }
 import ../shapes { array, char, field, record }
 import ./helpers { fresh, guards_now }
-import ./messages { message, named_message, nested }
+import ./sample_shapes { message_layout, named_message, nested }
 
 test "initializing makes every first member active, and guards the bytes that it leaves" {
-  layout = plan(message(), 80)
+  layout = message_layout()
   memory = fresh(layout, 2)
   expect guards_now(layout, memory, 80) == "4-7 24-31 40-79" and layout.is_intact(memory, 0, 2)
   expect guards_now(plan(nested(), 10), fresh(plan(nested(), 10), 1), 0) == "9-9"
 }
 
 test "arming keeps the members, and sets their guards" {
-  layout = plan(message(), 80)
+  layout = message_layout()
   var memory = List.filled(160, u8(0))
   memory[80] = 1
   layout.arm(edit memory, 0, 2)
@@ -38,7 +38,7 @@ test "a tag that names no member is damage, and its union has a plain one's guar
 }
 
 test "a tag that's overwritten with another member's number is believed" {
-  layout = plan(message(), 80)
+  layout = message_layout()
   var memory = fresh(layout, 1)
   memory[0] = 1
   expect guards_now(layout, memory, 0) == "4-7 72-75" and layout.is_intact(memory, 0)

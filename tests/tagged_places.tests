@@ -1,7 +1,7 @@
 import fieldguards { TooLong, plan }
 import ../shapes { array, char, field, tagged_union }
 import ./helpers { changed_offsets, fresh, guards_now, place_of }
-import ./messages { message, named_message, nested }
+import ./sample_shapes { message, named_message, nested }
 
 test "the active member's fields are read and written, and no other member's are" {
   layout = plan(array(message(), 2), 160)

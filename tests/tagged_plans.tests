@@ -1,9 +1,9 @@
 import fieldguards { BadShape, Layout, plan }
 import ../shapes {
-  Field, Shape, array, char, field, fixed, int16, int32, int64, packed, record, tagged_union, union,
+  Field, array, char, field, fixed, int16, int32, int64, packed, record, tagged_union, union,
 }
-import ./helpers { place_of, refusal_of }
-import ./messages { message, named_message, nested }
+import ./helpers { place_of, protections_of, refusal_of }
+import ./sample_shapes { message, named_message, nested }
 
 test "a tagged union is laid out as its tag, and then a union of its members" {
   expect plan(message(), 80).plain_size == 80 and plan(nested(), 9).plain_size == 9
@@ -54,10 +54,6 @@ test "members are checked as fields are" {
   expect refusal_of(record([field("u", tagged_union(1, []))])) == "u has no bytes"
   expect refusal_of(record([field("u", tagged_union(1, members(1) + members(1)))]))
     == "u.m0 is declared twice"
-}
-
-fn protections_of(layout: Layout) -> List<Text> {
-  layout.risks.map(risk => "{risk.path} {risk.protection.name} {risk.guard_size}")
 }
 
 fn offsets_of(layout: Layout, paths: [Str]) -> List<Int> {

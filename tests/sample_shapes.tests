@@ -1,4 +1,5 @@
-// The shapes that the examples of tagged unions share.
+// The tagged unions that the examples in several files share.
+import fieldguards { Layout, plan }
 import ../shapes {
   Shape, array, byte, char, code_pointer, field, int16, int32, int8, record, tagged_union,
 }
@@ -13,6 +14,9 @@ pub fn message(length: Shape = int32) -> Shape {
   ])
 }
 
+// A message's guards are 4-7, 24-31 and 40-79 for a login, and 4-7 and 72-75 for a chat.
+pub fn message_layout() -> Layout { plan(message(), 80) }
+
 pub fn named_message() -> Shape {
   record([field("name", array(char, 8)), field("body", message())])
 }
@@ -23,7 +27,7 @@ pub fn nested() -> Shape {
 }
 
 // Only `b` and `d` are given numbers.
-pub fn letters(d: Int = 2) -> Shape {
+pub fn partly_numbered(d: Int = 2) -> Shape {
   tagged_union(1, [
     field("a", int8),
     field("b", int8).numbered(5),
