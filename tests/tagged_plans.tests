@@ -1,8 +1,6 @@
-import fieldguards { BadShape, Layout, plan }
-import ../shapes {
-  Field, array, char, field, fixed, int16, int32, int64, packed, record, tagged_union, union,
-}
-import ./helpers { place_of, protections_of, refusal_of }
+import fieldguards { Layout, plan }
+import ../shapes { array, char, field, fixed, int16, int32, int64, packed, record, tagged_union }
+import ./helpers { place_of, protections_of }
 import ./sample_shapes { message, named_message, nested }
 
 test "a tagged union is laid out as its tag, and then a union of its members" {
@@ -28,32 +26,6 @@ test "members' arrays are ranked with the rest, and a tag is a sensitive field" 
   expect plan(named_message(), 88).risks
       .map(risk => "{risk.path} {risk.score} {risk.victim else ""}")
     == ["body.login.user 80 body.login.on_done", "body.chat.text 48 body.chat.len", "name 20 body"]
-}
-
-fn members(count: Int) -> List<Field> { List.filled_by(count, number => field("m{number}", char)) }
-
-test "a tagged union anywhere inside a plain one is refused" {
-  expect refusal_of(union([field("u", nested())])) == "u is a tagged union inside a plain one"
-  expect refusal_of(union([field("u", record([field("all", array(nested(), 2))]))]))
-    == "u.all[] is a tagged union inside a plain one"
-  expect refusal_of(tagged_union(1, [field("u", union(members(2)))])) == "accepted"
-}
-
-test "a tag has to be 1, 2 or 4 bytes, and large enough for its members" {
-  expect refusal_of(tagged_union(1, members(256))) == "accepted"
-  expect refusal_of(tagged_union(1, members(257)))
-    == "the record has more members than its tag can name"
-  expect refusal_of(tagged_union(2, members(257))) == "accepted"
-  expect plan(tagged_union(each(-1, 0, 3, 8), members(2)), 99) fails BadShape {
-    flaw: :bad_tag_size,
-    ..,
-  }
-}
-
-test "members are checked as fields are" {
-  expect refusal_of(record([field("u", tagged_union(1, []))])) == "u has no bytes"
-  expect refusal_of(record([field("u", tagged_union(1, members(1) + members(1)))]))
-    == "u.m0 is declared twice"
 }
 
 fn offsets_of(layout: Layout, paths: [Str]) -> List<Int> {

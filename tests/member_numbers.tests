@@ -1,6 +1,9 @@
+// What a tag holds when its members have been given numbers.
 import fieldguards { Layout, Refusal, Span, plan }
+import random
 import ../shapes { array, field, int32, int8, record, tagged_union }
 import ./helpers { changed_offsets, fresh, guards_now, place_of }
+import ./model { parts_of, random_shape, size_of, with_numbers }
 import ./sample_shapes { address, partly_numbered }
 
 fn addresses() -> Layout { plan(address(), 22) }
@@ -175,5 +178,21 @@ test "every number of a tag can be used, in any order" {
   for number in 0..65_536 {
     memory.store_le16(0, u16(number))
     expect whole.active_member(memory, 0) == "m{65_535 - number}" and layout.is_intact(memory, 0)
+  }
+}
+
+test "numbers never change a size, an offset, a score or which arrays are guarded" (seed: u64) {
+  var rng = random.new(seed)
+  shape = tagged_union(
+    2,
+    List.filled_by(2, position => field("m{position}", random_shape(edit rng, with_tags: true))),
+  )
+  (budget, guard_size) = (size_of(shape) + rng.below(30), 1 + rng.below(4))
+  bare = plan(shape, budget, guard_size)
+  numbered = plan(with_numbers(shape, edit rng), budget, guard_size)
+  expect numbered.size == bare.size and numbered.plain_size == bare.plain_size
+  expect numbered.guards == bare.guards and numbered.risks == bare.risks
+  for inner in parts_of(shape) {
+    expect place_of(numbered, inner.path).offset == place_of(bare, inner.path).offset
   }
 }
