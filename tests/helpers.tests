@@ -40,3 +40,12 @@ pub fn suspects_in(layout: Layout, memory: [u8]) -> List<Text> {
     "{damage.guard.offset}: {names.join(" ")}"
   })
 }
+
+// Fills a field of the first of three records with text, and goes on for `excess` more bytes.
+// Returns what `suspects_in` does.
+pub fn overrun(layout: Layout, path: Str, excess: Int) -> List<Text> {
+  var memory = fresh(layout, 3)
+  place = place_of(layout, path)
+  memory[place.offset..place.offset + place.size + excess].fill('A')
+  suspects_in(layout, memory)
+}

@@ -45,3 +45,12 @@ pub fn address() -> Shape {
     field("local", record([field("path", array(char, 12))])).numbered(1),
   ])
 }
+
+// This is 5 bytes. Only `small` has a guard, at 2 to 4.
+pub fn seldom_guarded() -> Shape {
+  tagged_union(1, [
+    field("text", array(char, 4)),
+    field("number", record(["a", "b", "c", "d"].map(name => field(name, int8)))),
+    field("small", int8),
+  ])
+}

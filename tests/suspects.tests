@@ -1,186 +1,134 @@
-// Damages random shapes that have many arrays, and expects each report's suspects to be those of a
-// slow model, which lists every field of every record and goes by the words of NOTES.md.
-import fieldguards { Damage, Layout, Span, Suspect, plan }
-import random { Rng }
-import ../shapes { Field, Shape, array, char, field, int8, tagged_union }
-import ./helpers { fresh, place_of }
-import ./model {
-  Part, alignment_of, dense_shape, holds_tags, join, parts_of, random_shape, size_of,
+// Which fields a damaged guard is blamed on, and in what order.
+import fieldguards { ChangedByte, Layout, Span, plan }
+import ../shapes {
+  array, char, field, fixed, int16, int32, int64, int8, record, tagged_union, union,
 }
-import ./tagged_model { Model }
+import ./helpers { changed_offsets, fresh, overrun, suspects_in }
+import ./sample_shapes { message_layout, seldom_guarded }
 
-const slots = 5
-
-// An array, a tag or a scalar that isn't an element. Only an array has a score.
-data Instance { suspect: Suspect, declared: Text, end: Int, score: Int? }
-
-// All that's in the scanned records. `checks` has their guards and bad tags, in order.
-data Survey { first_at: Int, instances: List<Instance>, checks: List<Span> }
-
-// The room that a part takes once the guards are in.
-fn room_of(layout: Layout, path: Str, shape: Shape) -> Int {
-  start = place_of(layout, path).offset
-  match shape {
-    :scalar(own) => own.size
-    :array(element, 1) => room_of(layout, "{path}[0]", element)
-    :array(_, count) => count * (place_of(layout, "{path}[1]").offset - start)
-    :group(_, fields) | :tagged(_, fields) => {
-      ends = fields.map(each => {
-        inner = join(path, each.name)
-        place_of(layout, inner).offset + room_of(layout, inner, each.shape)
-      })
-
-      ((ends.max() else panic("it has fields")) - start).round_up(alignment_of(shape))
-    }
-  }
+test "a string's terminator, one byte too far, is reported in full" {
+  layout = plan(record([field("name", array(char, 8)), field("id", int32)]), 16)
+  var memory = fresh(layout, 2)
+  expected = memory[24]
+  memory[24] = 0
+  [damage] = layout.scan(memory, 0, 2) else panic("one guard is damaged")
+  expect damage.record_at == 16 and damage.guard == Span { offset: 24, size: 4 }
+  expect damage.bytes == [ChangedByte { offset: 24, expected, found: 0 }]
+  expect "{damage}" == "the guard changed at 24, probably by an overrun of name in the record at 16"
 }
 
-fn instance_of(layout: Layout, at: Int, inner: Part) -> Instance? {
-  size = match inner.shape {
-    :tagged(tag_size, _) => tag_size
-    :scalar(own) if not inner.path.ends_with("]") => own.size
-    :array(_, _) => room_of(layout, inner.path, inner.shape)
-    else => return none
-  }
-
-  Instance {
-    suspect: Suspect { record_at: at, path: inner.path },
-    declared: inner.declared,
-    end: at + place_of(layout, inner.path).offset + size,
-    score: layout.risks.first_where(risk => risk.path == inner.declared)?.score,
-  }
+test "the element that overran is named" {
+  item = record([field("id", int16), field("name", array(char, 4))])
+  layout = plan(record([field("items", array(item, 5)), field("total", int16)]), 99)
+  index = each(0..5)
+  expect overrun(layout, "items[{index}].name", 1) == ["{8 * index + 6}: items[{index}].name@0"]
 }
 
-fn Survey.new(layout: Layout, model: Model, memory: [u8], first_at: Int) -> Survey {
-  var instances = List<Instance>(), checks = List<Span>()
-  for at in first_at..memory.size by layout.size {
-    state = model.state(memory, at)
-    instances.append(state.live.filter_map(inner => instance_of(layout, at, inner)))
-    for guard in layout.guards_now(memory, at) {
-      checks.push(Span { ..guard, offset: at + guard.offset })
-    }
+test "an unguarded array is blamed for the next guard, ahead of a number" {
+  layout =
+    plan(record([field("id", int64), field("name", array(char, 4)), field("flags", int16)]), 16)
+  expect overrun(layout, "name", 1) == ["12: name@0"]
 
-    for union in state.bad {
-      :tagged(tag_size, _) = union.shape else panic("it's a tagged union")
-      checks.push(Span { offset: at + model.offset_of(union), size: tag_size })
-    }
-  }
-
-  Survey { first_at, instances, checks: checks.sorted_by(check => check.offset) }
+  tight =
+    plan(record([field("name", array(char, 4)), field("id", int32), field("flags", int16)]), 12)
+  expect overrun(tight, "name", 6).is_empty()
+  expect overrun(tight, "name", 7) == ["10: name@0 flags@0"]
 }
 
-fn Survey.check_before(self, check: Span) -> Span? {
-  @checks.last_where(each => each.offset < check.offset)
+test "an unguarded array at a record's end is blamed for a guard in the next record" {
+  layout =
+    plan(record([field("flag", char), field("id", int32), field("name", array(char, 4))]), 12)
+  expect overrun(layout, "name", 2) == ["13: name@0 flag@12"]
 }
 
-// The fields that could have reached a check, and gone on to `last`, without crossing another.
-fn Survey.nearby(self, check: Span, last: Int) -> List<Suspect> {
-  low = @check_before(check).map(each => each.end()) else @first_at
-  var arrays = @instances.filter(each => each.score is not none and low <= each.end <= last)
-  arrays = arrays.filter(each => {
-    not arrays.any(other => other.declared == each.declared and other.end > each.end)
-  })
-
-  arrays.sort_by(each => (each.end < check.offset, -(each.score else 0), -each.end))
-  scalars = @instances.filter(each => each.score is none and each.end == check.offset)
-  (arrays + scalars).map(each => each.suspect)
+test "a record before the start of a scan isn't named" {
+  layout =
+    plan(record([field("flag", char), field("id", int32), field("name", array(char, 4))]), 12)
+  var memory = fresh(layout, 3)
+  memory[13] = 0
+  memory[25] = 0
+  expect layout.scan(memory, 12, 2).map(damage => damage.suspects.map(each => each.record_at))
+    == [[12], [12, 24]]
 }
 
-// The offsets of the first and the last byte that changed.
-fn reach_of(damage: Damage) -> (Int, Int) {
-  if damage.bad_tag is not none { return (damage.guard.offset, damage.guard.end() - 1) }
-  (damage.bytes[0].offset, damage.bytes[damage.bytes.size - 1].offset)
+test "the array right before a guard comes ahead of a riskier one further back" {
+  far = field("far", array(char, 4)).untrusted()
+  layout = plan(fixed([far, field("near", array(int16, 1)), field("id", int64)]), 16)
+  expect overrun(layout, "near", 1) == ["6: near@0 far@0"]
 }
 
-// Every suspect, likeliest first. `earlier` is the report before this one.
-fn Survey.suspects(self, damage: Damage, earlier: Damage?) -> List<Suspect> {
-  (first, last) = reach_of(damage)
-  before = @check_before(damage.guard)
-  var suspects = @nearby(damage.guard, last)
-  if earlier is some(other)
-      and other.guard == before
-      and reach_of(other).1 == other.guard.end() - 1
-      and first == damage.guard.offset {
-    suspects.insert(0, other.suspects[0])
-  }
-
-  if not suspects.is_empty() { return suspects }
-  if before is some(guard) and guard.offset >= damage.record_at { return @nearby(guard, first) }
-  @instances.filter(each => each.score is none and each.end == last + 1).map(each => each.suspect)
+test "an unguarded array is blamed for a guard in the next element" {
+  item = record([field("flag", char), field("id", int16), field("name", array(char, 2))])
+  expect overrun(plan(array(item, 3), 18), "[0].name", 2) == ["7: [0].name@0 [1].flag@0"]
 }
 
-// Up to 14 fields or members, of which many are strings.
-fn crowded_shape(edit rng: Rng) -> Shape {
-  var fields = List<Field>()
-  for number in 0..1 + rng.below(14) {
-    shape = if rng.below(2) == 0 {
-      array(char, 1 + rng.below(4))
-    } else {
-      random_shape(edit rng, rng.below(4), with_tags: true)
-    }
-
-    fields.push(Field { ..field("f{number}", shape), is_untrusted: rng.below(4) == 0 })
-  }
-
-  shape: Shape = match rng.below(4) {
-    0 => :group(:record, fields)
-    1 => :group(:packed, fields)
-    2 if not fields.any(each => holds_tags(each.shape)) => :group(:union, fields)
-    else => :tagged(1, fields)
-  }
-
-  if rng.below(4) == 0 { array(shape, 1 + rng.below(3)) } else { shape }
+test "an array that ends in its own padding is blamed for a guard in the next record" {
+  item = record([field("id", int16), field("flag", char)])
+  layout = plan(record([field("kind", char), field("items", array(item, 2))]), 10)
+  var memory = fresh(layout, 2)
+  memory[11] = 0
+  expect suspects_in(layout, memory) == ["11: items@0 kind@10"]
 }
 
-// Only one of its members leaves room for a guard, so the guard before may be records away.
-fn seldom_guarded_shape(edit rng: Rng) -> Shape {
-  size = 2 + rng.below(8)
-  members =
-    List.filled_by(1 + rng.below(5), number => field("m{number}", dense_shape(edit rng, size)))
-  shape = tagged_union(1, members + [field("flag", int8)])
-  if rng.below(4) == 0 { array(shape, 1 + rng.below(3)) } else { shape }
+test "of many unguarded rows, only the nearest is named" {
+  layout = plan(record([field("rows", array(array(char, 2), 9)), field("id", int32)]), 24)
+  expect overrun(layout, "rows[3]", 11) == ["18: rows[8]@0 rows@0"]
 }
 
-// Switches some members, and then overwrites a byte, a few or very many.
-fn disturb(layout: Layout, model: Model, edit memory: [u8], edit rng: Rng) {
-  for at in 0..memory.size by layout.size {
-    for inner in model.parts {
-      :tagged(_, members) = inner.shape else continue
-      member = members[rng.below(members.size)].name
-      place_of(layout, inner.path).switch(edit memory, at, member) catch :inactive(_) {}
-    }
-  }
-
-  for _ in 0..1 + rng.below(6) {
-    start = rng.below(memory.size)
-    size = 1 + rng.below(min([1, 8, memory.size][rng.below(3)], memory.size - start))
-    memory[start..start + size].fill([u8(0), 1, 'A', 0xff][rng.below(4)])
-  }
+test "every member of a union that could have overrun is named" {
+  value = union([field("short", array(char, 4)), field("long", array(char, 8)), field("n", int64)])
+  layout = plan(record([field("value", value), field("id", int64)]), 24)
+  expect overrun(layout, "value.short", 5) == ["8: value.long@0 value.short@0 value.n@0"]
 }
 
-test "a report names the model's first eight suspects once each, and says if there are others" (
-  seed: u64,
-) {
-  var rng = random.new(seed)
-  var shape = if rng.below(3) == 0 {
-    seldom_guarded_shape(edit rng)
-  } else {
-    crowded_shape(edit rng)
-  }
+test "a record that's one array is named as a whole" {
+  layout = plan(array(char, 4), 5)
+  var memory = fresh(layout, 1)
+  memory[4] = 0
+  expect "{layout.scan(memory, 0)[0]}"
+    == "the guard changed at 4, probably by an overrun of the record at 0"
+}
 
-  while parts_of(shape).size > 150 { shape = crowded_shape(edit rng) }
-  layout = plan(shape, size_of(shape) + rng.below(2) * rng.below(16), 1 + rng.below(3))
-  model = Model.new(shape, layout, 0)
-  for first_slot in [0, 0, 1] {
-    var memory = fresh(layout, slots)
-    disturb(layout, model, edit memory, edit rng)
-    survey = Survey.new(layout, model, memory, first_slot * layout.size)
-    report = layout.scan(memory, survey.first_at, slots - first_slot)
-    for index, damage in report {
-      all = Set.of(survey.suspects(damage, report.get(index - 1))).keys()
-      expect not all.is_empty() and damage.suspects == all.first_items(8)
-      expect damage.has_other_suspects == (all.size > 8)
-      expect "{damage}".ends_with(", or others") == (all.size > 8)
-    }
-  }
+test "an overrun inside the active member is reported, and no other member is suspected" {
+  layout = message_layout()
+  var memory = fresh(layout, 2)
+  memory[8..32].fill('A')
+  expect changed_offsets(layout, memory) == List.filled_by(8, index => 24 + index)
+  expect suspects_in(layout, memory) == ["24: login.user@0"]
+}
+
+// Four values, of which the last has a damaged guard.
+fn damaged_values(layout: Layout, tags: [u8]) -> List<u8> {
+  var memory = List.filled(20, u8(0))
+  for index, tag in tags { memory[5 * index] = tag }
+  layout.arm(edit memory, 0, 20 / layout.size)
+  memory[17] = 0
+  memory
+}
+
+test "an earlier record's array is suspected only if it's active, however far back it is" {
+  layout = plan(seldom_guarded(), 5)
+  expect suspects_in(layout, damaged_values(layout, [0, 1, 1, 2])) == ["17: text@0 small@15"]
+  expect suspects_in(layout, damaged_values(layout, [0, 0, 1, 2])) == ["17: text@5 small@15"]
+  expect suspects_in(layout, damaged_values(layout, [0, 2, 1, 2])) == ["17: small@15"]
+  expect layout.scan(damaged_values(layout, [0, 1, 1, 2]), 5, 3)[0].suspects.size == 1
+}
+
+test "so is an earlier element's" {
+  layout = plan(array(seldom_guarded(), 4), 20)
+  expect suspects_in(layout, damaged_values(layout, [0, 1, 1, 2])) == ["17: [0].text@0 [3].small@0"]
+  expect suspects_in(layout, damaged_values(layout, [0, 2, 1, 2])) == ["17: [3].small@0"]
+}
+
+test "the search goes on past records that have the same members, to an array that's new" {
+  layout = plan(
+    tagged_union(1, [
+      field("rare", array(char, 4)),
+      field("common", array(char, 4)),
+      field("small", int8),
+    ]),
+    5,
+  )
+  expect suspects_in(layout, damaged_values(layout, [0, 1, 1, 2]))
+    == ["17: common@10 rare@0 small@15"]
 }

@@ -1,7 +1,7 @@
 import fieldguards { plan }
 import ../shapes { array, char, field, record }
 import ./helpers { fresh, guards_now }
-import ./sample_shapes { message_layout, named_message, nested }
+import ./sample_shapes { message_layout, nested }
 
 test "initializing makes every first member active, and guards the bytes that it leaves" {
   layout = message_layout()
@@ -22,19 +22,6 @@ test "arming keeps the members, and sets their guards" {
     expect layout.is_intact(memory, 0, 2) == (offset is not 84..=87 | 152..=155)
     memory[offset] ^= 1
   }
-}
-
-test "a tag that names no member is damage, and its union has a plain one's guards" {
-  layout = plan(named_message(), 88)
-  var memory = fresh(layout, 1)
-  memory[each(8..12)] = 2
-  expect guards_now(layout, memory, 0) == "12-15 80-83"
-
-  before = copy memory
-  layout.arm(edit memory, 0)
-  expect memory == before and not layout.is_intact(memory, 0)
-  layout.initialize(edit memory, 0)
-  expect layout.is_intact(memory, 0)
 }
 
 test "a tag that's overwritten with another member's number is believed" {

@@ -1,3 +1,4 @@
+// A report names eight suspects at most, and says when it left some out.
 import fieldguards { Damage, plan }
 import ../shapes { Field, array, char, field, int32, int8, record, tagged_union, union }
 import ./helpers { fresh }
