@@ -1,7 +1,8 @@
 // What the guards can't do. Each test shows one of the limits that README.md lists.
 import fieldguards { Layout, Span, Suspect, plan }
 import ../shapes { array, char, code_pointer, field, int64, record, tagged_union, union }
-import ./helpers { changed_offsets, fresh, place_of }
+import ./helpers { changed_offsets, fresh, guards_now, place_of }
+import ./sample_shapes { message_layout }
 
 fn items_and_callback(guard_size: Int) -> Layout {
   item = record([field("id", int64), field("value", int64)])
@@ -94,4 +95,11 @@ test "an array in a plain union can take the budget and stay unguarded" {
   expect layout.size == 40 and layout.guards == [Span { offset: 8, size: 8 }]
   expect layout.unguarded().map(risk => "{risk.path} {risk.score} {risk.protection.name}")
     == ["u.a 48 immovable", "name 20 over_budget"]
+}
+
+test "a tag that's overwritten with another member's number is believed" {
+  layout = message_layout()
+  var memory = fresh(layout, 1)
+  memory[0] = 1
+  expect guards_now(layout, memory, 0) == "4-7 72-75" and layout.is_intact(memory, 0)
 }

@@ -1,6 +1,8 @@
+// Which bytes are guards before any are inserted, and which arrays they guard.
 import fieldguards { Layout, OverBudget, plan }
 import ../shapes { array, char, field, fixed, int16, int32, int64, record, union }
 import ./helpers { protections_of }
+import ./sample_shapes { nested }
 
 fn guards_of(layout: Layout) -> List<(Int, Int)> {
   layout.guards.map(guard => (guard.offset, guard.size))
@@ -65,4 +67,10 @@ test "a refused budget says how much is needed" {
   }
 
   panic("the budget was accepted")
+}
+
+test "the room that a shorter member leaves is its padding" {
+  layout = plan(nested(), 10)
+  expect layout.size == 10
+  expect protections_of(layout) == ["wide inserted 1", "inner.a padding 5", "inner.b padding 2"]
 }

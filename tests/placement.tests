@@ -1,5 +1,10 @@
+// Where guards are inserted, and which arrays get the budget.
 import fieldguards { Layout, plan }
-import ../shapes { array, char, code_pointer, field, fixed, int32, int64, record, union }
+import ../shapes {
+  array, char, code_pointer, field, fixed, int16, int32, int64, packed, record, tagged_union, union,
+}
+import ./helpers { place_of, protections_of }
+import ./sample_shapes { message, named_message, nested }
 
 // The size, each guard as offset+size, and the arrays that have none.
 fn outline(layout: Layout) -> Text {
@@ -91,4 +96,53 @@ test "padding after a union or a fixed record isn't held back from a riskier arr
   id = field("id", int32)
   expect outline(plan(record([name.untrusted(), code, id]), 12)) == "12 [4+1] [code.letters]"
   expect outline(plan(record([name, code.untrusted(), id]), 12)) == "12 [7+1] [code.letters name]"
+}
+
+test "a tagged union is laid out as its tag, and then a union of its members" {
+  expect plan(message(), 80).plain_size == 80 and plan(nested(), 9).plain_size == 9
+
+  tag_size = each(1, 2, 4)
+  shape = tagged_union(tag_size, [field("a", char), field("b", int16)])
+  layout = plan(packed([field("first", char), field("value", shape)]), 99)
+  expect ["value", "value.a", "value.b"].map(path => place_of(layout, path).offset)
+    == if tag_size == 4 { [1, 5, 5] } else { [1, 3, 3] }
+  expect layout.size == if tag_size == 4 { 9 } else { 5 }
+}
+
+fn offsets_of(layout: Layout, paths: [Str]) -> List<Int> {
+  paths.map(path => place_of(layout, path).offset)
+}
+
+test "members start at one offset, and their fields are moved apart" {
+  layout = plan(message(), 80)
+  expect layout.size == 80
+  expect protections_of(layout) == ["login.user inserted 8", "chat.text inserted 4"]
+  expect offsets_of(layout, ["login.user", "chat.text", "login.on_done", "chat.len"])
+    == [8, 8, 32, 76]
+}
+
+test "members share the budget with each other, and with the other fields" {
+  expect protections_of(plan(message(int64), 80))
+    == ["login.user inserted 8", "chat.text over_budget 0"]
+
+  roomy = plan(message(int64), 88)
+  expect roomy.unguarded().is_empty() and offsets_of(roomy, ["chat.len"]) == [80]
+  expect protections_of(plan(named_message(), 88))
+    == ["body.login.user inserted 8", "body.chat.text inserted 4", "name over_budget 0"]
+}
+
+test "nothing moves in a tagged union that's in a fixed record" {
+  layout = plan(fixed([field("body", message())]), 999)
+  expect offsets_of(layout, ["body.login.on_done", "body.chat.len"]) == [24, 72]
+  expect protections_of(layout) == ["body.login.user immovable 0", "body.chat.text immovable 0"]
+}
+
+test "an overrun out of a fixed record is credited with the least padding of any member" {
+  // No byte is a guard in both members, but each has at least three.
+  value = tagged_union(4, [
+    field("n", int32),
+    field("pair", record([field("a", char), field("b", int32)])),
+  ])
+  shape = fixed([field("name", array(char, 4)), field("value", value)])
+  expect [3, 4].map(guard_size => plan(shape, 99, guard_size).size) == [16, 20]
 }

@@ -1,5 +1,7 @@
+// How arrays are scored, and which field each would overrun into.
 import fieldguards { plan }
 import ../shapes { Field, array, byte, char, code_pointer, field, int32, pointer, record, union }
+import ./sample_shapes { named_message }
 
 fn ranking_of(take fields: List<Field>) -> List<Text> {
   risks = plan(record(fields), 1000).risks
@@ -58,4 +60,10 @@ test "a union is as harmful to hit as its worst member, and its members don't fo
 test "every field inside a sensitive one is sensitive" {
   account = record([field("name", array(char, 8)), field("role", byte)])
   expect ranking_of([field("account", account).sensitive()]) == ["account.name 20 account.role"]
+}
+
+test "members' arrays are ranked with the rest, and a tag is a sensitive field" {
+  expect plan(named_message(), 88).risks
+      .map(risk => "{risk.path} {risk.score} {risk.victim else ""}")
+    == ["body.login.user 80 body.login.on_done", "body.chat.text 48 body.chat.len", "name 20 body"]
 }

@@ -118,21 +118,23 @@ test "wherever a nameless field is, and whatever else is wrong with it, its hold
     == "{if holder.is_empty() { "the record" } else { holder }} has a field whose name is empty"
 }
 
-fn members(count: Int) -> List<Field> { List.filled_by(count, number => field("m{number}", char)) }
+fn char_members(count: Int) -> List<Field> {
+  List.filled_by(count, number => field("m{number}", char))
+}
 
 test "a tagged union anywhere inside a plain one is refused" {
   expect refusal_of(union([field("u", nested())])) == "u is a tagged union inside a plain one"
   expect refusal_of(union([field("u", record([field("all", array(nested(), 2))]))]))
     == "u.all[] is a tagged union inside a plain one"
-  expect refusal_of(tagged_union(1, [field("u", union(members(2)))])) == "accepted"
+  expect refusal_of(tagged_union(1, [field("u", union(char_members(2)))])) == "accepted"
 }
 
 test "a tag has to be 1, 2 or 4 bytes, and large enough for its members" {
-  expect refusal_of(tagged_union(1, members(256))) == "accepted"
-  expect refusal_of(tagged_union(1, members(257)))
+  expect refusal_of(tagged_union(1, char_members(256))) == "accepted"
+  expect refusal_of(tagged_union(1, char_members(257)))
     == "the record has more members than its tag can name"
-  expect refusal_of(tagged_union(2, members(257))) == "accepted"
-  expect plan(tagged_union(each(-1, 0, 3, 8), members(2)), 99) fails BadShape {
+  expect refusal_of(tagged_union(2, char_members(257))) == "accepted"
+  expect plan(tagged_union(each(-1, 0, 3, 8), char_members(2)), 99) fails BadShape {
     flaw: :bad_tag_size,
     ..,
   }
@@ -140,7 +142,7 @@ test "a tag has to be 1, 2 or 4 bytes, and large enough for its members" {
 
 test "members are checked as fields are" {
   expect refusal_of(record([field("u", tagged_union(1, []))])) == "u has no bytes"
-  expect refusal_of(record([field("u", tagged_union(1, members(1) + members(1)))]))
+  expect refusal_of(record([field("u", tagged_union(1, char_members(1) + char_members(1)))]))
     == "u.m0 is declared twice"
 }
 
@@ -156,21 +158,28 @@ test "so is a number that follows from the member before" {
   expect refusal_of(partly_numbered(d: 255)) == "e has a number that's too large for its tag"
 }
 
-fn member(name: Str, number: Int) -> Field { field(name, int8).numbered(number) }
+fn numbered_member(name: Str, number: Int) -> Field { field(name, int8).numbered(number) }
 
 test "a number may be the largest that its tag holds" {
   (tag_size, largest) = each((1, 0xff), (2, 0xffff), (4, 0xffff_ffff))
-  expect refusal_of(tagged_union(tag_size, [member("a", largest), member("b", 0)])) == "accepted"
+  expect refusal_of(tagged_union(tag_size, [
+    numbered_member("a", largest),
+    numbered_member("b", 0),
+  ])) == "accepted"
 
   too_large = each(largest + 1, Int.max_value())
-  shape = tagged_union(tag_size, [member("a", too_large), field("b", int8)])
+  shape = tagged_union(tag_size, [numbered_member("a", too_large), field("b", int8)])
   expect plan(shape, 99) fails BadShape { path: "a", flaw: :number_too_large }
 }
 
 test "the first bad member is named, and one comes before those inside it" {
-  inner = tagged_union(1, [member("x", 1), member("y", 1)])
+  inner = tagged_union(1, [numbered_member("x", 1), numbered_member("y", 1)])
   (a, b, expected) = each((-1, -1, "u[].a"), (0, 0, "u[].b"), (0, 1, "u[].b.y"))
-  outer = tagged_union(1, [member("a", a), field("b", inner).numbered(b), member("c", 999)])
+  outer = tagged_union(1, [
+    numbered_member("a", a),
+    field("b", inner).numbered(b),
+    numbered_member("c", 999),
+  ])
   expect refusal_of(record([field("u", array(outer, 2))])).starts_with("{expected} has")
 }
 
@@ -182,7 +191,7 @@ test "a member is named even if there are more of them than the tag could number
 }
 
 test "each union has its own numbers" {
-  inner = tagged_union(2, [member("x", 255), field("y", int8)])
+  inner = tagged_union(2, [numbered_member("x", 255), field("y", int8)])
   expect refusal_of(tagged_union(1, [
     field("a", inner).numbered(255),
     field("b", inner).numbered(0),
@@ -190,7 +199,8 @@ test "each union has its own numbers" {
 }
 
 test "a number on anything but a member of a tagged union is refused" {
-  shape: Shape = :group(each(Grouping.all), [field("x", int8), member("y", each(0, 1, -1))])
+  shape: Shape =
+    :group(each(Grouping.all), [field("x", int8), numbered_member("y", each(0, 1, -1))])
   expect refusal_of(shape) == "y has a number, but isn't a member of a tagged union"
   expect plan(tagged_union(1, [field("a", shape)]), 99) fails BadShape {
     path: "a.y",

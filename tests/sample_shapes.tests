@@ -1,4 +1,4 @@
-// The tagged unions that the examples in several files share.
+// The shapes and layouts that the examples in several files share.
 import fieldguards { Layout, plan }
 import ../shapes {
   Shape, array, byte, char, code_pointer, field, int16, int32, int8, record, tagged_union,
@@ -53,4 +53,10 @@ pub fn seldom_guarded() -> Shape {
     field("number", record(["a", "b", "c", "d"].map(name => field(name, int8)))),
     field("small", int8),
   ])
+}
+
+// Two arrays, each followed by three guard bytes, so a record's size is `length * 2 + 6`.
+pub fn two_arrays(length: Int, seed: u64 = 0) -> Layout {
+  shape = record([field("a", array(char, length)), field("b", array(char, length))])
+  plan(shape, 999, guard_size: 3, seed: seed)
 }

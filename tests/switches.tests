@@ -1,3 +1,4 @@
+// Changing a tagged union's active member.
 import fieldguards { Refusal, Suspect, plan }
 import ../shapes { array, char, field, record, tagged_union }
 import ./helpers { changed_offsets, fresh, guards_now, place_of }
