@@ -19,10 +19,8 @@ None.
 
 ## Other rules
 ### Spending the budget
-- A budget below the record's plain C size is refused.
 - Arrays with equal scores are served in the order that they were declared.
 - Every array is a risk, including each row of an array of arrays. A guard between rows or elements changes the array's stride, and is given to all of them or to none.
-- An array inside a plain union buys the guard after the union at its own rank, even if it's still listed as unguarded. That can leave a less risky array with none.
 - A fixed record or a union at the top level may still grow by a guard at its end. A budget of its plain size prevents that.
 - An overrun that crosses a tagged union on its way out of a fixed record is credited with the padding of the member that has the least.
 
