@@ -79,7 +79,6 @@ internal fn assess(tree: Tree, ranked: Ranked, plain: Coverage, guarded: Coverag
     }
 
     proof if tree.activate(guarded.active, array) is not none {
-      coverage.runs_are_free_bytes(tree, after.geometry, after.active, after.guards, array, 1)
       coverage.runs_are_free_bytes(
         tree, after.geometry, after.active, after.guards, array, guard_size,
       )

@@ -25,9 +25,11 @@ internal fn scan_untagged(
 
   var found = List<Damage>(), next = start
   while masks.first_damaged(scene.memory, next, end) is some(at) {
+    // The records before `next` are done, and their changed bytes are listed.
     invariant masks.tiles(start, next), masks.tiles(next, end)
     invariant masks.are_listed_in(reported_bytes(found), scene.memory, start, end, next)
 
+    // The search from `next` finds what one from `start` would, and stops at a whole record.
     proof {
       patterns.skips_records(masks, start, next, end)
       patterns.tiles_join(masks, start, next, at)

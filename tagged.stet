@@ -146,6 +146,7 @@ internal inline fn inspect(region: Region, record: [u8], pattern: Pattern) -> Ve
 
   var offset = 0, hints = Hints {}, guard_end: Int? = none
   while offset < region.size {
+    // No damage has been passed.
     invariant every i in 0..offset { is_sound(region, record, pattern, i) }
 
     run = region.run_at(record, offset, edit hints)
