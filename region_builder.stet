@@ -94,11 +94,7 @@ fn choice_of(
     Segment { offset: shift + span.offset, size: span.size, content: :overlaid }
   })
 
-  Choice {
-    numbering: union.numbering.value,
-    members,
-    unknown: Region.new(overlaid, room, plain_size),
-  }
+  Choice { numbering: union.numbering, members, unknown: Region.new(overlaid, room, plain_size) }
 }
 
 // Appends segments, and joins fields that touch in both layouts.

@@ -46,9 +46,8 @@ inline fn Segment.fits(self, plain_size: Size) -> Bool {
 // The elements of an array share one Choice.
 pub type Content = guard | field | overlaid | union(Frozen<Choice>)
 
-// A tagged union. Its regions are what may follow the tag, and `unknown` is for a bad tag. It
-// has its own copy of the numbering, which saves every walk from following a pointer to it.
-pub data Choice { numbering: Numbering, members: List<Region>, unknown: Region }
+// A tagged union. Its regions are what may follow the tag, and `unknown` is for a bad tag.
+pub data Choice { numbering: Frozen<Numbering>, members: List<Region>, unknown: Region }
   where numbering.tag_size <= unknown.plain_size
     and 0 < members.size == numbering.numbers.size
     and members.all(each => each.size == unknown.size and each.plain_size == unknown.plain_size)
