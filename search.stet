@@ -78,10 +78,10 @@ inline fn Scene.collect(self, edit found: Finalists, search: Search, id: Int, st
         @collect_elements(edit found, search, id, start, count)
       }
     }
-    // A group has the highest score that's inside it, so nothing there is likelier than it is.
-    :group(_) | :tagged(_) if not found.has_room_for(candidate) => {}
-    :group(_) => @collect_fields(edit found, search, id, start)
+    // A record or a union has the highest score that's inside it, so nothing there is likelier.
+    _ if not found.has_room_for(candidate) => {}
     :tagged(union) => @collect_tag_and_member(edit found, search, union, start)
+    :group(_) => @collect_fields(edit found, search, id, start)
   }
 }
 
